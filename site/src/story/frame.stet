@@ -1,0 +1,29 @@
+// One frame of the film. The stage, the title cards and the tickets are drawn from this alone.
+import ./cast { Citizen }
+import ./gag { Gag }
+
+pub const pinned_time = 1900  // A victim lies under the prop,
+pub const crawl_time = 1000   // slides out while still flat,
+pub const dazed_time = 1500   // and pops up to see stars.
+const crawl_speed = 4
+
+// `gags` has those that were ordered before `time`, oldest first.
+pub data Frame { time: Int, gags: List<Gag> }
+
+pub fn Frame.latest_hit(self, citizen: Citizen) -> Gag? {
+  @gags.last_where(gag => gag.victim == citizen)
+}
+
+// How far a citizen has gone along their round, in milliseconds of ordinary strolling.
+pub fn Frame.strolled(self, citizen: Citizen) -> Int {
+  hit = @latest_hit(citizen) else return @time
+  free_for = @time - hit.ordered - pinned_time
+  crawled = free_for.clamp(0, crawl_time) * crawl_speed
+  hit.strolled + crawled + max(0, free_for - crawl_time - dazed_time)
+}
+
+// How many throws Tuesday owes.
+pub fn Frame.owed(self) -> Int { @gags.count(gag => @time < gag.thrown()) }
+
+// The seconds since a moment in the film, which are negative if it's still to come.
+pub fn Frame.since(self, moment: Int) -> F64 { F64(@time - moment) / 1000.0 }

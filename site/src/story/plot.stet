@@ -1,0 +1,76 @@
+// Plots the accident that will pay for a landing, around the accidents that are already owed.
+import ./cast { Cause, Citizen, Prop, Rig }
+import ./gag { Gag, fall_time, run_time, stow_time }
+
+// Tuesday has a moment's peace before the prop turns up.
+const grace_time = 1200
+
+// A fresh accident begins this long after that, while the prop is still being put away.
+const brewing_time = 3000
+
+// The lengths of these running orders share no factor, so the pairings keep changing.
+const props: [Prop; 9] = [:pie, :piano, :fish, :pie, :piano, :fish, :piano, :fish, :pie]
+const rigs: [Rig; 4] = [:bench, :shed, :palm, :cannon]
+const openers: [Cause; 5] = [:sneeze_at_goat, :sting, :tantrum, :sneeze_at_barrel, :tantrum]
+
+const knock_ons: [Cause; 5] = [
+  :debris_on_trigger, :debris_on_goat, :debris_on_trigger, :debris_on_barrel, :debris_on_trigger,
+]
+
+// The prop lands before Tuesday finds it and before its accident begins, and it's in the rig by the
+// time that the trigger is struck.
+pub fn is_in_order(gag: Gag) -> Bool {
+  gag.landed() <= gag.found and gag.landed() <= gag.sparked and gag.stowed() <= gag.struck()
+}
+
+pub fn next_gag(earlier: [Gag], victim: Citizen, strolled: Int, now: Int) -> Gag {
+  claim result.number == earlier.size + 1 and result.ordered == now
+  claim result.victim == victim and result.strolled == strolled
+  claim is_in_order(result)
+  claim every gag in earlier {
+    if gag.rig == result.rig { gag.cleared() <= result.found }
+  }
+
+  claim if earlier.last() is some(last) { last.thrown() <= result.sparked }
+  claim if result.is_knock_on() {
+    earlier.last() is some(last) and last.thrown() == result.sparked
+  }
+
+  turn = earlier.size
+  rig = rigs[turn % rigs.size]
+  found = when_free(earlier, rig, now + grace_time)
+  fresh = Gag {
+    number: turn + 1,
+    victim,
+    strolled,
+    prop: props[turn % props.size],
+    rig,
+    cause: openers[turn % openers.size],
+    ordered: now,
+    found,
+    sparked: found + brewing_time,
+  }
+
+  previous = earlier.last() else return fresh
+  tangled = Gag { ..fresh, cause: knock_ons[turn % knock_ons.size], sparked: previous.thrown() }
+  if is_in_order(tangled) { return tangled }
+
+  Gag { ..fresh, sparked: max(fresh.sparked, previous.thrown()) }
+}
+
+// The first time, no sooner than `from`, when every gag has finished with this rig.
+fn when_free(gags: [Gag], rig: Rig, from: Int) -> Int {
+  claim result >= from
+  claim every gag in gags {
+    if gag.rig == rig { gag.cleared() <= result }
+  }
+
+  claim result == from or any gag in gags { gag.cleared() == result }
+
+  var free = from
+  for gag in gags {
+    if gag.rig == rig { free = max(free, gag.cleared()) }
+  }
+
+  free
+}

@@ -1,0 +1,60 @@
+// The film that has been shot so far. It only ever grows at its end.
+import ./cast { Citizen }
+import ./frame { Frame }
+import ./gag { Gag }
+import ./plot
+
+pub type Reel { pub readonly gags: List<Gag>, pub readonly length: Int }
+  claim @length >= 0
+  claim every i, gag in @gags { gag.number == i + 1 and 0 <= gag.ordered <= @length }
+  // Everything lands before it's thrown, and is in its rig when the rig goes off.
+  claim every gag in @gags { plot.is_in_order(gag) and gag.landed() < gag.thrown() }
+  // Tuesday can't stall. A throw comes within 12 seconds of its landing, or of the throw before it.
+  claim every i, gag in @gags {
+    gag.thrown() <= gag.landed() + 12_000
+      or (i > 0 and gag.thrown() <= @gags[i - 1].thrown() + 12_000)
+  }
+  // Accidents take turns, so the goat is never wanted in two places.
+  claim every later in 0..@gags.size {
+    every earlier in 0..later { @gags[earlier].thrown() <= @gags[later].sparked }
+  }
+  // No rig is given a prop until it has been put right after the last one.
+  claim every later in 0..@gags.size {
+    every earlier in 0..later {
+      if @gags[earlier].rig == @gags[later].rig { @gags[earlier].cleared() <= @gags[later].found }
+    }
+  }
+  // Debris never comes from nowhere. It leaves the rig before at the moment of that one's throw.
+  claim every i, gag in @gags {
+    if gag.is_knock_on() { i > 0 and @gags[i - 1].thrown() == gag.sparked }
+  }
+
+pub fn Reel.new() -> Reel { Reel { gags: [], length: 0 } }
+
+pub fn Reel.frame(self, time: Int) -> Frame {
+  Frame { time, gags: @gags.filter(gag => gag.ordered < time) }
+}
+
+// Shoots more film, if `time` is past the end.
+pub fn Reel.extend_to(edit self, time: Int) {
+  claim @gags == old @gags and @length == max(old @length, time)
+
+  @length = max(@length, time)
+}
+
+// Drops a prop on someone at the end of the film, and books the accident that will throw it.
+pub fn Reel.flatten(edit self, victim: Citizen) {
+  claim @length == old @length and @gags.size == old @gags.size + 1
+  claim @gags[..old @gags.size] == old @gags
+
+  // No click is refused, and the prop lands within a quarter of a second.
+  claim @gags.last() is some(gag)
+    and gag.victim == victim
+    and @length < gag.landed() <= @length + 250
+
+  // No frame that has been shot ever changes.
+  claim every time in 0..=@length { @frame(time) == (old self).frame(time) }
+
+  strolled = Frame { time: @length, gags: @gags }.strolled(victim)
+  @gags.push(plot.next_gag(@gags, victim, strolled, @length))
+}

@@ -1,0 +1,27 @@
+// Reels for the tests to look at.
+import ./cast { Citizen }
+import ./reel { Reel }
+
+// A click, after a pause of up to about 13 seconds.
+pub data Click { pause: u8, victim: Citizen }
+
+pub fn shoot(clicks: [Click]) -> Reel {
+  var reel = Reel()
+  for click in clicks {
+    reel.extend_to(reel.length + Int(click.pause) * 50)
+    reel.flatten(click.victim)
+  }
+
+  reel
+}
+
+// Goes round the citizens, with a click every `gap` milliseconds from one second in.
+pub fn shoot_evenly(count: Int, gap: Int) -> Reel {
+  var reel = Reel()
+  for i in 0..count {
+    reel.extend_to(1000 + i * gap)
+    reel.flatten(Citizen.all[i % Citizen.all.size])
+  }
+
+  reel
+}
