@@ -1,10 +1,13 @@
 // Sets the whole stage for one frame of the film.
 import ../solid/scene { Scene }
+import ../story/cast { Citizen }
 import ../story/frame { Frame }
+import ./monday
 import ./scenery
 
 pub fn scene_of(frame: Frame) -> Scene {
   var scene = Scene {}
   scenery.add_scenery(edit scene, frame.since(0))
+  for citizen in Citizen.all { monday.add_citizen(edit scene, frame, citizen) }
   scene
 }

@@ -1,0 +1,26 @@
+import ../story/takes { Click, shoot, shoot_evenly }
+
+test "the victim is flat from the landing, slides clear of the spot, and gets up" {
+  reel = shoot_evenly(6, 0)
+  for gag in reel.gags {
+    flat = [1249, 1250, 3899, 3900].map(time => is_flat(reel.frame(time), gag.victim))
+    expect flat == [false, true, true, false]
+    expect (position_of(reel.frame(3900), gag.victim) - spot_of(gag)).length() > 1.2
+  }
+}
+
+test "someone who's hit while flat doesn't get up to meet it" {
+  var reel = shoot_evenly(1, 0)
+  reel.extend_to(3800)
+  reel.flatten(:mayor)
+  expect is_flat(reel.frame(each(3801, 3950, 4050)), :mayor)
+}
+
+test "every prop lands on its victim, on Monday's lawn" (clicks: List<Click>) {
+  reel = shoot(clicks)
+  for gag in reel.gags {
+    frame = reel.frame(gag.landed())
+    expect position_of(frame, gag.victim) == spot_of(gag) and is_flat(frame, gag.victim)
+    expect (spot_of(gag) - scenery.monday).length() < 5.5
+  }
+}
