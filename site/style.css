@@ -30,6 +30,8 @@ header {
 
 h1 { margin: 0; font-size: 1.35rem; letter-spacing: 0.14em; text-transform: uppercase; }
 
+.debt { margin: 0; font-size: 1.1rem; font-style: italic; }
+
 /* The picture */
 
 .screen { position: relative; overflow: hidden; }
@@ -41,6 +43,8 @@ h1 { margin: 0; font-size: 1.35rem; letter-spacing: 0.14em; text-transform: uppe
   cursor: grab;
   touch-action: none;
 }
+
+.screen canvas.aiming { cursor: crosshair; }
 
 /* The projector's lamp doesn't reach the corners. */
 .screen::after {

@@ -1,10 +1,20 @@
 // The Pie From Tuesday: a silent comedy in which things land before they're thrown.
+import ./booth
 import ./screen { Screen }
+
+live owed = booth.showing.owed()
 
 view Page() {
   <main class="dark">
     <header>
       <h1>"The Pie From Tuesday"</h1>
+      <p class="debt" role="status">
+        if @owed == 0 {
+          "Tuesday owes nothing."
+        } else {
+          "Tuesday owes {@owed.with_noun("throw", "throws")}."
+        }
+      </p>
     </header>
     <div class="screen">
       <Screen/>

@@ -1,4 +1,6 @@
 import test_tabs { BrowserTab, css, open_tab, wait }
+import ./solid/geometry { Point, point }
+import ./viewpoint { Viewpoint }
 
 with test_tabs
 
@@ -17,6 +19,45 @@ fn open_theater() -> BrowserTab {
   tab.set_reduced_motion(true)
   wait(200ms)
   tab
+}
+
+// Wherever he has strolled to in the first second or so, the Mayor's chest is about here.
+const mayor = point(-2.9, 1.2, 1.6)
+
+fn point_at(tab: BrowserTab, spot: Point) {
+  box = tab.bounding_box(canvas)
+  pixel = Viewpoint {}.camera(box.width, box.height).project(spot)
+  tab.point_at(canvas, pixel.x, pixel.y)
+}
+
+fn click_at(tab: BrowserTab, spot: Point) {
+  point_at(tab, spot)
+  tab.pointer_down()
+  tab.pointer_up()
+}
+
+fn debt(tab: BrowserTab) -> Text { tab.texts(css(".debt")).join("") }
+
+test "a click on someone on Monday puts Tuesday in debt, and a click elsewhere doesn't" {
+  tab = open_theater()
+  click_at(tab, point(9, 1, 0))
+  wait(200ms)
+  expect debt(tab) == "Tuesday owes nothing." and tab.count(css(".aiming")) == 0
+
+  click_at(tab, mayor)
+  wait(200ms)
+  expect debt(tab) == "Tuesday owes 1 throw." and tab.count(css(".aiming")) == 1
+}
+
+test "a drag that starts on someone doesn't flatten them, even if it ends there too" {
+  tab = open_theater()
+  point_at(tab, mayor)
+  tab.pointer_down()
+  point_at(tab, point(5, 1, 0))
+  point_at(tab, mayor)
+  tab.pointer_up()
+  wait(200ms)
+  expect debt(tab) == "Tuesday owes nothing."
 }
 
 test "dragging circles the stage" {

@@ -1,26 +1,55 @@
 // The canvas that the film is shown on, and the pointer's work there.
 import browser
+import vectors
 import extra/gestures
+import ./aim
+import ./booth
 import ./celluloid
 import ./solid/painter
+import ./stage/monday
 import ./stage/stage
+import ./story/cast { Citizen }
 import ./story/frame { Frame }
 import ./viewpoint { Viewpoint }
 
 var standpoint = Viewpoint {}
 var pointers = gestures.Pointers.new()
+var hover: PointerEvent? = none
+
+// People stroll in and out from under a mouse that's keeping still.
+live target = if @hover is some(event) { citizen_under(event) } else { none }
 
 pub view Screen() {
   <canvas
     role="img"
     aria-label="The islands of Monday and Tuesday, on either side of the date line"
+    class.aiming={@target is not none}
     on.mount={await project(element)}
     on.pointerdown={@pointers.press(event)}
-    on.pointermove={if @pointers.move(event) is some(motion) { follow(motion) }}
-    on.pointerup={@pointers.lift(event)}
+    on.pointermove={move_pointer(event)}
+    on.pointerup={if @pointers.lift(event) { tap(event) }}
+    on.pointerleave={@hover = none}
     on.pointercancel={@pointers.cancel(event)}
     on.wheel.prevent={follow(gestures.wheel(event, always_zooms: true))}
   ></canvas>
+}
+
+fn citizen_under(event: PointerEvent) -> Citizen? {
+  camera = @standpoint.camera(event.width, event.height)
+  aim.citizen_at(booth.showing, camera, vectors.vec2(event.x, event.y))
+}
+
+fn tap(event: PointerEvent) {
+  if citizen_under(event) is some(victim) { booth.flatten(victim) }
+}
+
+fn move_pointer(event: PointerEvent) {
+  if @pointers.move(event) is some(motion) {
+    follow(motion)
+    @hover = none
+  } else if not event.touch {
+    @hover = event
+  }
 }
 
 fn follow(motion: gestures.Motion) {
@@ -30,9 +59,14 @@ fn follow(motion: gestures.Motion) {
 
 fn project(canvas: HTMLCanvasElement) {
   pen = canvas.get_context("2d") else return
+  var before = (await Window.next_frame()).to_int_clamped()
   loop {
-    now = await Window.next_frame()
-    show(canvas, pen, Frame { time: now.to_int_clamped(), gags: [] })
+    show(canvas, pen, booth.showing)
+    now = (await Window.next_frame()).to_int_clamped()
+
+    // A hidden tab gets no frames, and the film should wait for it.
+    booth.run(min(now - before, 250))
+    before = now
   }
 }
 
@@ -43,8 +77,11 @@ fn show(canvas: HTMLCanvasElement, pen: CanvasRenderingContext2D, frame: Frame) 
   sharpness = min(window.device_pixel_ratio, 2.0)
   resize(canvas, (width * sharpness).to_int_clamped(), (height * sharpness).to_int_clamped())
   pen.set_transform(sharpness, 0, 0, sharpness, 0, 0)
+
+  var scene = stage.scene_of(frame)
+  if @target is some(citizen) { monday.add_spotlight(edit scene, frame, citizen) }
   celluloid.paint_backdrop(pen, width, height)
-  painter.paint(pen, @standpoint.camera(width, height), stage.scene_of(frame))
+  painter.paint(pen, @standpoint.camera(width, height), scene)
   if not Window.matches_media("(prefers-reduced-motion: reduce)") {
     celluloid.paint_wear(pen, width, height, frame.time)
   }

@@ -1,7 +1,7 @@
 // Monday's people, who stroll about until something lands on them.
 import math { tau }
 import ../solid/geometry { Place, Point, at, heading, point, up }
-import ../solid/scene { Scene, white }
+import ../solid/scene { Scene, ring, white }
 import ../story/cast { Citizen }
 import ../story/frame { Frame, crawl_time, dazed_time, pinned_time }
 import ../story/gag { Gag }
@@ -118,4 +118,9 @@ fn add_dazed(edit scene: Scene, place: Place, costume: Costume, seconds: F64) {
     )
     scene.add(orbit.origin, [:patch(points, white)])
   }
+}
+
+// Picks out the citizen whom a click would flatten.
+pub fn add_spotlight(edit scene: Scene, frame: Frame, citizen: Citizen) {
+  scene.lay(:patch(ring(at(position_of(frame, citizen)), 1.25, 16), white), opacity: 0.6)
 }

@@ -1,0 +1,15 @@
+import ./stage/scenery
+import ./viewpoint { Viewpoint }
+
+test "pointing at a citizen finds them from any side, and pointing at Tuesday finds nobody" {
+  frame = Frame { time: each(0, 7000), gags: [] }
+  (width, height) = each((1280.0, 560.0), (390.0, 520.0))
+  camera = Viewpoint { turn: each(0.0, 1.5, 3.0, 4.5) }.camera(width, height)
+  for citizen in Citizen.all {
+    chest = camera.project(monday.position_of(frame, citizen) + up(1.2))
+    expect 0 < chest.x < width and 0 < chest.y < height
+    expect citizen_at(frame, camera, chest) == citizen
+  }
+
+  expect citizen_at(frame, camera, camera.project(scenery.tuesday)) is none
+}

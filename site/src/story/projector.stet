@@ -1,0 +1,32 @@
+// The projector: a reel, and the frame of it that's in the gate.
+import ./cast { Citizen }
+import ./frame { Frame }
+import ./reel { Reel }
+
+pub type Projector { pub readonly reel: Reel, pub readonly time: Int }
+  claim 0 <= @time <= @reel.length
+
+pub fn Projector.new() -> Projector { Projector { reel: Reel(), time: 0 } }
+
+pub fn Projector.showing(self) -> Frame { @reel.frame(@time) }
+
+pub fn Projector.is_replaying(self) -> Bool { @time < @reel.length }
+
+// Winds the film either way. Winding past its end shoots more.
+pub fn Projector.wind_to(edit self, time: Int) {
+  claim @time == max(0, time) and @reel.length >= old @reel.length
+  claim @reel.gags == old @reel.gags
+
+  @reel.extend_to(time)
+  @time = max(0, time)
+}
+
+// The past can't be reshot, so a click during a replay cuts to the end of the film first.
+pub fn Projector.flatten(edit self, victim: Citizen) {
+  claim @reel.length == old @reel.length
+  claim @reel.gags.last() is some(gag) and gag.victim == victim and gag.ordered == @time
+  claim every time in 0..=@reel.length { @reel.frame(time) == (old @reel).frame(time) }
+
+  @time = @reel.length
+  @reel.flatten(victim)
+}
