@@ -5,6 +5,7 @@ import ../solid/scene { Scene, ring, white }
 import ../story/cast { Citizen }
 import ../story/frame { Frame, crawl_time, dazed_time, pinned_time }
 import ../story/gag { Gag }
+import ./effects
 import ./figure { Costume, Pose, add_figure }
 import ./motion { ease, mix, wobble }
 import ./scenery
@@ -112,11 +113,7 @@ fn add_dazed(edit scene: Scene, place: Place, costume: Costume, seconds: F64) {
 
   for star in 0..4 {
     orbit = at(place.origin + up(2.7)).turned(seconds * 6 + F64(star) * tau / 4).moved(0, 0, 0.75)
-    points = List.filled_by(
-      10,
-      i => orbit.rolled(tau * F64(i) / 10).point(0, if i % 2 == 0 { 0.26 } else { 0.11 }, 0),
-    )
-    scene.add(orbit.origin, [:patch(points, white)])
+    effects.add_star(edit scene, orbit.origin, 0.24, 0)
   }
 }
 

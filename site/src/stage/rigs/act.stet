@@ -1,0 +1,31 @@
+// What every rig has in common.
+import ../../solid/geometry { Point }
+import ../../story/gag { Gag, reset_time, work_time }
+import ../figure { Costume }
+import ../motion { ease }
+
+// Where things stand round a rig.
+pub data Site {
+  trigger: Point,   // What a runner has to strike.
+  approach: Point,  // A runner on the ground swerves toward this on the way.
+  hatch: Point,     // The trapdoor that a prop comes out of.
+  post: Point,      // Where the keeper waits,
+  dock: Point,      // and where they carry the prop.
+  keeper: Costume,
+}
+
+// A rig's two clocks, in seconds: one since its prop was found, and one since it was struck.
+pub data Act { found: F64, struck: F64 }
+
+pub const idle = Act { found: -100, struck: -100 }
+
+// What the second clock reads when the prop leaves, and when the rig is ready again.
+pub const release = F64(work_time) / 1000
+pub const ready = F64(work_time + reset_time) / 1000
+
+pub fn act_of(gag: Gag, time: Int) -> Act {
+  Act { found: F64(time - gag.found) / 1000, struck: F64(time - gag.struck()) / 1000 }
+}
+
+// Is 1 until the rig begins to be put right, and 0 when it has been.
+pub fn Act.disarray(self) -> F64 { 1 - ease(@struck, ready - 1.1, ready - 0.1) }
