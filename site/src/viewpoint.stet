@@ -6,7 +6,7 @@ import ./stage/motion { mix, ramp }
 import ./stage/scenery
 
 // `closeness` goes from 0, for the whole stage, to 1, for a close-up of Tuesday.
-pub data Viewpoint { turn: F64 = 0.0, pitch: F64 = 0.44, closeness: F64 = 0.0 }
+pub data Viewpoint { turn: F64 = 0.0, pitch: F64 = 0.52, closeness: F64 = 0.0 }
 
 pub fn Viewpoint.circle(edit self, turn: F64, pitch: F64) {
   @turn += turn

@@ -2,14 +2,26 @@
 import ../solid/scene { Scene }
 import ../story/cast { Citizen, Rig }
 import ../story/frame { Frame }
+import ./journey
+import ./keeper
 import ./monday
 import ./rigs/rigs
 import ./scenery
 
 pub fn scene_of(frame: Frame) -> Scene {
   var scene = Scene {}
-  scenery.add_scenery(edit scene, frame.since(0))
+  seconds = frame.since(0)
+  scenery.add_scenery(edit scene, seconds)
+  for rig in Rig.all {
+    act = rigs.current_act(frame, rig)
+    rigs.add_rig(edit scene, rig, act)
+    keeper.add_keeper(edit scene, rig, act, seconds)
+  }
+
+  for gag in frame.gags {
+    if journey.is_on_stage(gag, frame.time) { journey.add_journey(edit scene, gag, frame.time) }
+  }
+
   for citizen in Citizen.all { monday.add_citizen(edit scene, frame, citizen) }
-  for rig in Rig.all { rigs.add_rig(edit scene, rig, rigs.current_act(frame, rig)) }
   scene
 }

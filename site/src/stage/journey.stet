@@ -1,0 +1,111 @@
+// A prop's journey, from Tuesday's trapdoor to the spot on Monday. There's one arc, and the date
+// line cuts it in two. The film shows the Monday part first, since that happened a day earlier.
+import math { tau }
+import ../solid/geometry { Place, Point, at, up }
+import ../solid/scene { Scene, black, ring, white }
+import ../story/gag { Gag }
+import ./effects
+import ./keeper
+import ./monday
+import ./motion { lob, mix, ramp, scatter }
+import ./props
+import ./rigs/act { act_of }
+import ./rigs/rigs
+
+const arc_height = 6.0
+const fade_time = 900
+
+// The path of a prop's middle. A part of it goes from 0 at the rig to 1 at the spot.
+pub data Arc { from: Point, to: Point }
+
+pub fn arc_of(gag: Gag) -> Arc {
+  middle = up(props.height_of(gag.prop) / 2)
+  cradle = rigs.cradle_of(gag.rig, act_of(gag, gag.thrown()))
+  Arc { from: cradle + middle, to: monday.spot_of(gag) + middle }
+}
+
+pub fn Arc.at(self, part: F64) -> Point { lob(@from, @to, arc_height, part) }
+
+// The part at which the arc crosses the date line.
+pub fn Arc.midnight(self) -> F64 { @from.x / (@from.x - @to.x) }
+
+fn progress(time: Int, from: Int, to: Int) -> F64 { ramp(F64(time), F64(from), F64(to)) }
+
+// A prop turns two somersaults on the way, and lands a little askew.
+fn in_flight(gag: Gag, part: F64) -> Place {
+  at(arc_of(gag).at(part))
+    .turned((scatter(gag.number) - 0.5) * 1.2 * part)
+    .rolled(2 * tau * part)
+    .moved(0, -props.height_of(gag.prop) / 2, 0)
+}
+
+fn middle_of(gag: Gag, place: Place) -> Point { place.point(0, props.height_of(gag.prop) / 2, 0) }
+
+// The prop as Monday sees it, from the click on.
+pub fn arriving(gag: Gag, time: Int) -> Place {
+  in_flight(gag, mix(arc_of(gag).midnight(), 1, progress(time, gag.ordered, gag.landed())))
+}
+
+// The prop as Tuesday sees it, from when it's found.
+pub fn departing(gag: Gag, time: Int) -> Place {
+  if time < gag.thrown() { return keeper.prop_place(gag.rig, act_of(gag, time)) }
+  in_flight(gag, progress(time, gag.thrown(), gag.settled()))
+}
+
+// Whether anything of a gag is left on the stage.
+pub fn is_on_stage(gag: Gag, time: Int) -> Bool { time < gag.settled() + fade_time }
+
+pub fn add_journey(edit scene: Scene, gag: Gag, time: Int) {
+  add_arrival(edit scene, gag, time)
+  if gag.found <= time < gag.settled() { add_departure(edit scene, gag, time) }
+}
+
+fn add_arrival(edit scene: Scene, gag: Gag, time: Int) {
+  place = arriving(gag, time)
+  age = F64(time - gag.landed()) / 1000
+  opacity = 1 - progress(time, gag.settled() + fade_time / 2, gag.settled() + fade_time)
+  if age < 0 {
+    props.add_prop(edit scene, gag, place)
+  } else {
+    props.add_wreck(edit scene, gag, place, age, opacity)
+  }
+
+  effects.add_dust(edit scene, place.origin, age, 2)
+  effects.add_dust(edit scene, place.origin, F64(time - gag.settled()) / 1000, 1.5)
+
+  // A long queue's trails would fill the sky, so each waits for Tuesday to find its prop.
+  if age < 3 or gag.found <= time { add_trail(edit scene, gag, time, opacity) }
+}
+
+// Once over the line it's in yesterday, so a double exposure shows the rest of the way.
+fn add_departure(edit scene: Scene, gag: Gag, time: Int) {
+  place = departing(gag, time)
+  props.add_prop(
+    edit scene,
+    gag,
+    place,
+    opacity: if middle_of(gag, place).x > 0 { 1.0 } else { 0.55 },
+  )
+  scene.shadow(place.origin, 0.7)
+}
+
+// Dots along as much of the arc as has been flown, and a hoop where it crosses the date line.
+fn add_trail(edit scene: Scene, gag: Gag, time: Int, opacity: F64) {
+  arc = arc_of(gag)
+  arrived = mix(arc.midnight(), 1, progress(time, gag.ordered, gag.landed()))
+  departed = progress(time, gag.thrown(), gag.settled())
+  for step in 1..48 {
+    part = F64(step) / 48
+    if part <= departed or arc.midnight() <= part <= arrived {
+      scene.dot(arc.at(part), 0.065, white, opacity: opacity)
+    }
+  }
+
+  hoop = at(arc.at(arc.midnight()))
+  rim = ring(hoop.turned(0.5).rolled(tau / 4), 0.85, 16)
+  scene.add(
+    hoop.origin,
+    [:cord(rim + [rim[0]], 0.08, white), :label(hoop.point(0, 1.1, 0), "{gag.number}")],
+    opacity: opacity,
+  )
+}

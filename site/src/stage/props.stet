@@ -1,0 +1,127 @@
+// The pie, the fish and the piano, whole and wrecked.
+import math { pi, tau }
+import ../solid/geometry { Place, at, point }
+import ../solid/scene { Scene, black, panel, white }
+import ../story/cast { Prop }
+import ../story/gag { Gag }
+import ./motion { hop, lob, ramp, scatter, wobble }
+
+pub table height_of(prop: Prop) -> F64 {
+  :pie   => 0.7
+  :fish  => 0.9
+  :piano => 1.5
+}
+
+// Draws a gag's prop with its number on it, so that anyone can see that it's the same one.
+pub fn add_prop(edit scene: Scene, gag: Gag, place: Place, opacity: F64 = 1.0) {
+  var model = Scene {}
+  match gag.prop {
+    :pie => add_pie(edit model, place)
+    :fish => add_fish(edit model, place)
+    :piano => add_piano(edit model, place)
+  }
+
+  top = place.moved(0, height_of(gag.prop) - 0.1, 0)
+  tag = top.point(0.25, 0.55, 0)
+  model.add(tag, [:cord([top.origin, tag], 0.04, black), :label(tag, "{gag.number}")])
+
+  for edit piece in model.pieces { piece.opacity = opacity }
+  scene.pieces.append(model.pieces)
+}
+
+fn add_pie(edit scene: Scene, place: Place) {
+  scene.lathe(place, [(0.0, 0.62), (0.26, 0.88)], 0.4, sides: 10)
+  scene.lathe(place, [(0.26, 0.78), (0.48, 0.6), (0.6, 0.2)], 1.15, sides: 10)
+  scene.dot(place.point(0, 0.7, 0), 0.14, black)
+}
+
+fn add_fish(edit scene: Scene, place: Place) {
+  spine = place.moved(0, 0.45, 0)
+  profile = [(-0.85, 0.12), (-0.1, 0.5), (0.55, 0.46), (1.1, 0.12)]
+  scene.lathe(spine.rolled(pi / 2).stretched(1, 1, 0.6), profile, 0.95)
+  for side in [-1.0, 1.0] {
+    cheek = spine.moved(-0.62, 0.02, 0.24 * side).turned(if side > 0 { 0.0 } else { pi })
+    scene.decorate(:face(panel(cheek, 0.16, 0.16), black))
+    scene.decorate(:face(panel(cheek.moved(0.3 * side, -0.28, 0), 0.04, 0.52), 0.3))
+  }
+
+  scene.sheet([spine.point(0.75, 0, 0), spine.point(1.4, -0.5, 0), spine.point(1.4, 0.5, 0)], 0.25)
+  scene.sheet(
+    [spine.point(-0.4, 0.45, 0), spine.point(0.45, 0.3, 0), spine.point(0.2, 0.8, 0)],
+    0.25,
+  )
+}
+
+fn add_piano(edit scene: Scene, place: Place) {
+  scene.block(place.moved(0, 0, -0.2), 1.8, 1.5, 0.6, 0.17)
+  scene.decorate(:face(panel(place.moved(0, 0.95, 0.1), 0.6, 0.4), white))
+
+  scene.block(place.moved(0, 0.62, 0.35), 1.8, 0.16, 0.5, 0.17)
+  keys = place.moved(0, 0.78, 0.58).tipped(-pi / 2)
+  scene.decorate(:face(panel(keys, 1.64, 0.46), white))
+  for x in [-0.66, -0.48, -0.14, 0.04, 0.22, 0.52, 0.7] {
+    scene.decorate(:face(panel(keys.moved(x, 0.2, 0), 0.07, 0.26), black))
+  }
+
+  for x in [-0.8, 0.8] {
+    scene.cord([place.point(x, 0, 0.5), place.point(x, 0.6, 0.5)], 0.12, black)
+  }
+}
+
+// Draws a prop that landed at `place`, `age` seconds ago, in the mess that it made.
+pub fn add_wreck(edit scene: Scene, gag: Gag, place: Place, age: F64, opacity: F64) {
+  squash = 0.55 * wobble(age, 0, 0.6, 3)
+  bounced = place.stretched(1 + squash, 1 - squash, 1 + squash)
+  match gag.prop {
+    :pie => {
+      add_splash(edit scene, place, age, white, opacity)
+      add_prop(edit scene, gag, bounced, opacity: opacity)
+    }
+    :fish => {
+      add_splash(edit scene, place, age, 0.5, opacity)
+      flop = hop(age.floor_mod(1.7), 1.3, 1.7)
+      add_prop(
+        edit scene,
+        gag,
+        bounced.moved(0, 0.5 * flop, 0).rolled(0.4 * flop),
+        opacity: opacity,
+      )
+    }
+    :piano => {
+      add_loose_keys(edit scene, place, age, opacity)
+      add_prop(edit scene, gag, bounced.rolled(0.2 * ramp(age, 0.5, 0.6)), opacity: opacity)
+    }
+  }
+}
+
+fn add_splash(edit scene: Scene, place: Place, age: F64, tone: F64, opacity: F64) {
+  outline = List.filled_by(22, i => {
+    reach = if i % 2 == 0 { 0.85 } else { 1.05 + 0.55 * scatter(i) }
+    place.turned(tau * F64(i) / 22).point(0, 0, reach * ramp(age, 0, 0.15))
+  })
+
+  scene.lay(:patch(outline, tone), opacity: opacity)
+
+  if age > 0.7 { return }
+  for i, tip in outline {
+    scene.dot(
+      lob(place.origin, place.origin.mix(tip, 1.8), 1 + 2 * scatter(i), age / 0.7),
+      0.1,
+      tone,
+    )
+  }
+}
+
+fn add_loose_keys(edit scene: Scene, place: Place, age: F64, opacity: F64) {
+  flown = ramp(age, 0, 0.8)
+  for i in 0..10 {
+    rest = place.turned(F64(i) * 2.4).point(0, 0, 1 + 0.6 * scatter(i))
+    key = at(lob(place.origin, rest, 1.5 + 2 * scatter(i + 20), flown)).turned(F64(i) + 9 * flown)
+    ends = [key.point(-0.18, 0, 0), key.point(0.18, 0, 0)]
+    scene.add(
+      key.origin,
+      [:cord(ends, 0.11, if i % 3 == 0 { black } else { white })],
+      opacity: opacity,
+    )
+  }
+}
