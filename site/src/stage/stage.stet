@@ -6,6 +6,7 @@ import ./journey
 import ./keeper
 import ./monday
 import ./rigs/rigs
+import ./runners
 import ./scenery
 
 pub fn scene_of(frame: Frame) -> Scene {
@@ -18,6 +19,7 @@ pub fn scene_of(frame: Frame) -> Scene {
     keeper.add_keeper(edit scene, rig, act, seconds)
   }
 
+  runners.add_runners(edit scene, frame)
   for gag in frame.gags {
     if journey.is_on_stage(gag, frame.time) { journey.add_journey(edit scene, gag, frame.time) }
   }

@@ -1,0 +1,147 @@
+// The goat, the barrel and the bucket, which carry an accident across Tuesday to a rig's trigger.
+import math { pi, tau }
+import ../solid/geometry { Place, Point, at, heading, up }
+import ../solid/scene { Scene, black, panel, white }
+import ../story/cast { Runner }
+import ../story/frame { Frame }
+import ../story/gag { Gag, run_time }
+import ./effects
+import ./motion { during, ease, hop, lob, ramp }
+import ./rigs/rigs
+import ./scenery { on_tuesday }
+
+// The seconds after it bolts at which a runner strikes, and is home again.
+const strike = F64(run_time) / 1000
+const homecoming = strike + 2.4
+
+// Debris has no home, since it comes from the rig before.
+pub table home_of(runner: Runner) -> Point? {
+  :goat   => on_tuesday(-0.9, 0, -1.5)
+  :barrel => on_tuesday(-0.8, 0, 0.5)
+  :bucket => on_tuesday(-5.7, 0, -0.6)
+  :debris => none
+}
+
+// The gag that a runner is away on, if any.
+fn errand(frame: Frame, runner: Runner) -> Gag? {
+  frame.gags.last_where(
+    gag => gag.cause.runner == runner and 0 <= frame.since(gag.bolted()) < homecoming
+  )
+}
+
+// Goes from 0 at home to 1 at the trigger, and back.
+fn progress(away: F64) -> F64 { ramp(away, 0, strike) - ease(away, strike, homecoming) }
+
+// A runner stops when its front touches the trigger.
+fn route(runner: Runner, gag: Gag, part: F64) -> Point {
+  home = home_of(runner) else panic("debris has no route")
+  site = rigs.site_of(gag.rig)
+  if runner == :bucket { return lob(home, site.trigger + up(0.2), 3.2, part) }
+
+  stop = site.trigger + (site.approach - site.trigger).normalize_or_zero() * 0.75
+  home.mix(site.approach, part).mix(site.approach.mix(stop, part), part)
+}
+
+// Where a runner is, and how many seconds it has been away.
+data Outing { place: Place, away: F64 }
+
+fn outing_of(frame: Frame, runner: Runner) -> Outing {
+  home = home_of(runner) else panic("debris has no outing")
+  gag = errand(frame, runner) else return Outing { place: at(home).turned(pi / 2), away: 0 }
+
+  away = frame.since(gag.bolted())
+  here = route(runner, gag, progress(away))
+  course = heading(here, route(runner, gag, progress(away) + 0.01))
+  swerve = ((course + pi / 2).floor_mod(tau) - pi) * during(away, 0, homecoming)
+  Outing { place: at(here).turned(pi / 2 + swerve), away }
+}
+
+pub fn position_of(frame: Frame, runner: Runner) -> Point { outing_of(frame, runner).place.origin }
+
+pub fn add_runners(edit scene: Scene, frame: Frame) {
+  add_goat(edit scene, outing_of(frame, :goat), frame.since(0))
+  add_barrel(edit scene, outing_of(frame, :barrel))
+  add_bucket(edit scene, outing_of(frame, :bucket))
+  add_wake(edit scene, frame, :goat)
+  add_wake(edit scene, frame, :barrel)
+  for gag in frame.gags {
+    effects.add_knock(
+      edit scene,
+      rigs.site_of(gag.rig).trigger + up(0.7),
+      frame.since(gag.struck()),
+    )
+  }
+}
+
+// Dust along the way that a runner came, which helps the eye to follow it.
+fn add_wake(edit scene: Scene, frame: Frame, runner: Runner) {
+  gag = errand(frame, runner) else return
+  for step in 0..6 {
+    part = F64(step) / 6
+    effects.add_dust(
+      edit scene,
+      route(runner, gag, part),
+      frame.since(gag.bolted()) - strike * part,
+      0.5,
+    )
+  }
+}
+
+fn add_goat(edit scene: Scene, outing: Outing, seconds: F64) {
+  away = outing.away
+  leap = 1.3 * hop(away, 0, 0.5) + 0.25 * hop(away, 0.5, 0.95) + 0.25 * hop(away, 0.95, strike)
+  about_turn = pi * during(away, strike + 0.4, homecoming)
+  body = outing.place.turned(about_turn)
+    .moved(0, 0.55 + leap, 0)
+    .tipped(0.35 * hop(away, strike - 0.3, strike + 0.3))
+  scene.block(body, 0.55, 0.5, 1.15, 1.1)
+  scene.cord([body.point(0, 0.45, -0.58), body.point(0, 0.75, -0.72)], 0.1, black)
+
+  stride = if away > 0 { 0.3 * (away * 20).sin() } else { 0.0 }
+  for (x, z) in [(-0.2, -0.45), (0.2, -0.45), (-0.2, 0.45), (0.2, 0.45)] {
+    scene.cord([body.point(x, 0, z), body.point(x, -0.5, z + stride * (x * z).sign())], 0.12, 0.2)
+  }
+
+  chewing = 0.3 + 0.15 * (seconds * 5).sin()
+  add_goat_head(
+    edit scene,
+    body.moved(0, 0.5, 0.72).tipped(chewing + during(away, 0.4, strike + 0.3)),
+  )
+  scene.shadow(body.origin, 0.7)
+}
+
+fn add_goat_head(edit scene: Scene, head: Place) {
+  scene.block(head, 0.34, 0.36, 0.6, 1.1)
+  for side in [-1.0, 1.0] {
+    scene.decorate(:face(panel(head.turned(side * pi / 2).moved(0, 0.18, 0.17), 0.08, 0.08), black))
+  }
+
+  for x in [-0.12, 0.12] {
+    scene.cord(
+      [head.point(x, 0.36, -0.1), head.point(x, 0.7, -0.22), head.point(x * 2, 0.74, -0.55)],
+      0.09,
+      black,
+    )
+  }
+
+  scene.cord([head.point(0, 0, 0.2), head.point(0, -0.28, 0.24)], 0.1, 0.3)
+}
+
+fn add_barrel(edit scene: Scene, outing: Outing) {
+  axle = outing.place.moved(0, 0.58, 0).tipped(2 * tau * progress(outing.away)).rolled(pi / 2)
+  scene.lathe(axle, [(-0.6, 0.44), (-0.25, 0.58), (0.25, 0.58), (0.6, 0.44)], 0.5, sides: 9)
+  scene.shadow(axle.origin, 0.7)
+}
+
+fn add_bucket(edit scene: Scene, outing: Outing) {
+  pail = outing.place.moved(0, 0.28, 0).tipped(3 * tau * progress(outing.away))
+  scene.lathe(pail, [(-0.28, 0.26), (0.28, 0.38)], 0.3, sides: 8)
+  scene.decorate(
+    :cord(
+      [pail.point(0, 0.28, -0.35), pail.point(0, 0.65, 0), pail.point(0, 0.28, 0.35)],
+      0.05,
+      black,
+    )
+  )
+  scene.shadow(pail.origin, 0.4)
+}
