@@ -2,12 +2,14 @@
 import ../solid/scene { Scene }
 import ../story/cast { Citizen, Rig }
 import ../story/frame { Frame }
+import ./debris
 import ./journey
 import ./keeper
 import ./monday
 import ./rigs/rigs
 import ./runners
 import ./scenery
+import ./sparks
 
 pub fn scene_of(frame: Frame) -> Scene {
   var scene = Scene {}
@@ -19,8 +21,10 @@ pub fn scene_of(frame: Frame) -> Scene {
     keeper.add_keeper(edit scene, rig, act, seconds)
   }
 
+  sparks.add_sparks(edit scene, frame)
   runners.add_runners(edit scene, frame)
   for gag in frame.gags {
+    debris.add_debris(edit scene, frame, gag)
     if journey.is_on_stage(gag, frame.time) { journey.add_journey(edit scene, gag, frame.time) }
   }
 

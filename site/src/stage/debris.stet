@@ -1,0 +1,68 @@
+// Each rig sheds something as it goes off. If another throw is owed by then, that's what starts the
+// next accident. Otherwise it falls in the sea.
+import math { tau }
+import ../solid/geometry { Point, at, point, up }
+import ../solid/scene { Scene, black }
+import ../story/frame { Frame }
+import ../story/gag { Gag }
+import ./effects
+import ./motion { lob }
+import ./rigs/act { act_of }
+import ./rigs/rigs
+import ./runners
+import ./scenery { sea_level, tuesday }
+
+const height = 3.6
+const bounce_seconds = 0.7
+
+data Toss { from: Point, to: Point, leaves: Int, arrives: Int }
+
+fn Toss.at(self, time: Int) -> Point {
+  lob(@from, @to, height, F64(time - @leaves) / F64(@arrives - @leaves))
+}
+
+fn toss_of(frame: Frame, gag: Gag) -> Toss {
+  from = rigs.debris_of(gag.rig, act_of(gag, gag.thrown()))
+  leaves = gag.thrown()
+
+  // Gags are numbered from 1, so this is the one after.
+  if frame.gags.get(gag.number) is some(next) and next.is_knock_on() {
+    if runners.home_of(next.cause.runner) is some(home) {
+      return Toss { from, to: home + up(1.1), leaves, arrives: next.bolted() }
+    }
+
+    return Toss {
+      from,
+      to: rigs.site_of(next.rig).trigger + up(0.6),
+      leaves,
+      arrives: next.struck(),
+    }
+  }
+
+  seaward = point(from.x - tuesday.x, 0, from.z * 2 + 3).normalize_or_zero()
+  Toss { from, to: tuesday + seaward * 9.4 + up(sea_level), leaves, arrives: leaves + 1200 }
+}
+
+pub fn add_debris(edit scene: Scene, frame: Frame, gag: Gag) {
+  if not (gag.thrown() <= frame.time < gag.cleared()) { return }
+
+  toss = toss_of(frame, gag)
+  spin = -frame.since(toss.leaves) * tau * 1.5
+  age = frame.since(toss.arrives)
+  if age < 0 {
+    rigs.add_debris(edit scene, gag.rig, at(toss.at(frame.time)).rolled(spin))
+    scene.shadow(toss.at(frame.time), 0.35)
+  } else if toss.to.y < 0 {
+    effects.add_dust(edit scene, toss.to, age, 0.9)
+  } else if age < bounce_seconds {
+    part = age / bounce_seconds
+    rebound = lob(toss.to, toss.to + point(-1, -0.6, 0.6), 1.2, part)
+    rigs.add_debris(edit scene, gag.rig, at(rebound).rolled(spin).scaled(1 - part.powi(4)))
+    effects.add_knock(edit scene, toss.to, age)
+  }
+
+  // A dotted tail ties one accident to the next.
+  for time in toss.leaves..min(frame.time, toss.arrives) by 40 {
+    scene.dot(toss.at(time), 0.055, black, opacity: 1 - frame.since(time) / 1.6)
+  }
+}
