@@ -1,6 +1,7 @@
 // The Pie From Tuesday: a silent comedy in which things land before they're thrown.
 import ./booth
 import ./screen { Screen }
+import ./title_card { TitleCard }
 
 live owed = booth.showing.owed()
 
@@ -18,6 +19,7 @@ view Page() {
     </header>
     <div class="screen">
       <Screen/>
+      <TitleCard/>
     </div>
   </main>
 }

@@ -72,3 +72,14 @@ test "dragging circles the stage" {
   // Monday's bright lawn has swung away from the left edge.
   expect before[5] > 160 and picture(tab)[5] < 130
 }
+
+fn card(tab: BrowserTab) -> List<Text> { tab.texts(css(".title-card > *")) }
+
+test "the first card says what to do, and the next is the victim's" {
+  tab = open_theater()
+  expect card(tab)[0] == "Click anyone on Monday."
+  click_at(tab, mayor)
+  wait(1s)
+  expect card(tab)[0] == "“This pie has not even been BAKED yet!”"
+  expect card(tab)[1].lower_ascii() == "the mayor of monday"
+}
