@@ -1,5 +1,6 @@
 // The Pie From Tuesday: a silent comedy in which things land before they're thrown.
 import ./booth
+import ./desk { Desk }
 import ./screen { Screen }
 import ./title_card { TitleCard }
 
@@ -21,5 +22,6 @@ view Page() {
       <Screen/>
       <TitleCard/>
     </div>
+    <Desk/>
   </main>
 }

@@ -83,3 +83,84 @@ test "the first card says what to do, and the next is the victim's" {
   expect card(tab)[0] == "“This pie has not even been BAKED yet!”"
   expect card(tab)[1].lower_ascii() == "the mayor of monday"
 }
+
+const crank = css(".crank")
+
+fn counter(tab: BrowserTab) -> Text { tab.texts(css(".counter")).join("") }
+
+// The tenths of a second on the counter, in the film's first minute.
+fn tenths(tab: BrowserTab) -> Int {
+  counter(tab).first_bytes(6).replace(":", "").replace(".", "").to_int() else panic("no time")
+}
+
+// Takes the crank at its top, and turns it by some quarters, clockwise if that's positive.
+fn turn_crank(tab: BrowserTab, quarters: Int) {
+  stops = [(0.0, -40.0), (40.0, 0.0), (0.0, 40.0), (-40.0, 0.0)]
+  tab.point_at(crank, 0, -40)
+  tab.pointer_down()
+  for step in 1..=quarters.abs() {
+    (x, y) = stops[(if quarters > 0 { step } else { -step }).floor_mod(4)]
+    tab.point_at(crank, x, y)
+  }
+
+  wait(200ms)
+}
+
+test "the film waits for a hand on the crank, goes back with it, and runs on when it's let go" {
+  tab = open_theater()
+  wait(2s)
+  start = tenths(tab)
+  turn_crank(tab, -2)
+  wait(1s)
+  expect tenths(tab) == start - 15 and counter(tab).contains(" of 0:02.")
+  tab.pointer_up()
+  wait(1s)
+  expect tenths(tab) == start - 5
+
+  turn_crank(tab, -8)
+  expect tenths(tab) == 0
+}
+
+test "cranking back and forward shows the same picture, card and debt, flicker and all" {
+  tab = open_theater()
+  tab.set_reduced_motion(false)
+  click_at(tab, mayor)
+  wait(1s)
+  tab.click("Pause")
+  wait(200ms)
+  first = (picture(tab), card(tab), debt(tab))
+
+  turn_crank(tab, 16)
+  tab.pointer_up()
+  expect picture(tab) != first.0 and debt(tab) == "Tuesday owes nothing."
+
+  turn_crank(tab, -16)
+  tab.pointer_up()
+  expect (picture(tab), card(tab), debt(tab)) == first
+}
+
+test "a click on a paused replay cuts to the end of the film, and leaves the past alone" {
+  tab = open_theater()
+  tab.click("Pause")
+  start = tenths(tab)
+  turn_crank(tab, 4)
+  tab.pointer_up()
+  turn_crank(tab, -4)
+  tab.pointer_up()
+
+  click_at(tab, mayor)
+  wait(500ms)
+  expect tenths(tab) == start + 35 and debt(tab) == "Tuesday owes 1 throw."
+  turn_crank(tab, -1)
+  expect debt(tab) == "Tuesday owes nothing."
+}
+
+test "the film runs on if a finger on the crank is interrupted" {
+  tab = open_theater()
+  tab.finger_down(crank, 0, -40)
+  start = tenths(tab)
+  wait(500ms)
+  tab.cancel_touch()
+  wait(500ms)
+  expect tenths(tab) == start + 5
+}

@@ -3,9 +3,28 @@ import ./story/cast { Citizen }
 import ./story/projector { Projector }
 
 pub var film = Projector()
+pub var is_paused = false
+
+// The motor waits while there's a hand on the crank.
+var is_held = false
+
 pub live showing = @film.showing()
 
-pub fn flatten(victim: Citizen) { @film.flatten(victim) }
+// Even a paused film starts again, so that the prop lands at once.
+pub fn flatten(victim: Citizen) {
+  @film.flatten(victim)
+  @is_paused = false
+}
 
 // Lets some milliseconds pass.
-pub fn run(elapsed: Int) { @film.wind_to(@film.time + elapsed) }
+pub fn run(elapsed: Int) {
+  if not @is_paused and not @is_held { wind(elapsed) }
+}
+
+pub fn wind(step: Int) { @film.wind_to(@film.time + step) }
+
+pub fn hold() { @is_held = true }
+
+pub fn let_go() { @is_held = false }
+
+pub fn toggle_pause() { @is_paused = not @is_paused }

@@ -1,0 +1,16 @@
+footer {
+  display: grid;
+  grid-template-columns: auto auto minmax(0, 1fr);
+  align-items: center;
+  gap: 0.5rem 1rem;
+  padding: 0.4rem 1.25rem 0.6rem;
+}
+
+.controls { display: grid; gap: 0.15rem; }
+.buttons { display: flex; flex-wrap: wrap; gap: 0.3rem; }
+.buttons button:first-child { min-width: 5.2rem; }
+
+p { margin: 0; }
+.hint { color: var(--pewter); font-style: italic; }
+.counter { font: 1.25rem "Courier New", "Liberation Mono", monospace; }
+.counter small { color: var(--pewter); font-size: 0.9rem; }
