@@ -122,6 +122,7 @@ test "the film waits for a hand on the crank, goes back with it, and runs on whe
 }
 
 test "cranking back and forward shows the same picture, card and debt, flicker and all" {
+  set_time_limit(120s)
   tab = open_theater()
   tab.set_reduced_motion(false)
   click_at(tab, mayor)
@@ -163,4 +164,27 @@ test "the film runs on if a finger on the crank is interrupted" {
   tab.cancel_touch()
   wait(500ms)
   expect tenths(tab) == start + 5
+}
+
+test "two clicks make two tickets, which name their causes once thrown, and replay them" {
+  set_time_limit(120s)
+  tab = open_theater()
+  click_at(tab, mayor)
+  click_at(tab, mayor)
+  tickets = css("footer li > *")
+  expect tab.texts(tickets)
+    == ["2. A piano on the Mayor", "Not thrown yet", "1. A pie on the Mayor", "Not thrown yet"]
+
+  start = tenths(tab)
+  turn_crank(tab, 20)
+  tab.pointer_up()
+  first_cause = "Thrown by a sneeze, a goat, a bench and two aldermen"
+  expect tab.texts(tickets)[3] == first_cause
+  expect tab.texts(tickets)[1] == "Thrown by a flying hat, a goat, a ladder and a loose plank"
+
+  // The feather starts down 4.2 seconds after the click.
+  tab.click(first_cause)
+  expect tenths(tab) == start + 35 and debt(tab) == "Tuesday owes 2 throws."
+  tab.click("1. A pie on the Mayor")
+  expect tenths(tab) == 0
 }

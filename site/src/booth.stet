@@ -23,6 +23,11 @@ pub fn run(elapsed: Int) {
 
 pub fn wind(step: Int) { @film.wind_to(@film.time + step) }
 
+pub fn replay(from: Int) {
+  @film.wind_to(from)
+  @is_paused = false
+}
+
 pub fn hold() { @is_held = true }
 
 pub fn let_go() { @is_held = false }

@@ -2,6 +2,7 @@
 import icons { Icon }
 import ./booth
 import ./crank { Crank }
+import ./tickets { Tickets }
 
 pub view Desk() {
   <footer>
@@ -22,6 +23,7 @@ pub view Desk() {
         </button>
       </div>
     </div>
+    <Tickets/>
   </footer>
 }
 

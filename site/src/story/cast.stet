@@ -15,7 +15,7 @@ pub type Prop = pie | fish | piano
 // The places where Tuesday puts a prop to keep it from being thrown. Each turns out to be a
 // catapult, which goes off when its trigger is struck, and sheds a piece of debris as it does.
 pub table Rig | debris: Str          | workings: Str {
-  bench       | "a flying hat"       | "a bench with a bad leg"
+  bench       | "a flying hat"       | "a bench and two aldermen"
   shed        | "a flying paint pot" | "a ladder and a loose plank"
   palm        | "a flying coconut"   | "a peg and a bent palm"
   cannon      | "a flying wheel"     | "a lantern and a cannon"

@@ -84,3 +84,16 @@ pub fn moral(count: Int) -> Str {
     else => "Tomorrow, as ever, was another day."
   }
 }
+
+// Everything that had a hand in a throw, in order.
+pub fn culprits(gag: Gag, before: Gag?) -> Text {
+  spark = match gag.cause.spark {
+    :sneeze => "a sneeze"
+    :bee => "a bee"
+    :temper => "a tantrum"
+    :debris => before?.rig.debris else panic("debris comes from the gag before")
+  }
+
+  runner = if gag.cause.runner == :debris { "" } else { "a {gag.cause.runner.name}, " }
+  "{spark}, {runner}{gag.rig.workings}"
+}

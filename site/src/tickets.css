@@ -1,0 +1,21 @@
+ol, .blurb { height: 6rem; margin: 0; }
+
+.blurb { align-content: center; justify-self: end; max-width: 34rem; color: var(--pewter); text-align: end; }
+
+ol { display: flex; gap: 0.5rem; padding: 0.2rem; overflow-x: auto; list-style: none; scrollbar-width: thin; }
+
+li { display: grid; grid-template-rows: auto 1fr; flex: 0 0 16rem; margin: 0; border: 1px solid #555; }
+li.owed { background: var(--silver); color: var(--soot); }
+
+li > * { display: block; margin: 0; padding: 0.15rem 0.6rem; font-size: 0.85rem; line-height: 1.15; }
+li p { align-content: center; font-style: italic; }
+
+button { color: inherit; text-align: start; white-space: normal; }
+button:hover { background: rgb(128 128 128 / 0.3); }
+button::after { content: "\a0↺" / ""; }
+button.landing { padding-block: 0.35rem; font-size: 0.95rem; font-weight: bold; border-bottom: 1px dashed #777; }
+
+@media (max-width: 50rem) {
+  ol, .blurb { grid-column: 1 / -1; }
+  .blurb { justify-self: center; font-size: 0.9rem; text-align: center; }
+}
