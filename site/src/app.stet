@@ -1,13 +1,14 @@
 // The Pie From Tuesday: a silent comedy in which things land before they're thrown.
 import ./booth
 import ./desk { Desk }
+import ./keys
 import ./screen { Screen }
 import ./title_card { TitleCard }
 
 live owed = booth.showing.owed()
 
 view Page() {
-  <main class="dark">
+  <main class="dark" on.keydown={keys.press(event)}>
     <header>
       <h1>"The Pie From Tuesday"</h1>
       <p class="debt" role="status">

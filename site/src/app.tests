@@ -188,3 +188,37 @@ test "two clicks make two tickets, which name their causes once thrown, and repl
   tab.click("1. A pie on the Mayor")
   expect tenths(tab) == 0
 }
+
+test "the keys flatten, crank and pause, and a held key drops only one prop" {
+  tab = open_theater()
+  start = tenths(tab)
+  tab.key_down("3")
+  tab.key_repeat("3")
+  tab.key_up("3")
+  expect tab.texts(css(".landing")) == ["1. A pie on the Duchess"]
+
+  tab.key_down("right")
+  tab.key_repeat("right")
+  tab.key_up("right")
+  tab.press("left")
+  wait(300ms)
+  expect tenths(tab) == start + 2
+  tab.press("p")
+  wait(300ms)
+  expect tenths(tab) == start + 5
+
+  tab.click("Help")
+  expect tab.is_visible("Flatten the Duchess")
+  tab.press("escape")
+  expect not tab.is_visible("Flatten the Duchess")
+}
+
+test "the close-up goes in, and two quick presses leave it where it was" {
+  tab = open_theater()
+  tab.click("Close-up")
+  wait(700ms)
+  expect tab.attribute("Close-up", "aria-pressed") == "true"
+  tab.double_click("Close-up")
+  wait(1400ms)
+  expect tab.attribute("Close-up", "aria-pressed") == "true"
+}

@@ -23,6 +23,12 @@ pub fn run(elapsed: Int) {
 
 pub fn wind(step: Int) { @film.wind_to(@film.time + step) }
 
+// Winds the film and leaves it there.
+pub fn inch(step: Int) {
+  wind(step)
+  @is_paused = true
+}
+
 pub fn replay(from: Int) {
   @film.wind_to(from)
   @is_paused = false

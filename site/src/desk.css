@@ -14,3 +14,5 @@ p { margin: 0; }
 .hint { color: var(--pewter); font-style: italic; }
 .counter { font: 1.25rem "Courier New", "Liberation Mono", monospace; }
 .counter small { color: var(--pewter); font-size: 0.9rem; }
+
+.buttons [aria-pressed="true"] { background: var(--silver); color: var(--soot); }

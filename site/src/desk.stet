@@ -2,6 +2,8 @@
 import icons { Icon }
 import ./booth
 import ./crank { Crank }
+import ./keys { Help }
+import ./screen
 import ./tickets { Tickets }
 
 pub view Desk() {
@@ -21,6 +23,10 @@ pub view Desk() {
             <Icon name={icons.pause}/> "Pause"
           }
         </button>
+        <button class="small" aria-pressed={screen.is_close_up} on.click={screen.toggle_close_up()}>
+          "Close-up"
+        </button>
+        <Help/>
       </div>
     </div>
     <Tickets/>

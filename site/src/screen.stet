@@ -7,6 +7,7 @@ import ./booth
 import ./celluloid
 import ./solid/painter
 import ./stage/monday
+import ./stage/motion { ease, mix }
 import ./stage/stage
 import ./story/cast { Citizen }
 import ./story/frame { Frame }
@@ -18,6 +19,22 @@ var hover: PointerEvent? = none
 
 // People stroll in and out from under a mouse that's keeping still.
 live target = if @hover is some(event) { citizen_under(event) } else { none }
+
+pub live is_close_up = @standpoint.closeness > 0.5
+
+pub fn circle(turn: F64) { @standpoint.circle(turn, 0) }
+
+pub action toggle_close_up() {
+  queue if running
+
+  (from, to) = (@standpoint.closeness, if @is_close_up { 0.0 } else { 1.0 })
+  start = await Window.next_frame()
+  var part = 0.0
+  while part < 1 {
+    part = ease(await Window.next_frame(), start, start + 450)
+    @standpoint.closeness = mix(from, to, part)
+  }
+}
 
 pub view Screen() {
   <canvas

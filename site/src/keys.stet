@@ -1,0 +1,61 @@
+// The keyboard, and the page of help that lists its keys.
+import widgets/dialog
+import widgets/shortcuts { Command }
+import ./booth
+import ./screen
+import ./story/cast { Citizen }
+
+type Order = flatten(Citizen) | crank(Int) | circle(F64) | pause | close_up | help
+
+const commands: List<Command<Order>> = [
+  Command { id: :crank(-200), label: "Crank back", keys: "left" },
+  Command { id: :crank(200), label: "Crank forward", keys: "right" },
+  Command { id: :pause, label: "Pause or play", keys: "p" },
+  Command { id: :circle(-0.1), label: "Circle left", keys: "a" },
+  Command { id: :circle(0.1), label: "Circle right", keys: "d" },
+  Command { id: :close_up, label: "Close-up of Tuesday", keys: "c" },
+  Command { id: :help, label: "Show this help", keys: "?" },
+  Command { id: :flatten(:mayor), label: "Flatten the Mayor", keys: "1" },
+  Command { id: :flatten(:vicar), label: "Flatten the Vicar", keys: "2" },
+  Command { id: :flatten(:duchess), label: "Flatten the Duchess", keys: "3" },
+  Command { id: :flatten(:baker), label: "Flatten the Baker", keys: "4" },
+  Command { id: :flatten(:constable), label: "Flatten the Constable", keys: "5" },
+  Command { id: :flatten(:sailor), label: "Flatten the Sailor", keys: "6" },
+]
+
+var listener = shortcuts.Listener()
+var shows_help = false
+
+pub fn press(event: KeyEvent) {
+  order = @listener.press(event, commands) else return
+  match order {
+    :crank(step) => booth.inch(step)
+    :circle(turn) => screen.circle(turn)
+    // Only those two go on while a key is held.
+    _ if event.repeat => {}
+    :flatten(victim) => booth.flatten(victim)
+    :pause => booth.toggle_pause()
+    :close_up => screen.toggle_close_up()
+    :help => @shows_help = true
+  }
+}
+
+pub view Help() {
+  <button class="small" on.click={@shows_help = true}>"Help"</button>
+  if @shows_help {
+    <dialog.Dialog aria-label="How to run the film" on.close={@shows_help = false}>
+      <h2 tabindex="-1" autofocus>"How to run the film"</h2>
+      <p>
+        "Click anyone on Monday, and something lands on them. Tuesday then owes the throw, which "
+        "has to go through the hoop with the same number. Click several people, and each accident "
+        "sets off the next."
+      </p>
+      <p>
+        "Drag the picture to circle the stage, and scroll or pinch to move closer. Turn the crank "
+        "counterclockwise to run the film back. A click during a replay cuts to the end of the film."
+      </p>
+      <shortcuts.Sheet commands={commands}/>
+      <button on.click={@shows_help = false}>"Close"</button>
+    </dialog.Dialog>
+  }
+}
