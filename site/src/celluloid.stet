@@ -1,7 +1,9 @@
 // The look of old film. Its flaws are worked out from the frame's time, so they rewind too.
 import browser
 import math { tau }
+import ./solid/camera { Camera }
 import ./solid/painter { gray }
+import ./stage/limelight { Limelight }
 import ./stage/motion { scatter }
 
 const frames_a_second = 16
@@ -12,6 +14,23 @@ pub fn paint_backdrop(pen: CanvasRenderingContext2D, width: F64, height: F64) {
   sky.add_color_stop(0.35, gray(0.62))
   sky.add_color_stop(1, gray(0.1))
   pen.fill_style = sky
+  pen.fill_rect(0, 0, width, height)
+}
+
+// Dims everything that the light isn't on.
+pub fn paint_limelight(
+  pen: CanvasRenderingContext2D,
+  width: F64,
+  height: F64,
+  camera: Camera,
+  light: Limelight,
+) {
+  center = camera.project(light.center)
+  radius = 3.6 * camera.scale(light.center)
+  shade = pen.create_radial_gradient(center.x, center.y, radius * 0.85, center.x, center.y, radius)
+  shade.add_color_stop(0, "rgb(255 255 255 / {0.06 * light.strength})")
+  shade.add_color_stop(1, "rgb(0 0 0 / {0.3 * light.strength})")
+  pen.fill_style = shade
   pen.fill_rect(0, 0, width, height)
 }
 

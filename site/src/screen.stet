@@ -6,6 +6,7 @@ import ./aim
 import ./booth
 import ./celluloid
 import ./solid/painter
+import ./stage/limelight
 import ./stage/monday
 import ./stage/motion { ease, mix }
 import ./stage/stage
@@ -94,11 +95,20 @@ fn show(canvas: HTMLCanvasElement, pen: CanvasRenderingContext2D, frame: Frame) 
   sharpness = min(window.device_pixel_ratio, 2.0)
   resize(canvas, (width * sharpness).to_int_clamped(), (height * sharpness).to_int_clamped())
   pen.set_transform(sharpness, 0, 0, sharpness, 0, 0)
+  paint_frame(pen, width, height, frame)
+}
 
+fn paint_frame(pen: CanvasRenderingContext2D, width: F64, height: F64, frame: Frame) {
+  camera = @standpoint.camera(width, height)
   var scene = stage.scene_of(frame)
   if @target is some(citizen) { monday.add_spotlight(edit scene, frame, citizen) }
+
   celluloid.paint_backdrop(pen, width, height)
-  painter.paint(pen, @standpoint.camera(width, height), scene)
+  painter.paint(pen, camera, scene)
+  if limelight.limelight_in(frame) is some(light) {
+    celluloid.paint_limelight(pen, width, height, camera, light)
+  }
+
   if not Window.matches_media("(prefers-reduced-motion: reduce)") {
     celluloid.paint_wear(pen, width, height, frame.time)
   }

@@ -15,13 +15,13 @@ import ./scenery { sea_level, tuesday }
 const height = 3.6
 const bounce_seconds = 0.7
 
-data Toss { from: Point, to: Point, leaves: Int, arrives: Int }
+pub data Toss { from: Point, to: Point, leaves: Int, arrives: Int }
 
-fn Toss.at(self, time: Int) -> Point {
+pub fn Toss.at(self, time: Int) -> Point {
   lob(@from, @to, height, F64(time - @leaves) / F64(@arrives - @leaves))
 }
 
-fn toss_of(frame: Frame, gag: Gag) -> Toss {
+pub fn toss_of(frame: Frame, gag: Gag) -> Toss {
   from = rigs.debris_of(gag.rig, act_of(gag, gag.thrown()))
   leaves = gag.thrown()
 

@@ -7,7 +7,7 @@ import ../story/gag { Gag }
 import ./effects
 import ./keeper
 import ./monday
-import ./motion { lob, mix, ramp, scatter }
+import ./motion { lob, mix, progress, scatter }
 import ./props
 import ./rigs/act { act_of }
 import ./rigs/rigs
@@ -28,8 +28,6 @@ pub fn Arc.at(self, part: F64) -> Point { lob(@from, @to, arc_height, part) }
 
 // The part at which the arc crosses the date line.
 pub fn Arc.midnight(self) -> F64 { @from.x / (@from.x - @to.x) }
-
-fn progress(time: Int, from: Int, to: Int) -> F64 { ramp(F64(time), F64(from), F64(to)) }
 
 // A prop turns two somersaults on the way, and lands a little askew.
 fn in_flight(gag: Gag, part: F64) -> Place {

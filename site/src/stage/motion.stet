@@ -5,6 +5,9 @@ import ../solid/geometry { Point, up }
 // Goes steadily from 0 to 1 as `time` goes from `from` to `to`.
 pub fn ramp(time: F64, from: F64, to: F64) -> F64 { ((time - from) / (to - from)).clamp(0, 1) }
 
+// Like `ramp`, for the film's own times.
+pub fn progress(time: Int, from: Int, to: Int) -> F64 { ramp(F64(time), F64(from), F64(to)) }
+
 // Like `ramp`, but it starts and stops gently.
 pub fn ease(time: F64, from: F64, to: F64) -> F64 {
   part = ramp(time, from, to)

@@ -33,7 +33,7 @@ fn errand(frame: Frame, runner: Runner) -> Gag? {
 fn progress(away: F64) -> F64 { ramp(away, 0, strike) - ease(away, strike, homecoming) }
 
 // A runner stops when its front touches the trigger.
-fn route(runner: Runner, gag: Gag, part: F64) -> Point {
+pub fn route(runner: Runner, gag: Gag, part: F64) -> Point {
   home = home_of(runner) else panic("debris has no route")
   site = rigs.site_of(gag.rig)
   if runner == :bucket { return lob(home, site.trigger + up(0.2), 3.2, part) }

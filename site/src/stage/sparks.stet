@@ -16,6 +16,16 @@ const mayor = on_tuesday(-6.5, 0, -0.6)
 const hive = on_tuesday(-5.7, 0, -3.4)
 const rump = on_tuesday(-1.5, 1.0, -1.5)
 
+// Where to look for a spark. Debris keeps moving.
+pub fn center_of(spark: Spark) -> Point? {
+  match spark {
+    :sneeze => sneezer + up(1.8)
+    :bee => hive.mix(rump, 0.6) + up(1)
+    :temper => mayor + up(1.2)
+    :debris => none
+  }
+}
+
 // The gag that a spark is busy with, if any.
 fn business(frame: Frame, spark: Spark) -> Gag? {
   frame.gags.last_where(

@@ -1,0 +1,48 @@
+// A light follows each accident from cause to effect, so that the eye knows where to look.
+import ../solid/geometry { Point, up }
+import ../story/frame { Frame }
+import ./debris
+import ./journey
+import ./motion { progress }
+import ./rigs/rigs
+import ./runners
+import ./sparks
+
+// `strength` goes from 0 to 1.
+pub data Limelight { center: Point, strength: F64 }
+
+// The light aims at the average of these moments round the present, so that it never jumps.
+const glances = 16
+const glance_gap = 30
+
+pub fn limelight_in(frame: Frame) -> Limelight? {
+  var total = up(0), found = 0
+  for glance in 0..glances {
+    if action_at(frame, frame.time + (glance - glances / 2) * glance_gap) is some(center) {
+      total = total + center
+      found += 1
+    }
+  }
+
+  if found == 0 { return none }
+  Limelight { center: total / F64(found), strength: F64(found) / F64(glances) }
+}
+
+fn action_at(frame: Frame, time: Int) -> Point? {
+  gag = try frame.gags.last_where(other => other.sparked <= time < other.settled())
+  arc = journey.arc_of(gag)
+  if time >= gag.thrown() { return arc.at(progress(time, gag.thrown(), gag.settled())) }
+  if time >= gag.struck() {
+    return (rigs.site_of(gag.rig).trigger + up(1)).mix(
+      arc.from,
+      progress(time, gag.struck(), gag.thrown()).powi(2),
+    )
+  }
+
+  if time >= gag.bolted() and gag.cause.runner != :debris {
+    return runners.route(gag.cause.runner, gag, progress(time, gag.bolted(), gag.struck()))
+      + up(0.7)
+  }
+
+  sparks.center_of(gag.cause.spark) else debris.toss_of(frame, frame.gags[gag.number - 2]).at(time)
+}
