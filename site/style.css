@@ -5,6 +5,7 @@
 :root {
   --font-sans: Georgia, "Liberation Serif", serif;
   --font-heading: var(--font-sans);
+  --font-size: 1rem;
   --radius: 2px;
   --soot: #0c0c0c;
   --silver: #ececec;
@@ -17,6 +18,7 @@ main {
   display: grid;
   grid-template: auto minmax(15rem, 1fr) auto / minmax(0, 1fr);
   height: 100dvh;
+  background: var(--soot);
 }
 
 header {
@@ -55,3 +57,11 @@ h1 { margin: 0; font-size: 1.35rem; letter-spacing: 0.14em; text-transform: uppe
   box-shadow: inset 0 0 1.2rem 0.4rem var(--soot);
   pointer-events: none;
 }
+
+/* Where there's room, the heading lies over the corners of the sky. */
+@media (min-width: 44rem) {
+  main { grid-template-rows: minmax(15rem, 1fr) auto; }
+  main > header { position: absolute; z-index: 1; inset: 0 0 auto; text-shadow: 0 0 0.4rem #000; pointer-events: none; }
+}
+
+dialog p { color: var(--silver); }

@@ -13,7 +13,8 @@ pub fn citizen_at(frame: Frame, camera: Camera, pixel: Pixel) -> Citizen? {
   var least_miss = F64.infinity()
   for citizen in Citizen.all {
     feet = monday.position_of(frame, citizen)
-    (low, high) = if monday.is_flat(frame, citizen) { (0.0, 0.6) } else { (0.5, 2.1) }
+    lift = monday.footing(frame, feet)
+    (low, high) = if monday.is_flat(frame, citizen) { (0.0, 0.6) } else { (lift + 0.5, lift + 2.1) }
     miss = distance_to_line(pixel, camera.project(feet + up(low)), camera.project(feet + up(high)))
     if miss < min(least_miss, max(finger_reach, 0.9 * camera.scale(feet))) {
       nearest = citizen

@@ -62,15 +62,17 @@ test "a drag that starts on someone doesn't flatten them, even if it ends there 
 
 test "dragging circles the stage" {
   tab = open_theater()
-  before = picture(tab)
+  box = tab.bounding_box(canvas)
+  lawn = Viewpoint {}.camera(box.width, box.height).project(point(12, 0, 6.8))
+  expect tab.color_at(canvas, lawn.x, lawn.y).r > 160
   tab.point_at(canvas, 300, 100)
   tab.pointer_down()
   tab.point_at(canvas, 560, 100)
   tab.pointer_up()
   wait(200ms)
 
-  // Monday's bright lawn has swung away from the left edge.
-  expect before[5] > 160 and picture(tab)[5] < 130
+  // Tuesday's bright lawn has swung away from the right of the picture.
+  expect tab.color_at(canvas, lawn.x, lawn.y).r < 130
 }
 
 fn card(tab: BrowserTab) -> List<Text> { tab.texts(css(".title-card > *")) }

@@ -29,7 +29,7 @@ pub fn paint_limelight(
   radius = 3.6 * camera.scale(light.center)
   shade = pen.create_radial_gradient(center.x, center.y, radius * 0.85, center.x, center.y, radius)
   shade.add_color_stop(0, "rgb(255 255 255 / {0.06 * light.strength})")
-  shade.add_color_stop(1, "rgb(0 0 0 / {0.3 * light.strength})")
+  shade.add_color_stop(1, "rgb(0 0 0 / {0.25 * light.strength})")
   pen.fill_style = shade
   pen.fill_rect(0, 0, width, height)
 }

@@ -16,3 +16,7 @@ p { margin: 0; }
 .counter small { color: var(--pewter); font-size: 0.9rem; }
 
 .buttons [aria-pressed="true"] { background: var(--silver); color: var(--soot); }
+
+@media (max-width: 50rem) {
+  footer { grid-template-columns: auto minmax(0, 1fr); column-gap: 0.6rem; padding-inline: 0.6rem; }
+}

@@ -4,14 +4,9 @@ import vectors
 import extra/gestures
 import ./aim
 import ./booth
-import ./celluloid
-import ./solid/painter
-import ./stage/limelight
-import ./stage/monday
+import ./picture { Picture }
 import ./stage/motion { ease, mix }
-import ./stage/stage
 import ./story/cast { Citizen }
-import ./story/frame { Frame }
 import ./viewpoint { Viewpoint }
 
 var standpoint = Viewpoint {}
@@ -77,9 +72,12 @@ fn follow(motion: gestures.Motion) {
 
 fn project(canvas: HTMLCanvasElement) {
   pen = canvas.get_context("2d") else return
+  var painted: Picture? = none
   var before = (await Window.next_frame()).to_int_clamped()
   loop {
-    show(canvas, pen, booth.showing)
+    wanted = picture_for(canvas)
+    if painted != wanted { wanted.paint(pen) }
+    painted = wanted
     now = (await Window.next_frame()).to_int_clamped()
 
     // A hidden tab gets no frames, and the film should wait for it.
@@ -88,34 +86,14 @@ fn project(canvas: HTMLCanvasElement) {
   }
 }
 
-fn show(canvas: HTMLCanvasElement, pen: CanvasRenderingContext2D, frame: Frame) {
-  (width, height) = (F64(canvas.client_width), F64(canvas.client_height))
-  if width < 1 or height < 1 { return }
-
-  sharpness = min(window.device_pixel_ratio, 2.0)
-  resize(canvas, (width * sharpness).to_int_clamped(), (height * sharpness).to_int_clamped())
-  pen.set_transform(sharpness, 0, 0, sharpness, 0, 0)
-  paint_frame(pen, width, height, frame)
-}
-
-fn paint_frame(pen: CanvasRenderingContext2D, width: F64, height: F64, frame: Frame) {
-  camera = @standpoint.camera(width, height)
-  var scene = stage.scene_of(frame)
-  if @target is some(citizen) { monday.add_spotlight(edit scene, frame, citizen) }
-
-  celluloid.paint_backdrop(pen, width, height)
-  painter.paint(pen, camera, scene)
-  if limelight.limelight_in(frame) is some(light) {
-    celluloid.paint_limelight(pen, width, height, camera, light)
+fn picture_for(canvas: HTMLCanvasElement) -> Picture {
+  Picture {
+    frame: booth.showing,
+    standpoint: @standpoint,
+    target: @target,
+    width: F64(canvas.client_width),
+    height: F64(canvas.client_height),
+    sharpness: min(window.device_pixel_ratio, 2.0),
+    flickers: not Window.matches_media("(prefers-reduced-motion: reduce)"),
   }
-
-  if not Window.matches_media("(prefers-reduced-motion: reduce)") {
-    celluloid.paint_wear(pen, width, height, frame.time)
-  }
-}
-
-// Setting a canvas's size is slow even when it's the same.
-fn resize(canvas: HTMLCanvasElement, width: Int, height: Int) {
-  if canvas.width != width { canvas.width = width }
-  if canvas.height != height { canvas.height = height }
 }

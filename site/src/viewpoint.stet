@@ -1,9 +1,22 @@
 // Where the viewer stands. It's no part of the film, so the crank doesn't move it.
-import vectors
-import ./solid/camera { Camera }
-import ./solid/geometry { point }
+import vectors { vec2 }
+import ./solid/camera { Camera, Pixel }
+import ./solid/geometry { Point, at, point }
+import ./solid/scene { ring }
 import ./stage/motion { mix, ramp }
-import ./stage/scenery
+import ./stage/scenery { monday, on_tuesday, tuesday }
+
+const focus = point(2, 1, 0)
+
+// This many pixels at the foot of the picture are left for the title cards.
+const card_room = 76.0
+
+// What has to be in the picture: the lawns, and the air that things fly through.
+const close_shot = ring(at(tuesday), 7.6, 16) + ring(at(on_tuesday(-0.5, 5, 0)), 5.5, 16)
+
+const wide_shot = ring(at(monday), 7.6, 16)
+  + ring(at(tuesday).stretched(10.2, 1, 8.6), 1, 16)
+  + ring(at(point(5.5, 9.4, -0.5)).stretched(11, 1, 4), 1, 16)
 
 // `closeness` goes from 0, for the whole stage, to 1, for a close-up of Tuesday.
 pub data Viewpoint { turn: F64 = 0.0, pitch: F64 = 0.52, closeness: F64 = 0.0 }
@@ -19,12 +32,31 @@ pub fn Viewpoint.approach(edit self, step: F64) { @closeness = (@closeness + ste
 // stage.
 pub fn Viewpoint.camera(self, width: F64, height: F64) -> Camera {
   tallness = ramp(height / width, 0.8, 1.3)
-  yaw = @turn - mix(0.06, 1.15, tallness)
-  pitch = @pitch + 0.22 * tallness
+  yaw = @turn - mix(0.06, 1.0, tallness)
+  pitch = @pitch + 0.2 * tallness
 
-  end_on = yaw.sin().powi(2)
-  across = mix(mix(35.5, 19.0, end_on), 17.0, @closeness)
-  down = mix(9.0 + mix(22.0, 38.0, end_on) * pitch.sin(), 6.0 + 14.0 * pitch.sin(), @closeness)
-  focus = point(mix(2.0, 0.0, end_on), 1.2, 0).mix(scenery.on_tuesday(-0.5, 0.8, 0), @closeness)
-  Camera(focus, yaw, pitch, vectors.vec2(width / 2, height / 2), min(width / across, height / down))
+  scout = Camera(focus, yaw, pitch, vec2(0.0, 0.0), 1)
+  room = vec2(width, height - card_room)
+  (wide, close) = (framing(scout, wide_shot, room), framing(scout, close_shot, room))
+  Camera(
+    focus,
+    yaw,
+    pitch,
+    wide.middle.mix(close.middle, @closeness),
+    mix(wide.scale, close.scale, @closeness),
+  )
+}
+
+data Framing { middle: Pixel, scale: F64 }
+
+// How to move and enlarge what `scout` sees, so that a shot just fills the room.
+fn framing(scout: Camera, shot: [Point], room: Pixel) -> Framing {
+  var low = scout.project(shot[0]), high = low
+  for landmark in shot {
+    low = low.min(scout.project(landmark))
+    high = high.max(scout.project(landmark))
+  }
+
+  scale = min(room.x / (high.x - low.x), room.y / (high.y - low.y))
+  Framing { middle: (room - (low + high) * scale) / 2, scale }
 }

@@ -48,6 +48,9 @@ fn paint_face(pen: CanvasRenderingContext2D, camera: Camera, corners: [Point], t
 
   lit = tone * (0.78 + 0.26 * normal.dot(sunlight) / normal.length())
   fill_polygon(pen, camera, corners, lit)
+
+  // Outlines take as long as the rest together, and only clutter a small face.
+  if normal.length() < 0.24 { return }
   pen.close_path()
   pen.line_width = 1
   pen.stroke_style = gray(lit * 0.62)

@@ -7,7 +7,8 @@ import ../story/frame { Frame, crawl_time, dazed_time, pinned_time }
 import ../story/gag { Gag }
 import ./effects
 import ./figure { Costume, Pose, add_figure }
-import ./motion { ease, mix, wobble }
+import ./motion { ease, hop, mix, wobble }
+import ./props
 import ./scenery
 
 // Each citizen walks round an oval of their own, and takes `lap` seconds over it.
@@ -59,12 +60,28 @@ pub fn is_flat(frame: Frame, citizen: Citizen) -> Bool {
 
 fn risen(hit: Gag) -> Int { hit.ordered + pinned_time + crawl_time }
 
+// How far off the lawn someone's feet are. People jump when a prop lands, and clamber over wrecks.
+pub fn footing(frame: Frame, here: Point) -> F64 {
+  var highest = 0.0
+  for gag in frame.gags {
+    if not (gag.landed() <= frame.time < gag.cleared()) { continue }
+
+    age = frame.since(gag.landed())
+    solidity = ease(age, 0, 0.3) - ease(frame.since(gag.settled()), 0.4, 0.9)
+    climb = solidity * (1 - ease((here - spot_of(gag)).length(), 0.7, 1.25))
+    highest = max(highest, props.height_of(gag.prop) * max(0.9 * climb, 0.5 * hop(age, 0, 0.4)))
+  }
+
+  highest
+}
+
 pub fn add_citizen(edit scene: Scene, frame: Frame, citizen: Citizen) {
   here = position_of(frame, citizen)
   ahead = spot_after(citizen, frame.strolled(citizen) + 100)
 
   // The Mayor never takes his eyes off Tuesday.
-  place = at(here).turned(if citizen == :mayor { 1.1 } else { heading(here, ahead) })
+  place = at(here + up(footing(frame, here)))
+    .turned(if citizen == :mayor { 0.8 } else { heading(here, ahead) })
   costume = costume_of(citizen)
   seconds = frame.since(0) + F64(Int(citizen))
 

@@ -24,3 +24,12 @@ test "every prop lands on its victim, on Monday's lawn" (clicks: List<Click>) {
     expect (spot_of(gag) - scenery.monday).length() < 5.5
   }
 }
+
+test "people stand on a wreck only while it's there" {
+  reel = shoot_evenly(2, 0)
+  piano = reel.gags[1]
+  heights = [piano.ordered + 1, piano.thrown(), piano.cleared() - 1].map(
+    time => footing(reel.frame(time), spot_of(piano))
+  )
+  expect heights == [0.0, 1.35, 0.0]
+}

@@ -18,7 +18,7 @@ const homecoming = strike + 2.4
 pub table home_of(runner: Runner) -> Point? {
   :goat   => on_tuesday(-0.9, 0, -1.5)
   :barrel => on_tuesday(-0.8, 0, 0.5)
-  :bucket => on_tuesday(-5.7, 0, -0.6)
+  :bucket => on_tuesday(-5.9, 0, -1.6)
   :debris => none
 }
 

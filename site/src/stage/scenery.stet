@@ -1,7 +1,7 @@
 // The set: a round sea on a plinth, two islands, their banners, and the date line between them.
 import math { pi, tau }
 import ../solid/geometry { Place, Point, at, point, up }
-import ../solid/scene { Scene, black, panel, ring, skin, white }
+import ../solid/scene { Mark, Scene, black, panel, ring, skin, white }
 import ./motion { scatter }
 
 pub const monday = point(-7.6, 0, 0)
@@ -15,6 +15,8 @@ pub fn on_tuesday(x: F64, y: F64, z: F64) -> Point { tuesday + point(x, y, z) }
 pub fn add_scenery(edit scene: Scene, seconds: F64) {
   add_sea(edit scene, seconds)
   add_date_line(edit scene, seconds)
+  add_cloud(edit scene, point(-14.4, 4.6, -6), seconds)
+  add_cloud(edit scene, point(17.2, 4.6, -7), seconds + 2)
   add_island(edit scene, monday, 6.0)
   add_island(edit scene, tuesday, 8.0)
   add_banner(edit scene, at(monday + point(0, 0, -5.2)), "MONDAY", white, seconds)
@@ -47,9 +49,29 @@ fn add_date_line(edit scene: Scene, seconds: F64) {
     scene.lay(:cord([point(0, sea_level, z), point(0, sea_level, z + 0.7)], 0.14, white))
   }
 
-  buoy = at(point(0, sea_level, 8.6)).rolled(0.07 * (seconds * 1.7).sin())
+  buoy = at(point(0, sea_level, 6.4)).rolled(0.07 * (seconds * 1.7).sin())
   scene.lathe(buoy, [(0.0, 0.5), (0.3, 0.55), (0.9, 0.08)], 0.2)
   add_sign(edit scene, buoy.moved(0, 0.9, 0), 3.0, 0.7, "DATE LINE", white)
+}
+
+// A cardboard cloud, on wires.
+fn add_cloud(edit scene: Scene, middle: Point, seconds: F64) {
+  card = at(middle + up(12)).rolled(0.015 * seconds.sin()).moved(0, -12, 0)
+  var marks = List<Mark>()
+  for x in [-0.9, 0.9] {
+    marks.push(:cord([card.point(x, 0, 0), card.point(x, 22, 0)], 0.025, 0.25))
+  }
+
+  for (x, radius) in [(-1.1, 0.75), (0.0, 1.2), (1.2, 0.65)] {
+    marks.push(
+      :patch(
+        List.filled_by(6, i => card.moved(x, 0, 0).rolled(pi * F64(i) / 5).point(radius, 0, 0)),
+        0.93,
+      )
+    )
+  }
+
+  scene.add(middle, marks)
 }
 
 fn add_island(edit scene: Scene, middle: Point, radius: F64) {

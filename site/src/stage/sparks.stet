@@ -12,8 +12,8 @@ import ./runners
 import ./scenery { on_tuesday }
 
 const sneezer = on_tuesday(-2.9, 0, -0.8)
-const mayor = on_tuesday(-6.5, 0, -0.6)
-const hive = on_tuesday(-5.7, 0, -3.4)
+const mayor = on_tuesday(-6.7, 0, -1.6)
+const hive = on_tuesday(-5.3, 0, -5.4)
 const rump = on_tuesday(-1.5, 1.0, -1.5)
 
 // Where to look for a spark. Debris keeps moving.
@@ -106,7 +106,7 @@ fn add_gust(edit scene: Scene, sneezer_place: Place, part: F64) {
 }
 
 fn bee_position(time: F64, seconds: F64) -> Point {
-  circling = at(hive + up(1.5)).turned(seconds * 3).point(0, 0.15 * (seconds * 7).sin(), 0.6)
+  circling = at(hive + up(1.2)).turned(seconds * 3).point(0, 0.15 * (seconds * 7).sin(), 0.6)
   out = ramp(time, start_of(:sting), 0) - ease(time, 0, 2)
   loops = point((out * 3 * tau).sin(), (out * 3 * tau).cos(), 0) * hop(out, 0, 1) * 0.7
   lob(circling, rump, 2.2, out) + loops

@@ -10,15 +10,15 @@ import ./act { Act, Site, release }
 const axle = on_tuesday(-3.9, 0.6, 4.9)
 
 const powder = [
-  on_tuesday(-0.9, 0, 6.4), on_tuesday(-1.9, 0, 6.7), on_tuesday(-2.2, 0, 5.6),
+  on_tuesday(-0.5, 0, 6.8), on_tuesday(-1.9, 0, 6.9), on_tuesday(-2.5, 0, 5.8),
   on_tuesday(-3.3, 0, 4.9),
 ]
 
 pub const site = Site {
-  trigger: on_tuesday(-1.7, 0, 3.9),
-  approach: on_tuesday(2.4, 0, 1.2),
-  hatch: on_tuesday(-3.5, 0, 2.2),
-  post: on_tuesday(-4.7, 0, 2.0),
+  trigger: on_tuesday(-1.6, 0, 5.5),
+  approach: on_tuesday(1.4, 0, 1.2),
+  hatch: on_tuesday(-5.5, 0, 2.3),
+  post: on_tuesday(-6.7, 0, 3.2),
   dock: on_tuesday(-5.5, 0, 3.6),
   keeper: :constable,
 }
@@ -67,10 +67,10 @@ pub fn add_wheel(edit scene: Scene, hub: Place) {
 
 fn add_lamp(edit scene: Scene, act: Act) {
   post = at(site.trigger).rolled(0.3 * wobble(act.struck, 0, 1.4, 7))
-  scene.cord([post.origin, post.point(0, 2.9, 0), post.point(0.55, 2.9, 0.3)], 0.12, 0.15)
+  scene.cord([post.origin, post.point(0, 2.3, 0), post.point(0.55, 2.3, 0.3)], 0.12, 0.15)
 
   dropped = ramp(act.struck, 0, 0.6) * act.disarray()
-  lantern = at(lob(at(site.trigger).point(0.55, 2.45, 0.3), powder[0] + up(0.2), 1, dropped))
+  lantern = at(lob(at(site.trigger).point(0.55, 1.85, 0.3), powder[0] + up(0.2), 1, dropped))
     .rolled(4.5 * dropped)
   scene.dot(lantern.origin, 0.55, white, opacity: 0.35)
   scene.lathe(lantern, [(-0.25, 0.18), (0.2, 0.28)], 1.3, sides: 4)
