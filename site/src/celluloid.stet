@@ -30,8 +30,17 @@ pub fn paint_limelight(
   shade = pen.create_radial_gradient(center.x, center.y, radius * 0.85, center.x, center.y, radius)
   shade.add_color_stop(0, "rgb(255 255 255 / {0.06 * light.strength})")
   shade.add_color_stop(1, "rgb(0 0 0 / {0.25 * light.strength})")
+
+  pen.begin_path()
+  pen.rect(0, 0, width, height)
+  if light.second is some(pool) {
+    hole = camera.project(pool.center)
+    pen.move_to(hole.x, hole.y)
+    pen.arc(hole.x, hole.y, pool.radius * camera.scale(pool.center), 0, tau)
+  }
+
   pen.fill_style = shade
-  pen.fill_rect(0, 0, width, height)
+  pen.fill(:evenodd)
 }
 
 // Flicker, dust and scratches.

@@ -3,13 +3,14 @@ import ../solid/geometry { Point, up }
 import ../story/frame { Frame }
 import ./debris
 import ./journey
-import ./motion { progress }
+import ./motion { ease, progress }
 import ./rigs/rigs
 import ./runners
 import ./sparks
 
-// `strength` goes from 0 to 1.
-pub data Limelight { center: Point, strength: F64 }
+// `strength` goes from 0 to 1. A second, smaller light stays with a prop that's in the air.
+pub data Limelight { center: Point, strength: F64, second: Pool? }
+pub data Pool { center: Point, radius: F64 }
 
 // The light aims at the average of these moments round the present, so that it never jumps.
 const glances = 16
@@ -25,7 +26,20 @@ pub fn limelight_in(frame: Frame) -> Limelight? {
   }
 
   if found == 0 { return none }
-  Limelight { center: total / F64(found), strength: F64(found) / F64(glances) }
+  Limelight {
+    center: total / F64(found),
+    strength: F64(found) / F64(glances),
+    second: pool_on_prop(frame),
+  }
+}
+
+fn pool_on_prop(frame: Frame) -> Pool? {
+  gag = try frame.gags.last_where(other => other.thrown() <= frame.time < other.settled() + 300)
+  Pool {
+    center: journey.arc_of(gag).at(progress(frame.time, gag.thrown(), gag.settled())),
+    radius: 1.9
+      * (ease(frame.since(gag.thrown()), 0, 0.2) - ease(frame.since(gag.settled()), 0.1, 0.3)),
+  }
 }
 
 fn action_at(frame: Frame, time: Int) -> Point? {

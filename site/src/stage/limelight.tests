@@ -7,6 +7,9 @@ test "the light comes on for an accident, is at each trigger when it's struck, a
   for gag in reel.gags {
     light = limelight_in(reel.frame(gag.struck())) else panic("it's off")
     expect light.strength == 1.0 and (light.center - rigs.site_of(gag.rig).trigger).length() < 2
+
+    pool = limelight_in(reel.frame(gag.settled()))?.second else panic("the prop is in the dark")
+    expect (pool.center - monday.spot_of(gag)).length() < 1 and pool.radius == 1.9
   }
 
   last = reel.gags[4]

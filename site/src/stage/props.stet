@@ -30,7 +30,7 @@ pub fn add_prop(edit scene: Scene, gag: Gag, place: Place, opacity: F64 = 1.0) {
 }
 
 fn add_pie(edit scene: Scene, place: Place) {
-  scene.lathe(place, [(0.0, 0.62), (0.26, 0.88)], 0.4, sides: 10)
+  scene.lathe(place, [(0.0, 0.62), (0.26, 0.88)], 0.65, sides: 10)
   scene.lathe(place, [(0.26, 0.78), (0.48, 0.6), (0.6, 0.2)], 1.15, sides: 10)
   scene.dot(place.point(0, 0.7, 0), 0.14, black)
 }
