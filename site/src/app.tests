@@ -1,7 +1,9 @@
 import test_tabs { BrowserTab, css, open_tab, wait }
+import ./solid/camera { Pixel }
 import ./solid/geometry { Point, point }
 import ./viewpoint { Viewpoint }
 
+// These all paint in Chromium with no GPU, several at once, so each is given plenty of time.
 with test_tabs
 
 const canvas = css("canvas")
@@ -24,9 +26,13 @@ fn open_theater() -> BrowserTab {
 // Wherever he has strolled to in the first second or so, the Mayor's chest is about here.
 const mayor = point(-2.9, 1.2, 1.6)
 
-fn point_at(tab: BrowserTab, spot: Point) {
+fn pixel_of(tab: BrowserTab, spot: Point) -> Pixel {
   box = tab.bounding_box(canvas)
-  pixel = Viewpoint {}.camera(box.width, box.height).project(spot)
+  Viewpoint {}.camera(box.width, box.height).project(spot)
+}
+
+fn point_at(tab: BrowserTab, spot: Point) {
+  pixel = pixel_of(tab, spot)
   tab.point_at(canvas, pixel.x, pixel.y)
 }
 
@@ -39,6 +45,7 @@ fn click_at(tab: BrowserTab, spot: Point) {
 fn debt(tab: BrowserTab) -> Text { tab.texts(css(".debt")).join("") }
 
 test "a click on someone on Monday puts Tuesday in debt, and a click elsewhere doesn't" {
+  set_time_limit(120s)
   tab = open_theater()
   click_at(tab, point(9, 1, 0))
   wait(200ms)
@@ -50,6 +57,7 @@ test "a click on someone on Monday puts Tuesday in debt, and a click elsewhere d
 }
 
 test "a drag that starts on someone doesn't flatten them, even if it ends there too" {
+  set_time_limit(120s)
   tab = open_theater()
   point_at(tab, mayor)
   tab.pointer_down()
@@ -61,9 +69,9 @@ test "a drag that starts on someone doesn't flatten them, even if it ends there 
 }
 
 test "dragging circles the stage" {
+  set_time_limit(120s)
   tab = open_theater()
-  box = tab.bounding_box(canvas)
-  lawn = Viewpoint {}.camera(box.width, box.height).project(point(12, 0, 6.8))
+  lawn = pixel_of(tab, point(12, 0, 6.8))
   expect tab.color_at(canvas, lawn.x, lawn.y).r > 160
   tab.point_at(canvas, 300, 100)
   tab.pointer_down()
@@ -78,6 +86,7 @@ test "dragging circles the stage" {
 fn card(tab: BrowserTab) -> List<Text> { tab.texts(css(".title-card > *")) }
 
 test "the first card says what to do, and the next is the victim's" {
+  set_time_limit(120s)
   tab = open_theater()
   expect card(tab)[0] == "Click anyone on Monday."
   click_at(tab, mayor)
@@ -109,6 +118,7 @@ fn turn_crank(tab: BrowserTab, quarters: Int) {
 }
 
 test "the film waits for a hand on the crank, goes back with it, and runs on when it's let go" {
+  set_time_limit(120s)
   tab = open_theater()
   wait(2s)
   start = tenths(tab)
@@ -143,6 +153,7 @@ test "cranking back and forward shows the same picture, card and debt, flicker a
 }
 
 test "a click on a paused replay cuts to the end of the film, and leaves the past alone" {
+  set_time_limit(120s)
   tab = open_theater()
   tab.click("Pause")
   start = tenths(tab)
@@ -159,6 +170,7 @@ test "a click on a paused replay cuts to the end of the film, and leaves the pas
 }
 
 test "the film runs on if a finger on the crank is interrupted" {
+  set_time_limit(120s)
   tab = open_theater()
   tab.finger_down(crank, 0, -40)
   start = tenths(tab)
@@ -192,6 +204,7 @@ test "two clicks make two tickets, which name their causes once thrown, and repl
 }
 
 test "the keys flatten, crank and pause, and a held key drops only one prop" {
+  set_time_limit(120s)
   tab = open_theater()
   start = tenths(tab)
   tab.key_down("3")
@@ -216,6 +229,7 @@ test "the keys flatten, crank and pause, and a held key drops only one prop" {
 }
 
 test "the close-up goes in, and two quick presses leave it where it was" {
+  set_time_limit(120s)
   tab = open_theater()
   tab.click("Close-up")
   wait(700ms)
@@ -223,4 +237,34 @@ test "the close-up goes in, and two quick presses leave it where it was" {
   tab.double_click("Close-up")
   wait(1400ms)
   expect tab.attribute("Close-up", "aria-pressed") == "true"
+}
+
+// How many points round the Mayor's feet are as white as cream.
+fn cream(tab: BrowserTab) -> Int {
+  List
+    .filled_by(9, i => pixel_of(tab, point(-3.3 + 0.1 * F64(i), 0.45, 1.9)))
+    .count(pixel => tab.color_at(canvas, pixel.x, pixel.y).r > 225)
+}
+
+test "on a phone, everything fits, and a tap puts a pie where the Mayor was" {
+  set_time_limit(120s)
+  tab = open_theater()
+  tab.resize(390, 800)
+  wait(100ms)
+  expect not tab.overflows_horizontally(css("html")) and cream(tab) < 3
+
+  pixel = pixel_of(tab, mayor)
+  tab.finger_down(canvas, pixel.x, pixel.y)
+  tab.finger_up()
+  wait(1200ms)
+  expect cream(tab) > 5
+}
+
+test "random use never breaks the page" {
+  set_time_limit(120s)
+  tab = open_theater()
+  tab.set_frame_rate(2)
+  for key in ["1", "2", "3"] { tab.press(key) }
+  tab.run_random_steps(25)
+  expect debt(tab).starts_with("Tuesday owes")
 }

@@ -1,0 +1,39 @@
+import ../solid/geometry { Point }
+import ../story/takes { shoot_evenly }
+
+// Where the labels with a number are drawn, apart from the one on its hoop.
+fn labels(frame: Frame, number: Int) -> List<Point> {
+  var found = List<Point>()
+  for piece in scene_of(frame).pieces {
+    for mark in piece.marks {
+      if mark is :label(center, words) and words == "{number}" and center.x.abs() > 1e-6 {
+        found.push(center)
+      }
+    }
+  }
+
+  found
+}
+
+test "a prop is drawn on Monday, then on Tuesday too, then twice on the spot, and then no more" {
+  reel = shoot_evenly(6, each(300, 15_000))
+  for gag in reel.gags {
+    expect labels(reel.frame(gag.ordered), gag.number).is_empty()
+    expect labels(reel.frame(gag.landed()), gag.number).map(label => label.x < 0) == [true]
+    expect labels(reel.frame(gag.thrown()), gag.number).map(label => label.x < 0) == [true, false]
+
+    meeting = labels(reel.frame(gag.settled() - 1), gag.number)
+    expect meeting.size == 2 and (meeting[0] - meeting[1]).length() < 1
+    expect labels(reel.frame(gag.cleared()), gag.number).is_empty()
+  }
+}
+
+test "no frame of a tangle has anything under the sea or off the stage" {
+  set_time_limit(120s)
+  reel = shoot_evenly(5, each(300, 9000))
+  for time in 0..reel.gags[4].cleared() by 170 {
+    for piece in scene_of(reel.frame(time)).pieces {
+      expect piece.center.y > -1 and piece.center.length() < 22
+    }
+  }
+}
