@@ -64,4 +64,10 @@ h1 { margin: 0; font-size: 1.35rem; letter-spacing: 0.14em; text-transform: uppe
   main > header { position: absolute; z-index: 1; inset: 0 0 auto; text-shadow: 0 0 0.4rem #000; pointer-events: none; }
 }
 
+/* A phone on its side has the controls beside the picture. */
+@media (min-width: 44rem) and (max-height: 30rem) {
+  main { grid-template-columns: minmax(0, 1fr) 12rem; }
+  main > header { right: 12rem; }
+}
+
 dialog p { color: var(--silver); }

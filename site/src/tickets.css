@@ -1,10 +1,10 @@
-ol, .blurb { height: 6rem; margin: 0; }
+ol, .blurb { min-height: 6rem; margin: 0; }
 
 .blurb { align-content: center; justify-self: end; max-width: 34rem; color: var(--pewter); text-align: end; }
 
 ol { display: flex; gap: 0.5rem; padding: 0.2rem; overflow-x: auto; list-style: none; scrollbar-width: thin; }
 
-li { display: grid; grid-template-rows: auto 1fr; flex: 0 0 16rem; margin: 0; border: 1px solid #555; }
+li { display: grid; grid-template-rows: auto 1fr; flex: 0 0 min(16rem, 100%); margin: 0; border: 1px solid #555; }
 li.owed { background: var(--silver); color: var(--soot); }
 
 li > * { display: block; margin: 0; padding: 0.15rem 0.6rem; font-size: 0.85rem; line-height: 1.15; }

@@ -8,9 +8,6 @@ import ./stage/scenery { monday, on_tuesday, tuesday }
 
 const focus = point(2, 1, 0)
 
-// This many pixels at the foot of the picture are left for the title cards.
-const card_room = 76.0
-
 // What has to be in the picture: the lawns, and the air that things fly through.
 const close_shot = ring(at(tuesday), 7.6, 16) + ring(at(on_tuesday(-0.5, 5, 0)), 5.5, 16)
 
@@ -36,7 +33,7 @@ pub fn Viewpoint.camera(self, width: F64, height: F64) -> Camera {
   pitch = @pitch + 0.2 * tallness
 
   scout = Camera(focus, yaw, pitch, vec2(0.0, 0.0), 1)
-  room = vec2(width, height - card_room)
+  room = vec2(width, height - card_room(height))
   (wide, close) = (framing(scout, wide_shot, room), framing(scout, close_shot, room))
   Camera(
     focus,
@@ -46,6 +43,9 @@ pub fn Viewpoint.camera(self, width: F64, height: F64) -> Camera {
     mix(wide.scale, close.scale, @closeness),
   )
 }
+
+// How many pixels at the foot of the picture are left for the title cards, which grow with it.
+fn card_room(height: F64) -> F64 { (0.14 * height).clamp(80, 125) }
 
 data Framing { middle: Pixel, scale: F64 }
 

@@ -12,7 +12,7 @@ test "every trigger and arc is in the picture and above the title cards, from an
       arc = List.filled_by(21, i => journey.arc_of(gag).at(F64(i) / 20))
       for spot in arc + [rigs.site_of(gag.rig).trigger] {
         pixel = camera.project(spot)
-        expect 0 < pixel.x < width and 0 < pixel.y < height - card_room
+        expect 0 < pixel.x < width and 0 < pixel.y < height - card_room(height)
       }
     }
   }

@@ -2,7 +2,7 @@
 import math { tau }
 import ./geometry { Place, Point, point, up }
 
-// A tone is a gray, from 0 for black to 1 for white.
+// A tone is a gray, from 0 for black to 1 for white. One above 1 stays bright in the shade.
 pub const black = 0.08
 pub const white = 1.0
 

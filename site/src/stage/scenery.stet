@@ -54,21 +54,17 @@ fn add_date_line(edit scene: Scene, seconds: F64) {
   add_sign(edit scene, buoy.moved(0, 0.9, 0), 3.0, 0.7, "DATE LINE", white)
 }
 
-// A cardboard cloud, on wires.
+// A cardboard cloud on wires. It has no back, so it never hides the stage from someone behind it.
 fn add_cloud(edit scene: Scene, middle: Point, seconds: F64) {
   card = at(middle + up(12)).rolled(0.015 * seconds.sin()).moved(0, -12, 0)
   var marks = List<Mark>()
   for x in [-0.9, 0.9] {
-    marks.push(:cord([card.point(x, 0, 0), card.point(x, 22, 0)], 0.025, 0.25))
+    marks.push(:face(panel(card.moved(x, 0, 0), 0.015, 22), 0.4))
   }
 
-  for (x, radius) in [(-1.1, 0.75), (0.0, 1.2), (1.2, 0.65)] {
-    marks.push(
-      :patch(
-        List.filled_by(6, i => card.moved(x, 0, 0).rolled(pi * F64(i) / 5).point(radius, 0, 0)),
-        0.93,
-      )
-    )
+  for (x, radius) in [(0.0, 1.2), (-1.1, 0.75), (1.2, 0.65)] {
+    billow = List.filled_by(6, i => card.moved(x, 0, 0).rolled(pi * F64(i) / 5).point(radius, 0, 0))
+    marks.push(:face(billow, white))
   }
 
   scene.add(middle, marks)
