@@ -9,7 +9,7 @@ test "a knock-on is set off by debris that has flown from the rig before" (click
     if gag.cause.runner == :debris {
       expect (toss.at(gag.struck()) - rigs.site_of(gag.rig).trigger).length() < 0.7
     } else {
-      runner = runners.position_of(reel.frame(gag.bolted()), gag.cause.runner)
+      runner = runners.route(gag.cause.runner, gag, 0)
       expect (toss.at(gag.bolted()) - runner).length() < 1.2
     }
   }

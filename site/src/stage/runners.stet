@@ -56,8 +56,6 @@ fn outing_of(frame: Frame, runner: Runner) -> Outing {
   Outing { place: at(here).turned(pi / 2 + swerve), away }
 }
 
-pub fn position_of(frame: Frame, runner: Runner) -> Point { outing_of(frame, runner).place.origin }
-
 pub fn add_runners(edit scene: Scene, frame: Frame) {
   add_goat(edit scene, outing_of(frame, :goat), frame.since(0))
   add_barrel(edit scene, outing_of(frame, :barrel))

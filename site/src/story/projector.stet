@@ -23,7 +23,8 @@ pub fn Projector.wind_to(edit self, time: Int) {
 
 // The past can't be reshot, so a click during a replay cuts to the end of the film first.
 pub fn Projector.flatten(edit self, victim: Citizen) {
-  claim @reel.length == old @reel.length
+  claim @reel.length == old @reel.length and @reel.gags.size == old @reel.gags.size + 1
+  claim @reel.gags[..old @reel.gags.size] == old @reel.gags
   claim @reel.gags.last() is some(gag) and gag.victim == victim and gag.ordered == @time
   claim every time in 0..=@reel.length { @reel.frame(time) == (old @reel).frame(time) }
 

@@ -7,8 +7,12 @@ import ./plot
 pub type Reel { pub readonly gags: List<Gag>, pub readonly length: Int }
   claim @length >= 0
   claim every i, gag in @gags { gag.number == i + 1 and 0 <= gag.ordered <= @length }
-  // Everything lands before it's thrown, and is in its rig when the rig goes off.
-  claim every gag in @gags { plot.is_in_order(gag) and gag.landed() < gag.thrown() }
+  // The landing comes first, then the cause, and then the throw.
+  claim every gag in @gags {
+    gag.landed() <= gag.sparked <= gag.bolted() < gag.struck() < gag.thrown()
+  }
+  // A rig never goes off empty.
+  claim every gag in @gags { gag.landed() <= gag.found < gag.stowed() <= gag.struck() }
   // Tuesday can't stall. A throw comes within 12 seconds of its landing, or of the throw before it.
   claim every i, gag in @gags {
     gag.thrown() <= gag.landed() + 12_000
@@ -32,6 +36,9 @@ pub type Reel { pub readonly gags: List<Gag>, pub readonly length: Int }
 pub fn Reel.new() -> Reel { Reel { gags: [], length: 0 } }
 
 pub fn Reel.frame(self, time: Int) -> Frame {
+  claim result.time == time
+  claim every gag in @gags { result.gags.has(gag) == (gag.ordered < time) }
+
   Frame { time, gags: @gags.filter(gag => gag.ordered < time) }
 }
 
