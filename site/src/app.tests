@@ -190,7 +190,10 @@ test "two clicks make two tickets, which name their causes once thrown, and repl
     == ["2. A piano on the Mayor", "Not thrown yet", "1. A pie on the Mayor", "Not thrown yet"]
 
   start = tenths(tab)
-  turn_crank(tab, 20)
+  turn_crank(tab, 12)
+  tab.pointer_up()
+  expect tab.texts(tickets)[3] == "Not thrown yet"
+  turn_crank(tab, 8)
   tab.pointer_up()
   first_cause = "Thrown by a sneeze, a goat, a bench and two aldermen"
   expect tab.texts(tickets)[3] == first_cause
@@ -228,7 +231,7 @@ test "the keys flatten, crank and pause, and a held key drops only one prop" {
   expect not tab.is_visible("Flatten the Duchess")
 }
 
-test "the close-up goes in, and two quick presses leave it where it was" {
+test "the close-up goes in, two quick presses leave it there, and the wheel backs out" {
   set_time_limit(120s)
   tab = open_theater()
   tab.click("Close-up")
@@ -237,6 +240,9 @@ test "the close-up goes in, and two quick presses leave it where it was" {
   tab.double_click("Close-up")
   wait(1400ms)
   expect tab.attribute("Close-up", "aria-pressed") == "true"
+
+  for _ in 0..8 { tab.scroll_by(canvas, 0, 120) }
+  expect tab.attribute("Close-up", "aria-pressed") == "false"
 }
 
 // How many points round the Mayor's feet are as white as cream.

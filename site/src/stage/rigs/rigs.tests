@@ -1,3 +1,4 @@
+import ../../story/takes { shoot_evenly }
 import ./act { ready }
 
 fn centers(rig: Rig, act: Act) -> List<Point> {
@@ -19,4 +20,13 @@ test "a rig keeps still until it's struck, moves before it throws, and is put ba
   expect looks_same(rig, loaded(-5), loaded(-0.01))
   expect not looks_same(rig, loaded(-5), loaded(release - 0.1))
   expect looks_same(rig, idle, loaded(ready))
+}
+
+test "the rig that holds a prop is the one that goes off when it's thrown" {
+  reel = shoot_evenly(5, 15_000)
+  for gag in reel.gags {
+    frame = reel.frame(gag.thrown())
+    expect Rig.all.filter(rig => current_act(frame, rig) != idle) == [gag.rig]
+    expect current_act(frame, gag.rig).struck == release
+  }
 }
