@@ -13,6 +13,21 @@ pub table Thing | corners: Int | tone: F64 | marks: Int {
   piano | 4 | 0.17 | 7
   hoop | 17 | 1.0 | 2
   nose | 1 | 0.62 | 1
+  leg | 2 | 0.2 | 2
+  feather | 4 | 1.0 | 2
+  puff | 1 | 1.0 | 1
+  bee | 1 | 0.08 | 3
+  goat | 4 | 1.1 | 6
+  barrel | 9 | 0.5 | 29
+  bucket | 8 | 0.3 | 11
+  bowler | 6 | 0.12 | 14
+  paint_pot | 6 | 1.0 | 8
+  coconut | 6 | 0.14 | 20
+  wheel | 10 | 0.75 | 15
+  bench_leg | 4 | 0.3 | 6
+  ladder | 4 | 0.22 | 4
+  peg | 4 | 0.2 | 6
+  lamp_post | 3 | 0.15 | 1
 }
 
 // The thing that plays a prop or a runner.
@@ -76,4 +91,37 @@ pub fn Sighting.shift_from(self, other: Sighting) -> F64 {
   var most = 0.0
   for i, corner in @corners { most = max(most, (corner - other.corners[i]).length()) }
   most
+}
+
+// How near a point is to the line that joins up the corners.
+pub fn Sighting.reach_to(self, point: Point) -> F64 {
+  var least = (point - @corners[0]).length()
+  for i in 1..@corners.size {
+    (from, edge) = (@corners[i - 1], @corners[i] - @corners[i - 1])
+    part = ((point - from).dot(edge) / max(edge.length_squared(), 1e-12)).clamp(0, 1)
+    least = min(least, (point - from - edge * part).length())
+  }
+
+  least
+}
+
+// The gap between two things, from a corner of either to an edge of the other.
+pub fn Sighting.gap_to(self, other: Sighting) -> F64 {
+  var least = F64.infinity()
+  for corner in other.corners { least = min(least, @reach_to(corner)) }
+  for corner in @corners { least = min(least, other.reach_to(corner)) }
+  least
+}
+
+// Keeps an eye on one thing, which mustn't jump or vanish, and returns how it looks at the end.
+pub fn follow(reel: Reel, thing: Thing, take first: Sighting, from: Int, to: Int) -> Sighting {
+  var seen = first, time = from
+  while time != to {
+    time += (to - time).clamp(-40, 40)
+    next = nearest(stage_at(reel, time), thing, seen.middle)
+    if next.distance_to(seen.middle) > 0.7 { panic("the {thing.name} jumps at {time}") }
+    seen = next
+  }
+
+  seen
 }

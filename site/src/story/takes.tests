@@ -25,3 +25,9 @@ pub fn shoot_evenly(count: Int, gap: Int) -> Reel {
 
   reel
 }
+
+// Each fresh accident at each rig, one at a time.
+pub fn lone_accidents() -> Reel { shoot_evenly(20, 15_000) }
+
+// One fresh accident, and then each knock-on at each rig.
+pub fn tangle() -> Reel { shoot_evenly(21, 300) }
