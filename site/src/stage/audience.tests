@@ -28,6 +28,14 @@ pub table Thing | corners: Int | tone: F64 | marks: Int {
   ladder | 4 | 0.22 | 4
   peg | 4 | 0.2 | 6
   lamp_post | 3 | 0.15 | 1
+  bench_seat | 4 | 0.55 | 6
+  loose_plank | 4 | 0.5 | 6
+  frond | 3 | 0.36 | 2
+  cannon | 8 | 0.24 | 18
+  alderman | 6 | 0.3 | 17
+  rope | 2 | 1.0 | 1
+  lantern | 4 | 1.3 | 6
+  star | 11 | 0.08 | 2
 }
 
 // The thing that plays a prop or a runner.

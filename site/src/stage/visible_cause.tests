@@ -1,5 +1,6 @@
 // Every launch has a visible physical cause. These tests follow each link of that chain in what the
 // whole stage draws, for every cause at every rig.
+import ../solid/geometry { up }
 import ../story/cast { Cause, Rig }
 import ../story/gag { Gag }
 import ../story/reel { Reel }
@@ -16,6 +17,14 @@ table trigger_of(rig: Rig) -> Thing {
   :shed   => :ladder
   :palm   => :peg
   :cannon => :lamp_post
+}
+
+// The part of a rig that throws the prop.
+table arm_of(rig: Rig) -> Thing {
+  :bench  => :bench_seat
+  :shed   => :loose_plank
+  :palm   => :frond
+  :cannon => :cannon
 }
 
 table debris_of(rig: Rig) -> Thing {
@@ -117,4 +126,104 @@ test "a runner waits until it's set off, runs into the trigger, and goes home wi
     expect home.gap_to(trigger) > 1 and striking.gap_to(trigger) < touching
     expect follow(reel, thing, striking, gag.struck(), gag.thrown() + 1000).shift_from(home) < 1e-6
   }
+}
+
+// The trigger and every piece of the arm.
+fn workings(reel: Reel, gag: Gag, time: Int) -> List<Sighting> {
+  spot(stage_at(reel, time), arm_of(gag.rig)) + [trigger_at(reel, gag, time)]
+}
+
+fn is_at_rest(reel: Reel, gag: Gag, time: Int) -> Bool {
+  (now, at_first) = (workings(reel, gag, time), workings(reel, gag, 0))
+  now.size == at_first.size
+    and List.filled_by(now.size, i => now[i].shift_from(at_first[i])).all(shift => shift < 1e-6)
+}
+
+test "a rig is drawn at rest until its trigger gives way, and is at rest again for the next prop" {
+  reel = each(lone_accidents(), tangle())
+  for gag in reel.gags {
+    for time in [gag.found, gag.stowed(), gag.struck() - 130, gag.struck(), gag.cleared() - 1] {
+      expect is_at_rest(reel, gag, time)
+    }
+
+    expect trigger_at(reel, gag, gag.struck() + 300).shift_from(trigger_at(reel, gag, 0)) > 0.05
+  }
+}
+
+test "a prop rests on the rig's arm until that jerks, and only then leaves it" {
+  set_time_limit(120s)
+  reel = each(lone_accidents(), tangle())
+  for gag in reel.gags {
+    (thing, arm) = (thing_called(gag.prop.name), arm_of(gag.rig))
+    tip = spot(stage_at(reel, 0), arm).last() else panic("the {gag.rig.name} has no arm")
+    loaded = nearest(stage_at(reel, gag.stowed()), thing, tip.middle)
+    expect nearest(stage_at(reel, gag.struck()), thing, loaded.middle).shift_from(loaded) < 1e-6
+
+    var prop = loaded
+    for time in gag.struck()..=gag.thrown() by 50 {
+      scene = stage_at(reel, time)
+      prop = nearest(scene, thing, prop.middle)
+      expect spot(scene, arm).any(part => part.gap_to(prop) < touching)
+    }
+
+    poised = nearest(stage_at(reel, gag.thrown() - 300), arm, tip.middle)
+    expect spot(stage_at(reel, gag.thrown() + 100), arm).all(part => part.shift_from(poised) > 0.4)
+
+    flown = follow(reel, thing, prop, gag.thrown(), gag.thrown() + 400)
+    expect spot(stage_at(reel, gag.thrown() + 400), arm).all(part => part.gap_to(flown) > 1)
+  }
+}
+
+// How a thing that starts near a rig's trigger looks at each tenth of a second, from the strike to
+// the throw.
+fn watch(rig: Rig, thing: Thing) -> List<Sighting> {
+  reel = lone_accidents()
+  gag = first_at(reel, rig)
+  var seen = nearest(stage_at(reel, gag.struck()), thing, rigs.site_of(rig).trigger + up(2))
+  var strip: List<Sighting> = [seen]
+  for time in gag.struck()..gag.thrown() by 100 {
+    seen = follow(reel, thing, seen, time, time + 100)
+    strip.push(seen)
+  }
+
+  strip
+}
+
+fn first_at(reel: Reel, rig: Rig) -> Gag {
+  reel.gags.first_where(gag => gag.rig == rig) else panic("the {rig.name} is never used")
+}
+
+test "the bench loses its leg, and then the aldermen's weight brings their end down" {
+  (leg, alderman) = (watch(:bench, :bench_leg), watch(:bench, :alderman))
+  expect leg[5].distance_to(leg[0].middle) > 1.5
+  expect alderman[5].distance_to(alderman[0].middle) < 0.1
+  expect alderman[16].middle.y < alderman[0].middle.y - 0.6
+}
+
+test "the workman falls off his ladder onto the loose plank, which then goes down" {
+  (leg, plank) = (watch(:shed, :leg), watch(:shed, :loose_plank))
+  expect leg[0].gap_to(plank[0]) > 1 and leg[15].gap_to(plank[15]) < touching
+  expect plank[14].shift_from(plank[0]) < 1e-6 and plank[16].middle.y < plank[0].middle.y - 0.6
+}
+
+test "the peg is roped to the palm, and works out of the ground before the palm springs up" {
+  (peg, rope, frond) = (watch(:palm, :peg), watch(:palm, :rope), watch(:palm, :frond))
+  for tenth in 0..=16 {
+    expect rope[tenth].gap_to(peg[tenth]) < touching and rope[tenth].gap_to(frond[tenth]) < 0.01
+  }
+
+  expect peg[13].middle.y > peg[0].middle.y + 0.3 and frond[13].shift_from(frond[0]) < 1e-6
+  expect frond[16].middle.y > frond[0].middle.y + 1
+}
+
+test "the lantern falls, and a flame runs from it to the cannon" {
+  (lantern, cannon) = (watch(:cannon, :lantern), watch(:cannon, :cannon))
+  expect lantern[0].middle.y > 1.5 and lantern[6].middle.y < 0.3
+
+  reel = lone_accidents()
+  gag = first_at(reel, :cannon)
+  lit = nearest(stage_at(reel, gag.struck() + 610), :star, lantern[6].middle)
+  expect lit.gap_to(lantern[6]) < touching and lit.gap_to(cannon[6]) > 2
+  expect follow(reel, :star, lit, gag.struck() + 610, gag.thrown() - 1).gap_to(cannon[16])
+    < touching
 }
