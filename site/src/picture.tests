@@ -1,0 +1,102 @@
+// What the page really paints, in Chromium, against a model that's given the same clicks.
+import test_tabs { BrowserTab, css, open_tab, wait }
+import vectors { vec2 }
+import ./solid/camera { Camera, Pixel }
+import ./solid/slow_painter { blots_of, tone_at }
+import ./story/reel { Reel }
+
+with test_tabs
+
+const canvas = css("canvas")
+
+// A gray goes from 0 to 255.
+data Sample { pixel: Pixel, gray: F64 }
+
+// A tone under the limelight. It's none at the light's soft edge.
+fn lit(tone: F64, frame: Frame, camera: Camera, pixel: Pixel) -> F64? {
+  light = limelight.limelight_in(frame) else return tone
+  if light.second is some(pool) {
+    past_edge =
+      (pixel - camera.project(pool.center)).length() - pool.radius * camera.scale(pool.center)
+    if past_edge < -1.5 { return tone }
+    if past_edge < 1.5 { return none }
+  }
+
+  distance = (pixel - camera.project(light.center)).length() / camera.scale(light.center)
+  if distance < 3 { return tone + (1 - tone) * 0.06 * light.strength }
+  if distance < 3.7 { return none }
+  tone * (1 - 0.25 * light.strength)
+}
+
+// What the canvas should show at the center of each piece, wherever the model can tell.
+fn samples_of(frame: Frame, camera: Camera) -> List<Sample> {
+  scene = stage.scene_of(frame)
+  blots = blots_of(scene, camera)
+  scene.pieces.filter_map(piece => {
+    center = camera.project(piece.center)
+    pixel = vec2(center.x.floor(), center.y.floor())
+    middle = pixel + vec2(0.5, 0.5)
+    tone = try lit(try tone_at(blots, middle), frame, camera, middle)
+    some(Sample { pixel, gray: 255 * tone })
+  })
+}
+
+fn error_of(tab: BrowserTab, sample: Sample) -> F64 {
+  (F64(tab.color_at(canvas, sample.pixel.x, sample.pixel.y).r) - sample.gray).abs()
+}
+
+// The crank goes round once in three seconds.
+fn film_time(tab: BrowserTab) -> Int {
+  turned = tab.attribute(css(".crank g"), "transform") else panic("the crank doesn't turn")
+  degrees = turned.replace("rotate(", "").replace(")", "").to_float() else panic("no angle")
+  (degrees / 360 * 3000).round().to_int_clamped()
+}
+
+// The wheel winds up to a second at a time, in steps of three milliseconds.
+fn wind_near(tab: BrowserTab, time: Int) {
+  way = (time - film_time(tab)) / 3
+  for _ in 0..way.abs() / 300 { tab.scroll_by(css(".crank"), 0, F64(way.clamp(-300, 300))) }
+  tab.scroll_by(css(".crank"), 0, F64(way % 300))
+  wait(200ms)
+  expect (film_time(tab) - time).abs() < 3
+}
+
+test "the canvas shows the model's landing, accident and flight, going forward and going back" {
+  set_time_limit(300s)
+  tab = open_tab("/")
+  tab.resize(1280, 800)
+  tab.set_frame_rate(10)
+  tab.set_reduced_motion(true)
+  wait(200ms)
+
+  var reel = Reel()
+  for i, citizen in Citizen.all[..4] {
+    reel.extend_to(film_time(tab))
+    reel.flatten(citizen)
+    tab.press("{i + 1}")
+    wait(100ms)
+  }
+
+  tab.press("p")
+  box = tab.bounding_box(canvas)
+  camera = Viewpoint {}.camera(box.width.round(), box.height.round())
+  [pie, piano, fish, _] = reel.gags else panic("there are four gags")
+  for moment in [
+    pie.bolted() + 100,
+    piano.thrown() + 300,
+    fish.settled() - 500,
+    pie.thrown() + 600,
+    piano.landed(),
+  ] {
+    wind_near(tab, moment)
+    samples = samples_of(reel.frame(film_time(tab)), camera)
+    expect samples.size > 100
+    expect samples.filter(sample => error_of(tab, sample) > 4) == []
+  }
+
+  // Old film flickers by 6%, and has a few specks, but it hides nothing.
+  tab.set_reduced_motion(false)
+  wait(200ms)
+  errors = samples_of(reel.frame(film_time(tab)), camera).map(sample => error_of(tab, sample))
+  expect errors.count(error => error > 20) <= 2
+}
