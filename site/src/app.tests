@@ -1,6 +1,8 @@
 import test_tabs { BrowserTab, css, open_tab, wait }
 import ./solid/camera { Pixel }
 import ./solid/geometry { Point, point }
+import ./stage/rigs/rigs
+import ./story/cast { Rig }
 import ./viewpoint { Viewpoint }
 
 // These all paint in Chromium with no GPU, several at once, so each is given plenty of time.
@@ -93,6 +95,19 @@ test "the first card says what to do, and the next is the victim's" {
   wait(1s)
   expect card(tab)[0] == "“This pie has not even been BAKED yet!”"
   expect card(tab)[1].lower_ascii() == "the mayor of monday"
+}
+
+test "a title card keeps below every trigger, on a laptop and on a phone either way up" {
+  set_time_limit(120s)
+  tab = open_theater()
+  tab.press("2")
+  wait(1s)
+  expect card(tab)[0] == "“Forgive them, for they know not what they will do.”"
+  for (width, height) in [(1280, 800), (390, 800), (844, 390)] {
+    tab.resize(width, height)
+    top = tab.bounding_box(css(".title-card")).y - tab.bounding_box(canvas).y
+    for rig in Rig.all { expect pixel_of(tab, rigs.site_of(rig).trigger).y < top }
+  }
 }
 
 const crank = css(".crank")

@@ -1,6 +1,13 @@
+import ./solid/geometry { up }
+import ./solid/scene { Scene }
+import ./solid/slow_painter { blots_of, owner_at }
+import ./stage/audience { Thing, debris_of, stage_at, thing_called }
 import ./stage/journey
 import ./stage/rigs/rigs
-import ./story/takes { shoot_evenly }
+import ./stage/runners
+import ./story/gag { Gag }
+import ./story/reel { Reel }
+import ./story/takes { lone_accidents, shoot_evenly, tangle }
 
 test "every trigger and arc is in the picture and above the title cards, from any side" {
   (width, height) = each((1280.0, 560.0), (390.0, 520.0))
@@ -12,6 +19,93 @@ test "every trigger and arc is in the picture and above the title cards, from an
       arc = List.filled_by(21, i => journey.arc_of(gag).at(F64(i) / 20))
       for spot in arc + [rigs.site_of(gag.rig).trigger] {
         pixel = camera.project(spot)
+        expect 0 < pixel.x < width and 0 < pixel.y < height - card_room(height)
+      }
+    }
+  }
+}
+
+// Something that has to be seen just before `time`, and roughly where to look for it.
+data Clue { time: Int, thing: Thing, near: Point }
+
+fn clues_to(reel: Reel, gag: Gag) -> List<Clue> {
+  spark: Thing = match gag.cause.spark {
+    :sneeze => :puff
+    :bee => :bee
+    :temper => :leg
+    :debris => debris_of(reel.gags[gag.number - 2].rig)
+  }
+
+  runner = if gag.cause.runner == :debris { spark } else { thing_called(gag.cause.runner.name) }
+  trigger = rigs.site_of(gag.rig).trigger
+  home = runners.home_of(gag.cause.runner) else trigger
+  cradle = journey.arc_of(gag).from
+
+  (sparking, source) = match gag.cause {
+    // A gust is many puffs, which blow on over the runner after the lowest have gone into it.
+    :sneeze_at_goat | :sneeze_at_barrel => (gag.bolted() + 200, home + up(2))
+    :debris_on_trigger => (gag.struck() - 1, trigger)
+    else => (gag.bolted() - 1, home)
+  }
+
+  [
+    Clue { time: sparking, thing: spark, near: source },
+    Clue { time: gag.struck() - 1, thing: runner, near: trigger },
+    Clue { time: gag.bolted(), thing: audience.trigger_of(gag.rig), near: trigger },
+    Clue { time: gag.thrown() + 300, thing: thing_called(gag.prop.name), near: cradle },
+  ]
+}
+
+// The canvas on a laptop, on a phone, and on a phone on its side.
+const sizes = [(1280.0, 684.0), (390.0, 520.0), (652.0, 390.0)]
+
+// Whether at least a quarter of a thing's corners have nothing in front of them.
+fn shows(scene: Scene, camera: Camera, clue: Clue) -> Bool {
+  seen = audience.nearest(scene, clue.thing, clue.near)
+  blots = blots_of(scene, camera)
+  bare = seen.corners.count(
+    corner => owner_at(blots, camera.project(corner.mix(seen.middle, 0.02))) == seen.center
+  )
+  seen.distance_to(clue.near) < 6 and bare * 4 >= seen.corners.size
+}
+
+// A thing may pass behind someone for a moment, as the paint pot does behind Tuesday's baker.
+test "from the opening view, each spark, runner, trigger and prop shows as it does its part" {
+  set_time_limit(120s)
+  reel = each(lone_accidents(), tangle())
+  (width, height) = sizes[each(0..sizes.size)]
+  camera = Viewpoint {}.camera(width, height)
+  hidden = reel.gags
+    .flat_map(gag => clues_to(reel, gag))
+    .filter(
+      clue => [0, 100, 200, 300].count(ago => shows(stage_at(reel, clue.time - ago), camera, clue))
+        < 2
+    )
+  expect hidden == []
+}
+
+test "whatever has a part in an accident stays in the picture and above the cards, from any side" {
+  set_time_limit(120s)
+  reel = each(lone_accidents(), tangle())
+  var places = List<Point>()
+  for gag in reel.gags {
+    for time in gag.sparked..=gag.thrown() by 200 {
+      scene = stage_at(reel, time)
+      for thing in clues_to(reel, gag).map(clue => clue.thing) + [:feather, :lantern] {
+        for seen in audience.spot(scene, thing) {
+          if seen.middle.x > 0 { places.push(seen.middle) }
+        }
+      }
+    }
+  }
+
+  for (width, height) in sizes {
+    for step in 0..36 {
+      camera = Viewpoint { turn: F64(step / 3) * 0.52, pitch: [0.15, 0.52, 0.95][step % 3] }.camera(
+        width, height,
+      )
+      for place in places {
+        pixel = camera.project(place)
         expect 0 < pixel.x < width and 0 < pixel.y < height - card_room(height)
       }
     }

@@ -47,11 +47,19 @@ fn blot_of(mark: Mark, camera: Camera) -> Blot? {
 }
 
 fn polygon(corners: [Point], camera: Camera, tone: F64) -> Blot {
-  Blot { path: (corners + [corners[0]]).map(corner => camera.project(corner)), is_closed: true, tone }
+  Blot {
+    path: (corners + [corners[0]]).map(corner => camera.project(corner)),
+    is_closed: true,
+    tone,
+  }
 }
 
 fn stroke(points: [Point], camera: Camera, radius: F64, tone: F64?) -> Blot {
-  Blot { path: points.map(at => camera.project(at)), spread: radius * camera.scale(points[0]), tone }
+  Blot {
+    path: points.map(at => camera.project(at)),
+    spread: radius * camera.scale(points[0]),
+    tone,
+  }
 }
 
 // How many pixels inside the blot's edge a pixel is, which is negative outside it.

@@ -2,40 +2,41 @@
 // that draws them, so a thing that's restyled needs its row here changed too.
 import ../solid/geometry { Point, up }
 import ../solid/scene { Mark, Piece, Scene }
+import ../story/cast { Rig }
 import ../story/reel { Reel }
 import ./stage
 
 // Each thing is known by one of its pieces: by the corners and the tone of that piece's first mark,
 // and by how many marks it has.
 pub table Thing | corners: Int | tone: F64 | marks: Int {
-  pie | 10 | 0.65 | 12
-  fish | 6 | 0.95 | 24
-  piano | 4 | 0.17 | 7
-  hoop | 17 | 1.0 | 2
-  nose | 1 | 0.62 | 1
-  leg | 2 | 0.2 | 2
-  feather | 4 | 1.0 | 2
-  puff | 1 | 1.0 | 1
-  bee | 1 | 0.08 | 3
-  goat | 4 | 1.1 | 6
-  barrel | 9 | 0.5 | 29
-  bucket | 8 | 0.3 | 11
-  bowler | 6 | 0.12 | 14
-  paint_pot | 6 | 1.0 | 8
-  coconut | 6 | 0.14 | 20
-  wheel | 10 | 0.75 | 15
-  bench_leg | 4 | 0.3 | 6
-  ladder | 4 | 0.22 | 4
-  peg | 4 | 0.2 | 6
-  lamp_post | 3 | 0.15 | 1
-  bench_seat | 4 | 0.55 | 6
-  loose_plank | 4 | 0.5 | 6
-  frond | 3 | 0.36 | 2
-  cannon | 8 | 0.24 | 18
-  alderman | 6 | 0.3 | 17
-  rope | 2 | 1.0 | 1
-  lantern | 4 | 1.3 | 6
-  star | 11 | 0.08 | 2
+  pie           | 10           | 0.65      | 12
+  fish          | 6            | 0.95      | 24
+  piano         | 4            | 0.17      | 7
+  hoop          | 17           | 1.0       | 2
+  nose          | 1            | 0.62      | 1
+  leg           | 2            | 0.2       | 2
+  feather       | 4            | 1.0       | 2
+  puff          | 1            | 1.0       | 1
+  bee           | 1            | 0.08      | 3
+  goat          | 4            | 1.1       | 6
+  barrel        | 9            | 0.5       | 29
+  bucket        | 8            | 0.3       | 11
+  bowler        | 6            | 0.12      | 14
+  paint_pot     | 6            | 1.0       | 8
+  coconut       | 6            | 0.14      | 20
+  wheel         | 10           | 0.75      | 15
+  bench_leg     | 4            | 0.3       | 6
+  ladder        | 4            | 0.22      | 4
+  peg           | 4            | 0.2       | 6
+  lamp_post     | 3            | 0.15      | 1
+  bench_seat    | 4            | 0.55      | 6
+  loose_plank   | 4            | 0.5       | 6
+  frond         | 3            | 0.36      | 2
+  cannon        | 8            | 0.24      | 18
+  alderman      | 6            | 0.3       | 17
+  rope          | 2            | 1.0       | 1
+  lantern       | 4            | 1.3       | 6
+  star          | 11           | 0.08      | 2
 }
 
 // The thing that plays a prop or a runner.
@@ -43,8 +44,31 @@ pub fn thing_called(name: Str) -> Thing {
   Thing.from_name(name) else panic("nobody knows what a {name} looks like")
 }
 
-// `corners` has those of all the piece's marks, in the order that they're drawn.
-pub data Sighting { middle: Point, corners: List<Point> }
+pub table trigger_of(rig: Rig) -> Thing {
+  :bench  => :bench_leg
+  :shed   => :ladder
+  :palm   => :peg
+  :cannon => :lamp_post
+}
+
+// The part of a rig that throws the prop.
+pub table arm_of(rig: Rig) -> Thing {
+  :bench  => :bench_seat
+  :shed   => :loose_plank
+  :palm   => :frond
+  :cannon => :cannon
+}
+
+pub table debris_of(rig: Rig) -> Thing {
+  :bench  => :bowler
+  :shed   => :paint_pot
+  :palm   => :coconut
+  :cannon => :wheel
+}
+
+// `corners` has those of all the piece's marks, in the order that they're drawn, and `middle` is
+// their average. `center` is the piece's own, by which it's sorted.
+pub data Sighting { middle: Point, corners: List<Point>, center: Point }
 
 pub fn stage_at(reel: Reel, time: Int) -> Scene { stage.scene_of(reel.frame(time)) }
 
@@ -75,7 +99,7 @@ pub fn sighting_of(piece: Piece) -> Sighting {
   corners = piece.marks.flat_map(corners_of)
   var total = up(0)
   for corner in corners { total = total + corner }
-  Sighting { middle: total / F64(corners.size), corners }
+  Sighting { middle: total / F64(corners.size), corners, center: piece.center }
 }
 
 pub fn spot(scene: Scene, thing: Thing) -> List<Sighting> {

@@ -5,34 +5,14 @@ import ../story/cast { Cause, Rig }
 import ../story/gag { Gag }
 import ../story/reel { Reel }
 import ../story/takes { lone_accidents, tangle }
-import ./audience { Sighting, Thing, follow, nearest, spot, stage_at, thing_called }
+import ./audience {
+  Sighting, Thing, arm_of, debris_of, follow, nearest, spot, stage_at, thing_called, trigger_of,
+}
 import ./rigs/rigs
 
 // The pieces that things are known by can be this far apart when the things touch, since a goat
 // butts with its head and a post has some thickness.
 const touching = 0.35
-
-table trigger_of(rig: Rig) -> Thing {
-  :bench  => :bench_leg
-  :shed   => :ladder
-  :palm   => :peg
-  :cannon => :lamp_post
-}
-
-// The part of a rig that throws the prop.
-table arm_of(rig: Rig) -> Thing {
-  :bench  => :bench_seat
-  :shed   => :loose_plank
-  :palm   => :frond
-  :cannon => :cannon
-}
-
-table debris_of(rig: Rig) -> Thing {
-  :bench  => :bowler
-  :shed   => :paint_pot
-  :palm   => :coconut
-  :cannon => :wheel
-}
 
 fn only(reel: Reel, thing: Thing, time: Int) -> Sighting {
   [seen] = spot(stage_at(reel, time), thing) else panic("there isn't just one {thing.name}")
