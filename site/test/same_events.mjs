@@ -1,0 +1,74 @@
+#!/usr/bin/env node
+// Cranking backward and forward shows the same events. This compares every pixel of the built page's
+// canvas, with its title card and its count of throws. The tests run inside the page, where
+// browser/projectionist.js gives them their helpers.
+import { readFileSync } from "node:fs";
+import { runInPage } from "./browser/chromium.mjs";
+
+// A tangle at all four rigs, with a click in the middle of an accident and one during a replay.
+async function tangle() {
+  const end = 36_000;
+  const clicks = { 400: "1", 600: "2", 1000: "3", 1200: "3", 9000: "5" };
+  await firstPicture();
+  for (let time = 0; time < end; time += 200) {
+    expect(filmTime() === time, `the motor is at ${filmTime()} ms, and not at ${time}`);
+    await look();
+    if (clicks[time]) press(clicks[time]);
+    if (time === 15_000) {
+      await crankTo(8000);
+      press("6");
+    }
+
+    await tick(200);
+  }
+
+  // A blank or frozen page would be the same each time too.
+  const sights = [...seen.values()];
+  expect(new Set(sights.map((sight) => sight.picture)).size === end / 200, "two frames look alike");
+  expect(new Set(sights.map((sight) => sight.card)).size > 8, "there were too few title cards");
+  const debts = sights.map((sight) => sight.debt.match(/\d+/)?.[0] ?? "0");
+  const changes = debts.filter((debt, i) => debt !== debts[i - 1]).join(" ");
+  expect(changes === "0 1 2 3 4 5 4 3 4 3 2 1 0", `the debt went ${changes}`);
+
+  // Back by hand, forward by the motor, and then in leaps both ways.
+  for (let time = end - 200; time >= 0; time -= 200) {
+    await crankTo(time);
+    await look();
+  }
+
+  press("p");
+  for (let time = 200; time < end; time += 200) {
+    await tick(200);
+    await look();
+  }
+
+  for (let leap = 1; leap <= 30; leap++) {
+    await crankTo((leap * 13_400) % end);
+    await look();
+  }
+
+  expect(seen.size === end / 200, "the replay stopped between the frames that were shot");
+  return `${comparisons} frames were the same again`;
+}
+
+// Clicks have no limit, so this has more than anyone is likely to make.
+async function heap() {
+  const moments = [2000, 11_000, 400_000, 790_000, 820_000];
+  await firstPicture();
+  for (let click = 0; click < 200; click++) {
+    press(`${(click % 6) + 1}`);
+    if (click % 25 === 0) await tick(200);
+  }
+
+  for (const time of [...moments, ...moments.toReversed()]) {
+    await crankTo(time);
+    await look();
+  }
+
+  expect(seen.get(2000).debt === "Tuesday owes 200 throws.", seen.get(2000).debt);
+  expect(seen.get(820_000).debt === "Tuesday owes nothing.", seen.get(820_000).debt);
+  return `${comparisons} frames were the same again`;
+}
+
+const helpers = readFileSync(new URL("browser/projectionist.js", import.meta.url), "utf8");
+await runInPage(helpers, [tangle, heap]);
