@@ -38,3 +38,10 @@ pub fn Gag.cleared(self) -> Int { @thrown() + reset_time }
 
 // Whether the accident before this one sets it off.
 pub fn Gag.is_knock_on(self) -> Bool { @cause.spark == :debris }
+
+// No part of an accident is over too soon to be seen.
+pub proof fn can_be_followed(gag: Gag) {
+  claim gag.cause.runner == :debris or gag.sparked + 1000 <= gag.bolted()
+  claim gag.bolted() + 1000 <= gag.struck() and gag.struck() + 1000 <= gag.thrown()
+  claim gag.thrown() + 1000 <= gag.settled() <= gag.cleared()
+}

@@ -2,13 +2,21 @@
 import ./cast { Citizen }
 import ./frame { Frame }
 import ./reel { Reel }
+import ./gag
 
 pub type Projector { pub readonly reel: Reel, pub readonly time: Int }
   claim 0 <= @time <= @reel.length
 
 pub fn Projector.new() -> Projector { Projector { reel: Reel(), time: 0 } }
 
-pub fn Projector.showing(self) -> Frame { @reel.frame(@time) }
+pub fn Projector.showing(self) -> Frame {
+  claim result.time == @time
+  claim every gag: gag.Gag {
+    result.gags.has(gag) == (@reel.gags.has(gag) and gag.ordered < @time)
+  }
+
+  @reel.frame(@time)
+}
 
 pub fn Projector.is_replaying(self) -> Bool { @time < @reel.length }
 
@@ -16,6 +24,7 @@ pub fn Projector.is_replaying(self) -> Bool { @time < @reel.length }
 pub fn Projector.wind_to(edit self, time: Int) {
   claim @time == max(0, time) and @reel.length >= old @reel.length
   claim @reel.gags == old @reel.gags
+  claim every moment: Int { @reel.frame(moment) == (old @reel).frame(moment) }
 
   @reel.extend_to(time)
   @time = max(0, time)

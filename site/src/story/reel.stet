@@ -4,9 +4,13 @@ import ./frame { Frame }
 import ./gag { Gag }
 import ./plot
 
-pub type Reel { pub readonly gags: List<Gag>, pub readonly length: Int }
-  claim @length >= 0
+// A Size allows two million years of film, and leaves room to book a throw after the end of that.
+pub type Reel { pub readonly gags: List<Gag>, pub readonly length: Size }
   claim every i, gag in @gags { gag.number == i + 1 and 0 <= gag.ordered <= @length }
+  // Gags are kept in the order of their clicks.
+  claim every later in 0..@gags.size {
+    every earlier in 0..later { @gags[earlier].ordered <= @gags[later].ordered }
+  }
   // The landing comes first, then the cause, and then the throw.
   claim every gag in @gags {
     gag.landed() <= gag.sparked <= gag.bolted() < gag.struck() < gag.thrown()
@@ -32,12 +36,24 @@ pub type Reel { pub readonly gags: List<Gag>, pub readonly length: Int }
   claim every i, gag in @gags {
     if gag.is_knock_on() { i > 0 and @gags[i - 1].thrown() == gag.sparked }
   }
+  // Someone who's hit again before they can move is hit on the same spot.
+  claim every later in 0..@gags.size {
+    every earlier in 0..later {
+      if @gags[earlier].victim == @gags[later].victim
+          and @gags[later].ordered <= @gags[earlier].landed() {
+        @gags[earlier].strolled == @gags[later].strolled
+      }
+    }
+  }
 
 pub fn Reel.new() -> Reel { Reel { gags: [], length: 0 } }
 
 pub fn Reel.frame(self, time: Int) -> Frame {
   claim result.time == time
   claim every gag in @gags { result.gags.has(gag) == (gag.ordered < time) }
+
+  // It makes up no gag, and keeps each in its place, where the stage looks it up by its number.
+  claim result.gags.size <= @gags.size and result.gags == @gags[..result.gags.size]
 
   Frame { time, gags: @gags.filter(gag => gag.ordered < time) }
 }
@@ -64,4 +80,10 @@ pub fn Reel.flatten(edit self, victim: Citizen) {
 
   strolled = Frame { time: @length, gags: @gags }.strolled(victim)
   @gags.push(plot.next_gag(@gags, victim, strolled, @length))
+}
+
+// The victim keeps to the spot from the click to the landing, however often they're hit.
+pub proof fn victim_waits(reel: Reel, gag: Gag, time: Int) {
+  require reel.gags.has(gag) and gag.ordered < time <= gag.landed()
+  claim reel.frame(time).strolled(gag.victim) == gag.strolled
 }
