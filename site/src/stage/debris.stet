@@ -5,6 +5,7 @@ import ../solid/geometry { Point, at, point, up }
 import ../solid/scene { Scene, black }
 import ../story/frame { Frame }
 import ../story/gag { Gag }
+import ../story/reel { Reel }
 import ./effects
 import ./motion { lob }
 import ./rigs/act { act_of }
@@ -41,6 +42,17 @@ pub fn toss_of(frame: Frame, gag: Gag) -> Toss {
 
   seaward = point(from.x - tuesday.x, 0, from.z * 2 + 3).normalize_or_zero()
   Toss { from, to: tuesday + seaward * 9.4 + up(sea_level), leaves, arrives: leaves + 1200 }
+}
+
+// Debris arrives just as the next accident needs it to.
+pub proof fn arrives_on_cue(reel: Reel, index: Size, time: Size) {
+  require index + 1 < reel.gags.size and reel.gags[index + 1].is_knock_on()
+  require reel.gags[index].thrown() <= time
+
+  spec toss = toss_of(reel.frame(time), reel.gags[index])
+  spec next = reel.gags[index + 1]
+  claim toss.leaves == next.sparked
+  claim toss.arrives == if next.cause.runner == :debris { next.struck() } else { next.bolted() }
 }
 
 pub fn add_debris(edit scene: Scene, frame: Frame, gag: Gag) {

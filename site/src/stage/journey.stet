@@ -54,6 +54,10 @@ pub fn departing(gag: Gag, time: Int) -> Place {
 pub fn is_on_stage(gag: Gag, time: Int) -> Bool { time < gag.settled() + fade_time }
 
 pub fn add_journey(edit scene: Scene, gag: Gag, time: Int) {
+  // Both islands draw their prop from the one booking.
+  claim before props.add_prop(_, drawn) { drawn == gag }
+  claim props.add_prop.calls.size == if gag.found <= time < gag.settled() { 2 } else { 1 }
+
   add_arrival(edit scene, gag, time)
   if gag.found <= time < gag.settled() { add_departure(edit scene, gag, time) }
 }

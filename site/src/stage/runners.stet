@@ -5,14 +5,18 @@ import ../solid/scene { Scene, black, panel, white }
 import ../story/cast { Runner }
 import ../story/frame { Frame }
 import ../story/gag { Gag, run_time }
+import ../story/reel { Reel }
 import ./effects
 import ./motion { during, ease, hop, lob, ramp }
 import ./rigs/rigs
 import ./scenery { on_tuesday }
 
+// A runner is away for this many milliseconds.
+const errand_time = run_time + 2400
+
 // The seconds after it bolts at which a runner strikes, and is home again.
 const strike = F64(run_time) / 1000
-const homecoming = strike + 2.4
+const homecoming = F64(errand_time) / 1000
 
 // Debris has no home, since it comes from the rig before.
 pub table home_of(runner: Runner) -> Point? {
@@ -24,9 +28,46 @@ pub table home_of(runner: Runner) -> Point? {
 
 // The gag that a runner is away on, if any.
 fn errand(frame: Frame, runner: Runner) -> Gag? {
+  claim match result {
+    some(gag) => frame.gags.has(gag)
+      and gag.cause.runner == runner
+      and 0 <= frame.time - gag.bolted() < errand_time
+    none => every gag in frame.gags {
+      gag.cause.runner != runner or not (0 <= frame.time - gag.bolted() < errand_time)
+    }
+  }
+
   frame.gags.last_where(
-    gag => gag.cause.runner == runner and 0 <= frame.since(gag.bolted()) < homecoming
+    gag => gag.cause.runner == runner and gag.bolted() <= frame.time < gag.bolted() + errand_time
   )
+}
+
+// A runner is at home for what sets it off, and then runs that errand to its end.
+pub proof fn runs_its_errand(reel: Reel, gag: Gag, time: Size) {
+  require reel.gags.has(gag) and gag.cause.runner != :debris
+  claim if gag.bolted() - 250 <= time < gag.bolted() {
+    errand(reel.frame(time), gag.cause.runner) is none
+  }
+
+  claim if gag.bolted() <= time < gag.bolted() + errand_time {
+    errand(reel.frame(time), gag.cause.runner) == gag
+  }
+
+  errands_are_apart(reel, gag)
+}
+
+proof fn errands_are_apart(reel: Reel, gag: Gag) {
+  require reel.gags.has(gag) and gag.cause.runner != :debris
+  claim every other in reel.gags {
+    if other != gag and other.cause.runner != :debris {
+      other.bolted() + errand_time + 250 <= gag.bolted()
+        or gag.bolted() + errand_time + 250 <= other.bolted()
+    }
+  }
+
+  prove every other in reel.gags {
+    other == gag or other.thrown() <= gag.sparked or gag.thrown() <= other.sparked
+  }
 }
 
 // Goes from 0 at home to 1 at the trigger, and back.

@@ -5,6 +5,7 @@ import ../solid/scene { Scene, black, white }
 import ../story/cast { Cause, Spark }
 import ../story/frame { Frame }
 import ../story/gag { Gag }
+import ../story/reel { Reel }
 import ./effects
 import ./figure { Pose, add_figure }
 import ./motion { during, ease, hop, lob, mix, ramp, scatter }
@@ -31,6 +32,12 @@ fn business(frame: Frame, spark: Spark) -> Gag? {
   frame.gags.last_where(
     gag => gag.cause.spark == spark and gag.sparked <= frame.time < gag.thrown()
   )
+}
+
+// No other accident can call a spark away from the one that it has begun.
+pub proof fn attends_to_its_accident(reel: Reel, gag: Gag, time: Size) {
+  require reel.gags.has(gag) and gag.sparked <= time < gag.thrown()
+  claim business(reel.frame(time), gag.cause.spark) == gag
 }
 
 // A spark's clock reads 0 as its runner bolts, and stays far below that while it has no business.

@@ -6,12 +6,26 @@ import ./debris
 import ./journey
 import ./keeper
 import ./monday
+import ./props
 import ./rigs/rigs
 import ./runners
 import ./scenery
 import ./sparks
 
 pub fn scene_of(frame: Frame) -> Scene {
+  // No prop is drawn without a booking, and no booking is left out until its throw has landed.
+  claim before props.add_prop(_, drawn) { frame.gags.has(drawn) }
+  claim every booked in frame.gags {
+    frame.time > booked.settled() or journey.add_journey(_, booked, frame.time) called
+  }
+
+  // Every link of an accident is drawn, and from this very frame.
+  claim every booked in frame.gags { debris.add_debris(_, frame, booked) called }
+  claim sparks.add_sparks(_, frame) called and runners.add_runners(_, frame) called
+  claim every catapult: Rig {
+    rigs.add_rig(_, catapult, rigs.current_act(frame, catapult)) called
+  }
+
   var scene = Scene {}
   seconds = frame.since(0)
   scenery.add_scenery(edit scene, seconds)

@@ -2,7 +2,7 @@
 import ./cast { Citizen }
 import ./frame { Frame }
 import ./reel { Reel }
-import ./gag
+import ./gag { Gag }
 
 pub type Projector { pub readonly reel: Reel, pub readonly time: Int }
   claim 0 <= @time <= @reel.length
@@ -11,7 +11,7 @@ pub fn Projector.new() -> Projector { Projector { reel: Reel(), time: 0 } }
 
 pub fn Projector.showing(self) -> Frame {
   claim result.time == @time
-  claim every gag: gag.Gag {
+  claim every gag: Gag {
     result.gags.has(gag) == (@reel.gags.has(gag) and gag.ordered < @time)
   }
 

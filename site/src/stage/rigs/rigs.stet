@@ -3,6 +3,8 @@ import ../../solid/geometry { Place, Point, at }
 import ../../solid/scene { Scene, white }
 import ../../story/cast { Rig }
 import ../../story/frame { Frame }
+import ../../story/gag { Gag }
+import ../../story/reel { Reel }
 import ../figure
 import ./act { Act, Site, act_of, idle, release }
 import ./bench
@@ -40,6 +42,12 @@ pub fn debris_of(rig: Rig, act: Act) -> Point {
 pub fn current_act(frame: Frame, rig: Rig) -> Act {
   user = frame.gags.first_where(gag => gag.rig == rig and gag.found <= frame.time < gag.cleared())
   if user is some(gag) { act_of(gag, frame.time) } else { idle }
+}
+
+// However the accidents tangle, a rig keeps time with the prop that it has been given.
+pub proof fn acts_for_its_prop(reel: Reel, gag: Gag, time: Size) {
+  require reel.gags.has(gag) and gag.found <= time < gag.cleared()
+  claim identical(current_act(reel.frame(time), gag.rig), act_of(gag, time))
 }
 
 pub fn add_rig(edit scene: Scene, rig: Rig, act: Act) {
