@@ -20,7 +20,10 @@ pub data Picture {
   flickers: Bool,
 }
 
-pub fn Picture.paint(self, pen: CanvasRenderingContext2D) {
+pub fn Picture.paint(self, pen: CanvasRenderingContext2D) uses Canvas {
+  claim stage.scene_of(@frame) called
+  claim before celluloid.paint_wear(_, _, _, time) { time == @frame.time }
+
   resize(
     pen.canvas,
     (@width * @sharpness).to_int_clamped(),
