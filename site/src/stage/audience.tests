@@ -35,6 +35,8 @@ pub table Thing | corners: Int | tone: F64 | marks: Int {
   cannon        | 8            | 0.24      | 18
   alderman      | 6            | 0.3       | 17
   rope          | 2            | 1.0       | 1
+  shed_wall     | 4            | 0.62      | 6
+  roof          | 3            | 0.36      | 5
   lantern       | 4            | 1.3       | 6
   star          | 11           | 0.08      | 2
 }
@@ -87,12 +89,13 @@ fn tone_of(mark: Mark) -> F64? {
   }
 }
 
-// A piece that's more than half transparent isn't seen.
+// A piece that's more than half transparent isn't seen, and nor is a speck.
 pub fn looks_like(piece: Piece, thing: Thing) -> Bool {
   piece.opacity >= 0.5
     and piece.marks.size == thing.marks
     and tone_of(piece.marks[0]) == thing.tone
     and corners_of(piece.marks[0]).size == thing.corners
+    and not (piece.marks[0] is :dot(_, radius, _) and radius < 0.06)
 }
 
 pub fn sighting_of(piece: Piece) -> Sighting {
@@ -117,6 +120,8 @@ pub fn nearest(scene: Scene, thing: Thing, to: Point) -> Sighting {
 }
 
 pub fn Sighting.distance_to(self, point: Point) -> F64 { (@middle - point).length() }
+
+pub fn Sighting.radius(self) -> F64 { @distance_to(@corners[0]) }
 
 // The farthest that any corner is from its place in another sighting of the same kind of thing.
 pub fn Sighting.shift_from(self, other: Sighting) -> F64 {

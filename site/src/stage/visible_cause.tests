@@ -1,10 +1,10 @@
 // Every launch has a visible physical cause. These tests follow each link of that chain in what the
 // whole stage draws, for every cause at every rig.
-import ../solid/geometry { up }
+import ../solid/geometry { point, up }
 import ../story/cast { Cause, Rig }
 import ../story/gag { Gag }
 import ../story/reel { Reel }
-import ../story/takes { lone_accidents, tangle }
+import ../story/takes { lone_accidents, shoot_evenly, tangle }
 import ./audience {
   Sighting, Thing, arm_of, debris_of, follow, nearest, spot, stage_at, thing_called, trigger_of,
 }
@@ -89,7 +89,7 @@ test "debris flies all the way from the rig before to the runner or the trigger 
     // Run backward, it becomes a part of that rig again.
     source = follow(reel, thing, hit, arrival, before.thrown() - 1)
     expect source.distance_to(rigs.site_of(before.rig).trigger) < 5
-    expect source.distance_to(hit.middle) > 2
+    expect source.distance_to(hit.middle) > 2 and (source.radius() - hit.radius()).abs() < 1e-6
   }
 }
 
@@ -196,7 +196,7 @@ test "the peg is roped to the palm, and works out of the ground before the palm 
   expect frond[16].middle.y > frond[0].middle.y + 1
 }
 
-test "the lantern falls, and a flame runs from it to the cannon" {
+test "the lantern falls, and a flame runs from it to the cannon, which fires" {
   (lantern, cannon) = (watch(:cannon, :lantern), watch(:cannon, :cannon))
   expect lantern[0].middle.y > 1.5 and lantern[6].middle.y < 0.3
 
@@ -206,4 +206,39 @@ test "the lantern falls, and a flame runs from it to the cannon" {
   expect lit.gap_to(lantern[6]) < touching and lit.gap_to(cannon[6]) > 2
   expect follow(reel, :star, lit, gag.struck() + 610, gag.thrown() - 1).gap_to(cannon[16])
     < touching
+
+  // This is too soon for the prop's trail, whose dots look like puffs.
+  smoke = [-1, 40].map(
+    step => spot(stage_at(reel, gag.thrown() + step), :puff)
+      .count(puff => puff.gap_to(cannon[16]) < 1.5)
+  )
+  expect smoke == [0, 9]
+}
+
+test "the shed's walls fall flat, and its roof goes up ahead of the prop" {
+  reel = lone_accidents()
+  for gag in reel.gags.filter(gag => gag.rig == :shed) {
+    (shut, open) = (stage_at(reel, gag.struck()), stage_at(reel, gag.thrown() + 300))
+    expect spot(shut, :shed_wall).map(wall => wall.middle.y > 1) == [true, true, true]
+    expect spot(open, :shed_wall).map(wall => wall.middle.y < 0.4) == [true, true, true]
+
+    shed = spot(shut, :shed_wall)[0].middle
+    for time in gag.thrown()..=gag.thrown() + 300 by 50 {
+      scene = stage_at(reel, time)
+      prop = nearest(scene, thing_called(gag.prop.name), shed)
+      expect nearest(scene, :roof, shed).corners.all(corner => prop.middle.y < corner.y)
+    }
+  }
+}
+
+test "a prop doesn't float to its rig, but has someone under it" {
+  reel = shoot_evenly(4, 15_000)
+  for gag in reel.gags {
+    for time in gag.found + 1400..=gag.found + 2300 by 100 {
+      scene = stage_at(reel, time)
+      prop = nearest(scene, thing_called(gag.prop.name), rigs.site_of(gag.rig).hatch)
+      face = point(prop.middle.x, 1.8, prop.middle.z)
+      expect prop.middle.y > 2 and nearest(scene, :nose, face).distance_to(face) < 0.7
+    }
+  }
 }
