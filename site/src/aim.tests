@@ -1,4 +1,5 @@
 import ./stage/scenery
+import ./story/takes { shoot_evenly }
 import ./viewpoint { Viewpoint }
 
 test "pointing at a citizen finds them from any side, and pointing at Tuesday finds nobody" {
@@ -12,4 +13,13 @@ test "pointing at a citizen finds them from any side, and pointing at Tuesday fi
   }
 
   expect citizen_at(frame, camera, camera.project(scenery.tuesday)) is none
+}
+
+test "someone who's lying flat can be clicked again" {
+  reel = shoot_evenly(6, 0)
+  camera = Viewpoint { turn: each(0.0, 1.5, 3.0, 4.5) }.camera(1280, 560)
+  for gag in reel.gags {
+    pixel = camera.project(monday.spot_of(gag))
+    expect citizen_at(reel.frame(gag.landed() + 1000), camera, pixel) == gag.victim
+  }
 }

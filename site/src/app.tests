@@ -221,6 +221,28 @@ test "two clicks make two tickets, which name their causes once thrown, and repl
   expect tenths(tab) == 0
 }
 
+test "each number key has its own victim, and replaying a landing writes off no debt" {
+  set_time_limit(120s)
+  tab = open_theater()
+  for key in ["1", "2", "3", "4", "5"] { tab.press(key) }
+  wait(1s)
+  clicked = tenths(tab)
+  tab.press("6")
+  wait(100ms)
+
+  tab.click("6. A fish on the Sailor")
+  expect tenths(tab) == clicked - 7 and debt(tab) == "Tuesday owes 5 throws."
+  tab.click("5. A piano on the Constable")
+  expect tenths(tab) == 0 and debt(tab) == "Tuesday owes nothing."
+
+  turn_crank(tab, 3)
+  expect debt(tab) == "Tuesday owes 6 throws."
+  expect tab.texts(css(".landing")) == [
+    "6. A fish on the Sailor", "5. A piano on the Constable", "4. A pie on the Baker",
+    "3. A fish on the Duchess", "2. A piano on the Vicar", "1. A pie on the Mayor",
+  ]
+}
+
 test "the keys flatten, crank and pause, and a held key drops only one prop" {
   set_time_limit(120s)
   tab = open_theater()
