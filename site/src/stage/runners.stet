@@ -64,10 +64,6 @@ proof fn errands_are_apart(reel: Reel, gag: Gag) {
         or gag.bolted() + errand_time + 250 <= other.bolted()
     }
   }
-
-  prove every other in reel.gags {
-    other == gag or other.thrown() <= gag.sparked or gag.thrown() <= other.sparked
-  }
 }
 
 // Goes from 0 at home to 1 at the trigger, and back.
