@@ -150,13 +150,14 @@ pub fn Sighting.gap_to(self, other: Sighting) -> F64 {
   least
 }
 
-// Keeps an eye on one thing, which mustn't jump or vanish, and returns how it looks at the end.
+// Keeps an eye on one thing, which mustn't jump, shrink or vanish, and returns how it ends up.
 pub fn follow(reel: Reel, thing: Thing, take first: Sighting, from: Int, to: Int) -> Sighting {
   var seen = first, time = from
   while time != to {
     time += (to - time).clamp(-40, 40)
     next = nearest(stage_at(reel, time), thing, seen.middle)
     if next.distance_to(seen.middle) > 0.7 { panic("the {thing.name} jumps at {time}") }
+    if next.radius() < seen.radius() / 2 { panic("the {thing.name} shrinks at {time}") }
     seen = next
   }
 
