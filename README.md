@@ -10,26 +10,33 @@ A silent comedy on a 2D canvas. Two islands feud across the date line, where any
 
 It's written in Stet, whose pages are experimental. It has been tried only in Chromium.
 
-    stet run --watch    # serves the page, and needs Node 22.15 or later
-    stet prove          # proves the claims
-    stet test           # runs the tests, some of them in Chromium
-    stet release        # writes the site to site/dist
+    stet run --watch     # serves the page, and needs Node 22.15 or later
+    stet prove           # proves the claims
+    stet test            # runs the tests, some of them in Chromium
+    stet test --scripts  # also rewinds the built page, and compares every pixel
+    stet release         # writes the site to site/dist
 
 ## The rules that it keeps
 
-The proofs are about the reel, which says what happens and when. Where things are and how they're drawn is only tested. The proofs take it that the film's count of milliseconds doesn't overflow.
+The proofs cover the reel, which says what happens and when, and which of its bookings each part of the stage is told to draw. They stop there: shapes, positions and pixels are only tested, and so are the controls that work the projector. They say nothing about a call that panics. Indexes and overflow, as of the film's count of milliseconds, are checked at run time.
 
 **Everything that lands is thrown, the same object along an arc that meets the spot.**
-- Proved: the reel refuses no victim, and books a landing within a quarter of a second. The same record books a later throw, which comes within 12 seconds of the landing or of the throw before it. No later click or turn of the crank changes a booking.
-- Tested: a click finds the person under it, and the prop lands on them. The thrown prop bears the same number, never jumps, follows a parabola, crosses the date line where it came into Monday, and ends on the spot.
+- Proved of the reel: it refuses no victim, and books a landing within a quarter of a second, during which the victim strolls no further. The same record books a later throw, which comes within 12 seconds of the landing or of the throw before it. Neither a later click nor winding changes a booking.
+- Proved of the stage: it asks for no prop that isn't booked, and skips no booking until its throw has landed. The prop that lands and the prop that's thrown are drawn from the same booking.
+- Tested: a click finds the person under it, who's drawn flat under the prop. Told apart by their shapes, the stage has just as many pies, fish and pianos as it should. Each kind, from each rig, follows a parabola and ends as the one that landed was drawn. The thrown prop bears the same number, never jumps, and goes through the hoop by which it came into Monday. A replay writes off no debt.
 
 **Every launch has a visible physical cause.**
-- Proved: an accident begins no sooner than its landing, and the prop has been put away by the time that the trigger is struck. No accident begins before the throw ahead of it, and no catapult is booked for two props at once. An accident that debris starts begins at the very moment of the throw before.
-- Tested: the sneeze, the bee, the boot or the debris reaches what it sets off. The goat, the barrel or the bucket reaches the trigger, and the catapult keeps still until then. In the wide shot, every trigger and arc is inside the picture. Scenery can still hide one from some sides.
+- Proved of the reel: an accident begins no sooner than its landing, and the prop has been put away by the time that the trigger is struck. No accident begins before the throw ahead of it, and no catapult is booked for two props at once. An accident that debris starts begins at the very moment of the throw before. The run to the trigger, the catapult and the flight each get at least a second, and so does whatever sets a runner off.
+- Proved of the stage: it asks for the sparks, the runners, the debris and all four catapults, as they are in this frame. In any tangle, a catapult keeps time with its own prop, a spark or a runner stays with its own accident, a runner's last errand is over before it's set off, and debris is timed to arrive on cue. That any of them is then seen to move is only tested.
+- Tested, in what the whole stage draws, for every cause at every catapult: the gust, the bee, the boot or the debris reaches what it sets off. The goat, the barrel or the bucket runs into the trigger. The catapult keeps still until then, and the prop rests on its arm until that jerks. What happens between the trigger and the arm has a test for each catapult.
+- Tested, at three sizes of screen: from the opening view, each spark, runner and trigger shows as it does its part, and in the wide shot each is inside the picture from 36 directions. Something can still pass behind a bystander, as the bee does when it stings on an upright phone, and from other sides scenery can hide more.
 
 **Cranking backward and forward shows the same events.**
-- Proved: winding changes no booking, and a click changes no frame that has been shot.
-- Tested: the canvas, the title card and the count of throws come out the same after cranking away and back. Nothing is simulated, and even the flicker is worked out from the frame's time.
+- Proved: the frame on show has just the bookings that were made before its time. Winding changes no frame, and a click changes none that has been shot. A picture sets the stage for its own frame, and gives that frame's time to the flicker.
+- Checked by the compiler: painting uses only the canvas, and so no clock or random numbers. That it keeps nothing from one picture to the next is only tested.
+- Tested on the built page: every pixel, the title card and the count of throws are the same again at 180 moments of a tangle of six props, flicker and all, when it's cranked back and when it's replayed. So they are after 30 leaps, and at five moments of a film with 200 props.
+
+For all three rules, one test ties the stage to the screen: at five moments of a tangle, the canvas has the grays that a slow model of the painter gives, at over 100 points each.
 
 ## Where the brief was silent
 
@@ -47,5 +54,7 @@ In site/src:
 - stage/ turns a frame into polygons. Its rigs/ are the four catapults.
 - solid/ has the geometry, the camera and the painter.
 - The files at the top are the page. booth.stet holds the film, and picture.stet paints it.
+
+Each rule has its own tests: stage/same_object.tests, stage/visible_cause.tests and site/test/same_events.mjs. The first two know things by their looks, so if you restyle one, change its row in stage/audience.tests. The last is a script, since a page test reads only one pixel at a time.
 
 The page uses Stet's look, icons, dialog, shortcuts and extra/gestures. It leaves extra/zoomable, which enlarges a flat picture and can't circle a stage, and extra/data_table, since the tickets are a strip of replay buttons with no columns.

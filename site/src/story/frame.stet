@@ -1,4 +1,4 @@
-// One frame of the film. The stage, the title cards and the tickets are drawn from this alone.
+// One frame of the film. The stage, the title cards and the debt are drawn from this alone.
 import ./cast { Citizen }
 import ./gag { Gag }
 
