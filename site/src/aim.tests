@@ -1,3 +1,4 @@
+import ./solid/geometry { point }
 import ./stage/scenery
 import ./story/takes { shoot_evenly }
 import ./viewpoint { Viewpoint }
@@ -22,4 +23,18 @@ test "someone who's lying flat can be clicked again" {
     pixel = camera.project(monday.spot_of(gag))
     expect citizen_at(reel.frame(gag.landed() + 1000), camera, pixel) == gag.victim
   }
+}
+
+test "a click on the Duchess's bonnet finds her, and not the Vicar who's behind it" {
+  frame = Frame { time: 2500, gags: [] }
+  camera = Viewpoint {}.camera(1280, 684)
+  brim = monday.position_of(frame, :duchess) + point(0, 2.15, -0.5)
+  expect citizen_at(frame, camera, camera.project(brim)) == :duchess
+}
+
+test "a click on the Mayor's hand finds him when it sticks out from under a pie" {
+  reel = shoot_evenly(1, 0)
+  camera = Viewpoint {}.camera(1280, 684)
+  hand = monday.spot_of(reel.gags[0]) + point(1.7, 0, -0.6)
+  expect citizen_at(reel.frame(2000), camera, camera.project(hand)) == :mayor
 }
