@@ -1,6 +1,10 @@
 import ./solid/geometry { point }
+import ./solid/scene { Scene }
+import ./solid/slow_painter { blots_of, owner_at }
+import ./stage/audience { sighting_of }
 import ./stage/scenery
-import ./story/takes { shoot_evenly }
+import ./stage/stage
+import ./story/takes { Click, shoot, shoot_evenly }
 import ./viewpoint { Viewpoint }
 
 test "pointing at a citizen finds them from any side, and pointing at Tuesday finds nobody" {
@@ -37,4 +41,31 @@ test "a click on the Mayor's hand finds him when it sticks out from under a pie"
   camera = Viewpoint {}.camera(1280, 684)
   hand = monday.spot_of(reel.gags[0]) + point(1.7, 0, -0.6)
   expect citizen_at(reel.frame(2000), camera, camera.project(hand)) == :mayor
+}
+
+// `shown` is in fiftieths of a second after the last click.
+test "a click finds someone wherever they're the foremost thing painted, in any pose or view" (
+  clicks: [Click; 3],
+  shown: u8,
+  turn: u8,
+  pitch: u8,
+  is_phone: Bool,
+) {
+  set_time_limit(120s)
+  reel = shoot(clicks.map(click => Click { ..click, pause: click.pause / 4 }))
+  frame = reel.frame(reel.length + Int(shown) * 20)
+  standpoint = Viewpoint { turn: F64(turn) * 0.4, pitch: 0.15 + 0.1 * F64(pitch % 9) }
+  camera = if is_phone { standpoint.camera(390, 520) } else { standpoint.camera(1280, 684) }
+  blots = blots_of(stage.scene_of(frame), camera)
+  for citizen in Citizen.all {
+    var figure = Scene {}
+    monday.add_citizen(edit figure, frame, citizen)
+    for piece in (figure.ground + figure.pieces).filter(piece => piece.opacity == 1) {
+      seen = sighting_of(piece)
+      pixel = camera.project(seen.corners[Int(shown) % seen.corners.size].mix(seen.middle, 0.1))
+      if owner_at(blots, pixel) == piece.center {
+        expect citizen_at(frame, camera, pixel) == citizen
+      }
+    }
+  }
 }
