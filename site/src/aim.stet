@@ -1,23 +1,30 @@
-// Works out who is under the pointer.
+// Works out who is under the pointer, from the shapes that they're drawn with.
 import ./solid/camera { Camera, Pixel }
-import ./solid/geometry { up }
+import ./solid/scene { Piece, Scene }
+import ./solid/silhouette
+import ./stage/journey
 import ./stage/monday
+import ./stage/props
 import ./story/cast { Citizen }
 import ./story/frame { Frame }
 
-// On a small screen, a finger may miss by this many pixels.
-const finger_reach = 22.0
+// A click may miss by this many pixels, or by this many of the stage's units if that's more.
+const finger_reach = 18.0
+const stage_reach = 0.5
 
+data Part { citizen: Citizen, piece: Piece }
+
+// Whoever is foremost at the pixel, or else the nearest within reach.
 pub fn citizen_at(frame: Frame, camera: Camera, pixel: Pixel) -> Citizen? {
   var nearest: Citizen? = none
   var least_miss = F64.infinity()
-  for citizen in Citizen.all {
-    feet = monday.position_of(frame, citizen)
-    lift = monday.footing(frame, feet)
-    (low, high) = if monday.is_flat(frame, citizen) { (0.0, 0.6) } else { (lift + 0.5, lift + 2.1) }
-    miss = distance_to_line(pixel, camera.project(feet + up(low)), camera.project(feet + up(high)))
-    if miss < min(least_miss, max(finger_reach, 0.9 * camera.scale(feet))) {
-      nearest = citizen
+  for part in parts_from_back(frame, camera) {
+    // Shadows and thin steam are no part of anyone.
+    if part.piece.opacity < 0.5 { continue }
+
+    miss = silhouette.distance_to(part.piece, camera, pixel)
+    if miss <= min(least_miss, max(finger_reach, stage_reach * camera.scale(part.piece.center))) {
+      nearest = part.citizen
       least_miss = miss
     }
   }
@@ -25,7 +32,33 @@ pub fn citizen_at(frame: Frame, camera: Camera, pixel: Pixel) -> Citizen? {
   nearest
 }
 
-fn distance_to_line(pixel: Pixel, from: Pixel, to: Pixel) -> F64 {
-  part = ((pixel - from).dot(to - from) / (to - from).length_squared()).clamp(0, 1)
-  (pixel - from.mix(to, part)).length()
+fn parts_from_back(frame: Frame, camera: Camera) -> List<Part> {
+  var lying = List<Part>(), standing = List<Part>()
+  for citizen in Citizen.all {
+    Scene { ground, pieces } = target_of(frame, citizen)
+    for piece in take ground { lying.push(Part { citizen, piece }) }
+    for piece in take pieces { standing.push(Part { citizen, piece }) }
+  }
+
+  standing.sort_by(part => camera.nearness(part.piece.center))
+  lying + standing
+}
+
+// The prop that has flattened someone counts as part of them, since it hides most of the rest.
+fn target_of(frame: Frame, citizen: Citizen) -> Scene {
+  var scene = Scene {}
+  monday.add_citizen(edit scene, frame, citizen)
+  if monday.is_flat(frame, citizen) {
+    hit = frame.gags.last_where(gag => gag.victim == citizen and gag.landed() <= frame.time)
+      else panic("only a landing flattens anyone")
+    props.add_wreck(
+      edit scene,
+      hit,
+      journey.arriving(hit, frame.time),
+      frame.since(hit.landed()),
+      1,
+    )
+  }
+
+  scene
 }

@@ -1,20 +1,31 @@
-import ./solid/geometry { point }
+import vectors { vec2 }
+import ./solid/geometry { point, up }
 import ./solid/scene { Scene }
 import ./solid/slow_painter { blots_of, owner_at }
 import ./stage/audience { sighting_of }
 import ./stage/scenery
 import ./stage/stage
+import ./story/reel { Reel }
 import ./story/takes { Click, shoot, shoot_evenly }
 import ./viewpoint { Viewpoint }
 
 test "pointing at a citizen finds them from any side, and pointing at Tuesday finds nobody" {
   frame = Frame { time: each(0, 7000), gags: [] }
   (width, height) = each((1280.0, 560.0), (390.0, 520.0))
-  camera = Viewpoint { turn: each(0.0, 1.5, 3.0, 4.5) }.camera(width, height)
+  turn = each(0.0, 1.5, 3.0, 4.5)
+  camera = Viewpoint { turn }.camera(width, height)
   for citizen in Citizen.all {
     chest = camera.project(monday.position_of(frame, citizen) + up(1.2))
     expect 0 < chest.x < width and 0 < chest.y < height
-    expect citizen_at(frame, camera, chest) == citizen
+
+    // In this one view, two chests are behind someone else's hat.
+    foremost: Citizen = match (width == 390 and turn == 3, frame.time, citizen) {
+      (true, 0, :duchess) => :mayor
+      (true, 7000, :sailor) => :duchess
+      else => citizen
+    }
+
+    expect citizen_at(frame, camera, chest) == foremost
   }
 
   expect citizen_at(frame, camera, camera.project(scenery.tuesday)) is none
@@ -22,10 +33,14 @@ test "pointing at a citizen finds them from any side, and pointing at Tuesday fi
 
 test "someone who's lying flat can be clicked again" {
   reel = shoot_evenly(6, 0)
-  camera = Viewpoint { turn: each(0.0, 1.5, 3.0, 4.5) }.camera(1280, 560)
+  turn = each(0.0, 1.5, 3.0, 4.5)
+  camera = Viewpoint { turn }.camera(1280, 560)
   for gag in reel.gags {
     pixel = camera.project(monday.spot_of(gag))
-    expect citizen_at(reel.frame(gag.landed() + 1000), camera, pixel) == gag.victim
+
+    // From the back, the Baker is behind the piano that's on the Constable.
+    foremost = if turn == 3 and gag.victim == :baker { Citizen.constable } else { gag.victim }
+    expect citizen_at(reel.frame(gag.landed() + 1000), camera, pixel) == foremost
   }
 }
 
@@ -41,6 +56,23 @@ test "a click on the Mayor's hand finds him when it sticks out from under a pie"
   camera = Viewpoint {}.camera(1280, 684)
   hand = monday.spot_of(reel.gags[0]) + point(1.7, 0, -0.6)
   expect citizen_at(reel.frame(2000), camera, camera.project(hand)) == :mayor
+}
+
+test "a click on the piano that's on the Mayor finds him, and not the Vicar's hand behind it" {
+  var reel = Reel()
+  reel.flatten(:vicar)
+  reel.flatten(:mayor)
+  camera = Viewpoint {}.camera(1280, 684)
+  corner = monday.spot_of(reel.gags[1]) + point(-0.8, 1.3, -0.3)
+  expect citizen_at(reel.frame(1500), camera, camera.project(corner)) == :mayor
+}
+
+test "a finger may miss someone by a little, but not by a lot" {
+  frame = Frame { time: 0, gags: [] }
+  camera = Viewpoint {}.camera(390, 520)
+  feet = camera.project(monday.position_of(frame, :sailor))
+  expect citizen_at(frame, camera, feet + vec2(0.0, 15.0)) == :sailor
+  expect citizen_at(frame, camera, feet + vec2(0.0, 30.0)) is none
 }
 
 // `shown` is in fiftieths of a second after the last click.

@@ -30,6 +30,9 @@ pub fn Camera.new(focus: Point, yaw: F64, pitch: F64, middle: Pixel, scale: F64)
 
 pub fn Camera.depth(self, of: Point) -> F64 { (of - @eye).dot(@forward) }
 
+// A key that sorts points from the back to the front.
+pub fn Camera.nearness(self, of: Point) -> Int { (-1000 * @depth(of)).to_int_clamped() }
+
 // How many pixels one unit covers at this point.
 pub fn Camera.scale(self, at: Point) -> F64 { @focal_length / @depth(at) }
 

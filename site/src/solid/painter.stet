@@ -21,8 +21,8 @@ pub fn paint(pen: CanvasRenderingContext2D, camera: Camera, scene: Scene) {
   pen.font = font
   for piece in scene.ground { paint_piece(pen, camera, piece) }
 
-  depths = scene.pieces.map(piece => (camera.depth(piece.center) * 1000).to_int_clamped())
-  order = List.filled_by(depths.size, i => i).sorted_by(i => -depths[i])
+  nearness = scene.pieces.map(piece => camera.nearness(piece.center))
+  order = List.filled_by(nearness.size, i => i).sorted_by(i => nearness[i])
   for i in order { paint_piece(pen, camera, scene.pieces[i]) }
   pen.restore()
 }
