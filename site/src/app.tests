@@ -195,6 +195,18 @@ test "the film runs on if a finger on the crank is interrupted" {
   expect tenths(tab) == start + 5
 }
 
+test "a tap flattens someone at once, even with another finger on the crank" {
+  set_time_limit(120s)
+  tab = open_theater()
+  tab.finger_down(crank, 0, -40)
+  start = tenths(tab)
+  pixel = pixel_of(tab, mayor)
+  tab.finger_down(canvas, pixel.x, pixel.y, finger: 2)
+  tab.finger_up(finger: 2)
+  wait(500ms)
+  expect tenths(tab) == start + 5 and debt(tab) == "Tuesday owes 1 throw."
+}
+
 test "two clicks make two tickets, which name their causes once thrown, and replay them" {
   set_time_limit(120s)
   tab = open_theater()
