@@ -17,7 +17,7 @@ pub view Desk() {
       </p>
       <div class="buttons">
         <button class="small" on.click={booth.toggle_pause()}>
-          if booth.is_paused {
+          if booth.film.is_paused {
             <Icon name={icons.play}/> "Play"
           } else {
             <Icon name={icons.pause}/> "Pause"
