@@ -40,7 +40,7 @@ For all three rules, one test ties the stage to the screen: at five moments of a
 
 ## Where the brief was silent
 
-- The past can't be reshot, so a click during a replay cuts to the end of the film and lands there. A click also starts a paused film.
+- The past can't be reshot, so a click during a replay cuts to the end of the film and lands there. A click also starts a film that's paused, or held by the crank.
 - There's no limit on clicks. Tuesday works through its debts in order, and the picture slows down under a hundred or so wrecks.
 - Title cards keep to the foot of the picture, since a full one would hide a landing or a cause. A line that finds the card in use for too long is dropped.
 - A device that asks for reduced motion gets no flicker, dust or scratches.

@@ -58,4 +58,5 @@ pub fn Projector.flatten(edit self, victim: Citizen) {
   @time = @reel.length
   @reel.flatten(victim)
   @is_paused = false
+  @is_held = false
 }
