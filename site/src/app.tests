@@ -58,6 +58,19 @@ test "a click on someone on Monday puts Tuesday in debt, and a click elsewhere d
   expect debt(tab) == "Tuesday owes 1 throw." and tab.count(css(".aiming")) == 1
 }
 
+test "a right click is for the browser's menu, and flattens nobody" {
+  set_time_limit(120s)
+  tab = open_theater()
+
+  // On a phone that's circled round a little, the Mayor is in the middle of the picture.
+  tab.resize(390, 800)
+  for _ in 0..2 { tab.press("a") }
+  tab.right_click(canvas)
+  expect tab.count(css(".landing")) == 0
+  tab.click(canvas)
+  expect tab.count(css(".landing")) == 1
+}
+
 test "a drag that starts on someone doesn't flatten them, even if it ends there too" {
   set_time_limit(120s)
   tab = open_theater()
@@ -191,6 +204,19 @@ test "the film runs on if a finger on the crank is interrupted" {
   start = tenths(tab)
   wait(500ms)
   tab.cancel_touch()
+  wait(500ms)
+  expect tenths(tab) == start + 5
+}
+
+// If the browser's menu opens during a press, this is all that the page hears of its end.
+fn lose_pointer(tab: BrowserTab, target: Str) { tab.fire_event(target, "lostpointercapture") }
+
+test "the film runs on if the mouse lets go of the crank behind a menu" {
+  set_time_limit(120s)
+  tab = open_theater()
+  turn_crank(tab, 0)
+  start = tenths(tab)
+  lose_pointer(tab, crank)
   wait(500ms)
   expect tenths(tab) == start + 5
 }
