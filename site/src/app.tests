@@ -221,6 +221,32 @@ test "the film runs on if the mouse lets go of the crank behind a menu" {
   expect tenths(tab) == start + 5
 }
 
+test "however a press ends, the pointer moves nothing after that, and the film runs on" {
+  set_time_limit(120s)
+  (control, x) = each((canvas, 300.0), (crank, -30.0))
+  tab = open_theater()
+  tab.press("p")
+  match each("lifted", "lost", "interrupted") {
+    "interrupted" => {
+      tab.finger_down(control, 30, 10)
+      tab.cancel_touch()
+    }
+    ending => {
+      tab.point_at(control, 30, 10)
+      tab.pointer_down()
+      if ending == "lost" { lose_pointer(tab, control) } else { tab.pointer_up() }
+    }
+  }
+
+  (start, before) = (tenths(tab), picture(tab))
+  tab.point_at(control, x, 10)
+  wait(200ms)
+  expect (tenths(tab), picture(tab)) == (start, before)
+  tab.press("p")
+  wait(500ms)
+  expect tenths(tab) == start + 5
+}
+
 test "a tap flattens someone at once, even with another finger on the crank" {
   set_time_limit(120s)
   tab = open_theater()
