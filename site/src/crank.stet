@@ -1,6 +1,7 @@
 // The hand crank. It's geared to the film, so the motor turns it too.
 import math { pi, tau }
 import ./booth
+import ./buttons
 
 const turn_time = 3000.0
 
@@ -24,6 +25,7 @@ pub view Crank() {
     on.pointermove={turn(event)}
     on.pointerup={let_go(event)}
     on.pointercancel={let_go(event)}
+    on.lostpointercapture={let_go(event)}
     on.wheel.prevent={booth.wind((event.dy * 3).to_int_clamped(-1000, 1000))}
   >
     <circle class="wheel" r="45"/>
@@ -44,7 +46,7 @@ fn bearing_of(event: PointerEvent) -> F64? {
 }
 
 fn take_hold(event: PointerEvent) {
-  if event.button != 0 { return }
+  if not buttons.is_main(event) { return }
 
   @grip = Grip { pointer: event.id, bearing: bearing_of(event) }
   booth.hold()

@@ -4,6 +4,7 @@ import vectors
 import extra/gestures
 import ./aim
 import ./booth
+import ./buttons
 import ./picture { Picture }
 import ./stage/motion { ease, mix }
 import ./story/cast { Citizen }
@@ -38,11 +39,12 @@ pub view Screen() {
     aria-label="The islands of Monday and Tuesday, on either side of the date line"
     class.aiming={@target is not none}
     on.mount={await project(element)}
-    on.pointerdown={@pointers.press(event)}
+    on.pointerdown={if buttons.is_main(event) { @pointers.press(event) }}
     on.pointermove={move_pointer(event)}
     on.pointerup={if @pointers.lift(event) { tap(event) }}
     on.pointerleave={@hover = none}
     on.pointercancel={@pointers.cancel(event)}
+    on.lostpointercapture={@pointers.cancel(event)}
     on.wheel.prevent={follow(gestures.wheel(event, always_zooms: true))}
   ></canvas>
 }
