@@ -332,6 +332,16 @@ test "the keys flatten, crank and pause, and a held key drops only one prop" {
   expect not tab.is_visible("Flatten the Duchess")
 }
 
+test "a key looks at the stage from higher up, as a drag does" {
+  set_time_limit(120s)
+  tab = open_theater()
+  tab.press("p")
+  before = picture(tab)
+  tab.press("w")
+  wait(200ms)
+  expect picture(tab) != before
+}
+
 test "the close-up goes in, two quick presses leave it there, and the wheel backs out" {
   set_time_limit(120s)
   tab = open_theater()
