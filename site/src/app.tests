@@ -342,6 +342,42 @@ test "a key looks at the stage from higher up, as a drag does" {
   expect picture(tab) != before
 }
 
+type Gesture = drag(x: F64, y: F64) | zoom(F64) | wind(F64)
+
+test "whatever the pointer does to the view or the crank, a key can undo" {
+  set_time_limit(300s)
+  opposites: List<(Gesture, Text)> = [
+    (:drag(50, 0), "d"), (:drag(-50, 0), "a"), (:drag(0, 30), "s"), (:drag(0, -30), "w"),
+    (:zoom(-20), "o"), (:zoom(20), "i"), (:wind(30), "shift+left"), (:wind(-30), "shift+right"),
+  ]
+
+  // This starts clear of the limits, and with a flicker that tells one frame from the next.
+  tab = open_theater()
+  tab.set_reduced_motion(false)
+  tab.press("p")
+  tab.scroll_by(canvas, 0, -30)
+  wait(200ms)
+  before = picture(tab)
+  for (gesture, key) in opposites {
+    match gesture {
+      :drag(x, y) => {
+        tab.point_at(canvas, 300, 100)
+        tab.pointer_down()
+        tab.point_at(canvas, 300 + x, 100 + y)
+        tab.pointer_up()
+      }
+      :zoom(amount) => tab.scroll_by(canvas, 0, amount)
+      :wind(amount) => tab.scroll_by(crank, 0, amount)
+    }
+
+    wait(200ms)
+    expect picture(tab) != before
+    for _ in 0..3 { tab.press(key) }
+    wait(200ms)
+    expect (key, picture(tab)) == (key, before)
+  }
+}
+
 test "the close-up goes in, two quick presses leave it there, and the wheel backs out" {
   set_time_limit(120s)
   tab = open_theater()
