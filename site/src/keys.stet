@@ -5,14 +5,27 @@ import ./booth
 import ./screen
 import ./story/cast { Citizen }
 
-type Order = flatten(Citizen) | crank(Int) | circle(F64) | pause | close_up | help
+type Order =
+  | flatten(Citizen)
+  | crank(Int)
+  | circle(turn: F64, pitch: F64)
+  | approach(F64)
+  | pause
+  | close_up
+  | help
 
 const commands: List<Command<Order>> = [
   Command { id: :crank(-200), label: "Crank back", keys: "left" },
   Command { id: :crank(200), label: "Crank forward", keys: "right" },
+  Command { id: :crank(-30), label: "Crank back a little", keys: "shift+left" },
+  Command { id: :crank(30), label: "Crank forward a little", keys: "shift+right" },
   Command { id: :pause, label: "Pause or play", keys: "p" },
-  Command { id: :circle(-0.1), label: "Circle left", keys: "a" },
-  Command { id: :circle(0.1), label: "Circle right", keys: "d" },
+  Command { id: :circle(-0.1, 0), label: "Circle left", keys: "a" },
+  Command { id: :circle(0.1, 0), label: "Circle right", keys: "d" },
+  Command { id: :circle(0, 0.04), label: "Look from higher up", keys: "w" },
+  Command { id: :circle(0, -0.04), label: "Look from lower down", keys: "s" },
+  Command { id: :approach(0.1), label: "Move closer", keys: "i" },
+  Command { id: :approach(-0.1), label: "Move away", keys: "o" },
   Command { id: :close_up, label: "Close-up of Tuesday", keys: "c" },
   Command { id: :help, label: "Show this help", keys: "?" },
   Command { id: :flatten(:mayor), label: "Flatten the Mayor", keys: "1" },
@@ -30,8 +43,9 @@ pub fn press(event: KeyEvent) {
   order = @listener.press(event, commands) else return
   match order {
     :crank(step) => booth.inch(step)
-    :circle(turn) => screen.circle(turn)
-    // Only those two go on while a key is held.
+    :circle(turn, pitch) => screen.circle(turn, pitch)
+    :approach(step) => screen.approach(step)
+    // Only those three go on while a key is held.
     _ if event.repeat => {}
     :flatten(victim) => booth.flatten(victim)
     :pause => booth.toggle_pause()

@@ -19,7 +19,9 @@ live target = if @hover is some(event) { citizen_under(event) } else { none }
 
 pub live is_close_up = @standpoint.closeness > 0.5
 
-pub fn circle(turn: F64) { @standpoint.circle(turn, 0) }
+pub fn circle(turn: F64, pitch: F64) { @standpoint.circle(turn, pitch) }
+
+pub fn approach(step: F64) { @standpoint.approach(step) }
 
 pub action toggle_close_up() {
   queue if running
@@ -68,8 +70,8 @@ fn move_pointer(event: PointerEvent) {
 }
 
 fn follow(motion: gestures.Motion) {
-  @standpoint.circle(-motion.dx * 0.006, motion.dy * 0.004)
-  @standpoint.approach(motion.scale.ln() * 1.5)
+  circle(-motion.dx * 0.006, motion.dy * 0.004)
+  approach(motion.scale.ln() * 1.5)
 }
 
 fn project(canvas: HTMLCanvasElement) {
