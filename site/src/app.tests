@@ -413,6 +413,18 @@ test "on a phone, everything fits, and a tap puts a pie where the Mayor was" {
   expect cream(tab) > 5
 }
 
+fn is_on_screen(tab: BrowserTab, target: Str, width: Int, height: Int) -> Bool {
+  box = tab.bounding_box(target)
+  0 <= box.x <= F64(width) - box.width and 0 <= box.y <= F64(height) - box.height
+}
+
+test "a small phone on its side shows the whole crank" {
+  set_time_limit(120s)
+  tab = open_theater()
+  tab.resize(667, 300)
+  expect is_on_screen(tab, crank, 667, 300)
+}
+
 test "random use never breaks the page" {
   set_time_limit(120s)
   tab = open_theater()
