@@ -425,6 +425,20 @@ test "a small phone on its side shows the whole crank" {
   expect is_on_screen(tab, crank, 667, 300)
 }
 
+test "the picture, the crank and its buttons are all in view on any phone, either way up" {
+  set_time_limit(120s)
+  tab = open_theater()
+  for short in [280, 320, 375, 430, 481, 600] {
+    for long in [568, 667, 740, 932] {
+      for (width, height) in [(short, long), (long, short)] {
+        tab.resize(width, height)
+        outside = [canvas, crank, "Help"].filter(part => not is_on_screen(tab, part, width, height))
+        expect outside.map(part => (width, height, part)) == []
+      }
+    }
+  }
+}
+
 test "random use never breaks the page" {
   set_time_limit(120s)
   tab = open_theater()
