@@ -59,15 +59,17 @@ h1 { margin: 0; font-size: 1.35rem; letter-spacing: 0.14em; text-transform: uppe
 }
 
 /* Where there's room, the heading lies over the corners of the sky. */
-@media (min-width: 44rem) {
+@media (min-width: 44rem), (min-width: 34rem) and (max-height: 30rem) {
   main { grid-template-rows: minmax(15rem, 1fr) auto; }
   main > header { position: absolute; z-index: 1; inset: 0 0 auto; text-shadow: 0 0 0.4rem #000; pointer-events: none; }
 }
 
 /* A phone on its side has the controls beside the picture. */
-@media (min-width: 44rem) and (max-height: 30rem) {
+@media (min-width: 34rem) and (max-height: 30rem) {
   main { grid-template-columns: minmax(0, 1fr) 12rem; }
-  main > header { right: 12rem; }
+  main > header { right: 12rem; column-gap: 0.5rem; }
+  h1 { font-size: min(1.35rem, 2vw); }
+  .debt { font-size: min(1.1rem, 2.4vw); }
 }
 
 dialog p { color: var(--silver); }

@@ -21,6 +21,6 @@ p { margin: 0; }
   footer { grid-template-columns: auto minmax(0, 1fr); column-gap: 0.6rem; padding-inline: 0.6rem; }
 }
 
-@media (min-width: 44rem) and (max-height: 30rem) {
+@media (min-width: 34rem) and (max-height: 30rem) {
   footer { grid-template-columns: minmax(0, 1fr); padding-inline: 0.5rem; overflow-y: auto; font-size: 0.8rem; }
 }
