@@ -111,3 +111,17 @@ test "whatever has a part in an accident stays in the picture and above the card
     }
   }
 }
+
+test "on an upright phone, the bee shows as it stings" {
+  reel = shoot_evenly(2, 15_000)
+  sting = clues_to(reel, reel.gags[1])[0]
+  expect sting.thing == :bee
+  expect shows(stage_at(reel, sting.time), Viewpoint {}.camera(390, 520), sting)
+}
+
+test "on a laptop, the paint pot shows as it strikes the peg, while a pie is carried to the bench" {
+  reel = shoot_evenly(40, 1700)
+  strike = clues_to(reel, reel.gags[34])[1]
+  expect strike.thing == :paint_pot
+  expect shows(stage_at(reel, strike.time), Viewpoint {}.camera(1280, 684), strike)
+}
