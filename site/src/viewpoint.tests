@@ -1,13 +1,13 @@
 import ./solid/geometry { up }
 import ./solid/scene { Scene }
-import ./solid/slow_painter { blots_of, owner_at }
+import ./solid/slow_painter { blots_of, owner_at, share_at }
 import ./stage/audience { Thing, debris_of, stage_at, thing_called }
 import ./stage/journey
 import ./stage/rigs/rigs
 import ./stage/runners
 import ./story/gag { Gag }
 import ./story/reel { Reel }
-import ./story/takes { lone_accidents, shoot_evenly, tangle }
+import ./story/takes { Click, lone_accidents, shoot, shoot_evenly, tangle }
 
 test "every trigger and arc is in the picture and above the title cards, from any side" {
   (width, height) = each((1280.0, 560.0), (390.0, 520.0))
@@ -124,4 +124,31 @@ test "on a laptop, the paint pot shows as it strikes the peg, while a pie is car
   strike = clues_to(reel, reel.gags[34])[1]
   expect strike.thing == :paint_pot
   expect shows(stage_at(reel, strike.time), Viewpoint {}.camera(1280, 684), strike)
+}
+
+// The pairings of causes and rigs repeat after 20 gags.
+test "whatever makes contact shows as it does, from any side and in any tangle" (
+  clicks: [Click; 24],
+  watched: u8,
+  turn: u8,
+  pitch: u8,
+) {
+  set_time_limit(120s)
+  reel = shoot(clicks)
+  camera =
+    Viewpoint { turn: F64(turn) * 0.4, pitch: 0.15 + 0.1 * F64(pitch % 11) }.camera(1280, 684)
+  for clue in clues_to(reel, reel.gags[Int(watched) % 21])[..2] {
+    // A gust's clue is for when it has blown on.
+    scene = stage_at(reel, if clue.thing == :puff { clue.time - 200 } else { clue.time })
+    seen = audience.nearest(scene, clue.thing, clue.near)
+
+    // The rest of the thing counts too, and for a boot that's the whole Mayor.
+    reach = if clue.thing == :leg { 2.7 } else { 1.3 }
+    share = share_at(
+      blots_of(scene, camera),
+      camera.project(seen.middle),
+      owner => seen.distance_to(owner) < reach,
+    )
+    expect share > 0.4
+  }
 }

@@ -100,3 +100,16 @@ pub fn tone_at(blots: [Blot], pixel: Pixel) -> F64? {
 pub fn owner_at(blots: [Blot], pixel: Pixel) -> Point? {
   blots.last_where(blot => blot.opacity >= 0.5 and blot.cover(pixel) >= 0)?.owner
 }
+
+// How much of a pixel's paint, from 0 to 1, comes from the pieces whose centers are wanted.
+pub fn share_at(blots: [Blot], pixel: Pixel, is_wanted: fn(Point) -> Bool) -> F64 {
+  var share = 0.0
+  for blot in blots {
+    if blot.cover(pixel) < 0 { continue }
+
+    share *= 1 - blot.opacity
+    if is_wanted(blot.owner) { share += blot.opacity }
+  }
+
+  share
+}
