@@ -35,7 +35,7 @@ pub fn citizen_at(frame: Frame, camera: Camera, pixel: Pixel) -> Citizen? {
 fn parts_from_back(frame: Frame, camera: Camera) -> List<Part> {
   var lying = List<Part>(), standing = List<Part>()
   for citizen in Citizen.all {
-    Scene { ground, pieces } = target_of(frame, citizen)
+    Scene { ground, pieces, .. } = target_of(frame, citizen)
     for piece in take ground { lying.push(Part { citizen, piece }) }
     for piece in take pieces { standing.push(Part { citizen, piece }) }
   }

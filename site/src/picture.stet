@@ -2,7 +2,9 @@
 // same frame always comes out the same.
 import browser
 import ./celluloid
+import ./solid/camera { Camera }
 import ./solid/painter
+import ./solid/scene { Scene }
 import ./stage/limelight
 import ./stage/monday
 import ./stage/stage
@@ -20,23 +22,23 @@ pub data Picture {
   flickers: Bool,
 }
 
-pub fn Picture.paint(self, pen: CanvasRenderingContext2D) uses Canvas {
+// `plate` is a spare canvas, which is wiped before it's used.
+pub fn Picture.paint(self, pen: CanvasRenderingContext2D, plate: CanvasRenderingContext2D)
+    uses Canvas {
   claim stage.scene_of(@frame) called
   claim before celluloid.paint_wear(_, _, _, time) { time == @frame.time }
 
-  resize(
-    pen.canvas,
-    (@width * @sharpness).to_int_clamped(),
-    (@height * @sharpness).to_int_clamped(),
-  )
-  pen.set_transform(@sharpness, 0, 0, @sharpness, 0, 0)
-
+  @fit(pen)
   camera = @standpoint.camera(@width, @height)
   var scene = stage.scene_of(@frame)
   if @target is some(citizen) { monday.add_spotlight(edit scene, @frame, citizen) }
 
   celluloid.paint_backdrop(pen, @width, @height)
   painter.paint(pen, camera, scene)
+  if not scene.featured.is_empty() {
+    @expose_again(pen, plate, camera, Scene { pieces: scene.featured })
+  }
+
   if limelight.limelight_in(@frame) is some(light) {
     celluloid.paint_limelight(pen, @width, @height, camera, light)
   }
@@ -44,8 +46,33 @@ pub fn Picture.paint(self, pen: CanvasRenderingContext2D) uses Canvas {
   if @flickers { celluloid.paint_wear(pen, @width, @height, @frame.time) }
 }
 
-// Setting a canvas's size is slow even when it's the same.
-fn resize(canvas: HTMLCanvasElement, width: Int, height: Int) {
+// A double exposure. It's faded as a whole, so that a solid thing only changes where it was hidden.
+fn Picture.expose_again(
+  self,
+  pen: CanvasRenderingContext2D,
+  plate: CanvasRenderingContext2D,
+  camera: Camera,
+  scene: Scene,
+) {
+  @fit(plate)
+  plate.clear_rect(0, 0, @width, @height)
+  painter.paint(plate, camera, scene)
+
+  pen.save()
+  pen.reset_transform()
+  pen.global_alpha = 0.6
+  pen.draw_image(plate.canvas, 0, 0)
+  pen.restore()
+}
+
+fn Picture.fit(self, pen: CanvasRenderingContext2D) {
+  // The browser refuses to copy from a canvas that has no pixels.
+  width = max(1, (@width * @sharpness).to_int_clamped())
+  height = max(1, (@height * @sharpness).to_int_clamped())
+
+  // Setting a canvas's size is slow even when it's the same.
+  canvas = pen.canvas
   if canvas.width != width { canvas.width = width }
   if canvas.height != height { canvas.height = height }
+  pen.set_transform(@sharpness, 0, 0, @sharpness, 0, 0)
 }

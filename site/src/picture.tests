@@ -2,7 +2,7 @@
 import test_tabs { BrowserTab, css, open_tab, wait }
 import vectors { vec2 }
 import ./solid/camera { Camera, Pixel }
-import ./solid/slow_painter { blots_of, tone_at }
+import ./solid/slow_painter { blots_of, featured_blots_of, second_exposure, tone_at }
 import ./story/reel { Reel }
 
 with test_tabs
@@ -32,11 +32,13 @@ fn lit(tone: F64, frame: Frame, camera: Camera, pixel: Pixel) -> F64? {
 fn samples_of(frame: Frame, camera: Camera) -> List<Sample> {
   scene = stage.scene_of(frame)
   blots = blots_of(scene, camera)
+  overlaid = blots + featured_blots_of(scene, camera)
   scene.pieces.filter_map(piece => {
     center = camera.project(piece.center)
     pixel = vec2(center.x.floor(), center.y.floor())
     middle = pixel + vec2(0.5, 0.5)
-    tone = try lit(try tone_at(blots, middle), frame, camera, middle)
+    (first, second) = (try tone_at(blots, middle), try tone_at(overlaid, middle))
+    tone = try lit(first + (second - first) * second_exposure, frame, camera, middle)
     some(Sample { pixel, gray: 255 * tone })
   })
 }
@@ -85,6 +87,7 @@ test "the canvas shows the model's landing, accident and flight, going forward a
     pie.bolted() + 100,
     piano.thrown() + 300,
     fish.settled() - 500,
+    pie.bolted() + 1100,  // The goat is behind the aldermen.
     pie.thrown() + 600,
     piano.landed(),
   ] {

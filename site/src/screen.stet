@@ -76,11 +76,12 @@ fn follow(motion: gestures.Motion) {
 
 fn project(canvas: HTMLCanvasElement) {
   pen = canvas.get_context("2d") else return
+  plate = document.create_element("canvas").get_context("2d") else return
   var painted: Picture? = none
   var before = (await Window.next_frame()).to_int_clamped()
   loop {
     wanted = picture_for(canvas)
-    if painted != wanted { wanted.paint(pen) }
+    if painted != wanted { wanted.paint(pen, plate) }
     painted = wanted
     now = (await Window.next_frame()).to_int_clamped()
 

@@ -1,6 +1,6 @@
 import ./solid/geometry { up }
 import ./solid/scene { Scene }
-import ./solid/slow_painter { blots_of, owner_at, share_at }
+import ./solid/slow_painter { blots_of, featured_blots_of, owner_at, second_exposure, share_at }
 import ./stage/audience { Thing, debris_of, stage_at, thing_called }
 import ./stage/journey
 import ./stage/rigs/rigs
@@ -112,6 +112,23 @@ test "whatever has a part in an accident stays in the picture and above the card
   }
 }
 
+// How much of the paint at a thing's middle is its own, after both exposures.
+fn share_of(scene: Scene, camera: Camera, clue: Clue) -> F64 {
+  seen = audience.nearest(scene, clue.thing, clue.near)
+
+  // The rest of the thing counts too, as does what it hits. A boot or a gust goes with a whole man.
+  reach = if clue.thing is :leg | :puff { 2.7 } else { 1.5 }
+  blots = blots_of(scene, camera)
+  shares = [blots, blots + featured_blots_of(scene, camera)].map(
+    layers => share_at(
+      layers,
+      camera.project(seen.middle),
+      owner => seen.distance_to(owner) < reach,
+    )
+  )
+  mix(shares[0], shares[1], second_exposure)
+}
+
 test "on an upright phone, the bee shows as it stings" {
   reel = shoot_evenly(2, 15_000)
   sting = clues_to(reel, reel.gags[1])[0]
@@ -123,7 +140,7 @@ test "on a laptop, the paint pot shows as it strikes the peg, while a pie is car
   reel = shoot_evenly(40, 1700)
   strike = clues_to(reel, reel.gags[34])[1]
   expect strike.thing == :paint_pot
-  expect shows(stage_at(reel, strike.time), Viewpoint {}.camera(1280, 684), strike)
+  expect share_of(stage_at(reel, strike.time), Viewpoint {}.camera(1280, 684), strike) > 0.4
 }
 
 // The pairings of causes and rigs repeat after 20 gags.
@@ -140,15 +157,6 @@ test "whatever makes contact shows as it does, from any side and in any tangle" 
   for clue in clues_to(reel, reel.gags[Int(watched) % 21])[..2] {
     // A gust's clue is for when it has blown on.
     scene = stage_at(reel, if clue.thing == :puff { clue.time - 200 } else { clue.time })
-    seen = audience.nearest(scene, clue.thing, clue.near)
-
-    // The rest of the thing counts too, and for a boot that's the whole Mayor.
-    reach = if clue.thing == :leg { 2.7 } else { 1.3 }
-    share = share_at(
-      blots_of(scene, camera),
-      camera.project(seen.middle),
-      owner => seen.distance_to(owner) < reach,
-    )
-    expect share > 0.4
+    expect share_of(scene, camera, clue) > 0.4
   }
 }

@@ -18,8 +18,9 @@ pub type Mark =
 // A piece's marks are painted in order, and pieces are sorted by their centers.
 pub data Piece { center: Point, marks: List<Mark>, opacity: F64 = 1.0 }
 
-// The ground is painted first and in order, since nothing is ever under it.
-pub data Scene { ground: List<Piece> = [], pieces: List<Piece> = [] }
+// The ground is painted first and in order, since nothing is ever under it. `featured` has those of
+// the pieces that show faintly through anything in front of them.
+pub data Scene { ground: List<Piece> = [], pieces: List<Piece> = [], featured: List<Piece> = [] }
 
 pub fn Scene.add(edit self, center: Point, take marks: List<Mark>, opacity: F64 = 1.0) {
   @pieces.push(Piece { center, marks, opacity })
@@ -27,6 +28,13 @@ pub fn Scene.add(edit self, center: Point, take marks: List<Mark>, opacity: F64 
 
 pub fn Scene.lay(edit self, take mark: Mark, opacity: F64 = 1.0) {
   @ground.push(Piece { center: up(0), marks: [mark], opacity })
+}
+
+// Adds something that has a part in accidents, and is featured while it plays that part.
+pub fn Scene.cast(edit self, take actor: Scene, is_featured: Bool = true) {
+  if is_featured { @featured.extend(actor.pieces) }
+  @ground.append(actor.ground)
+  @pieces.append(actor.pieces)
 }
 
 // Paints a mark on the piece that was added last.

@@ -28,6 +28,13 @@ pub fn blots_of(scene: Scene, camera: Camera) -> List<Blot> {
   blots
 }
 
+// Where the featured pieces are solid, this much of a pixel comes from their second exposure.
+pub const second_exposure = 0.6
+
+pub fn featured_blots_of(scene: Scene, camera: Camera) -> List<Blot> {
+  blots_of(Scene { pieces: scene.featured }, camera)
+}
+
 fn blot_of(mark: Mark, camera: Camera) -> Blot? {
   match mark {
     :face(corners, tone) => {

@@ -62,7 +62,9 @@ pub fn add_debris(edit scene: Scene, frame: Frame, gag: Gag) {
   spin = -frame.since(toss.leaves) * tau * 1.5
   age = frame.since(toss.arrives)
   if age < 0 {
-    rigs.add_debris(edit scene, gag.rig, at(toss.at(frame.time)).rolled(spin))
+    var flying = Scene {}
+    rigs.add_debris(edit flying, gag.rig, at(toss.at(frame.time)).rolled(spin))
+    scene.cast(flying)
     scene.shadow(toss.at(frame.time), 0.35)
   } else if toss.to.y < 0 {
     effects.add_dust(edit scene, toss.to, age, 0.9)

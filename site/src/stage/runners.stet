@@ -94,9 +94,21 @@ fn outing_of(frame: Frame, runner: Runner) -> Outing {
 }
 
 pub fn add_runners(edit scene: Scene, frame: Frame) {
-  add_goat(edit scene, outing_of(frame, :goat), frame.since(0))
-  add_barrel(edit scene, outing_of(frame, :barrel))
-  add_bucket(edit scene, outing_of(frame, :bucket))
+  for runner in Runner.all {
+    var actor = Scene {}
+    match runner {
+      :goat => add_goat(edit actor, outing_of(frame, runner), frame.since(0))
+      :barrel => add_barrel(edit actor, outing_of(frame, runner))
+      :bucket => add_bucket(edit actor, outing_of(frame, runner))
+      :debris => continue
+    }
+
+    is_featured = frame.gags.any(
+      gag => gag.cause.runner == runner and gag.sparked <= frame.time <= gag.struck()
+    )
+    scene.cast(actor, is_featured: is_featured)
+  }
+
   add_wake(edit scene, frame, :goat)
   add_wake(edit scene, frame, :barrel)
   for gag in frame.gags {

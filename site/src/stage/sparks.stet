@@ -12,7 +12,7 @@ import ./motion { during, ease, hop, lob, mix, ramp, scatter }
 import ./runners
 import ./scenery { on_tuesday }
 
-const sneezer = on_tuesday(-2.9, 0, -0.8)
+const sneezer = on_tuesday(-2.9, 0, -0.1)
 const mayor = on_tuesday(-6.7, 0, -1.6)
 const hive = on_tuesday(-5.3, 0, -5.4)
 const rump = on_tuesday(-1.5, 1.0, -1.5)
@@ -48,9 +48,19 @@ fn clock(frame: Frame, spark: Spark) -> F64 {
 fn start_of(cause: Cause) -> F64 { -F64(cause.lead) / 1000 }
 
 pub fn add_sparks(edit scene: Scene, frame: Frame) {
-  add_sneezer(edit scene, frame)
-  add_bee(edit scene, clock(frame, :bee), frame.since(0))
-  add_mayor(edit scene, clock(frame, :temper), frame.since(0))
+  for spark in Spark.all {
+    var actor = Scene {}
+    match spark {
+      :sneeze => add_sneezer(edit actor, frame)
+      :bee => add_bee(edit actor, clock(frame, spark), frame.since(0))
+      :temper => add_mayor(edit actor, clock(frame, spark), frame.since(0))
+      :debris => continue
+    }
+
+    // Once it has done its part, it mustn't hide the runner.
+    is_featured = business(frame, spark) is some(gag) and frame.time < gag.bolted() + 700
+    scene.cast(actor, is_featured: is_featured)
+  }
 }
 
 fn add_sneezer(edit scene: Scene, frame: Frame) {
