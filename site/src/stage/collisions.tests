@@ -1,0 +1,53 @@
+// An accident only looks physical if solid things keep out of each other on the way.
+import ../solid/geometry { Point }
+import ../solid/scene { Piece, Scene }
+import ../story/takes { shoot_evenly }
+import ./audience { Sighting, Thing, looks_like, spot, stage_at }
+
+// This is a few pixels in a close-up.
+const graze = 0.1
+
+// How far a point is inside a convex piece. Faces in another tone are only painted on it.
+fn depth_in(piece: Piece, point: Point) -> F64 {
+  :face(_, own_tone) = piece.marks[0] else return 0
+  var least = F64.infinity()
+  for mark in piece.marks {
+    if mark is :face(corners, tone) and tone == own_tone {
+      outward = (corners[1] - corners[0]).cross(corners[2] - corners[1]).normalize_or_zero()
+      least = min(least, outward.dot(corners[0] - point))
+      if least <= 0 { return 0 }
+    }
+  }
+
+  least
+}
+
+fn sinks_into(seen: Sighting, piece: Piece) -> Bool {
+  if piece.center == seen.center or seen.distance_to(piece.center) > 3 { return false }
+
+  for i in 1..seen.corners.size {
+    for part in [0.0, 0.25, 0.5, 0.75] {
+      if depth_in(piece, seen.corners[i - 1].mix(seen.corners[i], part)) > graze { return true }
+    }
+  }
+
+  false
+}
+
+fn collide(scene: Scene, thing: Thing, obstacle: Thing) -> Bool {
+  pieces = scene.pieces.filter(piece => looks_like(piece, obstacle))
+  spot(scene, thing).any(seen => pieces.any(piece => sinks_into(seen, piece)))
+}
+
+test "the piano goes into the shed, and out again, without going through its roof" {
+  reel = shoot_evenly(2, 15_000)
+  for start in [reel.gags[1].thrown(), reel.gags[1].found + 2000] {
+    times = List.filled_by(50, i => start + 20 * i)
+    expect times.filter(time => collide(stage_at(reel, time), :piano, :roof)) == []
+  }
+}
+
+test "the barrel gets to the ladder without going through the goat" {
+  reel = shoot_evenly(14, 300)
+  expect not collide(stage_at(reel, reel.gags[13].bolted() + 600), :barrel, :goat)
+}
