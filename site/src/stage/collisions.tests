@@ -1,7 +1,7 @@
 // An accident only looks physical if solid things keep out of each other on the way.
 import ../solid/geometry { Point }
 import ../solid/scene { Piece, Scene }
-import ../story/takes { shoot_evenly }
+import ../story/takes { lone_accidents, shoot_evenly, tangle }
 import ./audience { Sighting, Thing, looks_like, spot, stage_at }
 
 // This is a few pixels in a close-up.
@@ -50,4 +50,21 @@ test "the piano goes into the shed, and out again, without going through its roo
 test "the barrel gets to the ladder without going through the goat" {
   reel = shoot_evenly(14, 300)
   expect not collide(stage_at(reel, reel.gags[13].bolted() + 600), :barrel, :goat)
+}
+
+const movers: List<Thing> = [:pie, :fish, :piano, :goat, :barrel, :bucket]
+
+// These reels have every cause at every rig, and every prop in the shed.
+test "on Tuesday, no prop or runner goes through another, or through a roof or an alderman" {
+  set_time_limit(300s)
+  reel = each(lone_accidents(), tangle())
+  for time in 0..reel.gags[19].cleared() by 60 {
+    if not reel.gags.any(gag => gag.found <= time < gag.thrown() + 1000) { continue }
+
+    scene = Scene { pieces: stage_at(reel, time).pieces.filter(piece => piece.center.x > 0) }
+    for obstacle in movers + [Thing.roof, Thing.alderman] {
+      crashes = movers.filter(thing => collide(scene, thing, obstacle))
+      expect crashes.map(thing => (time, thing, obstacle)) == []
+    }
+  }
 }
