@@ -7,10 +7,12 @@ import ./motion { during, ease, hop, lob, ramp }
 import ./rigs/act { Act, Site, release }
 import ./rigs/rigs
 
-// The seconds after a prop is found at which it's picked up, is overhead, is let go, and is in.
+// The seconds after a prop is found at which it's picked up, is overhead, is let go, is on a
+// doorstep, and is in.
 const seized = 1.0
 const lifted = 1.4
 const heaved = 2.3
+const dropped = 2.6
 const placed = 2.8
 
 const reach = 2.35
@@ -28,6 +30,9 @@ pub fn prop_place(rig: Rig, act: Act) -> Place {
   } else if act.found < heaved {
     at(lob(site.hatch, overhead, 0.8, ramp(act.found, seized, lifted)))
       .rolled(0.2 * (act.found * 11).sin() * during(act.found, lifted, heaved))
+  } else if site.doorstep is some(doorstep) {
+    drop = lob(overhead, doorstep, 0.5, ramp(act.found, heaved, dropped))
+    at(drop.mix(rigs.cradle_of(rig, act), ramp(act.found, dropped, placed)))
   } else {
     at(lob(overhead, rigs.cradle_of(rig, act), 0.5, ramp(act.found, heaved, placed)))
   }

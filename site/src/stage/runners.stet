@@ -7,7 +7,7 @@ import ../story/frame { Frame }
 import ../story/gag { Gag, run_time }
 import ../story/reel { Reel }
 import ./effects
-import ./motion { during, ease, hop, lob, ramp }
+import ./motion { during, ease, fall, hop, lob, ramp }
 import ./rigs/rigs
 import ./scenery { on_tuesday }
 
@@ -97,7 +97,7 @@ pub fn add_runners(edit scene: Scene, frame: Frame) {
   for runner in Runner.all {
     var actor = Scene {}
     match runner {
-      :goat => add_goat(edit actor, outing_of(frame, runner), frame.since(0))
+      :goat => add_goat(edit actor, outing_of(frame, runner), dodge(frame), frame.since(0))
       :barrel => add_barrel(edit actor, outing_of(frame, runner))
       :bucket => add_bucket(edit actor, outing_of(frame, runner))
       :debris => continue
@@ -134,12 +134,18 @@ fn add_wake(edit scene: Scene, frame: Frame, runner: Runner) {
   }
 }
 
-fn add_goat(edit scene: Scene, outing: Outing, seconds: F64) {
+// How high the goat jumps to let the barrel roll under it.
+fn dodge(frame: Frame) -> F64 {
+  home = home_of(:goat) else panic("the goat has a home")
+  1.5 * (1 - fall((outing_of(frame, :barrel).place.origin - home).length(), 0.4, 1.9))
+}
+
+fn add_goat(edit scene: Scene, outing: Outing, lift: F64, seconds: F64) {
   away = outing.away
   leap = 1.3 * hop(away, 0, 0.5) + 0.25 * hop(away, 0.5, 0.95) + 0.25 * hop(away, 0.95, strike)
   about_turn = pi * during(away, strike + 0.4, homecoming)
   body = outing.place.turned(about_turn)
-    .moved(0, 0.55 + leap, 0)
+    .moved(0, 0.55 + leap + lift, 0)
     .tipped(0.35 * hop(away, strike - 0.3, strike + 0.3))
   scene.block(body, 0.55, 0.5, 1.15, 1.1)
   scene.cord([body.point(0, 0.45, -0.58), body.point(0, 0.75, -0.72)], 0.1, black)

@@ -12,6 +12,9 @@ pub data Site {
   post: Point,      // Where the keeper waits,
   dock: Point,      // and where they carry the prop.
   keeper: Costume,
+
+  // If the rig has a roof, the prop is dropped here and slides in.
+  doorstep: Point? = none,
 }
 
 // A rig's two clocks, in seconds: one since its prop was found, and one since it was struck.

@@ -19,7 +19,8 @@ pub const site = Site {
   approach: on_tuesday(1.2, 0, -2.2),
   hatch: on_tuesday(1.9, 0, -1.5),
   post: on_tuesday(3.1, 0, -2.1),
-  dock: on_tuesday(1.9, 0, -2.7),
+  dock: on_tuesday(1.9, 0, -1.6),
+  doorstep: on_tuesday(1.7, 0.25, -2.9),
   keeper: :clerk,
 }
 
@@ -69,7 +70,7 @@ pub fn add(edit scene: Scene, act: Act) {
 
   // The roof stays in the air just long enough for the walls to be stood up under it.
   aloft = ramp(act.struck, release - 0.05, ready - 0.1)
-  roof = floor.moved(0, height + 4.5 * hop(aloft, 0, 1).pow(0.6), 0).turned(4 * pi * aloft)
+  roof = floor.moved(0, height + 4.5 * hop(aloft, 0, 1).pow(0.45), 0).turned(4 * pi * aloft)
   scenery.add_roof(edit scene, roof, width + 0.4, depth + 0.2)
 }
 
