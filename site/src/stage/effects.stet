@@ -19,7 +19,11 @@ pub fn add_star(edit scene: Scene, center: Point, radius: F64, spin: F64) {
 
 // A star that flashes where something was hit, `age` seconds ago.
 pub fn add_knock(edit scene: Scene, center: Point, age: F64) {
-  if 0 <= age < 0.35 { add_star(edit scene, center, 0.8 - 1.5 * age, age * 3) }
+  if not (0 <= age < 0.35) { return }
+
+  var flash = Scene {}
+  add_star(edit flash, center, 0.8 - 1.5 * age, age * 3)
+  scene.cast(flash)
 }
 
 // A ring of dust that began to spread `age` seconds ago.

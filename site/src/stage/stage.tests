@@ -1,5 +1,6 @@
 import ../solid/geometry { Point }
 import ../story/takes { shoot_evenly }
+import ./audience { looks_like }
 
 // Where the labels with a number are drawn, apart from the one on its hoop.
 fn labels(frame: Frame, number: Int) -> List<Point> {
@@ -51,5 +52,14 @@ test "something solid is drawn arriving at each trigger as it's struck" {
     trigger = rigs.site_of(gag.rig).trigger
     expect solids_near(reel.frame(gag.struck() - 1), trigger).size
       > solids_near(reel.frame(0), trigger).size
+  }
+}
+
+test "a strike's star is featured with what made it, and nothing is between accidents" {
+  reel = shoot_evenly(6, 15_000)
+  for gag in reel.gags {
+    expect scene_of(reel.frame(gag.struck())).featured.any(piece => looks_like(piece, :star))
+    expect scene_of(reel.frame(gag.sparked - 1)).featured.is_empty()
+    expect scene_of(reel.frame(gag.settled())).featured.is_empty()
   }
 }
