@@ -23,6 +23,8 @@ pub fn is_in_order(gag: Gag) -> Bool {
   gag.landed() <= gag.found and gag.landed() <= gag.sparked and gag.stowed() <= gag.struck()
 }
 
+pub fn rig_for(turn: Size) -> Rig { rigs[turn % rigs.size] }
+
 pub fn next_gag(earlier: [Gag], victim: Citizen, strolled: Int, now: Int) -> Gag {
   claim result.number == earlier.size + 1 and result.ordered == now
   claim result.victim == victim and result.strolled == strolled
@@ -36,8 +38,16 @@ pub fn next_gag(earlier: [Gag], victim: Citizen, strolled: Int, now: Int) -> Gag
     earlier.last() is some(last) and last.thrown() == result.sparked
   }
 
+  // It tangles if there's time to put the prop away.
+  claim result.rig == rig_for(earlier.size)
+  claim if earlier.last() is some(last) and now + 4000 <= last.thrown() {
+    result.is_knock_on() or any gag in earlier {
+      gag.rig == result.rig and last.thrown() < gag.thrown() + 6000
+    }
+  }
+
   turn = earlier.size
-  rig = rigs[turn % rigs.size]
+  rig = rig_for(turn)
   found = when_free(earlier, rig, now + grace_time)
   fresh = Gag {
     number: turn + 1,
@@ -65,7 +75,7 @@ fn when_free(gags: [Gag], rig: Rig, from: Int) -> Int {
     if gag.rig == rig { gag.cleared() <= result }
   }
 
-  claim result == from or any gag in gags { gag.cleared() == result }
+  claim result == from or any gag in gags { gag.rig == rig and gag.cleared() == result }
 
   var free = from
   for gag in gags {

@@ -27,7 +27,7 @@ pub fn Projector.is_replaying(self) -> Bool { @time < @reel.length }
 
 // Winds the film either way. Winding past its end shoots more.
 pub fn Projector.wind_to(edit self, time: Int) {
-  claim @time == max(0, time) and @reel.length >= old @reel.length
+  claim @time == max(0, time) and @reel.length == max(old @reel.length, time)
   claim @reel.gags == old @reel.gags
   claim every moment: Int { @reel.frame(moment) == (old @reel).frame(moment) }
 

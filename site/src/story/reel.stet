@@ -34,8 +34,17 @@ pub type Reel { pub readonly gags: List<Gag>, pub readonly length: Size }
   }
   // Debris never comes from nowhere. It leaves the rig before at the moment of that one's throw.
   claim every i, gag in @gags {
-    if gag.is_knock_on() { i > 0 and @gags[i - 1].thrown() == gag.sparked }
+    if gag.is_knock_on() or gag.cause.runner == :debris {
+      i > 0 and @gags[i - 1].thrown() == gag.sparked
+    }
   }
+  // Owed accidents tangle. A throw that's four seconds off at a click sets off that click's
+  // accident.
+  claim every i in 1..@gags.size {
+    if @gags[i].ordered + 4000 <= @gags[i - 1].thrown() { @gags[i].cause.spark == :debris }
+  }
+  // The rigs take turns, which is why one is always free for that.
+  claim every i, gag in @gags { gag.rig == plot.rig_for(i) }
   // Someone who's hit again before they can move is hit on the same spot.
   claim every later in 0..@gags.size {
     every earlier in 0..later {
@@ -78,8 +87,24 @@ pub fn Reel.flatten(edit self, victim: Citizen) {
   // No frame that has been shot ever changes.
   claim every time in 0..=@length { @frame(time) == (old self).frame(time) }
 
+  proof next_rig_is_rested(self)
   strolled = Frame { time: @length, gags: @gags }.strolled(victim)
   @gags.push(plot.next_gag(@gags, victim, strolled, @length))
+}
+
+// The rig whose turn it is has sat out the last two accidents, which took three seconds or more
+// each.
+proof fn next_rig_is_rested(reel: Reel) {
+  spec count = reel.gags.size
+  claim every gag in reel.gags {
+    if gag.rig == plot.rig_for(count) { gag.thrown() + 6000 <= reel.gags[count - 1].thrown() }
+  }
+
+  prove every i, gag in reel.gags {
+    if gag.rig == plot.rig_for(count) {
+      i < count - 2 and gag.thrown() <= reel.gags[count - 2].sparked
+    }
+  }
 }
 
 // The victim keeps to the spot from the click to the landing, however often they're hit.

@@ -32,3 +32,11 @@ test "the victim is on the spot when the prop lands, however often they're hit" 
     expect reel.frame(gag.landed()).strolled(gag.victim) == gag.strolled
   }
 }
+
+test "a click tangles with a throw that's four seconds off, but is too late for one that's two" {
+  var reel = shoot_evenly(1, 0)
+  notice = each(4000, 2000)
+  reel.extend_to(reel.gags[0].thrown() - notice)
+  reel.flatten(:vicar)
+  expect reel.gags[1].is_knock_on() == (notice == 4000)
+}
