@@ -1,6 +1,7 @@
 import ../solid/geometry { Point }
-import ../story/takes { shoot_evenly }
+import ../story/takes { Click, shoot, shoot_evenly }
 import ./audience { looks_like }
+import ./limelight
 
 // Where the labels with a number are drawn, apart from the one on its hoop.
 fn labels(frame: Frame, number: Int) -> List<Point> {
@@ -61,5 +62,19 @@ test "a strike's star is featured with what made it, and nothing is between acci
     expect scene_of(reel.frame(gag.struck())).featured.any(piece => looks_like(piece, :star))
     expect scene_of(reel.frame(gag.sparked - 1)).featured.is_empty()
     expect scene_of(reel.frame(gag.settled())).featured.is_empty()
+  }
+}
+
+// A panic, or a light whose size the canvas refuses, would stop the film for good.
+test "any moment of any film can be staged and lit" (clicks: [Click; 21], watched: u8, delay: u16) {
+  set_time_limit(120s)
+  reel = shoot(clicks)
+  gag = reel.gags[Int(watched) % 21]
+  for cue in [gag.ordered, gag.found, gag.sparked, gag.bolted(), gag.thrown(), gag.settled()] {
+    frame = reel.frame(cue + Int(delay) % 4000)
+    expect scene_of(frame).pieces.all(piece => piece.center.length() < 22)
+    if limelight.limelight_in(frame) is some(light) {
+      expect light.center.length() < 22 and 0 <= (light.second?.radius else 0.0) < 2
+    }
   }
 }

@@ -24,3 +24,10 @@ test "a card stays up long enough to be read, whatever is clicked meanwhile" (cl
     expect card_in(reel.frame(card.from + 2500)) == card
   }
 }
+
+test "someone has a card up after every throw, before the next one is made" (clicks: List<Click>) {
+  reel = shoot(clicks)
+  for gag in reel.gags {
+    expect card_in(reel.frame(gag.thrown() + 700)) is some(card) and card.speaker is not none
+  }
+}
