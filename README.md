@@ -45,10 +45,10 @@ The proofs cover the reel, which says what happens and when, the projector that 
 
 **Cranking backward and forward shows the same events.**
 - Proved: the frame on show has just the bookings that were made before its time. Winding changes no frame, and a click changes none that has been shot. A picture sets the stage for its own frame, and gives that frame's time to the flicker.
-- Checked by the compiler: painting uses only the canvas, and so no clock or random numbers. That it keeps nothing from one picture to the next is only tested.
+- Checked by the compiler: painting uses only canvases, and so no clock or random numbers. That it keeps nothing from one picture to the next is only tested.
 - Tested on the built page: every pixel, the title card and the count of throws are the same again at 180 moments of a tangle of six props, flicker and all, when it's cranked back and when it's replayed. So they are after 30 leaps, and at five moments of a film with 200 props.
 
-For all three rules, one test ties the stage to the screen: at five moments of a tangle, the canvas has the grays that a slow model of the painter gives, at over 100 points each.
+For all three rules, one test ties the stage to the screen: at six moments of a tangle, the canvas has the grays that a slow model of the painter gives, at over 100 points each.
 
 ## Where the brief was silent
 
