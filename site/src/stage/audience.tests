@@ -163,3 +163,66 @@ pub fn follow(reel: Reel, thing: Thing, take first: Sighting, from: Int, to: Int
 
   seen
 }
+
+// This is a few pixels in a close-up.
+pub const graze = 0.1
+
+// How far a point is inside a convex piece. Faces in another tone are only painted on it.
+pub fn depth_in(piece: Piece, point: Point) -> F64 {
+  :face(_, own_tone) = piece.marks[0] else return 0
+  var least = F64.infinity()
+  for mark in piece.marks {
+    if mark is :face(corners, tone) and tone == own_tone {
+      outward = (corners[1] - corners[0]).cross(corners[2] - corners[1]).normalize_or_zero()
+      least = min(least, outward.dot(corners[0] - point))
+      if least <= 0 { return 0 }
+    }
+  }
+
+  least
+}
+
+// All the pieces of a thing, with points along their edges and at their middles.
+pub data Body { thing: Thing, pieces: List<Piece>, points: List<Point>, middle: Point }
+
+pub fn body_of(thing: Thing, pieces: [Piece]) -> Body {
+  var points = List<Point>()
+  for seen in pieces.map(sighting_of) {
+    points.push(seen.middle)
+    for i in 1..seen.corners.size {
+      for part in [0.0, 0.25, 0.5, 0.75] {
+        points.push(seen.corners[i - 1].mix(seen.corners[i], part))
+      }
+    }
+  }
+
+  Body { thing, pieces, points, middle: sighting_of(pieces[0]).middle }
+}
+
+// The rest of a prop is drawn straight after the piece that it's known by.
+pub fn props_in(scene: Scene) -> List<Body> {
+  var found = List<Body>()
+  for i, piece in scene.pieces {
+    for (thing, count) in [(Thing.pie, 3), (Thing.fish, 3), (Thing.piano, 4)] {
+      if looks_like(piece, thing) { found.push(body_of(thing, scene.pieces[i..i + count])) }
+    }
+  }
+
+  found
+}
+
+// How far either of two bodies goes into the other, if this one is moved by `shift`.
+pub fn Body.overlap(self, other: Body, shift: Point = up(0)) -> F64 {
+  if (@middle - other.middle).length() > 4 { return 0 }
+
+  var most = 0.0
+  for piece in other.pieces {
+    for point in @points { most = max(most, depth_in(piece, point + shift)) }
+  }
+
+  for piece in @pieces {
+    for point in other.points { most = max(most, depth_in(piece, point - shift)) }
+  }
+
+  most
+}

@@ -1,26 +1,7 @@
 // An accident only looks physical if solid things keep out of each other on the way.
-import ../solid/geometry { Point }
 import ../solid/scene { Piece, Scene }
 import ../story/takes { lone_accidents, shoot_evenly, tangle }
-import ./audience { Sighting, Thing, looks_like, spot, stage_at }
-
-// This is a few pixels in a close-up.
-const graze = 0.1
-
-// How far a point is inside a convex piece. Faces in another tone are only painted on it.
-fn depth_in(piece: Piece, point: Point) -> F64 {
-  :face(_, own_tone) = piece.marks[0] else return 0
-  var least = F64.infinity()
-  for mark in piece.marks {
-    if mark is :face(corners, tone) and tone == own_tone {
-      outward = (corners[1] - corners[0]).cross(corners[2] - corners[1]).normalize_or_zero()
-      least = min(least, outward.dot(corners[0] - point))
-      if least <= 0 { return 0 }
-    }
-  }
-
-  least
-}
+import ./audience { Sighting, Thing, depth_in, graze, looks_like, spot, stage_at }
 
 fn sinks_into(seen: Sighting, piece: Piece) -> Bool {
   if piece.center == seen.center or seen.distance_to(piece.center) > 3 { return false }

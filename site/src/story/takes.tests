@@ -26,6 +26,17 @@ pub fn shoot_evenly(count: Int, gap: Int) -> Reel {
   reel
 }
 
+// Presses number keys, `gap` milliseconds apart, and the first that long into the film.
+pub fn shoot_keys(keys: [Int], gap: Int = 600) -> Reel {
+  var reel = Reel()
+  for key in keys {
+    reel.extend_to(reel.length + gap)
+    reel.flatten(Citizen.all[key - 1])
+  }
+
+  reel
+}
+
 // Each fresh accident at each rig, one at a time.
 pub fn lone_accidents() -> Reel { shoot_evenly(20, 15_000) }
 
