@@ -15,6 +15,14 @@ pub fn shoot(clicks: [Click]) -> Reel {
   reel
 }
 
+// Like `shoot`, but no pause is as long as three seconds, and only the first `victims` are hit.
+pub fn shoot_hastily(clicks: [Click], victims: Int) -> Reel {
+  shoot(clicks.map(click => Click {
+    pause: click.pause % 60,
+    victim: Citizen.all[Int(click.victim) % victims],
+  }))
+}
+
 // Goes round the citizens, with a click every `gap` milliseconds from one second in.
 pub fn shoot_evenly(count: Int, gap: Int) -> Reel {
   var reel = Reel()
