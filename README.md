@@ -22,7 +22,6 @@ The brief doesn't settle these.
 
 - **Should a reload keep the film?** Nothing is saved, so it starts a new reel, and any throws that were owed are never made. The clicks could be saved instead.
 - **Should clicks have a limit?** They have none, and Tuesday pays about one debt in four seconds. With no GPU, a frame takes about 35 ms on an empty stage, 60 ms under 100 wrecks and 200 ms under 500. A limit would have to refuse clicks.
-- **Should props pile up?** Those that hit someone who's still flat lie in the same place, through each other, and can hide each other's numbers. If they were stacked, the upper ones would have to drop as the lower ones are paid for.
 - **Should a click during a replay cut to the end of the film?** It does, and lands there, since the past can't be reshot. It could be ignored instead.
 - **Should every line get its title card?** One that finds the card in use for too long is dropped, so of six quick victims only two get to complain. Showing them all would mean stopping the film, or falling behind it.
 
@@ -50,9 +49,14 @@ The proofs cover the reel, which says what happens and when, the projector that 
 
 For all three rules, one test ties the stage to the screen: at six moments of a tangle, the canvas has the grays that a slow model of the painter gives, at over 100 points each.
 
+## Following a tangle
+
+- **Props pile up.** Each comes down on its victim. Any that are in its way, even on a neighbor, dodge it and hop on top of it. So the oldest is at the top and goes first. A throw ends on the lawn where its prop landed, and a puff of dust picks out the wreck that it pays for.
+- **A heap never grows taller than a banner,** which is about six props. With any more, all of them are squashed to fit.
+
 ## Where the brief was silent
 
-- A click starts a film that's paused, or held by the crank. It may miss someone by a little, and the prop that's on them counts as them. A click with Ctrl or the right button is left to the browser.
+- A click starts a film that's paused, or held by the crank. It may miss someone by a little, and the heap that's on them counts as them. A click with Ctrl or the right button is left to the browser.
 - Tuesday works through its debts in order. In a long queue, a hoop is put away after three seconds, until Tuesday finds its prop.
 - Title cards keep to the foot of the picture, since a full one would hide a landing or a cause.
 - A device that asks for reduced motion gets no flicker, dust or scratches.

@@ -2,9 +2,10 @@
 import ./solid/camera { Camera, Pixel }
 import ./solid/scene { Piece, Scene }
 import ./solid/silhouette
+import ./stage/heaps
 import ./stage/journey
 import ./stage/monday
-import ./stage/props
+import ./stage/props { Wreck }
 import ./story/cast { Citizen }
 import ./story/frame { Frame }
 
@@ -34,8 +35,9 @@ pub fn citizen_at(frame: Frame, camera: Camera, pixel: Pixel) -> Citizen? {
 
 fn parts_from_back(frame: Frame, camera: Camera) -> List<Part> {
   var lying = List<Part>(), standing = List<Part>()
+  wrecks = heaps.wrecks_in(frame)
   for citizen in Citizen.all {
-    Scene { ground, pieces, .. } = target_of(frame, citizen)
+    Scene { ground, pieces, .. } = target_of(frame, wrecks, citizen)
     for piece in take ground { lying.push(Part { citizen, piece }) }
     for piece in take pieces { standing.push(Part { citizen, piece }) }
   }
@@ -44,20 +46,27 @@ fn parts_from_back(frame: Frame, camera: Camera) -> List<Part> {
   lying + standing
 }
 
-// The prop that has flattened someone counts as part of them, since it hides most of the rest.
-fn target_of(frame: Frame, citizen: Citizen) -> Scene {
+// The heap that's on someone who's flat counts as part of them, since it hides most of the rest.
+fn target_of(frame: Frame, wrecks: [Wreck], citizen: Citizen) -> Scene {
   var scene = Scene {}
-  monday.add_citizen(edit scene, frame, citizen)
-  if monday.is_flat(frame, citizen) {
-    hit = frame.gags.last_where(gag => gag.victim == citizen and gag.landed() <= frame.time)
-      else panic("only a landing flattens anyone")
-    props.add_wreck(
-      edit scene,
-      hit,
-      journey.arriving(hit, frame.time),
-      frame.since(hit.landed()),
-      1,
-    )
+  monday.add_citizen(edit scene, frame, wrecks, citizen)
+  if not monday.is_flat(frame, citizen) { return scene }
+
+  hit = frame.gags.last_where(gag => gag.victim == citizen and gag.landed() <= frame.time)
+    else panic("only a landing flattens anyone")
+  props.add_mess(
+    edit scene,
+    hit.prop,
+    journey.arriving(hit, frame.time),
+    frame.since(hit.landed()),
+    1,
+  )
+  for i, gag in frame.gags {
+    is_on_them = wrecks[i].foot.victim == citizen and wrecks[i].foot.number >= hit.number
+    if is_on_them and gag.landed() <= frame.time < gag.settled() {
+      landing = journey.arriving(gag, frame.time)
+      props.add_wreck(edit scene, gag, wrecks[i], landing, frame.since(gag.landed()), 1)
+    }
   }
 
   scene

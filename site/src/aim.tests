@@ -6,7 +6,7 @@ import ./stage/audience { sighting_of }
 import ./stage/scenery
 import ./stage/stage
 import ./story/reel { Reel }
-import ./story/takes { Click, shoot, shoot_evenly }
+import ./story/takes { Click, shoot, shoot_evenly, shoot_keys }
 import ./viewpoint { Viewpoint }
 
 test "pointing at a citizen finds them from any side, and pointing at Tuesday finds nobody" {
@@ -67,6 +67,13 @@ test "a click on the piano that's on the Mayor finds him, and not the Vicar's ha
   expect citizen_at(reel.frame(1500), camera, camera.project(corner)) == :mayor
 }
 
+test "a click on the top of the heap that's on the Duchess finds her" {
+  reel = shoot_keys([3, 3, 3, 3])
+  camera = Viewpoint {}.camera(1280, 684)
+  top = monday.spot_of(reel.gags[0]) + up(3.4)
+  expect citizen_at(reel.frame(3500), camera, camera.project(top)) == :duchess
+}
+
 test "a finger may miss someone by a little, but not by a lot" {
   frame = Frame { time: 0, gags: [] }
   camera = Viewpoint {}.camera(390, 520)
@@ -91,7 +98,7 @@ test "a click finds someone wherever they're the foremost thing painted, in any 
   blots = blots_of(stage.scene_of(frame), camera)
   for citizen in Citizen.all {
     var figure = Scene {}
-    monday.add_citizen(edit figure, frame, citizen)
+    monday.add_citizen(edit figure, frame, heaps.wrecks_in(frame), citizen)
     for piece in (figure.ground + figure.pieces).filter(piece => piece.opacity == 1) {
       seen = sighting_of(piece)
       pixel = camera.project(seen.corners[Int(shown) % seen.corners.size].mix(seen.middle, 0.1))

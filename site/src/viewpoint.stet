@@ -1,17 +1,19 @@
 // Where the viewer stands. It's no part of the film, so the crank doesn't move it.
 import vectors { vec2 }
 import ./solid/camera { Camera, Pixel }
-import ./solid/geometry { Point, at, point }
+import ./solid/geometry { Point, at, point, up }
 import ./solid/scene { ring }
+import ./stage/heaps
 import ./stage/motion { mix, ramp }
 import ./stage/scenery { monday, on_tuesday, tuesday }
 
 const focus = point(2, 1, 0)
 
-// What has to be in the picture: the lawns, and the air that things fly through.
+// What has to be in the picture: the lawns, the tallest heap, and the air that things fly through.
 const close_shot = ring(at(tuesday), 7.6, 16) + ring(at(on_tuesday(-0.5, 5, 0)), 5.5, 16)
 
 const wide_shot = ring(at(monday), 7.6, 16)
+  + ring(at(monday + up(heaps.tallest)), 5.5, 16)
   + ring(at(tuesday).stretched(10.2, 1, 8.6), 1, 16)
   + ring(at(point(5.5, 9.4, -0.5)).stretched(11, 1, 4), 1, 16)
 

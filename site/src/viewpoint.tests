@@ -3,6 +3,7 @@ import ./solid/scene { Scene }
 import ./solid/slow_painter { blots_of, featured_blots_of, owner_at, second_exposure, share_at }
 import ./stage/audience { Thing, debris_of, stage_at, thing_called }
 import ./stage/journey
+import ./stage/monday as lawn
 import ./stage/rigs/rigs
 import ./stage/runners
 import ./story/gag { Gag }
@@ -22,6 +23,19 @@ test "every trigger and arc is in the picture and above the title cards, from an
         expect 0 < pixel.x < width and 0 < pixel.y < height - card_room(height)
       }
     }
+  }
+}
+
+test "the top of the tallest heap is in the picture, wherever it is and from any side" {
+  (width, height) = sizes[each(0..sizes.size)]
+  tops = shoot_evenly(60, 1700).gags.map(gag => lawn.spot_of(gag) + up(6.2))
+  for step in 0..72 {
+    standpoint = Viewpoint { turn: F64(step / 3) * 0.26, pitch: [0.15, 0.52, 0.95][step % 3] }
+    camera = standpoint.camera(width, height)
+    expect tops
+        .map(top => camera.project(top))
+        .filter(pixel => pixel.x < 0 or pixel.x > width or pixel.y < 0)
+      == []
   }
 }
 

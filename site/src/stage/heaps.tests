@@ -2,7 +2,7 @@
 import ../solid/geometry { up }
 import ../story/reel { Reel }
 import ../story/takes { Click, shoot_hastily, shoot_keys }
-import ./audience { Body, graze, props_in, stage_at }
+import ./audience { Body, graze, props_in, sighting_of, stage_at }
 import ./monday
 
 // The solid props on Monday, oldest first. A throw is only a double exposure there.
@@ -45,10 +45,56 @@ fn is_calm(reel: Reel, time: Int) -> Bool {
   not reel.gags.any(gag => gag.ordered < time < gag.landed() + 600)
 }
 
+// How far each prop goes in a fiftieth of a second, apart from any that fades in that time.
+fn steps_at(reel: Reel, time: Int) -> List<F64> {
+  (before, after) = (wrecks_at(reel, time), wrecks_at(reel, time + 20))
+  gone = before.size - after.size
+  List.filled_by(after.size, i => (after[i].middle - before[i + gone].middle).length())
+}
+
 test "four props on the Duchess can be told apart" {
   wrecks = wrecks_at(shoot_keys([3, 3, 3, 3]), 7000)
   expect wrecks.map(wreck => wreck.thing) == [:pie, :piano, :fish, :pie]
   expect clashes(wrecks) == []
+}
+
+test "each of those is thrown on time to where it landed, and leaves the rest on each other" {
+  reel = shoot_keys([3, 3, 3, 3])
+  expect reel.gags.map(gag => gag.thrown()) == [10_600, 14_800, 17_800, 22_000]
+  for gag in reel.gags {
+    landed = wrecks_at(reel, gag.landed())[gag.number - 1]
+    ghosts = props_in(stage_at(reel, gag.settled() - 1)).filter(body => body.pieces[0].opacity < 1)
+    expect ghosts.map(ghost => (ghost.thing, (ghost.middle - landed.middle).length() < 0.03))
+      == [(landed.thing, true)]
+  }
+
+  wrecks = wrecks_at(reel, 14_000)
+  expect wrecks.map(wreck => wreck.thing) == [:piano, :fish, :pie]
+  expect clashes(wrecks) == [] and hanging(wrecks) == []
+}
+
+test "as a heap of six is made, nothing goes through anything or jumps" {
+  set_time_limit(120s)
+  reel = shoot_keys(List.filled(6, each(1..=6)))
+  for gag in reel.gags {
+    for time in gag.ordered + 20..gag.ordered + 590 by 20 {
+      expect (time, clashes(wrecks_at(reel, time))) == (time, [])
+
+      // The newcomer falls much faster than the heap dodges.
+      expect steps_at(reel, time)[..gag.number - 1].all(step => step < 0.5)
+    }
+  }
+}
+
+test "a heap of six stands at its full height, and a larger one is squashed to a banner's" {
+  count = each(6, 7, 40)
+  wrecks = wrecks_at(shoot_keys(List.filled(count, 3), gap: 100), 5000)
+  expect wrecks.size == count and clashes(wrecks) == [] and hanging(wrecks) == []
+
+  // The top one is a pie, whose dish is 0.26 high when it isn't squashed.
+  dish = sighting_of(wrecks[0].pieces[0]).corners.map(corner => corner.y)
+  (low, high) = (dish[0], dish[dish.size - 1])
+  expect 5.4 < low < high < 6.2 and (high - low > 0.259) == (count == 6)
 }
 
 test "whoever is hit and when, props come to rest on the lawn or on each other, and in nothing" (
@@ -83,25 +129,13 @@ test "each prop comes down on its victim, and not on the heap that was there" (
   }
 }
 
-// How far the prop that moves most goes in a few milliseconds. The oldest may have just gone.
-fn longest_step(reel: Reel, time: Int, step: Int) -> F64 {
-  (before, after) = (wrecks_at(reel, time), wrecks_at(reel, time + step))
-  gone = before.size - after.size
-  var longest = 0.0
-  for i, wreck in after {
-    longest = max(longest, (wreck.middle - before[i + gone].middle).length())
-  }
-
-  longest
-}
-
 test "no prop jumps as one is paid for and goes" (clicks: [Click; 8], victims: u8, watched: u8) {
   set_time_limit(120s)
   reel = shoot_hastily(clicks, Int(victims) % 3 + 1)
   gag = reel.gags[Int(watched) % 8]
   for time in gag.settled()..gag.settled() + 1200 by 20 {
     if is_calm(reel, time) and is_calm(reel, time + 20) {
-      expect longest_step(reel, time, 20) < 0.12
+      expect steps_at(reel, time).all(step => step < 0.12)
     }
   }
 }

@@ -8,7 +8,7 @@ import ./effects
 import ./keeper
 import ./monday
 import ./motion { lob, mix, progress, scatter }
-import ./props
+import ./props { Wreck }
 import ./rigs/act { act_of }
 import ./rigs/rigs
 
@@ -29,10 +29,13 @@ pub fn Arc.at(self, part: F64) -> Point { lob(@from, @to, arc_height, part) }
 // The part at which the arc crosses the date line.
 pub fn Arc.midnight(self) -> F64 { @from.x / (@from.x - @to.x) }
 
-// A prop turns two somersaults on the way, and lands a little askew.
+// A prop lands a little askew.
+pub fn skew_of(gag: Gag) -> F64 { (scatter(gag.number) - 0.5) * 1.2 }
+
+// It turns two somersaults on the way.
 fn in_flight(gag: Gag, part: F64) -> Place {
   at(arc_of(gag).at(part))
-    .turned((scatter(gag.number) - 0.5) * 1.2 * part)
+    .turned(skew_of(gag) * part)
     .rolled(2 * tau * part)
     .moved(0, -props.height_of(gag.prop) / 2, 0)
 }
@@ -53,27 +56,37 @@ pub fn departing(gag: Gag, time: Int) -> Place {
 // Whether anything of a gag is left on the stage.
 pub fn is_on_stage(gag: Gag, time: Int) -> Bool { time < gag.settled() + fade_time }
 
-pub fn add_journey(edit scene: Scene, gag: Gag, time: Int) {
+// Goes from 1 to 0 as a wreck that has been paid for fades away.
+pub fn presence(gag: Gag, time: Int) -> F64 {
+  1 - progress(time, gag.settled() + fade_time / 2, gag.settled() + fade_time)
+}
+
+pub fn add_journey(edit scene: Scene, gag: Gag, time: Int, wreck: Wreck) {
   // Both islands draw their prop from the one booking.
   claim before props.add_prop(_, drawn) { drawn == gag }
   claim props.add_prop.calls.size == if gag.found <= time < gag.settled() { 2 } else { 1 }
 
-  add_arrival(edit scene, gag, time)
+  add_arrival(edit scene, gag, time, wreck)
   if gag.found <= time < gag.settled() { add_departure(edit scene, gag, time) }
 }
 
-fn add_arrival(edit scene: Scene, gag: Gag, time: Int) {
+fn add_arrival(edit scene: Scene, gag: Gag, time: Int, wreck: Wreck) {
   place = arriving(gag, time)
   age = F64(time - gag.landed()) / 1000
-  opacity = 1 - progress(time, gag.settled() + fade_time / 2, gag.settled() + fade_time)
+  opacity = presence(gag, time)
   if age < 0 {
     props.add_prop(edit scene, gag, place)
   } else {
-    props.add_wreck(edit scene, gag, place, age, opacity)
+    props.add_mess(edit scene, gag.prop, place, age, opacity)
+    props.add_wreck(edit scene, gag, wreck, place, age, opacity)
   }
 
   effects.add_dust(edit scene, place.origin, age, 2)
-  effects.add_dust(edit scene, place.origin, F64(time - gag.settled()) / 1000, 1.5)
+
+  // As the throw comes down, a second puff picks out its wreck in a heap.
+  paid_for = F64(time - gag.settled()) / 1000
+  effects.add_dust(edit scene, place.origin, paid_for, 1.5)
+  if wreck.position != monday.spot_of(gag) { effects.add_dust(edit scene, wreck.position, paid_for, 1.5) }
 
   // A long queue's trails would fill the sky, so each waits for Tuesday to find its prop.
   if age < 3 or gag.found <= time { add_trail(edit scene, gag, time, opacity) }

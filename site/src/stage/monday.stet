@@ -7,8 +7,8 @@ import ../story/frame { Frame, crawl_time, dazed_time, pinned_time }
 import ../story/gag { Gag }
 import ./effects
 import ./figure { Costume, Pose, add_figure }
-import ./motion { ease, hop, mix, wobble }
-import ./props
+import ./motion { ease, hop, mix, progress, wobble }
+import ./props { Wreck }
 import ./scenery
 
 // Each citizen walks round an oval of their own, and takes `lap` seconds over it.
@@ -61,26 +61,36 @@ pub fn is_flat(frame: Frame, citizen: Citizen) -> Bool {
 fn risen(hit: Gag) -> Int { hit.ordered + pinned_time + crawl_time }
 
 // How far off the lawn someone's feet are. People jump when a prop lands, and clamber over wrecks.
-pub fn footing(frame: Frame, here: Point) -> F64 {
+pub fn footing(frame: Frame, wrecks: [Wreck], here: Point) -> F64 {
   var highest = 0.0
-  for gag in frame.gags {
+  for i, gag in frame.gags {
     if not (gag.landed() <= frame.time < gag.cleared()) { continue }
 
     age = frame.since(gag.landed())
     solidity = ease(age, 0, 0.3) - ease(frame.since(gag.settled()), 0.4, 0.9)
-    climb = solidity * (1 - ease((here - spot_of(gag)).length(), 0.7, 1.25))
-    highest = max(highest, props.height_of(gag.prop) * max(0.9 * climb, 0.5 * hop(age, 0, 0.4)))
+    wreck = wrecks[i]
+    climb = solidity * (1 - ease((here - wreck.position).xz().length(), 0.7, 1.25))
+    height = props.height_of(gag.prop)
+    top = wreck.position.y + 0.9 * height * wreck.squeeze
+    highest = max(highest, max(top * climb, 0.5 * height * hop(age, 0, 0.4)))
   }
 
   highest
 }
 
-pub fn add_citizen(edit scene: Scene, frame: Frame, citizen: Citizen) {
+pub fn add_citizen(edit scene: Scene, frame: Frame, wrecks: [Wreck], citizen: Citizen) {
   here = position_of(frame, citizen)
   ahead = spot_after(citizen, frame.strolled(citizen) + 100)
 
+  // Someone who's on a heap that dodges is back on the lawn in time to be hit.
+  dropped = if frame.latest_hit(citizen) is some(hit) and frame.time < hit.landed() {
+    progress(frame.time, hit.ordered, hit.landed())
+  } else {
+    0.0
+  }
+
   // The Mayor never takes his eyes off Tuesday.
-  place = at(here + up(footing(frame, here)))
+  place = at(here + up(footing(frame, wrecks, here) * (1 - dropped)))
     .turned(if citizen == :mayor { 0.8 } else { heading(here, ahead) })
   costume = costume_of(citizen)
   seconds = frame.since(0) + F64(Int(citizen))

@@ -1,4 +1,5 @@
-import ../story/takes { Click, shoot, shoot_evenly }
+import ../story/takes { Click, shoot, shoot_evenly, shoot_keys }
+import ./heaps
 
 test "the victim is flat from the landing, slides clear of the spot, and gets up" {
   reel = shoot_evenly(6, 0)
@@ -29,7 +30,21 @@ test "people stand on a wreck only while it's there" {
   reel = shoot_evenly(2, 0)
   piano = reel.gags[1]
   heights = [piano.ordered + 1, piano.thrown(), piano.cleared() - 1].map(
-    time => footing(reel.frame(time), spot_of(piano))
+    time => footing(reel.frame(time), heaps.wrecks_in(reel.frame(time)), spot_of(piano))
   )
   expect heights == [0.0, 1.35, 0.0]
+}
+
+test "someone who's hit on top of a heap is down on the lawn by the time that it lands" {
+  var reel = shoot_keys([3, 3, 3, 3, 3, 3])
+  reel.extend_to(18_000)
+  reel.flatten(:duchess)
+  heights = [18_000, 18_249].map(time => {
+    frame = reel.frame(time)
+    var figure = Scene {}
+    add_citizen(edit figure, frame, heaps.wrecks_in(frame), :duchess)
+    figure.pieces[0].center.y
+  })
+
+  expect heights[0] > 3 and heights[1] < 0.5
 }

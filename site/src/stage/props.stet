@@ -1,10 +1,10 @@
 // The pie, the fish and the piano, whole and wrecked.
 import math { pi, tau }
-import ../solid/geometry { Place, at, point }
+import ../solid/geometry { Place, Point, at, point }
 import ../solid/scene { Scene, black, panel, white }
 import ../story/cast { Prop }
 import ../story/gag { Gag }
-import ./motion { hop, lob, ramp, scatter, wobble }
+import ./motion { hop, lob, mix, ramp, scatter, wobble }
 
 pub table height_of(prop: Prop) -> F64 {
   :pie   => 0.7
@@ -13,11 +13,12 @@ pub table height_of(prop: Prop) -> F64 {
 }
 
 // Draws a gag's prop with its number on it, so that anyone can see that it's the same one.
-pub fn add_prop(edit scene: Scene, gag: Gag, place: Place, opacity: F64 = 1.0) {
+// A `load` of 1 presses its cherry or its fin flat.
+pub fn add_prop(edit scene: Scene, gag: Gag, place: Place, opacity: F64 = 1.0, load: F64 = 0.0) {
   var model = Scene {}
   match gag.prop {
-    :pie => add_pie(edit model, place)
-    :fish => add_fish(edit model, place)
+    :pie => add_pie(edit model, place, load)
+    :fish => add_fish(edit model, place, load)
     :piano => add_piano(edit model, place)
   }
 
@@ -29,13 +30,13 @@ pub fn add_prop(edit scene: Scene, gag: Gag, place: Place, opacity: F64 = 1.0) {
   scene.pieces.append(model.pieces)
 }
 
-fn add_pie(edit scene: Scene, place: Place) {
+fn add_pie(edit scene: Scene, place: Place, load: F64) {
   scene.lathe(place, [(0.0, 0.62), (0.26, 0.88)], 0.65, sides: 10)
   scene.lathe(place, [(0.26, 0.78), (0.48, 0.6), (0.6, 0.2)], 1.15, sides: 10)
-  scene.dot(place.point(0, 0.7, 0), 0.14, black)
+  scene.dot(place.point(0, mix(0.7, 0.6, load), 0), 0.14 * (1 - load), black)
 }
 
-fn add_fish(edit scene: Scene, place: Place) {
+fn add_fish(edit scene: Scene, place: Place, load: F64) {
   spine = place.moved(0, 0.45, 0)
   profile = [(-0.85, 0.12), (-0.1, 0.5), (0.55, 0.46), (1.1, 0.12)]
   scene.lathe(spine.rolled(pi / 2).stretched(1, 1, 0.6), profile, 0.95)
@@ -47,7 +48,11 @@ fn add_fish(edit scene: Scene, place: Place) {
 
   scene.sheet([spine.point(0.75, 0, 0), spine.point(1.4, -0.5, 0), spine.point(1.4, 0.5, 0)], 0.25)
   scene.sheet(
-    [spine.point(-0.4, 0.45, 0), spine.point(0.45, 0.3, 0), spine.point(0.2, 0.8, 0)],
+    [
+      spine.point(-0.4, 0.45, 0),
+      spine.point(0.45, 0.3, 0),
+      spine.point(0.2, mix(0.8, 0.5, load), 0),
+    ],
     0.25,
   )
 }
@@ -68,29 +73,51 @@ fn add_piano(edit scene: Scene, place: Place) {
   }
 }
 
-// Draws a prop that landed at `place`, `age` seconds ago, in the mess that it made.
-pub fn add_wreck(edit scene: Scene, gag: Gag, place: Place, age: F64, opacity: F64) {
+// How a prop lies once it has landed. Only a heap moves it from its spot.
+pub data Wreck {
+  foot: Gag,  // The lowest in its heap.
+  position: Point,
+
+  // How far it has swerved from there, to let a newcomer in underneath.
+  dodge: F64 = 0.0,
+  leap: F64 = 0.0,
+
+  squeeze: F64 = 1.0,    // Its height is multiplied by this.
+  load: F64 = 0.0,       // Goes to 1 while another prop is on it.
+  stillness: F64 = 0.0,  // Goes to 1 in a heap, where a fish doesn't flop or a piano lean.
+}
+
+// Draws a prop that landed at `landing`, `age` seconds ago.
+pub fn add_wreck(
+  edit scene: Scene,
+  gag: Gag,
+  wreck: Wreck,
+  landing: Place,
+  age: F64,
+  opacity: F64,
+) {
   squash = 0.55 * wobble(age, 0, 0.6, 3)
-  bounced = place.stretched(1 + squash, 1 - squash, 1 + squash)
-  match gag.prop {
-    :pie => {
-      add_splash(edit scene, place, age, white, opacity)
-      add_prop(edit scene, gag, bounced, opacity: opacity)
-    }
-    :fish => {
-      add_splash(edit scene, place, age, 0.5, opacity)
-      flop = hop(age.floor_mod(1.7), 1.3, 1.7)
-      add_prop(
-        edit scene,
-        gag,
-        bounced.moved(0, 0.5 * flop, 0).rolled(0.4 * flop),
-        opacity: opacity,
-      )
-    }
-    :piano => {
-      add_loose_keys(edit scene, place, age, opacity)
-      add_prop(edit scene, gag, bounced.rolled(0.2 * ramp(age, 0.5, 0.6)), opacity: opacity)
-    }
+  bounced = Place {
+    ..landing,
+    origin: wreck.position + point(-wreck.dodge, wreck.leap, 0),
+  }.stretched(1 + squash, (1 - squash) * wreck.squeeze, 1 + squash)
+
+  flop = hop(age.floor_mod(1.7), 1.3, 1.7) * (1 - wreck.stillness)
+  place = match gag.prop {
+    :pie => bounced
+    :fish => bounced.moved(0, 0.5 * flop, 0).rolled(0.4 * flop)
+    :piano => bounced.rolled(0.2 * ramp(age, 0.5, 0.6) * (1 - wreck.stillness))
+  }
+
+  add_prop(edit scene, gag, place, opacity: opacity, load: wreck.load)
+}
+
+// The mess that a prop made stays where it landed.
+pub fn add_mess(edit scene: Scene, prop: Prop, landing: Place, age: F64, opacity: F64) {
+  match prop {
+    :pie => add_splash(edit scene, landing, age, white, opacity)
+    :fish => add_splash(edit scene, landing, age, 0.5, opacity)
+    :piano => add_loose_keys(edit scene, landing, age, opacity)
   }
 }
 

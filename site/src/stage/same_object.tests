@@ -4,6 +4,7 @@ import ../solid/geometry { point, up }
 import ../story/cast { Prop }
 import ../story/takes { Click, shoot, shoot_evenly }
 import ./audience { looks_like, nearest, sighting_of, spot, stage_at, thing_called }
+import ./heaps
 import ./monday
 
 test "the stage has a prop of the right kind for each landing and each throw, and no other" (
@@ -30,17 +31,18 @@ test "what's thrown ends up just as what landed was drawn, corner for corner" {
   for gag in reel.gags {
     thing = thing_called(gag.prop.name)
 
-    // In a heap, the newcomer is the one that wouldn't be there without this click.
-    heap = spot(stage_at(shoot_evenly(gag.number - 1, gap), gag.landed()), thing)
-    [landed] = spot(stage_at(reel, gag.landed()), thing).filter(seen => not heap.has(seen))
-      else panic("not one {thing.name} landed")
+    // Props are drawn oldest first, and Tuesday hasn't found this one yet.
+    landed = spot(stage_at(reel, gag.landed()), thing).last() else panic("no {thing.name} landed")
     expect landed.distance_to(monday.spot_of(gag)) < 0.9
 
     thrown = spot(stage_at(reel, gag.settled() - 1), thing)
     wrecks = spot(stage_at(reel, gag.settled()), thing)
     expect thrown.count(seen => seen.shift_from(landed) < 0.03)
       == wrecks.count(seen => seen.shift_from(landed) < 0.03) + 1
+
+    // Only a heap moves the wreck from there.
     expect wrecks.any(wreck => wreck.distance_to(landed.middle) < 0.6)
+      or heaps.wrecks_in(reel.frame(gag.settled()))[gag.number - 1].foot != gag
   }
 }
 

@@ -3,6 +3,7 @@ import ../solid/scene { Scene }
 import ../story/cast { Citizen, Rig }
 import ../story/frame { Frame }
 import ./debris
+import ./heaps
 import ./journey
 import ./keeper
 import ./monday
@@ -37,11 +38,14 @@ pub fn scene_of(frame: Frame) -> Scene {
 
   sparks.add_sparks(edit scene, frame)
   runners.add_runners(edit scene, frame)
-  for gag in frame.gags {
+  wrecks = heaps.wrecks_in(frame)
+  for i, gag in frame.gags {
     debris.add_debris(edit scene, frame, gag)
-    if journey.is_on_stage(gag, frame.time) { journey.add_journey(edit scene, gag, frame.time) }
+    if journey.is_on_stage(gag, frame.time) {
+      journey.add_journey(edit scene, gag, frame.time, wrecks[i])
+    }
   }
 
-  for citizen in Citizen.all { monday.add_citizen(edit scene, frame, citizen) }
+  for citizen in Citizen.all { monday.add_citizen(edit scene, frame, wrecks, citizen) }
   scene
 }

@@ -25,7 +25,10 @@ test "a prop is drawn on Monday, then on Tuesday too, then twice on the spot, an
     expect labels(reel.frame(gag.thrown()), gag.number).map(label => label.x < 0) == [true, false]
 
     meeting = labels(reel.frame(gag.settled() - 1), gag.number)
-    expect meeting.size == 2 and (meeting[0] - meeting[1]).length() < 1
+    landing = labels(reel.frame(gag.landed()), gag.number)[0]
+    is_heaped = heaps.wrecks_in(reel.frame(gag.settled()))[gag.number - 1].foot != gag
+    expect meeting.size == 2 and (landing - meeting[1]).length() < 0.1
+    expect is_heaped or (meeting[0] - meeting[1]).length() < 1
     expect labels(reel.frame(gag.cleared()), gag.number).is_empty()
   }
 }
