@@ -1,25 +1,22 @@
 // The numbers on the props and the hoops, as they fall on the screen.
-import ./solid/camera { Camera, Pixel }
+import vectors { vec2 }
+import ./solid/callouts { Callout, Layout }
 import ./solid/scene { Scene }
+import ./solid/slow_painter { blots_of, owner_at }
 import ./stage/audience { stage_at }
-import ./story/takes { Click, shoot_hastily, shoot_keys }
+import ./story/takes { Click, shoot_evenly, shoot_hastily, shoot_keys }
 import ./viewpoint { Viewpoint }
 
-data Disc { words: Text, center: Pixel, radius: F64 }
-
-fn discs_of(scene: Scene, camera: Camera) -> List<Disc> {
-  scene.pieces.flat_map(piece => piece.marks).filter_map(mark => {
-    :label(center, words) = mark else return none
-    some(Disc { words, center: camera.project(center), radius: 0.31 * camera.scale(center) })
-  })
+fn layout_of(scene: Scene, standpoint: Viewpoint, width: F64, height: F64) -> Layout {
+  callouts.lay_out(scene, standpoint.camera(width, height), vec2(width, height))
 }
 
-fn overlaps(discs: [Disc]) -> List<(Text, Text)> {
-  var found = List<(Text, Text)>()
+fn overlaps(discs: [Callout]) -> List<(Int, Int)> {
+  var found = List<(Int, Int)>()
   for i, disc in discs {
     for other in discs[..i] {
       if (disc.center - other.center).length() < disc.radius + other.radius {
-        found.push((other.words, disc.words))
+        found.push((other.number, disc.number))
       }
     }
   }
@@ -28,7 +25,7 @@ fn overlaps(discs: [Disc]) -> List<(Text, Text)> {
 }
 
 test "the numbers on a heap of four, on its hoops and on Tuesday can all be read" {
-  discs = discs_of(stage_at(shoot_keys([3, 3, 3, 3]), 7000), Viewpoint {}.camera(1280, 684))
+  discs = layout_of(stage_at(shoot_keys([3, 3, 3, 3]), 7000), Viewpoint {}, 1280, 684).callouts
   expect discs.size == 12 and overlaps(discs) == []
 }
 
@@ -46,11 +43,48 @@ test "with eight props or fewer, no number covers another or leaves the picture,
   scene = stage_at(reel, reel.length + 250 + Int(delay) % 12_000)
   standpoint = Viewpoint { turn: F64(turn) * 0.4, pitch: 0.15 + 0.1 * F64(pitch % 9) }
   for (width, height) in sizes {
-    discs = discs_of(scene, standpoint.camera(width, height))
-    expect overlaps(discs) == []
+    discs = layout_of(scene, standpoint, width, height).callouts
+    expect discs.size == scene.tags.size and overlaps(discs) == []
     for disc in discs {
+      // The top of a tall heap can leave the picture as it dodges, and takes its number with it.
+      is_outside = disc.pin.y < 0 or not (0 <= disc.pin.x <= width)
+      if is_outside and Int(delay) % 12_000 < 500 { continue }
+
       expect disc.radius <= disc.center.x <= width - disc.radius
       expect disc.radius <= disc.center.y <= height - disc.radius
     }
   }
+}
+
+test "a number is pinned where its own prop or hoop shows, and no other number covers the pin" (
+  clicks: [Click; 8],
+  victims: u8,
+  delay: u16,
+  turn: u8,
+  pitch: u8,
+) {
+  set_time_limit(120s)
+  reel = shoot_hastily(clicks, Int(victims) % 6 + 1)
+  scene = stage_at(reel, reel.length + 900 + Int(delay) % 12_000)
+  standpoint = Viewpoint { turn: F64(turn) * 0.4, pitch: 0.15 + 0.1 * F64(pitch % 9) }
+  camera = standpoint.camera(1280, 684)
+  layout = layout_of(scene, standpoint, 1280, 684)
+  solid = scene.tags.filter(tag => tag.opacity == 1)
+  numbered =
+    blots_of(Scene { pieces: solid.flat_map(tag => scene.pieces[tag.from..tag.to]) }, camera)
+  for callout in layout.callouts.filter(callout => callout.opacity == 1) {
+    own = solid
+      .filter(tag => tag.number == callout.number)
+      .flat_map(tag => scene.pieces[tag.from..tag.to])
+    exposed = blots_of(Scene { pieces: own.filter(piece => layout.hidden.has(piece)) }, camera)
+    expect own.any(piece => owner_at(numbered + exposed, callout.pin) == piece.center)
+    expect layout.callouts.all(other => (other.center - callout.pin).length() > other.radius)
+  }
+}
+
+test "with more props, every one has its number, and the oldest eight are kept apart" {
+  scene = stage_at(shoot_evenly(40, 50), 3400)
+  discs = layout_of(scene, Viewpoint {}, 1280, 684).callouts
+  expect Set.of(discs.map(disc => disc.number)).size == 40
+  expect overlaps(discs.filter(disc => disc.number <= 8)) == []
 }

@@ -1,7 +1,9 @@
 // All that decides what the canvas shows. Painting reads no var, clock or random number, so the
 // same frame always comes out the same.
 import browser
+import vectors { vec2 }
 import ./celluloid
+import ./solid/callouts
 import ./solid/camera { Camera }
 import ./solid/painter
 import ./solid/scene { Scene }
@@ -33,12 +35,16 @@ pub fn Picture.paint(self, pen: CanvasRenderingContext2D, plate: CanvasRendering
   var scene = stage.scene_of(@frame)
   if @target is some(citizen) { monday.add_spotlight(edit scene, @frame, citizen) }
 
+  layout = callouts.lay_out(scene, camera, vec2(@width, @height))
+  scene.featured.extend(layout.hidden)
+
   celluloid.paint_backdrop(pen, @width, @height)
   painter.paint(pen, camera, scene)
   if not scene.featured.is_empty() {
     @expose_again(pen, plate, camera, Scene { pieces: scene.featured })
   }
 
+  painter.paint_callouts(pen, layout.callouts)
   if limelight.limelight_in(@frame) is some(light) {
     celluloid.paint_limelight(pen, @width, @height, camera, light)
   }

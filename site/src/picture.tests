@@ -2,7 +2,9 @@
 import test_tabs { BrowserTab, css, open_tab, wait }
 import vectors { vec2 }
 import ./solid/camera { Camera, Pixel }
-import ./solid/slow_painter { blots_of, featured_blots_of, second_exposure, tone_at }
+import ./solid/slow_painter {
+  blots_of, blots_of_callout, featured_blots_of, second_exposure, tone_at,
+}
 import ./story/reel { Reel }
 
 with test_tabs
@@ -29,11 +31,20 @@ fn lit(tone: F64, frame: Frame, camera: Camera, pixel: Pixel) -> F64? {
 }
 
 // What the canvas should show at the center of each piece, wherever the model can tell.
-fn samples_of(frame: Frame, camera: Camera) -> List<Sample> {
-  scene = stage.scene_of(frame)
+fn samples_of(frame: Frame, camera: Camera, size: Pixel) -> List<Sample> {
+  var scene = stage.scene_of(frame)
+  layout = callouts.lay_out(scene, camera, size)
+  scene.featured.extend(layout.hidden)
   blots = blots_of(scene, camera)
-  overlaid = blots + featured_blots_of(scene, camera)
-  scene.pieces.filter_map(piece => {
+  overlaid = blots + featured_blots_of(scene, camera) + layout.callouts.flat_map(blots_of_callout)
+  discs = layout.callouts.filter(callout => callout.opacity == 1).filter_map(callout => {
+    // This is beside the digit.
+    beside = callout.center + vec2(0.6 * callout.radius, 0.0)
+    pixel = vec2(beside.x.floor(), beside.y.floor())
+    some(Sample { pixel, gray: 255 * (try lit(1, frame, camera, pixel)) })
+  })
+
+  discs + scene.pieces.filter_map(piece => {
     center = camera.project(piece.center)
     pixel = vec2(center.x.floor(), center.y.floor())
     middle = pixel + vec2(0.5, 0.5)
@@ -81,7 +92,8 @@ test "the canvas shows the model's landing, accident and flight, going forward a
 
   tab.press("p")
   box = tab.bounding_box(canvas)
-  camera = Viewpoint {}.camera(box.width.round(), box.height.round())
+  size = vec2(box.width.round(), box.height.round())
+  camera = Viewpoint {}.camera(size.x, size.y)
   [pie, piano, fish, _] = reel.gags else panic("there are four gags")
   for moment in [
     pie.bolted() + 100,
@@ -92,7 +104,7 @@ test "the canvas shows the model's landing, accident and flight, going forward a
     piano.landed(),
   ] {
     wind_near(tab, moment)
-    samples = samples_of(reel.frame(film_time(tab)), camera)
+    samples = samples_of(reel.frame(film_time(tab)), camera, size)
     expect samples.size > 100
     expect samples.filter(sample => error_of(tab, sample) > 4) == []
   }
@@ -100,6 +112,6 @@ test "the canvas shows the model's landing, accident and flight, going forward a
   // Old film flickers by 6%, and has a few specks, but it hides nothing.
   tab.set_reduced_motion(false)
   wait(200ms)
-  errors = samples_of(reel.frame(film_time(tab)), camera).map(sample => error_of(tab, sample))
+  errors = samples_of(reel.frame(film_time(tab)), camera, size).map(sample => error_of(tab, sample))
   expect errors.count(error => error > 20) <= 2
 }

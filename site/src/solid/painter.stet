@@ -1,7 +1,8 @@
 // Paints a scene on a 2D canvas, from the back to the front.
 import browser
 import math { tau }
-import ./camera { Camera }
+import ./callouts { Callout }
+import ./camera { Camera, Pixel }
 import ./geometry { Place, Point, point }
 import ./scene { Mark, Piece, Scene, black, white }
 
@@ -12,13 +13,17 @@ const font = `bold 40px Georgia, "Liberation Serif", serif`
 
 pub fn gray(tone: F64) -> Str { grays[(tone * 255).to_int_clamped(0, 255)] }
 
-pub fn paint(pen: CanvasRenderingContext2D, camera: Camera, scene: Scene) {
-  pen.save()
+fn prepare(pen: CanvasRenderingContext2D) {
   pen.line_join = :round
   pen.line_cap = :round
   pen.text_align = :center
   pen.text_baseline = :middle
   pen.font = font
+}
+
+pub fn paint(pen: CanvasRenderingContext2D, camera: Camera, scene: Scene) {
+  pen.save()
+  prepare(pen)
   for piece in scene.ground { paint_piece(pen, camera, piece) }
 
   nearness = scene.pieces.map(piece => camera.nearness(piece.center))
@@ -36,7 +41,6 @@ fn paint_piece(pen: CanvasRenderingContext2D, camera: Camera, piece: Piece) {
       :cord(points, width, tone) => paint_cord(pen, camera, points, width, tone)
       :dot(center, radius, tone) => paint_dot(pen, camera, center, radius, tone)
       :lettering(place, words, tone) => paint_lettering(pen, camera, place, words, tone)
-      :label(center, words) => paint_label(pen, camera, center, words)
     }
   }
 }
@@ -77,9 +81,12 @@ fn paint_cord(
 }
 
 fn paint_dot(pen: CanvasRenderingContext2D, camera: Camera, center: Point, radius: F64, tone: F64) {
-  pixel = camera.project(center)
+  fill_disc(pen, camera.project(center), max(0.0, radius) * camera.scale(center), tone)
+}
+
+fn fill_disc(pen: CanvasRenderingContext2D, center: Pixel, radius: F64, tone: F64) {
   pen.begin_path()
-  pen.arc(pixel.x, pixel.y, max(0.0, radius) * camera.scale(center), 0, tau)
+  pen.arc(center.x, center.y, radius, 0, tau)
   pen.fill_style = gray(tone)
   pen.fill()
 }
@@ -103,11 +110,42 @@ fn paint_lettering(
   pen.restore()
 }
 
-fn paint_label(pen: CanvasRenderingContext2D, camera: Camera, center: Point, words: Str) {
-  paint_dot(pen, camera, center, 0.31, black)
-  paint_dot(pen, camera, center, 0.27, white)
-  facing = Place { origin: center, x: camera.right, y: camera.upward, z: -camera.forward }
-  paint_lettering(pen, camera, facing.scaled(min(0.46, 0.75 / F64(words.size))), words, black)
+pub fn paint_callouts(pen: CanvasRenderingContext2D, callouts: [Callout]) {
+  pen.save()
+  prepare(pen)
+
+  // Every string goes under every disc.
+  for callout in callouts { paint_string(pen, callout) }
+  for callout in callouts { paint_number(pen, callout) }
+  pen.restore()
+}
+
+// It's black with a white edge, so that it shows on a piano as well as on a pie.
+fn paint_string(pen: CanvasRenderingContext2D, callout: Callout) {
+  pen.global_alpha = callout.opacity
+  for (width, tone) in [(0.28, white), (0.14, black)] {
+    pen.begin_path()
+    pen.move_to(callout.pin.x, callout.pin.y)
+    pen.line_to(callout.center.x, callout.center.y)
+    pen.line_width = width * callout.radius
+    pen.stroke_style = gray(tone)
+    pen.stroke()
+    fill_disc(pen, callout.pin, (0.16 + width / 2) * callout.radius, tone)
+  }
+}
+
+fn paint_number(pen: CanvasRenderingContext2D, callout: Callout) {
+  pen.global_alpha = callout.opacity
+  fill_disc(pen, callout.center, callout.radius, black)
+  fill_disc(pen, callout.center, 0.87 * callout.radius, white)
+
+  words = "{callout.number}"
+  scale = min(1.48, 2.42 / F64(words.size)) * callout.radius / font_size
+  pen.save()
+  pen.transform(scale, 0, 0, scale, callout.center.x, callout.center.y)
+  pen.fill_style = gray(black)
+  pen.fill_text(words, 0, 2)
+  pen.restore()
 }
 
 fn trace_path(pen: CanvasRenderingContext2D, camera: Camera, points: [Point]) {

@@ -13,14 +13,27 @@ pub type Mark =
   | cord(points: List<Point>, width: F64, tone: F64)
   | dot(center: Point, radius: F64, tone: F64)
   | lettering(place: Place, words: Text, tone: F64)  // One unit high, on the place's x and y.
-  | label(center: Point, words: Text)  // A round ticket, which always faces the camera.
 
 // A piece's marks are painted in order, and pieces are sorted by their centers.
 pub data Piece { center: Point, marks: List<Mark>, opacity: F64 = 1.0 }
 
+// The number of the thing whose pieces go `from` one place in the scene's list up `to` another. It's
+// pinned to the thing's top, or if that's covered, to a point round its waist.
+pub data Tag {
+  number: Int,
+  from: Int,
+  to: Int,
+  middle: Point,
+  top: Point,
+  waist: List<Point>,
+  opacity: F64,
+  is_at_rest: Bool,
+  is_hollow: Bool = false,
+}
+
 // The ground is painted first and in order, since nothing is ever under it. `featured` has those of
 // the pieces that show faintly through anything in front of them.
-pub data Scene { ground: List<Piece> = [], pieces: List<Piece> = [], featured: List<Piece> = [] }
+pub data Scene { ground: List<Piece> = [], pieces: List<Piece> = [], featured: List<Piece> = [], tags: List<Tag> = [] }
 
 pub fn Scene.add(edit self, center: Point, take marks: List<Mark>, opacity: F64 = 1.0) {
   @pieces.push(Piece { center, marks, opacity })
@@ -33,6 +46,10 @@ pub fn Scene.lay(edit self, take mark: Mark, opacity: F64 = 1.0) {
 // Adds something that has a part in accidents, and is featured while it plays that part.
 pub fn Scene.cast(edit self, take actor: Scene, is_featured: Bool = true) {
   if is_featured { @featured.extend(actor.pieces) }
+  for tag in actor.tags {
+    @tags.push(Tag { ..tag, from: tag.from + @pieces.size, to: tag.to + @pieces.size })
+  }
+
   @ground.append(actor.ground)
   @pieces.append(actor.pieces)
 }

@@ -11,7 +11,7 @@ pub fn distance_to(piece: Piece, camera: Camera, pixel: Pixel) -> F64 {
       :face(corners, _) | :patch(corners, _) => distance_to_polygon(corners, camera, pixel)
       :cord(points, width, _) => distance_to_cord(points, width, camera, pixel)
       :dot(center, radius, _) => distance_to_cord([center], 2 * radius, camera, pixel)
-      :lettering(_, _, _) | :label(_, _) => continue
+      :lettering(_, _, _) => continue
     }
 
     least = min(least, distance)
@@ -34,7 +34,7 @@ fn distance_to_cord(points: [Point], width: F64, camera: Camera, pixel: Pixel) -
 }
 
 // How near a path comes to (0, 0).
-fn nearest_on(path: [Pixel]) -> F64 {
+pub fn nearest_on(path: [Pixel]) -> F64 {
   var least = path[0].length()
   for i in 1..path.size {
     edge = path[i] - path[i - 1]

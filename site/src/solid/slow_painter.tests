@@ -1,4 +1,5 @@
 // A slow model of the painter, which needs no canvas and works out one pixel at a time.
+import ./callouts { Callout }
 import ./camera { Camera, Pixel }
 import ./geometry { Point, point }
 import ./scene { Mark, Piece, Scene }
@@ -35,6 +36,14 @@ pub fn featured_blots_of(scene: Scene, camera: Camera) -> List<Blot> {
   blots_of(Scene { pieces: scene.featured }, camera)
 }
 
+// A number is writing, and so are its string and its pin.
+pub fn blots_of_callout(callout: Callout) -> List<Blot> {
+  [
+    Blot { path: [callout.pin, callout.center], spread: 0.3 * callout.radius, tone: none },
+    Blot { path: [callout.center], spread: callout.radius, tone: none },
+  ]
+}
+
 fn blot_of(mark: Mark, camera: Camera) -> Blot? {
   match mark {
     :face(corners, tone) => {
@@ -45,7 +54,6 @@ fn blot_of(mark: Mark, camera: Camera) -> Blot? {
     :patch(corners, tone) => polygon(corners, camera, tone)
     :cord(points, width, tone) => stroke(points, camera, width / 2, tone)
     :dot(center, radius, tone) => stroke([center], camera, radius, tone)
-    :label(center, _) => stroke([center], camera, 0.31, none)
     :lettering(place, words, _) => {
       reach = 0.4 * F64(words.size)
       stroke([place.point(-reach, 0, 0), place.point(reach, 0, 0)], camera, place.y.length(), none)

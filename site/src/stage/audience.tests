@@ -12,7 +12,7 @@ pub table Thing | corners: Int | tone: F64 | marks: Int {
   pie           | 10           | 0.65      | 12
   fish          | 6            | 0.95      | 24
   piano         | 4            | 0.17      | 7
-  hoop          | 17           | 1.0       | 2
+  hoop          | 17           | 1.0       | 1
   nose          | 1            | 0.62      | 1
   leg           | 2            | 0.2       | 2
   feather       | 4            | 1.0       | 2
@@ -78,14 +78,14 @@ fn corners_of(mark: Mark) -> List<Point> {
   match mark {
     :face(points, _) | :patch(points, _) | :cord(points, _, _) => points
     :dot(center, _, _) => [center]
-    :lettering(_, _, _) | :label(_, _) => []
+    :lettering(_, _, _) => []
   }
 }
 
 fn tone_of(mark: Mark) -> F64? {
   match mark {
     :face(_, tone) | :patch(_, tone) | :cord(_, _, tone) | :dot(_, _, tone) => tone
-    :lettering(_, _, _) | :label(_, _) => none
+    :lettering(_, _, _) => none
   }
 }
 

@@ -2,7 +2,7 @@
 // line cuts it in two. The film shows the Monday part first, since that happened a day earlier.
 import math { tau }
 import ../solid/geometry { Place, Point, at, up }
-import ../solid/scene { Scene, black, ring, white }
+import ../solid/scene { Scene, Tag, ring, white }
 import ../story/gag { Gag }
 import ./effects
 import ./keeper
@@ -118,9 +118,16 @@ fn add_trail(edit scene: Scene, gag: Gag, time: Int, opacity: F64) {
 
   hoop = at(arc.at(arc.midnight()))
   rim = ring(hoop.turned(0.5).rolled(tau / 4), 0.85, 16)
-  scene.add(
-    hoop.origin,
-    [:cord(rim + [rim[0]], 0.08, white), :label(hoop.point(0, 1.1, 0), "{gag.number}")],
-    opacity: opacity,
-  )
+  scene.add(hoop.origin, [:cord(rim + [rim[0]], 0.08, white)], opacity: opacity)
+  scene.tags.push(Tag {
+    number: gag.number,
+    from: scene.pieces.size - 1,
+    to: scene.pieces.size,
+    middle: hoop.origin,
+    top: hoop.point(0, 0.83, 0),
+    waist: rim,
+    opacity,
+    is_at_rest: true,
+    is_hollow: true,
+  })
 }

@@ -1,7 +1,7 @@
 // The pie, the fish and the piano, whole and wrecked.
 import math { pi, tau }
 import ../solid/geometry { Place, Point, at, point }
-import ../solid/scene { Scene, black, panel, white }
+import ../solid/scene { Scene, Tag, black, panel, ring, white }
 import ../story/cast { Prop }
 import ../story/gag { Gag }
 import ./motion { hop, lob, mix, ramp, scatter, wobble }
@@ -13,21 +13,38 @@ pub table height_of(prop: Prop) -> F64 {
 }
 
 // Draws a gag's prop with its number on it, so that anyone can see that it's the same one.
-// A `load` of 1 presses its cherry or its fin flat.
-pub fn add_prop(edit scene: Scene, gag: Gag, place: Place, opacity: F64 = 1.0, load: F64 = 0.0) {
+// On Monday's lawn it has a `load`, and one of 1 presses its cherry or its fin flat.
+pub fn add_prop(edit scene: Scene, gag: Gag, place: Place, opacity: F64 = 1.0, load: F64? = none) {
   var model = Scene {}
   match gag.prop {
-    :pie => add_pie(edit model, place, load)
-    :fish => add_fish(edit model, place, load)
+    :pie => add_pie(edit model, place, load else 0.0)
+    :fish => add_fish(edit model, place, load else 0.0)
     :piano => add_piano(edit model, place)
   }
 
-  top = place.moved(0, height_of(gag.prop) - 0.1, 0)
-  tag = top.point(0.25, 0.55, 0)
-  model.add(tag, [:cord([top.origin, tag], 0.04, black), :label(tag, "{gag.number}")])
-
   for edit piece in model.pieces { piece.opacity = opacity }
-  scene.pieces.append(model.pieces)
+  waist = waist_of(gag.prop, place)
+  model.tags.push(Tag {
+    number: gag.number,
+    from: 0,
+    to: model.pieces.size,
+    middle: waist.origin,
+    top: waist.point(0, 1, 0),
+    waist: ring(waist, 1, 10),
+    opacity,
+    is_at_rest: load is not none,
+  })
+
+  scene.cast(model, is_featured: false)
+}
+
+// The middle of a prop, with axes that reach nearly to its outside.
+fn waist_of(prop: Prop, place: Place) -> Place {
+  match prop {
+    :pie => place.moved(0, 0.24, 0).stretched(0.76, 0.3, 0.76)
+    :fish => place.moved(0, 0.45, 0).stretched(0.85, 0.42, 0.12)
+    :piano => place.moved(0, 0.75, -0.2).stretched(0.8, 0.7, 0.28)
+  }
 }
 
 fn add_pie(edit scene: Scene, place: Place, load: F64) {

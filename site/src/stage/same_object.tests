@@ -77,7 +77,8 @@ test "a prop comes into Monday through its numbered hoop, and is thrown through 
     expect nearest(scene, thing, entering.middle).shift_from(entering) < 0.03
     [hoop] = scene.pieces.filter(piece => looks_like(piece, :hoop)) else panic("not one hoop")
     expect entering.distance_to(sighting_of(hoop).middle) < 0.4
-    expect hoop.marks[1] is :label(_, words) and words == "{gag.number}"
+    expect scene.tags.filter(tag => scene.pieces[tag.from..tag.to] == [hoop]).map(tag => tag.number)
+      == [gag.number]
   }
 }
 

@@ -3,18 +3,9 @@ import ../story/takes { Click, shoot, shoot_evenly }
 import ./audience { looks_like }
 import ./limelight
 
-// Where the labels with a number are drawn, apart from the one on its hoop.
+// Where the labels with a number are pinned, apart from the one on its hoop.
 fn labels(frame: Frame, number: Int) -> List<Point> {
-  var found = List<Point>()
-  for piece in scene_of(frame).pieces {
-    for mark in piece.marks {
-      if mark is :label(center, words) and words == "{number}" and center.x.abs() > 1e-6 {
-        found.push(center)
-      }
-    }
-  }
-
-  found
+  scene_of(frame).tags.filter(tag => tag.number == number and not tag.is_hollow).map(tag => tag.top)
 }
 
 test "a prop is drawn on Monday, then on Tuesday too, then twice on the spot, and then no more" {
