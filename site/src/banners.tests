@@ -2,10 +2,10 @@
 import ./solid/camera { Camera }
 import ./solid/geometry { Point, up }
 import ./solid/scene { Piece, Scene }
-import ./solid/slow_painter { Blot, blots_of, share_at }
+import ./solid/slow_painter { Blot, blots_of, share_at, tone_at }
 import ./stage/audience { stage_at }
 import ./stage/monday
-import ./story/takes { shoot_keys }
+import ./story/takes { Click, shoot, shoot_keys }
 import ./viewpoint { Viewpoint }
 
 // All the pieces of the cloth that bears these words.
@@ -29,4 +29,37 @@ test "from behind, the Baker shows through Monday's banner" {
   chest = monday.position_of(reel.frame(7000), :baker) + up(1.2)
   camera = Viewpoint { turn: 3.1 }.camera(1280, 684)
   expect 0.5 < clearness(banner_in(stage_at(reel, 7000), "MONDAY"), camera, chest) < 1
+}
+
+test "from any side, whatever is behind a banner shows through it" (
+  clicks: [Click; 4],
+  delay: u16,
+  turn: u8,
+  pitch: u8,
+) {
+  reel = shoot(clicks)
+  scene = stage_at(reel, reel.length + Int(delay) % 12_000)
+  camera = Viewpoint { turn: F64(turn) * 0.4, pitch: 0.15 + 0.1 * F64(pitch % 9) }.camera(1280, 684)
+  for banner in [banner_in(scene, "MONDAY"), banner_in(scene, "TUESDAY")] {
+    expect scene.pieces.all(piece => clearness(banner, camera, piece.center) > 0.5)
+  }
+}
+
+test "a banner's letters face both ways, and stand out from its cloth whatever is behind that" {
+  banner = banner_in(stage_at(shoot_keys([]), 0), each("MONDAY", "TUESDAY"))
+  camera = Viewpoint { turn: each(0.0, 3.1) }.camera(1280, 684)
+  middle = camera.project(banner[0].center)
+  backdrop = Blot { path: [middle], spread: 100, tone: each(0.0, 1.0) }
+  cloth = blots_of(Scene { pieces: banner }, camera).filter(blot => blot.is_closed)
+  paper = tone_at([backdrop] + cloth, middle) else panic("the cloth has no tone")
+
+  var legible = 0
+  for piece in banner.filter(piece => piece.opacity == 1) {
+    for mark in piece.marks {
+      :lettering(place, _, ink) = mark else continue
+      if place.z.dot(camera.eye - place.origin) > 0 and (ink - paper).abs() > 0.3 { legible += 1 }
+    }
+  }
+
+  expect legible == 1
 }
