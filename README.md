@@ -54,6 +54,7 @@ For all three rules, one test ties the stage to the screen: at six moments of a 
 - **Props pile up.** Each comes down on its victim. Any that are in its way, even on a neighbor, dodge it and hop on top of it. So the oldest is at the top and goes first. A throw ends on the lawn where its prop landed, and a puff of dust picks out the wreck that it pays for.
 - **A heap never grows taller than a banner,** which is about six props. With any more, all of them are squashed to fit.
 - **Numbers are painted over everything,** each on a string that's pinned where its own prop or hoop shows. One that's wholly behind other props gets a double exposure. The numbers of the oldest eight props on Monday keep apart, and any later ones may overlap.
+- **The banners are gauze,** with solid letters, so whatever is behind one shows through it.
 
 ## Where the brief was silent
 

@@ -94,15 +94,18 @@ fn add_banner(edit scene: Scene, place: Place, words: Str, tone: F64, seconds: F
   }
 
   cloth = place.moved(0, 5.7, 0).tipped(0.14 * (seconds * 1.9).sin()).moved(0, -1.6, 0)
-  add_sign(edit scene, cloth, 6.5, 1.6, words, tone)
+
+  // It's gauze, so that it hides nobody from a viewer who's behind it.
+  add_sign(edit scene, cloth, 6.5, 1.6, words, tone, opacity: 0.42)
 }
 
-// A sign that reads the same from both sides.
-fn add_sign(edit scene: Scene, place: Place, width: F64, height: F64, words: Str, tone: F64) {
+// A sign that reads the same from both sides. Its ink is solid, whatever its own opacity.
+fn add_sign(edit scene: Scene, place: Place, width: F64, height: F64, words: Str, tone: F64, opacity: F64 = 1.0) {
   ink = if tone > 0.5 { black } else { white }
   border = panel(place.moved(0, height * 0.07, 0), width - height * 0.14, height * 0.86)
-  scene.add(place.point(0, height / 2, 0), [:patch(panel(place, width, height), tone * 0.95)])
-  scene.decorate(:cord(border + [border[0]], 0.03, ink))
+  middle = place.point(0, height / 2, 0)
+  scene.add(middle, [:patch(panel(place, width, height), tone * 0.95)], opacity: opacity)
+  scene.add(middle, [:cord(border + [border[0]], 0.03, ink)])
   for side in [0.0, pi] {
     scene.decorate(
       :lettering(place.moved(0, height / 2, 0).turned(side).scaled(height * 0.64), words, ink)
