@@ -34,6 +34,8 @@ pub table Thing | corners: Int | tone: F64 | marks: Int {
   frond         | 3            | 0.36      | 2
   cannon        | 8            | 0.24      | 18
   alderman      | 6            | 0.3       | 17
+  workman | 6 | 1.0 | 17
+  trunk | 5 | 0.5 | 7
   rope          | 2            | 1.0       | 1
   shed_wall     | 4            | 0.62      | 6
   roof          | 3            | 0.36      | 5
