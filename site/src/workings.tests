@@ -9,7 +9,7 @@ import ./stage/rigs/rigs
 import ./story/cast { Rig }
 import ./story/gag { Gag }
 import ./story/reel { Reel }
-import ./story/takes { shoot_keys }
+import ./story/takes { Click, shoot, shoot_keys }
 import ./viewpoint { Viewpoint }
 
 // The parts of a rig, and how many pieces each is known by.
@@ -75,4 +75,19 @@ test "from behind the shed, the ladder, the plank and the piano show until the t
   camera = Viewpoint { turn: 3.1 }.camera(1280, 684)
   expect (reel.gags[1].struck(), reel.gags[1].thrown()) == (13_200, 14_800)
   for time in 13_200..=14_800 by 200 { expect hidden_at(reel, reel.gags[1], time, camera) == [] }
+}
+
+test "every part of a rig and its prop show until the throw, from any side and in any tangle" (
+  clicks: [Click; 16],
+  watched: u8,
+  delay: u8,
+  turn: u8,
+  pitch: u8,
+) {
+  set_time_limit(120s)
+  reel = shoot(clicks)
+  gag = reel.gags[Int(watched) % 16]
+  camera =
+    Viewpoint { turn: F64(turn) * 0.1, pitch: 0.15 + 0.1 * F64(pitch % 11) }.camera(1280, 684)
+  expect hidden_at(reel, gag, gag.struck() + 100 * (Int(delay) % 17), camera) == []
 }
