@@ -40,8 +40,8 @@ pub fn Picture.paint(self, pen: CanvasRenderingContext2D, plate: CanvasRendering
 
   celluloid.paint_backdrop(pen, @width, @height)
   painter.paint(pen, camera, scene)
-  if not scene.featured.is_empty() {
-    @expose_again(pen, plate, camera, Scene { pieces: scene.featured })
+  for pieces in [scene.featured, scene.starring] {
+    if not pieces.is_empty() { @expose_again(pen, plate, camera, Scene { pieces }) }
   }
 
   painter.paint_callouts(pen, layout.callouts)

@@ -2,9 +2,7 @@
 import test_tabs { BrowserTab, css, open_tab, wait }
 import vectors { vec2 }
 import ./solid/camera { Camera, Pixel }
-import ./solid/slow_painter {
-  blots_of, blots_of_callout, featured_blots_of, second_exposure, tone_at,
-}
+import ./solid/slow_painter { blots_of_callout, exposures_of, tone_at }
 import ./story/reel { Reel }
 
 with test_tabs
@@ -35,8 +33,9 @@ fn samples_of(frame: Frame, camera: Camera, size: Pixel) -> List<Sample> {
   var scene = stage.scene_of(frame)
   layout = callouts.lay_out(scene, camera, size)
   scene.featured.extend(layout.hidden)
-  blots = blots_of(scene, camera)
-  overlaid = blots + featured_blots_of(scene, camera) + layout.callouts.flat_map(blots_of_callout)
+  exposures = exposures_of(scene, camera)
+  writing = layout.callouts.flat_map(blots_of_callout)
+  layers = exposures.map(((blots, weight)) => (blots + writing, weight))
   discs = layout.callouts.filter(callout => callout.opacity == 1).filter_map(callout => {
     // This is beside the digit.
     beside = callout.center + vec2(0.6 * callout.radius, 0.0)
@@ -48,8 +47,9 @@ fn samples_of(frame: Frame, camera: Camera, size: Pixel) -> List<Sample> {
     center = camera.project(piece.center)
     pixel = vec2(center.x.floor(), center.y.floor())
     middle = pixel + vec2(0.5, 0.5)
-    (first, second) = (try tone_at(blots, middle), try tone_at(overlaid, middle))
-    tone = try lit(first + (second - first) * second_exposure, frame, camera, middle)
+    var exposed = 0.0
+    for (blots, weight) in layers { exposed += weight * (try tone_at(blots, middle)) }
+    tone = try lit(exposed, frame, camera, middle)
     some(Sample { pixel, gray: 255 * tone })
   })
 }

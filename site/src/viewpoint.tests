@@ -1,6 +1,6 @@
 import ./solid/geometry { up }
 import ./solid/scene { Scene }
-import ./solid/slow_painter { blots_of, featured_blots_of, owner_at, second_exposure, share_at }
+import ./solid/slow_painter { blots_of, exposures_of, owner_at, share_at }
 import ./stage/audience { Thing, debris_of, stage_at, thing_called }
 import ./stage/journey
 import ./stage/monday as lawn
@@ -126,21 +126,16 @@ test "whatever has a part in an accident stays in the picture and above the card
   }
 }
 
-// How much of the paint at a thing's middle is its own, after both exposures.
+// How much of the paint at a thing's middle is its own, after every exposure.
 fn share_of(scene: Scene, camera: Camera, clue: Clue) -> F64 {
   seen = audience.nearest(scene, clue.thing, clue.near)
 
   // The rest of the thing counts too, as does what it hits. A boot or a gust goes with a whole man.
   reach = if clue.thing is :leg | :puff { 2.7 } else { 1.5 }
-  blots = blots_of(scene, camera)
-  shares = [blots, blots + featured_blots_of(scene, camera)].map(
-    layers => share_at(
-      layers,
-      camera.project(seen.middle),
-      owner => seen.distance_to(owner) < reach,
-    )
+  exposures_of(scene, camera).sum(
+    ((blots, weight)) => weight
+      * share_at(blots, camera.project(seen.middle), owner => seen.distance_to(owner) < reach)
   )
-  mix(shares[0], shares[1], second_exposure)
 }
 
 test "on an upright phone, the bee shows as it stings" {

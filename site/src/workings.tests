@@ -1,10 +1,10 @@
 // From the blow on a trigger until the throw, the parts that do the throwing and their prop show.
 import ./solid/camera { Camera }
 import ./solid/scene { Piece, Scene }
-import ./solid/slow_painter { blots_of, featured_blots_of, second_exposure, share_at }
+import ./solid/slow_painter { exposures_of, share_at }
 import ./stage/audience { Thing, looks_like, props_in, sighting_of, stage_at }
 import ./stage/journey
-import ./stage/motion { mix }
+import ./stage/rigs/act { act_of }
 import ./stage/rigs/rigs
 import ./story/cast { Rig }
 import ./story/gag { Gag }
@@ -38,36 +38,41 @@ fn workings_of(scene: Scene, gag: Gag) -> List<(Thing, List<Piece>)> {
   found
 }
 
-// Those of them that have less than a quarter showing, even as a double exposure.
+// The pieces that a part of a rig may be behind: the rest of that rig, and whatever has just hit
+// it.
+fn fellows_of(scene: Scene, gag: Gag, time: Int) -> List<Piece> {
+  var rig = Scene {}
+  rigs.add_rig(edit rig, gag.rig, act_of(gag, time))
+  trigger = rigs.site_of(gag.rig).trigger
+  rig.pieces.filter(piece => not looks_like(piece, :shed_wall) and not looks_like(piece, :roof))
+    + scene.featured.filter(piece => (piece.center - trigger).length() < 2)
+}
+
+// Those of them that have less than three quarters showing, even as a double exposure.
 fn hidden_at(reel: Reel, gag: Gag, time: Int, camera: Camera) -> List<Thing> {
   scene = stage_at(reel, time)
-  first = blots_of(scene, camera)
-  both = first + featured_blots_of(scene, camera)
-  workings_of(scene, gag).filter_map(((thing, pieces)) => {
+  exposures = exposures_of(scene, camera)
+  fellows = fellows_of(scene, gag, time)
+  var hidden = List<Thing>()
+  for i, (thing, pieces) in workings_of(scene, gag) {
+    (allowed, least) = if i == 0 { (pieces, 0.5) } else { (fellows, 0.2) }
     points = pieces.map(sighting_of).flat_map(
-      seen => List.filled_by(
-        8,
-        i => seen.corners[i * seen.corners.size / 8].mix(
-          seen.middle,
-          if thing == :lamp_post or thing == :ladder { 0.0 } else { 0.05 + 0.1 * F64(i) },
-        ),
+      seen => seen.corners[..min(4, seen.corners.size)].map(corner => corner.mix(seen.middle, 0.02))
+    )
+    showing = points.count(
+      point => least < exposures.sum(
+        ((blots, weight)) => weight * share_at(
+          blots,
+          camera.project(point),
+          owner => allowed.any(piece => piece.center == owner),
+        )
       )
     )
 
-    showing = points.count(point => {
-      shares = [first, both].map(
-        blots => share_at(
-          blots,
-          camera.project(point),
-          owner => pieces.any(piece => piece.center == owner),
-        )
-      )
+    if showing * 4 < points.size * 3 { hidden.push(thing) }
+  }
 
-      mix(shares[0], shares[1], second_exposure) > 0.3
-    })
-
-    if showing * 4 < points.size { some(thing) } else { none }
-  })
+  hidden
 }
 
 test "from behind the shed, the ladder, the plank and the piano show until the throw" {

@@ -1,4 +1,5 @@
-// Lays a scene's numbers out on the screen. Each is a disc on a string, which is pinned to its thing.
+// Lays a scene's numbers out on the screen. Each is a disc on a string, which is pinned to its
+// thing.
 import math { tau }
 import vectors { vec2 }
 import ./camera { Camera, Pixel }
@@ -44,9 +45,11 @@ pub fn lay_out(scene: Scene, camera: Camera, size: Pixel) -> Layout {
     if pins.any(pin => is_inside(pin, 0, size)) { pins.retain(pin => is_inside(pin, 0, size)) }
 
     rivals = rivals_of(tag, tags, scene, camera)
-    clear = pins.first_where(pin => rivals.all(
-      rival => silhouette.distance_to(rival, camera, pin) > pin_margin * camera.scale(tag.middle)
-    ))
+    clear = pins.first_where(
+      pin => rivals.all(
+        rival => silhouette.distance_to(rival, camera, pin) > pin_margin * camera.scale(tag.middle)
+      )
+    )
 
     if clear is none { hidden.extend(scene.pieces[tag.from..tag.to]) }
     wanted.push(callout_at(tag, camera, clear else pins[0]))
@@ -68,7 +71,9 @@ fn rivals_of(tag: Tag, tags: [Tag], scene: Scene, camera: Camera) -> List<Piece>
   var rivals = List<Piece>()
   for other in tags {
     gap = (camera.project(other.middle) - camera.project(tag.middle)).length()
-    if other.from == tag.from or other.opacity < 1 or gap > 3.5 * camera.scale(tag.middle) { continue }
+    if other.from == tag.from or other.opacity < 1 or gap > 3.5 * camera.scale(tag.middle) {
+      continue
+    }
 
     for piece in scene.pieces[other.from..other.to] {
       if camera.nearness(piece.center) >= back or (tag.is_hollow and other.is_hollow) {
@@ -101,7 +106,10 @@ fn Callout.touches(self, other: Callout) -> Bool {
 // should keep off, if it can.
 fn spread_out(wanted: [Callout], busy: [Pixel], size: Pixel) -> List<Callout> {
   claim result.size == wanted.size
-  claim every i, callout in result { identical(callout, Callout { ..wanted[i], center: callout.center }) }
+  claim every i, callout in result {
+    identical(callout, Callout { ..wanted[i], center: callout.center })
+  }
+
   claim every later in 0..result.size {
     every earlier in 0..later { not result[later].touches(result[earlier]) }
   }
@@ -119,9 +127,15 @@ fn spread_out(wanted: [Callout], busy: [Pixel], size: Pixel) -> List<Callout> {
   placed
 }
 
-// A place that covers no disc or pin, and is in the picture unless the thing isn't. At best it's also
-// on nothing busy, and tangles with no string.
-fn room_for(wanted: Callout, placed: [Callout], pins: [Pixel], busy: [Pixel], size: Pixel) -> Pixel {
+// A place that covers no disc or pin, and is in the picture unless the thing isn't. At best it's
+// also on nothing busy, and tangles with no string.
+fn room_for(
+  wanted: Callout,
+  placed: [Callout],
+  pins: [Pixel],
+  busy: [Pixel],
+  size: Pixel,
+) -> Pixel {
   var second_best: Pixel? = none
   for stretch in stretches {
     for swing in swings {

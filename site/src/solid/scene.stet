@@ -17,8 +17,8 @@ pub type Mark =
 // A piece's marks are painted in order, and pieces are sorted by their centers.
 pub data Piece { center: Point, marks: List<Mark>, opacity: F64 = 1.0 }
 
-// The number of the thing whose pieces go `from` one place in the scene's list up `to` another. It's
-// pinned to the thing's top, or if that's covered, to a point round its waist.
+// The number of the thing whose pieces go `from` one place in the scene's list up `to` another.
+// It's pinned to the thing's top, or if that's covered, to a point round its waist.
 pub data Tag {
   number: Int,
   from: Int,
@@ -32,8 +32,15 @@ pub data Tag {
 }
 
 // The ground is painted first and in order, since nothing is ever under it. `featured` has those of
-// the pieces that show faintly through anything in front of them.
-pub data Scene { ground: List<Piece> = [], pieces: List<Piece> = [], featured: List<Piece> = [], tags: List<Tag> = [] }
+// the pieces that show faintly through anything in front of them. `starring` has those that also
+// show through the featured ones, which in turn show through them.
+pub data Scene {
+  ground: List<Piece> = [],
+  pieces: List<Piece> = [],
+  featured: List<Piece> = [],
+  starring: List<Piece> = [],
+  tags: List<Tag> = [],
+}
 
 pub fn Scene.add(edit self, center: Point, take marks: List<Mark>, opacity: F64 = 1.0) {
   @pieces.push(Piece { center, marks, opacity })

@@ -29,11 +29,21 @@ pub fn blots_of(scene: Scene, camera: Camera) -> List<Blot> {
   blots
 }
 
-// Where the featured pieces are solid, this much of a pixel comes from their second exposure.
-pub const second_exposure = 0.6
+// Where the pieces of a further exposure are solid, this much of a pixel comes from that.
+const second_exposure = 0.6
 
-pub fn featured_blots_of(scene: Scene, camera: Camera) -> List<Blot> {
-  blots_of(Scene { pieces: scene.featured }, camera)
+// The four ways that a scene's exposures can lie on each other, and how much of a pixel each gives.
+pub fn exposures_of(scene: Scene, camera: Camera) -> List<(List<Blot>, F64)> {
+  first = blots_of(scene, camera)
+  second = blots_of(Scene { pieces: scene.featured }, camera)
+  third = blots_of(Scene { pieces: scene.starring }, camera)
+  (on, off) = (second_exposure, 1 - second_exposure)
+  [
+    (first, off * off),
+    (first + second, on * off),
+    (first + third, off * on),
+    (first + second + third, on * on),
+  ]
 }
 
 // A number is writing, and so are its string and its pin.

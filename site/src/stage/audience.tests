@@ -11,7 +11,7 @@ import ./stage
 pub table Thing | corners: Int | tone: F64 | marks: Int {
   pie           | 10           | 0.65      | 12
   fish          | 6            | 0.95      | 24
-  piano         | 4            | 0.17      | 7
+  piano         | 4            | 0.17      | 10
   hoop          | 17           | 1.0       | 1
   nose          | 1            | 0.62      | 1
   leg           | 2            | 0.2       | 2
@@ -34,8 +34,8 @@ pub table Thing | corners: Int | tone: F64 | marks: Int {
   frond         | 3            | 0.36      | 2
   cannon        | 8            | 0.24      | 18
   alderman      | 6            | 0.3       | 17
-  workman | 6 | 1.0 | 17
-  trunk | 5 | 0.5 | 7
+  workman       | 6            | 1.0       | 17
+  trunk         | 5            | 0.5       | 7
   rope          | 2            | 1.0       | 1
   shed_wall     | 4            | 0.62      | 6
   roof          | 3            | 0.36      | 5

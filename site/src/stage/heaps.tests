@@ -5,11 +5,12 @@ import ../story/takes { Click, shoot_hastily, shoot_keys }
 import ./audience { Body, graze, props_in, sighting_of, stage_at }
 import ./monday
 
-// The solid props on Monday, oldest first. A throw is only a double exposure once it's well over the
-// line.
+// The solid props on Monday, oldest first. A throw is only a double exposure once it's well over
+// the line.
 fn wrecks_at(reel: Reel, time: Int) -> List<Body> {
   line = if reel.gags.any(gag => gag.thrown() < time < gag.settled()) { -0.5 } else { 0.0 }
-  props_in(stage_at(reel, time)).filter(body => body.middle.x < line and body.pieces[0].opacity == 1)
+  props_in(stage_at(reel, time))
+    .filter(body => body.middle.x < line and body.pieces[0].opacity == 1)
 }
 
 // The places in the list of any two that lie through each other.

@@ -86,7 +86,9 @@ fn add_arrival(edit scene: Scene, gag: Gag, time: Int, wreck: Wreck) {
   // As the throw comes down, a second puff picks out its wreck in a heap.
   paid_for = F64(time - gag.settled()) / 1000
   effects.add_dust(edit scene, place.origin, paid_for, 1.5)
-  if wreck.position != monday.spot_of(gag) { effects.add_dust(edit scene, wreck.position, paid_for, 1.5) }
+  if wreck.position != monday.spot_of(gag) {
+    effects.add_dust(edit scene, wreck.position, paid_for, 1.5)
+  }
 
   // A long queue's trails would fill the sky, so each waits for Tuesday to find its prop.
   if age < 3 or gag.found <= time { add_trail(edit scene, gag, time, opacity) }
@@ -95,12 +97,15 @@ fn add_arrival(edit scene: Scene, gag: Gag, time: Int, wreck: Wreck) {
 // Once over the line it's in yesterday, so a double exposure shows the rest of the way.
 fn add_departure(edit scene: Scene, gag: Gag, time: Int) {
   place = departing(gag, time)
+  var prop = Scene {}
   props.add_prop(
-    edit scene,
+    edit prop,
     gag,
     place,
     opacity: if middle_of(gag, place).x > 0 { 1.0 } else { 0.55 },
   )
+  if act_of(gag, time).is_going_off() { scene.starring.extend(prop.pieces) }
+  scene.cast(prop, is_featured: false)
   scene.shadow(place.origin, 0.7)
 }
 

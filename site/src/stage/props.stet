@@ -78,6 +78,12 @@ fn add_piano(edit scene: Scene, place: Place) {
   scene.block(place.moved(0, 0, -0.2), 1.8, 1.5, 0.6, 0.17)
   scene.decorate(:face(panel(place.moved(0, 0.95, 0.1), 0.6, 0.4), white))
 
+  // Pale ribs tell its back from a shadow.
+  back = place.turned(pi).moved(0, 0.15, 0.5)
+  for x in [-0.6, 0.0, 0.6] {
+    scene.decorate(:face(panel(back.moved(x, 0, 0), 0.14, 1.2), white))
+  }
+
   scene.block(place.moved(0, 0.62, 0.35), 1.8, 0.16, 0.5, 0.17)
   keys = place.moved(0, 0.78, 0.58).tipped(-pi / 2)
   scene.decorate(:face(panel(keys, 1.64, 0.46), white))

@@ -100,7 +100,15 @@ fn add_banner(edit scene: Scene, place: Place, words: Str, tone: F64, seconds: F
 }
 
 // A sign that reads the same from both sides. Its ink is solid, whatever its own opacity.
-fn add_sign(edit scene: Scene, place: Place, width: F64, height: F64, words: Str, tone: F64, opacity: F64 = 1.0) {
+fn add_sign(
+  edit scene: Scene,
+  place: Place,
+  width: F64,
+  height: F64,
+  words: Str,
+  tone: F64,
+  opacity: F64 = 1.0,
+) {
   ink = if tone > 0.5 { black } else { white }
   border = panel(place.moved(0, height * 0.07, 0), width - height * 0.14, height * 0.86)
   middle = place.point(0, height / 2, 0)

@@ -55,7 +55,8 @@ test "a strike's star is featured with what made it, and nothing is between acci
   for gag in reel.gags {
     expect scene_of(reel.frame(gag.struck())).featured.any(piece => looks_like(piece, :star))
     expect scene_of(reel.frame(gag.sparked - 1)).featured.is_empty()
-    expect scene_of(reel.frame(gag.settled())).featured.is_empty()
+    after = scene_of(reel.frame(gag.settled()))
+    expect after.featured.is_empty() and after.starring.is_empty()
   }
 }
 

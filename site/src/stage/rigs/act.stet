@@ -32,3 +32,6 @@ pub fn act_of(gag: Gag, time: Int) -> Act {
 
 // Is 1 until the rig begins to be put right, and 0 when it has been.
 pub fn Act.disarray(self) -> F64 { 1 - ease(@struck, ready - 1.1, ready - 0.1) }
+
+// From the blow on the trigger until the prop is clear, a rig and its prop show through anything.
+pub fn Act.is_going_off(self) -> Bool { 0 <= @struck <= release + 0.3 }

@@ -51,18 +51,22 @@ pub proof fn acts_for_its_prop(reel: Reel, gag: Gag, time: Size) {
 }
 
 pub fn add_rig(edit scene: Scene, rig: Rig, act: Act) {
+  var workings = Scene {}
   match rig {
-    :bench => bench.add(edit scene, act)
-    :shed => shed.add(edit scene, act)
-    :palm => palm.add(edit scene, act)
-    :cannon => cannon.add(edit scene, act)
+    :bench => bench.add(edit workings, act)
+    :shed => shed.add(edit workings, act)
+    :palm => palm.add(edit workings, act)
+    :cannon => cannon.add(edit workings, act)
   }
 
   // A spare takes the place of the debris that flew off. The bench's is drawn by its wearer.
   size = if act.struck < release { 1.0 } else { 1 - act.disarray() }
   if rig != :bench and size > 0 {
-    add_debris(edit scene, rig, at(debris_of(rig, act)).scaled(size))
+    add_debris(edit workings, rig, at(debris_of(rig, act)).scaled(size))
   }
+
+  scene.cast(workings, is_featured: act.is_going_off())
+  if rig == :shed { shed.add_building(edit scene, act) }
 }
 
 pub fn add_debris(edit scene: Scene, rig: Rig, place: Place) {

@@ -55,7 +55,20 @@ pub fn add(edit scene: Scene, act: Act) {
   scene.lathe(at(pivot - up(0.22)).tipped(pi / 2), [(-0.5, 0.25), (0.5, 0.25)], 0.3)
   add_ladder(edit scene, ladder(act))
   add_workman(edit scene, act)
+}
 
+// The building fades by half while the rig goes off, or a black piano wouldn't stand out from it.
+pub fn add_building(edit scene: Scene, act: Act) {
+  var building = Scene {}
+  add_walls_and_roof(edit building, act)
+  for edit piece in building.pieces {
+    piece.opacity = 1 - 0.5 * during(act.struck, 0, release + 0.3)
+  }
+
+  scene.cast(building, is_featured: false)
+}
+
+fn add_walls_and_roof(edit scene: Scene, act: Act) {
   burst = ramp(act.struck, release - 0.05, release + 0.3) * act.disarray()
   add_wall(edit scene, floor.turned(pi).moved(0, 0, depth / 2).tipped(1.5 * burst), width)
   for side in [-1.0, 1.0] {
