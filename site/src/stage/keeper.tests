@@ -1,6 +1,7 @@
+import ../story/cast { Prop }
 import ../story/gag { Gag }
 import ../story/reel { Reel }
-import ../story/takes { shoot_keys }
+import ../story/takes { shoot_evenly, shoot_keys }
 import ./audience { body_of, props_in, stage_at }
 import ./rigs/act { act_of }
 
@@ -18,4 +19,15 @@ fn intrusion(reel: Reel, gag: Gag, time: Int) -> F64 {
 test "the baker's hat isn't inside the pie that he carries" {
   reel = shoot_keys([1])
   expect intrusion(reel, reel.gags[0], 3800) == 0
+}
+
+test "no prop touches its keeper's head or hat, from the trapdoor until it has been thrown" {
+  set_time_limit(120s)
+  (rig, prop) = (Rig.all[each(0..4)], Prop.all[each(0..3)])
+  reel = shoot_evenly(36, 15_000)
+  gag = reel.gags.first_where(other => (other.rig, other.prop) == (rig, prop))
+    else panic("no such gag")
+  times =
+    List.filled_by(200, i => gag.found + 20 * i) + List.filled_by(110, i => gag.struck() + 20 * i)
+  expect times.filter(time => intrusion(reel, gag, time) > 0).map(time => time - gag.found) == []
 }
