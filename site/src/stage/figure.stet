@@ -27,6 +27,7 @@ pub data Pose {
   left_arm: F64 = 0.0,
   right_arm: F64 = 0.0,
   spread: F64 = 0.0,  // Throws all four limbs out sideways.
+  arm_length: F64 = 0.68,
   lean: F64 = 0.0,
   glance: F64 = 0.0,
   hat_lift: F64? = 0.0,  // It's none while the hat is elsewhere.
@@ -34,6 +35,14 @@ pub data Pose {
 }
 
 pub const hip_height = 0.62
+pub const shoulder_height = hip_height + 0.72
+
+// How tall someone stands, with their hat on.
+pub table height_in(hat: Hat) -> F64 {
+  :topper or :toque or :helmet or :bonnet => 2.85
+  :bowler or :saucer => 2.45
+  :cap => 2.35
+}
 
 pub fn walking(seconds: F64) -> Pose {
   swing = 0.55 * (seconds * 9).sin()
@@ -74,8 +83,8 @@ pub fn add_figure(edit scene: Scene, place: Place, costume: Costume, pose: Pose)
   chest = hips.tipped(pose.lean)
   add_body(edit scene, chest, costume)
   for (side, swing) in [(1.0, pose.left_arm), (-1.0, pose.right_arm)] {
-    shoulder = chest.moved(side * (costume.girth * 0.75 + 0.06), 0.72, 0)
-    add_arm(edit scene, shoulder.tipped(-swing).rolled(side * (0.3 + pose.spread)), costume.coat)
+    shoulder = chest.moved(side * (costume.girth * 0.75 + 0.06), shoulder_height - hip_height, 0)
+    add_arm(edit scene, shoulder.tipped(-swing).rolled(side * (0.3 + pose.spread)), pose.arm_length, costume.coat)
   }
 
   head = chest.moved(0, 1.17, 0).tipped(pose.lean / 2).turned(pose.glance)
@@ -93,8 +102,8 @@ fn add_leg(edit scene: Scene, hip: Place) {
   scene.decorate(:cord([foot.point(0, 0.08, 0), foot.point(0, 0.08, 0.26)], 0.18, black))
 }
 
-fn add_arm(edit scene: Scene, shoulder: Place, tone: F64) {
-  hand = shoulder.point(0, -0.68, 0)
+fn add_arm(edit scene: Scene, shoulder: Place, length: F64, tone: F64) {
+  hand = shoulder.point(0, -length, 0)
   scene.cord([shoulder.origin, hand], 0.2, tone * 0.5)
   scene.decorate(:cord([shoulder.origin, hand], 0.14, tone * 0.88))
   scene.decorate(:dot(hand, 0.13, 0.35))

@@ -1,9 +1,9 @@
 // Each rig has a keeper, who is appalled to find a prop, and hurries it out of harm's way.
-import ../solid/geometry { Place, Point, at, heading, up }
+import ../solid/geometry { Place, Point, at, heading, point, up }
 import ../solid/scene { Scene, black, panel, ring }
 import ../story/cast { Rig }
 import ./figure { Pose, add_figure }
-import ./motion { during, ease, hop, lob, ramp }
+import ./motion { during, ease, hop, lob, mix, ramp }
 import ./rigs/act { Act, Site, release }
 import ./rigs/rigs
 
@@ -15,7 +15,14 @@ const heaved = 2.3
 const dropped = 2.6
 const placed = 2.8
 
-const reach = 2.35
+// A prop is held this high, well clear of the keeper's hat.
+fn reach(site: Site) -> F64 { figure.height_in(site.keeper.hat) + 0.25 }
+
+// A lob that's steep at its lower end, so that it goes round the keeper's head.
+fn hoist(low: Point, high: Point, part: F64) -> Point {
+  across = low.mix(high, part.powi(3))
+  point(across.x, lob(low, high, 1, part).y, across.z)
+}
 
 fn position(site: Site, act: Act) -> Point {
   site.post.mix(site.dock, ease(act.found, lifted, heaved) - ease(act.found, 3.1, 3.8))
@@ -24,17 +31,17 @@ fn position(site: Site, act: Act) -> Point {
 // Where a prop is, from when it's found until it's thrown.
 pub fn prop_place(rig: Rig, act: Act) -> Place {
   site = rigs.site_of(rig)
-  overhead = position(site, act) + up(reach)
+  overhead = position(site, act) + up(reach(site))
   if act.found < seized {
     at(site.hatch + up(1.2 * hop(act.found, 0, 0.6))).scaled(0.05 + 0.95 * ramp(act.found, 0, 0.25))
   } else if act.found < heaved {
-    at(lob(site.hatch, overhead, 0.8, ramp(act.found, seized, lifted)))
+    at(hoist(site.hatch, overhead, ramp(act.found, seized, lifted)))
       .rolled(0.2 * (act.found * 11).sin() * during(act.found, lifted, heaved))
   } else if site.doorstep is some(doorstep) {
-    drop = lob(overhead, doorstep, 0.5, ramp(act.found, heaved, dropped))
+    drop = hoist(doorstep, overhead, 1 - ramp(act.found, heaved, dropped))
     at(drop.mix(rigs.cradle_of(rig, act), ramp(act.found, dropped, placed)))
   } else {
-    at(lob(overhead, rigs.cradle_of(rig, act), 0.5, ramp(act.found, heaved, placed)))
+    at(hoist(rigs.cradle_of(rig, act), overhead, 1 - ramp(act.found, heaved, placed)))
   }
 }
 
@@ -46,13 +53,22 @@ pub fn add_keeper(edit scene: Scene, rig: Rig, act: Act, seconds: F64) {
   turn = heading(site.post, site.hatch) * during(act.found, 0, lifted)
     - 0.9 * during(act.struck, release, 3.8)
   place = at(position(site, act) + up(0.7 * fright)).turned(turn)
-  add_figure(edit scene, place, site.keeper, pose(act, seconds + F64(Int(rig))))
+  add_figure(edit scene, place, site.keeper, pose(site, act, seconds + F64(Int(rig))))
 }
 
-fn pose(act: Act, seconds: F64) -> Pose {
+fn pose(site: Site, act: Act, seconds: F64) -> Pose {
   stride = figure.walking(seconds * 1.5).stride
   if 0.2 < act.found < seized or 0.2 < act.struck < 3.4 { return figure.flailing(seconds) }
-  if seized <= act.found < placed { return Pose { stride, left_arm: 3.0, right_arm: 3.0 } }
+  if seized <= act.found < placed {
+    // Their arms stretch to hold it.
+    arm_length = mix(
+      Pose {}.arm_length,
+      reach(site) - figure.shoulder_height,
+      during(act.found, seized, heaved + 0.3),
+    )
+    return Pose { stride, left_arm: 3.1, right_arm: 3.1, spread: -0.2, arm_length }
+  }
+
   if placed <= act.found < 3.8 {
     // They dust off their hands.
     return Pose { stride, left_arm: 1.3 + stride, right_arm: 1.3 - stride, spread: -0.6 }

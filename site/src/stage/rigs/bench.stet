@@ -14,8 +14,8 @@ pub const site = Site {
   trigger: on_tuesday(0.4, 0, 4.8),
   approach: on_tuesday(2.2, 0, 0.6),
   hatch: on_tuesday(3.6, 0, 2.8),
-  post: on_tuesday(4.7, 0, 2.6),
-  dock: on_tuesday(5.3, 0, 3.6),
+  post: on_tuesday(5.5, 0, 2.4),
+  dock: on_tuesday(5.3, 0, 3.4),
   keeper: :baker,
 }
 

@@ -18,9 +18,9 @@ pub const site = Site {
   trigger: on_tuesday(-3.9, 0, -3.8),
   approach: on_tuesday(1.2, 0, -2.2),
   hatch: on_tuesday(1.9, 0, -1.5),
-  post: on_tuesday(3.1, 0, -2.1),
-  dock: on_tuesday(1.9, 0, -1.6),
-  doorstep: on_tuesday(1.7, 0.25, -2.9),
+  post: on_tuesday(3.7, 0, -2.3),
+  dock: on_tuesday(1.9, 0, -1.2),
+  doorstep: on_tuesday(1.7, 0.25, -2.6),
   keeper: :clerk,
 }
 
