@@ -1,8 +1,9 @@
-import test_tabs { BrowserTab, css, open_tab, wait }
+import test_tabs { BrowserTab, css, wait }
 import ./solid/camera { Pixel }
 import ./solid/geometry { Point, point }
 import ./stage/rigs/rigs
 import ./story/cast { Rig }
+import ./theater { counter, open_theater, tenths }
 import ./viewpoint { Viewpoint }
 
 // These all paint in Chromium with no GPU, several at once, so each is given plenty of time.
@@ -14,15 +15,6 @@ const canvas = css("canvas")
 fn picture(tab: BrowserTab) -> List<Int> {
   box = tab.bounding_box(canvas)
   List.filled_by(40, i => tab.color_at(canvas, box.width * F64(i) / 40, box.height * 0.55).r)
-}
-
-fn open_theater() -> BrowserTab {
-  tab = open_tab("/")
-  tab.resize(1280, 800)
-  tab.set_frame_rate(10)
-  tab.set_reduced_motion(true)
-  wait(200ms)
-  tab
 }
 
 // Wherever he has strolled to in the first second or so, the Mayor's chest is about here.
@@ -124,13 +116,6 @@ test "a title card keeps below every trigger, on a laptop and on a phone either 
 }
 
 const crank = css(".crank")
-
-fn counter(tab: BrowserTab) -> Text { tab.texts(css(".counter")).join("") }
-
-// The tenths of a second on the counter, in the film's first minute.
-fn tenths(tab: BrowserTab) -> Int {
-  counter(tab).first_bytes(6).replace(":", "").replace(".", "").to_int() else panic("no time")
-}
 
 // Takes the crank at its top, and turns it by some quarters, clockwise if that's positive.
 fn turn_crank(tab: BrowserTab, quarters: Int) {

@@ -1,0 +1,31 @@
+// Helpers for the tests that open the page.
+import test_tabs { BrowserTab, css, open_tab, wait }
+
+pub fn open_theater() -> BrowserTab {
+  tab = open_tab("/")
+  tab.resize(1280, 800)
+  tab.set_frame_rate(10)
+  tab.set_reduced_motion(true)
+  wait(200ms)
+  tab
+}
+
+pub fn counter(tab: BrowserTab) -> Text { tab.texts(css(".counter")).join("") }
+
+// The tenths of a second on the counter, in the film's first minute.
+pub fn tenths(tab: BrowserTab) -> Int {
+  counter(tab).first_bytes(6).replace(":", "").replace(".", "").to_int() else panic("no time")
+}
+
+// Lets the film run to a time on its counter, in tenths of a second.
+pub fn play_to(tab: BrowserTab, time: Int) {
+  while tenths(tab) < time { wait(100ms * (time - tenths(tab))) }
+}
+
+// Presses number keys 0.6 seconds apart, and the first at 0:00.6.
+pub fn press_keys(tab: BrowserTab, keys: [Int]) {
+  for i, key in keys {
+    play_to(tab, 6 * (i + 1))
+    tab.press("{key}")
+  }
+}
