@@ -1,4 +1,6 @@
+import random
 import test_tabs { BrowserTab, css, wait }
+import ./story/projector { Projector }
 import ./theater { open_theater, play_to, press_keys, tenths }
 
 with test_tabs
@@ -17,10 +19,91 @@ fn is_in_view(tab: BrowserTab, number: Int) -> Bool {
   room.x <= ticket.x and ticket.x + ticket.width <= room.x + room.width
 }
 
-test "after eight quick clicks, the first ticket is marked and in view as its accident plays" {
+// Where the oldest ticket is, which moves if the strip does.
+fn position(tab: BrowserTab) -> F64 { tab.bounding_box(css("li:last-child")).x.round() }
+
+fn crank_by(tab: BrowserTab, fifths: Int) {
+  for _ in 0..fifths.abs() {
+    tab.press(if fifths < 0 { "left" } else { "right" })
+  }
+}
+
+test "after eight quick clicks, the mark follows the next throw and is in view, cranked or playing" {
   set_time_limit(120s)
   tab = open_theater()
+  tab.resize(each(1280, 390), 800)
   press_keys(tab, eight_clicks)
   play_to(tab, 84)
   expect is_in_view(tab, 1) and marked(tab) == [1]
+  play_to(tab, 160)
+  expect is_in_view(tab, 3) and marked(tab) == [3]
+  crank_by(tab, -20)
+  expect tenths(tab) == 120 and is_in_view(tab, 2) and marked(tab) == [2]
+  crank_by(tab, 120)
+  expect tenths(tab) == 360 and marked(tab) == []
+}
+
+test "the strip keeps still under the mouse while the mark moves, and catches up when it leaves" {
+  set_time_limit(120s)
+  tab = open_theater()
+  press_keys(tab, eight_clicks)
+  play_to(tab, 90)
+  tab.hover(strip)
+  before = position(tab)
+  expect marked(tab) == [1]
+  play_to(tab, 160)
+  expect marked(tab) == [3] and position(tab) == before and not is_in_view(tab, 3)
+  tab.hover(css(".counter"))
+  expect is_in_view(tab, 3)
+}
+
+type Move = click | crank | enter | scroll | leave
+
+fn next_in(film: Projector) -> List<Int> {
+  owed = film.reel.gags.filter(gag => gag.ordered < film.time < gag.thrown())
+  if owed.first() is some(gag) { [gag.number] } else { [] }
+}
+
+test "whatever the viewer does, the strip moves only to show the mark, and never under the mouse" {
+  set_time_limit(300s)
+  (width, seed) = each((1280, 1), (1280, 2), (390, 3))
+  tab = open_theater()
+  tab.resize(width, 800)
+  tab.focus(css(".crank"))
+  var film = Projector(), rng = random.new(seed), is_over = false, is_behind = false
+  film.wind_to(100 * tenths(tab))
+  moves: List<Move> = [:click, :crank, :crank, :enter, :scroll, :leave]
+  for step in 0..90 {
+    (next, start) = (next_in(film), if step == 0 { 0.0 } else { position(tab) })
+    move = if step == 0 { Move.click } else { moves[rng.below(moves.size)] }
+    match move {
+      :click => {
+        tab.press("2")
+        tab.press("p")
+        film.flatten(:vicar)
+      }
+      :crank => {
+        // No more than one throw fits in this, so the mark can't go and come back.
+        fifths = rng.below(24) - 9
+        crank_by(tab, fifths)
+        film.wind_to(film.time + 200 * fifths)
+      }
+      :enter => tab.hover(strip)
+      :scroll => tab.scroll_by(strip, F64(rng.below(1200) - 600), 0)
+      :leave => tab.hover(css(".counter"))
+    }
+
+    is_over = move is :enter | :scroll or (is_over and move != :leave)
+    is_behind = is_behind or move == :click or next_in(film) != next
+    expect marked(tab) == next_in(film) and tab.is_focused(css(".crank"))
+    if move == :scroll {
+      // The viewer has the last word.
+      if position(tab) != start { is_behind = false }
+    } else if is_behind and not is_over {
+      expect next_in(film).all(number => is_in_view(tab, number))
+      is_behind = false
+    } else {
+      expect (step, position(tab)) == (step, start)
+    }
+  }
 }
