@@ -56,6 +56,7 @@ For all three rules, one test ties the stage to the screen: at six moments of a 
 - **Numbers are painted over everything,** each on a string that's pinned where its own prop or hoop shows. One that's wholly behind other props gets a double exposure. The numbers of the oldest eight props on Monday keep apart, and any later ones may overlap.
 - **The banners are gauze,** with solid letters, so whatever is behind one shows through it.
 - **A catapult and its prop get a double exposure** from the blow on the trigger until just after the throw, so they show through the scenery and through each other.
+- **The ticket of the next throw that's owed is marked,** and the strip shows it whenever the mark moves or a ticket is added. Under the mouse the strip keeps still. It catches up when the mouse leaves, unless the viewer has scrolled it since.
 
 ## Where the brief was silent
 

@@ -5,7 +5,7 @@ import ./theater { open_theater, play_to, press_keys, tenths }
 
 with test_tabs
 
-const strip = css("footer ol")
+const account = css("footer ol")
 const eight_clicks = [1, 2, 3, 4, 5, 6, 2, 2]
 
 // The numbers of the tickets that a screen reader is told are current.
@@ -15,7 +15,7 @@ fn marked(tab: BrowserTab) -> List<Int> {
 }
 
 fn is_in_view(tab: BrowserTab, number: Int) -> Bool {
-  (room, ticket) = (tab.bounding_box(strip), tab.bounding_box(css("li:nth-last-child({number})")))
+  (room, ticket) = (tab.bounding_box(account), tab.bounding_box(css("li:nth-last-child({number})")))
   room.x <= ticket.x and ticket.x + ticket.width <= room.x + room.width
 }
 
@@ -46,13 +46,16 @@ test "after eight quick clicks, the mark follows the next throw and is in view, 
 test "the strip keeps still under the mouse while the mark moves, and catches up when it leaves" {
   set_time_limit(120s)
   tab = open_theater()
+  width = each(1280, 390)
+  tab.resize(width, 800)
   press_keys(tab, eight_clicks)
   play_to(tab, 90)
-  tab.hover(strip)
+  tab.hover(account)
   before = position(tab)
   expect marked(tab) == [1]
   play_to(tab, 160)
-  expect marked(tab) == [3] and position(tab) == before and not is_in_view(tab, 3)
+  expect marked(tab) == [3] and position(tab) == before
+  expect width == 1280 or not is_in_view(tab, 3)
   tab.hover(css(".counter"))
   expect is_in_view(tab, 3)
 }
@@ -74,7 +77,7 @@ test "whatever the viewer does, the strip moves only to show the mark, and never
   film.wind_to(100 * tenths(tab))
   moves: List<Move> = [:click, :crank, :crank, :enter, :scroll, :leave]
   for step in 0..90 {
-    (next, start) = (next_in(film), if step == 0 { 0.0 } else { position(tab) })
+    (mark, start) = (next_in(film), if step == 0 { 0.0 } else { position(tab) })
     move = if step == 0 { Move.click } else { moves[rng.below(moves.size)] }
     match move {
       :click => {
@@ -88,13 +91,17 @@ test "whatever the viewer does, the strip moves only to show the mark, and never
         crank_by(tab, fifths)
         film.wind_to(film.time + 200 * fifths)
       }
-      :enter => tab.hover(strip)
-      :scroll => tab.scroll_by(strip, F64(rng.below(1200) - 600), 0)
+      :enter => tab.hover(account)
+      :scroll => {
+        // The test's wheel doesn't bring the mouse with it.
+        tab.hover(account)
+        tab.scroll_by(account, F64(rng.below(1200) - 600), 0)
+      }
       :leave => tab.hover(css(".counter"))
     }
 
     is_over = move is :enter | :scroll or (is_over and move != :leave)
-    is_behind = is_behind or move == :click or next_in(film) != next
+    is_behind = is_behind or move == :click or next_in(film) != mark
     expect marked(tab) == next_in(film) and tab.is_focused(css(".crank"))
     if move == :scroll {
       // The viewer has the last word.

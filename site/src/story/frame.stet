@@ -25,5 +25,8 @@ pub fn Frame.strolled(self, citizen: Citizen) -> Int {
 // How many throws Tuesday owes.
 pub fn Frame.owed(self) -> Int { @gags.count(gag => @time < gag.thrown()) }
 
+// The number of the gag whose throw is the next that's owed.
+pub fn Frame.next_owed(self) -> Int? { @gags.first_where(gag => @time < gag.thrown())?.number }
+
 // The seconds since a moment in the film, which are negative if it's still to come.
 pub fn Frame.since(self, moment: Int) -> F64 { F64(@time - moment) / 1000.0 }

@@ -107,6 +107,21 @@ proof fn next_rig_is_rested(reel: Reel) {
   }
 }
 
+// The next throw is one that's owed, no other that's owed comes sooner, and there's always one while
+// Tuesday is in debt.
+pub proof fn next_is_soonest(reel: Reel, time: Int) {
+  claim match reel.frame(time).next_owed() {
+    some(number) => any next in reel.gags {
+      next.number == number
+        and next.ordered < time < next.thrown()
+        and every gag in reel.gags {
+          if gag.ordered < time < gag.thrown() { next.thrown() <= gag.thrown() }
+        }
+    }
+    none => every gag in reel.gags { not (gag.ordered < time < gag.thrown()) }
+  }
+}
+
 // The victim keeps to the spot from the click to the landing, however often they're hit.
 pub proof fn victim_waits(reel: Reel, gag: Gag, time: Int) {
   require reel.gags.has(gag) and gag.ordered < time <= gag.landed()
