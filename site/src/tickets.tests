@@ -114,3 +114,21 @@ test "whatever the viewer does, the strip moves only to show the mark, and never
     }
   }
 }
+
+fn words_on(tab: BrowserTab, number: Int) -> List<Text> { tab.texts(css("#ticket-{number} > *")) }
+
+test "a ticket has its victim's complaint before and after its throw, and replays both" {
+  set_time_limit(120s)
+  tab = open_theater()
+  press_keys(tab, eight_clicks)
+  (landing, complaint) = ("3. A fish on the Duchess", "“We have not been introduced!”")
+  accident = "Thrown by a flying paint pot, a peg and a bent palm"
+  expect words_on(tab, 3) == [landing, complaint, "Not thrown yet"]
+  crank_by(tab, 66)
+  expect words_on(tab, 3) == [landing, complaint, accident]
+
+  tab.click(css("#ticket-3 .landing"))
+  expect tenths(tab) == 11
+  tab.click(accident)
+  expect tenths(tab) == 141
+}
