@@ -1,5 +1,6 @@
 import random
 import test_tabs { BrowserTab, css, wait }
+import ./story/cast { Citizen }
 import ./story/projector { Projector }
 import ./theater { open_theater, play_to, press_keys, tenths }
 
@@ -131,4 +132,27 @@ test "a ticket has its victim's complaint before and after its throw, and replay
   expect tenths(tab) == 11
   tab.click(accident)
   expect tenths(tab) == 141
+}
+
+test "every victim's complaint about every prop is on its ticket, which fits without moving the picture" {
+  set_time_limit(120s)
+  tab = open_theater()
+  tab.resize(each(1280, 390), 800)
+  screen = tab.bounding_box(css("canvas"))
+  var film = Projector()
+  for citizen in Citizen.all {
+    for _ in 0..3 {
+      tab.press("{Int(citizen) + 1}")
+      film.flatten(citizen)
+    }
+  }
+
+  expect Set.of(film.reel.gags.map(gag => (gag.victim, gag.prop))).size == 18
+  for fifths in [0, 400] {
+    crank_by(tab, fifths)
+    expect tab.bounding_box(css("canvas")) == screen and not tab.overflows_horizontally(css("li"))
+    for gag in film.reel.gags {
+      expect words_on(tab, gag.number).has("“{lines.complaint(gag.victim, gag.prop)}”")
+    }
+  }
 }
