@@ -23,7 +23,6 @@ The brief doesn't settle these.
 - **Should a reload keep the film?** Nothing is saved, so it starts a new reel, and any throws that were owed are never made. The clicks could be saved instead.
 - **Should clicks have a limit?** They have none, and Tuesday pays about one debt in four seconds. With no GPU, a frame takes about 35 ms on an empty stage, 60 ms under 100 wrecks and 200 ms under 500. A limit would have to refuse clicks.
 - **Should a click during a replay cut to the end of the film?** It does, and lands there, since the past can't be reshot. It could be ignored instead.
-- **Should every line get its title card?** One that finds the card in use for too long is dropped, so of six quick victims only two get to complain. Showing them all would mean stopping the film, or falling behind it.
 
 ## The rules that it keeps
 
@@ -57,6 +56,7 @@ For all three rules, one test ties the stage to the screen: at six moments of a 
 - **The banners are gauze,** with solid letters, so whatever is behind one shows through it.
 - **A catapult and its prop get a double exposure** from the blow on the trigger until just after the throw, so they show through the scenery and through each other.
 - **The ticket of the next throw that's owed is marked,** and the strip shows it whenever the mark moves or a ticket is added. Under the mouse the strip keeps still. It catches up when the mouse leaves, unless the viewer has scrolled it since.
+- **Every victim's complaint is on their ticket.** The film never stops for a title card, so a line that finds the card in use for too long goes without.
 
 ## Where the brief was silent
 

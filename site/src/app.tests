@@ -250,18 +250,24 @@ test "two clicks make two tickets, which name their causes once thrown, and repl
   click_at(tab, mayor)
   click_at(tab, mayor)
   tickets = css("footer li > *")
-  expect tab.texts(tickets)
-    == ["2. A piano on the Mayor", "Not thrown yet", "1. A pie on the Mayor", "Not thrown yet"]
+  expect tab.texts(tickets) == [
+    "2. A piano on the Mayor",
+    "“I demand an apology! In advance!”",
+    "Not thrown yet",
+    "1. A pie on the Mayor",
+    "“This pie has not even been BAKED yet!”",
+    "Not thrown yet",
+  ]
 
   start = tenths(tab)
   turn_crank(tab, 12)
   tab.pointer_up()
-  expect tab.texts(tickets)[3] == "Not thrown yet"
+  expect tab.texts(tickets)[5] == "Not thrown yet"
   turn_crank(tab, 8)
   tab.pointer_up()
   first_cause = "Thrown by a sneeze, a goat, a bench and two aldermen"
-  expect tab.texts(tickets)[3] == first_cause
-  expect tab.texts(tickets)[1] == "Thrown by a flying hat, a goat, a ladder and a loose plank"
+  expect tab.texts(tickets)[5] == first_cause
+  expect tab.texts(tickets)[2] == "Thrown by a flying hat, a goat, a ladder and a loose plank"
 
   // The feather starts down 4.2 seconds after the click.
   tab.click(first_cause)

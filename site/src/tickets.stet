@@ -109,6 +109,7 @@ view Ticket(gag: Gag) {
     <button class="plain landing" on.click={booth.replay(gag.ordered - run_up)}>
       "{gag.number}. A {gag.prop.name} on {gag.victim.title}"
     </button>
+    <p class="complaint">"“{lines.complaint(gag.victim, gag.prop)}”"</p>
     if gag.number > @paid {
       <p>"Not thrown yet"</p>
     } else {
