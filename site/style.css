@@ -70,6 +70,7 @@ h1 { margin: 0; font-size: 1.35rem; letter-spacing: 0.14em; text-transform: uppe
   main > header { right: 12rem; column-gap: 0.5rem; }
   h1 { font-size: min(1.35rem, 2vw); }
   .debt { font-size: min(1.1rem, 2.4vw); }
+  footer .buttons > button { flex: auto; padding-inline: 0.25rem; font-size: 0.75rem; }
 }
 
 dialog p { color: var(--silver); }

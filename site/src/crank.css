@@ -5,3 +5,7 @@
 .hole { fill: var(--soot); }
 .arm { stroke: var(--silver); stroke-width: 8; stroke-linecap: round; }
 .knob { fill: var(--silver); stroke: var(--soot); stroke-width: 3; }
+
+@media (min-width: 34rem) and (max-height: 30rem) {
+  .crank { grid-row: span 2; width: 5rem; height: 5rem; }
+}

@@ -22,5 +22,19 @@ p { margin: 0; }
 }
 
 @media (min-width: 34rem) and (max-height: 30rem) {
-  footer { grid-template-columns: minmax(0, 1fr); padding-inline: 0.5rem; overflow-y: auto; font-size: 0.8rem; }
+  footer {
+    grid-template-columns: auto minmax(0, 1fr);
+    align-content: start;
+    gap: 0.35rem 0.4rem;
+    padding: 0.4rem;
+    overflow-y: auto;
+    font-size: 0.75rem;
+  }
+
+  /* The counter goes beside the crank, to leave room for a whole ticket. */
+  .controls { display: contents; }
+  .counter { line-height: 1; }
+  .counter small { display: block; font-size: 0.75rem; }
+  .buttons { grid-column: 1 / -1; gap: 0.2rem; }
+  .buttons button:first-child { min-width: 3.9rem; }
 }

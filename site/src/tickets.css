@@ -35,3 +35,8 @@ button.landing { padding-block: 0.15rem; font-size: 0.95rem; font-weight: bold; 
   ol, .blurb { grid-column: 1 / -1; }
   .blurb { justify-self: center; font-size: 0.9rem; text-align: center; }
 }
+
+@media (min-width: 34rem) and (max-height: 30rem) {
+  ol, .blurb { grid-column: 1 / -1; }
+  li > *, button.landing { padding-inline: 0.3rem; font-size: 0.75rem; }
+}

@@ -156,3 +156,20 @@ test "every victim's complaint about every prop is on its ticket, which fits wit
     }
   }
 }
+
+test "the marked ticket is wholly on the screen of a phone on its side, however wordy the rest are" {
+  set_time_limit(120s)
+  tab = open_theater()
+  for _ in 0..7 {
+    for key in ["5", "2", "2"] { tab.press(key) }
+  }
+
+  crank_by(tab, 360)
+  for (width, height) in [(568, 300), (667, 300), (740, 360), (844, 390), (932, 430)] {
+    tab.resize(width, height)
+    crank_by(tab, -25)
+    [number] = marked(tab) else panic("there isn't one mark")
+    ticket = tab.bounding_box(css("#ticket-{number}"))
+    expect is_in_view(tab, number) and ticket.y + ticket.height <= F64(height)
+  }
+}
