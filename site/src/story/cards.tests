@@ -1,4 +1,5 @@
-import ./takes { Click, shoot, shoot_evenly }
+import ./reel { Reel }
+import ./takes { Click, shoot, shoot_evenly, shoot_keys }
 
 test "one pie gets a complaint, a denial, an excuse and a moral, and no card during its accident" {
   reel = shoot_evenly(1, 0)
@@ -30,4 +31,14 @@ test "someone has a card up after every throw, before the next one is made" (cli
   for gag in reel.gags {
     expect card_in(reel.frame(gag.thrown() + 700)) is some(card) and card.speaker is not none
   }
+}
+
+// What's on the card as each throw comes down, which is time for it to have waited for another.
+fn said_after_throws(reel: Reel) -> List<Text> {
+  reel.gags.map(gag => card_in(reel.frame(gag.settled()))?.words else "")
+}
+
+test "eight quick clicks get eight different excuses, and so do eight slow ones" {
+  reel = each(shoot_keys([1, 2, 3, 4, 5, 6, 2, 2]), shoot_keys(List.filled(8, 1), gap: 15_000))
+  expect Set.of(said_after_throws(reel)).size == 8
 }
