@@ -1,3 +1,4 @@
+import ./gag { Gag }
 import ./reel { Reel }
 import ./takes { Click, shoot, shoot_evenly, shoot_keys }
 
@@ -41,4 +42,33 @@ fn said_after_throws(reel: Reel) -> List<Text> {
 test "eight quick clicks get eight different excuses, and so do eight slow ones" {
   reel = each(shoot_keys([1, 2, 3, 4, 5, 6, 2, 2]), shoot_keys(List.filled(8, 1), gap: 15_000))
   expect Set.of(said_after_throws(reel)).size == 8
+}
+
+// Whether a line blames nothing that had no part in an accident, going by its words alone.
+fn suits(words: Str, gag: Gag) -> Bool {
+  (runner, lower) = (gag.cause.runner, words.lower_ascii())
+  blames = [
+    (["goat", "butting"], runner == :goat),
+    (["barrel", "rolling"], runner == :barrel),
+    (["bucket", "foot"], runner == :bucket),
+    (["another", "left over"], gag.is_knock_on()),
+  ]
+
+  blames.all(((clues, had_part)) => had_part or not clues.any(clue => lower.contains(clue)))
+}
+
+test "every throw gets an excuse that suits it, and none comes again before the others that do" (
+  clicks: [Click; 40],
+) {
+  set_time_limit(120s)
+  reel = shoot(clicks)
+  said = said_after_throws(reel)
+  expect Set.of(said[..8]).size == 8
+
+  known = (shoot_evenly(40, 15_000).gags + shoot_evenly(40, 0).gags).map(lines.excuse)
+  for i, gag in reel.gags {
+    expect known.has(said[i]) and suits(said[i], gag)
+    last_time = said[..i].find_last_where(words => words == said[i]) else continue
+    expect known.filter(words => suits(words, gag) and not said[last_time..i].has(words)) == []
+  }
 }
