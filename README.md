@@ -57,6 +57,7 @@ For all three rules, one test ties the stage to the screen: at six moments of a 
 - **A catapult and its prop get a double exposure** from the blow on the trigger until just after the throw, so they show through the scenery and through each other.
 - **The ticket of the next throw that's owed is marked,** and the strip shows it whenever the mark moves or a ticket is added. Under the mouse the strip keeps still. It catches up when the mouse leaves, unless the viewer has scrolled it since.
 - **Every victim's complaint is on their ticket.** The film never stops for a title card, so a line that finds the card in use for too long goes without.
+- **Every throw gets a card with Tuesday's excuse.** Of those that suit the accident, it's the one that has gone unused for longest.
 
 ## Where the brief was silent
 

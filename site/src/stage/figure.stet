@@ -40,8 +40,8 @@ pub const shoulder_height = hip_height + 0.72
 // How tall someone stands, with their hat on.
 pub table height_in(hat: Hat) -> F64 {
   :topper or :toque or :helmet or :bonnet => 2.85
-  :bowler or :saucer => 2.45
-  :cap => 2.35
+  :bowler or :saucer                      => 2.45
+  :cap                                    => 2.35
 }
 
 pub fn walking(seconds: F64) -> Pose {
@@ -84,7 +84,12 @@ pub fn add_figure(edit scene: Scene, place: Place, costume: Costume, pose: Pose)
   add_body(edit scene, chest, costume)
   for (side, swing) in [(1.0, pose.left_arm), (-1.0, pose.right_arm)] {
     shoulder = chest.moved(side * (costume.girth * 0.75 + 0.06), shoulder_height - hip_height, 0)
-    add_arm(edit scene, shoulder.tipped(-swing).rolled(side * (0.3 + pose.spread)), pose.arm_length, costume.coat)
+    add_arm(
+      edit scene,
+      shoulder.tipped(-swing).rolled(side * (0.3 + pose.spread)),
+      pose.arm_length,
+      costume.coat,
+    )
   }
 
   head = chest.moved(0, 1.17, 0).tipped(pose.lean / 2).turned(pose.glance)

@@ -1,6 +1,7 @@
+import ./excuses { Excuse }
 import ./gag { Gag }
 import ./reel { Reel }
-import ./takes { Click, shoot, shoot_evenly, shoot_keys }
+import ./takes { Click, shoot, shoot_evenly, shoot_hastily, shoot_keys }
 
 test "one pie gets a complaint, a denial, an excuse and a moral, and no card during its accident" {
   reel = shoot_evenly(1, 0)
@@ -59,13 +60,14 @@ fn suits(words: Str, gag: Gag) -> Bool {
 
 test "every throw gets an excuse that suits it, and none comes again before the others that do" (
   clicks: [Click; 40],
+  is_hasty: Bool,
 ) {
   set_time_limit(120s)
-  reel = shoot(clicks)
+  reel = if is_hasty { shoot_hastily(clicks, 6) } else { shoot(clicks) }
   said = said_after_throws(reel)
   expect Set.of(said[..8]).size == 8
 
-  known = (shoot_evenly(40, 15_000).gags + shoot_evenly(40, 0).gags).map(lines.excuse)
+  known = Excuse.all.map(excuse => "{excuse.words}")
   for i, gag in reel.gags {
     expect known.has(said[i]) and suits(said[i], gag)
     last_time = said[..i].find_last_where(words => words == said[i]) else continue

@@ -1,6 +1,7 @@
 // One gag: a prop that lands on Monday, and the accident that later throws it from Tuesday.
 // Every time is in milliseconds from the start of the film.
 import ./cast { Cause, Citizen, Prop, Rig }
+import ./excuses { Excuse }
 
 pub const fall_time = 250     // From the date line to the victim's head.
 pub const stow_time = 3800    // Tuesday finds the prop, and puts it somewhere safe.
@@ -16,6 +17,7 @@ pub data Gag {
   prop: Prop,
   rig: Rig,
   cause: Cause,
+  excuse: Excuse,
   ordered: Int,  // The click, when the prop comes over the date line.
   found: Int,    // The prop turns up on Tuesday.
   sparked: Int,  // The accident begins.

@@ -1,5 +1,5 @@
 // What everyone has to say for themselves.
-import ./cast { Citizen, Prop, Rig, Runner }
+import ./cast { Citizen, Prop, Rig }
 import ./gag { Gag }
 
 pub table complaint(victim: Citizen, prop: Prop) -> Str {
@@ -50,30 +50,6 @@ pub fn denial(gag: Gag) -> Text {
   }
 
   choices[(gag.number - 1) / Rig.all.size % choices.size]
-}
-
-// What Tuesday says as it flies off anyway.
-pub fn excuse(gag: Gag) -> Text { excuses(gag.cause.runner)[(gag.number - 1) % 3] }
-
-fn excuses(runner: Runner) -> [Text; 3] {
-  match runner {
-    :goat => [
-      "That goat does not speak for the government!",
-      "The goat is plainly a Monday sympathizer!",
-      "Butting is not throwing! Look it up!",
-    ]
-    :barrel => ["The barrel acted alone!", "That was an export!", "Your island got in the way!"]
-    :bucket => [
-      "I was nowhere near my foot at the time!",
-      "Who put that bucket where I was angry?",
-      "Reports that I kicked the bucket are exaggerated!",
-    ]
-    :debris => [
-      "It was not thrown! It left!",
-      "We deny everything, starting yesterday!",
-      "A coincidence! ANOTHER coincidence!",
-    ]
-  }
 }
 
 // The narrator's word when Tuesday has paid for `count` landings in all.

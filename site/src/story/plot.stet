@@ -1,5 +1,6 @@
 // Plots the accident that will pay for a landing, around the accidents that are already owed.
 import ./cast { Cause, Citizen, Prop, Rig }
+import ./excuses
 import ./gag { Gag, fall_time, run_time, stow_time }
 
 // Tuesday has a moment's peace before the prop turns up.
@@ -38,6 +39,8 @@ pub fn next_gag(earlier: [Gag], victim: Citizen, strolled: Int, now: Int) -> Gag
     earlier.last() is some(last) and last.thrown() == result.sparked
   }
 
+  claim result.excuse == excuses.freshest(earlier, result.cause)
+
   // It tangles if there's time to put the prop away.
   claim result.rig == rig_for(earlier.size)
   claim if earlier.last() is some(last) and now + 4000 <= last.thrown() {
@@ -49,20 +52,28 @@ pub fn next_gag(earlier: [Gag], victim: Citizen, strolled: Int, now: Int) -> Gag
   turn = earlier.size
   rig = rig_for(turn)
   found = when_free(earlier, rig, now + grace_time)
+  (opener, knock_on) = (openers[turn % openers.size], knock_ons[turn % knock_ons.size])
   fresh = Gag {
     number: turn + 1,
     victim,
     strolled,
     prop: props[turn % props.size],
     rig,
-    cause: openers[turn % openers.size],
+    cause: opener,
+    excuse: excuses.freshest(earlier, opener),
     ordered: now,
     found,
     sparked: found + brewing_time,
   }
 
   previous = earlier.last() else return fresh
-  tangled = Gag { ..fresh, cause: knock_ons[turn % knock_ons.size], sparked: previous.thrown() }
+  tangled = Gag {
+    ..fresh,
+    cause: knock_on,
+    excuse: excuses.freshest(earlier, knock_on),
+    sparked: previous.thrown(),
+  }
+
   if is_in_order(tangled) { return tangled }
 
   Gag { ..fresh, sparked: max(fresh.sparked, previous.thrown()) }

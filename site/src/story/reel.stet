@@ -1,5 +1,6 @@
 // The film that has been shot so far. It only ever grows at its end.
 import ./cast { Citizen }
+import ./excuses
 import ./frame { Frame }
 import ./gag { Gag }
 import ./plot
@@ -51,6 +52,15 @@ pub type Reel { pub readonly gags: List<Gag>, pub readonly length: Size }
       if @gags[earlier].victim == @gags[later].victim
           and @gags[later].ordered <= @gags[earlier].landed() {
         @gags[earlier].strolled == @gags[later].strolled
+      }
+    }
+  }
+  // An excuse suits its accident, and comes round again only after all the others that do.
+  claim every gag in @gags { gag.excuse.suits(gag.cause) }
+  claim every later in 0..@gags.size {
+    every earlier in 0..later {
+      if @gags[earlier].excuse == @gags[later].excuse {
+        excuses.use_up(@gags[earlier..later], @gags[later].cause)
       }
     }
   }
@@ -107,18 +117,26 @@ proof fn next_rig_is_rested(reel: Reel) {
   }
 }
 
-// The next throw is one that's owed, no other that's owed comes sooner, and there's always one while
-// Tuesday is in debt.
+// The next throw is one that's owed, no other that's owed comes sooner, and there's always one
+// while Tuesday is in debt.
 pub proof fn next_is_soonest(reel: Reel, time: Int) {
   claim match reel.frame(time).next_owed() {
     some(number) => any next in reel.gags {
-      next.number == number
-        and next.ordered < time < next.thrown()
-        and every gag in reel.gags {
-          if gag.ordered < time < gag.thrown() { next.thrown() <= gag.thrown() }
-        }
+      next.number == number and next.ordered < time < next.thrown() and every gag in reel.gags {
+        if gag.ordered < time < gag.thrown() { next.thrown() <= gag.thrown() }
+      }
     }
     none => every gag in reel.gags { not (gag.ordered < time < gag.thrown()) }
+  }
+}
+
+// No eight throws in a row have the same excuse twice.
+pub proof fn excuses_differ(reel: Reel, earlier: Size, later: Size) {
+  require earlier < later < min(earlier + 8, reel.gags.size)
+  claim reel.gags[earlier].excuse != reel.gags[later].excuse
+
+  if reel.gags[earlier].excuse == reel.gags[later].excuse {
+    excuses.takes_eight(reel.gags[earlier..later], reel.gags[later].cause)
   }
 }
 
