@@ -66,17 +66,8 @@ proof fn counts_up(gags: [Gag], cause: Cause, count: Size) {
   if count > 0 {
     counts_up(gags, cause, count - 1)
     spec last = Excuse.all[count - 1]
-    prove Int(last) == count - 1
     prove if last.suits(cause) {
       any gag in gags { gag.excuse == last }
     }
-
-    prove if last.suits(cause) { gags.count(gag => Int(gag.excuse) == count - 1) >= 1 }
-    prove Excuse.all[..count].count(excuse => excuse.suits(cause))
-      == Excuse.all[..count - 1].count(excuse => excuse.suits(cause))
-        + (if last.suits(cause) { 1 } else { 0 })
-    prove gags.count(gag => Int(gag.excuse) < count)
-      == gags.count(gag => Int(gag.excuse) < count - 1)
-        + gags.count(gag => Int(gag.excuse) == count - 1)
   }
 }

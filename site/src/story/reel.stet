@@ -110,6 +110,7 @@ proof fn next_rig_is_rested(reel: Reel) {
     if gag.rig == plot.rig_for(count) { gag.thrown() + 6000 <= reel.gags[count - 1].thrown() }
   }
 
+  // It was last used at least three gags ago, and accidents take turns.
   prove every i, gag in reel.gags {
     if gag.rig == plot.rig_for(count) {
       i < count - 2 and gag.thrown() <= reel.gags[count - 2].sparked
