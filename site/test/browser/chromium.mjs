@@ -2,7 +2,8 @@
 // read a pixel at a time.
 import { spawn } from "node:child_process";
 import { once } from "node:events";
-import { existsSync, mkdtempSync, readFileSync, rmSync } from "node:fs";
+import { existsSync, mkdtempSync, readFileSync } from "node:fs";
+import { rm } from "node:fs/promises";
 import { createServer } from "node:http";
 import { tmpdir } from "node:os";
 import { delimiter, extname, join } from "node:path";
@@ -77,6 +78,8 @@ export async function runInPage(preamble, tests) {
     browser.kill();
     await exit;
     server.close();
-    rmSync(profile, { recursive: true, force: true, maxRetries: 10 });
+
+    // Chromium's helpers may still be writing, and rmSync wouldn't look for their new files again.
+    await rm(profile, { recursive: true, force: true, maxRetries: 10 });
   }
 }
