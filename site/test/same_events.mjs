@@ -51,6 +51,25 @@ async function tangle() {
   return `${comparisons} frames were the same again`;
 }
 
+// Four props on the Duchess, whose heap and numbers are seen as it's built and as it's paid for.
+async function duchess() {
+  const moments = [1400, 2000, 2600, 7000, 13_400, 14_000, 17_600, 24_000];
+  await firstPicture();
+  for (let time = 200; time <= 24_000; time += 200) {
+    await tick(200);
+    if (moments.includes(time)) await look();
+    if (time <= 2400 && time % 600 === 0) press("3");
+  }
+
+  for (const time of [...moments.toReversed(), ...moments]) {
+    await crankTo(time);
+    await look();
+  }
+
+  expect(comparisons === 2 * moments.length, "a moment wasn't seen the first time");
+  return `${comparisons} frames were the same again`;
+}
+
 // Clicks have no limit, so this has more than anyone is likely to make.
 async function heap() {
   const moments = [2000, 11_000, 400_000, 790_000, 820_000];
@@ -71,4 +90,4 @@ async function heap() {
 }
 
 const helpers = readFileSync(new URL("browser/projectionist.js", import.meta.url), "utf8");
-await runInPage(helpers, [tangle, heap]);
+await runInPage(helpers, [tangle, duchess, heap]);
