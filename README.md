@@ -4,7 +4,7 @@ A silent comedy on a 2D canvas. Two islands feud across the date line, where any
 
 - **Click anyone on Monday,** and a pie, a fish or a piano flattens them. It leaves a numbered hoop on the date line, and Tuesday now owes a throw through that hoop.
 - **Watch Tuesday** put the prop somewhere safe. A limelight follows the accident that launches it anyway. Past the hoop it's in yesterday, so a double exposure shows the rest of its way.
-- **Click several people,** and the debris from each accident sets off the next.
+- **Click several people,** and the debris from each accident sets off the next. Click one again and again, and the props pile up.
 - **Turn the crank** to run the film either way, or press a ticket to see a landing or an accident again.
 - **Drag** to circle the stage, and scroll or pinch for a close-up of Tuesday. Help lists the keys.
 
@@ -16,37 +16,35 @@ It's written in Stet, whose pages are experimental. It has been tried only in Ch
     stet test --scripts  # also rewinds the built page, and compares every pixel
     stet release         # writes the site to site/dist
 
-## Open questions for the owner
-
-The brief doesn't settle these.
-
-- **Should a reload keep the film?** Nothing is saved, so it starts a new reel, and any throws that were owed are never made. The clicks could be saved instead.
-- **Should clicks have a limit?** They have none, and Tuesday pays about one debt in four seconds. With no GPU, a frame takes about 35 ms on an empty stage, 60 ms under 100 wrecks and 200 ms under 500. A limit would have to refuse clicks.
-- **Should a click during a replay cut to the end of the film?** It does, and lands there, since the past can't be reshot. It could be ignored instead.
-
 ## The rules that it keeps
 
-The proofs cover the reel, which says what happens and when, the projector that runs it, and which bookings each part of the stage is told to draw. They stop there: shapes, positions and pixels are only tested, and so are the controls that work the projector. They say nothing about a call that panics. Indexes and overflow, as of the film's count of milliseconds, are checked at run time.
+The proofs cover the reel, which says what happens and when, the projector that runs it, which bookings each part of the stage is told to draw, and the spacing of the numbers. Beyond that, shapes, positions and pixels are only tested, and so are the controls that work the projector. They say nothing about a call that panics. Indexes and overflow, as of the film's count of milliseconds, are checked at run time.
 
 **Everything that lands is thrown, the same object along an arc that meets the spot.**
 - Proved of the reel: it refuses no victim, and books a landing within a quarter of a second, during which the victim strolls no further. The same record books a later throw, which comes within 12 seconds of the landing or of the throw before it. Neither a later click nor winding changes a booking.
 - Proved of the projector: a click leaves it running, even if it was paused or its crank was held, and while it runs the film moves on by the time that it's told has passed.
 - Proved of the stage: it asks for no prop that isn't booked, and skips no booking until its throw has landed. The prop that lands and the prop that's thrown are drawn from the same booking.
-- Tested: a click finds the person who's painted foremost under it, in any pose or view, and they're drawn flat under the prop. Told apart by their shapes, the stage has just as many pies, fish and pianos as it should. Each kind, from each rig, follows a parabola and ends as the one that landed was drawn. The thrown prop bears the same number, never jumps, and goes through the hoop by which it came into Monday. A replay writes off no debt.
+- Tested: a click finds the person who's painted foremost under it, in any pose or view, and they're drawn flat under the prop as it lands. Told apart by their shapes, the stage has just as many pies, fish and pianos as it should. Each kind, from each rig, follows a parabola and ends as the one that landed was drawn at that moment, in a heap too. The thrown prop bears the same number, never jumps, and goes through the hoop by which it came into Monday. A replay writes off no debt.
 
 **Every launch has a visible physical cause.**
 - Proved of the reel: an accident begins no sooner than its landing, and the prop has been put away by the time that the trigger is struck. No accident begins before the throw ahead of it, and no catapult is booked for two props at once. An accident that debris starts, or that has no runner, begins at the very moment of the throw before. If the last throw that's owed is at least four seconds off at a click, its debris is booked to start that click's accident. The run to the trigger, the catapult and the flight each get at least a second, and so does whatever sets a runner off.
 - Proved of the stage: it asks for the sparks, the runners, the debris and all four catapults, as they are in this frame. In any tangle, a catapult keeps time with its own prop, a spark or a runner stays with its own accident, a runner's last errand is over before it's set off, and debris is timed to arrive on cue. That any of them is then seen to move is only tested.
-- Tested, in what the whole stage draws, for every cause at every catapult: the gust, the bee, the boot or the debris reaches what it sets off. The goat, the barrel or the bucket runs into the trigger. The catapult keeps still until then, and the prop rests on its arm until that jerks. What happens between the trigger and the arm has a test for each catapult. On Tuesday, no prop or runner goes through another, a roof or an alderman. A keeper's hat does poke into the prop that's being carried.
+- Tested, in what the whole stage draws, for every cause at every catapult: the gust, the bee, the boot or the debris reaches what it sets off. The goat, the barrel or the bucket runs into the trigger. The catapult keeps still until then, and the prop rests on its arm until that jerks. What happens between the trigger and the arm has a test for each catapult. On Tuesday, no prop or runner goes through another, a roof or an alderman. No prop touches its keeper's head or hat, from the trapdoor to the throw.
 - Tested, at three sizes of screen: from the opening view, each spark, runner and trigger shows as it does its part, and in the wide shot each is inside the picture from 36 directions.
-- Tested, from any side and in any tangle: whatever makes contact shows as it does, if only as a double exposure through what's in front. The thing that it hits can still cover it, and so can the man whose boot or sneeze it is. The catapults get no second exposure, so from some sides scenery hides a part of one.
+- Tested, from any side and in any tangle: whatever makes contact shows as it does, if only as a double exposure through what's in front. The thing that it hits can still cover it, and so can the man whose boot or sneeze it is. From the blow on a trigger until the throw, the prop and each part of its catapult show too, though one part can be behind another or behind what has just hit it. Anything that's behind a banner shows between its letters.
 
 **Cranking backward and forward shows the same events.**
 - Proved: the frame on show has just the bookings that were made before its time. Winding changes no frame, and a click changes none that has been shot. A picture sets the stage for its own frame, and gives that frame's time to the flicker.
 - Checked by the compiler: painting uses only canvases, and so no clock or random numbers. That it keeps nothing from one picture to the next is only tested.
-- Tested on the built page: every pixel, the title card and the count of throws are the same again at 180 moments of a tangle of six props, flicker and all, when it's cranked back and when it's replayed. So they are after 30 leaps, and at five moments of a film with 200 props.
+- Tested on the built page: every pixel, the title card and the count of throws are the same again at 180 moments of a tangle of six props, flicker and all, when it's cranked back and when it's replayed. So they are after 30 leaps, at eight moments of a heap of four, and at five moments of a film with 200 props.
 
-For all three rules, one test ties the stage to the screen: at six moments of a tangle, the canvas has the grays that a slow model of the painter gives, at over 100 points each.
+**A tangle can be followed.**
+- Tested of heaps: each prop comes down on its victim, and at rest it's on the lawn or on another, and inside none. None jumps as one is paid for. While they're in the air, props can pass through each other if clicks are under 0.6 seconds apart, or if another heap is in the way.
+- Proved of the numbers: the discs that are handed over to be spread out all come back, with their own numbers and pins, and no two touch. Choosing those discs, pinning them to the right things and keeping them in the picture are only tested. A house or a person can hide the thing that a pin is in.
+- Proved of the mark: the next throw is the soonest that the frame owes, and there's none only if it owes nothing. That its ticket is marked, and how the strip moves, are only tested.
+- Proved of the excuses: each is listed as suiting its accident, none is booked again until all the others that suit have been, and no eight throws in a row have the same one twice. That the words fit, and that each gets its title card, are only tested.
+
+For all of these, one test ties the stage to the screen: at six moments of a tangle, the canvas has the grays that a slow model of the painter gives, at over 100 points each.
 
 ## Following a tangle
 
@@ -61,6 +59,9 @@ For all three rules, one test ties the stage to the screen: at six moments of a 
 
 ## Where the brief was silent
 
+- A reload begins a new film.
+- Clicks have no limit. With no GPU, a frame takes about 30 ms on an empty stage, 75 ms under 100 wrecks and 210 ms under 500.
+- A click during a replay cuts to the end of the film, and lands there.
 - A click starts a film that's paused, or held by the crank. It may miss someone by a little, and the heap that's on them counts as them. A click with Ctrl or the right button is left to the browser.
 - Tuesday works through its debts in order. In a long queue, a hoop is put away after three seconds, until Tuesday finds its prop.
 - Title cards keep to the foot of the picture, since a full one would hide a landing or a cause.
@@ -71,10 +72,10 @@ For all three rules, one test ties the stage to the screen: at six moments of a 
 In site/src:
 
 - story/ has the rules and their claims, and the title cards' lines. Begin with gag.stet, plot.stet and reel.stet.
-- stage/ turns a frame into polygons. Its rigs/ are the four catapults.
-- solid/ has the geometry, the camera, the painter and the silhouettes that a click is aimed by.
+- stage/ turns a frame into polygons. Its rigs/ are the four catapults, and heaps.stet piles up the wrecks.
+- solid/ has the geometry, the camera, the painter, the layout of the numbers, and the silhouettes that a click is aimed by.
 - The files at the top are the page. booth.stet holds the film, and picture.stet paints it.
 
-Each rule has its own tests: stage/same_object.tests, stage/visible_cause.tests and site/test/same_events.mjs. The first two know things by their looks, so if you restyle one, change its row in stage/audience.tests. The last is a script, since a page test reads only one pixel at a time.
+Each of the brief's three rules has its own tests: stage/same_object.tests, stage/visible_cause.tests and site/test/same_events.mjs. The first two know things by their looks, so if you restyle one, change its row in stage/audience.tests. The last is a script, since a page test reads only one pixel at a time.
 
 The page uses Stet's look, icons, dialog, shortcuts and extra/gestures. It leaves extra/zoomable, which enlarges a flat picture and can't circle a stage, and extra/data_table, since the tickets are a strip of replay buttons with no columns.
