@@ -105,6 +105,11 @@ fn paint_lettering(
 
   pen.save()
   pen.transform(across.x, across.y, down.x, down.y, origin.x, origin.y)
+
+  // An edge in the opposite tone keeps it legible over anything.
+  pen.line_width = 3
+  pen.stroke_style = gray(1 - tone)
+  pen.stroke_text(words, 0, 2)
   pen.fill_style = gray(tone)
   pen.fill_text(words, 0, 2)
   pen.restore()
