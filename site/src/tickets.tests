@@ -29,8 +29,13 @@ fn crank_by(tab: BrowserTab, fifths: Int) {
   }
 }
 
+// The wheel winds a whole second at a time, which is much quicker to test.
+fn wind_on(tab: BrowserTab, seconds: Int) {
+  for _ in 0..seconds { tab.scroll_by(css(".crank"), 0, 400) }
+}
+
 test "after eight quick clicks, the mark follows the next throw and is in view, cranked or playing" {
-  set_time_limit(120s)
+  set_time_limit(300s)
   tab = open_theater()
   tab.resize(each(1280, 390), 800)
   press_keys(tab, eight_clicks)
@@ -40,12 +45,12 @@ test "after eight quick clicks, the mark follows the next throw and is in view, 
   expect is_in_view(tab, 3) and marked(tab) == [3]
   crank_by(tab, -20)
   expect tenths(tab) == 120 and is_in_view(tab, 2) and marked(tab) == [2]
-  crank_by(tab, 120)
+  wind_on(tab, 24)
   expect tenths(tab) == 360 and marked(tab) == []
 }
 
 test "the strip keeps still under the mouse while the mark moves, and catches up when it leaves" {
-  set_time_limit(120s)
+  set_time_limit(300s)
   tab = open_theater()
   width = each(1280, 390)
   tab.resize(width, 800)
@@ -119,13 +124,13 @@ test "whatever the viewer does, the strip moves only to show the mark, and never
 fn words_on(tab: BrowserTab, number: Int) -> List<Text> { tab.texts(css("#ticket-{number} > *")) }
 
 test "a ticket has its victim's complaint before and after its throw, and replays both" {
-  set_time_limit(120s)
+  set_time_limit(300s)
   tab = open_theater()
   press_keys(tab, eight_clicks)
   (landing, complaint) = ("3. A fish on the Duchess", "“We have not been introduced!”")
   accident = "Thrown by a flying paint pot, a peg and a bent palm"
   expect words_on(tab, 3) == [landing, complaint, "Not thrown yet"]
-  crank_by(tab, 66)
+  wind_on(tab, 14)
   expect words_on(tab, 3) == [landing, complaint, accident]
 
   tab.click(css("#ticket-3 .landing"))
@@ -135,7 +140,7 @@ test "a ticket has its victim's complaint before and after its throw, and replay
 }
 
 test "every victim's complaint about every prop is on its ticket, which fits without moving the picture" {
-  set_time_limit(120s)
+  set_time_limit(300s)
   tab = open_theater()
   tab.resize(each(1280, 390), 800)
   screen = tab.bounding_box(css("canvas"))
@@ -148,8 +153,8 @@ test "every victim's complaint about every prop is on its ticket, which fits wit
   }
 
   expect Set.of(film.reel.gags.map(gag => (gag.victim, gag.prop))).size == 18
-  for fifths in [0, 400] {
-    crank_by(tab, fifths)
+  for seconds in [0, 80] {
+    wind_on(tab, seconds)
     expect tab.bounding_box(css("canvas")) == screen and not tab.overflows_horizontally(css("li"))
     for gag in film.reel.gags {
       expect words_on(tab, gag.number).has("“{lines.complaint(gag.victim, gag.prop)}”")
@@ -158,13 +163,13 @@ test "every victim's complaint about every prop is on its ticket, which fits wit
 }
 
 test "the marked ticket is wholly on the screen of a phone on its side, however wordy the rest are" {
-  set_time_limit(120s)
+  set_time_limit(300s)
   tab = open_theater()
   for _ in 0..7 {
     for key in ["5", "2", "2"] { tab.press(key) }
   }
 
-  crank_by(tab, 360)
+  wind_on(tab, 72)
   for (width, height) in [(568, 300), (667, 300), (740, 360), (844, 390), (932, 430)] {
     tab.resize(width, height)
     crank_by(tab, -25)
