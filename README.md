@@ -5,6 +5,7 @@ A silent comedy on a 2D canvas. Two islands feud across the date line, where any
 - **Click anyone on Monday,** and a pie, a fish or a piano flattens them. It leaves a numbered hoop on the date line, and Tuesday now owes a throw through that hoop.
 - **Watch Tuesday** put the prop somewhere safe. A limelight follows the accident that launches it anyway. Past the hoop it's in yesterday, so a double exposure shows the rest of its way.
 - **Click several people,** and the debris from each accident sets off the next. Click one again and again, and the props pile up.
+- **Try to stop the throw.** Click the goat, the barrel or the bucket to tie it to a stake, or a catapult to post a sentry. Each buys a second, and becomes part of the accident.
 - **Turn the crank** to run the film either way, or press a ticket to see a landing or an accident again.
 - **Drag** to circle the stage, and scroll or pinch for a close-up of Tuesday. Help lists the keys.
 
@@ -45,6 +46,24 @@ The proofs cover the reel, which says what happens and when, the projector that 
 - Proved of the excuses: each is listed as suiting its accident, none is booked again until all the others that suit have been, and no eight throws in a row have the same one twice. That the words fit, and that each gets its title card, are only tested.
 
 For all of these, one test ties the stage to the screen: at six moments of a tangle, the canvas has the grays that a slow model of the painter gives, at over 100 points each.
+
+## Taking precautions
+
+- **A stake** is for the goat, the barrel or the bucket (7, 8 or 9). When that's next set off, it strains at its rope and yanks out the stake, which flies on to the trigger. Then it's loose again.
+- **A sentry** is for the bench, the shed, the palm or the cannon (B, H, T or N). He stops whatever next comes for its trigger, falls on that himself, picks himself up and leaves.
+- **A precaution is in place within a quarter of a second,** even if nothing is owed, and stays until an accident uses it up. Asking again adds nothing.
+- **It's too late** to tie a runner from when it bolts until it's home, and to guard a catapult from when something sets off for its trigger until it has been put right. The page says "Too late!", and nothing is tied or posted.
+- **Each one that's used puts off the blow and the throw by one second.** Later accidents keep their order, catapults and causes, and wait only as long as they must. Nobody is saved, and no frame that has been shot changes.
+- **You get the blame,** on the ticket and in the excuse. Beside the debt are the seconds that you've bought, on the throws that the frame on show has made.
+- **The page invites you to try one** while a throw is owed, until you have.
+- **Each hoop stands on a pole,** whose foot is on the date line.
+
+Where the ticket was silent:
+
+- A tied runner sets off for the trigger when it bolts, so it's too late for a sentry while it strains. Tied, stopped or free, a runner is home 3.8 seconds after it bolts.
+- A precaution that's waiting has no say in which accident a click gets.
+- A try that's too late still starts the film, cuts a replay to its end, and ends the invitation. The invitation and "Too late!" are no part of the film, so the crank doesn't bring them back.
+- A click on a stake or a sentry counts as one on what it's there for. A prop counts as its catapult once it's in it.
 
 ## Following a tangle
 
