@@ -4,15 +4,12 @@ import ../solid/geometry { Place, Point, at, heading, up }
 import ../solid/scene { Scene, black, panel, white }
 import ../story/cast { Runner }
 import ../story/frame { Frame }
-import ../story/gag { Gag, run_time }
+import ../story/gag { Gag, errand_time, run_time }
 import ../story/reel { Reel }
 import ./effects
 import ./motion { during, ease, fall, hop, lob, ramp }
 import ./rigs/rigs
 import ./scenery { on_tuesday }
-
-// A runner is away for this many milliseconds.
-const errand_time = run_time + 2400
 
 // The seconds after it bolts at which a runner strikes, and is home again.
 const strike = F64(run_time) / 1000

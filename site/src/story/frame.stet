@@ -1,14 +1,16 @@
 // One frame of the film. The stage, the title cards and the debt are drawn from this alone.
 import ./cast { Citizen }
 import ./gag { Gag }
+import ./precautions { Taken }
 
 pub const pinned_time = 1900  // A victim lies under the prop,
 pub const crawl_time = 1000   // slides out while still flat,
 pub const dazed_time = 1500   // and pops up to see stars.
 const crawl_speed = 4
 
-// `gags` has those that were ordered before `time`, oldest first.
-pub data Frame { time: Int, gags: List<Gag> }
+// It has the gags that were ordered before `time`, and the precautions that were taken before it,
+// oldest first.
+pub data Frame { time: Int, gags: List<Gag>, taken: List<Taken> = [] }
 
 pub fn Frame.latest_hit(self, citizen: Citizen) -> Gag? {
   @gags.last_where(gag => gag.victim == citizen)
@@ -24,6 +26,11 @@ pub fn Frame.strolled(self, citizen: Citizen) -> Int {
 
 // How many throws Tuesday owes.
 pub fn Frame.owed(self) -> Int { @gags.count(gag => @time < gag.thrown()) }
+
+// How many seconds the viewer has bought, on the throws that have been made.
+pub fn Frame.bought(self) -> Int {
+  @gags.filter(gag => gag.thrown() <= @time).sum(gag => gag.help.count())
+}
 
 // The number of the gag whose throw is the next that's owed.
 pub fn Frame.next_owed(self) -> Int? { @gags.first_where(gag => @time < gag.thrown())?.number }

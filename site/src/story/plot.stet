@@ -1,7 +1,8 @@
 // Plots the accident that will pay for a landing, around the accidents that are already owed.
 import ./cast { Cause, Citizen, Prop, Rig }
 import ./excuses
-import ./gag { Gag, fall_time, run_time, stow_time }
+import ./gag { Gag, Help, fall_time, run_time, stow_time }
+import ./precautions { Precaution, Taken }
 
 // Tuesday has a moment's peace before the prop turns up.
 const grace_time = 1200
@@ -77,6 +78,27 @@ pub fn next_gag(earlier: [Gag], victim: Citizen, strolled: Int, now: Int) -> Gag
   if is_in_order(tangled) { return tangled }
 
   Gag { ..fresh, sparked: max(fresh.sparked, previous.thrown()) }
+}
+
+// Gives a part in a new gag to any precautions that the earlier ones will leave in its way.
+pub fn with_help(earlier: [Gag], gag: Gag, taken: [Taken]) -> Gag {
+  runner = gag.cause.runner
+  help = Help {
+    has_stake: runner != :debris
+      and Precaution.stake(runner).is_in_place(taken, earlier, gag.bolted()),
+    has_sentry: Precaution.sentry(gag.rig).is_in_place(taken, earlier, gag.bolted()),
+  }
+
+  Gag { ..gag, help }
+}
+
+// A gag that's already booked, once it has waited as long as it must for the earlier ones.
+pub fn put_off(earlier: [Gag], gag: Gag) -> Gag {
+  Gag {
+    ..gag,
+    found: when_free(earlier, gag.rig, gag.found),
+    sparked: max(gag.sparked, earlier.last()?.thrown() else gag.sparked),
+  }
 }
 
 // The first time, no sooner than `from`, when every gag has finished with this rig.

@@ -4,9 +4,14 @@ import ./excuses
 import ./frame { Frame }
 import ./gag { Gag }
 import ./plot
+import ./precautions { Precaution, Taken }
 
 // A Size allows two million years of film, and leaves room to book a throw after the end of that.
-pub type Reel { pub readonly gags: List<Gag>, pub readonly length: Size }
+pub type Reel {
+  pub readonly gags: List<Gag>,
+  pub readonly taken: List<Taken>,
+  pub readonly length: Size,
+}
   claim every i, gag in @gags { gag.number == i + 1 and 0 <= gag.ordered <= @length }
   // Gags are kept in the order of their clicks.
   claim every later in 0..@gags.size {
@@ -18,10 +23,11 @@ pub type Reel { pub readonly gags: List<Gag>, pub readonly length: Size }
   }
   // A rig never goes off empty.
   claim every gag in @gags { gag.landed() <= gag.found < gag.stowed() <= gag.struck() }
-  // Tuesday can't stall. A throw comes within 12 seconds of its landing, or of the throw before it.
+  // Tuesday can't stall. A throw comes within 12 seconds of its landing, or of the throw before it,
+  // and one more for each precaution that it uses.
   claim every i, gag in @gags {
-    gag.thrown() <= gag.landed() + 12_000
-      or (i > 0 and gag.thrown() <= @gags[i - 1].thrown() + 12_000)
+    gag.thrown() <= gag.landed() + 12_000 + 1000 * gag.help.count()
+      or (i > 0 and gag.thrown() <= @gags[i - 1].thrown() + 12_000 + 1000 * gag.help.count())
   }
   // Accidents take turns, so the goat is never wanted in two places.
   claim every later in 0..@gags.size {
@@ -39,12 +45,7 @@ pub type Reel { pub readonly gags: List<Gag>, pub readonly length: Size }
       i > 0 and @gags[i - 1].thrown() == gag.sparked
     }
   }
-  // Owed accidents tangle. A throw that's four seconds off at a click sets off that click's
-  // accident.
-  claim every i in 1..@gags.size {
-    if @gags[i].ordered + 4000 <= @gags[i - 1].thrown() { @gags[i].cause.spark == :debris }
-  }
-  // The rigs take turns, which is why one is always free for that.
+  // The rigs take turns, which is why one is always free for a tangle.
   claim every i, gag in @gags { gag.rig == plot.rig_for(i) }
   // Someone who's hit again before they can move is hit on the same spot.
   claim every later in 0..@gags.size {
@@ -65,7 +66,7 @@ pub type Reel { pub readonly gags: List<Gag>, pub readonly length: Size }
     }
   }
 
-pub fn Reel.new() -> Reel { Reel { gags: [], length: 0 } }
+pub fn Reel.new() -> Reel { Reel { gags: [], taken: [], length: 0 } }
 
 pub fn Reel.frame(self, time: Int) -> Frame {
   claim result.time == time
@@ -74,12 +75,16 @@ pub fn Reel.frame(self, time: Int) -> Frame {
   // It makes up no gag, and keeps each in its place, where the stage looks it up by its number.
   claim result.gags.size <= @gags.size and result.gags == @gags[..result.gags.size]
 
-  Frame { time, gags: @gags.filter(gag => gag.ordered < time) }
+  Frame {
+    time,
+    gags: @gags.filter(gag => gag.ordered < time),
+    taken: @taken.filter(one => one.time < time),
+  }
 }
 
 // Shoots more film, if `time` is past the end.
 pub fn Reel.extend_to(edit self, time: Int) {
-  claim @gags == old @gags and @length == max(old @length, time)
+  claim @gags == old @gags and @taken == old @taken and @length == max(old @length, time)
 
   @length = max(@length, time)
 }
@@ -94,12 +99,33 @@ pub fn Reel.flatten(edit self, victim: Citizen) {
     and gag.victim == victim
     and @length < gag.landed() <= @length + 250
 
+  // Owed accidents tangle. A throw that's four seconds off at a click sets off that click's
+  // accident.
+  claim if (old @gags).last() is some(last) and @length + 4000 <= last.thrown() {
+    @gags.last() is some(gag) and gag.cause.spark == :debris
+  }
+
   // No frame that has been shot ever changes.
   claim every time in 0..=@length { @frame(time) == (old self).frame(time) }
 
   proof next_rig_is_rested(self)
   strolled = Frame { time: @length, gags: @gags }.strolled(victim)
-  @gags.push(plot.next_gag(@gags, victim, strolled, @length))
+  @gags.push(plot.with_help(@gags, plot.next_gag(@gags, victim, strolled, @length), @taken))
+}
+
+pub type Outcome = taken | in_place | too_late
+
+// Takes a precaution at the end of the film, and rebooks the accidents that it puts off.
+pub fn Reel.take_precaution(edit self, precaution: Precaution) -> Outcome {
+  if precaution.is_too_late(@gags, @length) { return :too_late }
+  if precaution.is_in_place(@taken, @gags, @length) { return :in_place }
+
+  @taken.push(Taken { precaution, time: @length })
+  user = @gags.find_where(gag => precaution.is_in_way_of(gag) and @length < gag.bolted())
+    else return :taken
+  @gags[user] = precaution.added_to(@gags[user])
+  for i in user..@gags.size { @gags[i] = plot.put_off(@gags[..i], @gags[i]) }
+  :taken
 }
 
 // The rig whose turn it is has sat out the last two accidents, which took three seconds or more

@@ -1,5 +1,6 @@
 // Reels for the tests to look at.
-import ./cast { Citizen }
+import ./cast { Citizen, Rig }
+import ./precautions { Precaution }
 import ./reel { Reel }
 
 // A click, after a pause of up to about 13 seconds.
@@ -50,3 +51,40 @@ pub fn lone_accidents() -> Reel { shoot_evenly(20, 15_000) }
 
 // One fresh accident, and then each knock-on at each rig.
 pub fn tangle() -> Reel { shoot_evenly(21, 300) }
+
+// In the order of their keys, 7, 8, 9, B, H, T and N.
+pub const all_precautions: List<Precaution> = [
+  :stake(:goat), :stake(:barrel), :stake(:bucket), :sentry(:bench), :sentry(:shed), :sentry(:palm),
+  :sentry(:cannon),
+]
+
+// Presses one of the page's keys, at a time that's no sooner than the end of the film.
+pub fn press(edit reel: Reel, time: Int, key: u8) {
+  reel.extend_to(time)
+  if "789BHTN".bytes.find(key) is some(i) {
+    _ = reel.take_precaution(all_precautions[i])
+  } else {
+    reel.flatten(Citizen.all[key - '1'])
+  }
+}
+
+// Presses keys 0.6 seconds apart, and the first at 0:00.6.
+pub fn shoot_presses(keys: Str) -> Reel {
+  var reel = Reel()
+  for key in keys.bytes { press(edit reel, reel.length + 600, key) }
+  reel
+}
+
+// A click on Monday or a try at a precaution, after a pause of up to about five seconds.
+pub data Move { pause: u8, choice: u8 }
+
+pub fn Move.time_after(self, time: Int) -> Int { time + Int(@pause) % 26 * 200 }
+
+pub fn Move.key(self) -> u8 { "1789B2HT3N7".bytes[Int(@choice) % 11] }
+
+// Like `shoot`, but with precautions too. It begins with a click, so there's always a gag.
+pub fn shoot_moves(moves: [Move]) -> Reel {
+  var reel = shoot_presses("1")
+  for move in moves { press(edit reel, move.time_after(reel.length), move.key()) }
+  reel
+}
