@@ -1,26 +1,44 @@
 // The projector: a reel, the frame of it that's in the gate, and the motor.
 import ./cast { Citizen }
 import ./frame { Frame }
-import ./reel { Reel }
+import ./precautions { Precaution }
+import ./reel { Outcome, Reel }
 import ./gag { Gag }
 
 pub type Projector {
   pub readonly reel: Reel,
+
+  // A precaution rebooks accidents that earlier frames were waiting for. So the reel is kept as it
+  // stood before each one, and those frames are shown from that.
+  earlier_reels: List<Reel> = [],
+
   pub readonly time: Int,
   pub is_paused: Bool = false,
   pub is_held: Bool = false,  // The motor waits while there's a hand on the crank.
 }
   claim 0 <= @time <= @reel.length
+  claim every earlier in @earlier_reels { earlier.length <= @reel.length }
 
 pub fn Projector.new() -> Projector { Projector { reel: Reel(), time: 0 } }
 
+// The reel that a frame was shot on.
+fn Projector.reel_at(self, time: Int) -> read Reel {
+  if @earlier_reels.find_where(earlier => time <= earlier.length) is some(i) {
+    @earlier_reels[i]
+  } else {
+    @reel
+  }
+}
+
+pub fn Projector.frame(self, time: Int) -> Frame { @reel_at(time).frame(time) }
+
 pub fn Projector.showing(self) -> Frame {
-  claim result.time == @time
+  claim result == @frame(@time) and result.time == @time
   claim every gag: Gag {
-    result.gags.has(gag) == (@reel.gags.has(gag) and gag.ordered < @time)
+    result.gags.has(gag) == (@reel_at(@time).gags.has(gag) and gag.ordered < @time)
   }
 
-  @reel.frame(@time)
+  @frame(@time)
 }
 
 pub fn Projector.is_replaying(self) -> Bool { @time < @reel.length }
@@ -29,7 +47,7 @@ pub fn Projector.is_replaying(self) -> Bool { @time < @reel.length }
 pub fn Projector.wind_to(edit self, time: Int) {
   claim @time == max(0, time) and @reel.length == max(old @reel.length, time)
   claim @reel.gags == old @reel.gags
-  claim every moment: Int { @reel.frame(moment) == (old @reel).frame(moment) }
+  claim every moment: Int { @frame(moment) == (old self).frame(moment) }
 
   @reel.extend_to(time)
   @time = max(0, time)
@@ -50,13 +68,30 @@ pub fn Projector.flatten(edit self, victim: Citizen) {
   claim @reel.length == old @reel.length and @reel.gags.size == old @reel.gags.size + 1
   claim @reel.gags[..old @reel.gags.size] == old @reel.gags
   claim @reel.gags.last() is some(gag) and gag.victim == victim and gag.ordered == @time
-  claim every time in 0..=@reel.length { @reel.frame(time) == (old @reel).frame(time) }
+  claim every time in 0..=@reel.length { @frame(time) == (old self).frame(time) }
 
   // Whatever the controls were doing, the film runs on to the landing.
   claim @is_running() and @reel.gags.last() is some(gag) and gag.landed() <= @time + 250
 
-  @time = @reel.length
+  @run_from_end()
   @reel.flatten(victim)
+}
+
+// Like a click on Monday, it's judged at the end of the film.
+pub fn Projector.take_precaution(edit self, precaution: Precaution) -> Outcome {
+  claim @is_running() and @time == @reel.length == old @reel.length
+  claim (result == :too_late) == precaution.is_too_late(old @reel.gags, @time)
+  claim every time in 0..=@reel.length { @frame(time) == (old self).frame(time) }
+
+  @run_from_end()
+  before = @reel
+  outcome = @reel.take_precaution(precaution)
+  if outcome == :taken { @earlier_reels.push(before) }
+  outcome
+}
+
+fn Projector.run_from_end(edit self) {
+  @time = @reel.length
   @is_paused = false
   @is_held = false
 }

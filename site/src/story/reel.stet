@@ -1,4 +1,5 @@
-// The film that has been shot so far. It only ever grows at its end.
+// The film that has been shot so far, and the accidents that are booked. Only what's still to come
+// is ever rebooked.
 import ./cast { Citizen }
 import ./excuses
 import ./frame { Frame }
