@@ -1,7 +1,9 @@
 import ./excuses { Excuse }
 import ./gag { Gag }
 import ./reel { Reel }
-import ./takes { Click, shoot, shoot_evenly, shoot_hastily, shoot_keys }
+import ./takes {
+  Click, Move, press, shoot, shoot_evenly, shoot_hastily, shoot_keys, shoot_moves, shoot_presses,
+}
 
 test "one pie gets a complaint, a denial, an excuse and a moral, and no card during its accident" {
   reel = shoot_evenly(1, 0)
@@ -45,27 +47,31 @@ test "eight quick clicks get eight different excuses, and so do eight slow ones"
   expect Set.of(said_after_throws(reel)).size == 8
 }
 
-// Whether a line blames nothing that had no part in an accident, going by its words alone.
+fn blames_viewer(words: Str) -> Bool {
+  ["you ", "you,", "your "].any(clue => words.lower_ascii().contains(clue))
+    and not words.contains("island")
+}
+
+// Whether a line blames nothing that had no part in an accident, and blames the viewer just if they
+// helped, going by its words alone.
 fn suits(words: Str, gag: Gag) -> Bool {
   (runner, lower) = (gag.cause.runner, words.lower_ascii())
-  blames = [
+  blames: List<(List<Text>, Bool)> = [
     (["goat", "butting"], runner == :goat),
     (["barrel", "rolling"], runner == :barrel),
     (["bucket", "foot"], runner == :bucket),
     (["another", "left over"], gag.is_knock_on()),
+    (["stake", "rope", "knot", "tied"], gag.help.has_stake),
+    (["sentry", "guard"], gag.help.has_sentry),
   ]
 
-  blames.all(((clues, had_part)) => had_part or not clues.any(clue => lower.contains(clue)))
+  blames_viewer(words) == (gag.help.count() > 0)
+    and blames.all(((clues, had_part)) => had_part or not clues.any(clue => lower.contains(clue)))
 }
 
-test "every throw gets an excuse that suits it, and none comes again before the others that do" (
-  clicks: [Click; 40],
-  is_hasty: Bool,
-) {
-  set_time_limit(120s)
-  reel = if is_hasty { shoot_hastily(clicks, 6) } else { shoot(clicks) }
+fn check_excuses(reel: Reel) {
   said = said_after_throws(reel)
-  expect Set.of(said[..8]).size == 8
+  for i in 0..said.size { expect not said[max(0, i - 7)..i].has(said[i]) }
 
   known = Excuse.all.map(excuse => "{excuse.words}")
   for i, gag in reel.gags {
@@ -73,4 +79,43 @@ test "every throw gets an excuse that suits it, and none comes again before the 
     last_time = said[..i].find_last_where(words => words == said[i]) else continue
     expect known.filter(words => suits(words, gag) and not said[last_time..i].has(words)) == []
   }
+}
+
+test "every throw gets an excuse that suits it, and none comes again before the others that do" (
+  clicks: [Click; 40],
+  is_hasty: Bool,
+) {
+  set_time_limit(120s)
+  check_excuses(if is_hasty { shoot_hastily(clicks, 6) } else { shoot(clicks) })
+}
+
+test "so it does whatever precautions are taken" (moves: [Move; 100]) {
+  set_time_limit(120s)
+  check_excuses(shoot_moves(moves))
+}
+
+test "eight sentries get eight different excuses, which blame the viewer and not a stake" {
+  var reel = Reel()
+  for i in 0..8 {
+    press(edit reel, 600 + 15_000 * i, '1')
+    press(edit reel, 1200 + 15_000 * i, "BHTN"[i % 4])
+  }
+
+  expect (reel.gags[0].thrown(), reel.gags[7].thrown()) == (11_600, 115_800)
+  expect reel.frame(115_800).bought() == 8
+  said = said_after_throws(reel)
+  expect Set.of(said).size == 8 and said.all(words => blames_viewer(words))
+  expect not said.any(words => ["stake", "rope"].any(clue => words.lower_ascii().contains(clue)))
+}
+
+test "the viewer's stake and sentry are named among the culprits, in order" {
+  (keys, index, words) = each(
+    ("17", 0, "a sneeze, a goat, your stake, a bench and two aldermen"),
+    ("17B7B", 0, "a sneeze, a goat, your stake, your sentry, a bench and two aldermen"),
+    ("12347T", 1, "a flying hat, a goat, a ladder and a loose plank"),
+    ("12347T", 2, "a flying paint pot, your sentry, a peg and a bent palm"),
+  )
+
+  gags = shoot_presses(keys).gags
+  expect lines.culprits(gags[index], gags.get(index - 1)) == words
 }

@@ -1,9 +1,11 @@
 // What Tuesday says as a prop flies off anyway.
-import ./cast { Cause, Runner }
-import ./gag { Gag }
+import ./cast { Cause }
+import ./gag { Gag, Help }
 
-// One that blames nothing suits any accident. Those come last, so that they're used last.
-pub table Excuse | blames: Runner? | words: Str {
+pub type Culprit = goat | barrel | bucket | debris | stake | sentry | viewer
+
+// Those that suit more accidents come later, so that they're used later.
+pub table Excuse | blames: Culprit? | words: Str {
   spokesgoat     | :goat           | "That goat does not speak for the government!"
   sympathizer    | :goat           | "The goat is plainly a Monday sympathizer!"
   butting        | :goat           | "Butting is not throwing! Look it up!"
@@ -21,52 +23,74 @@ pub table Excuse | blames: Runner? | words: Str {
   export         | none            | "That was an export!"
   obstruction    | none            | "Your island got in the way!"
   gravity        | none            | "Gravity is a private matter!"
+  your_lawn | :stake | "Your stake did it! We merely supplied the lawn!"
+  enough_rope | :stake | "We gave you enough rope, and now look!"
+  your_knot | :stake | "That was your knot! We would have tied a bow!"
+  fell_on_duty | :sentry | "Your sentry has fallen in the line of duty!"
+  arrest | :sentry | "Arrest that sentry! And you, for posting him!"
+  unguarded | :sentry | "It was perfectly safe until you had it guarded!"
+  managing | :viewer | "We were managing nicely until you helped!"
+  more_help | :viewer | "Any more of your help and it will be war!"
+  sabotage | :viewer | "Sabotage! By you, in the front row!"
+  precautions | :viewer | "This is what comes of your precautions!"
+  meddling | :viewer | "Your meddling did it! You touched it last!"
 }
 
-pub fn Excuse.suits(self, cause: Cause) -> Bool {
-  @blames is none or @blames == cause.runner or (@blames == :debris and cause.spark == :debris)
+// If the viewer has helped, the viewer gets the blame.
+pub fn Excuse.suits(self, cause: Cause, help: Help) -> Bool {
+  is_unaided = not help.has_stake and not help.has_sentry
+  match @blames {
+    none => is_unaided
+    some(:goat) => is_unaided and cause.runner == :goat
+    some(:barrel) => is_unaided and cause.runner == :barrel
+    some(:bucket) => is_unaided and cause.runner == :bucket
+    some(:debris) => is_unaided and cause.spark == :debris
+    some(:stake) => help.has_stake
+    some(:sentry) => help.has_sentry
+    some(:viewer) => not is_unaided
+  }
 }
 
-// Whether every excuse that suits a cause is made for one of these gags.
-pub spec fn use_up(gags: [Gag], cause: Cause) -> Bool {
+// Whether every excuse that suits an accident is made for one of these gags.
+pub spec fn use_up(gags: [Gag], cause: Cause, help: Help) -> Bool {
   every excuse: Excuse {
-    if excuse.suits(cause) {
+    if excuse.suits(cause, help) {
       any gag in gags { gag.excuse == excuse }
     }
   }
 }
 
-// Of the excuses that suit a cause, the one that has gone longest without being made.
-pub fn freshest(earlier: [Gag], cause: Cause) -> Excuse {
-  claim result.suits(cause)
+// Of the excuses that suit an accident, the one that has gone longest without being made.
+pub fn freshest(earlier: [Gag], cause: Cause, help: Help) -> Excuse {
+  claim result.suits(cause, help)
   claim every i, gag in earlier {
-    if gag.excuse == result { use_up(earlier[i..], cause) }
+    if gag.excuse == result { use_up(earlier[i..], cause, help) }
   }
 
   Excuse.all
-      .filter(excuse => excuse.suits(cause))
+      .filter(excuse => excuse.suits(cause, help))
       .min_by(excuse => earlier.find_last_where(gag => gag.excuse == excuse) else -1)
-    else panic("some excuses suit anything")
+    else panic("some excuses suit any accident")
 }
 
 // Eight excuses suit any accident.
-pub proof fn takes_eight(gags: [Gag], cause: Cause) {
-  require use_up(gags, cause)
+pub proof fn takes_eight(gags: [Gag], cause: Cause, help: Help) {
+  require use_up(gags, cause, help)
   claim gags.size >= 8
 
-  counts_up(gags, cause, Excuse.all.size)
+  counts_up(gags, cause, help, Excuse.all.size)
 }
 
-// There's a gag for each of the first `count` excuses that suits the cause.
-proof fn counts_up(gags: [Gag], cause: Cause, count: Size) {
-  require use_up(gags, cause) and count <= Excuse.all.size
+// There's a gag for each of the first `count` excuses that suits the accident.
+proof fn counts_up(gags: [Gag], cause: Cause, help: Help, count: Size) {
+  require use_up(gags, cause, help) and count <= Excuse.all.size
   claim gags.count(gag => Int(gag.excuse) < count)
-    >= Excuse.all[..count].count(excuse => excuse.suits(cause))
+    >= Excuse.all[..count].count(excuse => excuse.suits(cause, help))
 
   if count > 0 {
-    counts_up(gags, cause, count - 1)
+    counts_up(gags, cause, help, count - 1)
     spec last = Excuse.all[count - 1]
-    prove if last.suits(cause) {
+    prove if last.suits(cause, help) {
       any gag in gags { gag.excuse == last }
     }
   }

@@ -71,5 +71,7 @@ pub fn culprits(gag: Gag, before: Gag?) -> Text {
   }
 
   runner = if gag.cause.runner == :debris { "" } else { "a {gag.cause.runner.name}, " }
-  "{spark}, {runner}{gag.rig.workings}"
+  stake = if gag.help.has_stake { "your stake, " } else { "" }
+  sentry = if gag.help.has_sentry { "your sentry, " } else { "" }
+  "{spark}, {runner}{stake}{sentry}{gag.rig.workings}"
 }

@@ -40,7 +40,7 @@ pub fn next_gag(earlier: [Gag], victim: Citizen, strolled: Int, now: Int) -> Gag
     earlier.last() is some(last) and last.thrown() == result.sparked
   }
 
-  claim result.excuse == excuses.freshest(earlier, result.cause)
+  claim result.excuse == excuses.freshest(earlier, result.cause, result.help)
 
   // It tangles if there's time to put the prop away.
   claim result.rig == rig_for(earlier.size)
@@ -61,7 +61,7 @@ pub fn next_gag(earlier: [Gag], victim: Citizen, strolled: Int, now: Int) -> Gag
     prop: props[turn % props.size],
     rig,
     cause: opener,
-    excuse: excuses.freshest(earlier, opener),
+    excuse: excuses.freshest(earlier, opener, Help {}),
     ordered: now,
     found,
     sparked: found + brewing_time,
@@ -71,7 +71,7 @@ pub fn next_gag(earlier: [Gag], victim: Citizen, strolled: Int, now: Int) -> Gag
   tangled = Gag {
     ..fresh,
     cause: knock_on,
-    excuse: excuses.freshest(earlier, knock_on),
+    excuse: excuses.freshest(earlier, knock_on, Help {}),
     sparked: previous.thrown(),
   }
 
@@ -89,13 +89,15 @@ pub fn with_help(earlier: [Gag], gag: Gag, taken: [Taken]) -> Gag {
     has_sentry: Precaution.sentry(gag.rig).is_in_place(taken, earlier, gag.bolted()),
   }
 
-  Gag { ..gag, help }
+  Gag { ..gag, help, excuse: excuses.freshest(earlier, gag.cause, help) }
 }
 
-// A gag that's already booked, once it has waited as long as it must for the earlier ones.
+// A gag that's already booked, once it has waited as long as it must for the earlier ones. Their
+// excuses may have changed, so its own is chosen again.
 pub fn put_off(earlier: [Gag], gag: Gag) -> Gag {
   Gag {
     ..gag,
+    excuse: excuses.freshest(earlier, gag.cause, gag.help),
     found: when_free(earlier, gag.rig, gag.found),
     sparked: max(gag.sparked, earlier.last()?.thrown() else gag.sparked),
   }

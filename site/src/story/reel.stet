@@ -58,11 +58,11 @@ pub type Reel {
     }
   }
   // An excuse suits its accident, and comes round again only after all the others that do.
-  claim every gag in @gags { gag.excuse.suits(gag.cause) }
+  claim every gag in @gags { gag.excuse.suits(gag.cause, gag.help) }
   claim every later in 0..@gags.size {
     every earlier in 0..later {
       if @gags[earlier].excuse == @gags[later].excuse {
-        excuses.use_up(@gags[earlier..later], @gags[later].cause)
+        excuses.use_up(@gags[earlier..later], @gags[later].cause, @gags[later].help)
       }
     }
   }
@@ -164,7 +164,7 @@ pub proof fn excuses_differ(reel: Reel, earlier: Size, later: Size) {
   claim reel.gags[earlier].excuse != reel.gags[later].excuse
 
   if reel.gags[earlier].excuse == reel.gags[later].excuse {
-    excuses.takes_eight(reel.gags[earlier..later], reel.gags[later].cause)
+    excuses.takes_eight(reel.gags[earlier..later], reel.gags[later].cause, reel.gags[later].help)
   }
 }
 
