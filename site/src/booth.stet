@@ -1,5 +1,6 @@
 // The projection booth, which holds the page's film and runs it.
 import ./story/cast { Citizen }
+import ./story/precautions { Precaution }
 import ./story/projector { Projector }
 
 pub var film = Projector()
@@ -7,6 +8,8 @@ pub var film = Projector()
 pub live showing = @film.showing()
 
 pub fn flatten(victim: Citizen) { @film.flatten(victim) }
+
+pub fn take_precaution(precaution: Precaution) { _ = @film.take_precaution(precaution) }
 
 pub fn run(elapsed: Int) { @film.run(elapsed) }
 

@@ -4,9 +4,11 @@ import widgets/shortcuts { Command }
 import ./booth
 import ./screen
 import ./story/cast { Citizen }
+import ./story/precautions { Precaution }
 
 type Order =
   | flatten(Citizen)
+  | precaution(Precaution)
   | crank(Int)
   | circle(turn: F64, pitch: F64)
   | approach(F64)
@@ -34,6 +36,9 @@ const commands: List<Command<Order>> = [
   Command { id: :flatten(:baker), label: "Flatten the Baker", keys: "4" },
   Command { id: :flatten(:constable), label: "Flatten the Constable", keys: "5" },
   Command { id: :flatten(:sailor), label: "Flatten the Sailor", keys: "6" },
+  Command { id: :precaution(:stake(:goat)), label: "Tie the goat", keys: "7" },
+  Command { id: :precaution(:stake(:barrel)), label: "Tie the barrel", keys: "8" },
+  Command { id: :precaution(:stake(:bucket)), label: "Tie the bucket", keys: "9" },
 ]
 
 var listener = shortcuts.Listener()
@@ -48,6 +53,7 @@ pub fn press(event: KeyEvent) {
     // Only those three go on while a key is held.
     _ if event.repeat => {}
     :flatten(victim) => booth.flatten(victim)
+    :precaution(precaution) => booth.take_precaution(precaution)
     :pause => booth.toggle_pause()
     :close_up => screen.toggle_close_up()
     :help => @shows_help = true

@@ -3,7 +3,9 @@
 import ../solid/geometry { Point, up }
 import ../solid/scene { Mark, Piece, Scene }
 import ../story/cast { Rig }
+import ../story/gag { Gag }
 import ../story/reel { Reel }
+import ./rigs/rigs
 import ./stage
 
 // Each thing is known by one of its pieces: by the corners and the tone of that piece's first mark,
@@ -41,6 +43,8 @@ pub table Thing | corners: Int | tone: F64 | marks: Int {
   roof          | 3            | 0.36      | 5
   lantern       | 4            | 1.3       | 6
   star          | 11           | 0.08      | 2
+  stake         | 5            | 1.2       | 12
+  tether        | 2            | 0.1       | 1
 }
 
 // The thing that plays a prop or a runner.
@@ -121,6 +125,19 @@ pub fn nearest(scene: Scene, thing: Thing, to: Point) -> Sighting {
     else panic("there's no {thing.name} on the stage")
 }
 
+pub fn only(reel: Reel, thing: Thing, time: Int) -> Sighting {
+  [seen] = spot(stage_at(reel, time), thing) else panic("there isn't just one {thing.name}")
+  seen
+}
+
+pub fn runner_at(reel: Reel, gag: Gag, time: Int) -> Sighting {
+  only(reel, thing_called(gag.cause.runner.name), time)
+}
+
+pub fn trigger_at(reel: Reel, gag: Gag, time: Int) -> Sighting {
+  nearest(stage_at(reel, time), trigger_of(gag.rig), rigs.site_of(gag.rig).trigger)
+}
+
 pub fn Sighting.distance_to(self, point: Point) -> F64 { (@middle - point).length() }
 
 pub fn Sighting.radius(self) -> F64 { @distance_to(@corners[0]) }
@@ -165,6 +182,10 @@ pub fn follow(reel: Reel, thing: Thing, take first: Sighting, from: Int, to: Int
 
   seen
 }
+
+// The pieces that things are known by can be this far apart when the things touch, since a goat
+// butts with its head and a post has some thickness.
+pub const touching = 0.35
 
 // This is a few pixels in a close-up.
 pub const graze = 0.1

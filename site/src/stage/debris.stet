@@ -75,7 +75,11 @@ pub fn add_debris(edit scene: Scene, frame: Frame, gag: Gag) {
     effects.add_knock(edit scene, toss.to, age)
   }
 
-  // A dotted tail ties one accident to the next.
+  add_tail(edit scene, frame, toss)
+}
+
+// A dotted tail ties what's hit to where the blow came from.
+pub fn add_tail(edit scene: Scene, frame: Frame, toss: Toss) {
   for time in toss.leaves..min(frame.time, toss.arrives) by 40 {
     scene.dot(toss.at(time), 0.055, black, opacity: 1 - frame.since(time) / 1.6)
   }

@@ -38,3 +38,11 @@ pub fn add_dust(edit scene: Scene, center: Point, age: F64, size: F64) {
     scene.dot(middle, size * (0.14 + 0.16 * spread), white, opacity: 1 - age / 0.8)
   }
 }
+
+// The stars that someone sees, circling round a point.
+pub fn add_daze(edit scene: Scene, center: Point, seconds: F64) {
+  for star in 0..4 {
+    orbit = at(center).turned(seconds * 6 + F64(star) * tau / 4).moved(0, 0, 0.75)
+    add_star(edit scene, orbit.origin, 0.24, 0)
+  }
+}

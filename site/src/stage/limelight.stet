@@ -53,10 +53,7 @@ fn action_at(frame: Frame, time: Int) -> Point? {
     )
   }
 
-  if time >= gag.bolted() and gag.cause.runner != :debris {
-    return runners.route(gag.cause.runner, gag, progress(time, gag.bolted(), gag.struck()))
-      + up(0.7)
-  }
+  if time >= gag.bolted() { return runners.charge_at(frame, gag, time) }
 
   sparks.center_of(gag.cause.spark) else debris.toss_of(frame, frame.gags[gag.number - 2]).at(time)
 }

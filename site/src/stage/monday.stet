@@ -137,11 +137,7 @@ fn add_dazed(edit scene: Scene, place: Place, costume: Costume, seconds: F64) {
   width = 1 / max(height, 0.4).sqrt()
   reeling = place.rolled(0.3 * wobble(seconds, 0, 1.5, 4)).stretched(width, height, width)
   add_figure(edit scene, reeling, costume, Pose { spread: 0.4 })
-
-  for star in 0..4 {
-    orbit = at(place.origin + up(2.7)).turned(seconds * 6 + F64(star) * tau / 4).moved(0, 0, 0.75)
-    effects.add_star(edit scene, orbit.origin, 0.24, 0)
-  }
+  effects.add_daze(edit scene, place.origin + up(2.7), seconds)
 }
 
 // Picks out the citizen whom a click would flatten.

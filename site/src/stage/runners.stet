@@ -1,19 +1,22 @@
 // The goat, the barrel and the bucket, which carry an accident across Tuesday to a rig's trigger.
 import math { pi, tau }
-import ../solid/geometry { Place, Point, at, heading, up }
+import ../solid/geometry { Place, Point, at, heading, point, up }
 import ../solid/scene { Scene, black, panel, white }
 import ../story/cast { Runner }
 import ../story/frame { Frame }
 import ../story/gag { Gag, errand_time, run_time }
+import ../story/precautions { Tieable }
 import ../story/reel { Reel }
+import ./debris
 import ./effects
 import ./motion { during, ease, fall, hop, lob, ramp }
 import ./rigs/rigs
 import ./scenery { on_tuesday }
+import ./stakes
 
 // The seconds after it bolts at which a runner strikes, and is home again.
 const strike = F64(run_time) / 1000
-const homecoming = F64(errand_time) / 1000
+pub const homecoming = F64(errand_time) / 1000
 
 // Debris has no home, since it comes from the rig before.
 pub table home_of(runner: Runner) -> Point? {
@@ -24,7 +27,7 @@ pub table home_of(runner: Runner) -> Point? {
 }
 
 // The gag that a runner is away on, if any.
-fn errand(frame: Frame, runner: Runner) -> Gag? {
+pub fn errand(frame: Frame, runner: Runner) -> Gag? {
   claim match result {
     some(gag) => frame.gags.has(gag)
       and gag.cause.runner == runner
@@ -76,30 +79,43 @@ pub fn route(runner: Runner, gag: Gag, part: F64) -> Point {
   home.mix(site.approach, part).mix(site.approach.mix(stop, part), part)
 }
 
-// Where a runner is, and how many seconds it has been away.
-data Outing { place: Place, away: F64 }
+// Where a runner is, and how many seconds it has been running free, or else straining at its rope.
+data Outing { place: Place, away: F64 = 0.0, strained: F64 = 0.0 }
 
 fn outing_of(frame: Frame, runner: Runner) -> Outing {
   home = home_of(runner) else panic("debris has no outing")
-  gag = errand(frame, runner) else return Outing { place: at(home).turned(pi / 2), away: 0 }
+  gag = errand(frame, runner) else return Outing { place: at(home).turned(pi / 2) }
 
   away = frame.since(gag.bolted())
+  if gag.help.has_stake {
+    return Outing { place: stakes.pratfall(runner, home, away), strained: away }
+  }
+
   here = route(runner, gag, progress(away))
   course = heading(here, route(runner, gag, progress(away) + 0.01))
   swerve = ((course + pi / 2).floor_mod(tau) - pi) * during(away, 0, homecoming)
   Outing { place: at(here).turned(pi / 2 + swerve), away }
 }
 
+// Where whatever is making for a gag's trigger has got to, from the bolt until it arrives.
+pub fn charge_at(frame: Frame, gag: Gag, time: Int) -> Point {
+  runner = gag.cause.runner
+  home = home_of(runner) else return debris.toss_of(frame, frame.gags[gag.number - 2]).at(time)
+  if not gag.help.has_stake {
+    route(runner, gag, motion.progress(time, gag.bolted(), gag.arrived())) + up(0.7)
+  } else if time < gag.loosed() {
+    home + up(0.7)
+  } else {
+    stakes.toss_of(runner, gag).at(time)
+  }
+}
+
 pub fn add_runners(edit scene: Scene, frame: Frame) {
   for runner in Runner.all {
-    var actor = Scene {}
-    match runner {
-      :goat => add_goat(edit actor, outing_of(frame, runner), dodge(frame), frame.since(0))
-      :barrel => add_barrel(edit actor, outing_of(frame, runner))
-      :bucket => add_bucket(edit actor, outing_of(frame, runner))
-      :debris => continue
-    }
+    if runner == :debris { continue }
 
+    var actor = Scene {}
+    add_runner(edit actor, frame, runner)
     is_featured = frame.gags.any(
       gag => gag.cause.runner == runner and gag.sparked <= frame.time <= gag.struck()
     )
@@ -117,17 +133,36 @@ pub fn add_runners(edit scene: Scene, frame: Frame) {
   }
 }
 
+// A runner, with its stake and its rope if it has them.
+pub fn add_runner(edit scene: Scene, frame: Frame, runner: Tieable) {
+  var outing = outing_of(frame, runner)
+  match runner {
+    :goat => {
+      outing.place = outing.place.moved(0, dodge(frame), 0)
+      add_goat(edit scene, outing, frame.since(0))
+    }
+    :barrel => add_barrel(edit scene, outing)
+    :bucket => add_bucket(edit scene, outing)
+    :debris => panic("debris is drawn with its rig")
+  }
+
+  stakes.add_tether(edit scene, frame, runner, outing.place)
+}
+
 // Dust along the way that a runner came, which helps the eye to follow it.
 fn add_wake(edit scene: Scene, frame: Frame, runner: Runner) {
   gag = errand(frame, runner) else return
   for step in 0..6 {
     part = F64(step) / 6
-    effects.add_dust(
-      edit scene,
-      route(runner, gag, part),
-      frame.since(gag.bolted()) - strike * part,
-      0.5,
-    )
+
+    // One that's tied kicks it all up on the spot.
+    spot = if gag.help.has_stake {
+      stakes.pratfall(runner, route(runner, gag, 0), strike * part).origin * point(1, 0, 1)
+    } else {
+      route(runner, gag, part)
+    }
+
+    effects.add_dust(edit scene, spot, frame.since(gag.bolted()) - strike * part, 0.5)
   }
 }
 
@@ -137,17 +172,17 @@ fn dodge(frame: Frame) -> F64 {
   1.5 * (1 - fall((outing_of(frame, :barrel).place.origin - home).length(), 0.4, 1.9))
 }
 
-fn add_goat(edit scene: Scene, outing: Outing, lift: F64, seconds: F64) {
+fn add_goat(edit scene: Scene, outing: Outing, seconds: F64) {
   away = outing.away
   leap = 1.3 * hop(away, 0, 0.5) + 0.25 * hop(away, 0.5, 0.95) + 0.25 * hop(away, 0.95, strike)
   about_turn = pi * during(away, strike + 0.4, homecoming)
   body = outing.place.turned(about_turn)
-    .moved(0, 0.55 + leap + lift, 0)
+    .moved(0, 0.55 + leap, 0)
     .tipped(0.35 * hop(away, strike - 0.3, strike + 0.3))
   scene.block(body, 0.55, 0.5, 1.15, 1.1)
   scene.cord([body.point(0, 0.45, -0.58), body.point(0, 0.75, -0.72)], 0.1, black)
 
-  stride = if away > 0 { 0.3 * (away * 20).sin() } else { 0.0 }
+  stride = 0.3 * (away * 20).sin() + 0.45 * (outing.strained * 30).sin()
   for (x, z) in [(-0.2, -0.45), (0.2, -0.45), (-0.2, 0.45), (0.2, 0.45)] {
     scene.cord([body.point(x, 0, z), body.point(x, -0.5, z + stride * (x * z).sign())], 0.12, 0.2)
   }

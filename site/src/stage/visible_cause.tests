@@ -6,26 +6,9 @@ import ../story/gag { Gag }
 import ../story/reel { Reel }
 import ../story/takes { lone_accidents, shoot_evenly, tangle }
 import ./audience {
-  Sighting, Thing, arm_of, debris_of, follow, nearest, spot, stage_at, thing_called, trigger_of,
+  Sighting, Thing, arm_of, debris_of, follow, nearest, spot, only, runner_at, stage_at, thing_called, touching, trigger_at,
 }
 import ./rigs/rigs
-
-// The pieces that things are known by can be this far apart when the things touch, since a goat
-// butts with its head and a post has some thickness.
-const touching = 0.35
-
-fn only(reel: Reel, thing: Thing, time: Int) -> Sighting {
-  [seen] = spot(stage_at(reel, time), thing) else panic("there isn't just one {thing.name}")
-  seen
-}
-
-fn runner_at(reel: Reel, gag: Gag, time: Int) -> Sighting {
-  only(reel, thing_called(gag.cause.runner.name), time)
-}
-
-fn trigger_at(reel: Reel, gag: Gag, time: Int) -> Sighting {
-  nearest(stage_at(reel, time), trigger_of(gag.rig), rigs.site_of(gag.rig).trigger)
-}
 
 test "the two reels that these tests watch have every cause at every rig" {
   pairs = Set.of((lone_accidents().gags + tangle().gags).map(gag => (gag.cause, gag.rig)))

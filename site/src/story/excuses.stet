@@ -6,34 +6,34 @@ pub type Culprit = goat | barrel | bucket | debris | stake | sentry | viewer
 
 // Those that suit more accidents come later, so that they're used later.
 pub table Excuse | blames: Culprit? | words: Str {
-  spokesgoat     | :goat           | "That goat does not speak for the government!"
-  sympathizer    | :goat           | "The goat is plainly a Monday sympathizer!"
-  butting        | :goat           | "Butting is not throwing! Look it up!"
-  acted_alone    | :barrel         | "The barrel acted alone!"
-  resignation    | :barrel         | "The barrel has been asked to resign!"
-  rolling_stock  | :barrel         | "We are not liable for rolling stock!"
-  alibi          | :bucket         | "I was nowhere near my foot at the time!"
-  misplaced      | :bucket         | "Who put that bucket where I was angry?"
-  obituary       | :bucket         | "Reports that I kicked the bucket are exaggerated!"
-  coincidence    | :debris         | "A coincidence! ANOTHER coincidence!"
-  leftovers      | :debris         | "That was left over from the last accident!"
-  one_thing      | :debris         | "One thing has merely led to another!"
-  departure      | none            | "It was not thrown! It left!"
-  denial         | none            | "We deny everything, starting yesterday!"
-  export         | none            | "That was an export!"
-  obstruction    | none            | "Your island got in the way!"
-  gravity        | none            | "Gravity is a private matter!"
-  your_lawn | :stake | "Your stake did it! We merely supplied the lawn!"
-  enough_rope | :stake | "We gave you enough rope, and now look!"
-  your_knot | :stake | "That was your knot! We would have tied a bow!"
-  fell_on_duty | :sentry | "Your sentry has fallen in the line of duty!"
-  arrest | :sentry | "Arrest that sentry! And you, for posting him!"
-  unguarded | :sentry | "It was perfectly safe until you had it guarded!"
-  managing | :viewer | "We were managing nicely until you helped!"
-  more_help | :viewer | "Any more of your help and it will be war!"
-  sabotage | :viewer | "Sabotage! By you, in the front row!"
-  precautions | :viewer | "This is what comes of your precautions!"
-  meddling | :viewer | "Your meddling did it! You touched it last!"
+  spokesgoat     | :goat            | "That goat does not speak for the government!"
+  sympathizer    | :goat            | "The goat is plainly a Monday sympathizer!"
+  butting        | :goat            | "Butting is not throwing! Look it up!"
+  acted_alone    | :barrel          | "The barrel acted alone!"
+  resignation    | :barrel          | "The barrel has been asked to resign!"
+  rolling_stock  | :barrel          | "We are not liable for rolling stock!"
+  alibi          | :bucket          | "I was nowhere near my foot at the time!"
+  misplaced      | :bucket          | "Who put that bucket where I was angry?"
+  obituary       | :bucket          | "Reports that I kicked the bucket are exaggerated!"
+  coincidence    | :debris          | "A coincidence! ANOTHER coincidence!"
+  leftovers      | :debris          | "That was left over from the last accident!"
+  one_thing      | :debris          | "One thing has merely led to another!"
+  departure      | none             | "It was not thrown! It left!"
+  denial         | none             | "We deny everything, starting yesterday!"
+  export         | none             | "That was an export!"
+  obstruction    | none             | "Your island got in the way!"
+  gravity        | none             | "Gravity is a private matter!"
+  your_lawn      | :stake           | "Your stake did it! We merely supplied the lawn!"
+  enough_rope    | :stake           | "We gave you enough rope, and now look!"
+  your_knot      | :stake           | "That was your knot! We would have tied a bow!"
+  fell_on_duty   | :sentry          | "Your sentry has fallen in the line of duty!"
+  arrest         | :sentry          | "Arrest that sentry! And you, for posting him!"
+  unguarded      | :sentry          | "It was perfectly safe until you had it guarded!"
+  managing       | :viewer          | "We were managing nicely until you helped!"
+  more_help      | :viewer          | "Any more of your help and it will be war!"
+  sabotage       | :viewer          | "Sabotage! By you, in the front row!"
+  precautions    | :viewer          | "This is what comes of your precautions!"
+  meddling       | :viewer          | "Your meddling did it! You touched it last!"
 }
 
 // If the viewer has helped, the viewer gets the blame.

@@ -1,7 +1,7 @@
 // One frame of the film. The stage, the title cards and the debt are drawn from this alone.
 import ./cast { Citizen }
 import ./gag { Gag }
-import ./precautions { Taken }
+import ./precautions { Precaution, Taken }
 
 pub const pinned_time = 1900  // A victim lies under the prop,
 pub const crawl_time = 1000   // slides out while still flat,
@@ -37,3 +37,13 @@ pub fn Frame.next_owed(self) -> Int? { @gags.first_where(gag => @time < gag.thro
 
 // The seconds since a moment in the film, which are negative if it's still to come.
 pub fn Frame.since(self, moment: Int) -> F64 { F64(@time - moment) / 1000.0 }
+
+// Whether a precaution is in place, and nothing has yet set off to use it up.
+pub fn Frame.has(self, precaution: Precaution) -> Bool {
+  precaution.is_in_place(@taken, @gags, @time)
+}
+
+// The seconds since a precaution was last taken.
+pub fn Frame.since_taken(self, precaution: Precaution) -> F64 {
+  @since(@taken.last_where(one => one.precaution == precaution)?.time else panic("it never was"))
+}

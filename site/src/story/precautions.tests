@@ -1,4 +1,3 @@
-import ./cast { Cause }
 import ./reel { Outcome, Reel }
 import ./takes { Move, all_precautions, press, shoot_presses }
 

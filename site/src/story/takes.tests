@@ -1,5 +1,6 @@
 // Reels for the tests to look at.
 import ./cast { Citizen, Rig }
+import ./gag { Help }
 import ./precautions { Precaution }
 import ./reel { Reel }
 
@@ -87,4 +88,29 @@ pub fn shoot_moves(moves: [Move]) -> Reel {
   var reel = shoot_presses("1")
   for move in moves { press(edit reel, move.time_after(reel.length), move.key()) }
   reel
+}
+
+// Like `shoot_evenly`, but every accident gets the same help, which is asked for at the last moment.
+pub fn shoot_helped(count: Int, gap: Int, help: Help) -> Reel {
+  var reel = Reel(), helped = 0
+  while helped < count {
+    click = 1000 + reel.gags.size * gap
+    if reel.gags.get(helped) is some(gag) and (reel.gags.size == count or gag.sparked <= click) {
+      reel.extend_to(gag.bolted() - 250)
+      runner = gag.cause.runner
+      if help.has_stake and runner != :debris { _ = reel.take_precaution(:stake(runner)) }
+      if help.has_sentry { _ = reel.take_precaution(:sentry(gag.rig)) }
+      helped += 1
+    } else {
+      reel.extend_to(click)
+      reel.flatten(Citizen.all[reel.gags.size % Citizen.all.size])
+    }
+  }
+
+  reel
+}
+
+// Between them, these two have every cause at every rig.
+pub fn helped_accidents(is_tangled: Bool, help: Help) -> Reel {
+  if is_tangled { shoot_helped(21, 300, help) } else { shoot_helped(20, 17_000, help) }
 }

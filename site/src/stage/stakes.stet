@@ -1,0 +1,150 @@
+// A runner that's tied strains at its rope, and yanks out the stake, which flies on in its place.
+import math { pi, tau }
+import ../solid/geometry { Place, Point, at, heading, point, up }
+import ../solid/scene { Scene, black, ring }
+import ../story/frame { Frame }
+import ../story/gag { Gag, delay_time }
+import ../story/precautions { Precaution, Tieable }
+import ./debris { Toss }
+import ./effects
+import ./motion { during, ease, fall, hop, lob, ramp, wobble }
+import ./rigs/rigs
+import ./runners
+import ./scenery { on_tuesday }
+
+// The seconds after a runner bolts at which its rope first goes taut, the stake gives, and the
+// runner comes down in a heap.
+const taut = 0.2
+const yank = F64(delay_time) / 1000
+const splat = yank + 0.45
+
+// The seconds that it takes to drive a stake in, and for one to bounce away.
+const driving_seconds = 0.15
+const bounce_seconds = 0.7
+
+// Half the length of a stake.
+const half = 0.6
+
+// `dash` is how far the rope lets the runner go, and `middle` is the height that it tumbles round.
+data Tether { stake: Point, dash: Point, middle: F64 }
+
+table tether_of(runner: Tieable) -> Tether {
+  :goat   => Tether { stake: on_tuesday(-2.0, 0, -1.85), dash: point(0.8, 0, 0.5), middle: 0.8 }
+  :barrel => Tether { stake: on_tuesday(-2.0, 0, 1.3), dash: point(1.1, 0, 0), middle: 0.58 }
+  :bucket => Tether { stake: on_tuesday(-5.3, 0, 0.0), dash: point(0.9, 1.3, -0.2), middle: 0.28 }
+  :debris => panic("nobody can tie debris")
+}
+
+// Where a tied runner is, `away` seconds after it bolts. The rope jerks it over backward, it lunges
+// again, and when the stake gives it goes head over heels and is squashed flat.
+pub fn pratfall(runner: Tieable, home: Point, away: F64) -> Place {
+  Tether { dash, middle, .. } = tether_of(runner)
+  jerk = hop(away, taut, 0.6)
+  outward = ramp(away, 0, taut) - 0.5 * jerk + 0.4 * ramp(away, yank, splat)
+  reach = outward * (1 - ease(away, 2.6, runners.homecoming))
+  height = dash.y * reach * (1 - fall(away, yank, splat)) + 0.4 * jerk + hop(away, yank, splat)
+  squash = 0.55 * (ramp(away, splat, splat + 0.08) - ease(away, 2.2, 2.4))
+    + 0.3 * wobble(away, 2.4, 3.0, 3)
+
+  // A barrel has no feet to dig in, so it spins on the spot.
+  wheelspin = if runner == :barrel { 2 * tau * ramp(away, 0, yank) } else { 0.0 }
+  tremble = 0.12 * (away * 45).sin() * during(away, 0.55, yank + 0.1)
+  at(home + point(dash.x * reach, height, dash.z * reach))
+    .turned(pi / 2 + (heading(up(0), dash) - pi / 2) * during(away, 0, runners.homecoming))
+    .stretched(1 + squash / 2, 1 - squash, 1)
+    .moved(0, middle, 0)
+    .tipped(wheelspin + tremble - 1.1 * jerk + tau * ramp(away, yank, splat))
+    .moved(0, -middle, 0)
+}
+
+pub fn toss_of(runner: Tieable, gag: Gag) -> Toss {
+  from = tether_of(runner).stake + up(half)
+  trigger = rigs.site_of(gag.rig).trigger + up(half)
+  to = trigger + (from - trigger).normalize_or_zero() * 0.3
+  Toss { from, to, leaves: gag.loosed(), arrives: gag.arrived() }
+}
+
+// Draws whatever stake and rope a runner has. `body` is where the runner stands.
+pub fn add_tether(edit scene: Scene, frame: Frame, runner: Tieable, body: Place) {
+  gag = runners.errand(frame, runner)
+  if gag is some(errand) and errand.help.has_stake {
+    if frame.time < errand.loosed() {
+      add_tied(edit scene, frame, runner, body, frame.since(errand.bolted()))
+    } else {
+      add_loosed(edit scene, frame, runner, body, errand)
+    }
+  } else if frame.has(:stake(runner)) {
+    add_tied(edit scene, frame, runner, body, 0)
+  }
+}
+
+fn add_tied(edit scene: Scene, frame: Frame, runner: Tieable, body: Place, away: F64) {
+  stake = tether_of(runner).stake
+  age = frame.since_taken(:stake(runner))
+
+  // Each tug bends it further over, and draws it further out of the ground.
+  tugs = 0.3 * hop(away, taut, 0.6) + 0.5 * ramp(away, 0.6, yank)
+  drop = 3 * (1 - fall(age, 0, driving_seconds))
+  place = at(stake + up(drop + half - 0.2 * (1 - ramp(away, 0.6, yank))))
+    .turned(heading(stake, body.origin))
+    .tipped(tugs + 0.15 * wobble(age, driving_seconds, 0.8, 5))
+  add_stake(edit scene, place)
+  scene.shadow(stake, 0.35)
+  effects.add_dust(edit scene, stake, age - driving_seconds, 0.7)
+
+  loop_points = ring(girdle_of(runner, body), 1, 8)
+  for i, corner in loop_points { add_rope(edit scene, [corner, loop_points[(i + 1) % 8]]) }
+
+  (knot, end) = (place.point(0, 0.3, 0), girdle_of(runner, body).origin)
+  sag = 0.4 * (1 - ramp(away, 0, taut) + hop(away, taut, 0.6)) + 0.1 * (away * 60).sin()
+  for link in 0..6 {
+    add_rope(edit scene, [link, link + 1].map(step => lob(knot, end, -sag, F64(step) / 7)))
+  }
+}
+
+// The loop of rope goes round this place's y, one unit from it.
+fn girdle_of(runner: Tieable, body: Place) -> Place {
+  match runner {
+    :goat => body.moved(0, 0.8, 0).tipped(pi / 2).scaled(0.42)
+    :barrel => body.moved(0, 0.58, 0).rolled(pi / 2).scaled(0.66)
+    :bucket => body.moved(0, 0.35, 0).scaled(0.42)
+    :debris => panic("nobody can tie debris")
+  }
+}
+
+fn add_loosed(edit scene: Scene, frame: Frame, runner: Tieable, body: Place, gag: Gag) {
+  toss = toss_of(runner, gag)
+  (flown, age) = (frame.since(toss.leaves), frame.since(toss.arrives))
+  course = heading(toss.from, toss.to)
+  effects.add_dust(edit scene, tether_of(runner).stake, flown, 1.1)
+  debris.add_tail(edit scene, frame, toss)
+  if age < 0 {
+    add_stake(edit scene, at(toss.at(frame.time)).turned(course).tipped(0.5 + 9 * flown))
+    scene.shadow(toss.at(frame.time), 0.35)
+
+    // The rope slips off the runner, and streams out behind.
+    slipped = ease(flown, 0, 0.3)
+    add_rope(edit scene, List.filled_by(7, i => {
+      wake = toss.at(frame.time - 35 * i) + up(0.03 * F64(i) * (flown * 25 - F64(i)).sin())
+      wake.mix(girdle_of(runner, body).origin, F64(i) / 6 * (1 - slipped))
+    }))
+  } else if age < bounce_seconds {
+    part = age / bounce_seconds
+    rebound = lob(toss.to, at(toss.to).turned(course).point(0, -0.4, -1.2), 1.2, part)
+    add_stake(
+      edit scene,
+      at(rebound).turned(course).tipped(0.5 + 9 * (flown - 2 * age)).scaled(1 - part.powi(4)),
+    )
+  }
+
+  if 0 < frame.since(gag.bolted()) - splat < 1 {
+    effects.add_daze(edit scene, body.origin + up(1.2), flown)
+  }
+}
+
+fn add_stake(edit scene: Scene, middle: Place) {
+  scene.lathe(middle, [(-half, 0.03), (-0.15, 0.17), (half, 0.2)], 1.2, sides: 5)
+  scene.lathe(middle, [(half - 0.14, 0.28), (half + 0.04, 0.28)], black, sides: 5)
+}
+
+fn add_rope(edit scene: Scene, points: [Point]) { scene.cord(points, 0.09, 0.1) }
