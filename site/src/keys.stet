@@ -39,6 +39,10 @@ const commands: List<Command<Order>> = [
   Command { id: :precaution(:stake(:goat)), label: "Tie the goat", keys: "7" },
   Command { id: :precaution(:stake(:barrel)), label: "Tie the barrel", keys: "8" },
   Command { id: :precaution(:stake(:bucket)), label: "Tie the bucket", keys: "9" },
+  Command { id: :precaution(:sentry(:bench)), label: "Guard the bench", keys: "b" },
+  Command { id: :precaution(:sentry(:shed)), label: "Guard the shed", keys: "h" },
+  Command { id: :precaution(:sentry(:palm)), label: "Guard the palm", keys: "t" },
+  Command { id: :precaution(:sentry(:cannon)), label: "Guard the cannon", keys: "n" },
 ]
 
 var listener = shortcuts.Listener()

@@ -44,6 +44,7 @@ pub table Thing | corners: Int | tone: F64 | marks: Int {
   lantern       | 4            | 1.3       | 6
   star          | 11           | 0.08      | 2
   stake         | 5            | 1.2       | 12
+  sentry        | 6            | 0.46      | 17
   tether        | 2            | 0.1       | 1
 }
 
@@ -232,6 +233,24 @@ pub fn props_in(scene: Scene) -> List<Body> {
   }
 
   found
+}
+
+// A figure's legs are drawn just before its coat, and its arms, head and nose just after.
+pub fn figure_at(scene: Scene, thing: Thing, coat: Int) -> Body {
+  body_of(thing, scene.pieces[coat..coat + 5] + scene.pieces[coat - 2..coat])
+}
+
+pub fn sentries_in(scene: Scene) -> List<Body> {
+  var found = List<Body>()
+  for i, piece in scene.pieces {
+    if looks_like(piece, :sentry) { found.push(figure_at(scene, :sentry, i)) }
+  }
+
+  found
+}
+
+pub fn Body.gap_to(self, other: Sighting) -> F64 {
+  @pieces.map(piece => sighting_of(piece).gap_to(other)).min() else panic("it has no pieces")
 }
 
 // How far either of two bodies goes into the other, if this one is moved by `shift`.

@@ -1,7 +1,7 @@
 // Each rig sheds something as it goes off. If another throw is owed by then, that's what starts the
 // next accident. Otherwise it falls in the sea.
 import math { tau }
-import ../solid/geometry { Point, at, point, up }
+import ../solid/geometry { Point, at, heading, point, up }
 import ../solid/scene { Scene, black }
 import ../story/frame { Frame }
 import ../story/gag { Gag }
@@ -12,11 +12,28 @@ import ./rigs/act { act_of }
 import ./rigs/rigs
 import ./runners
 import ./scenery { sea_level, tuesday }
+import ./sentries
 
 const height = 3.6
-const bounce_seconds = 0.7
+pub const bounce_seconds = 0.7
 
-pub data Toss { from: Point, to: Point, leaves: Int, arrives: Int }
+// `rebound` is how far it bounces from what it hits.
+pub data Toss {
+  from: Point,
+  to: Point,
+  leaves: Int,
+  arrives: Int,
+  rebound: Point = point(-1, -0.6, 0.6),
+}
+
+// A toss that bounces back the way that it came.
+pub fn repelled(from: Point, to: Point, leaves: Int, arrives: Int) -> Toss {
+  rebound = at(up(0)).turned(heading(to, from)).point(0, 0.2 - to.y, 1.2)
+  Toss { from, to, leaves, arrives, rebound }
+}
+
+// Where it is as `part` of its bounce goes from 0 to 1.
+pub fn Toss.bouncing(self, part: F64) -> Point { lob(@to, @to + @rebound, 1.2, part) }
 
 pub fn Toss.at(self, time: Int) -> Point {
   lob(@from, @to, height, F64(time - @leaves) / F64(@arrives - @leaves))
@@ -32,11 +49,15 @@ pub fn toss_of(frame: Frame, gag: Gag) -> Toss {
       return Toss { from, to: home + up(1.1), leaves, arrives: next.bolted() }
     }
 
+    if next.help.has_sentry {
+      return repelled(from, sentries.barrier(next.rig, from, 0.6) + up(1.3), leaves, next.arrived())
+    }
+
     return Toss {
       from,
       to: rigs.site_of(next.rig).trigger + up(0.6),
       leaves,
-      arrives: next.struck(),
+      arrives: next.arrived(),
     }
   }
 
@@ -52,7 +73,7 @@ pub proof fn arrives_on_cue(reel: Reel, index: Size, time: Size) {
   spec toss = toss_of(reel.frame(time), reel.gags[index])
   spec next = reel.gags[index + 1]
   claim toss.leaves == next.sparked
-  claim toss.arrives == if next.cause.runner == :debris { next.struck() } else { next.bolted() }
+  claim toss.arrives == if next.cause.runner == :debris { next.arrived() } else { next.bolted() }
 }
 
 pub fn add_debris(edit scene: Scene, frame: Frame, gag: Gag) {
@@ -64,14 +85,21 @@ pub fn add_debris(edit scene: Scene, frame: Frame, gag: Gag) {
   if age < 0 {
     var flying = Scene {}
     rigs.add_debris(edit flying, gag.rig, at(toss.at(frame.time)).rolled(spin))
+    if frame.gags.get(gag.number) is some(next) and sentries.is_stopping(next, frame.time) {
+      scene.starring.extend(flying.pieces)
+    }
+
     scene.cast(flying)
     scene.shadow(toss.at(frame.time), 0.35)
   } else if toss.to.y < 0 {
     effects.add_dust(edit scene, toss.to, age, 0.9)
   } else if age < bounce_seconds {
     part = age / bounce_seconds
-    rebound = lob(toss.to, toss.to + point(-1, -0.6, 0.6), 1.2, part)
-    rigs.add_debris(edit scene, gag.rig, at(rebound).rolled(spin).scaled(1 - part.powi(4)))
+    rigs.add_debris(
+      edit scene,
+      gag.rig,
+      at(toss.bouncing(part)).rolled(spin).scaled(1 - part.powi(4)),
+    )
     effects.add_knock(edit scene, toss.to, age)
   }
 

@@ -3,20 +3,21 @@ import math { pi }
 import ../solid/geometry { Place }
 import ../solid/scene { Scene, black, panel, white }
 
-pub type Hat = topper | bowler | saucer | bonnet | toque | helmet | cap
+pub type Hat = topper | bowler | saucer | bonnet | toque | helmet | cap | bearskin
 
-pub table Costume | coat: F64 | girth: F64 | hat: Hat | hat_tone: F64 | has_skirt: Bool {
-  monday_mayor    | 0.14      | 0.56       | :topper  | 0.12          | false
-  tuesday_mayor   | 1.0       | 0.56       | :topper  | 1.0           | false
-  vicar           | 0.14      | 0.3        | :saucer  | 0.14          | true
-  duchess         | 0.42      | 0.4        | :bonnet  | 1.0           | true
-  baker           | 1.0       | 0.5        | :toque   | 1.0           | false
-  constable       | 0.24      | 0.42       | :helmet  | 0.2           | false
-  sailor          | 0.5       | 0.33       | :cap     | 1.0           | false
-  alderman        | 0.3       | 0.47       | :bowler  | 0.12          | false
-  workman         | 1.0       | 0.48       | :cap     | 0.25          | false
-  clerk           | 0.2       | 0.29       | :bowler  | 0.12          | false
-  fishwife        | 0.3       | 0.42       | :cap     | 1.0           | true
+pub table Costume | coat: F64 | girth: F64 | hat: Hat  | hat_tone: F64 | has_skirt: Bool {
+  monday_mayor    | 0.14      | 0.56       | :topper   | 0.12          | false
+  tuesday_mayor   | 1.0       | 0.56       | :topper   | 1.0           | false
+  vicar           | 0.14      | 0.3        | :saucer   | 0.14          | true
+  duchess         | 0.42      | 0.4        | :bonnet   | 1.0           | true
+  baker           | 1.0       | 0.5        | :toque    | 1.0           | false
+  constable       | 0.24      | 0.42       | :helmet   | 0.2           | false
+  sailor          | 0.5       | 0.33       | :cap      | 1.0           | false
+  alderman        | 0.3       | 0.47       | :bowler   | 0.12          | false
+  workman         | 1.0       | 0.48       | :cap      | 0.25          | false
+  clerk           | 0.2       | 0.29       | :bowler   | 0.12          | false
+  fishwife        | 0.3       | 0.42       | :cap      | 1.0           | true
+  sentry          | 0.46      | 0.38       | :bearskin | 0.11          | false
 }
 
 // Angles are in radians, and swing a limb forward from hanging straight down.
@@ -42,6 +43,7 @@ pub table height_in(hat: Hat) -> F64 {
   :topper or :toque or :helmet or :bonnet => 2.85
   :bowler or :saucer                      => 2.45
   :cap                                    => 2.35
+  :bearskin                               => 3.0
 }
 
 pub fn walking(seconds: F64) -> Pose {
@@ -164,6 +166,10 @@ pub fn add_hat(edit scene: Scene, place: Place, hat: Hat, tone: F64) {
     :toque => scene.lathe(crown, [(0.0, 0.33), (0.5, 0.46), (0.66, 0.3)], tone)
     :helmet => scene.lathe(crown, [(0.0, 0.42), (0.42, 0.3), (0.66, 0.06)], tone)
     :cap => scene.lathe(crown, [(0.0, 0.36), (0.2, 0.43)], tone)
+    :bearskin => {
+      scene.lathe(crown, [(-0.05, 0.38), (0.6, 0.44), (0.9, 0.26)], tone)
+      scene.cord([crown.point(0.44, 0.1, 0.1), crown.point(0.5, 0.75, 0.1)], 0.14, 0.98)
+    }
     :bonnet => {
       scene.lathe(crown, [(0.04, 0.3), (0.22, 0.26)], tone)
       scene.cord(

@@ -53,6 +53,12 @@ fn action_at(frame: Frame, time: Int) -> Point? {
     )
   }
 
+  if time >= gag.arrived() {
+    site = rigs.site_of(gag.rig)
+    return site.sentry.mix(site.trigger, progress(time, gag.arrived(), gag.struck()).powi(2))
+      + up(1)
+  }
+
   if time >= gag.bolted() { return runners.charge_at(frame, gag, time) }
 
   sparks.center_of(gag.cause.spark) else debris.toss_of(frame, frame.gags[gag.number - 2]).at(time)

@@ -12,6 +12,7 @@ import ./effects
 import ./motion { during, ease, fall, hop, lob, ramp }
 import ./rigs/rigs
 import ./scenery { on_tuesday }
+import ./sentries
 import ./stakes
 
 // The seconds after it bolts at which a runner strikes, and is home again.
@@ -66,21 +67,40 @@ proof fn errands_are_apart(reel: Reel, gag: Gag) {
   }
 }
 
-// Goes from 0 at home to 1 at the trigger, and back.
-fn progress(away: F64) -> F64 { ramp(away, 0, strike) - ease(away, strike, homecoming) }
+// Goes from 0 at home to 1 at the trigger or the sentry, and back. It bounces off a sentry.
+fn progress(gag: Gag, away: F64) -> F64 {
+  bounce = if gag.help.has_sentry { 0.2 } else { 0.0 }
+  ramp(away, 0, strike)
+    - bounce * ramp(away, strike, strike + 0.3)
+    - (1 - bounce) * ease(away, strike, homecoming)
+}
 
-// A runner stops when its front touches the trigger.
+// A runner stops when its front touches the trigger, or the sentry.
 pub fn route(runner: Runner, gag: Gag, part: F64) -> Point {
   home = home_of(runner) else panic("debris has no route")
   site = rigs.site_of(gag.rig)
-  if runner == :bucket { return lob(home, site.trigger + up(0.2), 3.2, part) }
+  if runner == :bucket {
+    landing = if gag.help.has_sentry {
+      sentries.barrier(gag.rig, home, 0.8) + up(0.7)
+    } else {
+      site.trigger + up(0.2)
+    }
 
-  stop = site.trigger + (site.approach - site.trigger).normalize_or_zero() * 0.75
+    return lob(home, landing, 3.2, part)
+  }
+
+  stop = if gag.help.has_sentry {
+    sentries.barrier(gag.rig, site.approach, if runner == :goat { 1.25 } else { 0.95 })
+  } else {
+    site.trigger + (site.approach - site.trigger).normalize_or_zero() * 0.75
+  }
+
   home.mix(site.approach, part).mix(site.approach.mix(stop, part), part)
 }
 
-// Where a runner is, and how many seconds it has been running free, or else straining at its rope.
-data Outing { place: Place, away: F64 = 0.0, strained: F64 = 0.0 }
+// Where a runner is, how many seconds it has been running free and how far it has got, or else how
+// long it has been straining at its rope.
+data Outing { place: Place, away: F64 = 0.0, part: F64 = 0.0, strained: F64 = 0.0 }
 
 fn outing_of(frame: Frame, runner: Runner) -> Outing {
   home = home_of(runner) else panic("debris has no outing")
@@ -91,10 +111,11 @@ fn outing_of(frame: Frame, runner: Runner) -> Outing {
     return Outing { place: stakes.pratfall(runner, home, away), strained: away }
   }
 
-  here = route(runner, gag, progress(away))
-  course = heading(here, route(runner, gag, progress(away) + 0.01))
+  part = progress(gag, away)
+  here = route(runner, gag, part)
+  course = heading(here, route(runner, gag, part + 0.01))
   swerve = ((course + pi / 2).floor_mod(tau) - pi) * during(away, 0, homecoming)
-  Outing { place: at(here).turned(pi / 2 + swerve), away }
+  Outing { place: at(here).turned(pi / 2 + swerve), away, part }
 }
 
 // Where whatever is making for a gag's trigger has got to, from the bolt until it arrives.
@@ -119,6 +140,10 @@ pub fn add_runners(edit scene: Scene, frame: Frame) {
     is_featured = frame.gags.any(
       gag => gag.cause.runner == runner and gag.sparked <= frame.time <= gag.struck()
     )
+    if errand(frame, runner) is some(gag) and sentries.is_stopping(gag, frame.time) {
+      scene.starring.extend(actor.pieces)
+    }
+
     scene.cast(actor, is_featured: is_featured)
   }
 
@@ -213,13 +238,13 @@ fn add_goat_head(edit scene: Scene, head: Place) {
 }
 
 fn add_barrel(edit scene: Scene, outing: Outing) {
-  axle = outing.place.moved(0, 0.58, 0).tipped(2 * tau * progress(outing.away)).rolled(pi / 2)
+  axle = outing.place.moved(0, 0.58, 0).tipped(2 * tau * outing.part).rolled(pi / 2)
   scene.lathe(axle, [(-0.6, 0.44), (-0.25, 0.58), (0.25, 0.58), (0.6, 0.44)], 0.5, sides: 9)
   scene.shadow(axle.origin, 0.7)
 }
 
 fn add_bucket(edit scene: Scene, outing: Outing) {
-  pail = outing.place.moved(0, 0.28, 0).tipped(3 * tau * progress(outing.away))
+  pail = outing.place.moved(0, 0.28, 0).tipped(3 * tau * outing.part)
   scene.lathe(pail, [(-0.28, 0.26), (0.28, 0.38)], 0.3, sides: 8)
   scene.decorate(
     :cord(

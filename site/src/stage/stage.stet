@@ -11,6 +11,7 @@ import ./props
 import ./rigs/rigs
 import ./runners
 import ./scenery
+import ./sentries
 import ./sparks
 
 pub fn scene_of(frame: Frame) -> Scene {
@@ -25,6 +26,7 @@ pub fn scene_of(frame: Frame) -> Scene {
   claim sparks.add_sparks(_, frame) called and runners.add_runners(_, frame) called
   claim every catapult: Rig {
     rigs.add_rig(_, catapult, rigs.current_act(frame, catapult)) called
+      and sentries.add_sentry(_, frame, catapult) called
   }
 
   var scene = Scene {}
@@ -34,6 +36,7 @@ pub fn scene_of(frame: Frame) -> Scene {
     act = rigs.current_act(frame, rig)
     rigs.add_rig(edit scene, rig, act)
     keeper.add_keeper(edit scene, rig, act, seconds)
+    sentries.add_sentry(edit scene, frame, rig)
   }
 
   sparks.add_sparks(edit scene, frame)

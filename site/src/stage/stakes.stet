@@ -5,12 +5,13 @@ import ../solid/scene { Scene, black, ring }
 import ../story/frame { Frame }
 import ../story/gag { Gag, delay_time }
 import ../story/precautions { Precaution, Tieable }
-import ./debris { Toss }
+import ./debris { Toss, bounce_seconds }
 import ./effects
 import ./motion { during, ease, fall, hop, lob, ramp, wobble }
 import ./rigs/rigs
 import ./runners
 import ./scenery { on_tuesday }
+import ./sentries
 
 // The seconds after a runner bolts at which its rope first goes taut, the stake gives, and the
 // runner comes down in a heap.
@@ -18,9 +19,8 @@ const taut = 0.2
 const yank = F64(delay_time) / 1000
 const splat = yank + 0.45
 
-// The seconds that it takes to drive a stake in, and for one to bounce away.
+// The seconds that it takes to drive a stake in.
 const driving_seconds = 0.15
-const bounce_seconds = 0.7
 
 // Half the length of a stake.
 const half = 0.6
@@ -30,7 +30,7 @@ data Tether { stake: Point, dash: Point, middle: F64 }
 
 table tether_of(runner: Tieable) -> Tether {
   :goat   => Tether { stake: on_tuesday(-2.0, 0, -1.85), dash: point(0.8, 0, 0.5), middle: 0.8 }
-  :barrel => Tether { stake: on_tuesday(-2.0, 0, 1.3), dash: point(1.1, 0, 0), middle: 0.58 }
+  :barrel => Tether { stake: on_tuesday(-1.4, 0, 1.9), dash: point(1.1, 0, 0), middle: 0.58 }
   :bucket => Tether { stake: on_tuesday(-5.3, 0, 0.0), dash: point(0.9, 1.3, -0.2), middle: 0.28 }
   :debris => panic("nobody can tie debris")
 }
@@ -60,8 +60,13 @@ pub fn pratfall(runner: Tieable, home: Point, away: F64) -> Place {
 pub fn toss_of(runner: Tieable, gag: Gag) -> Toss {
   from = tether_of(runner).stake + up(half)
   trigger = rigs.site_of(gag.rig).trigger + up(half)
-  to = trigger + (from - trigger).normalize_or_zero() * 0.3
-  Toss { from, to, leaves: gag.loosed(), arrives: gag.arrived() }
+  to = if gag.help.has_sentry {
+    sentries.barrier(gag.rig, from, 0.7) + up(1.3)
+  } else {
+    trigger + (from - trigger).normalize_or_zero() * 0.3
+  }
+
+  debris.repelled(from, to, gag.loosed(), gag.arrived())
 }
 
 // Draws whatever stake and rope a runner has. `body` is where the runner stands.
@@ -130,10 +135,12 @@ fn add_loosed(edit scene: Scene, frame: Frame, runner: Tieable, body: Place, gag
     }))
   } else if age < bounce_seconds {
     part = age / bounce_seconds
-    rebound = lob(toss.to, at(toss.to).turned(course).point(0, -0.4, -1.2), 1.2, part)
     add_stake(
       edit scene,
-      at(rebound).turned(course).tipped(0.5 + 9 * (flown - 2 * age)).scaled(1 - part.powi(4)),
+      at(toss.bouncing(part))
+        .turned(course)
+        .tipped(0.5 + 9 * (flown - 2 * age))
+        .scaled(1 - part.powi(4)),
     )
   }
 

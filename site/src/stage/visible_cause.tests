@@ -6,7 +6,8 @@ import ../story/gag { Gag }
 import ../story/reel { Reel }
 import ../story/takes { lone_accidents, shoot_evenly, tangle }
 import ./audience {
-  Sighting, Thing, arm_of, debris_of, follow, nearest, spot, only, runner_at, stage_at, thing_called, touching, trigger_at,
+  Sighting, Thing, arm_of, debris_of, follow, nearest, spot, only, runner_at, stage_at,
+  thing_called, touching, trigger_at,
 }
 import ./rigs/rigs
 

@@ -90,7 +90,8 @@ pub fn shoot_moves(moves: [Move]) -> Reel {
   reel
 }
 
-// Like `shoot_evenly`, but every accident gets the same help, which is asked for at the last moment.
+// Like `shoot_evenly`, but every accident gets the same help, which is asked for at the last
+// moment.
 pub fn shoot_helped(count: Int, gap: Int, help: Help) -> Reel {
   var reel = Reel(), helped = 0
   while helped < count {

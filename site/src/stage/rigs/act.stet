@@ -13,6 +13,10 @@ pub data Site {
   dock: Point,      // and where they carry the prop.
   keeper: Costume,
 
+  // Where a sentry stands, and where he leaves the stage.
+  sentry: Point,
+  sentry_exit: Point,
+
   // If the rig has a roof, the prop is dropped here and slides in.
   doorstep: Point? = none,
 }

@@ -17,6 +17,8 @@ pub const site = Site {
   post: on_tuesday(5.5, 0, 2.4),
   dock: on_tuesday(5.3, 0, 3.4),
   keeper: :baker,
+  sentry: on_tuesday(-0.15, 0, 3.7),
+  sentry_exit: on_tuesday(1.1, 0, 2.3),
 }
 
 fn plank(act: Act) -> Place {

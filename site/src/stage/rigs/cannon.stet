@@ -21,6 +21,8 @@ pub const site = Site {
   post: on_tuesday(-6.7, 0, 3.2),
   dock: on_tuesday(-5.5, 0, 3.6),
   keeper: :constable,
+  sentry: on_tuesday(-2.4, 0, 3.8),
+  sentry_exit: on_tuesday(-3.5, 0, 2.6),
 }
 
 fn carriage(act: Act) -> Place {

@@ -18,6 +18,8 @@ pub const site = Site {
   post: on_tuesday(5.2, 0, -4.2),
   dock: on_tuesday(6.6, 0, -2.1),
   keeper: :fishwife,
+  sentry: on_tuesday(4.8, 0, 0.7),
+  sentry_exit: on_tuesday(3.3, 0, 1.0),
 }
 
 // How far round the trunk is bent, in radians.

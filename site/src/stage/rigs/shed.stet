@@ -22,6 +22,8 @@ pub const site = Site {
   dock: on_tuesday(1.9, 0, -1.2),
   doorstep: on_tuesday(1.7, 0.25, -2.6),
   keeper: :clerk,
+  sentry: on_tuesday(-3.2, 0, -3.1),
+  sentry_exit: on_tuesday(-4.3, 0, -2.5),
 }
 
 fn plank(act: Act) -> Place {

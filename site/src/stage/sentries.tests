@@ -1,0 +1,91 @@
+import ../story/cast { Cause }
+import ../story/gag { Help }
+import ../story/reel { Reel }
+import ../story/takes { helped_accidents, shoot_presses }
+import ./audience {
+  Body, Thing, body_of, debris_of, follow, looks_like, nearest, only, sentries_in, spot, stage_at,
+  thing_called, touching, trigger_at,
+}
+import ./limelight
+
+fn guarded(has_stake: Bool) -> Help { Help { has_stake, has_sentry: true } }
+
+fn sentry_of(reel: Reel, gag: Gag, time: Int) -> Body {
+  post = rigs.site_of(gag.rig).sentry
+  sentries_in(stage_at(reel, time))
+      .min_by(one => ((one.middle - post).length() * 1e3).to_int_clamped())
+    else panic("there's no sentry")
+}
+
+fn attacker_of(reel: Reel, gag: Gag) -> Thing {
+  if gag.help.has_stake {
+    :stake
+  } else if gag.cause.runner == :debris {
+    debris_of(reel.gags[gag.number - 2].rig)
+  } else {
+    thing_called(gag.cause.runner.name)
+  }
+}
+
+test "a sentry is at his trigger within a quarter of a second, and stays" {
+  (key, rig) = each(("B", Rig.bench), ("H", Rig.shed), ("T", Rig.palm), ("N", Rig.cannon))
+  reel = shoot_presses(key)
+  expect spot(stage_at(reel, 600), :sentry) == []
+  for time in [850, 100_000] {
+    seen = only(reel, :sentry, time)
+    expect seen.middle.y > 0.9 and (seen.middle - rigs.site_of(rig).trigger).xz().length() < 2
+  }
+}
+
+test "the reels that these tests watch have a sentry for every cause at every rig" {
+  gags = helped_accidents(false, guarded(true)).gags + helped_accidents(true, guarded(true)).gags
+  pairs = Set.of(gags.filter(gag => gag.help.has_sentry).map(gag => (gag.cause, gag.rig)))
+  expect pairs.size == Cause.all.size * Rig.all.size
+}
+
+test "a runner, a stake or debris comes up against the sentry, and never gets to the trigger" {
+  set_time_limit(300s)
+  reel = helped_accidents(each(false, true), guarded(each(false, true)))
+  for gag in reel.gags {
+    (thing, met) = (attacker_of(reel, gag), gag.struck() - 1000)
+    (sentry, trigger) = (sentry_of(reel, gag, met), trigger_at(reel, gag, 0))
+    var seen = nearest(stage_at(reel, met), thing, sentry.middle)
+    expect sentry.gap_to(seen) < touching
+
+    // It has come all the way, and then it goes back.
+    source = follow(reel, thing, seen, met, met - 1400)
+    expect source.distance_to(sentry.middle) > 1.5
+    for time in met..met + 500 by 100 {
+      expect seen.gap_to(trigger) > 0.4
+      expect seen.distance_to(trigger.middle) > (sentry.middle - trigger.middle).length() - 0.2
+      seen = follow(reel, thing, seen, time, time + 100)
+    }
+  }
+}
+
+test "he leaps for joy, falls on the trigger in the limelight, picks himself up and leaves" {
+  set_time_limit(300s)
+  reel = helped_accidents(each(false, true), guarded(false))
+  for gag in reel.gags[..8] {
+    (met, trigger) = (gag.struck() - 1000, trigger_at(reel, gag, 0))
+    standing = nearest(stage_at(reel, met), :sentry, trigger.middle)
+    expect sentry_of(reel, gag, met + 240).middle.y > standing.middle.y + 0.3
+    expect sentry_of(reel, gag, met + 240).gap_to(trigger) > 0.1
+
+    var seen = standing
+    for time in met..gag.struck() by 100 {
+      seen = follow(reel, :sentry, seen, time, time + 100)
+      light = limelight.limelight_in(reel.frame(time + 100)) else panic("it's off")
+      expect seen.distance_to(light.center) < 1.5
+    }
+
+    expect seen.middle.y < 0.6 and sentry_of(reel, gag, gag.struck()).gap_to(trigger) < touching
+    expect trigger_at(reel, gag, gag.struck()).shift_from(trigger) < 1e-6
+    expect trigger_at(reel, gag, gag.struck() + 300).shift_from(trigger) > 0.05
+
+    leaving = follow(reel, :sentry, seen, gag.struck(), gag.struck() + 3000)
+    expect leaving.middle.y > 0.9 and leaving.distance_to(standing.middle) > 1
+    expect spot(stage_at(reel, gag.cleared() - 1000), :sentry)
+      .all(other => other.distance_to(leaving.middle) > 1)
+  }
+}
