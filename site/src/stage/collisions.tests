@@ -1,7 +1,22 @@
 // An accident only looks physical if solid things keep out of each other on the way.
 import ../solid/scene { Piece, Scene }
-import ../story/takes { lone_accidents, shoot_evenly, tangle }
-import ./audience { Sighting, Thing, depth_in, graze, looks_like, spot, stage_at }
+import ../story/cast { Rig, Runner }
+import ../story/frame { Frame }
+import ../story/gag { Help }
+import ../story/precautions { Taken }
+import ../story/reel { Reel }
+import ../story/takes {
+  Move, all_precautions, helped_accidents, lone_accidents, shoot_evenly, shoot_moves, tangle,
+}
+import ./audience {
+  Body, Sighting, Thing, body_of, depth_in, graze, looks_like, props_in, spot, stage_at,
+  thing_called,
+}
+import ./keeper
+import ./rigs/rigs
+import ./runners
+import ./sentries
+import ./stage
 
 fn sinks_into(seen: Sighting, piece: Piece) -> Bool {
   if piece.center == seen.center or seen.distance_to(piece.center) > 3 { return false }
@@ -38,7 +53,12 @@ const movers: List<Thing> = [:pie, :fish, :piano, :goat, :barrel, :bucket]
 // These reels have every cause at every rig, and every prop in the shed.
 test "on Tuesday, no prop or runner goes through another, or through a roof or an alderman" {
   set_time_limit(300s)
-  reel = each(lone_accidents(), tangle())
+  reel = each(
+    lone_accidents(),
+    tangle(),
+    helped_accidents(true, Help { has_stake: true }),
+    helped_accidents(true, Help { has_sentry: true }),
+  )
   for time in 0..reel.gags[19].cleared() by 60 {
     if not reel.gags.any(gag => gag.found <= time < gag.thrown() + 1000) { continue }
 
@@ -47,5 +67,77 @@ test "on Tuesday, no prop or runner goes through another, or through a roof or a
       crashes = movers.filter(thing => collide(scene, thing, obstacle))
       expect crashes.map(thing => (time, thing, obstacle)) == []
     }
+  }
+}
+
+// A frame that also has every precaution that could have been taken a quarter of a second ago, and
+// not yet used.
+fn crowded(reel: Reel, time: Int) -> Frame {
+  var frame = reel.frame(time)
+  for precaution in all_precautions {
+    if not precaution.is_too_late(frame.gags, time) and not frame.has(precaution) {
+      frame.taken.push(Taken { precaution, time: time - 250 })
+    }
+  }
+
+  frame
+}
+
+// Whatever is inside a sentry or his hat. A keeper is listed as a nose.
+fn inside_sentries(frame: Frame) -> List<(Int, Rig, Thing)> {
+  var bodies = props_in(stage.scene_of(frame)), found = List<(Int, Rig, Thing)>()
+  for runner in [Runner.goat, Runner.barrel, Runner.bucket] {
+    var actor = Scene {}
+    runners.add_runner(edit actor, frame, runner)
+    solids = actor.pieces.filter(piece => piece.marks[0] is :face(_, _))
+    bodies.push(body_of(thing_called(runner.name), solids))
+  }
+
+  for rig in Rig.all {
+    var actor = Scene {}
+    keeper.add_keeper(edit actor, rig, rigs.current_act(frame, rig), frame.since(0))
+    bodies.push(body_of(:nose, actor.pieces))
+  }
+
+  for rig in Rig.all {
+    var actor = Scene {}
+    sentries.add_sentry(edit actor, frame, rig)
+    if actor.pieces.is_empty() { continue }
+
+    sentry = body_of(:sentry, actor.pieces.filter(piece => not looks_like(piece, :star)))
+    for body in bodies {
+      if sentry.overlap(body) > graze { found.push((frame.time, rig, body.thing)) }
+    }
+  }
+
+  found
+}
+
+test "no prop, runner, stake or keeper goes through a sentry, whether or not it's coming for him" {
+  set_time_limit(300s)
+  help = Help { has_stake: each(false, true), has_sentry: each(false, true) }
+  reel = helped_accidents(each(false, true), help)
+  var found = List<(Int, Rig, Thing)>()
+  for time in 0..reel.gags[19].cleared() by 90 {
+    if reel.gags.any(gag => gag.found <= time < gag.cleared()) {
+      found.extend(inside_sentries(crowded(reel, time)))
+    }
+  }
+
+  for gag in reel.gags {
+    for step in -4..8 {
+      found.extend(inside_sentries(crowded(reel, gag.arrived() + 25 * step)))
+    }
+  }
+
+  expect found == []
+}
+
+test "nor does one in any tangle" (moves: [Move; 60], watched: u8, delay: u16) {
+  set_time_limit(120s)
+  reel = shoot_moves(moves)
+  gag = reel.gags[Int(watched) % reel.gags.size]
+  for cue in [gag.found, gag.bolted(), gag.struck()] {
+    expect inside_sentries(crowded(reel, cue + Int(delay) % 4000)) == []
   }
 }

@@ -90,7 +90,7 @@ pub fn route(runner: Runner, gag: Gag, part: F64) -> Point {
   }
 
   stop = if gag.help.has_sentry {
-    sentries.barrier(gag.rig, site.approach, if runner == :goat { 1.25 } else { 0.95 })
+    sentries.barrier(gag.rig, site.approach, if runner == :goat { 1.5 } else { 0.95 })
   } else {
     site.trigger + (site.approach - site.trigger).normalize_or_zero() * 0.75
   }

@@ -22,6 +22,8 @@ fn attacker_of(reel: Reel, gag: Gag) -> Thing {
     :stake
   } else if gag.cause.runner == :debris {
     debris_of(reel.gags[gag.number - 2].rig)
+  } else if gag.cause.runner == :goat {
+    :goat_head
   } else {
     thing_called(gag.cause.runner.name)
   }

@@ -61,7 +61,7 @@ pub fn toss_of(runner: Tieable, gag: Gag) -> Toss {
   from = tether_of(runner).stake + up(half)
   trigger = rigs.site_of(gag.rig).trigger + up(half)
   to = if gag.help.has_sentry {
-    sentries.barrier(gag.rig, from, 0.7) + up(1.3)
+    sentries.barrier(gag.rig, from, 0.95) + up(1.3)
   } else {
     trigger + (from - trigger).normalize_or_zero() * 0.3
   }
