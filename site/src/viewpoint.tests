@@ -6,9 +6,11 @@ import ./stage/journey
 import ./stage/monday as lawn
 import ./stage/rigs/rigs
 import ./stage/runners
-import ./story/gag { Gag }
+import ./story/gag { Gag, Help }
 import ./story/reel { Reel }
-import ./story/takes { Click, lone_accidents, shoot, shoot_evenly, tangle }
+import ./story/takes {
+  Click, helped_accidents, lone_accidents, shoot, shoot_evenly, shoot_presses, tangle,
+}
 
 test "every trigger and arc is in the picture and above the title cards, from any side" {
   (width, height) = each((1280.0, 560.0), (390.0, 520.0))
@@ -40,7 +42,7 @@ test "the top of the tallest heap is in the picture, wherever it is and from any
 }
 
 // Something that has to be seen just before `time`, and roughly where to look for it.
-data Clue { time: Int, thing: Thing, near: Point }
+data Clue { time: Int, thing: Thing, near: Point, is_tied: Bool = false }
 
 fn clues_to(reel: Reel, gag: Gag) -> List<Clue> {
   spark: Thing = match gag.cause.spark {
@@ -130,8 +132,9 @@ test "whatever has a part in an accident stays in the picture and above the card
 fn share_of(scene: Scene, camera: Camera, clue: Clue) -> F64 {
   seen = audience.nearest(scene, clue.thing, clue.near)
 
-  // The rest of the thing counts too, as does what it hits. A boot or a gust goes with a whole man.
-  reach = if clue.thing is :leg | :puff { 2.7 } else { 1.5 }
+  // The rest of the thing counts too, as does what it hits. A boot or a gust goes with a whole man,
+  // and a runner that's tied with its stake.
+  reach = if clue.is_tied or clue.thing is :leg | :puff { 2.7 } else { 1.5 }
   exposures_of(scene, camera).sum(
     ((blots, weight)) => weight
       * share_at(blots, camera.project(seen.middle), owner => seen.distance_to(owner) < reach)
@@ -167,5 +170,87 @@ test "whatever makes contact shows as it does, from any side and in any tangle" 
     // A gust's clue is for when it has blown on.
     scene = stage_at(reel, if clue.thing == :puff { clue.time - 200 } else { clue.time })
     expect share_of(scene, camera, clue) > 0.4
+  }
+}
+
+// The links that precautions add: the strain, the yank, the blow, the triumph and the fall.
+fn new_links(reel: Reel, gag: Gag) -> List<Clue> {
+  site = rigs.site_of(gag.rig)
+  target = if gag.help.has_sentry { site.sentry } else { site.trigger }
+  var blow = Clue { ..clues_to(reel, gag)[1], time: gag.arrived() - 1, near: target }
+  var links = List<Clue>()
+  if gag.help.has_stake {
+    home = runners.home_of(gag.cause.runner) else panic("debris is tied")
+    links.push(Clue { time: gag.bolted() + 700, thing: blow.thing, near: home, is_tied: true })
+    links.push(Clue { time: gag.loosed(), thing: :stake, near: home })
+    blow.thing = :stake
+    links.push(blow)
+  }
+
+  if gag.help.has_sentry {
+    links.push(blow)
+    for time in [gag.arrived() - 1, gag.arrived() + 400, gag.struck() - 1] {
+      links.push(Clue { time, thing: :sentry, near: site.sentry })
+    }
+  }
+
+  links
+}
+
+// A thin rope can cross a sentry's middle, so he's judged by all his parts.
+fn share_of_sentry(scene: Scene, camera: Camera) -> F64 {
+  [sentry] =
+    audience.sentries_in(scene).filter(one => scene.featured.has(one.pieces[0])) else return 0
+  shares = exposures_of(scene, camera).map(
+    ((blots, weight)) => weight * sentry.pieces.sum(
+      piece => share_at(
+        blots,
+        camera.project(piece.center),
+        owner => (sentry.middle - owner).length() < 1.5,
+      )
+    )
+  )
+
+  shares.sum() / F64(sentry.pieces.size)
+}
+
+fn hidden_links(reel: Reel, gag: Gag, camera: Camera) -> List<Clue> {
+  new_links(reel, gag).filter(clue => {
+    scene = stage_at(reel, clue.time)
+    share = if clue.thing == :sentry {
+      share_of_sentry(scene, camera)
+    } else {
+      share_of(scene, camera, clue)
+    }
+
+    share <= 0.4
+  })
+}
+
+test "a stake that hits a sentry, who falls on the bench's leg, can be followed from behind" {
+  reel = shoot_presses("17B7B")
+  expect hidden_links(reel, reel.gags[0], Viewpoint { turn: 3.1 }.camera(1280, 684)) == []
+}
+
+test "each link that a precaution adds shows, and is in the picture, from any side" (
+  is_tangled: Bool,
+  help: Help,
+  watched: u8,
+  turn: u8,
+  pitch: u8,
+) {
+  set_time_limit(120s)
+  reel = helped_accidents(is_tangled, help)
+  gag = reel.gags[Int(watched) % 20]
+  standpoint = Viewpoint { turn: F64(turn) * 0.4, pitch: 0.15 + 0.1 * F64(pitch % 9) }
+  expect hidden_links(reel, gag, standpoint.camera(1280, 684)) == []
+  for time in gag.bolted()..gag.struck() by 200 {
+    scene = stage_at(reel, time)
+    for seen in audience.spot(scene, :stake) + audience.spot(scene, :sentry) {
+      for (width, height) in sizes {
+        pixel = standpoint.camera(width, height).project(seen.middle)
+        expect 0 < pixel.x < width and 0 < pixel.y < height - card_room(height)
+      }
+    }
   }
 }

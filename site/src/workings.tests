@@ -2,14 +2,15 @@
 import ./solid/camera { Camera }
 import ./solid/scene { Piece, Scene }
 import ./solid/slow_painter { exposures_of, share_at }
-import ./stage/audience { Thing, looks_like, props_in, sighting_of, stage_at }
+import ./stage/audience { Thing, looks_like, props_in, sentries_in, sighting_of, stage_at }
 import ./stage/journey
 import ./stage/rigs/act { act_of }
 import ./stage/rigs/rigs
+import ./stage/sentries
 import ./story/cast { Rig }
-import ./story/gag { Gag }
+import ./story/gag { Gag, Help }
 import ./story/reel { Reel }
-import ./story/takes { Click, shoot, shoot_keys }
+import ./story/takes { Click, helped_accidents, shoot, shoot_keys }
 import ./viewpoint { Viewpoint }
 
 // The parts of a rig, and how many pieces each is known by.
@@ -28,9 +29,12 @@ fn workings_of(scene: Scene, gag: Gag) -> List<(Thing, List<Piece>)> {
   prop = props_in(scene).min_by(body => ((body.middle - cradle).length() * 1e3).to_int_clamped())
     else panic("there's no prop")
   var found: List<(Thing, List<Piece>)> = [(prop.thing, prop.pieces)]
+
+  // A sentry's head looks just like the workman's coat.
+  sentry_pieces = sentries_in(scene).flat_map(sentry => sentry.pieces)
   for (thing, count) in parts_of(gag.rig) {
     alike = scene.pieces
-      .filter(piece => looks_like(piece, thing))
+      .filter(piece => looks_like(piece, thing) and not sentry_pieces.has(piece))
       .sorted_by(piece => ((piece.center - trigger).xz().length() * 1e3).to_int_clamped())
     found.push((thing, alike[..count]))
   }
@@ -40,9 +44,10 @@ fn workings_of(scene: Scene, gag: Gag) -> List<(Thing, List<Piece>)> {
 
 // The pieces that a part of a rig may be behind: the rest of that rig, and whatever has just hit
 // it.
-fn fellows_of(scene: Scene, gag: Gag, time: Int) -> List<Piece> {
+fn fellows_of(scene: Scene, reel: Reel, gag: Gag, time: Int) -> List<Piece> {
   var rig = Scene {}
   rigs.add_rig(edit rig, gag.rig, act_of(gag, time))
+  sentries.add_sentry(edit rig, reel.frame(time), gag.rig)
   trigger = rigs.site_of(gag.rig).trigger
   rig.pieces.filter(piece => not looks_like(piece, :shed_wall) and not looks_like(piece, :roof))
     + scene.featured.filter(piece => (piece.center - trigger).length() < 2)
@@ -52,7 +57,7 @@ fn fellows_of(scene: Scene, gag: Gag, time: Int) -> List<Piece> {
 fn hidden_at(reel: Reel, gag: Gag, time: Int, camera: Camera) -> List<Thing> {
   scene = stage_at(reel, time)
   exposures = exposures_of(scene, camera)
-  fellows = fellows_of(scene, gag, time)
+  fellows = fellows_of(scene, reel, gag, time)
   var hidden = List<Thing>()
   for i, (thing, pieces) in workings_of(scene, gag) {
     (allowed, least) = if i == 0 { (pieces, 0.5) } else { (fellows, 0.2) }
@@ -92,6 +97,22 @@ test "every part of a rig and its prop show until the throw, from any side and i
   set_time_limit(120s)
   reel = shoot(clicks)
   gag = reel.gags[Int(watched) % 16]
+  camera =
+    Viewpoint { turn: F64(turn) * 0.1, pitch: 0.15 + 0.1 * F64(pitch % 11) }.camera(1280, 684)
+  expect hidden_at(reel, gag, gag.struck() + 100 * (Int(delay) % 17), camera) == []
+}
+
+test "so they do after a stake or a sentry has hit the trigger" (
+  is_tangled: Bool,
+  help: Help,
+  watched: u8,
+  delay: u8,
+  turn: u8,
+  pitch: u8,
+) {
+  set_time_limit(120s)
+  reel = helped_accidents(is_tangled, help)
+  gag = reel.gags[Int(watched) % 20]
   camera =
     Viewpoint { turn: F64(turn) * 0.1, pitch: 0.15 + 0.1 * F64(pitch % 11) }.camera(1280, 684)
   expect hidden_at(reel, gag, gag.struck() + 100 * (Int(delay) % 17), camera) == []

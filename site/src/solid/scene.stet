@@ -51,8 +51,14 @@ pub fn Scene.lay(edit self, take mark: Mark, opacity: F64 = 1.0) {
 }
 
 // Adds something that has a part in accidents, and is featured while it plays that part.
-pub fn Scene.cast(edit self, take actor: Scene, is_featured: Bool = true) {
+pub fn Scene.cast(
+  edit self,
+  take actor: Scene,
+  is_featured: Bool = true,
+  is_starring: Bool = false,
+) {
   if is_featured { @featured.extend(actor.pieces) }
+  if is_starring { @starring.extend(actor.pieces) }
   for tag in actor.tags {
     @tags.push(Tag { ..tag, from: tag.from + @pieces.size, to: tag.to + @pieces.size })
   }

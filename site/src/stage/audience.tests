@@ -21,7 +21,7 @@ pub table Thing | corners: Int | tone: F64 | marks: Int {
   puff          | 1            | 1.0       | 1
   bee           | 1            | 0.08      | 3
   goat          | 4            | 1.1       | 6
-  goat_head | 4 | 1.1 | 8
+  goat_head     | 4            | 1.1       | 8
   barrel        | 9            | 0.5       | 29
   bucket        | 8            | 0.3       | 11
   bowler        | 6            | 0.12      | 14

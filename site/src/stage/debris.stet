@@ -85,11 +85,8 @@ pub fn add_debris(edit scene: Scene, frame: Frame, gag: Gag) {
   if age < 0 {
     var flying = Scene {}
     rigs.add_debris(edit flying, gag.rig, at(toss.at(frame.time)).rolled(spin))
-    if frame.gags.get(gag.number) is some(next) and sentries.is_stopping(next, frame.time) {
-      scene.starring.extend(flying.pieces)
-    }
-
-    scene.cast(flying)
+    is_stopped = frame.gags.get(gag.number) is some(next) and sentries.is_stopping(next, frame.time)
+    scene.cast(flying, is_starring: is_stopped)
     scene.shadow(toss.at(frame.time), 0.35)
   } else if toss.to.y < 0 {
     effects.add_dust(edit scene, toss.to, age, 0.9)

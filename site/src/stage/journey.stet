@@ -104,8 +104,7 @@ fn add_departure(edit scene: Scene, gag: Gag, time: Int) {
     place,
     opacity: if middle_of(gag, place).x > 0 { 1.0 } else { 0.55 },
   )
-  if act_of(gag, time).is_going_off() { scene.starring.extend(prop.pieces) }
-  scene.cast(prop, is_featured: false)
+  scene.cast(prop, is_featured: false, is_starring: act_of(gag, time).is_going_off())
   scene.shadow(place.origin, 0.7)
 }
 

@@ -133,18 +133,7 @@ pub fn charge_at(frame: Frame, gag: Gag, time: Int) -> Point {
 
 pub fn add_runners(edit scene: Scene, frame: Frame) {
   for runner in Runner.all {
-    if runner == :debris { continue }
-
-    var actor = Scene {}
-    add_runner(edit actor, frame, runner)
-    is_featured = frame.gags.any(
-      gag => gag.cause.runner == runner and gag.sparked <= frame.time <= gag.struck()
-    )
-    if errand(frame, runner) is some(gag) and sentries.is_stopping(gag, frame.time) {
-      scene.starring.extend(actor.pieces)
-    }
-
-    scene.cast(actor, is_featured: is_featured)
+    if runner != :debris { add_runner(edit scene, frame, runner) }
   }
 
   add_wake(edit scene, frame, :goat)
@@ -160,18 +149,34 @@ pub fn add_runners(edit scene: Scene, frame: Frame) {
 
 // A runner, with its stake and its rope if it has them.
 pub fn add_runner(edit scene: Scene, frame: Frame, runner: Tieable) {
-  var outing = outing_of(frame, runner)
+  var actor = Scene {}, outing = outing_of(frame, runner)
   match runner {
     :goat => {
       outing.place = outing.place.moved(0, dodge(frame), 0)
-      add_goat(edit scene, outing, frame.since(0))
+      add_goat(edit actor, outing, frame.since(0))
     }
-    :barrel => add_barrel(edit scene, outing)
-    :bucket => add_bucket(edit scene, outing)
+    :barrel => add_barrel(edit actor, outing)
+    :bucket => add_bucket(edit actor, outing)
     :debris => panic("debris is drawn with its rig")
   }
 
-  stakes.add_tether(edit scene, frame, runner, outing.place)
+  stakes.add_daze(edit actor, outing.place, outing.strained)
+  var tether = Scene {}
+  stakes.add_tether(edit tether, frame, runner, outing.place)
+
+  gag = frame.gags.last_where(
+    one => one.cause.runner == runner and one.sparked <= frame.time <= one.arrived()
+  )
+
+  // A flying stake shows through its runner, which mustn't hide what the stake hits either.
+  if gag is some(tied) and tied.help.has_stake {
+    scene.cast(actor, is_featured: frame.time < tied.loosed() + 900)
+    scene.cast(tether, is_starring: tied.loosed() <= frame.time)
+  } else {
+    is_stopped = gag is some(free) and sentries.is_stopping(free, frame.time)
+    scene.cast(actor, is_featured: gag is not none, is_starring: is_stopped)
+    scene.cast(tether, is_featured: false)
+  }
 }
 
 // Dust along the way that a runner came, which helps the eye to follow it.

@@ -44,9 +44,9 @@ pub fn ordeal(frame: Frame, rig: Rig) -> Gag? {
   )
 }
 
-// Whether something that's coming for a sentry should show through him.
+// Whether a sentry is just then stopping something, which should show through him.
 pub fn is_stopping(gag: Gag, time: Int) -> Bool {
-  gag.help.has_sentry and gag.bolted() <= time < gag.arrived() + 300
+  gag.help.has_sentry and gag.arrived() - 400 <= time <= gag.arrived()
 }
 
 pub fn add_sentry(edit scene: Scene, frame: Frame, rig: Rig) {
@@ -87,7 +87,7 @@ pub fn add_sentry(edit scene: Scene, frame: Frame, rig: Rig) {
     figure.add_hat(edit actor, spun, :bearskin, figure.Costume.sentry.hat_tone)
   }
 
-  scene.cast(actor, is_featured: gag is not none and clock < stands)
+  scene.cast(actor, is_featured: -0.4 <= clock < stands)
   effects.add_knock(edit scene, threat.mix(site.sentry + up(threat.y), 0.5), clock)
   if lands + 0.35 < clock < stands {
     effects.add_daze(edit scene, place.point(0, 1.8, 0) + up(0.7), clock)

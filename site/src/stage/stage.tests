@@ -1,5 +1,5 @@
 import ../solid/geometry { Point }
-import ../story/takes { Click, shoot, shoot_evenly }
+import ../story/takes { Click, Move, press, shoot, shoot_evenly, shoot_moves }
 import ./audience { looks_like }
 import ./limelight
 
@@ -61,10 +61,16 @@ test "a strike's star is featured with what made it, and nothing is between acci
 }
 
 // A panic, or a light whose size the canvas refuses, would stop the film for good.
-test "any moment of any film can be staged and lit" (clicks: [Click; 21], watched: u8, delay: u16) {
+test "any moment of any film can be staged and lit" (
+  clicks: [Click; 21],
+  moves: [Move; 60],
+  is_helped: Bool,
+  watched: u8,
+  delay: u16,
+) {
   set_time_limit(120s)
-  reel = shoot(clicks)
-  gag = reel.gags[Int(watched) % 21]
+  reel = if is_helped { shoot_moves(moves) } else { shoot(clicks) }
+  gag = reel.gags[Int(watched) % reel.gags.size]
   for cue in [gag.ordered, gag.found, gag.sparked, gag.bolted(), gag.thrown(), gag.settled()] {
     frame = reel.frame(cue + Int(delay) % 4000)
     expect scene_of(frame).pieces.all(piece => piece.center.length() < 22)
@@ -72,4 +78,16 @@ test "any moment of any film can be staged and lit" (clicks: [Click; 21], watche
       expect light.center.length() < 22 and 0 <= (light.second?.radius else 0.0) < 2
     }
   }
+}
+
+test "a precaution moves nothing that's on the stage as it's taken, and no arc, hoop or spot" (
+  moves: [Move; 30],
+  last: Move,
+) {
+  set_time_limit(120s)
+  before = shoot_moves(moves)
+  var after = copy before
+  press(edit after, last.time_after(before.length), "789BHTN"[Int(last.choice) % 7])
+  expect scene_of(after.frame(after.length)) == scene_of(before.frame(after.length))
+  expect after.gags.map(journey.arc_of) == before.gags.map(journey.arc_of)
 }

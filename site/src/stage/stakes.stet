@@ -57,6 +57,11 @@ pub fn pratfall(runner: Tieable, home: Point, away: F64) -> Place {
     .moved(0, -middle, 0)
 }
 
+// A runner sees stars while it's flat.
+pub fn add_daze(edit scene: Scene, body: Place, away: F64) {
+  if splat < away < splat + 0.9 { effects.add_daze(edit scene, body.origin + up(1.2), away) }
+}
+
 pub fn toss_of(runner: Tieable, gag: Gag) -> Toss {
   from = tether_of(runner).stake + up(half)
   trigger = rigs.site_of(gag.rig).trigger + up(half)
@@ -130,28 +135,21 @@ fn add_loosed(edit scene: Scene, frame: Frame, runner: Tieable, body: Place, gag
     // The rope slips off the runner, and streams out behind.
     slipped = ease(flown, 0, 0.3)
     add_rope(edit scene, List.filled_by(7, i => {
-      wake = toss.at(frame.time - 35 * i) + up(0.03 * F64(i) * (flown * 25 - F64(i)).sin())
-      wake.mix(girdle_of(runner, body).origin, F64(i) / 6 * (1 - slipped))
+      wake = toss.at(max(toss.leaves, frame.time - 35 * i))
+      ripple = up(0.03 * F64(i) * (flown * 25 - F64(i)).sin())
+      (wake + ripple).mix(girdle_of(runner, body).origin, F64(i) / 6 * (1 - slipped))
     }))
   } else if age < bounce_seconds {
     part = age / bounce_seconds
-    add_stake(
-      edit scene,
-      at(toss.bouncing(part))
-        .turned(course)
-        .tipped(0.5 + 9 * (flown - 2 * age))
-        .scaled(1 - part.powi(4)),
-    )
-  }
-
-  if 0 < frame.since(gag.bolted()) - splat < 1 {
-    effects.add_daze(edit scene, body.origin + up(1.2), flown)
+    spun = at(toss.bouncing(part)).turned(course).tipped(0.5 + 9 * (flown - 2 * age))
+    add_stake(edit scene, spun.scaled(1 - part.powi(4)))
   }
 }
 
+// It's half black and half white, so that it shows against anything.
 fn add_stake(edit scene: Scene, middle: Place) {
   scene.lathe(middle, [(-half, 0.03), (-0.15, 0.17), (half, 0.2)], 1.2, sides: 5)
-  scene.lathe(middle, [(half - 0.14, 0.28), (half + 0.04, 0.28)], black, sides: 5)
+  scene.lathe(middle, [(0.15, 0.21), (half + 0.04, 0.28)], black, sides: 5)
 }
 
 fn add_rope(edit scene: Scene, points: [Point]) { scene.cord(points, 0.09, 0.1) }
