@@ -87,6 +87,12 @@ test "from behind the shed, the ladder, the plank and the piano show until the t
   for time in 13_200..=14_800 by 200 { expect hidden_at(reel, reel.gags[1], time, camera) == [] }
 }
 
+test "the goat that the next accident needs doesn't hide the workman at the moment of the throw" {
+  reel = shoot_keys(List.filled(7, 1))
+  camera = Viewpoint { turn: 6.8, pitch: 0.15 }.camera(1280, 684)
+  expect hidden_at(reel, reel.gags[5], reel.gags[5].thrown(), camera) == []
+}
+
 test "every part of a rig and its prop show until the throw, from any side and in any tangle" (
   clicks: [Click; 16],
   watched: u8,

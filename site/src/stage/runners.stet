@@ -165,7 +165,7 @@ pub fn add_runner(edit scene: Scene, frame: Frame, runner: Tieable) {
   stakes.add_tether(edit tether, frame, runner, outing.place)
 
   gag = frame.gags.last_where(
-    one => one.cause.runner == runner and one.sparked <= frame.time <= one.arrived()
+    one => one.cause.runner == runner and one.sparked < frame.time <= one.arrived()
   )
 
   // A flying stake shows through its runner, which mustn't hide what the stake hits either.
