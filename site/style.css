@@ -32,7 +32,14 @@ header {
 
 h1 { margin: 0; font-size: 1.35rem; letter-spacing: 0.14em; text-transform: uppercase; }
 
-.debt { margin: 0; font-size: 1.1rem; font-style: italic; }
+.account { display: flex; font-size: 1.1rem; font-style: italic; white-space: nowrap; }
+.account p { margin: 0; }
+.bought:not(:empty) { margin-inline-start: 0.4em; }
+
+/* Where the heading is above the picture, it keeps its height whatever has been bought. */
+@media (width < 44rem) {
+  .account { flex-basis: 100%; font-size: min(1.1rem, 3.6vw); line-height: 1.65rem; }
+}
 
 /* The picture */
 
@@ -48,6 +55,28 @@ h1 { margin: 0; font-size: 1.35rem; letter-spacing: 0.14em; text-transform: uppe
 
 .screen canvas.aiming { cursor: crosshair; }
 
+/* These two lie over the sky, and let clicks through. */
+.invitation { position: absolute; z-index: 1; inset: 0.3rem 0.6rem auto; display: grid; justify-content: center; pointer-events: none; }
+
+.invitation p {
+  max-width: 24rem;
+  margin: 0;
+  padding: 0.3em 0.7em;
+  font-size: min(0.9rem, 3.6vw);
+  line-height: 1.2;
+  text-align: center;
+  background: var(--silver);
+  color: var(--soot);
+}
+
+.toasts { --toasts-inset: 4.5rem 0 auto; width: fit-content; margin-inline: auto; }
+.toasts, .toasts * { pointer-events: none; }
+.toast { gap: 0; padding: 0.2em 0.8em; font-size: 1.3rem; font-weight: bold; font-style: italic; background: var(--silver); color: var(--soot); }
+.toast button { display: none; }
+
+/* Saying it again shouldn't cover any more of the picture. */
+.toasts .toast:has(~ .toast) { display: none; }
+
 /* The projector's lamp doesn't reach the corners. */
 .screen::after {
   content: "";
@@ -62,6 +91,7 @@ h1 { margin: 0; font-size: 1.35rem; letter-spacing: 0.14em; text-transform: uppe
 @media (min-width: 44rem), (min-width: 34rem) and (max-height: 30rem) {
   main { grid-template-rows: minmax(15rem, 1fr) auto; }
   main > header { position: absolute; z-index: 1; inset: 0 0 auto; text-shadow: 0 0 0.4rem #000; pointer-events: none; }
+  .invitation { inset: 2.5rem 1.25rem auto auto; }
 }
 
 /* A phone on its side has the controls beside the picture. */
@@ -69,7 +99,10 @@ h1 { margin: 0; font-size: 1.35rem; letter-spacing: 0.14em; text-transform: uppe
   main { grid-template-columns: minmax(0, 1fr) 12rem; }
   main > header { right: 12rem; column-gap: 0.5rem; }
   h1 { font-size: min(1.35rem, 2vw); }
-  .debt { font-size: min(1.1rem, 2.4vw); }
+  .account { flex-basis: auto; font-size: min(1.1rem, 2.4vw); }
+  .invitation { inset: 2.1rem 0.6rem auto; justify-content: start; }
+  .invitation p { max-width: 16rem; font-size: 0.75rem; }
+  .toasts { --toasts-inset: 3.4rem auto auto 1rem; }
   footer .buttons > button { flex: auto; padding-inline: 0.25rem; font-size: 0.75rem; }
 }
 

@@ -1,15 +1,22 @@
 // The projection booth, which holds the page's film and runs it.
+import widgets/toasts
 import ./story/cast { Citizen }
 import ./story/precautions { Precaution }
 import ./story/projector { Projector }
 
 pub var film = Projector()
 
+// Whether the viewer has asked for a precaution, in time or not.
+pub var has_tried_precaution = false
+
 pub live showing = @film.showing()
 
 pub fn flatten(victim: Citizen) { @film.flatten(victim) }
 
-pub fn take_precaution(precaution: Precaution) { _ = @film.take_precaution(precaution) }
+pub fn take_precaution(precaution: Precaution) {
+  @has_tried_precaution = true
+  if @film.take_precaution(precaution) == :too_late { toasts.show("Too late!", duration: 2s) }
+}
 
 pub fn run(elapsed: Int) { @film.run(elapsed) }
 

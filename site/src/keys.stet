@@ -72,7 +72,15 @@ pub view Help() {
       <p>
         "Click anyone on Monday, and something lands on them. Tuesday then owes the throw, which "
         "has to go through the hoop with the same number. Click several people, and each accident "
-        "sets off the next."
+        "sets off the next. A hoop that’s waiting its turn is put away after three seconds, until "
+        "Tuesday finds its prop."
+      </p>
+      <p>
+        "You can try to stop a throw. Click the goat, the barrel or the bucket to tie it to a stake. "
+        "Click a catapult (the bench, the shed, the palm or the cannon), or the prop in it, to post "
+        "a sentry. Each stays until an accident uses it up, and buys you one second. It’s too late "
+        "to tie a runner from when it bolts until it’s home, and to guard a catapult from when "
+        "something sets off for it until it has been put right."
       </p>
       <p>
         "Drag the picture to circle the stage, and scroll or pinch to move closer. Turn the crank "

@@ -58,7 +58,8 @@ pub fn add_sparks(edit scene: Scene, frame: Frame) {
     }
 
     // Once it has done its part, it mustn't hide the runner.
-    is_featured = business(frame, spark) is some(gag) and gag.sparked < frame.time < gag.bolted() + 700
+    is_featured =
+      business(frame, spark) is some(gag) and gag.sparked < frame.time < gag.bolted() + 700
     scene.cast(actor, is_featured: is_featured)
   }
 }

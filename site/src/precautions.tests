@@ -1,0 +1,186 @@
+// Taking precautions, on the page.
+import test_tabs { BrowserTab, css, role, wait }
+import ./stage/journey
+import ./stage/runners
+import ./story/cast { Runner }
+import ./story/takes { shoot_evenly }
+import ./theater { open_theater, play_to, tenths }
+import ./viewpoint { Viewpoint }
+
+with test_tabs
+
+const canvas = css("canvas")
+const invitation = css(".invitation p")
+
+// Presses keys 0.6 seconds apart, and the first at 0:00.6.
+fn press_all(tab: BrowserTab, keys: Str) {
+  for i, key in keys.bytes {
+    play_to(tab, 6 * (i + 1))
+    tab.press("{Char(key)}")
+  }
+}
+
+// Pauses the film at a time, in tenths of a second. The wheel winds up to a second at once.
+fn stop_at(tab: BrowserTab, time: Int) {
+  if tab.is_visible("Pause") { tab.press("p") }
+  while (time - tenths(tab)).abs() >= 10 {
+    tab.scroll_by(css(".crank"), 0, if time > tenths(tab) { 400.0 } else { -400.0 })
+  }
+
+  while tenths(tab) > time { tab.press("left") }
+  tab.press("p")
+  play_to(tab, time)
+  tab.press("p")
+}
+
+fn account(tab: BrowserTab) -> Text { tab.texts(css(".account p")).join(" ").trim() }
+
+fn culprits(tab: BrowserTab, number: Int) -> Text {
+  tab.texts(css("#ticket-{number} > :last-child")).join("")
+}
+
+test "a stake and a sentry buy two seconds, however often they're asked for" {
+  set_time_limit(120s)
+  tab = open_theater()
+  press_all(tab, "17b7b")
+  stop_at(tab, 125)
+  expect account(tab) == "Tuesday owes 1 throw." and culprits(tab, 1) == "Not thrown yet"
+  stop_at(tab, 126)
+  expect account(tab) == "Tuesday owes nothing. You’ve bought 2 seconds."
+  expect culprits(tab, 1)
+    == "Thrown by a sneeze, a goat, your stake, your sentry, a bench and two aldermen"
+  expect not tab.is_visible("Too late!")
+}
+
+test "the seconds that are bought and the mark are those of the frame on show" {
+  set_time_limit(120s)
+  tab = open_theater()
+  press_all(tab, "12347t")
+  stop_at(tab, 200)
+  expect account(tab) == "Tuesday owes 1 throw. You’ve bought 2 seconds."
+  expect culprits(tab, 3) == "Thrown by a flying paint pot, your sentry, a peg and a bent palm"
+  stop_at(tab, 190)
+  expect account(tab) == "Tuesday owes 2 throws. You’ve bought 1 second."
+  expect tab.attribute(css("#ticket-3"), "aria-current") == "true"
+}
+
+test "8, 9, H and N each take their own precaution" {
+  set_time_limit(120s)
+  tab = open_theater()
+
+  // In this tangle the goat runs first and second, and the barrel fourth.
+  for key in ["1", "1", "1", "1", "8", "h", "n"] { tab.press(key) }
+  stop_at(tab, 260)
+  expect [1, 2, 3, 4].map(number => culprits(tab, number)) == [
+    "Thrown by a sneeze, a goat, a bench and two aldermen",
+    "Thrown by a flying hat, a goat, your sentry, a ladder and a loose plank",
+    "Thrown by a flying paint pot, a peg and a bent palm",
+    "Thrown by a flying coconut, a barrel, your stake, your sentry, a lantern and a cannon",
+  ]
+
+  for key in ["9", "1"] { tab.press(key) }
+  stop_at(tab, 370)
+  expect culprits(tab, 5) == "Thrown by a tantrum, a bucket, your stake, a bench and two aldermen"
+}
+
+test "once the goat has bolted, the page says that it's too late, and the throw is as it was" {
+  set_time_limit(120s)
+  tab = open_theater()
+  press_all(tab, "1")
+  for key in ["7", "b"] {
+    stop_at(tab, 80)
+    expect not tab.is_visible("Too late!")
+    tab.press(key)
+    expect tab.is_visible("Too late!") and tab.has_text(css("[aria-live]:has(.toast)"), "Too late!")
+    expect tab.is_visible("Pause")
+    tab.press("p")
+    wait(3s)
+  }
+
+  stop_at(tab, 106)
+  expect account(tab) == "Tuesday owes nothing."
+  expect culprits(tab, 1) == "Thrown by a sneeze, a goat, a bench and two aldermen"
+  stop_at(tab, 114)
+  expect tab.is_visible("“That goat does not speak for the government!”")
+}
+
+test "just before the goat bolts, there's still time" {
+  set_time_limit(120s)
+  tab = open_theater()
+  press_all(tab, "1")
+  stop_at(tab, 74)
+  for key in ["7", "b"] { tab.press(key) }
+  stop_at(tab, 125)
+  expect account(tab) == "Tuesday owes 1 throw."
+  stop_at(tab, 126)
+  expect account(tab) == "Tuesday owes nothing. You’ve bought 2 seconds."
+}
+
+test "the page invites a precaution while a throw is owed, until one has been tried" {
+  set_time_limit(120s)
+  tab = open_theater()
+  expect tab.count(invitation) == 0
+  press_all(tab, "1")
+  stop_at(tab, 105)
+  expect tab.has_text(invitation, "Try to stop the throw!")
+  stop_at(tab, 106)
+  expect tab.count(invitation) == 0
+  tab.press("2")
+  wait(200ms)
+  expect tab.count(invitation) == 1
+  tab.press("9")
+  expect tab.count(invitation) == 0
+}
+
+test "on any screen the invitation is whole, and above what it asks to have clicked" {
+  set_time_limit(120s)
+  tab = open_theater()
+  press_all(tab, "1")
+  stop_at(tab, 10)
+  spots = shoot_evenly(4, 0).gags.map(gag => journey.arc_of(gag).from)
+    + Runner.all.filter_map(runners.home_of)
+  for (width, height) in [(1280, 800), (390, 800), (375, 667), (320, 568), (844, 390), (568, 300)] {
+    tab.resize(width, height)
+    (notice, box) = (tab.bounding_box(invitation), tab.bounding_box(canvas))
+    expect 0 <= notice.x <= F64(width) - notice.width and box.y <= notice.y
+    camera = Viewpoint {}.camera(box.width, box.height)
+    covered = spots
+      .map(spot => camera.project(spot))
+      .filter(
+        pixel => box.y + pixel.y < notice.y + notice.height
+          and notice.x < pixel.x < notice.x + notice.width
+      )
+    expect (width, covered.size) == (width, 0)
+  }
+}
+
+test "the seconds and the wordiest ticket fit on a phone, and don't move the picture" {
+  set_time_limit(120s)
+  tab = open_theater()
+  (width, height) = each((390, 800), (320, 568), (568, 300))
+  tab.resize(width, height)
+  screen = tab.bounding_box(canvas)
+  for key in ["1", "1", "1", "1", "1", "1", "1", "8", "n", "7", "b", "h", "t"] { tab.press(key) }
+  stop_at(tab, 150)
+  for key in ["7", "h"] { tab.press(key) }
+  stop_at(tab, 300)
+  expect account(tab).contains("bought")
+  expect tab.bounding_box(canvas) == screen
+  expect not tab.overflows_horizontally(css("html")) and not tab.overflows_horizontally(css("li"))
+  bought = tab.bounding_box(css(".bought"))
+  expect bought.x + bought.width <= screen.width
+}
+
+test "help explains stakes, sentries and hoops that are put away, and lists the keys" {
+  set_time_limit(120s)
+  tab = open_theater()
+  tab.click("Help")
+  for words in [
+    "tie it to a stake",
+    "post a sentry",
+    "put away after three seconds",
+    "Guard the palm",
+  ] {
+    expect tab.has_text(role(:dialog), words)
+  }
+}
