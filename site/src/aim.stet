@@ -1,23 +1,33 @@
-// Works out who is under the pointer, from the shapes that they're drawn with.
+// Works out who or what is under the pointer, from the shapes that they're drawn with.
 import ./solid/camera { Camera, Pixel }
-import ./solid/scene { Piece, Scene }
+import ./solid/geometry { at, point }
+import ./solid/scene { Piece, Scene, ring, white }
 import ./solid/silhouette
 import ./stage/heaps
 import ./stage/journey
+import ./stage/keeper
 import ./stage/monday
 import ./stage/props { Wreck }
-import ./story/cast { Citizen }
+import ./stage/rigs/act { act_of }
+import ./stage/rigs/rigs
+import ./stage/runners
+import ./stage/sentries
+import ./story/cast { Citizen, Rig }
 import ./story/frame { Frame }
+import ./story/precautions { Precaution, all_precautions }
 
 // A click may miss by this many pixels, or by this many of the stage's units if that's more.
 const finger_reach = 18.0
 const stage_reach = 0.5
 
-data Part { citizen: Citizen, piece: Piece }
+// What a click would do.
+pub type Target = victim(Citizen) | precaution(Precaution)
 
-// Whoever is foremost at the pixel, or else the nearest within reach.
-pub fn citizen_at(frame: Frame, camera: Camera, pixel: Pixel) -> Citizen? {
-  var nearest: Citizen? = none
+data Part { target: Target, piece: Piece }
+
+// Whatever is foremost at the pixel, or else the nearest within reach.
+pub fn target_at(frame: Frame, camera: Camera, pixel: Pixel) -> Target? {
+  var nearest: Target? = none
   var least_miss = F64.infinity()
   for part in parts_from_back(frame, camera) {
     // Shadows and thin steam are no part of anyone.
@@ -25,7 +35,7 @@ pub fn citizen_at(frame: Frame, camera: Camera, pixel: Pixel) -> Citizen? {
 
     miss = silhouette.distance_to(part.piece, camera, pixel)
     if miss <= min(least_miss, max(finger_reach, stage_reach * camera.scale(part.piece.center))) {
-      nearest = part.citizen
+      nearest = part.target
       least_miss = miss
     }
   }
@@ -37,9 +47,15 @@ fn parts_from_back(frame: Frame, camera: Camera) -> List<Part> {
   var lying = List<Part>(), standing = List<Part>()
   wrecks = heaps.wrecks_in(frame)
   for citizen in Citizen.all {
-    Scene { ground, pieces, .. } = target_of(frame, wrecks, citizen)
-    for piece in take ground { lying.push(Part { citizen, piece }) }
-    for piece in take pieces { standing.push(Part { citizen, piece }) }
+    Scene { ground, pieces, .. } = shape_of_victim(frame, wrecks, citizen)
+    for piece in take ground { lying.push(Part { target: :victim(citizen), piece }) }
+    for piece in take pieces { standing.push(Part { target: :victim(citizen), piece }) }
+  }
+
+  for precaution in all_precautions {
+    for piece in take shape_for(frame, precaution).pieces {
+      standing.push(Part { target: :precaution(precaution), piece })
+    }
   }
 
   standing.sort_by(part => camera.nearness(part.piece.center))
@@ -47,7 +63,7 @@ fn parts_from_back(frame: Frame, camera: Camera) -> List<Part> {
 }
 
 // The heap that's on someone who's flat counts as part of them, since it hides most of the rest.
-fn target_of(frame: Frame, wrecks: [Wreck], citizen: Citizen) -> Scene {
+fn shape_of_victim(frame: Frame, wrecks: [Wreck], citizen: Citizen) -> Scene {
   var scene = Scene {}
   monday.add_citizen(edit scene, frame, wrecks, citizen)
   if not monday.is_flat(frame, citizen) { return scene }
@@ -70,4 +86,34 @@ fn target_of(frame: Frame, wrecks: [Wreck], citizen: Citizen) -> Scene {
   }
 
   scene
+}
+
+// A runner with its stake, or a rig with its sentry and the prop that's in it.
+fn shape_for(frame: Frame, precaution: Precaution) -> Scene {
+  var scene = Scene {}
+  match precaution {
+    :stake(runner) => runners.add_runner(edit scene, frame, runner)
+    :sentry(rig) => {
+      rigs.add_rig(edit scene, rig, rigs.current_act(frame, rig))
+      sentries.add_sentry(edit scene, frame, rig)
+      for gag in frame.gags {
+        if gag.rig == rig and keeper.is_loaded(act_of(gag, frame.time)) {
+          props.add_prop(edit scene, gag, journey.departing(gag, frame.time))
+        }
+      }
+    }
+  }
+
+  scene
+}
+
+// Picks out what a click would flatten, tie or guard.
+pub fn add_spotlight(edit scene: Scene, frame: Frame, target: Target) {
+  center = match target {
+    :victim(citizen) => monday.position_of(frame, citizen)
+    :precaution(:stake(runner)) => runners.position_of(frame, runner)
+    :precaution(:sentry(rig)) => rigs.site_of(rig).trigger
+  }
+
+  scene.lay(:patch(ring(at(point(center.x, 0, center.z)), 1.25, 16), white), opacity: 0.6)
 }

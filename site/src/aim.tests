@@ -2,12 +2,16 @@ import vectors { vec2 }
 import ./solid/geometry { point, up }
 import ./solid/scene { Scene }
 import ./solid/slow_painter { blots_of, owner_at }
-import ./stage/audience { sighting_of }
+import ./stage/audience { arm_of, nearest, sighting_of, spot, thing_called }
 import ./stage/scenery
 import ./stage/stage
 import ./story/reel { Reel }
-import ./story/takes { Click, shoot, shoot_evenly, shoot_keys }
+import ./story/takes { Click, Move, shoot, shoot_evenly, shoot_keys, shoot_moves }
 import ./viewpoint { Viewpoint }
+
+fn citizen_at(frame: Frame, camera: Camera, pixel: Pixel) -> Citizen? {
+  if target_at(frame, camera, pixel) is some(:victim(citizen)) { citizen } else { none }
+}
 
 test "pointing at a citizen finds them from any side, and pointing at Tuesday finds nobody" {
   frame = Frame { time: each(0, 7000), gags: [] }
@@ -79,7 +83,7 @@ test "a finger may miss someone by a little, but not by a lot" {
   camera = Viewpoint {}.camera(390, 520)
   feet = camera.project(monday.position_of(frame, :sailor))
   expect citizen_at(frame, camera, feet + vec2(0.0, 15.0)) == :sailor
-  expect citizen_at(frame, camera, feet + vec2(0.0, 30.0)) is none
+  expect target_at(frame, camera, feet + vec2(0.0, 30.0)) is none
 }
 
 // `shown` is in fiftieths of a second after the last click.
@@ -105,6 +109,57 @@ test "a click finds someone wherever they're the foremost thing painted, in any 
       if owner_at(blots, pixel) == piece.center {
         expect citizen_at(frame, camera, pixel) == citizen
       }
+    }
+  }
+}
+
+test "in the opening view, a tap finds each runner, each catapult and the prop that's in it" {
+  (width, height) = each((1280.0, 684.0), (390.0, 513.0), (652.0, 390.0))
+  camera = Viewpoint {}.camera(width, height)
+  reel = shoot_evenly(4, 0)
+  frame = reel.frame(each(0, 6000))
+  scene = stage.scene_of(frame)
+  for precaution in all_precautions {
+    middles = match precaution {
+      :stake(runner) => spot(scene, thing_called(runner.name)).map(seen => seen.middle)
+      :sentry(rig) => [nearest(scene, arm_of(rig), rigs.site_of(rig).trigger).middle]
+        + frame.gags
+          .filter(gag => gag.rig == rig)
+          .map(gag => journey.departing(gag, 6000).point(0, 0.5, 0))
+    }
+
+    for middle in middles {
+      expect target_at(frame, camera, camera.project(middle)) == :precaution(precaution)
+    }
+  }
+}
+
+test "a finger may miss the bucket by a little, and the open sea is nothing" {
+  frame = Frame { time: 0, gags: [] }
+  camera = Viewpoint {}.camera(390, 513)
+  bucket = camera.project(runners.position_of(frame, :bucket))
+  expect target_at(frame, camera, bucket + vec2(0.0, 15.0)) == :precaution(:stake(:bucket))
+  expect target_at(frame, camera, camera.project(point(2, 0, 10))) is none
+}
+
+test "a click finds a runner or a catapult wherever it's the foremost thing painted, from any side" (
+  moves: [Move; 20],
+  shown: u8,
+  turn: u8,
+  pitch: u8,
+) {
+  set_time_limit(120s)
+  reel = shoot_moves(moves)
+  frame = reel.frame(reel.length + Int(shown) * 40)
+  camera = Viewpoint { turn: F64(turn) * 0.4, pitch: 0.15 + 0.1 * F64(pitch % 9) }.camera(390, 513)
+  blots = blots_of(stage.scene_of(frame), camera)
+  for precaution in all_precautions {
+    pieces = shape_for(frame, precaution).pieces.filter(piece => piece.opacity == 1)
+    piece = pieces[Int(shown) % pieces.size]
+    seen = sighting_of(piece)
+    pixel = camera.project(seen.corners[Int(turn) % seen.corners.size].mix(seen.middle, 0.1))
+    if owner_at(blots, pixel) == piece.center {
+      expect target_at(frame, camera, pixel) == :precaution(precaution)
     }
   }
 }

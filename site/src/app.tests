@@ -41,7 +41,7 @@ fn debt(tab: BrowserTab) -> Text { tab.texts(css(".debt")).join("") }
 test "a click on someone on Monday puts Tuesday in debt, and a click elsewhere doesn't" {
   set_time_limit(120s)
   tab = open_theater()
-  click_at(tab, point(9, 1, 0))
+  click_at(tab, point(2, 0, 9))
   wait(200ms)
   expect debt(tab) == "Tuesday owes nothing." and tab.count(css(".aiming")) == 0
 

@@ -2,22 +2,21 @@
 // same frame always comes out the same.
 import browser
 import vectors { vec2 }
+import ./aim { Target }
 import ./celluloid
 import ./solid/callouts
 import ./solid/camera { Camera }
 import ./solid/painter
 import ./solid/scene { Scene }
 import ./stage/limelight
-import ./stage/monday
 import ./stage/stage
-import ./story/cast { Citizen }
 import ./story/frame { Frame }
 import ./viewpoint { Viewpoint }
 
 pub data Picture {
   frame: Frame,
   standpoint: Viewpoint,
-  target: Citizen?,
+  target: Target?,
   width: F64,
   height: F64,
   sharpness: F64,
@@ -33,7 +32,7 @@ pub fn Picture.paint(self, pen: CanvasRenderingContext2D, plate: CanvasRendering
   @fit(pen)
   camera = @standpoint.camera(@width, @height)
   var scene = stage.scene_of(@frame)
-  if @target is some(citizen) { monday.add_spotlight(edit scene, @frame, citizen) }
+  if @target is some(target) { aim.add_spotlight(edit scene, @frame, target) }
 
   layout = callouts.lay_out(scene, camera, vec2(@width, @height))
   scene.featured.extend(layout.hidden)

@@ -4,6 +4,7 @@ import vectors { vec2 }
 import ./solid/camera { Camera, Pixel }
 import ./solid/slow_painter { blots_of_callout, exposures_of, tone_at }
 import ./story/reel { Reel }
+import ./story/cast { Citizen }
 
 with test_tabs
 

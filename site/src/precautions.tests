@@ -1,7 +1,9 @@
 // Taking precautions, on the page.
 import test_tabs { BrowserTab, css, role, wait }
+import ./solid/geometry { Point, up }
 import ./stage/journey
 import ./stage/runners
+import ./stage/scenery { on_tuesday }
 import ./story/cast { Runner }
 import ./story/takes { shoot_evenly }
 import ./theater { open_theater, play_to, tenths }
@@ -37,6 +39,59 @@ fn account(tab: BrowserTab) -> Text { tab.texts(css(".account p")).join(" ").tri
 
 fn culprits(tab: BrowserTab, number: Int) -> Text {
   tab.texts(css("#ticket-{number} > :last-child")).join("")
+}
+
+fn pixel_of(tab: BrowserTab, spot: Point) -> (F64, F64) {
+  box = tab.bounding_box(canvas)
+  pixel = Viewpoint {}.camera(box.width, box.height).project(spot)
+  (pixel.x, pixel.y)
+}
+
+const goat = (runners.home_of(:goat) else panic("the goat has a home")) + up(0.8)
+
+test "a click or a tap on the goat at 0:03.0 buys a second, and starts a paused film" {
+  set_time_limit(120s)
+  tab = open_theater()
+  width = each(1280, 390)
+  tab.resize(width, 800)
+  press_all(tab, "1")
+  stop_at(tab, 30)
+  (x, y) = pixel_of(tab, goat)
+  if width == 390 {
+    tab.finger_down(canvas, x, y)
+    tab.finger_up()
+  } else {
+    tab.point_at(canvas, x, y)
+    tab.pointer_down()
+    tab.pointer_up()
+    tab.hover(css(".counter"))
+  }
+
+  wait(300ms)
+  expect tenths(tab) == 33
+  stop_at(tab, 115)
+  expect account(tab) == "Tuesday owes 1 throw."
+  stop_at(tab, 116)
+  expect account(tab) == "Tuesday owes nothing. You’ve bought 1 second."
+  expect culprits(tab, 1) == "Thrown by a sneeze, a goat, your stake, a bench and two aldermen"
+}
+
+test "the pointer lights up the trigger that a click on a catapult then guards" {
+  set_time_limit(120s)
+  tab = open_theater()
+  press_all(tab, "1")
+  stop_at(tab, 10)
+  (lawn_x, lawn_y) = pixel_of(tab, on_tuesday(0.8, 0, 5.6))
+  before = tab.color_at(canvas, lawn_x, lawn_y).r
+  (x, y) = pixel_of(tab, on_tuesday(4, 1.1, 4.8))
+  tab.point_at(canvas, x, y)
+  wait(200ms)
+  expect tab.count(css(".aiming")) == 1 and tab.color_at(canvas, lawn_x, lawn_y).r > before + 20
+  tab.pointer_down()
+  tab.pointer_up()
+  tab.hover(css(".counter"))
+  stop_at(tab, 116)
+  expect culprits(tab, 1) == "Thrown by a sneeze, a goat, your sentry, a bench and two aldermen"
 }
 
 test "a stake and a sentry buy two seconds, however often they're asked for" {

@@ -2,12 +2,11 @@
 import browser
 import vectors
 import extra/gestures
-import ./aim
+import ./aim { Target }
 import ./booth
 import ./buttons
 import ./picture { Picture }
 import ./stage/motion { ease, mix }
-import ./story/cast { Citizen }
 import ./viewpoint { Viewpoint }
 
 var standpoint = Viewpoint {}
@@ -15,7 +14,7 @@ var pointers = gestures.Pointers.new()
 var hover: PointerEvent? = none
 
 // People stroll in and out from under a mouse that's keeping still.
-live target = if @hover is some(event) { citizen_under(event) } else { none }
+live target = if @hover is some(event) { target_under(event) } else { none }
 
 pub live is_close_up = @standpoint.closeness > 0.5
 
@@ -51,13 +50,17 @@ pub view Screen() {
   ></canvas>
 }
 
-fn citizen_under(event: PointerEvent) -> Citizen? {
+fn target_under(event: PointerEvent) -> Target? {
   camera = @standpoint.camera(event.width, event.height)
-  aim.citizen_at(booth.showing, camera, vectors.vec2(event.x, event.y))
+  aim.target_at(booth.showing, camera, vectors.vec2(event.x, event.y))
 }
 
 fn tap(event: PointerEvent) {
-  if citizen_under(event) is some(victim) { booth.flatten(victim) }
+  match target_under(event) {
+    some(:victim(victim)) => booth.flatten(victim)
+    some(:precaution(precaution)) => booth.take_precaution(precaution)
+    none => {}
+  }
 }
 
 fn move_pointer(event: PointerEvent) {

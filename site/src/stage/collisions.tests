@@ -3,11 +3,9 @@ import ../solid/scene { Piece, Scene }
 import ../story/cast { Rig, Runner }
 import ../story/frame { Frame }
 import ../story/gag { Help }
-import ../story/precautions { Taken }
+import ../story/precautions { Taken, all_precautions }
 import ../story/reel { Reel }
-import ../story/takes {
-  Move, all_precautions, helped_accidents, lone_accidents, shoot_evenly, shoot_moves, tangle,
-}
+import ../story/takes { Move, helped_accidents, lone_accidents, shoot_evenly, shoot_moves, tangle }
 import ./audience {
   Body, Sighting, Thing, body_of, depth_in, graze, looks_like, props_in, spot, stage_at,
   thing_called,

@@ -28,6 +28,9 @@ fn position(site: Site, act: Act) -> Point {
   site.post.mix(site.dock, ease(act.found, lifted, heaved) - ease(act.found, 3.1, 3.8))
 }
 
+// Whether the prop is in the rig.
+pub fn is_loaded(act: Act) -> Bool { act.found >= placed and act.struck < release }
+
 // Where a prop is, from when it's found until it's thrown.
 pub fn prop_place(rig: Rig, act: Act) -> Place {
   site = rigs.site_of(rig)

@@ -139,8 +139,3 @@ fn add_dazed(edit scene: Scene, place: Place, costume: Costume, seconds: F64) {
   add_figure(edit scene, reeling, costume, Pose { spread: 0.4 })
   effects.add_daze(edit scene, place.origin + up(2.7), seconds)
 }
-
-// Picks out the citizen whom a click would flatten.
-pub fn add_spotlight(edit scene: Scene, frame: Frame, citizen: Citizen) {
-  scene.lay(:patch(ring(at(position_of(frame, citizen)), 1.25, 16), white), opacity: 0.6)
-}

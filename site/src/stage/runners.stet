@@ -118,6 +118,8 @@ fn outing_of(frame: Frame, runner: Runner) -> Outing {
   Outing { place: at(here).turned(pi / 2 + swerve), away, part }
 }
 
+pub fn position_of(frame: Frame, runner: Runner) -> Point { outing_of(frame, runner).place.origin }
+
 // Where whatever is making for a gag's trigger has got to, from the bolt until it arrives.
 pub fn charge_at(frame: Frame, gag: Gag, time: Int) -> Point {
   runner = gag.cause.runner

@@ -1,7 +1,5 @@
 import ../story/takes { Click, shoot }
 
-fn position_of(frame: Frame, runner: Runner) -> Point { outing_of(frame, runner).place.origin }
-
 test "a runner leaves home when it's set off, and is touching the trigger when that's struck" (
   clicks: List<Click>,
 ) {

@@ -7,6 +7,12 @@ pub type Tieable = Runner where it != :debris
 
 pub type Precaution = stake(Tieable) | sentry(Rig)
 
+// In the order of their keys, 7, 8, 9, B, H, T and N.
+pub const all_precautions: List<Precaution> = [
+  :stake(:goat), :stake(:barrel), :stake(:bucket), :sentry(:bench), :sentry(:shed), :sentry(:palm),
+  :sentry(:cannon),
+]
+
 // A precaution, and when in the film it was taken.
 pub data Taken { precaution: Precaution, time: Int }
 

@@ -1,5 +1,5 @@
 import ./reel { Outcome, Reel }
-import ./takes { Move, all_precautions, press, shoot_presses }
+import ./takes { Move, press, shoot_presses }
 
 fn throws(reel: Reel) -> List<Int> { reel.gags.map(gag => gag.thrown()) }
 

@@ -43,7 +43,7 @@ test "however accidents are put off, the card, the debt and the mark don't jump"
   for move in moves {
     projector.wind_to(move.time_after(projector.time))
     if "789BHTN".bytes.find(move.key()) is some(i) {
-      _ = projector.take_precaution(takes.all_precautions[i])
+      _ = projector.take_precaution(precautions.all_precautions[i])
     } else {
       projector.flatten(:mayor)
     }

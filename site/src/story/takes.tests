@@ -1,7 +1,7 @@
 // Reels for the tests to look at.
 import ./cast { Citizen, Rig }
 import ./gag { Help }
-import ./precautions { Precaution }
+import ./precautions { all_precautions }
 import ./reel { Reel }
 
 // A click, after a pause of up to about 13 seconds.
@@ -52,12 +52,6 @@ pub fn lone_accidents() -> Reel { shoot_evenly(20, 15_000) }
 
 // One fresh accident, and then each knock-on at each rig.
 pub fn tangle() -> Reel { shoot_evenly(21, 300) }
-
-// In the order of their keys, 7, 8, 9, B, H, T and N.
-pub const all_precautions: List<Precaution> = [
-  :stake(:goat), :stake(:barrel), :stake(:bucket), :sentry(:bench), :sentry(:shed), :sentry(:palm),
-  :sentry(:cannon),
-]
 
 // Presses one of the page's keys, at a time that's no sooner than the end of the film.
 pub fn press(edit reel: Reel, time: Int, key: u8) {
