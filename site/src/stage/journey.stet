@@ -1,8 +1,8 @@
 // A prop's journey, from Tuesday's trapdoor to the spot on Monday. There's one arc, and the date
 // line cuts it in two. The film shows the Monday part first, since that happened a day earlier.
 import math { tau }
-import ../solid/geometry { Place, Point, at, up }
-import ../solid/scene { Scene, Tag, ring, white }
+import ../solid/geometry { Place, Point, at, point, up }
+import ../solid/scene { Scene, Tag, black, ring, white }
 import ../story/gag { Gag }
 import ./effects
 import ./keeper
@@ -11,6 +11,7 @@ import ./motion { lob, mix, progress, scatter }
 import ./props { Wreck }
 import ./rigs/act { act_of }
 import ./rigs/rigs
+import ./scenery { sea_level }
 
 const arc_height = 6.0
 const fade_time = 900
@@ -108,6 +109,20 @@ fn add_departure(edit scene: Scene, gag: Gag, time: Int) {
   scene.shadow(place.origin, 0.7)
 }
 
+// A striped pole from a float on the date line, which shows where a hoop stands from any side.
+fn add_pole(edit scene: Scene, top: Point, opacity: F64) {
+  foot = point(0, sea_level, top.z)
+  var pole = Scene {}
+  pole.lathe(at(foot), [(0.0, 0.32), (0.14, 0.32), (0.5, 0.08)], 1.05, sides: 7)
+  pole.cord([foot + up(0.5), top], 0.15, black)
+  for stripe in 1..12 by 2 {
+    pole.decorate(:cord([stripe, stripe + 1].map(end => foot.mix(top, F64(end) / 12)), 0.08, white))
+  }
+
+  for edit piece in pole.pieces { piece.opacity = opacity }
+  scene.cast(pole, is_featured: false)
+}
+
 // Dots along as much of the arc as has been flown, and a hoop where it crosses the date line.
 fn add_trail(edit scene: Scene, gag: Gag, time: Int, opacity: F64) {
   arc = arc_of(gag)
@@ -122,6 +137,7 @@ fn add_trail(edit scene: Scene, gag: Gag, time: Int, opacity: F64) {
 
   hoop = at(arc.at(arc.midnight()))
   rim = ring(hoop.turned(0.5).rolled(tau / 4), 0.85, 16)
+  add_pole(edit scene, hoop.point(0, -0.83, 0), opacity)
   scene.add(hoop.origin, [:cord(rim + [rim[0]], 0.08, white)], opacity: opacity)
   scene.tags.push(Tag {
     number: gag.number,

@@ -1,4 +1,5 @@
 import ../story/takes { Click, shoot, shoot_evenly }
+import ./audience { nearest, spot, stage_at }
 
 fn gap(one: Place, other: Place) -> F64 {
   (one.origin - other.origin).length() + (one.x - other.x).length() + (one.y - other.y).length()
@@ -39,5 +40,19 @@ test "a thrown prop keeps its speed over the ground, and falls at a steady rate"
 
     // A parabola 6 high and 2.2 seconds long has gravity of 8 * 6 / 2.2², which is 9.917.
     expect ((first - second * 2 + third) * 100 - up(-9.917)).length() < 0.001
+  }
+}
+
+test "every hoop that's on the stage stands on a pole, from a float on the date line" {
+  reel = shoot_evenly(12, 300)
+  for time in 0..reel.gags[11].cleared() by 1900 {
+    scene = stage_at(reel, time)
+    hoops = spot(scene, :hoop)
+    expect spot(scene, :pole).size == hoops.size
+    for hoop in hoops {
+      float = nearest(scene, :float, point(0, sea_level, hoop.center.z))
+      expect float.middle.x.abs() < 0.01 and float.corners[0].y == sea_level
+      expect spot(scene, :pole).any(pole => pole.gap_to(hoop) < 0.1 and pole.gap_to(float) < 0.15)
+    }
   }
 }
