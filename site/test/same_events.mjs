@@ -1,7 +1,7 @@
 #!/usr/bin/env node
 // Cranking backward and forward shows the same events. This compares every pixel of the built page's
-// canvas, with its title card and its count of throws. The tests run inside the page, where
-// browser/projectionist.js gives them their helpers.
+// canvas, with its title card, its counts of throws and seconds, and its marked ticket. The tests run
+// inside the page, where browser/projectionist.js gives them their helpers.
 import { readFileSync } from "node:fs";
 import { runInPage } from "./browser/chromium.mjs";
 
@@ -70,6 +70,46 @@ async function duchess() {
   return `${comparisons} frames were the same again`;
 }
 
+// A stake and a sentry at the last moment, which put off two throws, and a stake during a replay.
+async function precautions() {
+  const end = 25_000;
+  const keys = { 600: "1", 1200: "2", 11_400: "3", 11_600: "7h" };
+  await firstPicture();
+  for (let time = 0; time <= end; time += 200) {
+    await look();
+    for (const key of keys[time] ?? "") press(key);
+    if (time < end) await tick(200);
+  }
+
+  const throws = [...seen.keys()].filter((time) => time > 1200 && seen.get(time).mark !== seen.get(time - 200).mark);
+  expect(throws.join() === "10600,16800,21800", `the throws came at ${throws}`);
+  expect(seen.get(end).bought === "You’ve bought 2 seconds.", seen.get(end).bought);
+
+  for (let time = end; time >= 0; time -= 200) {
+    await crankTo(time);
+    await look();
+  }
+
+  await crankTo(5000);
+  press("9");
+  await tick(0);
+  expect(filmTime() === end, `the film cut to ${filmTime()} ms`);
+  for (let time = end; time >= 0; time -= 1000) {
+    await crankTo(time);
+    await look();
+  }
+
+  // It's tied from then on, so the next tantrum yanks out a stake.
+  for (const time of [end, 40_000, 55_000]) {
+    await crankTo(time);
+    if (time < 55_000) press("1");
+    await tick(0);
+  }
+
+  expect(find("#ticket-5").textContent.includes("a bucket, your stake"), find("#ticket-5").textContent);
+  return `${comparisons} frames were the same again`;
+}
+
 // Clicks have no limit, so this has more than anyone is likely to make.
 async function heap() {
   const moments = [2000, 11_000, 400_000, 790_000, 820_000];
@@ -90,4 +130,4 @@ async function heap() {
 }
 
 const helpers = readFileSync(new URL("browser/projectionist.js", import.meta.url), "utf8");
-await runInPage(helpers, [tangle, duchess, heap]);
+await runInPage(helpers, [tangle, duchess, precautions, heap]);

@@ -61,6 +61,8 @@ async function look() {
     picture: new Uint32Array(await crypto.subtle.digest("SHA-1", pixels)).join(),
     card: find(".titles").textContent,
     debt: find(".debt").textContent,
+    bought: find(".bought").textContent,
+    mark: find("li[aria-current]")?.id,
   };
 
   const first = seen.get(filmTime());
