@@ -74,8 +74,8 @@ h1 { margin: 0; font-size: 1.35rem; letter-spacing: 0.14em; text-transform: uppe
 .toast { gap: 0; padding: 0.2em 0.8em; font-size: 1.3rem; font-weight: bold; font-style: italic; background: var(--silver); color: var(--soot); }
 .toast button { display: none; }
 
-/* Saying it again shouldn't cover any more of the picture. */
-.toasts .toast:has(~ .toast) { display: none; }
+/* Saying it again shouldn't cover any more of the picture, so only the newest shows. */
+.toasts .toast ~ .toast { display: none; }
 
 /* The projector's lamp doesn't reach the corners. */
 .screen::after {

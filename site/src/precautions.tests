@@ -159,6 +159,15 @@ test "once the goat has bolted, the page says that it's too late, and the throw 
   expect tab.is_visible("“That goat does not speak for the government!”")
 }
 
+test "a second try that's too late replaces the notice of the first" {
+  set_time_limit(120s)
+  tab = open_theater()
+  press_all(tab, "1")
+  stop_at(tab, 80)
+  for key in ["7", "b"] { tab.press(key) }
+  expect tab.is_visible(css(".toast:first-child")) and not tab.is_visible(css(".toast + .toast"))
+}
+
 test "just before the goat bolts, there's still time" {
   set_time_limit(120s)
   tab = open_theater()
