@@ -15,8 +15,8 @@ pub table Thing | corners: Int | tone: F64 | marks: Int {
   fish          | 6            | 0.95      | 24
   piano         | 4            | 0.17      | 10
   hoop          | 17           | 1.0       | 1
-  pole | 2 | 0.08 | 7
-  float | 7 | 1.05 | 16
+  pole          | 2            | 0.08      | 7
+  float         | 7            | 1.05      | 16
   nose          | 1            | 0.62      | 1
   leg           | 2            | 0.2       | 2
   feather       | 4            | 1.0       | 2

@@ -5,6 +5,7 @@ import ../solid/scene { Scene, black, ring }
 import ../story/cast { Rig }
 import ../story/frame { Frame }
 import ../story/gag { Gag, delay_time }
+import ../story/reel { Reel }
 import ./effects
 import ./figure { Pose, add_figure, hip_height }
 import ./motion { during, ease, fall, hop, ramp, wobble }
@@ -42,6 +43,12 @@ pub fn ordeal(frame: Frame, rig: Rig) -> Gag? {
   frame.gags.first_where(
     gag => gag.rig == rig and gag.help.has_sentry and gag.bolted() <= frame.time < gag.cleared()
   )
+}
+
+// However the accidents tangle, a sentry sees his own through.
+pub proof fn sees_it_through(reel: Reel, gag: Gag, time: Size) {
+  require reel.gags.has(gag) and gag.help.has_sentry and gag.bolted() <= time < gag.cleared()
+  claim ordeal(reel.frame(time), gag.rig) == gag
 }
 
 // Whether a sentry is just then stopping something, which should show through him.

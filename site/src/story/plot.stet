@@ -92,14 +92,71 @@ pub fn with_help(earlier: [Gag], gag: Gag, taken: [Taken]) -> Gag {
   Gag { ..gag, help, excuse: excuses.freshest(earlier, gag.cause, help) }
 }
 
-// A gag that's already booked, once it has waited as long as it must for the earlier ones. Their
-// excuses may have changed, so its own is chosen again.
-pub fn put_off(earlier: [Gag], gag: Gag) -> Gag {
-  Gag {
-    ..gag,
-    excuse: excuses.freshest(earlier, gag.cause, gag.help),
-    found: when_free(earlier, gag.rig, gag.found),
-    sparked: max(gag.sparked, earlier.last()?.thrown() else gag.sparked),
+// Rebooks the gags `from` one on, now that it will take longer. Each waits only as long as it must
+// for the earlier ones, whose excuses may have changed too.
+pub fn put_off(gags: [Gag], from: Size) -> List<Gag> {
+  require from < gags.size
+  proved require take_turns(gags[..from + 1])
+  proved require every i in from + 1..gags.size {
+    gags[i - 1].thrown() <= gags[i].sparked + if i == from + 1 { 1000 } else { 0 }
+  }
+
+  claim result.size == gags.size
+  claim every i in 0..from { result[i] == gags[i] }
+  claim every i in from..gags.size { waits_its_turn(result, i, gags[i]) }
+  claim every i in from..gags.size { waits_for_its_rig(result, i, gags[i]) }
+  claim every i in from..gags.size { has_fresh_excuse(result, i) }
+  claim take_turns(result)
+  claim every i in from + 1..gags.size { result[i].sparked <= gags[i].sparked + 1000 }
+
+  var booked: List<Gag> = gags[..from]
+  for next in from..gags.size {
+    invariant booked.size == next
+    invariant every i in 0..from { booked[i] == gags[i] }
+    invariant every i in from..next { waits_its_turn(booked, i, gags[i]) }
+    invariant every i in from..next { waits_for_its_rig(booked, i, gags[i]) }
+    invariant every i in from..next { has_fresh_excuse(booked, i) }
+    invariant take_turns(booked)
+    invariant every i in from + 1..next { booked[i].sparked <= gags[i].sparked + 1000 }
+
+    gag = gags[next]
+    booked.push(Gag {
+      ..gag,
+      excuse: excuses.freshest(booked, gag.cause, gag.help),
+      found: when_free(booked, gag.rig, gag.found),
+      sparked: max(gag.sparked, booked.last()?.thrown() else gag.sparked),
+    })
+  }
+
+  booked
+}
+
+pub spec fn take_turns(gags: [Gag]) -> Bool {
+  every later in 0..gags.size {
+    every earlier in 0..later { gags[earlier].thrown() <= gags[later].sparked }
+  }
+}
+
+// The gag at `i` is the one that it `was`, and begins when it did or at the throw before it.
+pub spec fn waits_its_turn(gags: [Gag], i: Int, was: Gag) -> Bool {
+  gags[i] == Gag { ..was, excuse: gags[i].excuse, found: gags[i].found, sparked: gags[i].sparked }
+    and gags[i].sparked == if i == 0 { was.sparked } else { max(was.sparked, gags[i - 1].thrown()) }
+}
+
+// Its prop is found when it `was`, or else as soon as its rig has been put right.
+pub spec fn waits_for_its_rig(gags: [Gag], i: Int, was: Gag) -> Bool {
+  gags[i].found >= was.found
+    and every j in 0..i {
+      if gags[j].rig == was.rig { gags[j].cleared() <= gags[i].found }
+    }
+    and (gags[i].found == was.found or any j in 0..i {
+      gags[j].rig == was.rig and gags[j].cleared() == gags[i].found
+    })
+}
+
+spec fn has_fresh_excuse(gags: [Gag], i: Int) -> Bool {
+  gags[i].excuse.suits(gags[i].cause, gags[i].help) and every j in 0..i {
+    if gags[j].excuse == gags[i].excuse { excuses.use_up(gags[j..i], gags[i].cause, gags[i].help) }
   }
 }
 

@@ -24,7 +24,7 @@ pub fn Precaution.is_in_way_of(self, gag: Gag) -> Bool {
   }
 }
 
-pub fn Precaution.has_part_in(self, gag: Gag) -> Bool {
+pub spec fn Precaution.has_part_in(self, gag: Gag) -> Bool {
   @is_in_way_of(gag) and if self is :stake(_) { gag.help.has_stake } else { gag.help.has_sentry }
 }
 
@@ -48,4 +48,49 @@ pub fn Precaution.is_in_place(self, taken: [Taken], gags: [Gag], time: Int) -> B
     one => one.precaution == self
       and not gags.any(gag => @is_in_way_of(gag) and one.time < gag.bolted() <= time)
   )
+}
+
+// Whether it's in the way of the gag at `i`, and was taken before that bolted but too late for any
+// earlier gag.
+pub spec fn Precaution.waits_for(self, taken: [Taken], gags: [Gag], i: Int) -> Bool {
+  @is_in_way_of(gags[i]) and any one in taken {
+    one.precaution == self
+      and one.time < gags[i].bolted()
+      and every j in 0..i { not @is_in_way_of(gags[j]) or gags[j].bolted() <= one.time }
+  }
+}
+
+// Putting off accidents that haven't bolted changes nothing that waits for them, so the only news
+// is the precaution that has just been taken.
+pub proof fn still_waits(
+  taken: [Taken],
+  new: Taken,
+  before: [Gag],
+  after: [Gag],
+  precaution: Precaution,
+  i: Size,
+) {
+  require i < before.size == after.size and every one in taken { one.time <= new.time }
+  require every j, was in before {
+    after[j].cause == was.cause
+      and after[j].rig == was.rig
+      and if was.bolted() <= new.time {
+        after[j].bolted() == was.bolted()
+      } else {
+        after[j].bolted() > new.time
+      }
+  }
+
+  spec is_next = precaution.is_in_way_of(before[i])
+    and new.time < before[i].bolted()
+    and every j in 0..i {
+      not precaution.is_in_way_of(before[j]) or before[j].bolted() <= new.time
+    }
+
+  claim precaution.waits_for(taken + [new], after, i)
+    == (precaution.waits_for(taken, before, i) or (precaution == new.precaution and is_next))
+
+  prove precaution.waits_for(taken, after, i) == precaution.waits_for(taken, before, i)
+  prove (taken + [new])[taken.size] == new
+  prove every k, one in taken { (taken + [new])[k] == one }
 }

@@ -1,7 +1,7 @@
 // The projector: a reel, the frame of it that's in the gate, and the motor.
 import ./cast { Citizen }
 import ./frame { Frame }
-import ./precautions { Precaution }
+import ./precautions { Precaution, Taken }
 import ./reel { Outcome, Reel }
 import ./gag { Gag }
 
@@ -81,6 +81,8 @@ pub fn Projector.flatten(edit self, victim: Citizen) {
 pub fn Projector.take_precaution(edit self, precaution: Precaution) -> Outcome {
   claim @is_running() and @time == @reel.length == old @reel.length
   claim (result == :too_late) == precaution.is_too_late(old @reel.gags, @time)
+  claim result != :in_place or precaution.is_in_place(old @reel.taken, old @reel.gags, @time)
+  claim result != :taken or @reel.taken == old @reel.taken + [Taken { precaution, time: @time }]
   claim every time in 0..=@reel.length { @frame(time) == (old self).frame(time) }
 
   @run_from_end()

@@ -57,6 +57,15 @@ pub type Reel {
       }
     }
   }
+  // Nothing gets past a precaution, and none comes from nowhere. An accident uses just those that
+  // are waiting for it when it bolts.
+  claim every one in @taken { one.time <= @length }
+  claim every i, gag in @gags {
+    every precaution: Precaution {
+      precaution.has_part_in(gag) == precaution.waits_for(@taken, @gags, i)
+    }
+  }
+  claim every gag in @gags { not (gag.help.has_stake and gag.cause.runner == :debris) }
   // An excuse suits its accident, and comes round again only after all the others that do.
   claim every gag in @gags { gag.excuse.suits(gag.cause, gag.help) }
   claim every later in 0..@gags.size {
@@ -118,6 +127,51 @@ pub type Outcome = taken | in_place | too_late
 
 // Takes a precaution at the end of the film, and rebooks the accidents that it puts off.
 pub fn Reel.take_precaution(edit self, precaution: Precaution) -> Outcome {
+  claim @length == old @length and @gags.size == old @gags.size
+  claim (result == :too_late) == precaution.is_too_late(old @gags, @length)
+  claim if result == :taken {
+    @taken == old @taken + [Taken { precaution, time: @length }]
+  } else {
+    identical(self, old self)
+  }
+
+  claim (result == :in_place)
+    == (result != :too_late and precaution.is_in_place(old @taken, old @gags, @length))
+
+  // Nobody is saved. Every prop keeps its victim, its spot, its rig and its cause, and is thrown at
+  // most a second later.
+  claim every i, was in old @gags {
+    spec gag = @gags[i]
+    gag == Gag { ..was, help: gag.help, excuse: gag.excuse, found: gag.found, sparked: gag.sparked }
+      and was.thrown() <= gag.thrown() <= was.thrown() + 1000
+  }
+
+  // It has a part in the next accident that it's in the way of, and in no other.
+  claim every i, was in old @gags {
+    spec is_next = result == :taken
+      and precaution.is_in_way_of(was)
+      and @length < was.bolted()
+      and every j in 0..i {
+        not precaution.is_in_way_of(old @gags[j]) or old @gags[j].bolted() <= @length
+      }
+
+    @gags[i].help == if is_next { precaution.added_to(was).help } else { was.help }
+  }
+
+  // An accident waits only for the throw before it, and a prop only for its rig.
+  claim every i, was in old @gags {
+    @gags[i].sparked == if i == 0 { was.sparked } else { max(was.sparked, @gags[i - 1].thrown()) }
+  }
+
+  claim every i, was in old @gags { plot.waits_for_its_rig(@gags, i, was) }
+
+  // Nothing that has happened is rebooked.
+  claim every i, was in old @gags {
+    (was.found > @length or @gags[i].found == was.found)
+      and (was.sparked > @length or @gags[i].sparked == was.sparked)
+      and (was.bolted() > @length or @gags[i] == was)
+  }
+
   if precaution.is_too_late(@gags, @length) { return :too_late }
   if precaution.is_in_place(@taken, @gags, @length) { return :in_place }
 
@@ -125,8 +179,46 @@ pub fn Reel.take_precaution(edit self, precaution: Precaution) -> Outcome {
   user = @gags.find_where(gag => precaution.is_in_way_of(gag) and @length < gag.bolted())
     else return :taken
   @gags[user] = precaution.added_to(@gags[user])
-  for i in user..@gags.size { @gags[i] = plot.put_off(@gags[..i], @gags[i]) }
+  @gags = plot.put_off(@gags, user)
+  proof rigs_are_rested(@gags)
+  prove every i in 0..@gags.size {
+    every other: Precaution {
+      other.has_part_in(@gags[i]) == other.waits_for(@taken, @gags, i)
+    }
+  } by {
+    precautions.still_waits(
+      old @taken,
+      Taken { precaution, time: @length },
+      old @gags,
+      @gags,
+      other,
+      i,
+    )
+  }
+
   :taken
+}
+
+// So a prop that has had to wait for its rig is still in it on time.
+proof fn rigs_are_rested(gags: [Gag]) {
+  require plot.take_turns(gags) and every i, gag in gags { gag.rig == plot.rig_for(i) }
+  claim every later in 0..gags.size {
+    every earlier in 0..later {
+      if gags[earlier].rig == gags[later].rig {
+        gags[earlier].thrown() + 6000 <= gags[later].sparked
+      }
+    }
+  }
+
+  prove every later in 0..gags.size {
+    every earlier in 0..later {
+      if gags[earlier].rig == gags[later].rig {
+        earlier < later - 2
+          and gags[earlier].thrown() <= gags[later - 2].sparked
+          and gags[later - 2].thrown() <= gags[later - 1].sparked
+      }
+    }
+  }
 }
 
 // The rig whose turn it is has sat out the last two accidents, which took three seconds or more
