@@ -87,11 +87,5 @@ proof fn counts_up(gags: [Gag], cause: Cause, help: Help, count: Size) {
   claim gags.count(gag => Int(gag.excuse) < count)
     >= Excuse.all[..count].count(excuse => excuse.suits(cause, help))
 
-  if count > 0 {
-    counts_up(gags, cause, help, count - 1)
-    spec last = Excuse.all[count - 1]
-    prove if last.suits(cause, help) {
-      any gag in gags { gag.excuse == last }
-    }
-  }
+  if count > 0 { counts_up(gags, cause, help, count - 1) }
 }

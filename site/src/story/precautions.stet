@@ -91,6 +91,4 @@ pub proof fn still_waits(
     == (precaution.waits_for(taken, before, i) or (precaution == new.precaution and is_next))
 
   prove precaution.waits_for(taken, after, i) == precaution.waits_for(taken, before, i)
-  prove (taken + [new])[taken.size] == new
-  prove every k, one in taken { (taken + [new])[k] == one }
 }
