@@ -22,28 +22,35 @@ It's written in Stet, whose pages are experimental. It has been tried only in Ch
 The proofs cover the reel, which says what happens and when, the projector that runs it, which bookings each part of the stage is told to draw, and the spacing of the numbers. Beyond that, shapes, positions and pixels are only tested, and so are the controls that work the projector. They say nothing about a call that panics. Indexes and overflow, as of the film's count of milliseconds, are checked at run time.
 
 **Everything that lands is thrown, the same object along an arc that meets the spot.**
-- Proved of the reel: it refuses no victim, and books a landing within a quarter of a second, during which the victim strolls no further. The same record books a later throw, which comes within 12 seconds of the landing or of the throw before it. Neither a later click nor winding changes a booking.
+- Proved of the reel: it refuses no victim, and books a landing within a quarter of a second, during which the victim strolls no further. The same record books a later throw, which comes within 12 seconds of the landing or of the throw before it, and one more for each precaution that it uses. Neither a later click on Monday nor winding changes a booking.
 - Proved of the projector: a click leaves it running, even if it was paused or its crank was held, and while it runs the film moves on by the time that it's told has passed.
 - Proved of the stage: it asks for no prop that isn't booked, and skips no booking until its throw has landed. The prop that lands and the prop that's thrown are drawn from the same booking.
 - Tested: a click finds the person who's painted foremost under it, in any pose or view, and they're drawn flat under the prop as it lands. Told apart by their shapes, the stage has just as many pies, fish and pianos as it should. Each kind, from each rig, follows a parabola and ends as the one that landed was drawn at that moment, in a heap too. The thrown prop bears the same number, never jumps, and goes through the hoop by which it came into Monday. A replay writes off no debt.
 
 **Every launch has a visible physical cause.**
-- Proved of the reel: an accident begins no sooner than its landing, and the prop has been put away by the time that the trigger is struck. No accident begins before the throw ahead of it, and no catapult is booked for two props at once. An accident that debris starts, or that has no runner, begins at the very moment of the throw before. If the last throw that's owed is at least four seconds off at a click, its debris is booked to start that click's accident. The run to the trigger, the catapult and the flight each get at least a second, and so does whatever sets a runner off.
-- Proved of the stage: it asks for the sparks, the runners, the debris and all four catapults, as they are in this frame. In any tangle, a catapult keeps time with its own prop, a spark or a runner stays with its own accident, a runner's last errand is over before it's set off, and debris is timed to arrive on cue. That any of them is then seen to move is only tested.
+- Proved of the reel: an accident begins no sooner than its landing, and the prop has been put away by the time that the trigger is struck. No accident begins before the throw ahead of it, and no catapult is booked for two props at once. An accident that debris starts, or that has no runner, begins at the very moment of the throw before. If the last throw that's owed is at least four seconds off at a click on Monday, its debris is booked to start that click's accident. The run to the trigger, the catapult and the flight each get at least a second, and so do a rope, a sentry and whatever sets a runner off.
+- Proved of the stage: it asks for the sparks, the runners, the debris, the sentries and all four catapults, as they are in this frame. In any tangle, a catapult keeps time with its own prop, a spark, a runner or a sentry stays with its own accident, a runner's last errand is over before it's set off, and debris is timed to arrive on cue. That any of them is then seen to move is only tested.
 - Tested, in what the whole stage draws, for every cause at every catapult: the gust, the bee, the boot or the debris reaches what it sets off. The goat, the barrel or the bucket runs into the trigger. The catapult keeps still until then, and the prop rests on its arm until that jerks. What happens between the trigger and the arm has a test for each catapult. On Tuesday, no prop or runner goes through another, a roof or an alderman. No prop touches its keeper's head or hat, from the trapdoor to the throw.
 - Tested, at three sizes of screen: from the opening view, each spark, runner and trigger shows as it does its part, and in the wide shot each is inside the picture from 36 directions.
 - Tested, from any side and in any tangle: whatever makes contact shows as it does, if only as a double exposure through what's in front. The thing that it hits can still cover it, and so can the man whose boot or sneeze it is. From the blow on a trigger until the throw, the prop and each part of its catapult show too, though one part can be behind another or behind what has just hit it. Anything that's behind a banner shows between its letters.
 
 **Cranking backward and forward shows the same events.**
-- Proved: the frame on show has just the bookings that were made before its time. Winding changes no frame, and a click changes none that has been shot. A picture sets the stage for its own frame, and gives that frame's time to the flicker.
+- Proved: the frame on show has just the bookings that were made before its time, on the reel that it was shot on. Winding changes no frame, and neither a click nor a precaution changes one that has been shot. A picture sets the stage for its own frame, and gives that frame's time to the flicker.
 - Checked by the compiler: painting uses only canvases, and so no clock or random numbers. That it keeps nothing from one picture to the next is only tested.
-- Tested on the built page: every pixel, the title card and the count of throws are the same again at 180 moments of a tangle of six props, flicker and all, when it's cranked back and when it's replayed. So they are after 30 leaps, at eight moments of a heap of four, and at five moments of a film with 200 props.
+- Tested on the built page: every pixel, the title card, the counts of throws and seconds, and the marked ticket are the same again at 180 moments of a tangle of six props, flicker and all, when it's cranked back and when it's replayed. So they are after 30 leaps, at eight moments of a heap of four, at 126 moments of a film with a stake and a sentry, and at five moments of a film with 200 props.
+
+**No precaution saves anyone, and nothing gets past one.**
+- Proved of taking one: every prop keeps its victim, its spot, its catapult and its cause, and is thrown no sooner and at most a second later. An accident waits only for the throw before it, and a prop only for its catapult. No moment that has passed is moved, and an accident whose runner has bolted doesn't change at all. A try that's too late, or that asks again, changes no booking. The film is left running from its end.
+- Proved of the reel: an accident uses just the precautions in its way that were taken before it bolted, and that no earlier one used. Each puts off the blow and the throw by exactly a second, and there are at most two.
+- Tested against a model that books nothing ahead: which tries are too late or add nothing, and when every throw is made. The count of seconds, the ticket's words, the arcs and the hoops are only tested too.
+- Tested, in what the whole stage draws, for every cause at every catapult: a tied runner stays roped to its stake and gets nowhere near the trigger, and the stake flies to that. A runner, a stake or debris comes up against a sentry and goes back. At each catapult he falls on the trigger, gets up and leaves. The limelight is on each link.
+- Tested, from any side: each of those links shows, though a runner can be behind its own stake. No prop, runner, stake or keeper goes through a sentry.
 
 **A tangle can be followed.**
 - Tested of heaps: each prop comes down on its victim, and at rest it's on the lawn or on another, and inside none. None jumps as one is paid for. While they're in the air, props can pass through each other if clicks are under 0.6 seconds apart, or if another heap is in the way.
 - Proved of the numbers: the discs that are handed over to be spread out all come back, with their own numbers and pins, and no two touch. Choosing those discs, pinning them to the right things and keeping them in the picture are only tested. A house or a person can hide the thing that a pin is in.
 - Proved of the mark: the next throw is the soonest that the frame owes, and there's none only if it owes nothing. That its ticket is marked, and how the strip moves, are only tested.
-- Proved of the excuses: each is listed as suiting its accident, none is booked again until all the others that suit have been, and no eight throws in a row have the same one twice. That the words fit, and that each gets its title card, are only tested.
+- Proved of the excuses: each is listed as suiting its accident, none is booked again until all the others that suit have been, and no eight throws in a row have the same one twice. That the words fit, and blame the viewer just when they helped, and that each gets its title card, are only tested.
 
 For all of these, one test ties the stage to the screen: at six moments of a tangle, the canvas has the grays that a slow model of the painter gives, at over 100 points each.
 
@@ -63,6 +70,7 @@ Where the ticket was silent:
 - A tied runner sets off for the trigger when it bolts, so it's too late for a sentry while it strains. Tied, stopped or free, a runner is home 3.8 seconds after it bolts.
 - A precaution that's waiting has no say in which accident a click gets.
 - A try that's too late still starts the film, cuts a replay to its end, and ends the invitation. The invitation and "Too late!" are no part of the film, so the crank doesn't bring them back.
+- The way to the cannon goes by the bench's sentry, so he steps aside for a goat or a barrel that's bound there. Sentries come and go by trapdoor.
 - A click on a stake or a sentry counts as one on what it's there for. A prop counts as its catapult once it's in it.
 
 ## Following a tangle
@@ -79,7 +87,7 @@ Where the ticket was silent:
 ## Where the brief was silent
 
 - A reload begins a new film.
-- Clicks have no limit. With no GPU, a frame takes about 30 ms on an empty stage, 75 ms under 100 wrecks and 210 ms under 500.
+- Clicks have no limit. With no GPU, a frame takes about 30 ms on an empty stage, 75 ms under 100 wrecks and 210 ms under 500. Each precaution keeps a copy of the bookings for the frames before it, which came to about 100 MB for 500 props and 290 precautions.
 - A click during a replay cuts to the end of the film, and lands there.
 - A click starts a film that's paused, or held by the crank. It may miss someone by a little, and the heap that's on them counts as them. A click with Ctrl or the right button is left to the browser.
 - Tuesday works through its debts in order. In a long queue, a hoop is put away after three seconds, until Tuesday finds its prop.
@@ -90,11 +98,11 @@ Where the ticket was silent:
 
 In site/src:
 
-- story/ has the rules and their claims, and the title cards' lines. Begin with gag.stet, plot.stet and reel.stet.
-- stage/ turns a frame into polygons. Its rigs/ are the four catapults, and heaps.stet piles up the wrecks.
+- story/ has the rules and their claims, and the title cards' lines. Begin with gag.stet, plot.stet and reel.stet. precautions.stet says when one can be taken.
+- stage/ turns a frame into polygons. Its rigs/ are the four catapults, heaps.stet piles up the wrecks, and stakes.stet and sentries.stet have the viewer's help.
 - solid/ has the geometry, the camera, the painter, the layout of the numbers, and the silhouettes that a click is aimed by.
 - The files at the top are the page. booth.stet holds the film, and picture.stet paints it.
 
 Each of the brief's three rules has its own tests: stage/same_object.tests, stage/visible_cause.tests and site/test/same_events.mjs. The first two know things by their looks, so if you restyle one, change its row in stage/audience.tests. The last is a script, since a page test reads only one pixel at a time.
 
-The page uses Stet's look, icons, dialog, shortcuts and extra/gestures. It leaves extra/zoomable, which enlarges a flat picture and can't circle a stage, and extra/data_table, since the tickets are a strip of replay buttons with no columns.
+The page uses Stet's look, icons, dialog, toasts, shortcuts and extra/gestures. It leaves extra/zoomable, which enlarges a flat picture and can't circle a stage, and extra/data_table, since the tickets are a strip of replay buttons with no columns.
