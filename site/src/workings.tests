@@ -3,6 +3,7 @@ import ./solid/camera { Camera }
 import ./solid/scene { Piece, Scene }
 import ./solid/slow_painter { exposures_of, share_at }
 import ./stage/audience { Thing, looks_like, props_in, sentries_in, sighting_of, stage_at }
+import ./stage/debris
 import ./stage/journey
 import ./stage/rigs/act { act_of }
 import ./stage/rigs/rigs
@@ -47,6 +48,7 @@ fn workings_of(scene: Scene, gag: Gag) -> List<(Thing, List<Piece>)> {
 fn fellows_of(scene: Scene, reel: Reel, gag: Gag, time: Int) -> List<Piece> {
   var rig = Scene {}
   rigs.add_rig(edit rig, gag.rig, act_of(gag, time))
+  debris.add_debris(edit rig, reel.frame(time), gag)
   sentries.add_sentry(edit rig, reel.frame(time), gag.rig)
   trigger = rigs.site_of(gag.rig).trigger
   rig.pieces.filter(piece => not looks_like(piece, :shed_wall) and not looks_like(piece, :roof))
@@ -91,6 +93,12 @@ test "the goat that the next accident needs doesn't hide the workman at the mome
   reel = shoot_keys(List.filled(7, 1))
   camera = Viewpoint { turn: 6.8, pitch: 0.15 }.camera(1280, 684)
   expect hidden_at(reel, reel.gags[5], reel.gags[5].thrown(), camera) == []
+}
+
+test "at the moment of the throw, the cannon is behind nothing but the wheel that it sheds" {
+  reel = shoot_keys(List.filled(5, 1))
+  camera = Viewpoint { pitch: 0.15 }.camera(1280, 684)
+  expect hidden_at(reel, reel.gags[3], reel.gags[3].thrown(), camera) == []
 }
 
 test "every part of a rig and its prop show until the throw, from any side and in any tangle" (
