@@ -5,7 +5,7 @@ A silent comedy on a 2D canvas. Two islands feud across the date line, where any
 - **Click anyone on Monday,** and a pie, a fish or a piano flattens them. It leaves a numbered hoop on the date line, and Tuesday now owes a throw through that hoop.
 - **Watch Tuesday** put the prop somewhere safe. A limelight follows the accident that launches it anyway. Past the hoop it's in yesterday, so a double exposure shows the rest of its way.
 - **Click several people,** and the debris from each accident sets off the next. Click one again and again, and the props pile up.
-- **Try to stop the throw.** Click the goat, the barrel or the bucket to tie it to a stake, or a catapult to post a sentry. Each buys a second, and becomes part of the accident.
+- **Try to stop the throw.** Click the goat, the barrel or the bucket to tie it to a stake, or a catapult to post a sentry. Each buys a second, and becomes part of the accident. Click it again to call it off.
 - **Turn the crank** to run the film either way, or press a ticket to see a landing or an accident again.
 - **Drag** to circle the stage, and scroll or pinch for a close-up of Tuesday. Help lists the keys.
 
@@ -58,7 +58,7 @@ For all of these, one test ties the stage to the screen: at six moments of a tan
 
 - **A stake** is for the goat, the barrel or the bucket (7, 8 or 9). When that's next set off, it strains at its rope and yanks out the stake, which flies on to the trigger. Then it's loose again.
 - **A sentry** is for the bench, the shed, the palm or the cannon (B, H, T or N). He stops whatever next comes for its trigger, falls on that himself, picks himself up and leaves.
-- **A precaution is in place within a quarter of a second,** even if nothing is owed, and stays until an accident uses it up. Asking again adds nothing.
+- **A precaution is in place within a quarter of a second,** even if nothing is owed, and stays until an accident uses it up or you call it off.
 - **It's too late** to tie a runner from when it bolts until it's home, and to guard a catapult from when something sets off for its trigger until it has been put right. The page says "Too late!", and nothing is tied or posted.
 - **Each one that's used puts off the blow and the throw by one second.** Later accidents keep their order, catapults and causes, and wait only as long as they must. Nobody is saved, and no frame that has been shot changes.
 - **You get the blame,** on the ticket and in the excuse. Beside the debt are the seconds that you've bought, on the throws that the frame on show has made.
@@ -72,6 +72,20 @@ Where the ticket was silent:
 - A try that's too late still starts the film, cuts a replay to its end, and ends the invitation. The invitation and "Too late!" are no part of the film, so the crank doesn't bring them back.
 - The way to the cannon goes by the bench's sentry, so he steps aside for a goat or a barrel that's bound there. Sentries come and go by trapdoor.
 - A click on a stake or a sentry counts as one on what it's there for. A prop counts as its catapult once it's in it.
+
+## Calling one off
+
+- **Ask again for a precaution that's in place,** by click, tap or key, and it's called off. The stake is pulled up, or the sentry drops through his trapdoor, within half a second. The page says "Called off!", and you can take it again later.
+- **For half a second of film** after you take one or call it off, asking for that same one does nothing. So a double click counts as one click.
+- **It's too late to call one off** when it would be too late to take it. The page says "Too late!", and the precaution plays its part.
+- **Calling one off starts a paused film.** During a replay it cuts to the end, and is judged there.
+- **One that's called off buys nothing,** and gets no blame on the ticket or in the excuse.
+- **Tuesday gets its second back.** The accident that would have used it makes its throw a second sooner. Later accidents keep their order and catapults, and wait only as long as they must. Nobody is saved, and no frame that has been shot changes.
+
+Where the ticket was silent:
+
+- Later accidents keep their causes too. If debris would now strike a trigger before its prop had been put away, Tuesday finds that prop sooner, by under 0.6 seconds.
+- An ask within the half second gets no "Too late!", even if the runner has bolted since, and doesn't make the half second any longer. Like any other it starts the film from its end, or else on a paused film the half second would never be over.
 
 ## Following a tangle
 
