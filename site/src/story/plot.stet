@@ -92,39 +92,46 @@ pub fn with_help(earlier: [Gag], gag: Gag, taken: [Taken]) -> Gag {
   Gag { ..gag, help, excuse: excuses.freshest(earlier, gag.cause, help) }
 }
 
-// Rebooks the gags `from` one on, now that it will take longer. Each waits only as long as it must
-// for the earlier ones, whose excuses may have changed too.
-pub fn put_off(gags: [Gag], from: Size) -> List<Gag> {
+// Gives the gag at `from` more help or less, and rebooks the later ones. Each waits only as long as
+// it must for the earlier ones, whose excuses may have changed too.
+pub fn rebook(gags: [Gag], from: Size, help: Help) -> List<Gag> {
   require from < gags.size
-  proved require take_turns(gags[..from + 1])
-  proved require every i in from + 1..gags.size {
-    gags[i - 1].thrown() <= gags[i].sparked + if i == from + 1 { 1000 } else { 0 }
-  }
+  proved require take_turns(gags)
+  proved require every i in 0..gags.size { begins_promptly(gags, i) }
 
+  spec shift = 1000 * (help.count() - gags[from].help.count())
   claim result.size == gags.size
   claim every i in 0..from { result[i] == gags[i] }
-  claim every i in from..gags.size { waits_its_turn(result, i, gags[i]) }
-  claim every i in from..gags.size { waits_for_its_rig(result, i, gags[i]) }
+  claim result[from] == Gag { ..gags[from], help, excuse: result[from].excuse }
+  claim every i in from + 1..gags.size { is_moved(result[i], gags[i], shift) }
+  claim every i in from + 1..gags.size { is_found_in_time(result, i, gags[i]) }
   claim every i in from..gags.size { has_fresh_excuse(result, i) }
+  claim every i in 0..gags.size { begins_promptly(result, i) }
   claim take_turns(result)
-  claim every i in from + 1..gags.size { result[i].sparked <= gags[i].sparked + 1000 }
 
   var booked: List<Gag> = gags[..from]
-  for next in from..gags.size {
+  booked.push(Gag { ..gags[from], help, excuse: excuses.freshest(booked, gags[from].cause, help) })
+  for next in from + 1..gags.size {
     invariant booked.size == next
     invariant every i in 0..from { booked[i] == gags[i] }
-    invariant every i in from..next { waits_its_turn(booked, i, gags[i]) }
-    invariant every i in from..next { waits_for_its_rig(booked, i, gags[i]) }
+    invariant booked[from] == Gag { ..gags[from], help, excuse: booked[from].excuse }
+    invariant every i in from + 1..next { is_moved(booked[i], gags[i], shift) }
+    invariant every i in from + 1..next { is_found_in_time(booked, i, gags[i]) }
     invariant every i in from..next { has_fresh_excuse(booked, i) }
+    invariant every i in 0..next { begins_promptly(booked, i) }
     invariant take_turns(booked)
-    invariant every i in from + 1..next { booked[i].sparked <= gags[i].sparked + 1000 }
 
     gag = gags[next]
+    ready = if gag.is_knock_on() { gag.ordered } else { gag.ordered + grace_time + brewing_time }
+    sparked = max(ready, booked[next - 1].thrown())
+
+    // Debris can't wait, so Tuesday's moment of peace is cut short if the prop wouldn't be in.
+    due = min(gag.ordered + grace_time, sparked + gag.cause.lead + run_time - stow_time)
     booked.push(Gag {
       ..gag,
       excuse: excuses.freshest(booked, gag.cause, gag.help),
-      found: when_free(booked, gag.rig, gag.found),
-      sparked: max(gag.sparked, booked.last()?.thrown() else gag.sparked),
+      found: when_free(booked, gag.rig, min(gag.found, due)),
+      sparked,
     })
   }
 
@@ -137,20 +144,33 @@ pub spec fn take_turns(gags: [Gag]) -> Bool {
   }
 }
 
-// The gag at `i` is the one that it `was`, and begins when it did or at the throw before it.
-pub spec fn waits_its_turn(gags: [Gag], i: Int, was: Gag) -> Bool {
-  gags[i] == Gag { ..was, excuse: gags[i].excuse, found: gags[i].found, sparked: gags[i].sparked }
-    and gags[i].sparked == if i == 0 { was.sparked } else { max(was.sparked, gags[i - 1].thrown()) }
+// An accident begins at the throw before it. One that no debris starts also needs 4.2 seconds from
+// its click.
+pub spec fn begins_promptly(gags: [Gag], i: Int) -> Bool {
+  ready = gags[i].ordered + if gags[i].is_knock_on() { 0 } else { 4200 }
+  gags[i].sparked == if i == 0 { ready } else { max(ready, gags[i - 1].thrown()) }
 }
 
-// Its prop is found when it `was`, or else as soon as its rig has been put right.
-pub spec fn waits_for_its_rig(gags: [Gag], i: Int, was: Gag) -> Bool {
-  gags[i].found >= was.found
+// It's the gag that it `was`, and its accident has moved by no more than `shift`.
+spec fn is_moved(gag: Gag, was: Gag, shift: Int) -> Bool {
+  gag == Gag { ..was, excuse: gag.excuse, found: gag.found, sparked: gag.sparked }
+    and min(0, shift) <= gag.sparked - was.sparked <= max(0, shift)
+}
+
+// Its prop is found as soon as its rig is free, once it's due.
+spec fn is_found_in_time(gags: [Gag], i: Int, was: Gag) -> Bool {
+  due = min(was.ordered + grace_time, gags[i].bolted() + run_time - stow_time)
+  waits_for_its_rig(gags, i, min(was.found, due))
+}
+
+// Its prop is found when it's `due`, or else as soon as its rig has been put right.
+pub spec fn waits_for_its_rig(gags: [Gag], i: Int, due: Int) -> Bool {
+  gags[i].found >= due
     and every j in 0..i {
-      if gags[j].rig == was.rig { gags[j].cleared() <= gags[i].found }
+      if gags[j].rig == gags[i].rig { gags[j].cleared() <= gags[i].found }
     }
-    and (gags[i].found == was.found or any j in 0..i {
-      gags[j].rig == was.rig and gags[j].cleared() == gags[i].found
+    and (gags[i].found == due or any j in 0..i {
+      gags[j].rig == gags[i].rig and gags[j].cleared() == gags[i].found
     })
 }
 

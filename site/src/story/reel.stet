@@ -3,7 +3,7 @@
 import ./cast { Citizen }
 import ./excuses
 import ./frame { Frame }
-import ./gag { Gag }
+import ./gag { Gag, run_time }
 import ./plot
 import ./precautions { Precaution, Taken }
 
@@ -22,8 +22,14 @@ pub type Reel {
   claim every gag in @gags {
     gag.landed() <= gag.sparked <= gag.bolted() < gag.struck() < gag.thrown()
   }
-  // A rig never goes off empty.
+  // A rig never goes off empty, and wouldn't without the viewer's help either.
   claim every gag in @gags { gag.landed() <= gag.found < gag.stowed() <= gag.struck() }
+  claim every gag in @gags { gag.stowed() <= gag.bolted() + run_time }
+  // An accident waits only for the throw before it, and a prop only for its rig.
+  claim every i in 0..@gags.size { plot.begins_promptly(@gags, i) }
+  claim every i, gag in @gags {
+    plot.waits_for_its_rig(@gags, i, min(gag.found, gag.ordered + 1200))
+  }
   // Tuesday can't stall. A throw comes within 12 seconds of its landing, or of the throw before it,
   // and one more for each precaution that it uses.
   claim every i, gag in @gags {
@@ -163,7 +169,7 @@ pub fn Reel.take_precaution(edit self, precaution: Precaution) -> Outcome {
     @gags[i].sparked == if i == 0 { was.sparked } else { max(was.sparked, @gags[i - 1].thrown()) }
   }
 
-  claim every i, was in old @gags { plot.waits_for_its_rig(@gags, i, was) }
+  claim every i, was in old @gags { plot.waits_for_its_rig(@gags, i, was.found) }
 
   // Nothing that has happened is rebooked.
   claim every i, was in old @gags {
@@ -178,8 +184,7 @@ pub fn Reel.take_precaution(edit self, precaution: Precaution) -> Outcome {
   @taken.push(Taken { precaution, time: @length })
   user = @gags.find_where(gag => precaution.is_in_way_of(gag) and @length < gag.bolted())
     else return :taken
-  @gags[user] = precaution.added_to(@gags[user])
-  @gags = plot.put_off(@gags, user)
+  @gags = plot.rebook(@gags, user, precaution.added_to(@gags[user]).help)
   proof rigs_are_rested(@gags)
   prove every i in 0..@gags.size {
     every other: Precaution {
