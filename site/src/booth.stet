@@ -13,9 +13,9 @@ pub live showing = @film.showing()
 
 pub fn flatten(victim: Citizen) { @film.flatten(victim) }
 
-pub fn take_precaution(precaution: Precaution) {
+pub fn ask_for(precaution: Precaution) {
   @has_tried_precaution = true
-  if @film.take_precaution(precaution) == :too_late { toasts.show("Too late!", duration: 2s) }
+  if @film.ask_for(precaution) == :too_late { toasts.show("Too late!", duration: 2s) }
 }
 
 pub fn run(elapsed: Int) { @film.run(elapsed) }

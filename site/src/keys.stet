@@ -57,7 +57,7 @@ pub fn press(event: KeyEvent) {
     // Only those three go on while a key is held.
     _ if event.repeat => {}
     :flatten(victim) => booth.flatten(victim)
-    :precaution(precaution) => booth.take_precaution(precaution)
+    :precaution(precaution) => booth.ask_for(precaution)
     :pause => booth.toggle_pause()
     :close_up => screen.toggle_close_up()
     :help => @shows_help = true

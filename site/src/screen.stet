@@ -58,7 +58,7 @@ fn target_under(event: PointerEvent) -> Target? {
 fn tap(event: PointerEvent) {
   match target_under(event) {
     some(:victim(victim)) => booth.flatten(victim)
-    some(:precaution(precaution)) => booth.take_precaution(precaution)
+    some(:precaution(precaution)) => booth.ask_for(precaution)
     none => {}
   }
 }

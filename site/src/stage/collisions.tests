@@ -131,6 +131,22 @@ test "no prop, runner, stake or keeper goes through a sentry, whether or not it'
   expect found == []
 }
 
+test "nor does one as he drops, if he's called off just as it sets off" {
+  set_time_limit(120s)
+  reel = each(lone_accidents(), tangle())
+  for gag in reel.gags {
+    for time in gag.bolted()..gag.bolted() + 500 by 70 {
+      sentry = Taken {
+        precaution: :sentry(gag.rig),
+        time: gag.sparked - 600,
+        called_off: gag.bolted() - 1,
+      }
+
+      expect inside_sentries(Frame { ..reel.frame(time), taken: [sentry] }) == []
+    }
+  }
+}
+
 test "nor does one in any tangle" (moves: [Move; 60], watched: u8, delay: u16) {
   set_time_limit(120s)
   reel = shoot_moves(moves)

@@ -177,7 +177,7 @@ pub fn add_runner(edit scene: Scene, frame: Frame, runner: Tieable) {
   } else {
     is_stopped = gag is some(free) and sentries.is_stopping(free, frame.time)
     scene.cast(actor, is_featured: gag is not none, is_starring: is_stopped)
-    scene.cast(tether, is_featured: false)
+    scene.cast(tether, is_featured: gag is not none)
   }
 }
 

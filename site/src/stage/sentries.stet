@@ -3,7 +3,7 @@ import math { pi, tau }
 import ../solid/geometry { Place, Point, at, heading, point, up }
 import ../solid/scene { Scene, black, ring }
 import ../story/cast { Rig }
-import ../story/frame { Frame }
+import ../story/frame { Frame, leaving_time }
 import ../story/gag { Gag, delay_time }
 import ../story/reel { Reel }
 import ./effects
@@ -26,8 +26,10 @@ const marches = 3.0
 const halts = 4.0
 const gone = 4.6
 
-// He springs up through a trapdoor in this many seconds.
+// He springs up through a trapdoor in this many seconds, and if he's called off, it has shut over
+// him after this many.
 const posting_seconds = 0.15
+const dropping_seconds = F64(leaving_time) / 1000
 
 // The way to the cannon goes by the bench's sentry, who waits here until it's clear.
 const refuge = on_tuesday(1.3, 0, 3.2)
@@ -71,14 +73,18 @@ pub fn add_sentry(edit scene: Scene, frame: Frame, rig: Rig) {
   if clock >= gone { return }
 
   posted = frame.since_taken(:sentry(rig))
+  called_off = frame.since_called_off(:sentry(rig))
   height = ramp(posted, -0.01, posting_seconds)
     + 0.2 * wobble(posted, posting_seconds, 0.6, 3)
     - 0.99 * fall(clock, gone - 0.25, gone)
+    - 0.99 * fall(called_off, 0.1, dropping_seconds - 0.1)
   feet = site.sentry
     .mix(refuge, giving_way(frame, rig))
     .mix(site.sentry_exit, ramp(clock, marches, halts))
   add_hole(edit scene, feet, 1 - ramp(posted, posting_seconds, 0.4))
+  add_hole(edit scene, feet, during(called_off, 0, dropping_seconds))
   add_hole(edit scene, site.sentry_exit, during(clock, halts, gone + 0.1))
+  if called_off >= dropping_seconds - 0.1 { return }
 
   var actor = Scene {}
   place = place_of(site, feet, threat, clock).stretched(1, height, 1)

@@ -1,10 +1,10 @@
 import ../story/cast { Cause }
 import ../story/gag { Help }
 import ../story/reel { Reel }
-import ../story/takes { helped_accidents, shoot_presses }
+import ../story/takes { helped_accidents, press, shoot_presses }
 import ./audience {
-  Body, Thing, body_of, debris_of, follow, looks_like, nearest, only, sentries_in, spot, stage_at,
-  thing_called, touching, trigger_at,
+  Body, Thing, body_of, debris_of, follow, looks_like, nearest, only, sentries_in, sighting_of,
+  spot, stage_at, thing_called, touching, trigger_at,
 }
 import ./limelight
 
@@ -37,6 +37,28 @@ test "a sentry is at his trigger within a quarter of a second, and stays" {
     seen = only(reel, :sentry, time)
     expect seen.middle.y > 0.9 and (seen.middle - rigs.site_of(rig).trigger).xz().length() < 2
   }
+}
+
+test "a sentry who's called off drops through a trapdoor within half a second, and can come back" {
+  key = each("B", "H", "T", "N")
+  var reel = shoot_presses(key + key)
+  (standing, dropping) = (only(reel, :sentry, 1200), only(reel, :sentry, 1500))
+  expect dropping.middle.y < standing.middle.y / 2
+  expect (dropping.middle - standing.middle).xz().length() < 0.1
+  holes = [1200, 1500].map(
+    time => stage_at(reel, time).ground.count(
+      piece => piece.marks[0] is :face(_, tone)
+        and tone == black
+        and (sighting_of(piece).middle - standing.middle).xz().length() < 0.1
+    )
+  )
+  expect holes == [0, 1]
+  for time in [1700, 100_000] {
+    expect stage_at(reel, time) == stage_at(shoot_presses(""), time)
+  }
+
+  press(edit reel, 1700, key[0])
+  expect only(reel, :sentry, 1950).middle.y > 0.9
 }
 
 test "the reels that these tests watch have a sentry for every cause at every rig" {

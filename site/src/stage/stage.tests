@@ -80,7 +80,7 @@ test "any moment of any film can be staged and lit" (
   }
 }
 
-test "a precaution moves nothing that's on the stage as it's taken, and no arc, hoop or spot" (
+test "taking a precaution or calling it off moves nothing on the stage, and no arc, hoop or spot" (
   moves: [Move; 30],
   last: Move,
 ) {

@@ -2,7 +2,7 @@
 import math { pi, tau }
 import ../solid/geometry { Place, Point, at, heading, point, up }
 import ../solid/scene { Scene, black, ring }
-import ../story/frame { Frame }
+import ../story/frame { Frame, leaving_time }
 import ../story/gag { Gag, delay_time }
 import ../story/precautions { Precaution, Tieable }
 import ./debris { Toss, bounce_seconds }
@@ -19,8 +19,9 @@ const taut = 0.2
 const yank = F64(delay_time) / 1000
 const splat = yank + 0.45
 
-// The seconds that it takes to drive a stake in.
+// The seconds that it takes to drive a stake in, and to pull it up if it's called off.
 const driving_seconds = 0.15
+const pulling_seconds = F64(leaving_time) / 1000
 
 // Half the length of a stake.
 const half = 0.6
@@ -91,21 +92,27 @@ pub fn add_tether(edit scene: Scene, frame: Frame, runner: Tieable, body: Place)
 fn add_tied(edit scene: Scene, frame: Frame, runner: Tieable, body: Place, away: F64) {
   stake = tether_of(runner).stake
   age = frame.since_taken(:stake(runner))
+  called_off = frame.since_called_off(:stake(runner))
+  pulled = ramp(called_off, 0, pulling_seconds)
 
   // Each tug bends it further over, and draws it further out of the ground.
   tugs = 0.3 * hop(away, taut, 0.6) + 0.5 * ramp(away, 0.6, yank)
-  drop = 3 * (1 - fall(age, 0, driving_seconds))
-  place = at(stake + up(drop + half - 0.2 * (1 - ramp(away, 0.6, yank))))
+  height = 3 * (1 - fall(age, 0, driving_seconds) + ease(pulled, 0, 1))
+  place = at(stake + up(height + half - 0.2 * (1 - ramp(away, 0.6, yank))))
     .turned(heading(stake, body.origin))
     .tipped(tugs + 0.15 * wobble(age, driving_seconds, 0.8, 5))
-  add_stake(edit scene, place)
-  scene.shadow(stake, 0.35)
+  add_stake(edit scene, place.scaled(1 - pulled.powi(4)))
+  scene.shadow(stake, 0.35 * (1 - pulled))
   effects.add_dust(edit scene, stake, age - driving_seconds, 0.7)
 
-  loop_points = ring(girdle_of(runner, body), 1, 8)
+  // A stake that's pulled up whisks its rope off the runner.
+  (knot, whisked) = (place.point(0, 0.3, 0), ramp(pulled, 0, 0.6))
+  if whisked == 1 { return }
+
+  loop_points = ring(girdle_of(runner, body), 1, 8).map(corner => corner.mix(knot, whisked))
   for i, corner in loop_points { add_rope(edit scene, [corner, loop_points[(i + 1) % 8]]) }
 
-  (knot, end) = (place.point(0, 0.3, 0), girdle_of(runner, body).origin)
+  end = girdle_of(runner, body).origin.mix(knot, whisked)
   sag = 0.4 * (1 - ramp(away, 0, taut) + hop(away, taut, 0.6)) + 0.1 * (away * 60).sin()
   for link in 0..6 {
     add_rope(edit scene, [link, link + 1].map(step => lob(knot, end, -sag, F64(step) / 7)))

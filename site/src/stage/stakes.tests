@@ -1,6 +1,6 @@
 import ../story/cast { Cause, Rig }
 import ../story/gag { Help }
-import ../story/takes { helped_accidents, shoot_presses }
+import ../story/takes { helped_accidents, press, shoot_presses }
 import ./audience {
   Sighting, follow, only, runner_at, spot, stage_at, thing_called, touching, trigger_at,
 }
@@ -27,6 +27,36 @@ test "a stake is in the ground and roped to its runner within a quarter of a sec
     expect stake.corners.any(corner => corner.y < 0)
     expect is_roped(stage_at(reel, time), stake, only(reel, thing_called(name), time))
   }
+}
+
+test "a stake that's called off is pulled up with its rope within half a second, and can come back" {
+  (key, name) = each(("7", "goat"), ("8", "barrel"), ("9", "bucket"))
+  var reel = shoot_presses(key + key)
+  driven = only(reel, :stake, 1200)
+  pulled = follow(reel, :stake, driven, 1200, 1500)
+  expect pulled.middle.y > 2 and (pulled.middle - driven.middle).xz().length() < 0.1
+  for time in [1700, 100_000] {
+    expect stage_at(reel, time) == stage_at(shoot_presses(""), time)
+  }
+
+  press(edit reel, 1700, key[0])
+  expect is_roped(
+    stage_at(reel, 1950),
+    only(reel, :stake, 1950),
+    only(reel, thing_called(name), 1950),
+  )
+}
+
+test "a goat that's untied at the last moment runs free, and its stake doesn't follow it" {
+  var reel = shoot_presses("17")
+  press(edit reel, 7599, '7')
+  never_tied = shoot_presses("1")
+  for time in 7600..8000 by 50 {
+    expect only(reel, :goat, time) == only(never_tied, :goat, time)
+    expect (only(reel, :stake, time).middle - tether_of(:goat).stake).xz().length() < 0.1
+  }
+
+  for time in [8099, 9000, 10_600] { expect stage_at(reel, time) == stage_at(never_tied, time) }
 }
 
 test "the reels that these tests watch have a stake for every cause with a runner, at every rig" {

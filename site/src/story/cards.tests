@@ -111,7 +111,10 @@ test "eight sentries get eight different excuses, which blame the viewer and not
 test "the viewer's stake and sentry are named among the culprits, in order" {
   (keys, index, words) = each(
     ("17", 0, "a sneeze, a goat, your stake, a bench and two aldermen"),
-    ("17B7B", 0, "a sneeze, a goat, your stake, your sentry, a bench and two aldermen"),
+    ("17B", 0, "a sneeze, a goat, your stake, your sentry, a bench and two aldermen"),
+    ("177", 0, "a sneeze, a goat, a bench and two aldermen"),
+    ("17B7", 0, "a sneeze, a goat, your sentry, a bench and two aldermen"),
+    ("17B7B", 0, "a sneeze, a goat, a bench and two aldermen"),
     ("12347T", 1, "a flying hat, a goat, a ladder and a loose plank"),
     ("12347T", 2, "a flying paint pot, your sentry, a peg and a bent palm"),
   )

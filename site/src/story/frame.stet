@@ -8,6 +8,9 @@ pub const crawl_time = 1000   // slides out while still flat,
 pub const dazed_time = 1500   // and pops up to see stars.
 const crawl_speed = 4
 
+// A precaution that's called off has left the stage after this long, before it can be taken again.
+pub const leaving_time = 450
+
 // It has the gags that were ordered before `time`, and the precautions that were taken before it,
 // oldest first.
 pub data Frame { time: Int, gags: List<Gag>, taken: List<Taken> = [] }
@@ -38,12 +41,23 @@ pub fn Frame.next_owed(self) -> Int? { @gags.first_where(gag => @time < gag.thro
 // The seconds since a moment in the film, which are negative if it's still to come.
 pub fn Frame.since(self, moment: Int) -> F64 { F64(@time - moment) / 1000.0 }
 
-// Whether a precaution is in place, and nothing has yet set off to use it up.
+// Whether a precaution is waiting for something to use it up, or has yet to leave the stage after
+// being called off.
 pub fn Frame.has(self, precaution: Precaution) -> Bool {
   precaution.is_in_place(@taken, @gags, @time)
+    or (@latest(precaution)?.called_off is some(time) and @time < time + leaving_time)
 }
 
 // The seconds since a precaution was last taken.
 pub fn Frame.since_taken(self, precaution: Precaution) -> F64 {
-  @since(@taken.last_where(one => one.precaution == precaution)?.time else panic("it never was"))
+  @since(@latest(precaution)?.time else panic("it never was"))
+}
+
+// The seconds since it was then called off, which stay far below 0 if it hasn't been.
+pub fn Frame.since_called_off(self, precaution: Precaution) -> F64 {
+  if @latest(precaution)?.called_off is some(time) { @since(time) } else { -100.0 }
+}
+
+fn Frame.latest(self, precaution: Precaution) -> Taken? {
+  @taken.last_where(one => one.precaution == precaution)
 }

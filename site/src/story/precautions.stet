@@ -1,6 +1,6 @@
 // What the viewer can do to stop a throw, and which accident each attempt becomes part of.
 import ./cast { Rig, Runner }
-import ./gag { Gag, errand_time }
+import ./gag { Gag, Help, errand_time }
 
 // Debris has no home to be tied at.
 pub type Tieable = Runner where it != :debris
@@ -13,8 +13,17 @@ pub const all_precautions: List<Precaution> = [
   :sentry(:cannon),
 ]
 
-// A precaution, and when in the film it was taken.
-pub data Taken { precaution: Precaution, time: Int }
+// For this long after a precaution is taken or called off, asking for it again does nothing.
+pub const double_click_time = 500
+
+// A precaution, when in the film it was taken, and when it was called off if it has been.
+pub data Taken { precaution: Precaution, time: Int, called_off: Int? = none }
+
+// Whether it hasn't been called off, and nothing that it's in the way of has bolted by `time`.
+pub fn Taken.is_waiting(self, gags: [Gag], time: Int) -> Bool {
+  @called_off is none
+    and not gags.any(gag => @precaution.is_in_way_of(gag) and @time < gag.bolted() <= time)
+}
 
 // Whether it's at this accident's runner or rig.
 pub fn Precaution.is_in_way_of(self, gag: Gag) -> Bool {
@@ -28,10 +37,22 @@ pub spec fn Precaution.has_part_in(self, gag: Gag) -> Bool {
   @is_in_way_of(gag) and if self is :stake(_) { gag.help.has_stake } else { gag.help.has_sentry }
 }
 
-// Gives it a part in an accident that it's in the way of.
-pub fn Precaution.added_to(self, take gag: Gag) -> Gag {
-  if self is :stake(_) { gag.help.has_stake = true } else { gag.help.has_sentry = true }
-  gag
+// Gives it a part in the help for an accident that it's in the way of, or takes that away.
+pub fn Precaution.set_in(self, take help: Help, has_part: Bool) -> Help {
+  if self is :stake(_) { help.has_stake = has_part } else { help.has_sentry = has_part }
+  help
+}
+
+// The position of the next accident that it's in the way of, of those that haven't bolted.
+pub fn Precaution.next_user(self, gags: [Gag], time: Int) -> Size? {
+  gags.find_where(gag => @is_in_way_of(gag) and time < gag.bolted())
+}
+
+// Whether it has only just been taken or called off.
+pub fn Precaution.is_too_soon(self, taken: [Taken], time: Int) -> Bool {
+  taken.any(
+    one => one.precaution == self and time < (one.called_off else one.time) + double_click_time
+  )
 }
 
 // Whether its runner is away from home, or its rig is under attack or yet to be put right.
@@ -42,22 +63,27 @@ pub fn Precaution.is_too_late(self, gags: [Gag], time: Int) -> Bool {
   })
 }
 
-// Whether it has been taken, and nothing that it's in the way of has bolted from then to `time`.
+// Whether it has been taken, and is still waiting at `time`.
 pub fn Precaution.is_in_place(self, taken: [Taken], gags: [Gag], time: Int) -> Bool {
-  taken.any(
-    one => one.precaution == self
-      and not gags.any(gag => @is_in_way_of(gag) and one.time < gag.bolted() <= time)
-  )
+  taken.any(one => one.precaution == self and one.is_waiting(gags, time))
 }
 
-// Whether it's in the way of the gag at `i`, and was taken before that bolted but too late for any
-// earlier gag.
+// Whether it's in the way of the gag at `i`, was taken before that bolted but too late for any
+// earlier gag, and hasn't been called off.
 pub spec fn Precaution.waits_for(self, taken: [Taken], gags: [Gag], i: Int) -> Bool {
   @is_in_way_of(gags[i]) and any one in taken {
     one.precaution == self
+      and one.called_off is none
       and one.time < gags[i].bolted()
       and every j in 0..i { not @is_in_way_of(gags[j]) or gags[j].bolted() <= one.time }
   }
+}
+
+// Whether the gag at `i` is the first that it's in the way of, of those that bolt after `time`.
+pub spec fn Precaution.is_next_for(self, gags: [Gag], i: Int, time: Int) -> Bool {
+  @is_in_way_of(gags[i])
+    and time < gags[i].bolted()
+    and every j in 0..i { not @is_in_way_of(gags[j]) or gags[j].bolted() <= time }
 }
 
 // Putting off accidents that haven't bolted changes nothing that waits for them, so the only news
@@ -71,6 +97,7 @@ pub proof fn still_waits(
   i: Size,
 ) {
   require i < before.size == after.size and every one in taken { one.time <= new.time }
+  require new.called_off is none
   require every j, was in before {
     after[j].cause == was.cause
       and after[j].rig == was.rig

@@ -8,8 +8,8 @@ import ./gag { Gag }
 pub type Projector {
   pub readonly reel: Reel,
 
-  // A precaution rebooks accidents that earlier frames were waiting for. So the reel is kept as it
-  // stood before each one, and those frames are shown from that.
+  // Taking a precaution or calling it off rebooks accidents that earlier frames were waiting for.
+  // So the reel is kept as it stood each time, and those frames are shown from that.
   earlier_reels: List<Reel> = [],
 
   pub readonly time: Int,
@@ -78,17 +78,20 @@ pub fn Projector.flatten(edit self, victim: Citizen) {
 }
 
 // Like a click on Monday, it's judged at the end of the film.
-pub fn Projector.take_precaution(edit self, precaution: Precaution) -> Outcome {
+pub fn Projector.ask_for(edit self, precaution: Precaution) -> Outcome {
   claim @is_running() and @time == @reel.length == old @reel.length
-  claim (result == :too_late) == precaution.is_too_late(old @reel.gags, @time)
-  claim result != :in_place or precaution.is_in_place(old @reel.taken, old @reel.gags, @time)
+  claim (result == :too_soon) == precaution.is_too_soon(old @reel.taken, @time)
+  claim result == :too_soon
+    or (result == :too_late) == precaution.is_too_late(old @reel.gags, @time)
+  claim result != :called_off or precaution.is_in_place(old @reel.taken, old @reel.gags, @time)
+  claim result != :called_off or not precaution.is_in_place(@reel.taken, @reel.gags, @time)
   claim result != :taken or @reel.taken == old @reel.taken + [Taken { precaution, time: @time }]
   claim every time in 0..=@reel.length { @frame(time) == (old self).frame(time) }
 
   @run_from_end()
   before = @reel
-  outcome = @reel.take_precaution(precaution)
-  if outcome == :taken { @earlier_reels.push(before) }
+  outcome = @reel.ask_for(precaution)
+  if outcome is :taken | :called_off { @earlier_reels.push(before) }
   outcome
 }
 

@@ -64,8 +64,8 @@ pub type Reel {
     }
   }
   // Nothing gets past a precaution, and none comes from nowhere. An accident uses just those that
-  // are waiting for it when it bolts.
-  claim every one in @taken { one.time <= @length }
+  // are waiting for it when it bolts, and so none that has been called off.
+  claim every one in @taken { one.time <= (one.called_off else one.time) <= @length }
   claim every i, gag in @gags {
     every precaution: Precaution {
       precaution.has_part_in(gag) == precaution.waits_for(@taken, @gags, i)
@@ -129,79 +129,86 @@ pub fn Reel.flatten(edit self, victim: Citizen) {
   @gags.push(plot.with_help(@gags, plot.next_gag(@gags, victim, strolled, @length), @taken))
 }
 
-pub type Outcome = taken | in_place | too_late
+pub type Outcome = taken | called_off | too_soon | too_late
 
-// Takes a precaution at the end of the film, and rebooks the accidents that it puts off.
-pub fn Reel.take_precaution(edit self, precaution: Precaution) -> Outcome {
+// Takes a precaution at the end of the film, or calls it off if it's in place.
+pub fn Reel.ask_for(edit self, precaution: Precaution) -> Outcome {
   claim @length == old @length and @gags.size == old @gags.size
-  claim (result == :too_late) == precaution.is_too_late(old @gags, @length)
-  claim if result == :taken {
-    @taken == old @taken + [Taken { precaution, time: @length }]
-  } else {
-    identical(self, old self)
+  claim (result == :too_soon) == any one in old @taken {
+    one.precaution == precaution
+      and (@length < one.time + 500 or (one.called_off is some(time) and @length < time + 500))
   }
 
-  claim (result == :in_place)
-    == (result != :too_late and precaution.is_in_place(old @taken, old @gags, @length))
+  claim result == :too_soon or (result == :too_late) == precaution.is_too_late(old @gags, @length)
+  claim if result is :too_soon | :too_late {
+    identical(self, old self)
+  } else {
+    (result == :called_off) == precaution.is_in_place(old @taken, old @gags, @length)
+      and (result == :taken) == precaution.is_in_place(@taken, @gags, @length)
+  }
 
-  // Nobody is saved. Every prop keeps its victim, its spot, its rig and its cause, and is thrown at
-  // most a second later.
+  claim result != :taken or @taken == old @taken + [Taken { precaution, time: @length }]
+
+  // Nobody is saved. Every prop keeps its victim, its spot, its rig and its cause. It's thrown at
+  // most a second later for a precaution that's taken, or sooner for one that's called off.
   claim every i, was in old @gags {
     spec gag = @gags[i]
     gag == Gag { ..was, help: gag.help, excuse: gag.excuse, found: gag.found, sparked: gag.sparked }
-      and was.thrown() <= gag.thrown() <= was.thrown() + 1000
+      and if result == :taken {
+        was.thrown() <= gag.thrown() <= was.thrown() + 1000
+      } else {
+        was.thrown() - 1000 <= gag.thrown() <= was.thrown()
+      }
   }
 
-  // It has a part in the next accident that it's in the way of, and in no other.
+  // It gains or loses a part in the next accident that it's in the way of, and in no other. That
+  // one's throw moves by just a second.
   claim every i, was in old @gags {
-    spec is_next = result == :taken
-      and precaution.is_in_way_of(was)
-      and @length < was.bolted()
-      and every j in 0..i {
-        not precaution.is_in_way_of(old @gags[j]) or old @gags[j].bolted() <= @length
-      }
+    if result is :taken | :called_off and precaution.is_next_for(old @gags, i, @length) {
+      @gags[i].help == precaution.set_in(was.help, result == :taken)
+        and @gags[i].thrown() == was.thrown() + if result == :taken { 1000 } else { -1000 }
+    } else {
+      @gags[i].help == was.help
+    }
+  }
 
-    @gags[i].help == if is_next { precaution.added_to(was).help } else { was.help }
+  // Nothing that has happened is rebooked, and nothing is rebooked to have happened already.
+  claim every i, was in old @gags {
+    (min(was.found, @gags[i].found) > @length or @gags[i].found == was.found)
+      and (min(was.sparked, @gags[i].sparked) > @length or @gags[i].sparked == was.sparked)
+      and (min(was.bolted(), @gags[i].bolted()) > @length or @gags[i] == was)
   }
 
   // An accident waits only for the throw before it, and a prop only for its rig.
-  claim every i, was in old @gags {
+  claim result != :taken or every i, was in old @gags {
     @gags[i].sparked == if i == 0 { was.sparked } else { max(was.sparked, @gags[i - 1].thrown()) }
+      and plot.waits_for_its_rig(@gags, i, was.found)
   }
 
-  claim every i, was in old @gags { plot.waits_for_its_rig(@gags, i, was.found) }
+  // No accident that's still to bolt has one that has been called off.
+  claim result != :called_off
+    or every gag in @gags { gag.bolted() <= @length or not precaution.has_part_in(gag) }
 
-  // Nothing that has happened is rebooked.
-  claim every i, was in old @gags {
-    (was.found > @length or @gags[i].found == was.found)
-      and (was.sparked > @length or @gags[i].sparked == was.sparked)
-      and (was.bolted() > @length or @gags[i] == was)
-  }
-
+  if precaution.is_too_soon(@taken, @length) { return :too_soon }
   if precaution.is_too_late(@gags, @length) { return :too_late }
-  if precaution.is_in_place(@taken, @gags, @length) { return :in_place }
 
-  @taken.push(Taken { precaution, time: @length })
-  user = @gags.find_where(gag => precaution.is_in_way_of(gag) and @length < gag.bolted())
-    else return :taken
-  @gags = plot.rebook(@gags, user, precaution.added_to(@gags[user]).help)
-  proof rigs_are_rested(@gags)
-  prove every i in 0..@gags.size {
-    every other: Precaution {
-      other.has_part_in(@gags[i]) == other.waits_for(@taken, @gags, i)
+  is_taken = not precaution.is_in_place(@taken, @gags, @length)
+  if is_taken {
+    @taken.push(Taken { precaution, time: @length })
+  } else {
+    for edit one in @taken {
+      if one.precaution == precaution and one.is_waiting(@gags, @length) {
+        one.called_off = @length
+      }
     }
-  } by {
-    precautions.still_waits(
-      old @taken,
-      Taken { precaution, time: @length },
-      old @gags,
-      @gags,
-      other,
-      i,
-    )
   }
 
-  :taken
+  if precaution.next_user(@gags, @length) is some(user) {
+    @gags = plot.rebook(@gags, user, precaution.set_in(@gags[user].help, is_taken))
+    proof rigs_are_rested(@gags)
+  }
+
+  if is_taken { :taken } else { :called_off }
 }
 
 // A rig sits out two accidents or more, so a prop that has had to wait for it is still in on time.

@@ -57,7 +57,7 @@ pub fn tangle() -> Reel { shoot_evenly(21, 300) }
 pub fn press(edit reel: Reel, time: Int, key: u8) {
   reel.extend_to(time)
   if "789BHTN".bytes.find(key) is some(i) {
-    _ = reel.take_precaution(all_precautions[i])
+    _ = reel.ask_for(all_precautions[i])
   } else {
     reel.flatten(Citizen.all[key - '1'])
   }
@@ -93,8 +93,8 @@ pub fn shoot_helped(count: Int, gap: Int, help: Help) -> Reel {
     if reel.gags.get(helped) is some(gag) and (reel.gags.size == count or gag.sparked <= click) {
       reel.extend_to(gag.bolted() - 250)
       runner = gag.cause.runner
-      if help.has_stake and runner != :debris { _ = reel.take_precaution(:stake(runner)) }
-      if help.has_sentry { _ = reel.take_precaution(:sentry(gag.rig)) }
+      if help.has_stake and runner != :debris { _ = reel.ask_for(:stake(runner)) }
+      if help.has_sentry { _ = reel.ask_for(:sentry(gag.rig)) }
       helped += 1
     } else {
       reel.extend_to(click)
