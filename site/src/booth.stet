@@ -15,7 +15,11 @@ pub fn flatten(victim: Citizen) { @film.flatten(victim) }
 
 pub fn ask_for(precaution: Precaution) {
   @has_tried_precaution = true
-  if @film.ask_for(precaution) == :too_late { toasts.show("Too late!", duration: 2s) }
+  match @film.ask_for(precaution) {
+    :called_off => toasts.show("Called off!", duration: 2s)
+    :too_late => toasts.show("Too late!", duration: 2s)
+    :taken | :too_soon => {}
+  }
 }
 
 pub fn run(elapsed: Int) { @film.run(elapsed) }

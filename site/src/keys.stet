@@ -83,6 +83,11 @@ pub view Help() {
         "something sets off for it until it has been put right."
       </p>
       <p>
+        "To call off a stake or a sentry, click it or press its key again, and Tuesday gets its second "
+        "back. When it would be too late to take it, it’s too late to call it off. Asking twice within "
+        "half a second counts as asking once."
+      </p>
+      <p>
         "Drag the picture to circle the stage, and scroll or pinch to move closer. Turn the crank "
         "counterclockwise to run the film back. A click during a replay cuts to the end of the film."
       </p>

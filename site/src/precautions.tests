@@ -1,4 +1,4 @@
-// Taking precautions, on the page.
+// Taking precautions and calling them off, on the page.
 import test_tabs { BrowserTab, css, role, wait }
 import ./solid/geometry { Point, up }
 import ./stage/journey
@@ -45,6 +45,20 @@ fn pixel_of(tab: BrowserTab, spot: Point) -> (F64, F64) {
   box = tab.bounding_box(canvas)
   pixel = Viewpoint {}.camera(box.width, box.height).project(spot)
   (pixel.x, pixel.y)
+}
+
+fn tap(tab: BrowserTab, spot: Point) {
+  (x, y) = pixel_of(tab, spot)
+  tab.finger_down(canvas, x, y)
+  tab.finger_up()
+}
+
+// Checks that the last throw that's owed is made at just this time, and returns the account then.
+fn account_at_throw(tab: BrowserTab, time: Int) -> Text {
+  stop_at(tab, time - 1)
+  expect account(tab).starts_with("Tuesday owes 1 throw.")
+  stop_at(tab, time)
+  account(tab)
 }
 
 const goat = (runners.home_of(:goat) else panic("the goat has a home")) + up(0.8)
@@ -180,6 +194,74 @@ test "just before the goat bolts, there's still time" {
   expect account(tab) == "Tuesday owes nothing. You’ve bought 2 seconds."
 }
 
+test "a second 7 or a second tap on the goat calls off its stake, which buys nothing" {
+  set_time_limit(120s)
+  tab = open_theater()
+  width = each(1280, 390)
+  tab.resize(width, 800)
+  press_all(tab, "1")
+  for time in [12, 18] {
+    play_to(tab, time)
+    expect not tab.is_visible("Called off!")
+    if width == 390 { tap(tab, goat) } else { tab.press("7") }
+  }
+
+  expect tab.is_visible("Called off!")
+  expect tab.has_text(css("[aria-live]:has(.toast)"), "Called off!")
+  expect account_at_throw(tab, 106) == "Tuesday owes nothing."
+  expect culprits(tab, 1) == "Thrown by a sneeze, a goat, a bench and two aldermen"
+  stop_at(tab, 114)
+  expect tab.is_visible("“That goat does not speak for the government!”")
+}
+
+test "when the stake is called off, only the sentry is blamed" {
+  set_time_limit(120s)
+  tab = open_theater()
+  press_all(tab, "17b7")
+  expect account_at_throw(tab, 116) == "Tuesday owes nothing. You’ve bought 1 second."
+  expect culprits(tab, 1) == "Thrown by a sneeze, a goat, your sentry, a bench and two aldermen"
+}
+
+test "a second 7 within half a second does nothing, and gets no notice" {
+  set_time_limit(120s)
+  tab = open_theater()
+  press_all(tab, "1")
+  for time in [30, 32] {
+    play_to(tab, time)
+    tab.press("7")
+  }
+
+  expect tab.count(css(".toast")) == 0
+  expect account_at_throw(tab, 116) == "Tuesday owes nothing. You’ve bought 1 second."
+}
+
+test "a stake and a sentry can be called off at 0:07.0, but at 0:08.0 it's too late" {
+  set_time_limit(120s)
+  tab = open_theater()
+  (time, notice, thrown, bought) =
+    each((70, "Called off!", 106, ""), (80, "Too late!", 126, " You’ve bought 2 seconds."))
+
+  press_all(tab, "17b")
+  stop_at(tab, time)
+  for i, key in ["7", "b"] {
+    tab.press(key)
+    expect tab.is_visible(notice) and tab.count(css(".toast")) == i + 1 and tab.is_visible("Pause")
+  }
+
+  expect account_at_throw(tab, thrown) == "Tuesday owes nothing.{bought}"
+}
+
+test "in a tangle whose stake is called off, only the sentry's ticket blames the viewer" {
+  set_time_limit(120s)
+  tab = open_theater()
+  press_all(tab, "12347t")
+  stop_at(tab, 60)
+  tab.press("7")
+  expect account_at_throw(tab, 230) == "Tuesday owes nothing. You’ve bought 1 second."
+  expect [1, 2, 3, 4].filter(number => culprits(tab, number).contains("your")) == [3]
+  expect culprits(tab, 3) == "Thrown by a flying paint pot, your sentry, a peg and a bent palm"
+}
+
 test "the page invites a precaution while a throw is owed, until one has been tried" {
   set_time_limit(120s)
   tab = open_theater()
@@ -235,13 +317,14 @@ test "the seconds and the wordiest ticket fit on a phone, and don't move the pic
   expect bought.x + bought.width <= screen.width
 }
 
-test "help explains stakes, sentries and hoops that are put away, and lists the keys" {
+test "help explains stakes, sentries, calling off and hoops that are put away, and lists the keys" {
   set_time_limit(120s)
   tab = open_theater()
   tab.click("Help")
   for words in [
     "tie it to a stake",
     "post a sentry",
+    "To call off a stake or a sentry",
     "put away after three seconds",
     "Guard the palm",
   ] {
