@@ -14,7 +14,7 @@ import ./stage/runners
 import ./stage/sentries
 import ./story/cast { Citizen, Rig }
 import ./story/frame { Frame }
-import ./story/precautions { Precaution, all_precautions }
+import ./story/precautions { Precaution, all_precautions, double_click_time }
 
 // A click may miss by this many pixels, or by this many of the stage's units if that's more.
 const finger_reach = 18.0
@@ -41,6 +41,15 @@ pub fn target_at(frame: Frame, camera: Camera, pixel: Pixel) -> Target? {
   }
 
   nearest
+}
+
+// A click on a precaution, the frame that it was aimed at, and when in the film it was judged.
+pub data FirstClick { precaution: Precaution, frame: Frame, time: Int }
+
+// Whether a click at `time` makes it a double click. What it called off may have gone by then, or
+// the film been cut, so both are aimed at the same frame.
+pub fn FirstClick.is_doubled(self, time: Int, camera: Camera, pixel: Pixel) -> Bool {
+  time < @time + double_click_time and target_at(@frame, camera, pixel) == :precaution(@precaution)
 }
 
 fn parts_from_back(frame: Frame, camera: Camera) -> List<Part> {
@@ -107,7 +116,7 @@ fn shape_for(frame: Frame, precaution: Precaution) -> Scene {
   scene
 }
 
-// Picks out what a click would flatten, tie or guard.
+// Picks out what a click would flatten, tie, guard or call off.
 pub fn add_spotlight(edit scene: Scene, frame: Frame, target: Target) {
   center = match target {
     :victim(citizen) => monday.position_of(frame, citizen)

@@ -6,7 +6,7 @@ import ./stage/audience { arm_of, nearest, sighting_of, spot, thing_called }
 import ./stage/scenery
 import ./stage/stage
 import ./story/reel { Reel }
-import ./story/takes { Click, Move, shoot, shoot_evenly, shoot_keys, shoot_moves }
+import ./story/takes { Click, Move, shoot, shoot_evenly, shoot_keys, shoot_moves, shoot_presses }
 import ./viewpoint { Viewpoint }
 
 fn citizen_at(frame: Frame, camera: Camera, pixel: Pixel) -> Citizen? {
@@ -162,4 +162,14 @@ test "a click finds a runner or a catapult wherever it's the foremost thing pain
       expect target_at(frame, camera, pixel) == :precaution(precaution)
     }
   }
+}
+
+test "a second click is the first over again only on the same precaution, and for half a second" {
+  frame = shoot_presses("7").frame(1200)
+  camera = Viewpoint {}.camera(390, 513)
+  first = FirstClick { precaution: :stake(:goat), frame, time: 1200 }
+  goat = camera.project(runners.position_of(frame, :goat) + up(0.8))
+  barrel = camera.project(runners.position_of(frame, :barrel) + up(0.6))
+  expect first.is_doubled(1699, camera, goat) and not first.is_doubled(1700, camera, goat)
+  expect not first.is_doubled(1300, camera, barrel)
 }

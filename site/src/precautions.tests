@@ -1,11 +1,12 @@
 // Taking precautions and calling them off, on the page.
 import test_tabs { BrowserTab, css, role, wait }
+import ./aim
 import ./solid/geometry { Point, up }
 import ./stage/journey
 import ./stage/runners
 import ./stage/scenery { on_tuesday }
 import ./story/cast { Runner }
-import ./story/takes { shoot_evenly }
+import ./story/takes { shoot_evenly, shoot_presses }
 import ./theater { open_theater, play_to, tenths }
 import ./viewpoint { Viewpoint }
 
@@ -233,6 +234,32 @@ test "a second 7 within half a second does nothing, and gets no notice" {
 
   expect tab.count(css(".toast")) == 0
   expect account_at_throw(tab, 116) == "Tuesday owes nothing. You’ve bought 1 second."
+}
+
+test "a double tap counts once, though the first has cut the film and something else is there now" {
+  set_time_limit(120s)
+  tab = open_theater()
+  tab.resize(390, 800)
+  reel = shoot_presses("1")
+  running = runners.position_of(reel.frame(8800), :goat) + up(0.8)
+  box = tab.bounding_box(canvas)
+  camera = Viewpoint {}.camera(box.width, box.height)
+  expect [8800, 14_200].map(
+    time => aim.target_at(reel.frame(time), camera, camera.project(running))
+  ) == [some(:precaution(:stake(:goat))), some(:precaution(:sentry(:bench)))]
+
+  press_all(tab, "1")
+  for time in [140, 88] { stop_at(tab, time) }
+  tap(tab, running)
+  wait(200ms)
+  tap(tab, running)
+
+  // Only the one that's in place is called off by its key.
+  wait(600ms)
+  tab.press("b")
+  expect not tab.is_visible("Called off!")
+  tab.press("7")
+  expect tab.is_visible("Called off!")
 }
 
 test "a stake and a sentry can be called off at 0:07.0, but at 0:08.0 it's too late" {
