@@ -110,6 +110,42 @@ async function precautions() {
   return `${comparisons} frames were the same again`;
 }
 
+// The bench's sentry is called off as the film is shot, and the cannon's during a replay.
+async function callingOff() {
+  const end = 15_000;
+  const keys = { 600: "1", 1200: "b", 1800: "n", 5000: "b" };
+  await firstPicture();
+  for (let time = 0; time <= end; time += 200) {
+    await look();
+    if (keys[time]) press(keys[time]);
+    if (time < end) await tick(200);
+  }
+
+  const debts = [10_400, 10_600].map((time) => seen.get(time).debt).join(" ");
+  expect(debts === "Tuesday owes 1 throw. Tuesday owes nothing.", debts);
+
+  for (let time = end; time >= 4000; time -= 200) {
+    await crankTo(time);
+    await look();
+  }
+
+  press("n");
+  await tick(0);
+  expect(filmTime() === end, `the film cut to ${filmTime()} ms`);
+  expect(find(".toast").textContent.includes("Called off!"), find(".toast").textContent);
+  while (filmTime() < end + 600) {
+    await tick(200);
+    await look();
+  }
+
+  for (let time = end + 600; time >= 0; time -= 200) {
+    await crankTo(time);
+    await look();
+  }
+
+  return `${comparisons} frames were the same again`;
+}
+
 // Clicks have no limit, so this has more than anyone is likely to make.
 async function heap() {
   const moments = [2000, 11_000, 400_000, 790_000, 820_000];
@@ -130,4 +166,4 @@ async function heap() {
 }
 
 const helpers = readFileSync(new URL("browser/projectionist.js", import.meta.url), "utf8");
-await runInPage(helpers, [tangle, duchess, precautions, heap]);
+await runInPage(helpers, [tangle, duchess, precautions, callingOff, heap]);

@@ -1,5 +1,6 @@
 import ../story/cast { Cause }
 import ../story/gag { Help }
+import ../story/projector { Projector }
 import ../story/reel { Reel }
 import ../story/takes { helped_accidents, press, shoot_presses }
 import ./audience {
@@ -7,6 +8,7 @@ import ./audience {
   spot, stage_at, thing_called, touching, trigger_at,
 }
 import ./limelight
+import ./stage
 
 fn guarded(has_stake: Bool) -> Help { Help { has_stake, has_sentry: true } }
 
@@ -59,6 +61,28 @@ test "a sentry who's called off drops through a trapdoor within half a second, a
 
   press(edit reel, 1700, key[0])
   expect only(reel, :sentry, 1950).middle.y > 0.9
+}
+
+// The rigs that are seen to have a sentry.
+fn guarded_at(film: Projector, time: Int) -> List<Rig> {
+  seen = spot(stage.scene_of(film.frame(time)), :sentry)
+  Rig.all.filter(rig => seen.any(one => one.distance_to(rigs.site_of(rig).sentry) < 1.5))
+}
+
+test "a sentry who's called off is still in the frames that were shot, and leaves at their end" {
+  var film = Projector()
+  film.wind_to(600)
+  film.flatten(:mayor)
+  for (time, rig) in [(1200, Rig.bench), (1800, Rig.cannon), (5000, Rig.bench)] {
+    film.wind_to(time)
+    _ = film.ask_for(:sentry(rig))
+  }
+
+  for time in [15_000, 4000] { film.wind_to(time) }
+  expect film.ask_for(:sentry(:cannon)) == :called_off and film.time == 15_000
+  expect guarded_at(film, 4000) == [:bench, :cannon]
+  for time in [6000, 15_000] { expect guarded_at(film, time) == [:cannon] }
+  expect guarded_at(film, 15_500) == []
 }
 
 test "the reels that these tests watch have a sentry for every cause at every rig" {
