@@ -174,6 +174,21 @@ pub spec fn waits_for_its_rig(gags: [Gag], i: Int, due: Int) -> Bool {
     })
 }
 
+// If a prop's accident and any change at its rig are still to come, so is any change to its
+// finding.
+pub proof fn keeps_its_finding(before: [Gag], after: [Gag], i: Size, now: Int) {
+  require i < before.size == after.size and after[i].rig == before[i].rig
+  require waits_for_its_rig(before, i, min(before[i].found, before[i].ordered + grace_time))
+  require is_found_in_time(after, i, before[i]) and now + 3000 < after[i].sparked
+  require every j in 0..i {
+    after[j].rig == before[j].rig
+      and (after[j].cleared() == before[j].cleared()
+        or now < min(after[j].cleared(), before[j].cleared()))
+  }
+
+  claim after[i].found == before[i].found or now < min(after[i].found, before[i].found)
+}
+
 spec fn has_fresh_excuse(gags: [Gag], i: Int) -> Bool {
   gags[i].excuse.suits(gags[i].cause, gags[i].help) and every j in 0..i {
     if gags[j].excuse == gags[i].excuse { excuses.use_up(gags[j..i], gags[i].cause, gags[i].help) }

@@ -68,6 +68,14 @@ pub fn Precaution.is_in_place(self, taken: [Taken], gags: [Gag], time: Int) -> B
   taken.any(one => one.precaution == self and one.is_waiting(gags, time))
 }
 
+// Marks it as called off at `time`, if it's waiting. Any that were used stay as they are.
+pub fn Precaution.called_off_in(self, taken: [Taken], gags: [Gag], time: Int) -> List<Taken> {
+  taken.map(one => {
+    is_dropped = one.precaution == self and one.is_waiting(gags, time)
+    if is_dropped { Taken { ..one, called_off: time } } else { one }
+  })
+}
+
 // Whether it's in the way of the gag at `i`, was taken before that bolted but too late for any
 // earlier gag, and hasn't been called off.
 pub spec fn Precaution.waits_for(self, taken: [Taken], gags: [Gag], i: Int) -> Bool {
@@ -86,6 +94,19 @@ pub spec fn Precaution.is_next_for(self, gags: [Gag], i: Int, time: Int) -> Bool
     and every j in 0..i { not @is_in_way_of(gags[j]) or gags[j].bolted() <= time }
 }
 
+// They're the same accidents, and any that have moved have yet to bolt.
+spec fn are_rebooked(before: [Gag], after: [Gag], now: Int) -> Bool {
+  before.size == after.size and every j, was in before {
+    after[j].cause == was.cause
+      and after[j].rig == was.rig
+      and if was.bolted() <= now {
+        after[j].bolted() == was.bolted()
+      } else {
+        after[j].bolted() > now
+      }
+  }
+}
+
 // Putting off accidents that haven't bolted changes nothing that waits for them, so the only news
 // is the precaution that has just been taken.
 pub proof fn still_waits(
@@ -96,26 +117,34 @@ pub proof fn still_waits(
   precaution: Precaution,
   i: Size,
 ) {
-  require i < before.size == after.size and every one in taken { one.time <= new.time }
-  require new.called_off is none
-  require every j, was in before {
-    after[j].cause == was.cause
-      and after[j].rig == was.rig
-      and if was.bolted() <= new.time {
-        after[j].bolted() == was.bolted()
-      } else {
-        after[j].bolted() > new.time
-      }
-  }
+  require i < before.size and are_rebooked(before, after, new.time)
+  require new.called_off is none and every one in taken { one.time <= new.time }
 
-  spec is_next = precaution.is_in_way_of(before[i])
-    and new.time < before[i].bolted()
-    and every j in 0..i {
-      not precaution.is_in_way_of(before[j]) or before[j].bolted() <= new.time
-    }
-
+  spec is_next = precaution.is_next_for(before, i, new.time)
   claim precaution.waits_for(taken + [new], after, i)
     == (precaution.waits_for(taken, before, i) or (precaution == new.precaution and is_next))
 
   prove precaution.waits_for(taken, after, i) == precaution.waits_for(taken, before, i)
+}
+
+// Nor does bringing them forward, so the only news is the precaution that has been `dropped`.
+pub proof fn waits_no_more(
+  taken: [Taken],
+  dropped: Precaution,
+  now: Int,
+  before: [Gag],
+  after: [Gag],
+  precaution: Precaution,
+  i: Size,
+) {
+  require i < before.size and are_rebooked(before, after, now)
+  require every one in taken { one.time <= now }
+  require every j in i..before.size { before[i].bolted() <= before[j].bolted() }
+
+  spec left = dropped.called_off_in(taken, before, now)
+  spec is_next = precaution.is_next_for(before, i, now)
+  claim precaution.waits_for(left, after, i)
+    == (precaution.waits_for(taken, before, i) and not (precaution == dropped and is_next))
+
+  prove precaution.waits_for(left, after, i) == precaution.waits_for(left, before, i)
 }

@@ -149,66 +149,147 @@ pub fn Reel.ask_for(edit self, precaution: Precaution) -> Outcome {
 
   claim result != :taken or @taken == old @taken + [Taken { precaution, time: @length }]
 
-  // Nobody is saved. Every prop keeps its victim, its spot, its rig and its cause. It's thrown at
-  // most a second later for a precaution that's taken, or sooner for one that's called off.
-  claim every i, was in old @gags {
-    spec gag = @gags[i]
-    gag == Gag { ..was, help: gag.help, excuse: gag.excuse, found: gag.found, sparked: gag.sparked }
-      and if result == :taken {
-        was.thrown() <= gag.thrown() <= was.thrown() + 1000
-      } else {
-        was.thrown() - 1000 <= gag.thrown() <= was.thrown()
-      }
+  // No other precaution comes or goes.
+  claim every other: Precaution {
+    other == precaution
+      or other.is_in_place(@taken, @gags, @length)
+        == other.is_in_place(old @taken, old @gags, @length)
   }
 
-  // It gains or loses a part in the next accident that it's in the way of, and in no other. That
-  // one's throw moves by just a second.
+  claim every i, was in old @gags { is_thrown_anyway(@gags[i], was) }
+  claim every i, was in old @gags { keeps_its_past(@gags[i], was, @length) }
+
+  if precaution.is_too_soon(@taken, @length) { return :too_soon }
+  if precaution.is_too_late(@gags, @length) { return :too_late }
+
+  if precaution.is_in_place(@taken, @gags, @length) {
+    @call_off(precaution)
+    :called_off
+  } else {
+    @take_precaution(precaution)
+    :taken
+  }
+}
+
+// Nobody is saved. The prop keeps its victim, its spot, its rig and its cause, and is thrown within
+// a second of when it `was` to be.
+spec fn is_thrown_anyway(gag: Gag, was: Gag) -> Bool {
+  gag == Gag { ..was, help: gag.help, excuse: gag.excuse, found: gag.found, sparked: gag.sparked }
+    and was.thrown() - 1000 <= gag.thrown() <= was.thrown() + 1000
+}
+
+// Nothing that has happened is rebooked, and nothing is rebooked to have happened already.
+spec fn keeps_its_past(gag: Gag, was: Gag, now: Int) -> Bool {
+  (gag.found == was.found or (now < was.found and now < gag.found))
+    and (gag.sparked == was.sparked or (now < was.sparked and now < gag.sparked))
+    and (gag == was or (now < was.bolted() and now < gag.bolted()))
+}
+
+// Takes a precaution, and rebooks the accidents that it puts off.
+fn Reel.take_precaution(edit self, precaution: Precaution) {
+  proved require not precaution.is_in_place(@taken, @gags, @length)
+  claim @length == old @length and @gags.size == old @gags.size
+  claim @taken == old @taken + [Taken { precaution, time: @length }]
   claim every i, was in old @gags {
-    if result is :taken | :called_off and precaution.is_next_for(old @gags, i, @length) {
-      @gags[i].help == precaution.set_in(was.help, result == :taken)
-        and @gags[i].thrown() == was.thrown() + if result == :taken { 1000 } else { -1000 }
+    is_thrown_anyway(@gags[i], was) and was.thrown() <= @gags[i].thrown()
+  }
+
+  // It has a part in the next accident that it's in the way of, and in no other.
+  claim every i, was in old @gags {
+    spec is_next = precaution.is_next_for(old @gags, i, @length)
+    @gags[i].help == if is_next { precaution.set_in(was.help, true) } else { was.help }
+  }
+
+  // An accident waits only for the throw before it, and a prop only for its rig.
+  claim every i, was in old @gags {
+    @gags[i].sparked == if i == 0 { was.sparked } else { max(was.sparked, @gags[i - 1].thrown()) }
+  }
+
+  claim every i, was in old @gags { plot.waits_for_its_rig(@gags, i, was.found) }
+  claim every i, was in old @gags { keeps_its_past(@gags[i], was, @length) }
+
+  @taken.push(Taken { precaution, time: @length })
+  user = precaution.next_user(@gags, @length) else return
+  @gags = plot.rebook(@gags, user, precaution.set_in(@gags[user].help, true))
+  proof rigs_are_rested(@gags)
+  prove every i in 0..@gags.size {
+    every other: Precaution {
+      other.has_part_in(@gags[i]) == other.waits_for(@taken, @gags, i)
+    }
+  } by {
+    precautions.still_waits(
+      old @taken,
+      Taken { precaution, time: @length },
+      old @gags,
+      @gags,
+      other,
+      i,
+    )
+  }
+}
+
+// Calls off a precaution, and rebooks the accidents that it would have put off.
+fn Reel.call_off(edit self, precaution: Precaution) {
+  proved require precaution.is_in_place(@taken, @gags, @length)
+  claim @length == old @length and @gags.size == old @gags.size
+  claim @taken == precaution.called_off_in(old @taken, old @gags, @length)
+  claim not precaution.is_in_place(@taken, @gags, @length)
+  claim every i, was in old @gags {
+    is_thrown_anyway(@gags[i], was) and @gags[i].thrown() <= was.thrown()
+  }
+
+  // The accident that would have used it throws a second sooner, and no other loses any help.
+  claim every i, was in old @gags {
+    if precaution.is_next_for(old @gags, i, @length) {
+      @gags[i].help == precaution.set_in(was.help, false)
+        and @gags[i].thrown() == was.thrown() - 1000
     } else {
       @gags[i].help == was.help
     }
   }
 
-  // Nothing that has happened is rebooked, and nothing is rebooked to have happened already.
-  claim every i, was in old @gags {
-    (min(was.found, @gags[i].found) > @length or @gags[i].found == was.found)
-      and (min(was.sparked, @gags[i].sparked) > @length or @gags[i].sparked == was.sparked)
-      and (min(was.bolted(), @gags[i].bolted()) > @length or @gags[i] == was)
-  }
+  // Nothing that's still to come is blamed on it.
+  claim every gag in @gags { gag.bolted() <= @length or not precaution.has_part_in(gag) }
+  claim every i, was in old @gags { keeps_its_past(@gags[i], was, @length) }
 
-  // An accident waits only for the throw before it, and a prop only for its rig.
-  claim result != :taken or every i, was in old @gags {
-    @gags[i].sparked == if i == 0 { was.sparked } else { max(was.sparked, @gags[i - 1].thrown()) }
-      and plot.waits_for_its_rig(@gags, i, was.found)
-  }
-
-  // No accident that's still to bolt has one that has been called off.
-  claim result != :called_off
-    or every gag in @gags { gag.bolted() <= @length or not precaution.has_part_in(gag) }
-
-  if precaution.is_too_soon(@taken, @length) { return :too_soon }
-  if precaution.is_too_late(@gags, @length) { return :too_late }
-
-  is_taken = not precaution.is_in_place(@taken, @gags, @length)
-  if is_taken {
-    @taken.push(Taken { precaution, time: @length })
-  } else {
-    for edit one in @taken {
-      if one.precaution == precaution and one.is_waiting(@gags, @length) {
-        one.called_off = @length
+  @taken = precaution.called_off_in(@taken, @gags, @length)
+  user = precaution.next_user(@gags, @length) else {
+    prove every i in 0..@gags.size {
+      every other: Precaution {
+        other.has_part_in(@gags[i]) == other.waits_for(@taken, @gags, i)
       }
+    } by {
+      precautions.waits_no_more(old @taken, precaution, @length, old @gags, @gags, other, i)
     }
+
+    return
   }
 
-  if precaution.next_user(@gags, @length) is some(user) {
-    @gags = plot.rebook(@gags, user, precaution.set_in(@gags[user].help, is_taken))
-    proof rigs_are_rested(@gags)
+  prove precaution.has_part_in(@gags[user])
+  @gags = plot.rebook(@gags, user, precaution.set_in(@gags[user].help, false))
+  proof rigs_are_rested(@gags)
+  prove every i in user..@gags.size {
+    @length + 3000 < min(@gags[i].thrown(), (old @gags)[i].thrown())
   }
 
-  if is_taken { :taken } else { :called_off }
+  prove every i in user + 1..@gags.size {
+    @length + 3000 < min(@gags[i].sparked, (old @gags)[i].sparked)
+  }
+
+  prove every i in user + 1..@gags.size {
+    @gags[i].found == (old @gags)[i].found or @length < min(@gags[i].found, (old @gags)[i].found)
+  } by {
+    plot.keeps_its_finding(old @gags, @gags, i, @length)
+  }
+
+  prove every i, was in old @gags { keeps_its_past(@gags[i], was, @length) }
+  prove every i in 0..@gags.size {
+    every other: Precaution {
+      other.has_part_in(@gags[i]) == other.waits_for(@taken, @gags, i)
+    }
+  } by {
+    precautions.waits_no_more(old @taken, precaution, @length, old @gags, @gags, other, i)
+  }
 }
 
 // A rig sits out two accidents or more, so a prop that has had to wait for it is still in on time.
