@@ -189,6 +189,24 @@ pub proof fn keeps_its_finding(before: [Gag], after: [Gag], i: Size, now: Int) {
   claim after[i].found == before[i].found or now < min(after[i].found, before[i].found)
 }
 
+// If nothing has come forward, a prop is found when it was to be, or else when its rig is free.
+pub proof fn are_found_no_sooner(before: [Gag], after: [Gag], from: Size) {
+  require from < before.size == after.size
+  require every i, was in before {
+    waits_for_its_rig(before, i, min(was.found, was.ordered + grace_time))
+  }
+
+  require every i, was in before {
+    after[i].rig == was.rig
+      and was.cleared() <= after[i].cleared()
+      and was.stowed() <= after[i].bolted() + run_time
+  }
+
+  require every i in 0..from { after[i] == before[i] } and after[from].found == before[from].found
+  require every i in from + 1..after.size { is_found_in_time(after, i, before[i]) }
+  claim every i, was in before { waits_for_its_rig(after, i, was.found) }
+}
+
 spec fn has_fresh_excuse(gags: [Gag], i: Int) -> Bool {
   gags[i].excuse.suits(gags[i].cause, gags[i].help) and every j in 0..i {
     if gags[j].excuse == gags[i].excuse { excuses.use_up(gags[j..i], gags[i].cause, gags[i].help) }

@@ -145,6 +145,4 @@ pub proof fn waits_no_more(
   spec is_next = precaution.is_next_for(before, i, now)
   claim precaution.waits_for(left, after, i)
     == (precaution.waits_for(taken, before, i) and not (precaution == dropped and is_next))
-
-  prove precaution.waits_for(left, after, i) == precaution.waits_for(left, before, i)
 }

@@ -212,6 +212,7 @@ fn Reel.take_precaution(edit self, precaution: Precaution) {
   user = precaution.next_user(@gags, @length) else return
   @gags = plot.rebook(@gags, user, precaution.set_in(@gags[user].help, true))
   proof rigs_are_rested(@gags)
+  proof plot.are_found_no_sooner(old @gags, @gags, user)
   prove every i in 0..@gags.size {
     every other: Precaution {
       other.has_part_in(@gags[i]) == other.waits_for(@taken, @gags, i)
