@@ -35,15 +35,19 @@ The proofs cover the reel, which says what happens and when, the projector that 
 - Tested, from any side and in any tangle: whatever makes contact shows as it does, if only as a double exposure through what's in front. The thing that it hits can still cover it, and so can the man whose boot or sneeze it is. From the blow on a trigger until the throw, the prop and each part of its catapult show too, though one part can be behind another or behind what has just hit it. Anything that's behind a banner shows between its letters.
 
 **Cranking backward and forward shows the same events.**
-- Proved: the frame on show has just the bookings that were made before its time, on the reel that it was shot on. Winding changes no frame, and neither a click nor a precaution changes one that has been shot. A picture sets the stage for its own frame, and gives that frame's time to the flicker.
+- Proved: the frame on show has just the bookings that were made before its time, on the reel that it was shot on. Winding changes no frame, and no click on Monday, precaution or calling off changes one that has been shot. A picture sets the stage for its own frame, and gives that frame's time to the flicker.
 - Checked by the compiler: painting uses only canvases, and so no clock or random numbers. That it keeps nothing from one picture to the next is only tested.
-- Tested on the built page: every pixel, the title card, the counts of throws and seconds, and the marked ticket are the same again at 180 moments of a tangle of six props, flicker and all, when it's cranked back and when it's replayed. So they are after 30 leaps, at eight moments of a heap of four, at 126 moments of a film with a stake and a sentry, and at five moments of a film with 200 props.
+- Tested on the built page: every pixel, the title card, the counts of throws and seconds, and the marked ticket are the same again at 180 moments of a tangle of six props, flicker and all, when it's cranked back and when it's replayed. So they are after 30 leaps, at eight moments of a heap of four, at 126 moments of a film with a stake and a sentry, at 79 of one in which two sentries are called off, and at five moments of a film with 200 props.
 
 **No precaution saves anyone, and nothing gets past one.**
-- Proved of taking one: every prop keeps its victim, its spot, its catapult and its cause, and is thrown no sooner and at most a second later. An accident waits only for the throw before it, and a prop only for its catapult. No moment that has passed is moved, and an accident whose runner has bolted doesn't change at all. A try that's too late, or that asks again, changes no booking. The film is left running from its end.
-- Proved of the reel: an accident uses just the precautions in its way that were taken before it bolted, and that no earlier one used. Each puts off the blow and the throw by exactly a second, and there are at most two.
-- Tested against a model that books nothing ahead: which tries are too late or add nothing, and when every throw is made. The count of seconds, the ticket's words, the arcs and the hoops are only tested too.
+- Proved of taking one: every prop keeps its victim, its spot, its catapult and its cause, and is thrown no sooner and at most a second later. An accident waits only for the throw before it, and a prop only for its catapult. No moment that has passed is moved, and an accident whose runner has bolted doesn't change at all.
+- Proved of calling one off: every prop keeps its victim, its spot, its catapult and its cause, and is thrown no later and at most a second sooner. The accident that would have used it throws just a second sooner, no other accident's help changes, and none that's still to bolt has it. No moment that has passed is moved, and none is moved into the past.
+- Proved of asking: an ask that's too late, or within half a second of taking that one or calling it off, changes nothing on the reel. Any other calls it off if it's in place, and takes it if it isn't. No other precaution comes or goes, and the film is left running from its end.
+- Proved of the reel: an accident begins at the throw before it, or 4.2 seconds after its click if that's later and no debris starts it. A prop is found within 1.2 seconds of its click, or else as soon as its catapult has been put right.
+- Proved of the reel: an accident uses just the precautions in its way that were taken before it bolted, that weren't called off, and that no earlier one used. Each puts off the blow and the throw by exactly a second, and there are at most two.
+- Tested against a model that books nothing ahead: which asks are too late, do nothing or call one off, and when every prop is found and thrown. The count of seconds, the ticket's words, the arcs and the hoops are only tested too.
 - Tested, in what the whole stage draws, for every cause at every catapult: a tied runner stays roped to its stake and gets nowhere near the trigger, and the stake flies to that. A runner, a stake or debris comes up against a sentry and goes back. At each catapult he falls on the trigger, gets up and leaves. The limelight is on each link.
+- Tested, in what the whole stage draws: each stake and sentry leaves within half a second of being called off, and can come back. Nothing on the stage jumps as one is taken or called off.
 - Tested, from any side: each of those links shows, though a runner can be behind its own stake. No prop, runner, stake or keeper goes through a sentry.
 
 **A tangle can be followed.**
@@ -86,6 +90,8 @@ Where the ticket was silent:
 
 - Later accidents keep their causes too. If debris would now strike a trigger before its prop had been put away, Tuesday finds that prop sooner, by under 0.6 seconds.
 - An ask within the half second gets no "Too late!", even if the runner has bolted since, and doesn't make the half second any longer. Like any other it starts the film from its end, or else on a paused film the half second would never be over.
+- Both halves of a double click are aimed at the frame that the first one saw. So the second can't find whatever is there once a sentry has dropped, or a replay has cut to its end.
+- Like "Too late!", "Called off!" stays for two seconds unless a newer notice replaces it, and is no part of the film.
 
 ## Following a tangle
 
@@ -101,7 +107,7 @@ Where the ticket was silent:
 ## Where the brief was silent
 
 - A reload begins a new film.
-- Clicks have no limit. With no GPU, a frame takes about 30 ms on an empty stage, 75 ms under 100 wrecks and 210 ms under 500. Each precaution keeps a copy of the bookings for the frames before it, which came to about 100 MB for 500 props and 290 precautions.
+- Clicks have no limit. With no GPU, a frame takes about 30 ms on an empty stage, 75 ms under 100 wrecks and 210 ms under 500. Taking a precaution or calling it off keeps a copy of the bookings for the frames before it. The page used about 100 MB with 500 props and 1,000 asks.
 - A click during a replay cuts to the end of the film, and lands there.
 - A click starts a film that's paused, or held by the crank. It may miss someone by a little, and the heap that's on them counts as them. A click with Ctrl or the right button is left to the browser.
 - Tuesday works through its debts in order. In a long queue, a hoop is put away after three seconds, until Tuesday finds its prop.
@@ -112,7 +118,7 @@ Where the ticket was silent:
 
 In site/src:
 
-- story/ has the rules and their claims, and the title cards' lines. Begin with gag.stet, plot.stet and reel.stet. precautions.stet says when one can be taken.
+- story/ has the rules and their claims, and the title cards' lines. Begin with gag.stet, plot.stet and reel.stet. precautions.stet says when one can be taken or called off.
 - stage/ turns a frame into polygons. Its rigs/ are the four catapults, heaps.stet piles up the wrecks, and stakes.stet and sentries.stet have the viewer's help.
 - solid/ has the geometry, the camera, the painter, the layout of the numbers, and the silhouettes that a click is aimed by.
 - The files at the top are the page. booth.stet holds the film, and picture.stet paints it.
