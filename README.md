@@ -19,42 +19,52 @@ It's written in Stet, whose pages are experimental. It has been tried only in Ch
 
 ## The rules that it keeps
 
-The proofs cover the reel, which says what happens and when, the projector that runs it, which bookings each part of the stage is told to draw, and the spacing of the numbers. Beyond that, shapes, positions and pixels are only tested, and so are the controls that work the projector. They say nothing about a call that panics. Indexes and overflow, as of the film's count of milliseconds, are checked at run time.
+The *reel* is the film's schedule. Each click on Monday adds a *booking* to it: who is hit, by what, and how and when that's thrown. The *projector* picks a frame from the reel, and the *stage* draws that frame. A *runner* is the goat, the barrel or the bucket, and it *bolts* when it sets off for a catapult's trigger.
+
+The proofs are mostly about the reel, and these gaps apply to every rule below:
+
+- That the film shows what's on the reel is only partly proved. It's only tested that a frame has its stakes and sentries, and that new frames follow the new schedule once a precaution has been taken or called off.
+- Shapes, positions, pixels, the controls, and the counts of throws and seconds are only tested.
+- A proof says nothing about a call that panics. Indexes and overflow are checked at run time.
 
 **Everything that lands is thrown, the same object along an arc that meets the spot.**
-- Proved of the reel: it refuses no victim, and books a landing within a quarter of a second, during which the victim strolls no further. The same record books a later throw, which comes within 12 seconds of the landing or of the throw before it, and one more for each precaution that it uses. Neither a later click on Monday nor winding changes a booking.
-- Proved of the projector: a click leaves it running, even if it was paused or its crank was held, and while it runs the film moves on by the time that it's told has passed.
+- Proved of the reel: no victim is refused. The prop lands within a quarter of a second, and the victim strolls no further until then. It's thrown within 12 seconds of its landing or of the throw before it, plus a second for each precaution that it uses. Neither a later click on Monday nor winding changes a booking.
+- Proved of the projector: a click leaves the film running, even if it was paused or the crank was held. A running film moves on by as much time as the page says has passed.
 - Proved of the stage: it asks for no prop that isn't booked, and skips no booking until its throw has landed. The prop that lands and the prop that's thrown are drawn from the same booking.
 - Tested: a click finds the person who's painted foremost under it, in any pose or view, and they're drawn flat under the prop as it lands. Told apart by their shapes, the stage has just as many pies, fish and pianos as it should. Each kind, from each rig, follows a parabola and ends as the one that landed was drawn at that moment, in a heap too. The thrown prop bears the same number, never jumps, and goes through the hoop by which it came into Monday. A replay writes off no debt.
 
 **Every launch has a visible physical cause.**
-- Proved of the reel: an accident begins no sooner than its landing, and the prop has been put away by the time that the trigger is struck. No accident begins before the throw ahead of it, and no catapult is booked for two props at once. An accident that debris starts, or that has no runner, begins at the very moment of the throw before. If the last throw that's owed is at least four seconds off at a click on Monday, its debris is booked to start that click's accident. The run to the trigger, the catapult and the flight each get at least a second, and so do a rope, a sentry and whatever sets a runner off.
-- Proved of the stage: it asks for the sparks, the runners, the debris, the sentries and all four catapults, as they are in this frame. In any tangle, a catapult keeps time with its own prop, a spark, a runner or a sentry stays with its own accident, a runner's last errand is over before it's set off, and debris is timed to arrive on cue. That any of them is then seen to move is only tested.
+- Proved of the reel: an accident begins no sooner than its prop's landing, or than the throw before it. The prop is in its catapult by the time that the trigger is struck, and no catapult has two props at once.
+- Proved of the reel: if you click on Monday while the last throw that's owed is at least four seconds off, that throw's debris starts the new accident. An accident that debris starts begins at the very moment of the throw before it.
+- Proved of the reel: each link gets at least a second. The links are whatever sets a runner off, a rope, the run to the trigger, a sentry, the catapult and the flight.
+- Proved of the stage: in every frame it asks for the runners and what sets them off, the debris, the sentries and all four catapults. In any tangle, each of those is matched with its own accident, and a runner is home before it's set off again. That any of them is then seen to move is only tested.
 - Tested, in what the whole stage draws, for every cause at every catapult: the gust, the bee, the boot or the debris reaches what it sets off. The goat, the barrel or the bucket runs into the trigger. The catapult keeps still until then, and the prop rests on its arm until that jerks. What happens between the trigger and the arm has a test for each catapult. On Tuesday, no prop or runner goes through another, a roof or an alderman. No prop touches its keeper's head or hat, from the trapdoor to the throw.
 - Tested, at three sizes of screen: from the opening view, each spark, runner and trigger shows as it does its part, and in the wide shot each is inside the picture from 36 directions.
 - Tested, from any side and in any tangle: whatever makes contact shows as it does, if only as a double exposure through what's in front. The thing that it hits can still cover it, and so can the man whose boot or sneeze it is. From the blow on a trigger until the throw, the prop and each part of its catapult show too, though one part can be behind another or behind what has just hit it. Anything that's behind a banner shows between its letters.
 
 **Cranking backward and forward shows the same events.**
-- Proved: the frame on show has just the bookings that were made before its time, on the reel that it was shot on. Winding changes no frame, and no click on Monday, precaution or calling off changes one that has been shot. A picture sets the stage for its own frame, and gives that frame's time to the flicker.
+- Proved: a frame that has been shot keeps its bookings and precautions, whatever you then wind, click, take or call off. No frame has a booking from a later click. The stage and the flicker are both given the frame that's being painted.
 - Checked by the compiler: painting uses only canvases, and so no clock or random numbers. That it keeps nothing from one picture to the next is only tested.
 - Tested on the built page: every pixel, the title card, the counts of throws and seconds, and the marked ticket are the same again at 180 moments of a tangle of six props, flicker and all, when it's cranked back and when it's replayed. So they are after 30 leaps, at eight moments of a heap of four, at 126 moments of a film with a stake and a sentry, at 79 of one in which two sentries are called off, and at five moments of a film with 200 props.
 
 **No precaution saves anyone, and nothing gets past one.**
-- Proved of taking one: every prop keeps its victim, its spot, its catapult and its cause, and is thrown no sooner and at most a second later. An accident waits only for the throw before it, and a prop only for its catapult. No moment that has passed is moved, and an accident whose runner has bolted doesn't change at all.
-- Proved of calling one off: every prop keeps its victim, its spot, its catapult and its cause, and is thrown no later and at most a second sooner. The accident that would have used it throws just a second sooner, no other accident's help changes, and none that's still to bolt has it. No moment that has passed is moved, and none is moved into the past.
-- Proved of asking: an ask that's too late, or within half a second of taking that one or calling it off, changes nothing on the reel. Any other calls it off if it's in place, and takes it if it isn't. No other precaution comes or goes, and the film is left running from its end.
-- Proved of the reel: an accident begins at the throw before it, or 4.2 seconds after its click if that's later and no debris starts it. A prop is found within 1.2 seconds of its click, or else as soon as its catapult has been put right.
-- Proved of the reel: an accident uses just the precautions in its way that were taken before it bolted, that weren't called off, and that no earlier one used. Each puts off the blow and the throw by exactly a second, and there are at most two.
-- Tested against a model that books nothing ahead: which asks are too late, do nothing or call one off, and when every prop is found and thrown. The count of seconds, the ticket's words, the arcs and the hoops are only tested too.
+- Proved: whatever you take or call off, every prop keeps its victim, its spot, its catapult and its cause. No moment that has passed is moved, and none is moved into the past. An accident whose runner has bolted doesn't change at all.
+- Proved of taking one: no prop is thrown sooner, or more than a second later.
+- Proved of calling one off: no prop is thrown later, or more than a second sooner. The accident that would have used it throws exactly a second sooner, and every other accident keeps its precautions.
+- Proved of asking: an ask that's judged too late, or is within half a second of taking that one or calling it off, changes nothing on the reel. Any other ask calls it off if it's in place, and takes it if it isn't. No other precaution comes or goes, and the film is left running from its end.
+- Proved of the reel: Tuesday waits only as long as it must. An accident begins at the throw before it, though one that no debris starts also waits for 4.2 seconds from its click. A prop is found within 1.2 seconds of its click, or else as soon as its catapult has been put right.
+- Proved of the reel: an accident uses just the precautions that are waiting in its way when it bolts. It uses none that was called off, or that an earlier accident used. Each puts off the blow and the throw by exactly a second, and there are at most two.
+- Not proved, but tested: when it's too late, and which accidents a stake or a sentry is in the way of. The proofs take both from the code, so they would still hold if every ask were refused, or if debris got past a sentry.
+- Tested against a model that books nothing ahead: which asks are too late, do nothing or call one off, and when every prop is found and thrown. The ticket's words, the arcs and the hoops are only tested too.
 - Tested, in what the whole stage draws, for every cause at every catapult: a tied runner stays roped to its stake and gets nowhere near the trigger, and the stake flies to that. A runner, a stake or debris comes up against a sentry and goes back. At each catapult he falls on the trigger, gets up and leaves. The limelight is on each link.
 - Tested, in what the whole stage draws: each stake and sentry leaves within half a second of being called off, and can come back. Nothing on the stage jumps as one is taken or called off.
 - Tested, from any side: each of those links shows, though a runner can be behind its own stake. No prop, runner, stake or keeper goes through a sentry.
 
 **A tangle can be followed.**
 - Tested of heaps: each prop comes down on its victim, and at rest it's on the lawn or on another, and inside none. None jumps as one is paid for. While they're in the air, props can pass through each other if clicks are under 0.6 seconds apart, or if another heap is in the way.
-- Proved of the numbers: the discs that are handed over to be spread out all come back, with their own numbers and pins, and no two touch. Choosing those discs, pinning them to the right things and keeping them in the picture are only tested. A house or a person can hide the thing that a pin is in.
-- Proved of the mark: the next throw is the soonest that the frame owes, and there's none only if it owes nothing. That its ticket is marked, and how the strip moves, are only tested.
-- Proved of the excuses: each is listed as suiting its accident, none is booked again until all the others that suit have been, and no eight throws in a row have the same one twice. That the words fit, and blame the viewer just when they helped, and that each gets its title card, are only tested.
+- Proved of the numbers: spreading them out loses none, changes no number or pin, and leaves no two that the code counts as touching. It's only tested that the oldest eight are then clear of each other, pinned to the right things and in the picture. A house or a person can hide the thing that a pin is in.
+- Proved of the marked ticket: the throw that's picked is the soonest that the frame owes, and one is picked whenever any is owed. That its ticket is then marked, and how the strip moves, are only tested.
+- Proved of the excuses: each comes from the list for its kind of accident, and isn't used again until the rest of that list has been. No eight throws in a row have the same one twice. It's only tested that the words fit, that they blame you just when you helped, and that each gets its title card.
 
 For all of these, one test ties the stage to the screen: at six moments of a tangle, the canvas has the grays that a slow model of the painter gives, at over 100 points each.
 
