@@ -7,34 +7,13 @@ import ./stage/runners
 import ./stage/scenery { on_tuesday }
 import ./story/cast { Runner }
 import ./story/takes { shoot_evenly, shoot_presses }
-import ./theater { open_theater, play_to, tenths }
+import ./theater { open_theater, play_to, press_all, stop_at, tenths }
 import ./viewpoint { Viewpoint }
 
 with test_tabs
 
 const canvas = css("canvas")
 const invitation = css(".invitation p")
-
-// Presses keys 0.6 seconds apart, and the first at 0:00.6.
-fn press_all(tab: BrowserTab, keys: Str) {
-  for i, key in keys.bytes {
-    play_to(tab, 6 * (i + 1))
-    tab.press("{Char(key)}")
-  }
-}
-
-// Pauses the film at a time, in tenths of a second. The wheel winds up to a second at once.
-fn stop_at(tab: BrowserTab, time: Int) {
-  if tab.is_visible("Pause") { tab.press("p") }
-  while (time - tenths(tab)).abs() >= 10 {
-    tab.scroll_by(css(".crank"), 0, if time > tenths(tab) { 400.0 } else { -400.0 })
-  }
-
-  while tenths(tab) > time { tab.press("left") }
-  tab.press("p")
-  play_to(tab, time)
-  tab.press("p")
-}
 
 fn account(tab: BrowserTab) -> Text { tab.texts(css(".account p")).join(" ").trim() }
 

@@ -29,3 +29,24 @@ pub fn press_keys(tab: BrowserTab, keys: [Int]) {
     tab.press("{key}")
   }
 }
+
+// Presses keys 0.6 seconds apart, and the first at 0:00.6.
+pub fn press_all(tab: BrowserTab, keys: Str) {
+  for i, key in keys.bytes {
+    play_to(tab, 6 * (i + 1))
+    tab.press("{Char(key)}")
+  }
+}
+
+// Pauses the film at a time, in tenths of a second. The wheel winds up to a second at once.
+pub fn stop_at(tab: BrowserTab, time: Int) {
+  if tab.is_visible("Pause") { tab.press("p") }
+  while (time - tenths(tab)).abs() >= 10 {
+    tab.scroll_by(css(".crank"), 0, if time > tenths(tab) { 400.0 } else { -400.0 })
+  }
+
+  while tenths(tab) > time { tab.press("left") }
+  tab.press("p")
+  play_to(tab, time)
+  tab.press("p")
+}
