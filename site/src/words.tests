@@ -144,3 +144,87 @@ test "in the close-up, the title and the debt leave every number that's in the p
   expect tab.is_visible("The Pie From Tuesday") and tab.is_visible("Tuesday owes 4 throws.")
   expect discs.size >= 7 and hidden_numbers(tab, discs) == []
 }
+
+// Whatever holds words, wherever it is, but for the title cards. The strip cuts off its tickets.
+const writing = css(":is(p, ol, .toast, main :not(:has(*))):not(:empty, .titles *, ol *)")
+
+// Windows either side of each change of layout, and the height of a full-sized picture in each.
+const windows = [
+  (1920, 1080, 964), (1280, 800, 684), (1024, 600, 484), (768, 1024, 804), (704, 800, 580),
+  (703, 800, 512), (390, 800, 512), (375, 553, 265), (320, 568, 240), (280, 653, 310),
+  (932, 480, 480), (844, 390, 390), (667, 331, 331), (568, 300, 300), (544, 280, 280),
+]
+
+// Checks the words that are on show in every window, and returns where the picture is in each.
+fn survey(tab: BrowserTab, wanted: Str) -> List<BoundingBox> {
+  windows.map(((width, height, _)) => {
+    tab.resize(width, height)
+    picture = tab.bounding_box(canvas)
+    expect (width, tab.bounding_boxes(writing).filter(box => overlap(box, picture))) == (width, [])
+
+    boxes = tab.bounding_boxes(words)
+    others = tab.bounding_boxes(css(".crank, .hint, .counter, .buttons, ol, .blurb"))
+    expect tab.has_text(words, wanted) and not tab.overflows_horizontally(words)
+    for i, box in boxes {
+      expect (width, (boxes[..i] + others).filter(other => overlap(box, other))) == (width, [])
+      expect 0 <= box.x <= F64(width) - box.width and 0 <= box.y <= F64(height) - box.height
+    }
+
+    picture
+  })
+}
+
+// In a close-up, some side puts an island or a number under any part of the picture.
+test "in any window, no words lie on the picture or on each other, and none moves the picture" {
+  set_time_limit(300s)
+  tab = open_theater()
+  tab.press("p")
+  pictures = survey(tab, "Tuesday owes nothing.")
+  for _ in 0..12 { tab.press("1") }
+  stop_at(tab, 10)
+  expect survey(tab, "Try to stop the throw!") == pictures
+
+  for key in ["7", "b"] { tab.press(key) }
+  stop_at(tab, 90)
+  tab.press("7")
+  expect survey(tab, "Too late!") == pictures
+
+  tab.press("n")
+  stop_at(tab, 130)
+  tab.press("n")
+  expect survey(tab, "Called off!") == pictures
+  expect tab.is_visible("You’ve bought 2 seconds.")
+}
+
+test "the room that's kept for words takes no more than a tenth off the stage, from any side" {
+  set_time_limit(120s)
+  tab = open_theater()
+  for (width, height, whole) in windows {
+    tab.resize(width, height)
+    box = tab.bounding_box(canvas)
+    expect box.width >= F64(if height <= 480 { width - 192 } else { width })
+    if box.height >= F64(whole) { continue }
+
+    for step in 0..72 {
+      standpoint = Viewpoint {
+        turn: F64(step / 6) * 0.52,
+        pitch: [0.15, 0.52, 0.95][step % 3],
+        closeness: F64(step % 2),
+      }
+
+      (now, most) =
+        (standpoint.camera(box.width, box.height), standpoint.camera(box.width, F64(whole)))
+      expect (width, now.focal_length >= 0.9 * most.focal_length) == (width, true)
+    }
+  }
+}
+
+test "in a window so small that the page scrolls, a notice stays off the picture" {
+  set_time_limit(120s)
+  tab = open_theater()
+  tab.resize(320, 400)
+  press_all(tab, "177")
+  tab.focus(css(".landing"))
+  picture = tab.bounding_box(canvas)
+  expect picture.y < 0 and not overlap(tab.bounding_box(css(".toast:first-child")), picture)
+}
