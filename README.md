@@ -40,6 +40,7 @@ The proofs are mostly about the reel, and these gaps apply to every rule below:
 - Proved of the stage: in every frame it asks for the runners and what sets them off, the debris, the sentries and all four catapults. In any tangle, each of those is matched with its own accident, and a runner is home before it's set off again. That any of them is then seen to move is only tested.
 - Tested, in what the whole stage draws, for every cause at every catapult: the gust, the bee, the boot or the debris reaches what it sets off. The goat, the barrel or the bucket runs into the trigger. The catapult keeps still until then, and the prop rests on its arm until that jerks. What happens between the trigger and the arm has a test for each catapult. On Tuesday, no prop or runner goes through another, a roof or an alderman. No prop touches its keeper's head or hat, from the trapdoor to the throw.
 - Tested, at three sizes of screen: from the opening view, each spark, runner and trigger shows as it does its part, and in the wide shot each is inside the picture from 36 directions.
+- Tested on the page, in 15 windows: no words but the title cards lie on the picture, none lie on each other, and the picture keeps still as they come and go.
 - Tested, from any side and in any tangle: whatever makes contact shows as it does, if only as a double exposure through what's in front. The thing that it hits can still cover it, and so can the man whose boot or sneeze it is. From the blow on a trigger until the throw, the prop and each part of its catapult show too, though one part can be behind another or behind what has just hit it. Anything that's behind a banner shows between its letters.
 
 **Cranking backward and forward shows the same events.**
@@ -113,6 +114,11 @@ Where the ticket was silent:
 - **The ticket of the next throw that's owed is marked,** and the strip shows it whenever the mark moves or a ticket is added. Under the mouse the strip keeps still. It catches up when the mouse leaves, unless the viewer has scrolled it since.
 - **Every victim's complaint is on their ticket.** The film never stops for a title card, so a line that finds the card in use for too long goes without.
 - **Every throw gets a card with Tuesday's excuse.** Of those that suit the accident, it's the one that has gone unused for longest.
+
+## The page's own words
+
+- **The title, the debt, the invitation and the notices are all outside the picture,** so they cover nothing from any side, wide or close up. They're above it, though a phone on its side has the invitation and the notices above the crank.
+- **Their room is always kept,** so the stage doesn't move as they come and go. That takes at most a tenth off the stage on a phone or a laptop, and up to a fifth in a desktop window that's only 500 pixels high.
 
 ## Where the brief was silent
 

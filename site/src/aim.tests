@@ -114,7 +114,7 @@ test "a click finds someone wherever they're the foremost thing painted, in any 
 }
 
 test "in the opening view, a tap finds each runner, each catapult and the prop that's in it" {
-  (width, height) = each((1280.0, 684.0), (390.0, 513.0), (652.0, 390.0))
+  (width, height) = each((1280.0, 646.0), (390.0, 504.0), (652.0, 372.0))
   camera = Viewpoint {}.camera(width, height)
   reel = shoot_evenly(4, 0)
   frame = reel.frame(each(0, 6000))

@@ -25,9 +25,6 @@ view Page() {
           if @bought > 0 { "You’ve bought {@bought.with_noun("second", "seconds")}." }
         </p>
       </div>
-    </header>
-    <div class="screen">
-      <Screen/>
       <div class="invitation" aria-live="polite">
         if @owed > 0 and not booth.has_tried_precaution {
           <p>
@@ -36,6 +33,9 @@ view Page() {
           </p>
         }
       </div>
+    </header>
+    <div class="screen">
+      <Screen/>
       <TitleCard/>
     </div>
     <Desk/>

@@ -386,7 +386,7 @@ test "the close-up goes in, two quick presses leave it there, and the wheel back
 // How many points round the Mayor's feet are as white as cream.
 fn cream(tab: BrowserTab) -> Int {
   List
-    .filled_by(9, i => pixel_of(tab, point(-3.3 + 0.1 * F64(i), 0.45, 1.9)))
+    .filled_by(9, i => pixel_of(tab, point(-2.95 + 0.06 * F64(i), 0.45, 1.9)))
     .count(pixel => tab.color_at(canvas, pixel.x, pixel.y).r > 225)
 }
 
@@ -395,7 +395,7 @@ test "on a phone, everything fits, and a tap puts a pie where the Mayor was" {
   tab = open_theater()
   tab.resize(390, 800)
   wait(100ms)
-  expect not tab.overflows_horizontally(css("html")) and cream(tab) < 3
+  expect not tab.overflows_horizontally(css("html")) and cream(tab) == 0
 
   pixel = pixel_of(tab, mayor)
   tab.finger_down(canvas, pixel.x, pixel.y)

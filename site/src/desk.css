@@ -1,4 +1,5 @@
 footer {
+  grid-area: desk;
   display: grid;
   grid-template-columns: auto auto minmax(0, 1fr);
   align-items: center;
@@ -26,7 +27,7 @@ p { margin: 0; }
     grid-template-columns: auto minmax(0, 1fr);
     align-content: start;
     gap: 0.35rem 0.4rem;
-    padding: 0.4rem;
+    padding: 0.1rem 0.4rem 0;
     overflow-y: auto;
     font-size: 0.75rem;
   }

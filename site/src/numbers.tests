@@ -29,7 +29,7 @@ test "the numbers on a heap of four, on its hoops and on Tuesday can all be read
   expect discs.size == 12 and overlaps(discs) == []
 }
 
-const sizes = [(1280.0, 684.0), (390.0, 520.0), (652.0, 390.0)]
+const sizes = [(1280.0, 646.0), (390.0, 504.0), (652.0, 372.0)]
 
 test "with eight props or fewer, no number covers another or leaves the picture, from any side" (
   clicks: [Click; 8],

@@ -284,28 +284,6 @@ test "the page invites a precaution while a throw is owed, until one has been tr
   expect tab.count(invitation) == 0
 }
 
-test "on any screen the invitation is whole, and above what it asks to have clicked" {
-  set_time_limit(120s)
-  tab = open_theater()
-  press_all(tab, "1")
-  stop_at(tab, 10)
-  spots = shoot_evenly(4, 0).gags.map(gag => journey.arc_of(gag).from)
-    + Runner.all.filter_map(runners.home_of)
-  for (width, height) in [(1280, 800), (390, 800), (375, 667), (320, 568), (844, 390), (568, 300)] {
-    tab.resize(width, height)
-    (notice, box) = (tab.bounding_box(invitation), tab.bounding_box(canvas))
-    expect 0 <= notice.x <= F64(width) - notice.width and box.y <= notice.y
-    camera = Viewpoint {}.camera(box.width, box.height)
-    covered = spots
-      .map(spot => camera.project(spot))
-      .filter(
-        pixel => box.y + pixel.y < notice.y + notice.height
-          and notice.x < pixel.x < notice.x + notice.width
-      )
-    expect (width, covered.size) == (width, 0)
-  }
-}
-
 test "the seconds and the wordiest ticket fit on a phone, and don't move the picture" {
   set_time_limit(120s)
   tab = open_theater()
@@ -320,7 +298,7 @@ test "the seconds and the wordiest ticket fit on a phone, and don't move the pic
   expect tab.bounding_box(canvas) == screen
   expect not tab.overflows_horizontally(css("html")) and not tab.overflows_horizontally(css("li"))
   bought = tab.bounding_box(css(".bought"))
-  expect bought.x + bought.width <= screen.width
+  expect bought.x + bought.width <= F64(width)
 }
 
 test "help explains stakes, sentries, calling off and hoops that are put away, and lists the keys" {

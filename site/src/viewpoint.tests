@@ -73,7 +73,7 @@ fn clues_to(reel: Reel, gag: Gag) -> List<Clue> {
 }
 
 // The canvas on a laptop, on a phone, and on a phone on its side.
-const sizes = [(1280.0, 684.0), (390.0, 520.0), (652.0, 390.0)]
+const sizes = [(1280.0, 646.0), (390.0, 504.0), (652.0, 372.0)]
 
 // Whether at least a quarter of a thing's corners have nothing in front of them.
 fn shows(scene: Scene, camera: Camera, clue: Clue) -> Bool {
