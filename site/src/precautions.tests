@@ -215,6 +215,68 @@ test "a second 7 within half a second does nothing, and gets no notice" {
   expect account_at_throw(tab, 116) == "Tuesday owes nothing. You’ve bought 1 second."
 }
 
+fn click(tab: BrowserTab, spot: Point) {
+  (x, y) = pixel_of(tab, spot)
+  tab.point_at(canvas, x, y)
+  tab.pointer_down()
+  tab.pointer_up()
+  tab.hover(css(".counter"))
+}
+
+test "a double click or two 7s either side of the goat's getting home leave it loose" {
+  set_time_limit(120s)
+  tab = open_theater()
+  is_clicked = each(true, false)
+  press_all(tab, "1")
+  stop_at(tab, 113)
+  for time in [113, 115] {
+    play_to(tab, time)
+    if is_clicked { click(tab, goat) } else { tab.press("7") }
+  }
+
+  expect tab.texts(css(".toast")) == ["Too late!"]
+  play_to(tab, 120)
+  tab.press("1")
+  stop_at(tab, 240)
+  expect culprits(tab, 2) == "Thrown by a bee, a goat, a ladder and a loose plank"
+  expect account(tab) == "Tuesday owes nothing."
+}
+
+test "a double click either side of the bench's being put right posts no sentry" {
+  set_time_limit(120s)
+  tab = open_theater()
+  press_all(tab, "1")
+  stop_at(tab, 137)
+  for time in [137, 139] {
+    play_to(tab, time)
+    click(tab, on_tuesday(4, 1.1, 4.8))
+  }
+
+  expect tab.texts(css(".toast")) == ["Too late!"]
+
+  // There's nobody for the key to call off.
+  play_to(tab, 146)
+  tab.press("b")
+  expect not tab.is_visible("Called off!")
+}
+
+test "a 7 that does nothing doesn't make the half second after a late one any longer" {
+  set_time_limit(120s)
+  tab = open_theater()
+  press_all(tab, "1")
+  stop_at(tab, 110)
+  for time in [110, 113, 116] {
+    play_to(tab, time)
+    tab.press("7")
+  }
+
+  play_to(tab, 120)
+  tab.press("1")
+  stop_at(tab, 240)
+  expect culprits(tab, 2) == "Thrown by a bee, a goat, your stake, a ladder and a loose plank"
+  expect account(tab) == "Tuesday owes nothing. You’ve bought 1 second."
+}
+
 test "a double tap counts once, though the first has cut the film and something else is there now" {
   set_time_limit(120s)
   tab = open_theater()
