@@ -76,7 +76,7 @@ test "calling off the stake leaves the sentry" {
   expect throws(reel) == [11_600] and reel.frame(11_600).bought() == 1
 }
 
-test "for half a second after it's taken or called off, asking for the same one does nothing" {
+test "for half a second after an ask that counts, asking for the same one does nothing" {
   cases: List<(List<Int>, Outcome, Int)> = [
     ([3000, 3200], :too_soon, 11_600),
     ([3000, 3499], :too_soon, 11_600),
@@ -90,6 +90,13 @@ test "for half a second after it's taken or called off, asking for the same one 
     // The goat bolts between these two clicks.
     ([7500, 7700], :too_soon, 11_600),
     ([3000, 7500, 7700], :too_soon, 10_600),
+
+    // The first of these is too late, and the goat is home at 0:11.4.
+    ([8000, 8499], :too_soon, 10_600),
+    ([8000, 8500], :too_late, 10_600),
+    ([11_300, 11_799], :too_soon, 10_600),
+    ([11_300, 11_800], :taken, 10_600),
+    ([11_000, 11_300, 11_600], :taken, 10_600),
   ]
 
   for (times, outcome, thrown) in cases {
@@ -98,6 +105,13 @@ test "for half a second after it's taken or called off, asking for the same one 
     reel.extend_to(times[times.size - 1])
     expect (times, reel.ask_for(:stake(:goat)), throws(reel)) == (times, outcome, [thrown])
   }
+}
+
+test "other precautions can be asked for within half a second of one that was too late" {
+  var reel = shoot_presses("1")
+  reel.extend_to(8000)
+  expect [0, 1, 3, 0].map(i => reel.ask_for(all_precautions[i]))
+    == [:too_late, :taken, :too_late, :too_soon]
 }
 
 test "a tangle gets its second back, and a later sentry keeps his" {
@@ -161,7 +175,7 @@ data Model {
   time: Int = 0,
   accidents: List<Accident> = [],
   waiting: List<Precaution> = [],
-  changed: Map<Precaution, Int> = Map(),
+  counted: Map<Precaution, Int> = Map(),
 }
 
 fn Model.run_to(edit self, time: Int) {
@@ -189,8 +203,9 @@ fn Model.run_to(edit self, time: Int) {
 }
 
 fn Model.attempt(edit self, precaution: Precaution) -> Outcome {
-  if @changed.get(precaution) is some(time) and @time - time < 500 { return :too_soon }
+  if @counted.get(precaution) is some(time) and @time - time < 500 { return :too_soon }
 
+  @counted[precaution] = @time
   for accident in @accidents {
     (some(bolted), some(thrown)) = (accident.bolted, accident.thrown) else break
     is_busy = match precaution {
@@ -201,7 +216,6 @@ fn Model.attempt(edit self, precaution: Precaution) -> Outcome {
     if is_busy { return :too_late }
   }
 
-  @changed[precaution] = @time
   if @waiting.find(precaution) is some(i) {
     _ = @waiting.remove(i)
     return :called_off

@@ -171,6 +171,19 @@ pub fn Reel.ask_for(edit self, precaution: Precaution) -> Outcome {
   }
 }
 
+// A double click is one click, whatever comes of its first half. This is here only to be proved.
+pub fn counts_once(take reel: Reel, precaution: Precaution, gap: Size) -> Bool {
+  require gap < 500
+  claim result
+
+  if reel.ask_for(precaution) == :too_soon { return true }
+  reel.extend_to(reel.length + gap)
+  after_one = reel
+  reel.ask_for(precaution) == :too_soon
+    and reel.gags == after_one.gags
+    and reel.taken == after_one.taken
+}
+
 // Nobody is saved. The prop keeps its victim, its spot, its rig and its cause, and is thrown within
 // a second of when it `was` to be.
 spec fn is_thrown_anyway(gag: Gag, was: Gag) -> Bool {
