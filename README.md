@@ -52,7 +52,7 @@ The proofs are mostly about the reel, and these gaps apply to every rule below:
 - Proved: whatever you take or call off, every prop keeps its victim, its spot, its catapult and its cause. No moment that has passed is moved, and none is moved into the past. An accident whose runner has bolted doesn't change at all.
 - Proved of taking one: no prop is thrown sooner, or more than a second later.
 - Proved of calling one off: no prop is thrown later, or more than a second sooner. The accident that would have used it throws exactly a second sooner, and every other accident keeps its precautions.
-- Proved of asking: an ask that's judged too late, or is within half a second of taking that one or calling it off, changes nothing on the reel. Any other ask calls it off if it's in place, and takes it if it isn't. No other precaution comes or goes, and the film is left running from its end.
+- Proved of asking: an ask does nothing if it's within half a second of one for the same precaution that counted, even one that was too late. Every other ask counts. One that's judged too late changes no booking or precaution. Any other calls it off if it's in place, and takes it if it isn't. No other precaution comes or goes, and the film is left running from its end.
 - Proved of the reel: Tuesday waits only as long as it must. An accident begins at the throw before it, though one that no debris starts also waits for 4.2 seconds from its click. A prop is found within 1.2 seconds of its click, or else as soon as its catapult has been put right.
 - Proved of the reel: an accident uses just the precautions that are waiting in its way when it bolts. It uses none that was called off, or that an earlier accident used. Each puts off the blow and the throw by exactly a second, and there are at most two.
 - Not proved, but tested: when it's too late, and which accidents a stake or a sentry is in the way of. The proofs take both from the code, so they would still hold if every ask were refused, or if debris got past a sentry.
@@ -91,7 +91,7 @@ Where the ticket was silent:
 ## Calling one off
 
 - **Ask again for a precaution that's in place,** by click, tap or key, and it's called off. The stake is pulled up, or the sentry drops through his trapdoor, within half a second. The page says "Called off!", and you can take it again later.
-- **For half a second of film** after you take one or call it off, asking for that same one does nothing. So a double click counts as one click.
+- **For half a second of film** after you take one, call it off or are too late, asking for that same one does nothing. So a double click counts as one click.
 - **It's too late to call one off** when it would be too late to take it. The page says "Too late!", and the precaution plays its part.
 - **Calling one off starts a paused film.** During a replay it cuts to the end, and is judged there.
 - **One that's called off buys nothing,** and gets no blame on the ticket or in the excuse.

@@ -13,7 +13,7 @@ pub const all_precautions: List<Precaution> = [
   :sentry(:cannon),
 ]
 
-// For this long after a precaution is taken or called off, asking for it again does nothing.
+// For this long after an ask that counts, asking for the same precaution does nothing.
 pub const double_click_time = 500
 
 // A precaution, when in the film it was taken, and when it was called off if it has been.
@@ -48,11 +48,9 @@ pub fn Precaution.next_user(self, gags: [Gag], time: Int) -> Size? {
   gags.find_where(gag => @is_in_way_of(gag) and time < gag.bolted())
 }
 
-// Whether it has only just been taken or called off.
-pub fn Precaution.is_too_soon(self, taken: [Taken], time: Int) -> Bool {
-  taken.any(
-    one => one.precaution == self and time < (one.called_off else one.time) + double_click_time
-  )
+// Whether it has only just been asked for.
+pub fn Precaution.is_too_soon(self, last_asked: Map<Precaution, Int>, time: Int) -> Bool {
+  last_asked.get(self) is some(asked) and time < asked + double_click_time
 }
 
 // Whether its runner is away from home, or its rig is under attack or yet to be put right.

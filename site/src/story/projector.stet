@@ -80,7 +80,7 @@ pub fn Projector.flatten(edit self, victim: Citizen) {
 // Like a click on Monday, it's judged at the end of the film.
 pub fn Projector.ask_for(edit self, precaution: Precaution) -> Outcome {
   claim @is_running() and @time == @reel.length == old @reel.length
-  claim (result == :too_soon) == precaution.is_too_soon(old @reel.taken, @time)
+  claim (result == :too_soon) == precaution.is_too_soon(old @reel.last_asked, @time)
   claim result == :too_soon
     or (result == :too_late) == precaution.is_too_late(old @reel.gags, @time)
   claim result != :called_off or precaution.is_in_place(old @reel.taken, old @reel.gags, @time)

@@ -12,6 +12,9 @@ pub type Reel {
   pub readonly gags: List<Gag>,
   pub readonly taken: List<Taken>,
   pub readonly length: Size,
+
+  // When each precaution was last taken, called off or asked for too late.
+  pub readonly last_asked: Map<Precaution, Int> = Map(),
 }
   claim every i, gag in @gags { gag.number == i + 1 and 0 <= gag.ordered <= @length }
   // Gags are kept in the order of their clicks.
@@ -72,6 +75,10 @@ pub type Reel {
     }
   }
   claim every gag in @gags { not (gag.help.has_stake and gag.cause.runner == :debris) }
+  // Every taking and calling off came of an ask that counted.
+  claim every one in @taken {
+    @last_asked.get(one.precaution) is some(asked) and (one.called_off else one.time) <= asked
+  }
   // An excuse suits its accident, and comes round again only after all the others that do.
   claim every gag in @gags { gag.excuse.suits(gag.cause, gag.help) }
   claim every later in 0..@gags.size {
@@ -101,6 +108,7 @@ pub fn Reel.frame(self, time: Int) -> Frame {
 // Shoots more film, if `time` is past the end.
 pub fn Reel.extend_to(edit self, time: Int) {
   claim @gags == old @gags and @taken == old @taken and @length == max(old @length, time)
+  claim @last_asked == old @last_asked
 
   @length = max(@length, time)
 }
@@ -108,7 +116,7 @@ pub fn Reel.extend_to(edit self, time: Int) {
 // Drops a prop on someone at the end of the film, and books the accident that will throw it.
 pub fn Reel.flatten(edit self, victim: Citizen) {
   claim @length == old @length and @gags.size == old @gags.size + 1
-  claim @gags[..old @gags.size] == old @gags
+  claim @gags[..old @gags.size] == old @gags and @last_asked == old @last_asked
 
   // No click is refused, and the prop lands within a quarter of a second.
   claim @gags.last() is some(gag)
@@ -134,14 +142,23 @@ pub type Outcome = taken | called_off | too_soon | too_late
 // Takes a precaution at the end of the film, or calls it off if it's in place.
 pub fn Reel.ask_for(edit self, precaution: Precaution) -> Outcome {
   claim @length == old @length and @gags.size == old @gags.size
-  claim (result == :too_soon) == any one in old @taken {
-    one.precaution == precaution
-      and (@length < one.time + 500 or (one.called_off is some(time) and @length < time + 500))
+
+  // An ask that counts begins half a second in which no other for the same precaution does.
+  claim (result == :too_soon)
+    == ((old @last_asked).get(precaution) is some(asked) and @length < asked + 500)
+  claim if result == :too_soon {
+    identical(self, old self)
+  } else {
+    @last_asked.get(precaution) == @length
+  }
+
+  claim every other: Precaution {
+    other == precaution or @last_asked.get(other) == (old @last_asked).get(other)
   }
 
   claim result == :too_soon or (result == :too_late) == precaution.is_too_late(old @gags, @length)
   claim if result is :too_soon | :too_late {
-    identical(self, old self)
+    @gags == old @gags and @taken == old @taken
   } else {
     (result == :called_off) == precaution.is_in_place(old @taken, old @gags, @length)
       and (result == :taken) == precaution.is_in_place(@taken, @gags, @length)
@@ -159,7 +176,9 @@ pub fn Reel.ask_for(edit self, precaution: Precaution) -> Outcome {
   claim every i, was in old @gags { is_thrown_anyway(@gags[i], was) }
   claim every i, was in old @gags { keeps_its_past(@gags[i], was, @length) }
 
-  if precaution.is_too_soon(@taken, @length) { return :too_soon }
+  if precaution.is_too_soon(@last_asked, @length) { return :too_soon }
+
+  @last_asked[precaution] = @length
   if precaution.is_too_late(@gags, @length) { return :too_late }
 
   if precaution.is_in_place(@taken, @gags, @length) {
@@ -201,7 +220,8 @@ spec fn keeps_its_past(gag: Gag, was: Gag, now: Int) -> Bool {
 // Takes a precaution, and rebooks the accidents that it puts off.
 fn Reel.take_precaution(edit self, precaution: Precaution) {
   proved require not precaution.is_in_place(@taken, @gags, @length)
-  claim @length == old @length and @gags.size == old @gags.size
+  proved require @last_asked.get(precaution) == @length
+  claim @length == old @length and @gags.size == old @gags.size and @last_asked == old @last_asked
   claim @taken == old @taken + [Taken { precaution, time: @length }]
   claim every i, was in old @gags {
     is_thrown_anyway(@gags[i], was) and was.thrown() <= @gags[i].thrown()
@@ -245,7 +265,8 @@ fn Reel.take_precaution(edit self, precaution: Precaution) {
 // Calls off a precaution, and rebooks the accidents that it would have put off.
 fn Reel.call_off(edit self, precaution: Precaution) {
   proved require precaution.is_in_place(@taken, @gags, @length)
-  claim @length == old @length and @gags.size == old @gags.size
+  proved require @last_asked.get(precaution) == @length
+  claim @length == old @length and @gags.size == old @gags.size and @last_asked == old @last_asked
   claim @taken == precaution.called_off_in(old @taken, old @gags, @length)
   claim not precaution.is_in_place(@taken, @gags, @length)
   claim every i, was in old @gags {
