@@ -270,11 +270,31 @@ test "a 7 that does nothing doesn't make the half second after a late one any lo
     tab.press("7")
   }
 
+  play_to(tab, 118)
+  expect tab.texts(css(".toast")) == ["Tied!"]
   play_to(tab, 120)
   tab.press("1")
   stop_at(tab, 240)
   expect culprits(tab, 2) == "Thrown by a bee, a goat, your stake, a ladder and a loose plank"
   expect account(tab) == "Tuesday owes nothing. You’ve bought 1 second."
+}
+
+test "each ask's notice replaces the last, goes after two seconds, and is no part of the film" {
+  set_time_limit(120s)
+  tab = open_theater()
+  press_all(tab, "1")
+  asks = [("7", "Tied!"), ("7", "Called off!"), ("7", "Tied!"), ("b", "On guard!")]
+  for i, (key, notice) in asks {
+    play_to(tab, 12 + 6 * i)
+    tab.press(key)
+    play_to(tab, 14 + 6 * i)
+    expect tab.texts(css(".toast")) == [notice] and tab.texts(css("[aria-live] .toast")) == [notice]
+  }
+
+  play_to(tab, 56)
+  expect tab.count(css(".toast")) == 0
+  stop_at(tab, 26)
+  expect tab.count(css(".toast")) == 0
 }
 
 test "a double tap counts once, though the first has cut the film and something else is there now" {
