@@ -57,6 +57,7 @@ The proofs are mostly about the reel, and these gaps apply to every rule below:
 - Proved of the reel: an accident uses just the precautions that are waiting in its way when it bolts. It uses none that was called off, or that an earlier accident used. Each puts off the blow and the throw by exactly a second, and there are at most two.
 - Not proved, but tested: when it's too late, and which accidents a stake or a sentry is in the way of. The proofs take both from the code, so they would still hold if every ask were refused, or if debris got past a sentry.
 - Tested against a model that books nothing ahead: which asks are too late, do nothing or call one off, and when every prop is found and thrown. The ticket's words, the arcs and the hoops are only tested too.
+- Tested on the page, through 100 asks at an uneven pace: the notice on show is that of the last ask that counted, for two seconds.
 - Tested, in what the whole stage draws, for every cause at every catapult: a tied runner stays roped to its stake and gets nowhere near the trigger, and the stake flies to that. A runner, a stake or debris comes up against a sentry and goes back. At each catapult he falls on the trigger, gets up and leaves. The limelight is on each link.
 - Tested, in what the whole stage draws: each stake and sentry leaves within half a second of being called off, and can come back. Nothing on the stage jumps as one is taken or called off.
 - Tested, from any side: each of those links shows, though a runner can be behind its own stake. No prop, runner, stake or keeper goes through a sentry.
@@ -73,7 +74,7 @@ For all of these, one test ties the stage to the screen: at six moments of a tan
 
 - **A stake** is for the goat, the barrel or the bucket (7, 8 or 9). When that's next set off, it strains at its rope and yanks out the stake, which flies on to the trigger. Then it's loose again.
 - **A sentry** is for the bench, the shed, the palm or the cannon (B, H, T or N). He stops whatever next comes for its trigger, falls on that himself, picks himself up and leaves.
-- **A precaution is in place within a quarter of a second,** even if nothing is owed, and stays until an accident uses it up or you call it off.
+- **A precaution is in place within a quarter of a second,** even if nothing is owed, and stays until an accident uses it up or you call it off. The page says "Tied!" for a stake, and "On guard!" for a sentry.
 - **It's too late** to tie a runner from when it bolts until it's home, and to guard a catapult from when something sets off for its trigger until it has been put right. The page says "Too late!", and nothing is tied or posted.
 - **Each one that's used puts off the blow and the throw by one second.** Later accidents keep their order, catapults and causes, and wait only as long as they must. Nobody is saved, and no frame that has been shot changes.
 - **You get the blame,** on the ticket and in the excuse. Beside the debt are the seconds that you've bought, on the throws that the frame on show has made.
@@ -84,7 +85,7 @@ Where the ticket was silent:
 
 - A tied runner sets off for the trigger when it bolts, so it's too late for a sentry while it strains. Tied, stopped or free, a runner is home 3.8 seconds after it bolts.
 - A precaution that's waiting has no say in which accident a click gets.
-- A try that's too late still starts the film, cuts a replay to its end, and ends the invitation. The invitation and "Too late!" are no part of the film, so the crank doesn't bring them back.
+- A try that's too late still starts the film, cuts a replay to its end, and ends the invitation. The invitation is no part of the film, so the crank doesn't bring it back.
 - The way to the cannon goes by the bench's sentry, so he steps aside for a goat or a barrel that's bound there. Sentries come and go by trapdoor.
 - A click on a stake or a sentry counts as one on what it's there for. A prop counts as its catapult once it's in it.
 
@@ -102,7 +103,6 @@ Where the ticket was silent:
 - Later accidents keep their causes too. If debris would now strike a trigger before its prop had been put away, Tuesday finds that prop sooner, by under 0.6 seconds.
 - An ask within the half second gets no "Too late!", even if the runner has bolted since, and doesn't make the half second any longer. Like any other it starts the film from its end, or else on a paused film the half second would never be over.
 - Both halves of a double click are aimed at the frame that the first one saw. So the second can't find whatever is there once a sentry has dropped, or a replay has cut to its end.
-- Like "Too late!", "Called off!" stays for two seconds unless a newer notice replaces it, and is no part of the film.
 
 ## Following a tangle
 
@@ -119,6 +119,7 @@ Where the ticket was silent:
 
 - **The title, the debt, the invitation and the notices are all outside the picture,** so they cover nothing from any side, wide or close up. They're above it, though a phone on its side has the invitation and the notices above the crank.
 - **Their room is always kept,** so the stage doesn't move as they come and go. That takes at most a tenth off the stage on a phone or a laptop, and up to a fifth in a desktop window that's only 500 pixels high.
+- **Every ask that counts gets a notice,** which a screen reader is given too. It replaces any older one, stays for two seconds, and is no part of the film. An ask that does nothing gets none, and leaves the last one as it was.
 
 ## Where the brief was silent
 

@@ -15,11 +15,14 @@ pub fn flatten(victim: Citizen) { @film.flatten(victim) }
 
 pub fn ask_for(precaution: Precaution) {
   @has_tried_precaution = true
-  match @film.ask_for(precaution) {
-    :called_off => toasts.show("Called off!", duration: 2s)
-    :too_late => toasts.show("Too late!", duration: 2s)
-    :taken | :too_soon => {}
+  notice = match @film.ask_for(precaution) {
+    :taken => if precaution is :stake(_) { "Tied!" } else { "On guard!" }
+    :called_off => "Called off!"
+    :too_late => "Too late!"
+    :too_soon => return
   }
+
+  toasts.show(notice, duration: 2s)
 }
 
 pub fn run(elapsed: Int) { @film.run(elapsed) }

@@ -190,6 +190,7 @@ test "in any window, no words lie on the picture or on each other, and none move
   expect survey(tab, "Too late!") == pictures
 
   tab.press("n")
+  expect survey(tab, "On guard!") == pictures
   stop_at(tab, 130)
   tab.press("n")
   expect survey(tab, "Called off!") == pictures
