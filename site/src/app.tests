@@ -1,9 +1,11 @@
 import test_tabs { BrowserTab, css, wait }
 import ./solid/camera { Pixel }
-import ./solid/geometry { Point, point }
+import ./solid/geometry { Point, point, up }
+import ./stage/monday
 import ./stage/rigs/rigs
-import ./story/cast { Rig }
-import ./theater { counter, open_theater, tenths }
+import ./story/cast { Citizen, Rig }
+import ./story/frame { Frame }
+import ./theater { counter, open_theater, stop_at, tenths }
 import ./viewpoint { Viewpoint }
 
 // These all paint in Chromium with no GPU, several at once, so each is given plenty of time.
@@ -180,6 +182,41 @@ test "a click on a paused replay cuts to the end of the film, and leaves the pas
   expect tenths(tab) == start + 35 and debt(tab) == "Tuesday owes 1 throw."
   turn_crank(tab, -1)
   expect debt(tab) == "Tuesday owes nothing."
+}
+
+fn shins_of(citizen: Citizen, time: Int) -> Point {
+  monday.position_of(Frame { time, gags: [] }, citizen) + up(0.3)
+}
+
+// At 0:12.0 the Sailor is in front of where the Baker's shins were at 0:00.4.
+test "a double click during a replay drops both props on the one who was clicked" {
+  set_time_limit(120s)
+  tab = open_theater()
+  for time in [120, 4] { stop_at(tab, time) }
+  click_at(tab, shins_of(:baker, 400))
+  wait(150ms)
+  click_at(tab, shins_of(:baker, 400))
+  expect tab.texts(css(".landing")) == ["2. A piano on the Baker", "1. A pie on the Baker"]
+}
+
+test "a quick click on someone else hits them" {
+  set_time_limit(120s)
+  tab = open_theater()
+  click_at(tab, shins_of(:baker, 200))
+  wait(150ms)
+  click_at(tab, shins_of(:duchess, 350))
+  expect tab.texts(css(".landing")) == ["2. A piano on the Duchess", "1. A pie on the Baker"]
+}
+
+test "a click that comes later hits whoever is there, even if the film has been paused since" {
+  set_time_limit(120s)
+  tab = open_theater()
+  for time in [120, 4] { stop_at(tab, time) }
+  click_at(tab, shins_of(:baker, 400))
+  tab.press("p")
+  wait(600ms)
+  click_at(tab, shins_of(:baker, 400))
+  expect tab.texts(css(".landing")) == ["2. A piano on the Sailor", "1. A pie on the Baker"]
 }
 
 test "the film runs on if a finger on the crank is interrupted" {
