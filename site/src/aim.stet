@@ -44,12 +44,24 @@ pub fn target_at(frame: Frame, camera: Camera, pixel: Pixel) -> Target? {
 }
 
 // A click on a precaution, the frame that it was aimed at, and when in the film it was judged.
-pub data FirstClick { precaution: Precaution, frame: Frame, time: Int }
+data FirstClick { precaution: Precaution, frame: Frame, time: Int }
 
-// Whether a click at `time` makes it a double click. What it called off may have gone by then, or
-// the film been cut, so both are aimed at the same frame.
-pub fn FirstClick.is_doubled(self, time: Int, camera: Camera, pixel: Pixel) -> Bool {
-  time < @time + double_click_time and target_at(@frame, camera, pixel) == :precaution(@precaution)
+pub type Clicks { first: FirstClick? = none }
+
+pub fn Clicks.new() -> Clicks { Clicks {} }
+
+// What a click hits. What the first half of a double click called off may have gone by the second,
+// or the film been cut, so both are aimed at the same frame.
+pub fn Clicks.aim(edit self, frame: Frame, camera: Camera, pixel: Pixel, time: Int) -> Target? {
+  if @first is some(first)
+      and time < first.time + double_click_time
+      and target_at(first.frame, camera, pixel) == :precaution(first.precaution) {
+    return :precaution(first.precaution)
+  }
+
+  target = target_at(frame, camera, pixel)
+  if target is some(:precaution(precaution)) { @first = FirstClick { precaution, frame, time } }
+  target
 }
 
 fn parts_from_back(frame: Frame, camera: Camera) -> List<Part> {

@@ -165,11 +165,64 @@ test "a click finds a runner or a catapult wherever it's the foremost thing pain
 }
 
 test "a second click is the first over again only on the same precaution, and for half a second" {
-  frame = shoot_presses("7").frame(1200)
+  reel = shoot_presses("1")
   camera = Viewpoint {}.camera(390, 513)
-  first = FirstClick { precaution: :stake(:goat), frame, time: 1200 }
-  goat = camera.project(runners.position_of(frame, :goat) + up(0.8))
-  barrel = camera.project(runners.position_of(frame, :barrel) + up(0.6))
-  expect first.is_doubled(1699, camera, goat) and not first.is_doubled(1700, camera, goat)
-  expect not first.is_doubled(1300, camera, barrel)
+  (running, home) = (reel.frame(8800), reel.frame(14_200))
+  goat = camera.project(runners.position_of(running, :goat) + up(0.8))
+  barrel = camera.project(runners.position_of(home, :barrel) + up(0.6))
+  (pixel, time, hit) = each(
+    (goat, 1699, Precaution.stake(:goat)),
+    (goat, 1700, Precaution.sentry(:bench)),
+    (barrel, 1300, Precaution.stake(:barrel)),
+  )
+
+  var clicks = Clicks()
+  expect clicks.aim(running, camera, goat, 1200) == :precaution(:stake(:goat))
+  expect clicks.aim(home, camera, pixel, time) == :precaution(hit)
+}
+
+// A moment of the film, a view of it, and a point on someone or on a runner.
+data Glance { moment: u16, turn: u8, whom: u8, height: u8 }
+
+fn Glance.taken_of(self, reel: Reel) -> (Frame, Camera, Pixel) {
+  frame = reel.frame(Int(@moment) % 20_000)
+  camera = Viewpoint { turn: F64(@turn % 4) * 0.1 }.camera(1280, 646)
+  feet = Citizen.all.map(citizen => monday.position_of(frame, citizen))
+    + [runners.position_of(frame, :goat), runners.position_of(frame, :barrel)]
+  (frame, camera, camera.project(feet[Int(@whom) % 8] + up(F64(@height % 8) * 0.25)))
+}
+
+test "whatever the picture does meanwhile, a double click hits one thing, and any other what's shown" (
+  first: Glance,
+  second: Glance,
+  pause: u8,
+) {
+  set_time_limit(120s)
+  reel = shoot_presses("127")
+  (frame, camera, pixel) = first.taken_of(reel)
+  (later_frame, later_camera, elsewhere) = second.taken_of(reel)
+  var clicks = Clicks()
+  hit = clicks.aim(frame, camera, pixel, 1000)
+  expect hit == target_at(frame, camera, pixel)
+
+  for spot in [pixel, pixel + vec2(3.0, -3.0), elsewhere] {
+    shown = target_at(later_frame, later_camera, spot)
+    is_double = hit is not none and target_at(frame, camera, spot) == hit
+    var soon = copy clicks, late = copy clicks
+    expect soon.aim(later_frame, later_camera, spot, 1499 - Int(pause))
+      == if is_double { hit } else { shown }
+    expect late.aim(later_frame, later_camera, spot, 1500 + Int(pause)) == shown
+  }
+}
+
+test "a click in between doesn't split a double click, and a third doesn't keep the old frame alive" {
+  camera = Viewpoint {}.camera(1280, 646)
+  (replayed, end) = (Frame { time: 400, gags: [] }, Frame { time: 12_000, gags: [] })
+  baker = camera.project(monday.position_of(replayed, :baker) + up(0.3))
+  mayor = camera.project(monday.position_of(end, :mayor) + up(1.2))
+  var clicks = Clicks()
+  expect clicks.aim(replayed, camera, baker, 0) == :victim(:baker)
+  expect clicks.aim(end, camera, mayor, 100) == :victim(:mayor)
+  expect [200, 400, 600].map(time => clicks.aim(end, camera, baker, time))
+    == [some(:victim(:baker)), some(:victim(:baker)), some(:victim(:sailor))]
 }

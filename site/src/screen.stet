@@ -2,7 +2,7 @@
 import browser
 import vectors
 import extra/gestures
-import ./aim { FirstClick, Target }
+import ./aim { Clicks, Target }
 import ./booth
 import ./buttons
 import ./picture { Picture }
@@ -12,7 +12,7 @@ import ./viewpoint { Viewpoint }
 var standpoint = Viewpoint {}
 var pointers = gestures.Pointers.new()
 var hover: PointerEvent? = none
-var first_click: FirstClick? = none
+var clicks = Clicks()
 
 // People stroll in and out from under a mouse that's keeping still.
 live target = if @hover is some(event) { target_under(event) } else { none }
@@ -57,18 +57,10 @@ fn target_under(event: PointerEvent) -> Target? {
 }
 
 fn tap(event: PointerEvent) {
-  (camera, end) = (@standpoint.camera(event.width, event.height), booth.film.reel.length)
-  if @first_click is some(first) and first.is_doubled(end, camera, vectors.vec2(event.x, event.y)) {
-    booth.ask_for(first.precaution)
-    return
-  }
-
-  match target_under(event) {
+  camera = @standpoint.camera(event.width, event.height)
+  match @clicks.aim(booth.showing, camera, vectors.vec2(event.x, event.y), booth.film.reel.length) {
     some(:victim(victim)) => booth.flatten(victim)
-    some(:precaution(precaution)) => {
-      @first_click = FirstClick { precaution, frame: booth.showing, time: end }
-      booth.ask_for(precaution)
-    }
+    some(:precaution(precaution)) => booth.ask_for(precaution)
     none => {}
   }
 }
