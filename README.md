@@ -31,7 +31,7 @@ The proofs are mostly about the reel, and these gaps apply to every rule below:
 - Proved of the reel: no victim is refused. The prop lands within a quarter of a second, and the victim strolls no further until then. It's thrown within 12 seconds of its landing or of the throw before it, plus a second for each precaution that it uses. Neither a later click on Monday nor winding changes a booking.
 - Proved of the projector: a click leaves the film running, even if it was paused or the crank was held. A running film moves on by as much time as the page says has passed.
 - Proved of the stage: it asks for no prop that isn't booked, and skips no booking until its throw has landed. The prop that lands and the prop that's thrown are drawn from the same booking.
-- Tested: a click finds the person who's painted foremost under it, in any pose or view, and they're drawn flat under the prop as it lands. Told apart by their shapes, the stage has just as many pies, fish and pianos as it should. Each kind, from each rig, follows a parabola and ends as the one that landed was drawn at that moment, in a heap too. The thrown prop bears the same number, never jumps, and goes through the hoop by which it came into Monday. A replay writes off no debt.
+- Tested: a click finds the person who's painted foremost under it, in any pose or view, and they're drawn flat under the prop as it lands. Both halves of a double click find the same person, whatever the picture does between them. Told apart by their shapes, the stage has just as many pies, fish and pianos as it should. Each kind, from each rig, follows a parabola and ends as the one that landed was drawn at that moment, in a heap too. The thrown prop bears the same number, never jumps, and goes through the hoop by which it came into Monday. A replay writes off no debt.
 
 **Every launch has a visible physical cause.**
 - Proved of the reel: an accident begins no sooner than its prop's landing, or than the throw before it. The prop is in its catapult by the time that the trigger is struck, and no catapult has two props at once.
@@ -102,7 +102,6 @@ Where the ticket was silent:
 
 - Later accidents keep their causes too. If debris would now strike a trigger before its prop had been put away, Tuesday finds that prop sooner, by under 0.6 seconds.
 - An ask within the half second gets no "Too late!", even if the runner has bolted since, and doesn't make the half second any longer. Like any other it starts the film from its end, or else on a paused film the half second would never be over.
-- Both halves of a double click are aimed at the frame that the first one saw. So the second can't find whatever is there once a sentry has dropped, or a replay has cut to its end.
 
 ## Following a tangle
 
@@ -114,6 +113,11 @@ Where the ticket was silent:
 - **The ticket of the next throw that's owed is marked,** and the strip shows it whenever the mark moves or a ticket is added. Under the mouse the strip keeps still. It catches up when the mouse leaves, unless the viewer has scrolled it since.
 - **Every victim's complaint is on their ticket.** The film never stops for a title card, so a line that finds the card in use for too long goes without.
 - **Every throw gets a card with Tuesday's excuse.** Of those that suit the accident, it's the one that has gone unused for longest.
+
+## Clicks and fingers
+
+- **A double click hits one thing.** A click or a tap within half a second of another hits the same person or precaution, if it would have in the picture that the other one saw. So it can't find whatever is there once a replay has cut to its end, a sentry has dropped or the view has moved. A person gets a prop for each click.
+- **Any other click hits whoever is shown under it,** however soon it comes. This half second runs out even if the film is paused or replaying.
 
 ## The page's own words
 

@@ -43,24 +43,20 @@ pub fn target_at(frame: Frame, camera: Camera, pixel: Pixel) -> Target? {
   nearest
 }
 
-// A click on a precaution, the frame that it was aimed at, and when in the film it was judged.
-data FirstClick { precaution: Precaution, frame: Frame, time: Int }
+// A click that hit something, and the picture that was on show for it.
+data Hit { target: Target, frame: Frame, camera: Camera, time: Int }
 
-pub type Clicks { first: FirstClick? = none }
+pub type Clicks { recent: List<Hit> = [] }
 
 pub fn Clicks.new() -> Clicks { Clicks {} }
 
-// What a click hits. What the first half of a double click called off may have gone by the second,
-// or the film been cut, so both are aimed at the same frame.
+// What a click hits. The first half of a double click can cut the film, or send a sentry away, so
+// the second is tried on the picture that the first one saw.
 pub fn Clicks.aim(edit self, frame: Frame, camera: Camera, pixel: Pixel, time: Int) -> Target? {
-  if @first is some(first)
-      and time < first.time + double_click_time
-      and target_at(first.frame, camera, pixel) == :precaution(first.precaution) {
-    return :precaution(first.precaution)
-  }
-
-  target = target_at(frame, camera, pixel)
-  if target is some(:precaution(precaution)) { @first = FirstClick { precaution, frame, time } }
+  @recent.retain(hit => time < hit.time + double_click_time)
+  first = @recent.last_where(hit => target_at(hit.frame, hit.camera, pixel) == hit.target)
+  target = first?.target else try target_at(frame, camera, pixel)
+  @recent.push(Hit { target, frame, camera, time })
   target
 }
 

@@ -14,6 +14,9 @@ var pointers = gestures.Pointers.new()
 var hover: PointerEvent? = none
 var clicks = Clicks()
 
+// The milliseconds that have passed. Unlike the film's, they go on during a pause or a replay.
+var watched = 0
+
 // People stroll in and out from under a mouse that's keeping still.
 live target = if @hover is some(event) { target_under(event) } else { none }
 
@@ -58,7 +61,7 @@ fn target_under(event: PointerEvent) -> Target? {
 
 fn tap(event: PointerEvent) {
   camera = @standpoint.camera(event.width, event.height)
-  match @clicks.aim(booth.showing, camera, vectors.vec2(event.x, event.y), booth.film.reel.length) {
+  match @clicks.aim(booth.showing, camera, vectors.vec2(event.x, event.y), @watched) {
     some(:victim(victim)) => booth.flatten(victim)
     some(:precaution(precaution)) => booth.ask_for(precaution)
     none => {}
@@ -91,7 +94,9 @@ fn project(canvas: HTMLCanvasElement) {
     now = (await Window.next_frame()).to_int_clamped()
 
     // A hidden tab gets no frames, and the film should wait for it.
-    booth.run(min(now - before, 250))
+    elapsed = min(now - before, 250)
+    booth.run(elapsed)
+    @watched += elapsed
     before = now
   }
 }
