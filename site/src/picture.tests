@@ -5,6 +5,7 @@ import ./solid/camera { Camera, Pixel }
 import ./solid/slow_painter { blots_of_callout, exposures_of, tone_at }
 import ./story/reel { Reel }
 import ./story/cast { Citizen }
+import ./theater { film_time }
 
 with test_tabs
 
@@ -57,13 +58,6 @@ fn samples_of(frame: Frame, camera: Camera, size: Pixel) -> List<Sample> {
 
 fn error_of(tab: BrowserTab, sample: Sample) -> F64 {
   (F64(tab.color_at(canvas, sample.pixel.x, sample.pixel.y).r) - sample.gray).abs()
-}
-
-// The crank goes round once in three seconds.
-fn film_time(tab: BrowserTab) -> Int {
-  turned = tab.attribute(css(".crank g"), "transform") else panic("the crank doesn't turn")
-  degrees = turned.replace("rotate(", "").replace(")", "").to_float() else panic("no angle")
-  (degrees / 360 * 3000).round().to_int_clamped()
 }
 
 // The wheel winds up to a second at a time, in steps of three milliseconds.

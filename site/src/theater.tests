@@ -17,6 +17,13 @@ pub fn tenths(tab: BrowserTab) -> Int {
   counter(tab).first_bytes(6).replace(":", "").replace(".", "").to_int() else panic("no time")
 }
 
+// The crank goes round once in three seconds.
+pub fn film_time(tab: BrowserTab) -> Int {
+  turned = tab.attribute(css(".crank g"), "transform") else panic("the crank doesn't turn")
+  degrees = turned.replace("rotate(", "").replace(")", "").to_float() else panic("no angle")
+  (degrees / 360 * 3000).round().to_int_clamped()
+}
+
 // Lets the film run to a time on its counter, in tenths of a second.
 pub fn play_to(tab: BrowserTab, time: Int) {
   while tenths(tab) < time { wait(100ms * (time - tenths(tab))) }
