@@ -45,6 +45,7 @@ The proofs are mostly about the reel, and these gaps apply to every rule below:
 
 **Cranking backward and forward shows the same events.**
 - Proved: a frame that has been shot keeps its bookings and precautions, whatever you then wind, click, take or call off. No frame has a booking from a later click. The stage and the flicker are both given the frame that's being painted.
+- Tested on the page, with three fingers on the crank: only the one that took it moves the film or lets it run on.
 - Checked by the compiler: painting uses only canvases, and so no clock or random numbers. That it keeps nothing from one picture to the next is only tested.
 - Tested on the built page: every pixel, the title card, the counts of throws and seconds, and the marked ticket are the same again at 180 moments of a tangle of six props, flicker and all, when it's cranked back and when it's replayed. So they are after 30 leaps, at eight moments of a heap of four, at 126 moments of a film with a stake and a sentry, at 79 of one in which two sentries are called off, and at five moments of a film with 200 props.
 
@@ -118,6 +119,7 @@ Where the ticket was silent:
 
 - **A double click hits one thing.** A click or a tap within half a second of another hits the same person or precaution, if it would have in the picture that the other one saw. So it can't find whatever is there once a replay has cut to its end, a sentry has dropped or the view has moved. A person gets a prop for each click.
 - **Any other click hits whoever is shown under it,** however soon it comes. This half second runs out even if the film is paused or replaying.
+- **The finger that takes the crank keeps it until it lifts.** Any other that touches the crank meanwhile does nothing, and has to touch it afresh to take it.
 
 ## The page's own words
 
@@ -142,8 +144,8 @@ In site/src:
 - story/ has the rules and their claims, and the title cards' lines. Begin with gag.stet, plot.stet and reel.stet. precautions.stet says when one can be taken or called off.
 - stage/ turns a frame into polygons. Its rigs/ are the four catapults, heaps.stet piles up the wrecks, and stakes.stet and sentries.stet have the viewer's help.
 - solid/ has the geometry, the camera, the painter, the layout of the numbers, and the silhouettes that a click is aimed by.
-- The files at the top are the page. booth.stet holds the film, and picture.stet paints it.
+- The files at the top are the page. booth.stet holds the film, picture.stet paints it, and aim.stet says what a click hits.
 
-Each of the brief's three rules has its own tests: stage/same_object.tests, stage/visible_cause.tests and site/test/same_events.mjs. The first two know things by their looks, so if you restyle one, change its row in stage/audience.tests. The last is a script, since a page test reads only one pixel at a time.
+Each of the brief's three rules has its own tests: stage/same_object.tests, stage/visible_cause.tests and site/test/same_events.mjs. The first two know things by their looks, so if you restyle one, change its row in stage/audience.tests. The last is a script, since a page test reads only one pixel at a time. words.tests keeps the page's own words off the picture.
 
 The page uses Stet's look, icons, dialog, toasts, shortcuts and extra/gestures. It leaves extra/zoomable, which enlarges a flat picture and can't circle a stage, and extra/data_table, since the tickets are a strip of replay buttons with no columns.

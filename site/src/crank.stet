@@ -5,8 +5,8 @@ import ./buttons
 
 const turn_time = 3000.0
 
-// The pointer that has the crank, and its bearing from the hub, which is none while it's too near
-// to have one.
+// The pointer that has the crank until it lifts, and its bearing from the hub, which is none while
+// it's too near to have one.
 data Grip { pointer: Int, bearing: F64? }
 
 var grip: Grip? = none
@@ -47,6 +47,7 @@ fn bearing_of(event: PointerEvent) -> F64? {
 
 fn take_hold(event: PointerEvent) {
   if not buttons.is_main(event) { return }
+  if @grip is some(held) and held.pointer != event.id { return }
 
   @grip = Grip { pointer: event.id, bearing: bearing_of(event) }
   booth.hold()
