@@ -54,8 +54,8 @@ pub fn Clicks.new() -> Clicks { Clicks {} }
 // the second is tried on the picture that the first one saw.
 pub fn Clicks.aim(edit self, frame: Frame, camera: Camera, pixel: Pixel, time: Int) -> Target? {
   @recent.retain(hit => time < hit.time + double_click_time)
-  first = @recent.last_where(hit => target_at(hit.frame, hit.camera, pixel) == hit.target)
-  target = first?.target else try target_at(frame, camera, pixel)
+  first = @recent.find_last_where(hit => target_at(hit.frame, hit.camera, pixel) == hit.target)
+  target = if first is some(i) { @recent[i].target } else { try target_at(frame, camera, pixel) }
   @recent.push(Hit { target, frame, camera, time })
   target
 }
