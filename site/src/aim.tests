@@ -6,7 +6,7 @@ import ./stage/audience { arm_of, nearest, sighting_of, spot, thing_called }
 import ./stage/scenery
 import ./stage/stage
 import ./story/reel { Reel }
-import ./story/takes { Click, Move, shoot, shoot_evenly, shoot_keys, shoot_moves, shoot_presses }
+import ./story/takes { Click, Move, shoot, shoot_evenly, shoot_moves, shoot_presses }
 import ./viewpoint { Viewpoint }
 
 fn citizen_at(frame: Frame, camera: Camera, pixel: Pixel) -> Citizen? {
@@ -72,7 +72,7 @@ test "a click on the piano that's on the Mayor finds him, and not the Vicar's ha
 }
 
 test "a click on the top of the heap that's on the Duchess finds her" {
-  reel = shoot_keys([3, 3, 3, 3])
+  reel = shoot_presses("3333")
   camera = Viewpoint {}.camera(1280, 684)
   top = monday.spot_of(reel.gags[0]) + up(3.4)
   expect citizen_at(reel.frame(3500), camera, camera.project(top)) == :duchess

@@ -5,7 +5,7 @@ import ./solid/scene { Piece, Scene }
 import ./solid/slow_painter { Blot, blots_of, share_at, tone_at }
 import ./stage/audience { stage_at }
 import ./stage/monday
-import ./story/takes { Click, shoot, shoot_keys }
+import ./story/takes { Click, shoot, shoot_presses }
 import ./viewpoint { Viewpoint }
 
 // All the pieces of the cloth that bears these words.
@@ -25,7 +25,7 @@ fn clearness(banner: [Piece], camera: Camera, point: Point) -> F64 {
 }
 
 test "from behind, the Baker shows through Monday's banner" {
-  reel = shoot_keys([1, 2, 3, 4])
+  reel = shoot_presses("1234")
   chest = monday.position_of(reel.frame(7000), :baker) + up(1.2)
   camera = Viewpoint { turn: 3.1 }.camera(1280, 684)
   expect 0.5 < clearness(banner_in(stage_at(reel, 7000), "MONDAY"), camera, chest) < 1
@@ -46,7 +46,7 @@ test "from any side, whatever is behind a banner shows through it" (
 }
 
 test "a banner's letters face both ways, and stand out from its cloth whatever is behind that" {
-  banner = banner_in(stage_at(shoot_keys([]), 0), each("MONDAY", "TUESDAY"))
+  banner = banner_in(stage_at(shoot_presses(""), 0), each("MONDAY", "TUESDAY"))
   camera = Viewpoint { turn: each(0.0, 3.1) }.camera(1280, 684)
   middle = camera.project(banner[0].center)
   backdrop = Blot { path: [middle], spread: 100, tone: each(0.0, 1.0) }

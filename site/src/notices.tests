@@ -1,8 +1,7 @@
 // A notice tells truly what came of the last ask that counted.
 import random
 import test_tabs { css, wait }
-import ./story/precautions { all_precautions }
-import ./story/takes { shoot_presses }
+import ./story/takes { precaution_for, shoot_presses }
 import ./theater { open_theater, press_all, stop_at, tenths }
 
 with test_tabs
@@ -19,14 +18,15 @@ test "whatever is asked and when, the notice is of the last ask that counted, fo
   var notice = "", age = 0, seen = Set<Text>()
   for _ in 0..50 {
     // The goat and the bench come up most, so that some asks are too soon.
-    i = [0, 0, 0, 0, 3, 3, 3, 1, 2, 4, 5, 6][rng.below(12)]
+    key = "7777bbb89htn"[rng.below(12)]
+    precaution = precaution_for(key) else panic("that key flattens someone")
     reel.extend_to(100 * tenths(tab))
     was = reel.frame(reel.length + 1).taken
-    outcome = reel.ask_for(all_precautions[i])
-    tab.press("789bhtn"[i..i + 1])
+    outcome = reel.ask_for(precaution)
+    tab.press("{Char(key)}")
     if outcome != :too_soon {
       notice = if reel.taken.size > was.size {
-        if i < 3 { "Tied!" } else { "On guard!" }
+        if precaution is :stake(_) { "Tied!" } else { "On guard!" }
       } else {
         if reel.taken != was { "Called off!" } else { "Too late!" }
       }

@@ -4,7 +4,7 @@ import ./solid/callouts { Callout, Layout }
 import ./solid/scene { Scene }
 import ./solid/slow_painter { blots_of, owner_at }
 import ./stage/audience { stage_at }
-import ./story/takes { Click, shoot_evenly, shoot_hastily, shoot_keys }
+import ./story/takes { Click, shoot_evenly, shoot_hastily, shoot_presses }
 import ./viewpoint { Viewpoint }
 
 fn layout_of(scene: Scene, standpoint: Viewpoint, width: F64, height: F64) -> Layout {
@@ -25,7 +25,7 @@ fn overlaps(discs: [Callout]) -> List<(Int, Int)> {
 }
 
 test "the numbers on a heap of four, on its hoops and on Tuesday can all be read" {
-  discs = layout_of(stage_at(shoot_keys([3, 3, 3, 3]), 7000), Viewpoint {}, 1280, 684).callouts
+  discs = layout_of(stage_at(shoot_presses("3333"), 7000), Viewpoint {}, 1280, 684).callouts
   expect discs.size == 12 and overlaps(discs) == []
 }
 

@@ -6,7 +6,7 @@ import ./stage/journey
 import ./stage/runners
 import ./stage/scenery { on_tuesday }
 import ./story/cast { Runner }
-import ./story/takes { shoot_evenly, shoot_presses }
+import ./story/takes { shoot_presses }
 import ./theater { open_theater, play_to, press_all, stop_at, tenths }
 import ./viewpoint { Viewpoint }
 

@@ -29,14 +29,6 @@ pub fn play_to(tab: BrowserTab, time: Int) {
   while tenths(tab) < time { wait(100ms * (time - tenths(tab))) }
 }
 
-// Presses number keys 0.6 seconds apart, and the first at 0:00.6.
-pub fn press_keys(tab: BrowserTab, keys: [Int]) {
-  for i, key in keys {
-    play_to(tab, 6 * (i + 1))
-    tab.press("{key}")
-  }
-}
-
 // Presses keys 0.6 seconds apart, and the first at 0:00.6.
 pub fn press_all(tab: BrowserTab, keys: Str) {
   for i, key in keys.bytes {

@@ -2,12 +2,12 @@ import random
 import test_tabs { BrowserTab, css, wait }
 import ./story/cast { Citizen }
 import ./story/projector { Projector }
-import ./theater { open_theater, play_to, press_keys, tenths }
+import ./theater { open_theater, play_to, press_all, tenths }
 
 with test_tabs
 
 const account = css("footer ol")
-const eight_clicks = [1, 2, 3, 4, 5, 6, 2, 2]
+const eight_clicks = "12345622"
 
 // The numbers of the tickets that a screen reader is told are current.
 fn marked(tab: BrowserTab) -> List<Int> {
@@ -38,7 +38,7 @@ test "after eight quick clicks, the mark follows the next throw and is in view, 
   set_time_limit(300s)
   tab = open_theater()
   tab.resize(each(1280, 390), 800)
-  press_keys(tab, eight_clicks)
+  press_all(tab, eight_clicks)
   play_to(tab, 84)
   expect is_in_view(tab, 1) and marked(tab) == [1]
   play_to(tab, 160)
@@ -54,7 +54,7 @@ test "the strip keeps still under the mouse while the mark moves, and catches up
   tab = open_theater()
   width = each(1280, 390)
   tab.resize(width, 800)
-  press_keys(tab, eight_clicks)
+  press_all(tab, eight_clicks)
   play_to(tab, 90)
   tab.hover(account)
   before = position(tab)
@@ -126,7 +126,7 @@ fn words_on(tab: BrowserTab, number: Int) -> List<Text> { tab.texts(css("#ticket
 test "a ticket has its victim's complaint before and after its throw, and replays both" {
   set_time_limit(300s)
   tab = open_theater()
-  press_keys(tab, eight_clicks)
+  press_all(tab, eight_clicks)
   (landing, complaint) = ("3. A fish on the Duchess", "“We have not been introduced!”")
   accident = "Thrown by a flying paint pot, a peg and a bent palm"
   expect words_on(tab, 3) == [landing, complaint, "Not thrown yet"]

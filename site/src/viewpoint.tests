@@ -228,7 +228,7 @@ fn hidden_links(reel: Reel, gag: Gag, camera: Camera) -> List<Clue> {
 }
 
 test "a stake that hits a sentry, who falls on the bench's leg, can be followed from behind" {
-  reel = shoot_presses("17B7B")
+  reel = shoot_presses("17b7b")
   expect hidden_links(reel, reel.gags[0], Viewpoint { turn: 3.1 }.camera(1280, 684)) == []
 }
 

@@ -11,7 +11,7 @@ import ./stage/sentries
 import ./story/cast { Rig }
 import ./story/gag { Gag, Help }
 import ./story/reel { Reel }
-import ./story/takes { Click, helped_accidents, shoot, shoot_keys }
+import ./story/takes { Click, helped_accidents, shoot, shoot_presses }
 import ./viewpoint { Viewpoint }
 
 // The parts of a rig, and how many pieces each is known by.
@@ -83,20 +83,20 @@ fn hidden_at(reel: Reel, gag: Gag, time: Int, camera: Camera) -> List<Thing> {
 }
 
 test "from behind the shed, the ladder, the plank and the piano show until the throw" {
-  reel = shoot_keys([1, 2, 3, 4])
+  reel = shoot_presses("1234")
   camera = Viewpoint { turn: 3.1 }.camera(1280, 684)
   expect (reel.gags[1].struck(), reel.gags[1].thrown()) == (13_200, 14_800)
   for time in 13_200..=14_800 by 200 { expect hidden_at(reel, reel.gags[1], time, camera) == [] }
 }
 
 test "the goat that the next accident needs doesn't hide the workman at the moment of the throw" {
-  reel = shoot_keys(List.filled(7, 1))
+  reel = shoot_presses("1".repeat(7))
   camera = Viewpoint { turn: 6.8, pitch: 0.15 }.camera(1280, 684)
   expect hidden_at(reel, reel.gags[5], reel.gags[5].thrown(), camera) == []
 }
 
 test "at the moment of the throw, the cannon is behind nothing but the wheel that it sheds" {
-  reel = shoot_keys(List.filled(5, 1))
+  reel = shoot_presses("1".repeat(5))
   camera = Viewpoint { pitch: 0.15 }.camera(1280, 684)
   expect hidden_at(reel, reel.gags[3], reel.gags[3].thrown(), camera) == []
 }

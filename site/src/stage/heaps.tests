@@ -1,7 +1,7 @@
 // Props pile up on Monday. These tests look for that in what the whole stage draws.
 import ../solid/geometry { up }
 import ../story/reel { Reel }
-import ../story/takes { Click, shoot_hastily, shoot_keys }
+import ../story/takes { Click, shoot_hastily, shoot_presses }
 import ./audience { Body, graze, props_in, sighting_of, stage_at }
 import ./monday
 
@@ -56,13 +56,13 @@ fn steps_at(reel: Reel, time: Int) -> List<F64> {
 }
 
 test "four props on the Duchess can be told apart" {
-  wrecks = wrecks_at(shoot_keys([3, 3, 3, 3]), 7000)
+  wrecks = wrecks_at(shoot_presses("3333"), 7000)
   expect wrecks.map(wreck => wreck.thing) == [:pie, :piano, :fish, :pie]
   expect clashes(wrecks) == []
 }
 
 test "each of those is thrown on time to where it landed, and leaves the rest on each other" {
-  reel = shoot_keys([3, 3, 3, 3])
+  reel = shoot_presses("3333")
   expect reel.gags.map(gag => gag.thrown()) == [10_600, 14_800, 17_800, 22_000]
   for gag in reel.gags {
     landed = wrecks_at(reel, gag.landed())[gag.number - 1]
@@ -78,7 +78,7 @@ test "each of those is thrown on time to where it landed, and leaves the rest on
 
 test "as a heap of six is made, nothing goes through anything or jumps" {
   set_time_limit(120s)
-  reel = shoot_keys(List.filled(6, each(1..=6)))
+  reel = shoot_presses(each("1", "2", "3", "4", "5", "6").repeat(6))
   for gag in reel.gags {
     for time in gag.ordered + 20..gag.ordered + 590 by 20 {
       expect (time, clashes(wrecks_at(reel, time))) == (time, [])
@@ -91,7 +91,7 @@ test "as a heap of six is made, nothing goes through anything or jumps" {
 
 test "a heap of six stands at its full height, and a larger one is squashed to a banner's" {
   count = each(6, 7, 40)
-  wrecks = wrecks_at(shoot_keys(List.filled(count, 3), gap: 100), 5000)
+  wrecks = wrecks_at(shoot_presses("3".repeat(count), gap: 100), 5000)
   expect wrecks.size == count and clashes(wrecks) == [] and hanging(wrecks) == []
 
   // The top one is a pie, whose dish is 0.26 high when it isn't squashed.

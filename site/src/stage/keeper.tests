@@ -1,7 +1,7 @@
 import ../story/cast { Prop }
 import ../story/gag { Gag }
 import ../story/reel { Reel }
-import ../story/takes { shoot_evenly, shoot_keys }
+import ../story/takes { shoot_evenly, shoot_presses }
 import ./audience { body_of, props_in, stage_at }
 import ./rigs/act { act_of }
 
@@ -17,7 +17,7 @@ fn intrusion(reel: Reel, gag: Gag, time: Int) -> F64 {
 }
 
 test "the baker's hat isn't inside the pie that he carries" {
-  reel = shoot_keys([1])
+  reel = shoot_presses("1")
   expect intrusion(reel, reel.gags[0], 3800) == 0
 }
 

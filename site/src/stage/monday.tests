@@ -1,4 +1,4 @@
-import ../story/takes { Click, shoot, shoot_evenly, shoot_keys }
+import ../story/takes { Click, shoot, shoot_evenly, shoot_presses }
 import ./heaps
 
 test "the victim is flat from the landing, slides clear of the spot, and gets up" {
@@ -36,7 +36,7 @@ test "people stand on a wreck only while it's there" {
 }
 
 test "someone who's hit on top of a heap is down on the lawn by the time that it lands" {
-  var reel = shoot_keys([3, 3, 3, 3, 3, 3])
+  var reel = shoot_presses("333333")
   reel.extend_to(18_000)
   reel.flatten(:duchess)
   heights = [18_000, 18_249].map(time => {

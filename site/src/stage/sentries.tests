@@ -32,7 +32,7 @@ fn attacker_of(reel: Reel, gag: Gag) -> Thing {
 }
 
 test "a sentry is at his trigger within a quarter of a second, and stays" {
-  (key, rig) = each(("B", Rig.bench), ("H", Rig.shed), ("T", Rig.palm), ("N", Rig.cannon))
+  (key, rig) = each(("b", Rig.bench), ("h", Rig.shed), ("t", Rig.palm), ("n", Rig.cannon))
   reel = shoot_presses(key)
   expect spot(stage_at(reel, 600), :sentry) == []
   for time in [850, 100_000] {
@@ -42,7 +42,7 @@ test "a sentry is at his trigger within a quarter of a second, and stays" {
 }
 
 test "a sentry who's called off drops through a trapdoor within half a second, and can come back" {
-  key = each("B", "H", "T", "N")
+  key = each("b", "h", "t", "n")
   var reel = shoot_presses(key + key)
   (standing, dropping) = (only(reel, :sentry, 1200), only(reel, :sentry, 1500))
   expect dropping.middle.y < standing.middle.y / 2

@@ -1,5 +1,5 @@
 import ../solid/geometry { Point }
-import ../story/takes { Click, Move, press, shoot, shoot_evenly, shoot_moves }
+import ../story/takes { Click, Move, precaution_keys, press, shoot, shoot_evenly, shoot_moves }
 import ./audience { looks_like }
 import ./limelight
 
@@ -87,7 +87,7 @@ test "taking a precaution or calling it off moves nothing on the stage, and no a
   set_time_limit(120s)
   before = shoot_moves(moves)
   var after = copy before
-  press(edit after, last.time_after(before.length), "789BHTN"[Int(last.choice) % 7])
+  press(edit after, last.time_after(before.length), precaution_keys[Int(last.choice) % 7])
   expect scene_of(after.frame(after.length)) == scene_of(before.frame(after.length))
   expect after.gags.map(journey.arc_of) == before.gags.map(journey.arc_of)
 }

@@ -2,7 +2,7 @@ import ./excuses { Excuse }
 import ./gag { Gag }
 import ./reel { Reel }
 import ./takes {
-  Click, Move, press, shoot, shoot_evenly, shoot_hastily, shoot_keys, shoot_moves, shoot_presses,
+  Click, Move, press, shoot, shoot_evenly, shoot_hastily, shoot_moves, shoot_presses,
 }
 
 test "one pie gets a complaint, a denial, an excuse and a moral, and no card during its accident" {
@@ -43,7 +43,7 @@ fn said_after_throws(reel: Reel) -> List<Text> {
 }
 
 test "eight quick clicks get eight different excuses, and so do eight slow ones" {
-  reel = each(shoot_keys([1, 2, 3, 4, 5, 6, 2, 2]), shoot_keys(List.filled(8, 1), gap: 15_000))
+  reel = each(shoot_presses("12345622"), shoot_presses("1".repeat(8), gap: 15_000))
   expect Set.of(said_after_throws(reel)).size == 8
 }
 
@@ -98,7 +98,7 @@ test "eight sentries get eight different excuses, which blame the viewer and not
   var reel = Reel()
   for i in 0..8 {
     press(edit reel, 600 + 15_000 * i, '1')
-    press(edit reel, 1200 + 15_000 * i, "BHTN"[i % 4])
+    press(edit reel, 1200 + 15_000 * i, "bhtn"[i % 4])
   }
 
   expect (reel.gags[0].thrown(), reel.gags[7].thrown()) == (11_600, 115_800)
@@ -111,12 +111,12 @@ test "eight sentries get eight different excuses, which blame the viewer and not
 test "the viewer's stake and sentry are named among the culprits, in order" {
   (keys, index, words) = each(
     ("17", 0, "a sneeze, a goat, your stake, a bench and two aldermen"),
-    ("17B", 0, "a sneeze, a goat, your stake, your sentry, a bench and two aldermen"),
+    ("17b", 0, "a sneeze, a goat, your stake, your sentry, a bench and two aldermen"),
     ("177", 0, "a sneeze, a goat, a bench and two aldermen"),
-    ("17B7", 0, "a sneeze, a goat, your sentry, a bench and two aldermen"),
-    ("17B7B", 0, "a sneeze, a goat, a bench and two aldermen"),
-    ("12347T", 1, "a flying hat, a goat, a ladder and a loose plank"),
-    ("12347T", 2, "a flying paint pot, your sentry, a peg and a bent palm"),
+    ("17b7", 0, "a sneeze, a goat, your sentry, a bench and two aldermen"),
+    ("17b7b", 0, "a sneeze, a goat, a bench and two aldermen"),
+    ("12347t", 1, "a flying hat, a goat, a ladder and a loose plank"),
+    ("12347t", 2, "a flying paint pot, your sentry, a peg and a bent palm"),
   )
 
   gags = shoot_presses(keys).gags

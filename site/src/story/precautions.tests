@@ -1,5 +1,5 @@
 import ./reel { Outcome, Reel }
-import ./takes { Move, press, shoot_presses }
+import ./takes { Move, precaution_for, press, shoot_presses }
 
 fn throws(reel: Reel) -> List<Int> { reel.gags.map(gag => gag.thrown()) }
 
@@ -12,14 +12,14 @@ test "a stake that's tied at 0:03.0 hits the trigger at 0:10.0, and the pie is t
 }
 
 test "a stake and a sentry buy a second each" {
-  reel = shoot_presses("17B")
+  reel = shoot_presses("17b")
   gag = reel.gags[0]
   expect reel.taken.size == 2 and reel.frame(12_600).bought() == 2
   expect (gag.arrived(), gag.struck(), gag.thrown()) == (10_000, 11_000, 12_600)
 }
 
 test "a tangle waits for a stake and then for a sentry, and the goat is loose the second time" {
-  reel = shoot_presses("12347T")
+  reel = shoot_presses("12347t")
   expect throws(reel) == [11_600, 15_800, 19_800, 24_000]
   expect reel.gags[1].cause.runner == :goat and reel.gags[1].help.count() == 0
   expect [19_000, 20_000].map(time => reel.frame(time).bought()) == [1, 2]
@@ -52,27 +52,27 @@ test "a tantrum that's been booked stays a tantrum, and waits only for the throw
   expect throws(reel) == [10_600, 14_800, 20_600]
   press(edit reel, 11_600, '7')
   expect throws(reel) == [10_600, 15_800, 20_800]
-  press(edit reel, 11_600, 'H')
+  press(edit reel, 11_600, 'h')
   expect throws(reel) == [10_600, 16_800, 21_800]
   expect (reel.gags[2].cause, reel.gags[2].sparked) == (:tantrum, 16_800)
 }
 
 test "a sentry who's waiting doesn't change which accident a click gets" {
-  var reel = shoot_presses("12T")
+  var reel = shoot_presses("12t")
   press(edit reel, 11_400, '3')
   expect reel.gags[2].cause == :tantrum and throws(reel)[2] == 21_600
 }
 
 test "asking again calls a precaution off, and it buys nothing and gets no blame" {
-  reel = shoot_presses(each("177", "17B7B"))
+  reel = shoot_presses(each("177", "17b7b"))
   expect reel.gags == shoot_presses("1").gags
   expect throws(reel) == [10_600] and reel.frame(20_000).bought() == 0
   expect reel.gags[0].excuse.words == "That goat does not speak for the government!"
 }
 
 test "calling off the stake leaves the sentry" {
-  reel = shoot_presses("17B7")
-  expect reel.gags == shoot_presses("1B").gags
+  reel = shoot_presses("17b7")
+  expect reel.gags == shoot_presses("1b").gags
   expect throws(reel) == [11_600] and reel.frame(11_600).bought() == 1
 }
 
@@ -115,11 +115,11 @@ test "other precautions can be asked for within half a second of one that was to
 }
 
 test "a tangle gets its second back, and a later sentry keeps his" {
-  var reel = shoot_presses("12347T")
+  var reel = shoot_presses("12347t")
   press(edit reel, 6000, '7')
   expect throws(reel) == [10_600, 14_800, 18_800, 23_000]
   expect reel.gags.map(gag => gag.help.count()) == [0, 0, 1, 0]
-  expect reel.gags == shoot_presses("1234T").gags and reel.frame(23_000).bought() == 1
+  expect reel.gags == shoot_presses("1234t").gags and reel.frame(23_000).bought() == 1
 }
 
 test "a barrel that's tied and untied while nothing is owed is loose when it's wanted" {
@@ -136,7 +136,7 @@ test "it's too late to call one off from the bolt on, and then it plays its part
     (8000, Outcome.too_late, 12_600),
   )
 
-  var reel = shoot_presses("17B")
+  var reel = shoot_presses("17b")
   reel.extend_to(time)
   expect reel.ask_for(:stake(:goat)) == outcome and reel.ask_for(:sentry(:bench)) == outcome
   expect throws(reel) == [thrown]
@@ -150,17 +150,17 @@ test "calling off a second stake leaves the one that has been used" {
 
 test "a tantrum that was put off comes forward again, but no sooner than it was first booked" {
   var reel = shoot_presses("12")
-  for key in "3H".bytes { press(edit reel, 11_250, key) }
+  for key in "3h".bytes { press(edit reel, 11_250, key) }
   expect throws(reel) == [10_600, 15_800, 20_800]
-  press(edit reel, 11_750, 'H')
+  press(edit reel, 11_750, 'h')
   expect throws(reel) == [10_600, 14_800, 20_450]
 }
 
 test "a prop that tangled only thanks to a sentry is found sooner, and is in when debris strikes" {
-  var reel = shoot_presses("12H")
+  var reel = shoot_presses("12h")
   press(edit reel, 11_700, '3')
   expect (reel.gags[2].cause, reel.gags[2].found) == (:debris_on_trigger, 12_900)
-  press(edit reel, 11_799, 'H')
+  press(edit reel, 11_799, 'h')
   expect throws(reel) == [10_600, 14_800, 17_800]
   gag = reel.gags[2]
   expect (gag.cause, gag.found, gag.stowed(), gag.struck())
@@ -233,8 +233,8 @@ test "every try and every throw comes out as in a model that books nothing ahead
   for move in moves {
     reel.extend_to(reel.length + move.time_after(0) / if is_hasty { 4 } else { 1 })
     model.run_to(reel.length)
-    if "789BHTN".bytes.find(move.key()) is some(i) {
-      expect reel.ask_for(all_precautions[i]) == model.attempt(all_precautions[i])
+    if precaution_for(move.key()) is some(precaution) {
+      expect reel.ask_for(precaution) == model.attempt(precaution)
     } else {
       press(edit reel, reel.length, move.key())
       gag = reel.gags[reel.gags.size - 1]

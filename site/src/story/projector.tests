@@ -57,8 +57,8 @@ test "however accidents are rebooked, the card, the debt and the mark don't jump
   var projector = Projector()
   for move in moves {
     projector.wind_to(move.time_after(projector.time))
-    if "789BHTN".bytes.find(move.key()) is some(i) {
-      _ = projector.ask_for(precautions.all_precautions[i])
+    if takes.precaution_for(move.key()) is some(precaution) {
+      _ = projector.ask_for(precaution)
     } else {
       projector.flatten(:mayor)
     }

@@ -1,7 +1,7 @@
 // Reels for the tests to look at.
 import ./cast { Citizen, Rig }
 import ./gag { Help }
-import ./precautions { all_precautions }
+import ./precautions { Precaution, all_precautions }
 import ./reel { Reel }
 
 // A click, after a pause of up to about 13 seconds.
@@ -36,37 +36,34 @@ pub fn shoot_evenly(count: Int, gap: Int) -> Reel {
   reel
 }
 
-// Presses number keys, `gap` milliseconds apart, and the first that long into the film.
-pub fn shoot_keys(keys: [Int], gap: Int = 600) -> Reel {
-  var reel = Reel()
-  for key in keys {
-    reel.extend_to(reel.length + gap)
-    reel.flatten(Citizen.all[key - 1])
-  }
-
-  reel
-}
-
 // Each fresh accident at each rig, one at a time.
 pub fn lone_accidents() -> Reel { shoot_evenly(20, 15_000) }
 
 // One fresh accident, and then each knock-on at each rig.
 pub fn tangle() -> Reel { shoot_evenly(21, 300) }
 
+// The page's keys for `all_precautions`, in the same order.
+pub const precaution_keys = "789bhtn"
+
+// It's none for a key that flattens someone.
+pub fn precaution_for(key: u8) -> Precaution? {
+  all_precautions[try precaution_keys.bytes.find(key)]
+}
+
 // Presses one of the page's keys, at a time that's no sooner than the end of the film.
 pub fn press(edit reel: Reel, time: Int, key: u8) {
   reel.extend_to(time)
-  if "789BHTN".bytes.find(key) is some(i) {
-    _ = reel.ask_for(all_precautions[i])
+  if precaution_for(key) is some(precaution) {
+    _ = reel.ask_for(precaution)
   } else {
     reel.flatten(Citizen.all[key - '1'])
   }
 }
 
-// Presses keys 0.6 seconds apart, and the first at 0:00.6.
-pub fn shoot_presses(keys: Str) -> Reel {
+// Presses keys `gap` milliseconds apart, and the first that long into the film.
+pub fn shoot_presses(keys: Str, gap: Int = 600) -> Reel {
   var reel = Reel()
-  for key in keys.bytes { press(edit reel, reel.length + 600, key) }
+  for key in keys.bytes { press(edit reel, reel.length + gap, key) }
   reel
 }
 
@@ -75,7 +72,7 @@ pub data Move { pause: u8, choice: u8 }
 
 pub fn Move.time_after(self, time: Int) -> Int { time + Int(@pause) % 26 * 200 }
 
-pub fn Move.key(self) -> u8 { "1789B2HT3N7".bytes[Int(@choice) % 11] }
+pub fn Move.key(self) -> u8 { "1789b2ht3n7".bytes[Int(@choice) % 11] }
 
 // Like `shoot`, but with precautions too. It begins with a click, so there's always a gag.
 pub fn shoot_moves(moves: [Move]) -> Reel {
