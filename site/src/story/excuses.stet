@@ -1,6 +1,7 @@
 // What Tuesday says as a prop flies off anyway.
 import ./cast { Cause }
 import ./gag { Gag, Help }
+import ./reel { Reel }
 
 pub type Culprit = goat | barrel | bucket | debris | stake | sentry | viewer
 
@@ -73,8 +74,18 @@ pub fn freshest(earlier: [Gag], cause: Cause, help: Help) -> Excuse {
     else panic("some excuses suit any accident")
 }
 
+// No eight throws in a row have the same excuse twice.
+pub proof fn excuses_differ(reel: Reel, earlier: Size, later: Size) {
+  require earlier < later < min(earlier + 8, reel.gags.size)
+  claim reel.gags[earlier].excuse != reel.gags[later].excuse
+
+  if reel.gags[earlier].excuse == reel.gags[later].excuse {
+    takes_eight(reel.gags[earlier..later], reel.gags[later].cause, reel.gags[later].help)
+  }
+}
+
 // Eight excuses suit any accident.
-pub proof fn takes_eight(gags: [Gag], cause: Cause, help: Help) {
+proof fn takes_eight(gags: [Gag], cause: Cause, help: Help) {
   require use_up(gags, cause, help)
   claim gags.size >= 8
 

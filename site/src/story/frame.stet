@@ -2,6 +2,7 @@
 import ./cast { Citizen }
 import ./gag { Gag }
 import ./precautions { Precaution, Taken }
+import ./reel { Reel }
 
 pub const pinned_time = 1900  // A victim lies under the prop,
 pub const crawl_time = 1000   // slides out while still flat,
@@ -27,6 +28,12 @@ pub fn Frame.strolled(self, citizen: Citizen) -> Int {
   hit.strolled + crawled + max(0, free_for - crawl_time - dazed_time)
 }
 
+// The victim keeps to the spot from the click to the landing, however often they're hit.
+pub proof fn victim_waits(reel: Reel, gag: Gag, time: Int) {
+  require reel.gags.has(gag) and gag.ordered < time <= gag.landed()
+  claim reel.frame(time).strolled(gag.victim) == gag.strolled
+}
+
 // How many throws Tuesday owes.
 pub fn Frame.owed(self) -> Int { @gags.count(gag => @time < gag.thrown()) }
 
@@ -37,6 +44,19 @@ pub fn Frame.bought(self) -> Int {
 
 // The number of the gag whose throw is the next that's owed.
 pub fn Frame.next_owed(self) -> Int? { @gags.first_where(gag => @time < gag.thrown())?.number }
+
+// The next throw is one that's owed, no other that's owed comes sooner, and there's always one
+// while Tuesday is in debt.
+pub proof fn next_is_soonest(reel: Reel, time: Int) {
+  claim match reel.frame(time).next_owed() {
+    some(number) => any next in reel.gags {
+      next.number == number and next.ordered < time < next.thrown() and every gag in reel.gags {
+        if gag.ordered < time < gag.thrown() { next.thrown() <= gag.thrown() }
+      }
+    }
+    none => every gag in reel.gags { not (gag.ordered < time < gag.thrown()) }
+  }
+}
 
 // The seconds since a moment in the film, which are negative if it's still to come.
 pub fn Frame.since(self, moment: Int) -> F64 { F64(@time - moment) / 1000.0 }

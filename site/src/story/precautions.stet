@@ -1,6 +1,7 @@
 // What the viewer can do to stop a throw, and which accident each attempt becomes part of.
 import ./cast { Rig, Runner }
 import ./gag { Gag, Help, errand_time }
+import ./reel { Reel }
 
 // Debris has no home to be tied at.
 pub type Tieable = Runner where it != :debris
@@ -51,6 +52,19 @@ pub fn Precaution.next_user(self, gags: [Gag], time: Int) -> Size? {
 // Whether it has only just been asked for.
 pub fn Precaution.is_too_soon(self, last_asked: Map<Precaution, Int>, time: Int) -> Bool {
   last_asked.get(self) is some(asked) and time < asked + double_click_time
+}
+
+// A double click is one click, whatever comes of its first half. This is here only to be proved.
+pub fn counts_once(take reel: Reel, precaution: Precaution, gap: Size) -> Bool {
+  require gap < 500
+  claim result
+
+  if reel.ask_for(precaution) == :too_soon { return true }
+  reel.extend_to(reel.length + gap)
+  after_one = reel
+  reel.ask_for(precaution) == :too_soon
+    and reel.gags == after_one.gags
+    and reel.taken == after_one.taken
 }
 
 // Whether its runner is away from home, or its rig is under attack or yet to be put right.

@@ -190,19 +190,6 @@ pub fn Reel.ask_for(edit self, precaution: Precaution) -> Outcome {
   }
 }
 
-// A double click is one click, whatever comes of its first half. This is here only to be proved.
-pub fn counts_once(take reel: Reel, precaution: Precaution, gap: Size) -> Bool {
-  require gap < 500
-  claim result
-
-  if reel.ask_for(precaution) == :too_soon { return true }
-  reel.extend_to(reel.length + gap)
-  after_one = reel
-  reel.ask_for(precaution) == :too_soon
-    and reel.gags == after_one.gags
-    and reel.taken == after_one.taken
-}
-
 // Nobody is saved. The prop keeps its victim, its spot, its rig and its cause, and is thrown within
 // a second of when it `was` to be.
 spec fn is_thrown_anyway(gag: Gag, was: Gag) -> Bool {
@@ -353,33 +340,4 @@ proof fn next_rig_is_rested(reel: Reel) {
       i < count - 2 and gag.thrown() <= reel.gags[count - 2].sparked
     }
   }
-}
-
-// The next throw is one that's owed, no other that's owed comes sooner, and there's always one
-// while Tuesday is in debt.
-pub proof fn next_is_soonest(reel: Reel, time: Int) {
-  claim match reel.frame(time).next_owed() {
-    some(number) => any next in reel.gags {
-      next.number == number and next.ordered < time < next.thrown() and every gag in reel.gags {
-        if gag.ordered < time < gag.thrown() { next.thrown() <= gag.thrown() }
-      }
-    }
-    none => every gag in reel.gags { not (gag.ordered < time < gag.thrown()) }
-  }
-}
-
-// No eight throws in a row have the same excuse twice.
-pub proof fn excuses_differ(reel: Reel, earlier: Size, later: Size) {
-  require earlier < later < min(earlier + 8, reel.gags.size)
-  claim reel.gags[earlier].excuse != reel.gags[later].excuse
-
-  if reel.gags[earlier].excuse == reel.gags[later].excuse {
-    excuses.takes_eight(reel.gags[earlier..later], reel.gags[later].cause, reel.gags[later].help)
-  }
-}
-
-// The victim keeps to the spot from the click to the landing, however often they're hit.
-pub proof fn victim_waits(reel: Reel, gag: Gag, time: Int) {
-  require reel.gags.has(gag) and gag.ordered < time <= gag.landed()
-  claim reel.frame(time).strolled(gag.victim) == gag.strolled
 }
