@@ -151,6 +151,11 @@ pub spec fn begins_promptly(gags: [Gag], i: Int) -> Bool {
   gags[i].sparked == if i == 0 { ready } else { max(ready, gags[i - 1].thrown()) }
 }
 
+// A prop is found within 1.2 seconds of its click, or else as soon as its rig has been put right.
+pub spec fn is_found_promptly(gags: [Gag], i: Int) -> Bool {
+  waits_for_its_rig(gags, i, min(gags[i].found, gags[i].ordered + 1200))
+}
+
 // It's the gag that it `was`, and its accident has moved by no more than `shift`.
 spec fn is_moved(gag: Gag, was: Gag, shift: Int) -> Bool {
   gag == Gag { ..was, excuse: gag.excuse, found: gag.found, sparked: gag.sparked }
@@ -178,7 +183,7 @@ pub spec fn waits_for_its_rig(gags: [Gag], i: Int, due: Int) -> Bool {
 // finding.
 pub proof fn keeps_its_finding(before: [Gag], after: [Gag], i: Size, now: Int) {
   require i < before.size == after.size and after[i].rig == before[i].rig
-  require waits_for_its_rig(before, i, min(before[i].found, before[i].ordered + grace_time))
+  require is_found_promptly(before, i)
   require is_found_in_time(after, i, before[i]) and now + 3000 < after[i].sparked
   require every j in 0..i {
     after[j].rig == before[j].rig
@@ -192,10 +197,7 @@ pub proof fn keeps_its_finding(before: [Gag], after: [Gag], i: Size, now: Int) {
 // If nothing has come forward, a prop is found when it was to be, or else when its rig is free.
 pub proof fn are_found_no_sooner(before: [Gag], after: [Gag], from: Size) {
   require from < before.size == after.size
-  require every i, was in before {
-    waits_for_its_rig(before, i, min(was.found, was.ordered + grace_time))
-  }
-
+  require every i in 0..before.size { is_found_promptly(before, i) }
   require every i, was in before {
     after[i].rig == was.rig
       and was.cleared() <= after[i].cleared()

@@ -28,26 +28,18 @@ pub type Reel {
   // A rig never goes off empty, and wouldn't without the viewer's help either.
   claim every gag in @gags { gag.landed() <= gag.found < gag.stowed() <= gag.struck() }
   claim every gag in @gags { gag.stowed() <= gag.bolted() + run_time }
-  // An accident waits only for the throw before it, and a prop only for its rig.
+  // Accidents take turns, so the goat is never wanted in two places. Each waits only for the throw
+  // before it.
+  claim plot.take_turns(@gags)
   claim every i in 0..@gags.size { plot.begins_promptly(@gags, i) }
-  claim every i, gag in @gags {
-    plot.waits_for_its_rig(@gags, i, min(gag.found, gag.ordered + 1200))
-  }
+  // No rig is given a prop until it has been put right after the last one, and a prop waits for
+  // nothing else.
+  claim every i in 0..@gags.size { plot.is_found_promptly(@gags, i) }
   // Tuesday can't stall. A throw comes within 12 seconds of its landing, or of the throw before it,
   // and one more for each precaution that it uses.
   claim every i, gag in @gags {
     gag.thrown() <= gag.landed() + 12_000 + 1000 * gag.help.count()
       or (i > 0 and gag.thrown() <= @gags[i - 1].thrown() + 12_000 + 1000 * gag.help.count())
-  }
-  // Accidents take turns, so the goat is never wanted in two places.
-  claim every later in 0..@gags.size {
-    every earlier in 0..later { @gags[earlier].thrown() <= @gags[later].sparked }
-  }
-  // No rig is given a prop until it has been put right after the last one.
-  claim every later in 0..@gags.size {
-    every earlier in 0..later {
-      if @gags[earlier].rig == @gags[later].rig { @gags[earlier].cleared() <= @gags[later].found }
-    }
   }
   // Debris never comes from nowhere. It leaves the rig before at the moment of that one's throw.
   claim every i, gag in @gags {
