@@ -1,7 +1,7 @@
 // Plots the accident that will pay for a landing, around the accidents that are already owed.
 import ./cast { Cause, Citizen, Prop, Rig }
 import ./excuses
-import ./gag { Gag, Help, fall_time, run_time, stow_time }
+import ./gag { Gag, Help, fall_time, launch_time, run_time, stow_time }
 import ./precautions { Precaution, Taken }
 
 // Tuesday has a moment's peace before the prop turns up.
@@ -163,7 +163,7 @@ spec fn is_moved(gag: Gag, was: Gag, shift: Int) -> Bool {
 }
 
 // Its prop is found as soon as its rig is free, once it's due.
-spec fn is_found_in_time(gags: [Gag], i: Int, was: Gag) -> Bool {
+pub spec fn is_found_in_time(gags: [Gag], i: Int, was: Gag) -> Bool {
   due = min(was.ordered + grace_time, gags[i].bolted() + run_time - stow_time)
   waits_for_its_rig(gags, i, min(was.found, due))
 }
@@ -184,7 +184,7 @@ pub spec fn waits_for_its_rig(gags: [Gag], i: Int, due: Int) -> Bool {
 pub proof fn keeps_its_finding(before: [Gag], after: [Gag], i: Size, now: Int) {
   require i < before.size == after.size and after[i].rig == before[i].rig
   require is_found_promptly(before, i)
-  require is_found_in_time(after, i, before[i]) and now + 3000 < after[i].sparked
+  require is_found_in_time(after, i, before[i]) and now + launch_time < after[i].sparked
   require every j in 0..i {
     after[j].rig == before[j].rig
       and (after[j].cleared() == before[j].cleared()

@@ -107,7 +107,7 @@ pub spec fn Precaution.is_next_for(self, gags: [Gag], i: Int, time: Int) -> Bool
 }
 
 // They're the same accidents, and any that have moved have yet to bolt.
-spec fn are_rebooked(before: [Gag], after: [Gag], now: Int) -> Bool {
+pub spec fn are_rebooked(before: [Gag], after: [Gag], now: Int) -> Bool {
   before.size == after.size and every j, was in before {
     after[j].cause == was.cause
       and after[j].rig == was.rig

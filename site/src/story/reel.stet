@@ -6,6 +6,7 @@ import ./frame { Frame }
 import ./gag { Gag, run_time }
 import ./plot
 import ./precautions { Precaution, Taken }
+import ./scaffolding
 
 // A Size allows two million years of film, and leaves room to book a throw after the end of that.
 pub type Reel {
@@ -124,7 +125,7 @@ pub fn Reel.flatten(edit self, victim: Citizen) {
   // No frame that has been shot ever changes.
   claim every time in 0..=@length { @frame(time) == (old self).frame(time) }
 
-  proof next_rig_is_rested(self)
+  proof scaffolding.next_rig_is_rested(self)
   strolled = Frame { time: @length, gags: @gags }.strolled(victim)
   @gags.push(plot.with_help(@gags, plot.next_gag(@gags, victim, strolled, @length), @taken))
 }
@@ -148,6 +149,8 @@ pub fn Reel.ask_for(edit self, precaution: Precaution) -> Outcome {
     other == precaution or @last_asked.get(other) == (old @last_asked).get(other)
   }
 
+  // One that's too late changes nothing else. Any other calls it off if it's in place, and takes it
+  // if it isn't.
   claim result == :too_soon or (result == :too_late) == precaution.is_too_late(old @gags, @length)
   claim if result is :too_soon | :too_late {
     @gags == old @gags and @taken == old @taken
@@ -157,6 +160,7 @@ pub fn Reel.ask_for(edit self, precaution: Precaution) -> Outcome {
   }
 
   claim result != :taken or @taken == old @taken + [Taken { precaution, time: @length }]
+  claim result != :called_off or @taken == precaution.called_off_in(old @taken, old @gags, @length)
 
   // No other precaution comes or goes.
   claim every other: Precaution {
@@ -165,21 +169,46 @@ pub fn Reel.ask_for(edit self, precaution: Precaution) -> Outcome {
         == other.is_in_place(old @taken, old @gags, @length)
   }
 
+  // It gains or loses a part in the next accident that it's in the way of, and in no other.
+  claim result is :too_soon | :too_late or every i, was in old @gags {
+    spec is_next = precaution.is_next_for(old @gags, i, @length)
+    @gags[i].help == if is_next { precaution.set_in(was.help, result == :taken) } else { was.help }
+  }
+
+  // What that does to the bookings is spelled out below.
   claim every i, was in old @gags { is_thrown_anyway(@gags[i], was) }
   claim every i, was in old @gags { keeps_its_past(@gags[i], was, @length) }
+  claim result != :taken or every i, was in old @gags { is_put_off(@gags, i, was) }
+  claim result != :called_off or every i, was in old @gags {
+    is_brought_forward(@gags[i], was, precaution.is_next_for(old @gags, i, @length))
+  }
+
+  // Nothing that's still to come is blamed on one that has been called off.
+  claim result != :called_off
+    or every gag in @gags { gag.bolted() <= @length or not precaution.has_part_in(gag) }
 
   if precaution.is_too_soon(@last_asked, @length) { return :too_soon }
 
   @last_asked[precaution] = @length
   if precaution.is_too_late(@gags, @length) { return :too_late }
 
-  if precaution.is_in_place(@taken, @gags, @length) {
-    @call_off(precaution)
-    :called_off
+  is_taking = not precaution.is_in_place(@taken, @gags, @length)
+  if is_taking {
+    @taken.push(Taken { precaution, time: @length })
   } else {
-    @take_precaution(precaution)
-    :taken
+    @taken = precaution.called_off_in(@taken, @gags, @length)
   }
+
+  if precaution.next_user(@gags, @length) is some(user) {
+    @gags = plot.rebook(@gags, user, precaution.set_in(@gags[user].help, is_taking))
+    prove precaution.has_part_in((old @gags)[user]) != is_taking
+    proof scaffolding.rigs_are_rested(@gags)
+    proof scaffolding.moves_nothing_past(old @gags, @gags, user, @length)
+    proof if is_taking { plot.are_found_no_sooner(old @gags, @gags, user) }
+  }
+
+  proof scaffolding.only_one_changes(old self, precaution, @taken, @gags)
+  if is_taking { :taken } else { :called_off }
 }
 
 // Nobody is saved. The prop keeps its victim, its spot, its rig and its cause, and is thrown within
@@ -190,146 +219,23 @@ spec fn is_thrown_anyway(gag: Gag, was: Gag) -> Bool {
 }
 
 // Nothing that has happened is rebooked, and nothing is rebooked to have happened already.
-spec fn keeps_its_past(gag: Gag, was: Gag, now: Int) -> Bool {
+pub spec fn keeps_its_past(gag: Gag, was: Gag, now: Int) -> Bool {
   (gag.found == was.found or (now < was.found and now < gag.found))
     and (gag.sparked == was.sparked or (now < was.sparked and now < gag.sparked))
     and (gag == was or (now < was.bolted() and now < gag.bolted()))
 }
 
-// Takes a precaution, and rebooks the accidents that it puts off.
-fn Reel.take_precaution(edit self, precaution: Precaution) {
-  proved require not precaution.is_in_place(@taken, @gags, @length)
-  proved require @last_asked.get(precaution) == @length
-  claim @length == old @length and @gags.size == old @gags.size and @last_asked == old @last_asked
-  claim @taken == old @taken + [Taken { precaution, time: @length }]
-  claim every i, was in old @gags {
-    is_thrown_anyway(@gags[i], was) and was.thrown() <= @gags[i].thrown()
-  }
-
-  // It has a part in the next accident that it's in the way of, and in no other.
-  claim every i, was in old @gags {
-    spec is_next = precaution.is_next_for(old @gags, i, @length)
-    @gags[i].help == if is_next { precaution.set_in(was.help, true) } else { was.help }
-  }
-
-  // An accident waits only for the throw before it, and a prop only for its rig.
-  claim every i, was in old @gags {
-    @gags[i].sparked == if i == 0 { was.sparked } else { max(was.sparked, @gags[i - 1].thrown()) }
-  }
-
-  claim every i, was in old @gags { plot.waits_for_its_rig(@gags, i, was.found) }
-  claim every i, was in old @gags { keeps_its_past(@gags[i], was, @length) }
-
-  @taken.push(Taken { precaution, time: @length })
-  user = precaution.next_user(@gags, @length) else return
-  @gags = plot.rebook(@gags, user, precaution.set_in(@gags[user].help, true))
-  proof rigs_are_rested(@gags)
-  proof plot.are_found_no_sooner(old @gags, @gags, user)
-  prove every i in 0..@gags.size {
-    every other: Precaution {
-      other.has_part_in(@gags[i]) == other.waits_for(@taken, @gags, i)
-    }
-  } by {
-    precautions.still_waits(
-      old @taken,
-      Taken { precaution, time: @length },
-      old @gags,
-      @gags,
-      other,
-      i,
-    )
-  }
+// After a precaution is taken, nothing is sooner than it `was`. An accident is later only if the
+// throw before it is, and a prop only if its rig isn't free.
+spec fn is_put_off(gags: [Gag], i: Int, was: Gag) -> Bool {
+  was.thrown() <= gags[i].thrown()
+    and gags[i].sparked
+      == (if i == 0 { was.sparked } else { max(was.sparked, gags[i - 1].thrown()) })
+    and plot.waits_for_its_rig(gags, i, was.found)
 }
 
-// Calls off a precaution, and rebooks the accidents that it would have put off.
-fn Reel.call_off(edit self, precaution: Precaution) {
-  proved require precaution.is_in_place(@taken, @gags, @length)
-  proved require @last_asked.get(precaution) == @length
-  claim @length == old @length and @gags.size == old @gags.size and @last_asked == old @last_asked
-  claim @taken == precaution.called_off_in(old @taken, old @gags, @length)
-  claim not precaution.is_in_place(@taken, @gags, @length)
-  claim every i, was in old @gags {
-    is_thrown_anyway(@gags[i], was) and @gags[i].thrown() <= was.thrown()
-  }
-
-  // The accident that would have used it throws a second sooner, and no other loses any help.
-  claim every i, was in old @gags {
-    if precaution.is_next_for(old @gags, i, @length) {
-      @gags[i].help == precaution.set_in(was.help, false)
-        and @gags[i].thrown() == was.thrown() - 1000
-    } else {
-      @gags[i].help == was.help
-    }
-  }
-
-  // Nothing that's still to come is blamed on it.
-  claim every gag in @gags { gag.bolted() <= @length or not precaution.has_part_in(gag) }
-  claim every i, was in old @gags { keeps_its_past(@gags[i], was, @length) }
-
-  @taken = precaution.called_off_in(@taken, @gags, @length)
-  user = precaution.next_user(@gags, @length) else {
-    prove every i in 0..@gags.size {
-      every other: Precaution {
-        other.has_part_in(@gags[i]) == other.waits_for(@taken, @gags, i)
-      }
-    } by {
-      precautions.waits_no_more(old @taken, precaution, @length, old @gags, @gags, other, i)
-    }
-
-    return
-  }
-
-  prove precaution.has_part_in(@gags[user])
-  @gags = plot.rebook(@gags, user, precaution.set_in(@gags[user].help, false))
-  proof rigs_are_rested(@gags)
-  prove every i in user..@gags.size {
-    @length + 3000 < min(@gags[i].thrown(), (old @gags)[i].thrown())
-  }
-
-  prove every i in user + 1..@gags.size {
-    @length + 3000 < min(@gags[i].sparked, (old @gags)[i].sparked)
-  }
-
-  prove every i in user + 1..@gags.size {
-    @gags[i].found == (old @gags)[i].found or @length < min(@gags[i].found, (old @gags)[i].found)
-  } by {
-    plot.keeps_its_finding(old @gags, @gags, i, @length)
-  }
-
-  prove every i, was in old @gags { keeps_its_past(@gags[i], was, @length) }
-  prove every i in 0..@gags.size {
-    every other: Precaution {
-      other.has_part_in(@gags[i]) == other.waits_for(@taken, @gags, i)
-    }
-  } by {
-    precautions.waits_no_more(old @taken, precaution, @length, old @gags, @gags, other, i)
-  }
-}
-
-// A rig sits out two accidents or more, so a prop that has had to wait for it is still in on time.
-proof fn rigs_are_rested(gags: [Gag]) {
-  require plot.take_turns(gags) and every i, gag in gags { gag.rig == plot.rig_for(i) }
-  claim every later in 0..gags.size {
-    every earlier in 0..later {
-      if gags[earlier].rig == gags[later].rig {
-        gags[earlier].thrown() + 6000 <= gags[later].sparked
-      }
-    }
-  }
-}
-
-// The rig whose turn it is has sat out the last two accidents, which took three seconds or more
-// each.
-proof fn next_rig_is_rested(reel: Reel) {
-  spec count = reel.gags.size
-  claim every gag in reel.gags {
-    if gag.rig == plot.rig_for(count) { gag.thrown() + 6000 <= reel.gags[count - 1].thrown() }
-  }
-
-  // It was last used at least three gags ago, and accidents take turns.
-  prove every i, gag in reel.gags {
-    if gag.rig == plot.rig_for(count) {
-      i < count - 2 and gag.thrown() <= reel.gags[count - 2].sparked
-    }
-  }
+// After one is called off, no throw is later than it `was`, and the accident that would have used
+// it gets its whole second back.
+spec fn is_brought_forward(gag: Gag, was: Gag, was_its_user: Bool) -> Bool {
+  if was_its_user { gag.thrown() == was.thrown() - 1000 } else { gag.thrown() <= was.thrown() }
 }
