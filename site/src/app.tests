@@ -1,17 +1,16 @@
 import test_tabs { BrowserTab, css, wait }
-import ./solid/camera { Pixel }
 import ./solid/geometry { Point, point, up }
 import ./stage/monday
 import ./stage/rigs/rigs
 import ./story/cast { Citizen, Rig }
 import ./story/frame { Frame }
-import ./theater { counter, open_theater, stop_at, tenths }
-import ./viewpoint { Viewpoint }
+import ./theater {
+  account, canvas, click_at, counter, crank, gray_at, open_theater, pixel_of, point_at, stop_at,
+  tap_at, tenths,
+}
 
 // These all paint in Chromium with no GPU, several at once, so each is given plenty of time.
 with test_tabs
-
-const canvas = css("canvas")
 
 // The grays along a line across the middle of the picture.
 fn picture(tab: BrowserTab) -> List<Int> {
@@ -22,34 +21,16 @@ fn picture(tab: BrowserTab) -> List<Int> {
 // Wherever he has strolled to in the first second or so, the Mayor's chest is about here.
 const mayor = point(-2.9, 1.2, 1.6)
 
-fn pixel_of(tab: BrowserTab, spot: Point) -> Pixel {
-  box = tab.bounding_box(canvas)
-  Viewpoint {}.camera(box.width, box.height).project(spot)
-}
-
-fn point_at(tab: BrowserTab, spot: Point) {
-  pixel = pixel_of(tab, spot)
-  tab.point_at(canvas, pixel.x, pixel.y)
-}
-
-fn click_at(tab: BrowserTab, spot: Point) {
-  point_at(tab, spot)
-  tab.pointer_down()
-  tab.pointer_up()
-}
-
-fn debt(tab: BrowserTab) -> Text { tab.texts(css(".debt")).join("") }
-
 test "a click on someone on Monday puts Tuesday in debt, and a click elsewhere doesn't" {
   set_time_limit(120s)
   tab = open_theater()
   click_at(tab, point(2, 0, 9))
   wait(200ms)
-  expect debt(tab) == "Tuesday owes nothing." and tab.count(css(".aiming")) == 0
+  expect account(tab) == "Tuesday owes nothing." and tab.count(css(".aiming")) == 0
 
   click_at(tab, mayor)
   wait(200ms)
-  expect debt(tab) == "Tuesday owes 1 throw." and tab.count(css(".aiming")) == 1
+  expect account(tab) == "Tuesday owes 1 throw." and tab.count(css(".aiming")) == 1
 }
 
 test "a right click is for the browser's menu, and flattens nobody" {
@@ -74,14 +55,14 @@ test "a drag that starts on someone doesn't flatten them, even if it ends there 
   point_at(tab, mayor)
   tab.pointer_up()
   wait(200ms)
-  expect debt(tab) == "Tuesday owes nothing."
+  expect account(tab) == "Tuesday owes nothing."
 }
 
 test "dragging circles the stage" {
   set_time_limit(120s)
   tab = open_theater()
-  lawn = pixel_of(tab, point(12, 0, 6.8))
-  expect tab.color_at(canvas, lawn.x, lawn.y).r > 160
+  lawn = point(12, 0, 6.8)
+  expect gray_at(tab, lawn) > 160
   tab.point_at(canvas, 300, 100)
   tab.pointer_down()
   tab.point_at(canvas, 560, 100)
@@ -89,7 +70,7 @@ test "dragging circles the stage" {
   wait(200ms)
 
   // Tuesday's bright lawn has swung away from the right of the picture.
-  expect tab.color_at(canvas, lawn.x, lawn.y).r < 130
+  expect gray_at(tab, lawn) < 130
 }
 
 fn card(tab: BrowserTab) -> List<Text> { tab.texts(css(".title-card > *")) }
@@ -116,8 +97,6 @@ test "a title card keeps below every trigger, on a laptop and on a phone either 
     for rig in Rig.all { expect pixel_of(tab, rigs.site_of(rig).trigger).y < top }
   }
 }
-
-const crank = css(".crank")
 
 // Takes the crank at its top, and turns it by some quarters, clockwise if that's positive.
 fn turn_crank(tab: BrowserTab, quarters: Int) {
@@ -156,15 +135,15 @@ test "cranking back and forward shows the same picture, card and debt, flicker a
   wait(1s)
   tab.click("Pause")
   wait(200ms)
-  first = (picture(tab), card(tab), debt(tab))
+  first = (picture(tab), card(tab), account(tab))
 
   turn_crank(tab, 16)
   tab.pointer_up()
-  expect picture(tab) != first.0 and debt(tab) == "Tuesday owes nothing."
+  expect picture(tab) != first.0 and account(tab) == "Tuesday owes nothing."
 
   turn_crank(tab, -16)
   tab.pointer_up()
-  expect (picture(tab), card(tab), debt(tab)) == first
+  expect (picture(tab), card(tab), account(tab)) == first
 }
 
 test "a click on a paused replay cuts to the end of the film, and leaves the past alone" {
@@ -179,9 +158,9 @@ test "a click on a paused replay cuts to the end of the film, and leaves the pas
 
   click_at(tab, mayor)
   wait(500ms)
-  expect tenths(tab) == start + 35 and debt(tab) == "Tuesday owes 1 throw."
+  expect tenths(tab) == start + 35 and account(tab) == "Tuesday owes 1 throw."
   turn_crank(tab, -1)
-  expect debt(tab) == "Tuesday owes nothing."
+  expect account(tab) == "Tuesday owes nothing."
 }
 
 fn shins_of(citizen: Citizen, time: Int) -> Point {
@@ -274,11 +253,9 @@ test "a tap flattens someone at once, even with another finger on the crank" {
   tab = open_theater()
   tab.finger_down(crank, 0, -40)
   start = tenths(tab)
-  pixel = pixel_of(tab, mayor)
-  tab.finger_down(canvas, pixel.x, pixel.y, finger: 2)
-  tab.finger_up(finger: 2)
+  tap_at(tab, mayor, finger: 2)
   wait(500ms)
-  expect tenths(tab) == start + 5 and debt(tab) == "Tuesday owes 1 throw."
+  expect tenths(tab) == start + 5 and account(tab) == "Tuesday owes 1 throw."
 }
 
 test "two clicks make two tickets, which name their causes once thrown, and replay them" {
@@ -308,7 +285,7 @@ test "two clicks make two tickets, which name their causes once thrown, and repl
 
   // The feather starts down 4.2 seconds after the click.
   tab.click(first_cause)
-  expect tenths(tab) == start + 35 and debt(tab) == "Tuesday owes 2 throws."
+  expect tenths(tab) == start + 35 and account(tab) == "Tuesday owes 2 throws."
   tab.click("1. A pie on the Mayor")
   expect tenths(tab) == 0
 }
@@ -323,12 +300,12 @@ test "each number key has its own victim, and replaying a landing writes off no 
   wait(100ms)
 
   tab.click("6. A fish on the Sailor")
-  expect tenths(tab) == clicked - 7 and debt(tab) == "Tuesday owes 5 throws."
+  expect tenths(tab) == clicked - 7 and account(tab) == "Tuesday owes 5 throws."
   tab.click("5. A piano on the Constable")
-  expect tenths(tab) == 0 and debt(tab) == "Tuesday owes nothing."
+  expect tenths(tab) == 0 and account(tab) == "Tuesday owes nothing."
 
   turn_crank(tab, 3)
-  expect debt(tab) == "Tuesday owes 6 throws."
+  expect account(tab) == "Tuesday owes 6 throws."
   expect tab.texts(css(".landing")) == [
     "6. A fish on the Sailor", "5. A piano on the Constable", "4. A pie on the Baker",
     "3. A fish on the Duchess", "2. A piano on the Vicar", "1. A pie on the Mayor",
@@ -423,8 +400,8 @@ test "the close-up goes in, two quick presses leave it there, and the wheel back
 // How many points round the Mayor's feet are as white as cream.
 fn cream(tab: BrowserTab) -> Int {
   List
-    .filled_by(9, i => pixel_of(tab, point(-2.95 + 0.06 * F64(i), 0.45, 1.9)))
-    .count(pixel => tab.color_at(canvas, pixel.x, pixel.y).r > 225)
+    .filled_by(9, i => point(-2.95 + 0.06 * F64(i), 0.45, 1.9))
+    .count(spot => gray_at(tab, spot) > 225)
 }
 
 test "on a phone, everything fits, and a tap puts a pie where the Mayor was" {
@@ -434,9 +411,7 @@ test "on a phone, everything fits, and a tap puts a pie where the Mayor was" {
   wait(100ms)
   expect not tab.overflows_horizontally(css("html")) and cream(tab) == 0
 
-  pixel = pixel_of(tab, mayor)
-  tab.finger_down(canvas, pixel.x, pixel.y)
-  tab.finger_up()
+  tap_at(tab, mayor)
   wait(1200ms)
   expect cream(tab) > 5
 }
@@ -473,5 +448,5 @@ test "random use never breaks the page" {
   tab.set_frame_rate(2)
   for key in ["1", "2", "3"] { tab.press(key) }
   tab.run_random_steps(25)
-  expect debt(tab).starts_with("Tuesday owes")
+  expect account(tab).starts_with("Tuesday owes")
 }

@@ -1,11 +1,9 @@
 // Several fingers on the crank.
 import random
-import test_tabs { BrowserTab, css, wait }
-import ./theater { film_time, open_theater, stop_at, tenths }
+import test_tabs { BrowserTab, wait }
+import ./theater { crank, film_time, open_theater, stop_at, tenths }
 
 with test_tabs
-
-const crank = css(".crank")
 
 // The quarters of the rim, clockwise from its top.
 const stops = [(0.0, -40.0), (40.0, 0.0), (0.0, 40.0), (-40.0, 0.0)]

@@ -1,15 +1,13 @@
 // What the page really paints, in Chromium, against a model that's given the same clicks.
-import test_tabs { BrowserTab, css, open_tab, wait }
+import test_tabs { BrowserTab, wait }
 import vectors { vec2 }
 import ./solid/camera { Camera, Pixel }
 import ./solid/slow_painter { blots_of_callout, exposures_of, tone_at }
 import ./story/reel { Reel }
 import ./story/cast { Citizen }
-import ./theater { film_time }
+import ./theater { canvas, crank, film_time, open_theater }
 
 with test_tabs
-
-const canvas = css("canvas")
 
 // A gray goes from 0 to 255.
 data Sample { pixel: Pixel, gray: F64 }
@@ -63,20 +61,15 @@ fn error_of(tab: BrowserTab, sample: Sample) -> F64 {
 // The wheel winds up to a second at a time, in steps of three milliseconds.
 fn wind_near(tab: BrowserTab, time: Int) {
   way = (time - film_time(tab)) / 3
-  for _ in 0..way.abs() / 300 { tab.scroll_by(css(".crank"), 0, F64(way.clamp(-300, 300))) }
-  tab.scroll_by(css(".crank"), 0, F64(way % 300))
+  for _ in 0..way.abs() / 300 { tab.scroll_by(crank, 0, F64(way.clamp(-300, 300))) }
+  tab.scroll_by(crank, 0, F64(way % 300))
   wait(200ms)
   expect (film_time(tab) - time).abs() < 3
 }
 
 test "the canvas shows the model's landing, accident and flight, going forward and going back" {
   set_time_limit(300s)
-  tab = open_tab("/")
-  tab.resize(1280, 800)
-  tab.set_frame_rate(10)
-  tab.set_reduced_motion(true)
-  wait(200ms)
-
+  tab = open_theater()
   var reel = Reel()
   for i, citizen in Citizen.all[..4] {
     reel.extend_to(film_time(tab))

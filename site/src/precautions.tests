@@ -1,37 +1,16 @@
 // Taking precautions and calling them off, on the page.
 import test_tabs { BrowserTab, css, role, wait }
 import ./aim
-import ./solid/geometry { Point, up }
-import ./stage/journey
+import ./solid/geometry { up }
 import ./stage/runners
 import ./stage/scenery { on_tuesday }
-import ./story/cast { Runner }
 import ./story/takes { shoot_presses }
-import ./theater { open_theater, play_to, press_all, stop_at, tenths }
-import ./viewpoint { Viewpoint }
+import ./theater {
+  account, camera_of, canvas, click_at, culprits, gray_at, invitation, open_theater, play_to,
+  point_at, press_all, stop_at, tap_at, tenths,
+}
 
 with test_tabs
-
-const canvas = css("canvas")
-const invitation = css(".invitation p")
-
-fn account(tab: BrowserTab) -> Text { tab.texts(css(".account p")).join(" ").trim() }
-
-fn culprits(tab: BrowserTab, number: Int) -> Text {
-  tab.texts(css("#ticket-{number} > :last-child")).join("")
-}
-
-fn pixel_of(tab: BrowserTab, spot: Point) -> (F64, F64) {
-  box = tab.bounding_box(canvas)
-  pixel = Viewpoint {}.camera(box.width, box.height).project(spot)
-  (pixel.x, pixel.y)
-}
-
-fn tap(tab: BrowserTab, spot: Point) {
-  (x, y) = pixel_of(tab, spot)
-  tab.finger_down(canvas, x, y)
-  tab.finger_up()
-}
 
 // Checks that the last throw that's owed is made at just this time, and returns the account then.
 fn account_at_throw(tab: BrowserTab, time: Int) -> Text {
@@ -42,6 +21,7 @@ fn account_at_throw(tab: BrowserTab, time: Int) -> Text {
 }
 
 const goat = (runners.home_of(:goat) else panic("the goat has a home")) + up(0.8)
+const bench = on_tuesday(4, 1.1, 4.8)
 
 test "a click or a tap on the goat at 0:03.0 buys a second, and starts a paused film" {
   set_time_limit(120s)
@@ -50,17 +30,7 @@ test "a click or a tap on the goat at 0:03.0 buys a second, and starts a paused 
   tab.resize(width, 800)
   press_all(tab, "1")
   stop_at(tab, 30)
-  (x, y) = pixel_of(tab, goat)
-  if width == 390 {
-    tab.finger_down(canvas, x, y)
-    tab.finger_up()
-  } else {
-    tab.point_at(canvas, x, y)
-    tab.pointer_down()
-    tab.pointer_up()
-    tab.hover(css(".counter"))
-  }
-
+  if width == 390 { tap_at(tab, goat) } else { click_at(tab, goat) }
   wait(300ms)
   expect tenths(tab) == 33
   stop_at(tab, 115)
@@ -75,15 +45,12 @@ test "the pointer lights up the trigger that a click on a catapult then guards" 
   tab = open_theater()
   press_all(tab, "1")
   stop_at(tab, 10)
-  (lawn_x, lawn_y) = pixel_of(tab, on_tuesday(0.8, 0, 5.6))
-  before = tab.color_at(canvas, lawn_x, lawn_y).r
-  (x, y) = pixel_of(tab, on_tuesday(4, 1.1, 4.8))
-  tab.point_at(canvas, x, y)
+  lawn = on_tuesday(0.8, 0, 5.6)
+  before = gray_at(tab, lawn)
+  point_at(tab, bench)
   wait(200ms)
-  expect tab.count(css(".aiming")) == 1 and tab.color_at(canvas, lawn_x, lawn_y).r > before + 20
-  tab.pointer_down()
-  tab.pointer_up()
-  tab.hover(css(".counter"))
+  expect tab.count(css(".aiming")) == 1 and gray_at(tab, lawn) > before + 20
+  click_at(tab, bench)
   stop_at(tab, 116)
   expect culprits(tab, 1) == "Thrown by a sneeze, a goat, your sentry, a bench and two aldermen"
 }
@@ -183,7 +150,7 @@ test "a second 7 or a second tap on the goat calls off its stake, which buys not
   for time in [12, 18] {
     play_to(tab, time)
     expect not tab.is_visible("Called off!")
-    if width == 390 { tap(tab, goat) } else { tab.press("7") }
+    if width == 390 { tap_at(tab, goat) } else { tab.press("7") }
   }
 
   expect tab.is_visible("Called off!")
@@ -215,14 +182,6 @@ test "a second 7 within half a second does nothing, and gets no notice" {
   expect account_at_throw(tab, 116) == "Tuesday owes nothing. You’ve bought 1 second."
 }
 
-fn click(tab: BrowserTab, spot: Point) {
-  (x, y) = pixel_of(tab, spot)
-  tab.point_at(canvas, x, y)
-  tab.pointer_down()
-  tab.pointer_up()
-  tab.hover(css(".counter"))
-}
-
 test "a double click or two 7s either side of the goat's getting home leave it loose" {
   set_time_limit(120s)
   tab = open_theater()
@@ -231,7 +190,7 @@ test "a double click or two 7s either side of the goat's getting home leave it l
   stop_at(tab, 113)
   for time in [113, 115] {
     play_to(tab, time)
-    if is_clicked { click(tab, goat) } else { tab.press("7") }
+    if is_clicked { click_at(tab, goat) } else { tab.press("7") }
   }
 
   expect tab.texts(css(".toast")) == ["Too late!"]
@@ -249,7 +208,7 @@ test "a double click either side of the bench's being put right posts no sentry"
   stop_at(tab, 137)
   for time in [137, 139] {
     play_to(tab, time)
-    click(tab, on_tuesday(4, 1.1, 4.8))
+    click_at(tab, bench)
   }
 
   expect tab.texts(css(".toast")) == ["Too late!"]
@@ -303,17 +262,16 @@ test "a double tap counts once, though the first has cut the film and something 
   tab.resize(390, 800)
   reel = shoot_presses("1")
   running = runners.position_of(reel.frame(8800), :goat) + up(0.8)
-  box = tab.bounding_box(canvas)
-  camera = Viewpoint {}.camera(box.width, box.height)
+  camera = camera_of(tab)
   expect [8800, 14_200].map(
     time => aim.target_at(reel.frame(time), camera, camera.project(running))
   ) == [some(:precaution(:stake(:goat))), some(:precaution(:sentry(:bench)))]
 
   press_all(tab, "1")
   for time in [140, 88] { stop_at(tab, time) }
-  tap(tab, running)
+  tap_at(tab, running)
   wait(200ms)
-  tap(tab, running)
+  tap_at(tab, running)
 
   // Only the one that's in place is called off by its key.
   wait(600ms)

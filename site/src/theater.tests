@@ -1,5 +1,12 @@
 // Helpers for the tests that open the page.
 import test_tabs { BrowserTab, css, open_tab, wait }
+import ./solid/camera { Camera, Pixel }
+import ./solid/geometry { Point }
+import ./viewpoint { Viewpoint }
+
+pub const canvas = css("canvas")
+pub const crank = css(".crank")
+pub const invitation = css(".invitation p")
 
 pub fn open_theater() -> BrowserTab {
   tab = open_tab("/")
@@ -9,6 +16,14 @@ pub fn open_theater() -> BrowserTab {
   wait(200ms)
   tab
 }
+
+// The debt, and any seconds that have been bought.
+pub fn account(tab: BrowserTab) -> Text { tab.texts(css(".account p")).join(" ").trim() }
+
+// The landing, the complaint and the culprits.
+pub fn ticket(tab: BrowserTab, number: Int) -> List<Text> { tab.texts(css("#ticket-{number} > *")) }
+
+pub fn culprits(tab: BrowserTab, number: Int) -> Text { ticket(tab, number)[2] }
 
 pub fn counter(tab: BrowserTab) -> Text { tab.texts(css(".counter")).join("") }
 
@@ -41,11 +56,42 @@ pub fn press_all(tab: BrowserTab, keys: Str) {
 pub fn stop_at(tab: BrowserTab, time: Int) {
   if tab.is_visible("Pause") { tab.press("p") }
   while (time - tenths(tab)).abs() >= 10 {
-    tab.scroll_by(css(".crank"), 0, if time > tenths(tab) { 400.0 } else { -400.0 })
+    tab.scroll_by(crank, 0, if time > tenths(tab) { 400.0 } else { -400.0 })
   }
 
   while tenths(tab) > time { tab.press("left") }
   tab.press("p")
   play_to(tab, time)
   tab.press("p")
+}
+
+pub fn camera_of(tab: BrowserTab, standpoint: Viewpoint = Viewpoint {}) -> Camera {
+  box = tab.bounding_box(canvas)
+  standpoint.camera(box.width, box.height)
+}
+
+// Where a spot on the stage is in the opening view.
+pub fn pixel_of(tab: BrowserTab, spot: Point) -> Pixel { camera_of(tab).project(spot) }
+
+pub fn point_at(tab: BrowserTab, spot: Point) {
+  pixel = pixel_of(tab, spot)
+  tab.point_at(canvas, pixel.x, pixel.y)
+}
+
+pub fn click_at(tab: BrowserTab, spot: Point) {
+  point_at(tab, spot)
+  tab.pointer_down()
+  tab.pointer_up()
+}
+
+pub fn tap_at(tab: BrowserTab, spot: Point, finger: Int = 1) {
+  pixel = pixel_of(tab, spot)
+  tab.finger_down(canvas, pixel.x, pixel.y, finger: finger)
+  tab.finger_up(finger: finger)
+}
+
+// The red of the picture at a spot, which is as good as its gray.
+pub fn gray_at(tab: BrowserTab, spot: Point) -> Int {
+  pixel = pixel_of(tab, spot)
+  tab.color_at(canvas, pixel.x, pixel.y).r
 }

@@ -1,12 +1,12 @@
 import random
-import test_tabs { BrowserTab, css, wait }
+import test_tabs { BrowserTab, css }
 import ./story/cast { Citizen }
 import ./story/projector { Projector }
-import ./theater { open_theater, play_to, press_all, tenths }
+import ./theater { canvas, crank, open_theater, play_to, press_all, tenths, ticket }
 
 with test_tabs
 
-const account = css("footer ol")
+const whole_strip = css("footer ol")
 const eight_clicks = "12345622"
 
 // The numbers of the tickets that a screen reader is told are current.
@@ -16,8 +16,9 @@ fn marked(tab: BrowserTab) -> List<Int> {
 }
 
 fn is_in_view(tab: BrowserTab, number: Int) -> Bool {
-  (room, ticket) = (tab.bounding_box(account), tab.bounding_box(css("li:nth-last-child({number})")))
-  room.x <= ticket.x and ticket.x + ticket.width <= room.x + room.width
+  (room, box) =
+    (tab.bounding_box(whole_strip), tab.bounding_box(css("li:nth-last-child({number})")))
+  room.x <= box.x and box.x + box.width <= room.x + room.width
 }
 
 // Where the oldest ticket is, which moves if the strip does.
@@ -31,7 +32,7 @@ fn crank_by(tab: BrowserTab, fifths: Int) {
 
 // The wheel winds a whole second at a time, which is much quicker to test.
 fn wind_on(tab: BrowserTab, seconds: Int) {
-  for _ in 0..seconds { tab.scroll_by(css(".crank"), 0, 400) }
+  for _ in 0..seconds { tab.scroll_by(crank, 0, 400) }
 }
 
 test "after eight quick clicks, the mark follows the next throw and is in view, cranked or playing" {
@@ -56,7 +57,7 @@ test "the strip keeps still under the mouse while the mark moves, and catches up
   tab.resize(width, 800)
   press_all(tab, eight_clicks)
   play_to(tab, 90)
-  tab.hover(account)
+  tab.hover(whole_strip)
   before = position(tab)
   expect marked(tab) == [1]
   play_to(tab, 160)
@@ -78,7 +79,7 @@ test "whatever the viewer does, the strip moves only to show the mark, and never
   (width, seed) = each((1280, 1), (1280, 2), (390, 3))
   tab = open_theater()
   tab.resize(width, 800)
-  tab.focus(css(".crank"))
+  tab.focus(crank)
   var film = Projector(), rng = random.new(seed), is_over = false, is_behind = false
   film.wind_to(100 * tenths(tab))
   moves: List<Move> = [:click, :crank, :crank, :enter, :scroll, :leave]
@@ -97,18 +98,18 @@ test "whatever the viewer does, the strip moves only to show the mark, and never
         crank_by(tab, fifths)
         film.wind_to(film.time + 200 * fifths)
       }
-      :enter => tab.hover(account)
+      :enter => tab.hover(whole_strip)
       :scroll => {
         // The test's wheel doesn't bring the mouse with it.
-        tab.hover(account)
-        tab.scroll_by(account, F64(rng.below(1200) - 600), 0)
+        tab.hover(whole_strip)
+        tab.scroll_by(whole_strip, F64(rng.below(1200) - 600), 0)
       }
       :leave => tab.hover(css(".counter"))
     }
 
     is_over = move is :enter | :scroll or (is_over and move != :leave)
     is_behind = is_behind or move == :click or next_in(film) != mark
-    expect marked(tab) == next_in(film) and tab.is_focused(css(".crank"))
+    expect marked(tab) == next_in(film) and tab.is_focused(crank)
     if move == :scroll {
       // The viewer has the last word.
       if position(tab) != start { is_behind = false }
@@ -121,17 +122,15 @@ test "whatever the viewer does, the strip moves only to show the mark, and never
   }
 }
 
-fn words_on(tab: BrowserTab, number: Int) -> List<Text> { tab.texts(css("#ticket-{number} > *")) }
-
 test "a ticket has its victim's complaint before and after its throw, and replays both" {
   set_time_limit(300s)
   tab = open_theater()
   press_all(tab, eight_clicks)
   (landing, complaint) = ("3. A fish on the Duchess", "“We have not been introduced!”")
   accident = "Thrown by a flying paint pot, a peg and a bent palm"
-  expect words_on(tab, 3) == [landing, complaint, "Not thrown yet"]
+  expect ticket(tab, 3) == [landing, complaint, "Not thrown yet"]
   wind_on(tab, 14)
-  expect words_on(tab, 3) == [landing, complaint, accident]
+  expect ticket(tab, 3) == [landing, complaint, accident]
 
   tab.click(css("#ticket-3 .landing"))
   expect tenths(tab) == 11
@@ -143,7 +142,7 @@ test "every victim's complaint about every prop is on its ticket, which fits wit
   set_time_limit(300s)
   tab = open_theater()
   tab.resize(each(1280, 390), 800)
-  screen = tab.bounding_box(css("canvas"))
+  screen = tab.bounding_box(canvas)
   var film = Projector()
   for citizen in Citizen.all {
     for _ in 0..3 {
@@ -155,9 +154,9 @@ test "every victim's complaint about every prop is on its ticket, which fits wit
   expect Set.of(film.reel.gags.map(gag => (gag.victim, gag.prop))).size == 18
   for seconds in [0, 80] {
     wind_on(tab, seconds)
-    expect tab.bounding_box(css("canvas")) == screen and not tab.overflows_horizontally(css("li"))
+    expect tab.bounding_box(canvas) == screen and not tab.overflows_horizontally(css("li"))
     for gag in film.reel.gags {
-      expect words_on(tab, gag.number).has("“{lines.complaint(gag.victim, gag.prop)}”")
+      expect ticket(tab, gag.number).has("“{lines.complaint(gag.victim, gag.prop)}”")
     }
   }
 }
@@ -174,7 +173,7 @@ test "the marked ticket is wholly on the screen of a phone on its side, however 
     tab.resize(width, height)
     crank_by(tab, -25)
     [number] = marked(tab) else panic("there isn't one mark")
-    ticket = tab.bounding_box(css("#ticket-{number}"))
-    expect is_in_view(tab, number) and ticket.y + ticket.height <= F64(height)
+    box = tab.bounding_box(css("#ticket-{number}"))
+    expect is_in_view(tab, number) and box.y + box.height <= F64(height)
   }
 }

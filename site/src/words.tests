@@ -1,8 +1,8 @@
 // The page's own words, and what they leave of the picture.
-import test_tabs { BoundingBox, BrowserTab, css, wait }
+import test_tabs { BoundingBox, BrowserTab, css }
 import vectors { vec2 }
 import ./solid/callouts { Callout }
-import ./solid/camera { Camera, Pixel }
+import ./solid/camera { Pixel }
 import ./solid/geometry { Point, at }
 import ./solid/scene { ring }
 import ./stage/audience { stage_at }
@@ -11,13 +11,11 @@ import ./stage/rigs/rigs
 import ./stage/scenery
 import ./story/reel { Reel }
 import ./story/takes { press, shoot_presses }
-import ./theater { open_theater, play_to, press_all, stop_at }
+import ./theater { camera_of, canvas, invitation, open_theater, play_to, press_all, stop_at }
 import ./viewpoint { Viewpoint }
 
 with test_tabs
 
-const canvas = css("canvas")
-const invitation = css(".invitation p")
 const words = css("h1, .account p:not(:empty), .invitation p, .toast")
 
 // Whether they share more than a rounding error.
@@ -35,11 +33,6 @@ fn stand(tab: BrowserTab, raises: Int, turns: Int) -> Viewpoint {
   standpoint
 }
 
-fn camera_of(tab: BrowserTab, standpoint: Viewpoint) -> Camera {
-  box = tab.bounding_box(canvas)
-  standpoint.camera(box.width, box.height)
-}
-
 // Whether a disc is wholly in the picture, and under none of the words.
 fn shows(tab: BrowserTab, center: Pixel, radius: F64) -> Bool {
   box = tab.bounding_box(canvas)
@@ -51,7 +44,7 @@ fn shows(tab: BrowserTab, center: Pixel, radius: F64) -> Bool {
 }
 
 fn hidden_spots(tab: BrowserTab, standpoint: Viewpoint, spots: [Point]) -> List<Point> {
-  camera = camera_of(tab, standpoint)
+  camera = camera_of(tab, standpoint: standpoint)
   spots.filter(spot => not shows(tab, camera.project(spot), 0.3 * camera.scale(spot)))
 }
 
@@ -60,7 +53,7 @@ fn numbers_at(tab: BrowserTab, standpoint: Viewpoint, reel: Reel, time: Int) -> 
   box = tab.bounding_box(canvas)
   callouts.lay_out(
     stage_at(reel, time),
-    camera_of(tab, standpoint),
+    camera_of(tab, standpoint: standpoint),
     vec2(box.width, box.height),
   ).callouts
     .filter(
