@@ -5,8 +5,8 @@ import ./stage/rigs/rigs
 import ./story/cast { Citizen, Rig }
 import ./story/frame { Frame }
 import ./theater {
-  account, canvas, click_at, counter, crank, gray_at, open_theater, pixel_of, point_at, stop_at,
-  tap_at, tenths,
+  account, canvas, click_at, counter, crank, gray_at, open_theater, pixel_of, point_at, press_times,
+  stop_at, take_crank, tap_at, tenths, turn_crank,
 }
 
 // These all paint in Chromium with no GPU, several at once, so each is given plenty of time.
@@ -39,7 +39,7 @@ test "a right click is for the browser's menu, and flattens nobody" {
 
   // On a phone that's circled round a little, the Mayor is in the middle of the picture.
   tab.resize(390, 800)
-  for _ in 0..2 { tab.press("a") }
+  press_times(tab, "a", 2)
   tab.right_click(canvas)
   expect tab.count(css(".landing")) == 0
   tab.click(canvas)
@@ -98,24 +98,12 @@ test "a title card keeps below every trigger, on a laptop and on a phone either 
   }
 }
 
-// Takes the crank at its top, and turns it by some quarters, clockwise if that's positive.
-fn turn_crank(tab: BrowserTab, quarters: Int) {
-  stops = [(0.0, -40.0), (40.0, 0.0), (0.0, 40.0), (-40.0, 0.0)]
-  tab.point_at(crank, 0, -40)
-  tab.pointer_down()
-  for step in 1..=quarters.abs() {
-    (x, y) = stops[(if quarters > 0 { step } else { -step }).floor_mod(4)]
-    tab.point_at(crank, x, y)
-  }
-
-  wait(200ms)
-}
-
 test "the film waits for a hand on the crank, goes back with it, and runs on when it's let go" {
   set_time_limit(120s)
   tab = open_theater()
   wait(2s)
   start = tenths(tab)
+  take_crank(tab)
   turn_crank(tab, -2)
   wait(1s)
   expect tenths(tab) == start - 15 and counter(tab).contains(" of 0:02.")
@@ -123,6 +111,7 @@ test "the film waits for a hand on the crank, goes back with it, and runs on whe
   wait(1s)
   expect tenths(tab) == start - 5
 
+  take_crank(tab)
   turn_crank(tab, -8)
   expect tenths(tab) == 0
 }
@@ -137,10 +126,12 @@ test "cranking back and forward shows the same picture, card and debt, flicker a
   wait(200ms)
   first = (picture(tab), card(tab), account(tab))
 
+  take_crank(tab)
   turn_crank(tab, 16)
   tab.pointer_up()
   expect picture(tab) != first.0 and account(tab) == "Tuesday owes nothing."
 
+  take_crank(tab)
   turn_crank(tab, -16)
   tab.pointer_up()
   expect (picture(tab), card(tab), account(tab)) == first
@@ -151,14 +142,15 @@ test "a click on a paused replay cuts to the end of the film, and leaves the pas
   tab = open_theater()
   tab.click("Pause")
   start = tenths(tab)
+  take_crank(tab)
   turn_crank(tab, 4)
-  tab.pointer_up()
   turn_crank(tab, -4)
   tab.pointer_up()
 
   click_at(tab, mayor)
   wait(500ms)
   expect tenths(tab) == start + 35 and account(tab) == "Tuesday owes 1 throw."
+  take_crank(tab)
   turn_crank(tab, -1)
   expect account(tab) == "Tuesday owes nothing."
 }
@@ -171,7 +163,7 @@ fn shins_of(citizen: Citizen, time: Int) -> Point {
 test "a double click during a replay drops both props on the one who was clicked" {
   set_time_limit(120s)
   tab = open_theater()
-  for time in [120, 4] { stop_at(tab, time) }
+  for time in [12_000, 400] { stop_at(tab, time) }
   click_at(tab, shins_of(:baker, 400))
   wait(150ms)
   click_at(tab, shins_of(:baker, 400))
@@ -190,7 +182,7 @@ test "a quick click on someone else hits them" {
 test "a click that comes later hits whoever is there, even if the film has been paused since" {
   set_time_limit(120s)
   tab = open_theater()
-  for time in [120, 4] { stop_at(tab, time) }
+  for time in [12_000, 400] { stop_at(tab, time) }
   click_at(tab, shins_of(:baker, 400))
   tab.press("p")
   wait(600ms)
@@ -201,7 +193,7 @@ test "a click that comes later hits whoever is there, even if the film has been 
 test "the film runs on if a finger on the crank is interrupted" {
   set_time_limit(120s)
   tab = open_theater()
-  tab.finger_down(crank, 0, -40)
+  take_crank(tab, finger: 1)
   start = tenths(tab)
   wait(500ms)
   tab.cancel_touch()
@@ -215,7 +207,7 @@ fn lose_pointer(tab: BrowserTab, target: Str) { tab.fire_event(target, "lostpoin
 test "the film runs on if the mouse lets go of the crank behind a menu" {
   set_time_limit(120s)
   tab = open_theater()
-  turn_crank(tab, 0)
+  take_crank(tab)
   start = tenths(tab)
   lose_pointer(tab, crank)
   wait(500ms)
@@ -251,7 +243,7 @@ test "however a press ends, the pointer moves nothing after that, and the film r
 test "a tap flattens someone at once, even with another finger on the crank" {
   set_time_limit(120s)
   tab = open_theater()
-  tab.finger_down(crank, 0, -40)
+  take_crank(tab, finger: 1)
   start = tenths(tab)
   tap_at(tab, mayor, finger: 2)
   wait(500ms)
@@ -274,9 +266,11 @@ test "two clicks make two tickets, which name their causes once thrown, and repl
   ]
 
   start = tenths(tab)
+  take_crank(tab)
   turn_crank(tab, 12)
   tab.pointer_up()
   expect tab.texts(tickets)[5] == "Not thrown yet"
+  take_crank(tab)
   turn_crank(tab, 8)
   tab.pointer_up()
   first_cause = "Thrown by a sneeze, a goat, a bench and two aldermen"
@@ -304,6 +298,7 @@ test "each number key has its own victim, and replaying a landing writes off no 
   tab.click("5. A piano on the Constable")
   expect tenths(tab) == 0 and account(tab) == "Tuesday owes nothing."
 
+  take_crank(tab)
   turn_crank(tab, 3)
   expect account(tab) == "Tuesday owes 6 throws."
   expect tab.texts(css(".landing")) == [
@@ -377,7 +372,7 @@ test "whatever the pointer does to the view or the crank, a key can undo" {
 
     wait(200ms)
     expect picture(tab) != before
-    for _ in 0..3 { tab.press(key) }
+    press_times(tab, key, 3)
     wait(200ms)
     expect (key, picture(tab)) == (key, before)
   }

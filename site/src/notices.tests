@@ -2,7 +2,7 @@
 import random
 import test_tabs { css, wait }
 import ./story/takes { precaution_for, shoot_presses }
-import ./theater { open_theater, press_all, stop_at, tenths }
+import ./theater { film_time, open_theater, press_all, stop_at }
 
 with test_tabs
 
@@ -12,7 +12,7 @@ test "whatever is asked and when, the notice is of the last ask that counted, fo
   tab = open_theater()
   tab.resize(568, 300)
   press_all(tab, "123")
-  stop_at(tab, 60)
+  stop_at(tab, 6000)
   tab.press("p")
 
   var notice = "", age = 0, seen = Set<Text>()
@@ -20,7 +20,7 @@ test "whatever is asked and when, the notice is of the last ask that counted, fo
     // The goat and the bench come up most, so that some asks are too soon.
     key = "7777bbb89htn"[rng.below(12)]
     precaution = precaution_for(key) else panic("that key flattens someone")
-    reel.extend_to(100 * tenths(tab))
+    reel.extend_to(film_time(tab))
     was = reel.frame(reel.length + 1).taken
     outcome = reel.ask_for(precaution)
     tab.press("{Char(key)}")

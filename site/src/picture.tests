@@ -5,7 +5,7 @@ import ./solid/camera { Camera, Pixel }
 import ./solid/slow_painter { blots_of_callout, exposures_of, tone_at }
 import ./story/reel { Reel }
 import ./story/cast { Citizen }
-import ./theater { canvas, crank, film_time, open_theater }
+import ./theater { canvas, film_time, open_theater, stop_at }
 
 with test_tabs
 
@@ -58,15 +58,6 @@ fn error_of(tab: BrowserTab, sample: Sample) -> F64 {
   (F64(tab.color_at(canvas, sample.pixel.x, sample.pixel.y).r) - sample.gray).abs()
 }
 
-// The wheel winds up to a second at a time, in steps of three milliseconds.
-fn wind_near(tab: BrowserTab, time: Int) {
-  way = (time - film_time(tab)) / 3
-  for _ in 0..way.abs() / 300 { tab.scroll_by(crank, 0, F64(way.clamp(-300, 300))) }
-  tab.scroll_by(crank, 0, F64(way % 300))
-  wait(200ms)
-  expect (film_time(tab) - time).abs() < 3
-}
-
 test "the canvas shows the model's landing, accident and flight, going forward and going back" {
   set_time_limit(300s)
   tab = open_theater()
@@ -78,7 +69,6 @@ test "the canvas shows the model's landing, accident and flight, going forward a
     wait(100ms)
   }
 
-  tab.press("p")
   box = tab.bounding_box(canvas)
   size = vec2(box.width.round(), box.height.round())
   camera = Viewpoint {}.camera(size.x, size.y)
@@ -91,7 +81,7 @@ test "the canvas shows the model's landing, accident and flight, going forward a
     pie.thrown() + 600,
     piano.landed(),
   ] {
-    wind_near(tab, moment)
+    stop_at(tab, moment)
     samples = samples_of(reel.frame(film_time(tab)), camera, size)
     expect samples.size > 100
     expect samples.filter(sample => error_of(tab, sample) > 4) == []

@@ -14,7 +14,7 @@ with test_tabs
 
 // Checks that the last throw that's owed is made at just this time, and returns the account then.
 fn account_at_throw(tab: BrowserTab, time: Int) -> Text {
-  stop_at(tab, time - 1)
+  stop_at(tab, time - 100)
   expect account(tab).starts_with("Tuesday owes 1 throw.")
   stop_at(tab, time)
   account(tab)
@@ -29,13 +29,13 @@ test "a click or a tap on the goat at 0:03.0 buys a second, and starts a paused 
   width = each(1280, 390)
   tab.resize(width, 800)
   press_all(tab, "1")
-  stop_at(tab, 30)
+  stop_at(tab, 3000)
   if width == 390 { tap_at(tab, goat) } else { click_at(tab, goat) }
   wait(300ms)
   expect tenths(tab) == 33
-  stop_at(tab, 115)
+  stop_at(tab, 11_500)
   expect account(tab) == "Tuesday owes 1 throw."
-  stop_at(tab, 116)
+  stop_at(tab, 11_600)
   expect account(tab) == "Tuesday owes nothing. You’ve bought 1 second."
   expect culprits(tab, 1) == "Thrown by a sneeze, a goat, your stake, a bench and two aldermen"
 }
@@ -44,14 +44,14 @@ test "the pointer lights up the trigger that a click on a catapult then guards" 
   set_time_limit(120s)
   tab = open_theater()
   press_all(tab, "1")
-  stop_at(tab, 10)
+  stop_at(tab, 1000)
   lawn = on_tuesday(0.8, 0, 5.6)
   before = gray_at(tab, lawn)
   point_at(tab, bench)
   wait(200ms)
   expect tab.count(css(".aiming")) == 1 and gray_at(tab, lawn) > before + 20
   click_at(tab, bench)
-  stop_at(tab, 116)
+  stop_at(tab, 11_600)
   expect culprits(tab, 1) == "Thrown by a sneeze, a goat, your sentry, a bench and two aldermen"
 }
 
@@ -59,9 +59,9 @@ test "a stake and a sentry buy two seconds" {
   set_time_limit(120s)
   tab = open_theater()
   press_all(tab, "17b")
-  stop_at(tab, 125)
+  stop_at(tab, 12_500)
   expect account(tab) == "Tuesday owes 1 throw." and culprits(tab, 1) == "Not thrown yet"
-  stop_at(tab, 126)
+  stop_at(tab, 12_600)
   expect account(tab) == "Tuesday owes nothing. You’ve bought 2 seconds."
   expect culprits(tab, 1)
     == "Thrown by a sneeze, a goat, your stake, your sentry, a bench and two aldermen"
@@ -72,10 +72,10 @@ test "the seconds that are bought and the mark are those of the frame on show" {
   set_time_limit(120s)
   tab = open_theater()
   press_all(tab, "12347t")
-  stop_at(tab, 200)
+  stop_at(tab, 20_000)
   expect account(tab) == "Tuesday owes 1 throw. You’ve bought 2 seconds."
   expect culprits(tab, 3) == "Thrown by a flying paint pot, your sentry, a peg and a bent palm"
-  stop_at(tab, 190)
+  stop_at(tab, 19_000)
   expect account(tab) == "Tuesday owes 2 throws. You’ve bought 1 second."
   expect tab.attribute(css("#ticket-3"), "aria-current") == "true"
 }
@@ -86,7 +86,7 @@ test "8, 9, H and N each take their own precaution" {
 
   // In this tangle the goat runs first and second, and the barrel fourth.
   for key in ["1", "1", "1", "1", "8", "h", "n"] { tab.press(key) }
-  stop_at(tab, 260)
+  stop_at(tab, 26_000)
   expect [1, 2, 3, 4].map(number => culprits(tab, number)) == [
     "Thrown by a sneeze, a goat, a bench and two aldermen",
     "Thrown by a flying hat, a goat, your sentry, a ladder and a loose plank",
@@ -95,7 +95,7 @@ test "8, 9, H and N each take their own precaution" {
   ]
 
   for key in ["9", "1"] { tab.press(key) }
-  stop_at(tab, 370)
+  stop_at(tab, 37_000)
   expect culprits(tab, 5) == "Thrown by a tantrum, a bucket, your stake, a bench and two aldermen"
 }
 
@@ -104,7 +104,7 @@ test "once the goat has bolted, the page says that it's too late, and the throw 
   tab = open_theater()
   press_all(tab, "1")
   for key in ["7", "b"] {
-    stop_at(tab, 80)
+    stop_at(tab, 8000)
     expect not tab.is_visible("Too late!")
     tab.press(key)
     expect tab.is_visible("Too late!") and tab.has_text(css("[aria-live]:has(.toast)"), "Too late!")
@@ -113,10 +113,10 @@ test "once the goat has bolted, the page says that it's too late, and the throw 
     wait(3s)
   }
 
-  stop_at(tab, 106)
+  stop_at(tab, 10_600)
   expect account(tab) == "Tuesday owes nothing."
   expect culprits(tab, 1) == "Thrown by a sneeze, a goat, a bench and two aldermen"
-  stop_at(tab, 114)
+  stop_at(tab, 11_400)
   expect tab.is_visible("“That goat does not speak for the government!”")
 }
 
@@ -124,7 +124,7 @@ test "a second try that's too late replaces the notice of the first" {
   set_time_limit(120s)
   tab = open_theater()
   press_all(tab, "1")
-  stop_at(tab, 80)
+  stop_at(tab, 8000)
   for key in ["7", "b"] { tab.press(key) }
   expect tab.is_visible(css(".toast:first-child")) and not tab.is_visible(css(".toast + .toast"))
 }
@@ -133,11 +133,11 @@ test "just before the goat bolts, there's still time" {
   set_time_limit(120s)
   tab = open_theater()
   press_all(tab, "1")
-  stop_at(tab, 74)
+  stop_at(tab, 7400)
   for key in ["7", "b"] { tab.press(key) }
-  stop_at(tab, 125)
+  stop_at(tab, 12_500)
   expect account(tab) == "Tuesday owes 1 throw."
-  stop_at(tab, 126)
+  stop_at(tab, 12_600)
   expect account(tab) == "Tuesday owes nothing. You’ve bought 2 seconds."
 }
 
@@ -147,7 +147,7 @@ test "a second 7 or a second tap on the goat calls off its stake, which buys not
   width = each(1280, 390)
   tab.resize(width, 800)
   press_all(tab, "1")
-  for time in [12, 18] {
+  for time in [1200, 1800] {
     play_to(tab, time)
     expect not tab.is_visible("Called off!")
     if width == 390 { tap_at(tab, goat) } else { tab.press("7") }
@@ -155,9 +155,9 @@ test "a second 7 or a second tap on the goat calls off its stake, which buys not
 
   expect tab.is_visible("Called off!")
   expect tab.has_text(css("[aria-live]:has(.toast)"), "Called off!")
-  expect account_at_throw(tab, 106) == "Tuesday owes nothing."
+  expect account_at_throw(tab, 10_600) == "Tuesday owes nothing."
   expect culprits(tab, 1) == "Thrown by a sneeze, a goat, a bench and two aldermen"
-  stop_at(tab, 114)
+  stop_at(tab, 11_400)
   expect tab.is_visible("“That goat does not speak for the government!”")
 }
 
@@ -165,7 +165,7 @@ test "when the stake is called off, only the sentry is blamed" {
   set_time_limit(120s)
   tab = open_theater()
   press_all(tab, "17b7")
-  expect account_at_throw(tab, 116) == "Tuesday owes nothing. You’ve bought 1 second."
+  expect account_at_throw(tab, 11_600) == "Tuesday owes nothing. You’ve bought 1 second."
   expect culprits(tab, 1) == "Thrown by a sneeze, a goat, your sentry, a bench and two aldermen"
 }
 
@@ -173,13 +173,13 @@ test "a second 7 within half a second does nothing, and gets no notice" {
   set_time_limit(120s)
   tab = open_theater()
   press_all(tab, "1")
-  for time in [30, 32] {
+  for time in [3000, 3200] {
     play_to(tab, time)
     tab.press("7")
   }
 
   expect tab.count(css(".toast")) == 1 and tab.is_visible("Tied!")
-  expect account_at_throw(tab, 116) == "Tuesday owes nothing. You’ve bought 1 second."
+  expect account_at_throw(tab, 11_600) == "Tuesday owes nothing. You’ve bought 1 second."
 }
 
 test "a double click or two 7s either side of the goat's getting home leave it loose" {
@@ -187,16 +187,16 @@ test "a double click or two 7s either side of the goat's getting home leave it l
   tab = open_theater()
   is_clicked = each(true, false)
   press_all(tab, "1")
-  stop_at(tab, 113)
-  for time in [113, 115] {
+  stop_at(tab, 11_300)
+  for time in [11_300, 11_500] {
     play_to(tab, time)
     if is_clicked { click_at(tab, goat) } else { tab.press("7") }
   }
 
   expect tab.texts(css(".toast")) == ["Too late!"]
-  play_to(tab, 120)
+  play_to(tab, 12_000)
   tab.press("1")
-  stop_at(tab, 240)
+  stop_at(tab, 24_000)
   expect culprits(tab, 2) == "Thrown by a bee, a goat, a ladder and a loose plank"
   expect account(tab) == "Tuesday owes nothing."
 }
@@ -205,8 +205,8 @@ test "a double click either side of the bench's being put right posts no sentry"
   set_time_limit(120s)
   tab = open_theater()
   press_all(tab, "1")
-  stop_at(tab, 137)
-  for time in [137, 139] {
+  stop_at(tab, 13_700)
+  for time in [13_700, 13_900] {
     play_to(tab, time)
     click_at(tab, bench)
   }
@@ -214,7 +214,7 @@ test "a double click either side of the bench's being put right posts no sentry"
   expect tab.texts(css(".toast")) == ["Too late!"]
 
   // There's nobody for the key to call off.
-  play_to(tab, 146)
+  play_to(tab, 14_600)
   tab.press("b")
   expect tab.texts(css(".toast")) == ["On guard!"]
 }
@@ -223,17 +223,17 @@ test "a 7 that does nothing doesn't make the half second after a late one any lo
   set_time_limit(120s)
   tab = open_theater()
   press_all(tab, "1")
-  stop_at(tab, 110)
-  for time in [110, 113, 116] {
+  stop_at(tab, 11_000)
+  for time in [11_000, 11_300, 11_600] {
     play_to(tab, time)
     tab.press("7")
   }
 
-  play_to(tab, 118)
+  play_to(tab, 11_800)
   expect tab.texts(css(".toast")) == ["Tied!"]
-  play_to(tab, 120)
+  play_to(tab, 12_000)
   tab.press("1")
-  stop_at(tab, 240)
+  stop_at(tab, 24_000)
   expect culprits(tab, 2) == "Thrown by a bee, a goat, your stake, a ladder and a loose plank"
   expect account(tab) == "Tuesday owes nothing. You’ve bought 1 second."
 }
@@ -244,15 +244,15 @@ test "each ask's notice replaces the last, goes after two seconds, and is no par
   press_all(tab, "1")
   asks = [("7", "Tied!"), ("7", "Called off!"), ("7", "Tied!"), ("b", "On guard!")]
   for i, (key, notice) in asks {
-    play_to(tab, 12 + 6 * i)
+    play_to(tab, 1200 + 600 * i)
     tab.press(key)
-    play_to(tab, 14 + 6 * i)
+    play_to(tab, 1400 + 600 * i)
     expect tab.texts(css(".toast")) == [notice] and tab.texts(css("[aria-live] .toast")) == [notice]
   }
 
-  play_to(tab, 56)
+  play_to(tab, 5600)
   expect tab.count(css(".toast")) == 0
-  stop_at(tab, 26)
+  stop_at(tab, 2600)
   expect tab.count(css(".toast")) == 0
 }
 
@@ -268,7 +268,7 @@ test "a double tap counts once, though the first has cut the film and something 
   ) == [some(:precaution(:stake(:goat))), some(:precaution(:sentry(:bench)))]
 
   press_all(tab, "1")
-  for time in [140, 88] { stop_at(tab, time) }
+  for time in [14_000, 8800] { stop_at(tab, time) }
   tap_at(tab, running)
   wait(200ms)
   tap_at(tab, running)
@@ -284,8 +284,10 @@ test "a double tap counts once, though the first has cut the film and something 
 test "a stake and a sentry can be called off at 0:07.0, but at 0:08.0 it's too late" {
   set_time_limit(120s)
   tab = open_theater()
-  (time, notice, thrown, bought) =
-    each((70, "Called off!", 106, ""), (80, "Too late!", 126, " You’ve bought 2 seconds."))
+  (time, notice, thrown, bought) = each(
+    (7000, "Called off!", 10_600, ""),
+    (8000, "Too late!", 12_600, " You’ve bought 2 seconds."),
+  )
 
   press_all(tab, "17b")
   stop_at(tab, time)
@@ -302,9 +304,9 @@ test "in a tangle whose stake is called off, only the sentry's ticket blames the
   set_time_limit(120s)
   tab = open_theater()
   press_all(tab, "12347t")
-  stop_at(tab, 60)
+  stop_at(tab, 6000)
   tab.press("7")
-  expect account_at_throw(tab, 230) == "Tuesday owes nothing. You’ve bought 1 second."
+  expect account_at_throw(tab, 23_000) == "Tuesday owes nothing. You’ve bought 1 second."
   expect [1, 2, 3, 4].filter(number => culprits(tab, number).contains("your")) == [3]
   expect culprits(tab, 3) == "Thrown by a flying paint pot, your sentry, a peg and a bent palm"
 }
@@ -314,9 +316,9 @@ test "the page invites a precaution while a throw is owed, until one has been tr
   tab = open_theater()
   expect tab.count(invitation) == 0
   press_all(tab, "1")
-  stop_at(tab, 105)
+  stop_at(tab, 10_500)
   expect tab.has_text(invitation, "Try to stop the throw!")
-  stop_at(tab, 106)
+  stop_at(tab, 10_600)
   expect tab.count(invitation) == 0
   tab.press("2")
   wait(200ms)
@@ -332,9 +334,9 @@ test "the seconds and the wordiest ticket fit on a phone, and don't move the pic
   tab.resize(width, height)
   screen = tab.bounding_box(canvas)
   for key in ["1", "1", "1", "1", "1", "1", "1", "8", "n", "7", "b", "h", "t"] { tab.press(key) }
-  stop_at(tab, 150)
+  stop_at(tab, 15_000)
   for key in ["7", "h"] { tab.press(key) }
-  stop_at(tab, 300)
+  stop_at(tab, 30_000)
   expect account(tab).contains("bought")
   expect tab.bounding_box(canvas) == screen
   expect not tab.overflows_horizontally(css("html")) and not tab.overflows_horizontally(css("li"))

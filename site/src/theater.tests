@@ -1,4 +1,4 @@
-// Helpers for the tests that open the page.
+// Helpers for the tests that open the page. Times are in milliseconds of film, as on the reel.
 import test_tabs { BrowserTab, css, open_tab, wait }
 import ./solid/camera { Camera, Pixel }
 import ./solid/geometry { Point }
@@ -39,30 +39,67 @@ pub fn film_time(tab: BrowserTab) -> Int {
   (degrees / 360 * 3000).round().to_int_clamped()
 }
 
-// Lets the film run to a time on its counter, in tenths of a second.
+// Lets the film run to a time.
 pub fn play_to(tab: BrowserTab, time: Int) {
-  while tenths(tab) < time { wait(100ms * (time - tenths(tab))) }
+  while film_time(tab) < time { wait(1ms * (time - film_time(tab))) }
+}
+
+// Pauses the film, and winds it to a time by the mouse's wheel, which is the quickest way there.
+pub fn stop_at(tab: BrowserTab, time: Int) {
+  if tab.is_visible("Pause") { tab.press("p") }
+  while film_time(tab) != time {
+    // A pixel winds three milliseconds, and the page drops any part of one.
+    way = F64(time - film_time(tab))
+    tab.scroll_by(crank, 0, (way + way.sign() / 2) / 3)
+  }
+
+  wait(200ms)
+}
+
+// The quarters of the crank's rim, clockwise from its top.
+const rim = [(0.0, -40.0), (40.0, 0.0), (0.0, 40.0), (-40.0, 0.0)]
+
+// Takes hold of the crank with a finger, or else with the mouse.
+pub fn take_crank(tab: BrowserTab, finger: Int? = none, quarter: Int = 0) {
+  (x, y) = rim[quarter]
+  if finger is some(which) {
+    tab.finger_down(crank, x, y, finger: which)
+  } else {
+    tab.point_at(crank, x, y)
+    tab.pointer_down()
+  }
+}
+
+// Turns it by some quarters, clockwise if that's positive, and waits for `gap` after each.
+pub fn turn_crank(
+  tab: BrowserTab,
+  quarters: Int,
+  finger: Int? = none,
+  from: Int = 0,
+  gap: Duration = 250ms,
+) {
+  for step in 1..=quarters.abs() {
+    (x, y) = rim[(if quarters > 0 { from + step } else { from - step }).floor_mod(4)]
+    if finger is some(which) {
+      tab.finger_move(crank, x, y, finger: which)
+    } else {
+      tab.point_at(crank, x, y)
+    }
+
+    wait(gap)
+  }
 }
 
 // Presses keys 0.6 seconds apart, and the first at 0:00.6.
 pub fn press_all(tab: BrowserTab, keys: Str) {
   for i, key in keys.bytes {
-    play_to(tab, 6 * (i + 1))
+    play_to(tab, 600 * (i + 1))
     tab.press("{Char(key)}")
   }
 }
 
-// Pauses the film at a time, in tenths of a second. The wheel winds up to a second at once.
-pub fn stop_at(tab: BrowserTab, time: Int) {
-  if tab.is_visible("Pause") { tab.press("p") }
-  while (time - tenths(tab)).abs() >= 10 {
-    tab.scroll_by(crank, 0, if time > tenths(tab) { 400.0 } else { -400.0 })
-  }
-
-  while tenths(tab) > time { tab.press("left") }
-  tab.press("p")
-  play_to(tab, time)
-  tab.press("p")
+pub fn press_times(tab: BrowserTab, key: Str, times: Int) {
+  for _ in 0..times { tab.press(key) }
 }
 
 pub fn camera_of(tab: BrowserTab, standpoint: Viewpoint = Viewpoint {}) -> Camera {

@@ -2,7 +2,9 @@ import random
 import test_tabs { BrowserTab, css }
 import ./story/cast { Citizen }
 import ./story/projector { Projector }
-import ./theater { canvas, crank, open_theater, play_to, press_all, tenths, ticket }
+import ./theater {
+  canvas, crank, film_time, open_theater, play_to, press_all, press_times, stop_at, tenths, ticket,
+}
 
 with test_tabs
 
@@ -24,29 +26,18 @@ fn is_in_view(tab: BrowserTab, number: Int) -> Bool {
 // Where the oldest ticket is, which moves if the strip does.
 fn position(tab: BrowserTab) -> F64 { tab.bounding_box(css("li:last-child")).x.round() }
 
-fn crank_by(tab: BrowserTab, fifths: Int) {
-  for _ in 0..fifths.abs() {
-    tab.press(if fifths < 0 { "left" } else { "right" })
-  }
-}
-
-// The wheel winds a whole second at a time, which is much quicker to test.
-fn wind_on(tab: BrowserTab, seconds: Int) {
-  for _ in 0..seconds { tab.scroll_by(crank, 0, 400) }
-}
-
 test "after eight quick clicks, the mark follows the next throw and is in view, cranked or playing" {
   set_time_limit(300s)
   tab = open_theater()
   tab.resize(each(1280, 390), 800)
   press_all(tab, eight_clicks)
-  play_to(tab, 84)
+  play_to(tab, 8400)
   expect is_in_view(tab, 1) and marked(tab) == [1]
-  play_to(tab, 160)
+  play_to(tab, 16_000)
   expect is_in_view(tab, 3) and marked(tab) == [3]
-  crank_by(tab, -20)
+  press_times(tab, "left", 20)
   expect tenths(tab) == 120 and is_in_view(tab, 2) and marked(tab) == [2]
-  wind_on(tab, 24)
+  stop_at(tab, 36_000)
   expect tenths(tab) == 360 and marked(tab) == []
 }
 
@@ -56,11 +47,11 @@ test "the strip keeps still under the mouse while the mark moves, and catches up
   width = each(1280, 390)
   tab.resize(width, 800)
   press_all(tab, eight_clicks)
-  play_to(tab, 90)
+  play_to(tab, 9000)
   tab.hover(whole_strip)
   before = position(tab)
   expect marked(tab) == [1]
-  play_to(tab, 160)
+  play_to(tab, 16_000)
   expect marked(tab) == [3] and position(tab) == before
   expect width == 1280 or not is_in_view(tab, 3)
   tab.hover(css(".counter"))
@@ -81,7 +72,7 @@ test "whatever the viewer does, the strip moves only to show the mark, and never
   tab.resize(width, 800)
   tab.focus(crank)
   var film = Projector(), rng = random.new(seed), is_over = false, is_behind = false
-  film.wind_to(100 * tenths(tab))
+  film.wind_to(film_time(tab))
   moves: List<Move> = [:click, :crank, :crank, :enter, :scroll, :leave]
   for step in 0..90 {
     (mark, start) = (next_in(film), if step == 0 { 0.0 } else { position(tab) })
@@ -95,7 +86,7 @@ test "whatever the viewer does, the strip moves only to show the mark, and never
       :crank => {
         // No more than one throw fits in this, so the mark can't go and come back.
         fifths = rng.below(24) - 9
-        crank_by(tab, fifths)
+        press_times(tab, if fifths < 0 { "left" } else { "right" }, fifths.abs())
         film.wind_to(film.time + 200 * fifths)
       }
       :enter => tab.hover(whole_strip)
@@ -129,7 +120,7 @@ test "a ticket has its victim's complaint before and after its throw, and replay
   (landing, complaint) = ("3. A fish on the Duchess", "“We have not been introduced!”")
   accident = "Thrown by a flying paint pot, a peg and a bent palm"
   expect ticket(tab, 3) == [landing, complaint, "Not thrown yet"]
-  wind_on(tab, 14)
+  stop_at(tab, 18_800)
   expect ticket(tab, 3) == [landing, complaint, accident]
 
   tab.click(css("#ticket-3 .landing"))
@@ -152,8 +143,8 @@ test "every victim's complaint about every prop is on its ticket, which fits wit
   }
 
   expect Set.of(film.reel.gags.map(gag => (gag.victim, gag.prop))).size == 18
-  for seconds in [0, 80] {
-    wind_on(tab, seconds)
+  for time in [200, 80_200] {
+    stop_at(tab, time)
     expect tab.bounding_box(canvas) == screen and not tab.overflows_horizontally(css("li"))
     for gag in film.reel.gags {
       expect ticket(tab, gag.number).has("“{lines.complaint(gag.victim, gag.prop)}”")
@@ -168,10 +159,10 @@ test "the marked ticket is wholly on the screen of a phone on its side, however 
     for key in ["5", "2", "2"] { tab.press(key) }
   }
 
-  wind_on(tab, 72)
+  stop_at(tab, 72_200)
   for (width, height) in [(568, 300), (667, 300), (740, 360), (844, 390), (932, 430)] {
     tab.resize(width, height)
-    crank_by(tab, -25)
+    press_times(tab, "left", 25)
     [number] = marked(tab) else panic("there isn't one mark")
     box = tab.bounding_box(css("#ticket-{number}"))
     expect is_in_view(tab, number) and box.y + box.height <= F64(height)

@@ -11,7 +11,9 @@ import ./stage/rigs/rigs
 import ./stage/scenery
 import ./story/reel { Reel }
 import ./story/takes { press, shoot_presses }
-import ./theater { camera_of, canvas, invitation, open_theater, play_to, press_all, stop_at }
+import ./theater {
+  camera_of, canvas, invitation, open_theater, play_to, press_all, press_times, stop_at,
+}
 import ./viewpoint { Viewpoint }
 
 with test_tabs
@@ -26,8 +28,8 @@ fn overlap(a: BoundingBox, b: BoundingBox) -> Bool {
 
 // Raises the view by W, and circles it by D.
 fn stand(tab: BrowserTab, raises: Int, turns: Int) -> Viewpoint {
-  for _ in 0..raises { tab.press("w") }
-  for _ in 0..turns { tab.press("d") }
+  press_times(tab, "w", raises)
+  press_times(tab, "d", turns)
   var standpoint = Viewpoint {}
   standpoint.circle(0.1 * F64(turns), 0.04 * F64(raises))
   standpoint
@@ -76,12 +78,12 @@ test "on a phone, the invitation leaves the blow on the peg, the palm, the fish 
   reel = shoot_presses("123")
   fish = reel.gags[2]
   expect (fish.rig, fish.struck()) == (:palm, 16_200)
-  for time in [162, 176] {
+  for time in [16_200, 17_600] {
     stop_at(tab, time)
     expect tab.has_text(invitation, "Try to stop the throw!")
-    spots = [rigs.site_of(:palm).trigger, journey.departing(fish, 100 * time).origin]
+    spots = [rigs.site_of(:palm).trigger, journey.departing(fish, time).origin]
     expect hidden_spots(tab, standpoint, spots) == []
-    expect hidden_numbers(tab, numbers_at(tab, standpoint, reel, 100 * time)) == []
+    expect hidden_numbers(tab, numbers_at(tab, standpoint, reel, time)) == []
   }
 }
 
@@ -100,7 +102,7 @@ test "on a phone on its side, the invitation leaves hoop 2's number in the openi
   tab = open_theater()
   tab.resize(667, 331)
   press_all(tab, "12345622")
-  stop_at(tab, 84)
+  stop_at(tab, 8400)
   discs = numbers_at(tab, Viewpoint {}, shoot_presses("12345622"), 8400)
   expect tab.is_visible(invitation) and discs.count(disc => disc.number == 2) == 3
   expect hidden_numbers(tab, discs) == []
@@ -111,10 +113,10 @@ test "from high up, “Too late!” leaves the blow that it's about, and doesn't
   tab = open_theater()
   standpoint = stand(tab, 11, 46)
   press_all(tab, "123")
-  stop_at(tab, 160)
+  stop_at(tab, 16_000)
   before = tab.bounding_box(canvas)
   tab.press("t")
-  play_to(tab, 162)
+  play_to(tab, 16_200)
   expect tab.is_visible("Too late!") and tab.bounding_box(canvas) == before
   expect hidden_spots(tab, standpoint, [rigs.site_of(:palm).trigger]) == []
 }
@@ -124,15 +126,15 @@ test "in the close-up, the title and the debt leave every number that's in the p
   tab = open_theater()
   var reel = Reel()
   for i, key in "1234".bytes {
-    play_to(tab, 6 + 2 * i)
+    play_to(tab, 600 + 200 * i)
     tab.press("{Char(key)}")
     press(edit reel, 600 + 200 * i, key)
   }
 
-  play_to(tab, 14)
+  play_to(tab, 1400)
   tab.press("c")
-  play_to(tab, 20)
-  stop_at(tab, 68)
+  play_to(tab, 2000)
+  stop_at(tab, 6800)
   discs = numbers_at(tab, Viewpoint { closeness: 1 }, reel, 6800)
   expect tab.is_visible("The Pie From Tuesday") and tab.is_visible("Tuesday owes 4 throws.")
   expect discs.size >= 7 and hidden_numbers(tab, discs) == []
@@ -173,18 +175,18 @@ test "in any window, no words lie on the picture or on each other, and none move
   tab = open_theater()
   tab.press("p")
   pictures = survey(tab, "Tuesday owes nothing.")
-  for _ in 0..12 { tab.press("1") }
-  stop_at(tab, 10)
+  press_times(tab, "1", 12)
+  stop_at(tab, 1000)
   expect survey(tab, "Try to stop the throw!") == pictures
 
   for key in ["7", "b"] { tab.press(key) }
-  stop_at(tab, 90)
+  stop_at(tab, 9000)
   tab.press("7")
   expect survey(tab, "Too late!") == pictures
 
   tab.press("n")
   expect survey(tab, "On guard!") == pictures
-  stop_at(tab, 130)
+  stop_at(tab, 13_000)
   tab.press("n")
   expect survey(tab, "Called off!") == pictures
   expect tab.is_visible("You’ve bought 2 seconds.")
