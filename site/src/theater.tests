@@ -1,7 +1,8 @@
 // Helpers for the tests that open the page. Times are in milliseconds of film, as on the reel.
+// Those tests paint in Chromium with no GPU, several at once, so each is given plenty of time.
 import test_tabs { BrowserTab, css, open_tab, wait }
 import ./solid/camera { Camera, Pixel }
-import ./solid/geometry { Point }
+import ./solid/geometry { Point, point }
 import ./viewpoint { Viewpoint }
 
 pub const canvas = css("canvas")
@@ -24,6 +25,9 @@ pub fn account(tab: BrowserTab) -> Text { tab.texts(css(".account p")).join(" ")
 pub fn ticket(tab: BrowserTab, number: Int) -> List<Text> { tab.texts(css("#ticket-{number} > *")) }
 
 pub fn culprits(tab: BrowserTab, number: Int) -> Text { ticket(tab, number)[2] }
+
+// The words, and then who says them.
+pub fn title_card(tab: BrowserTab) -> List<Text> { tab.texts(css(".title-card > *")) }
 
 pub fn counter(tab: BrowserTab) -> Text { tab.texts(css(".counter")).join("") }
 
@@ -132,3 +136,15 @@ pub fn gray_at(tab: BrowserTab, spot: Point) -> Int {
   pixel = pixel_of(tab, spot)
   tab.color_at(canvas, pixel.x, pixel.y).r
 }
+
+// Wherever he has strolled to in the first second or so, the Mayor's chest is about here.
+pub const mayor_chest = point(-2.9, 1.2, 1.6)
+
+// The grays along a line across the middle of the picture.
+pub fn grays(tab: BrowserTab) -> List<Int> {
+  box = tab.bounding_box(canvas)
+  List.filled_by(40, i => tab.color_at(canvas, box.width * F64(i) / 40, box.height * 0.55).r)
+}
+
+// If the browser's menu opens during a press, this is all that the page hears of its end.
+pub fn lose_pointer(tab: BrowserTab, target: Str) { tab.fire_event(target, "lostpointercapture") }

@@ -1,9 +1,10 @@
 import random
-import test_tabs { BrowserTab, css }
+import test_tabs { BrowserTab, css, wait }
 import ./story/cast { Citizen }
 import ./story/projector { Projector }
 import ./theater {
-  canvas, crank, film_time, open_theater, play_to, press_all, press_times, stop_at, tenths, ticket,
+  account, canvas, click_at, crank, film_time, mayor_chest, open_theater, play_to, press_all,
+  press_times, stop_at, take_crank, tenths, ticket, turn_crank,
 }
 
 with test_tabs
@@ -167,4 +168,61 @@ test "the marked ticket is wholly on the screen of a phone on its side, however 
     box = tab.bounding_box(css("#ticket-{number}"))
     expect is_in_view(tab, number) and box.y + box.height <= F64(height)
   }
+}
+
+test "two clicks make two tickets, which name their causes once thrown, and replay them" {
+  set_time_limit(120s)
+  tab = open_theater()
+  click_at(tab, mayor_chest)
+  click_at(tab, mayor_chest)
+  tickets = css("footer li > *")
+  expect tab.texts(tickets) == [
+    "2. A piano on the Mayor",
+    "“I demand an apology! In advance!”",
+    "Not thrown yet",
+    "1. A pie on the Mayor",
+    "“This pie has not even been BAKED yet!”",
+    "Not thrown yet",
+  ]
+
+  start = tenths(tab)
+  take_crank(tab)
+  turn_crank(tab, 12)
+  tab.pointer_up()
+  expect tab.texts(tickets)[5] == "Not thrown yet"
+  take_crank(tab)
+  turn_crank(tab, 8)
+  tab.pointer_up()
+  first_cause = "Thrown by a sneeze, a goat, a bench and two aldermen"
+  expect tab.texts(tickets)[5] == first_cause
+  expect tab.texts(tickets)[2] == "Thrown by a flying hat, a goat, a ladder and a loose plank"
+
+  // The feather starts down 4.2 seconds after the click.
+  tab.click(first_cause)
+  expect tenths(tab) == start + 35 and account(tab) == "Tuesday owes 2 throws."
+  tab.click("1. A pie on the Mayor")
+  expect tenths(tab) == 0
+}
+
+test "each number key has its own victim, and replaying a landing writes off no debt" {
+  set_time_limit(120s)
+  tab = open_theater()
+  for key in ["1", "2", "3", "4", "5"] { tab.press(key) }
+  wait(1s)
+  clicked = tenths(tab)
+  tab.press("6")
+  wait(100ms)
+
+  tab.click("6. A fish on the Sailor")
+  expect tenths(tab) == clicked - 7 and account(tab) == "Tuesday owes 5 throws."
+  tab.click("5. A piano on the Constable")
+  expect tenths(tab) == 0 and account(tab) == "Tuesday owes nothing."
+
+  take_crank(tab)
+  turn_crank(tab, 3)
+  expect account(tab) == "Tuesday owes 6 throws."
+  expect tab.texts(css(".landing")) == [
+    "6. A fish on the Sailor", "5. A piano on the Constable", "4. A pie on the Baker",
+    "3. A fish on the Duchess", "2. A piano on the Vicar", "1. A pie on the Mayor",
+  ]
 }

@@ -1,0 +1,29 @@
+import test_tabs { css, wait }
+import ./stage/rigs/rigs
+import ./story/cast { Rig }
+import ./theater { canvas, click_at, mayor_chest, open_theater, pixel_of, title_card }
+
+with test_tabs
+
+test "the first card says what to do, and the next is the victim's" {
+  set_time_limit(120s)
+  tab = open_theater()
+  expect title_card(tab)[0] == "Click anyone on Monday."
+  click_at(tab, mayor_chest)
+  wait(1s)
+  expect title_card(tab)[0] == "“This pie has not even been BAKED yet!”"
+  expect title_card(tab)[1].lower_ascii() == "the mayor of monday"
+}
+
+test "a title card keeps below every trigger, on a laptop and on a phone either way up" {
+  set_time_limit(120s)
+  tab = open_theater()
+  tab.press("2")
+  wait(1s)
+  expect title_card(tab)[0] == "“Forgive them, for they know not what they will do.”"
+  for (width, height) in [(1280, 800), (390, 800), (844, 390)] {
+    tab.resize(width, height)
+    top = tab.bounding_box(css(".title-card")).y - tab.bounding_box(canvas).y
+    for rig in Rig.all { expect pixel_of(tab, rigs.site_of(rig).trigger).y < top }
+  }
+}
