@@ -1,8 +1,26 @@
 // The page as a whole.
 import test_tabs { BrowserTab, wait }
-import ./theater { account, canvas, crank, grays, lose_pointer, open_theater, tenths }
+import ./theater {
+  account, canvas, crank, grays, invitation, lose_pointer, open_theater, press_all, stop_at, tenths,
+}
 
 with test_tabs
+
+test "the page invites a precaution while a throw is owed, until one has been tried" {
+  set_time_limit(120s)
+  tab = open_theater()
+  expect tab.count(invitation) == 0
+  press_all(tab, "1")
+  stop_at(tab, 10_500)
+  expect tab.has_text(invitation, "Try to stop the throw!")
+  stop_at(tab, 10_600)
+  expect tab.count(invitation) == 0
+  tab.press("2")
+  wait(200ms)
+  expect tab.count(invitation) == 1
+  tab.press("9")
+  expect tab.count(invitation) == 0
+}
 
 test "however a press ends, the pointer moves nothing after that, and the film runs on" {
   set_time_limit(120s)

@@ -1,4 +1,4 @@
-import test_tabs { css, wait }
+import test_tabs { css, role, wait }
 import ./theater { canvas, crank, grays, open_theater, press_times, tenths }
 
 with test_tabs
@@ -71,5 +71,20 @@ test "whatever the pointer does to the view or the crank, a key can undo" {
     press_times(tab, key, 3)
     wait(200ms)
     expect (key, grays(tab)) == (key, before)
+  }
+}
+
+test "help explains stakes, sentries, calling off and hoops that are put away, and lists the keys" {
+  set_time_limit(120s)
+  tab = open_theater()
+  tab.click("Help")
+  for words in [
+    "tie it to a stake",
+    "post a sentry",
+    "To call off a stake or a sentry",
+    "put away after three seconds",
+    "Guard the palm",
+  ] {
+    expect tab.has_text(role(:dialog), words)
   }
 }

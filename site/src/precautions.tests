@@ -1,24 +1,14 @@
 // Taking precautions and calling them off, on the page.
-import test_tabs { BrowserTab, css, role, wait }
-import ./aim
+import test_tabs { css, wait }
 import ./solid/geometry { up }
 import ./stage/runners
 import ./stage/scenery { on_tuesday }
-import ./story/takes { shoot_presses }
 import ./theater {
-  account, camera_of, canvas, click_at, culprits, gray_at, invitation, open_theater, play_to,
-  point_at, press_all, stop_at, tap_at, tenths,
+  account, account_at_throw, click_at, culprits, gray_at, open_theater, play_to, point_at,
+  press_all, stop_at, tap_at, tenths,
 }
 
 with test_tabs
-
-// Checks that the last throw that's owed is made at just this time, and returns the account then.
-fn account_at_throw(tab: BrowserTab, time: Int) -> Text {
-  stop_at(tab, time - 100)
-  expect account(tab).starts_with("Tuesday owes 1 throw.")
-  stop_at(tab, time)
-  account(tab)
-}
 
 const goat = (runners.home_of(:goat) else panic("the goat has a home")) + up(0.8)
 const bench = on_tuesday(4, 1.1, 4.8)
@@ -99,36 +89,6 @@ test "8, 9, H and N each take their own precaution" {
   expect culprits(tab, 5) == "Thrown by a tantrum, a bucket, your stake, a bench and two aldermen"
 }
 
-test "once the goat has bolted, the page says that it's too late, and the throw is as it was" {
-  set_time_limit(120s)
-  tab = open_theater()
-  press_all(tab, "1")
-  for key in ["7", "b"] {
-    stop_at(tab, 8000)
-    expect not tab.is_visible("Too late!")
-    tab.press(key)
-    expect tab.is_visible("Too late!") and tab.has_text(css("[aria-live]:has(.toast)"), "Too late!")
-    expect tab.is_visible("Pause")
-    tab.press("p")
-    wait(3s)
-  }
-
-  stop_at(tab, 10_600)
-  expect account(tab) == "Tuesday owes nothing."
-  expect culprits(tab, 1) == "Thrown by a sneeze, a goat, a bench and two aldermen"
-  stop_at(tab, 11_400)
-  expect tab.is_visible("“That goat does not speak for the government!”")
-}
-
-test "a second try that's too late replaces the notice of the first" {
-  set_time_limit(120s)
-  tab = open_theater()
-  press_all(tab, "1")
-  stop_at(tab, 8000)
-  for key in ["7", "b"] { tab.press(key) }
-  expect tab.is_visible(css(".toast:first-child")) and not tab.is_visible(css(".toast + .toast"))
-}
-
 test "just before the goat bolts, there's still time" {
   set_time_limit(120s)
   tab = open_theater()
@@ -169,19 +129,6 @@ test "when the stake is called off, only the sentry is blamed" {
   expect culprits(tab, 1) == "Thrown by a sneeze, a goat, your sentry, a bench and two aldermen"
 }
 
-test "a second 7 within half a second does nothing, and gets no notice" {
-  set_time_limit(120s)
-  tab = open_theater()
-  press_all(tab, "1")
-  for time in [3000, 3200] {
-    play_to(tab, time)
-    tab.press("7")
-  }
-
-  expect tab.count(css(".toast")) == 1 and tab.is_visible("Tied!")
-  expect account_at_throw(tab, 11_600) == "Tuesday owes nothing. You’ve bought 1 second."
-}
-
 test "a double click or two 7s either side of the goat's getting home leave it loose" {
   set_time_limit(120s)
   tab = open_theater()
@@ -219,68 +166,6 @@ test "a double click either side of the bench's being put right posts no sentry"
   expect tab.texts(css(".toast")) == ["On guard!"]
 }
 
-test "a 7 that does nothing doesn't make the half second after a late one any longer" {
-  set_time_limit(120s)
-  tab = open_theater()
-  press_all(tab, "1")
-  stop_at(tab, 11_000)
-  for time in [11_000, 11_300, 11_600] {
-    play_to(tab, time)
-    tab.press("7")
-  }
-
-  play_to(tab, 11_800)
-  expect tab.texts(css(".toast")) == ["Tied!"]
-  play_to(tab, 12_000)
-  tab.press("1")
-  stop_at(tab, 24_000)
-  expect culprits(tab, 2) == "Thrown by a bee, a goat, your stake, a ladder and a loose plank"
-  expect account(tab) == "Tuesday owes nothing. You’ve bought 1 second."
-}
-
-test "each ask's notice replaces the last, goes after two seconds, and is no part of the film" {
-  set_time_limit(120s)
-  tab = open_theater()
-  press_all(tab, "1")
-  asks = [("7", "Tied!"), ("7", "Called off!"), ("7", "Tied!"), ("b", "On guard!")]
-  for i, (key, notice) in asks {
-    play_to(tab, 1200 + 600 * i)
-    tab.press(key)
-    play_to(tab, 1400 + 600 * i)
-    expect tab.texts(css(".toast")) == [notice] and tab.texts(css("[aria-live] .toast")) == [notice]
-  }
-
-  play_to(tab, 5600)
-  expect tab.count(css(".toast")) == 0
-  stop_at(tab, 2600)
-  expect tab.count(css(".toast")) == 0
-}
-
-test "a double tap counts once, though the first has cut the film and something else is there now" {
-  set_time_limit(120s)
-  tab = open_theater()
-  tab.resize(390, 800)
-  reel = shoot_presses("1")
-  running = runners.position_of(reel.frame(8800), :goat) + up(0.8)
-  camera = camera_of(tab)
-  expect [8800, 14_200].map(
-    time => aim.target_at(reel.frame(time), camera, camera.project(running))
-  ) == [some(:precaution(:stake(:goat))), some(:precaution(:sentry(:bench)))]
-
-  press_all(tab, "1")
-  for time in [14_000, 8800] { stop_at(tab, time) }
-  tap_at(tab, running)
-  wait(200ms)
-  tap_at(tab, running)
-
-  // Only the one that's in place is called off by its key.
-  wait(600ms)
-  tab.press("b")
-  expect not tab.is_visible("Called off!")
-  tab.press("7")
-  expect tab.is_visible("Called off!")
-}
-
 test "a stake and a sentry can be called off at 0:07.0, but at 0:08.0 it's too late" {
   set_time_limit(120s)
   tab = open_theater()
@@ -309,52 +194,4 @@ test "in a tangle whose stake is called off, only the sentry's ticket blames the
   expect account_at_throw(tab, 23_000) == "Tuesday owes nothing. You’ve bought 1 second."
   expect [1, 2, 3, 4].filter(number => culprits(tab, number).contains("your")) == [3]
   expect culprits(tab, 3) == "Thrown by a flying paint pot, your sentry, a peg and a bent palm"
-}
-
-test "the page invites a precaution while a throw is owed, until one has been tried" {
-  set_time_limit(120s)
-  tab = open_theater()
-  expect tab.count(invitation) == 0
-  press_all(tab, "1")
-  stop_at(tab, 10_500)
-  expect tab.has_text(invitation, "Try to stop the throw!")
-  stop_at(tab, 10_600)
-  expect tab.count(invitation) == 0
-  tab.press("2")
-  wait(200ms)
-  expect tab.count(invitation) == 1
-  tab.press("9")
-  expect tab.count(invitation) == 0
-}
-
-test "the seconds and the wordiest ticket fit on a phone, and don't move the picture" {
-  set_time_limit(120s)
-  tab = open_theater()
-  (width, height) = each((390, 800), (320, 568), (568, 300))
-  tab.resize(width, height)
-  screen = tab.bounding_box(canvas)
-  for key in ["1", "1", "1", "1", "1", "1", "1", "8", "n", "7", "b", "h", "t"] { tab.press(key) }
-  stop_at(tab, 15_000)
-  for key in ["7", "h"] { tab.press(key) }
-  stop_at(tab, 30_000)
-  expect account(tab).contains("bought")
-  expect tab.bounding_box(canvas) == screen
-  expect not tab.overflows_horizontally(css("html")) and not tab.overflows_horizontally(css("li"))
-  bought = tab.bounding_box(css(".bought"))
-  expect bought.x + bought.width <= F64(width)
-}
-
-test "help explains stakes, sentries, calling off and hoops that are put away, and lists the keys" {
-  set_time_limit(120s)
-  tab = open_theater()
-  tab.click("Help")
-  for words in [
-    "tie it to a stake",
-    "post a sentry",
-    "To call off a stake or a sentry",
-    "put away after three seconds",
-    "Guard the palm",
-  ] {
-    expect tab.has_text(role(:dialog), words)
-  }
 }

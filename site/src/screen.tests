@@ -2,11 +2,13 @@
 import test_tabs { BrowserTab, css, wait }
 import ./solid/geometry { Point, point, up }
 import ./stage/monday
+import ./stage/runners
 import ./story/cast { Citizen }
 import ./story/frame { Frame }
+import ./story/takes { shoot_presses }
 import ./theater {
-  account, canvas, click_at, gray_at, mayor_chest, open_theater, point_at, press_times, stop_at,
-  take_crank, tap_at, tenths, turn_crank,
+  account, camera_of, canvas, click_at, gray_at, mayor_chest, open_theater, point_at, press_all,
+  press_times, stop_at, take_crank, tap_at, tenths, turn_crank,
 }
 
 with test_tabs
@@ -106,6 +108,31 @@ test "a click that comes later hits whoever is there, even if the film has been 
   wait(600ms)
   click_at(tab, shins_of(:baker, 400))
   expect tab.texts(css(".landing")) == ["2. A piano on the Sailor", "1. A pie on the Baker"]
+}
+
+test "a double tap counts once, though the first has cut the film and something else is there now" {
+  set_time_limit(120s)
+  tab = open_theater()
+  tab.resize(390, 800)
+  reel = shoot_presses("1")
+  running = runners.position_of(reel.frame(8800), :goat) + up(0.8)
+  camera = camera_of(tab)
+  expect [8800, 14_200].map(
+    time => aim.target_at(reel.frame(time), camera, camera.project(running))
+  ) == [some(:precaution(:stake(:goat))), some(:precaution(:sentry(:bench)))]
+
+  press_all(tab, "1")
+  for time in [14_000, 8800] { stop_at(tab, time) }
+  tap_at(tab, running)
+  wait(200ms)
+  tap_at(tab, running)
+
+  // Only the one that's in place is called off by its key.
+  wait(600ms)
+  tab.press("b")
+  expect not tab.is_visible("Called off!")
+  tab.press("7")
+  expect tab.is_visible("Called off!")
 }
 
 test "a drag that starts on someone doesn't flatten them, even if it ends there too" {

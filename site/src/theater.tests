@@ -148,3 +148,11 @@ pub fn grays(tab: BrowserTab) -> List<Int> {
 
 // If the browser's menu opens during a press, this is all that the page hears of its end.
 pub fn lose_pointer(tab: BrowserTab, target: Str) { tab.fire_event(target, "lostpointercapture") }
+
+// Checks that the last throw that's owed is made at just this time, and returns the account then.
+pub fn account_at_throw(tab: BrowserTab, time: Int) -> Text {
+  stop_at(tab, time - 100)
+  expect account(tab).starts_with("Tuesday owes 1 throw.")
+  stop_at(tab, time)
+  account(tab)
+}

@@ -12,7 +12,7 @@ import ./stage/scenery
 import ./story/reel { Reel }
 import ./story/takes { press, shoot_presses }
 import ./theater {
-  camera_of, canvas, invitation, open_theater, play_to, press_all, press_times, stop_at,
+  account, camera_of, canvas, invitation, open_theater, play_to, press_all, press_times, stop_at,
 }
 import ./viewpoint { Viewpoint }
 
@@ -223,4 +223,21 @@ test "in a window so small that the page scrolls, a notice stays off the picture
   tab.focus(css(".landing"))
   picture = tab.bounding_box(canvas)
   expect picture.y < 0 and not overlap(tab.bounding_box(css(".toast:first-child")), picture)
+}
+
+test "the seconds and the wordiest ticket fit on a phone, and don't move the picture" {
+  set_time_limit(120s)
+  tab = open_theater()
+  (width, height) = each((390, 800), (320, 568), (568, 300))
+  tab.resize(width, height)
+  screen = tab.bounding_box(canvas)
+  for key in ["1", "1", "1", "1", "1", "1", "1", "8", "n", "7", "b", "h", "t"] { tab.press(key) }
+  stop_at(tab, 15_000)
+  for key in ["7", "h"] { tab.press(key) }
+  stop_at(tab, 30_000)
+  expect account(tab).contains("bought")
+  expect tab.bounding_box(canvas) == screen
+  expect not tab.overflows_horizontally(css("html")) and not tab.overflows_horizontally(css("li"))
+  bought = tab.bounding_box(css(".bought"))
+  expect bought.x + bought.width <= F64(width)
 }

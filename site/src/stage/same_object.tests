@@ -1,11 +1,13 @@
 // Everything that lands is thrown, the same object along an arc that meets the spot. These tests
 // look for that in what the whole stage draws.
-import ../solid/geometry { point, up }
+import ../solid/geometry { Point, point, up }
 import ../story/cast { Prop }
+import ../story/frame { Frame }
 import ../story/takes { Click, shoot, shoot_evenly }
 import ./audience { looks_like, nearest, sighting_of, spot, stage_at, thing_called }
 import ./heaps
 import ./monday
+import ./stage
 
 test "the stage has a prop of the right kind for each landing and each throw, and no other" (
   clicks: [Click; 5],
@@ -93,5 +95,28 @@ test "someone is drawn standing on the spot, and then pressed into the lawn unde
 
     [flat] = after.ground.filter(piece => looks_like(piece, :nose)) else panic("not one victim")
     expect sighting_of(flat).distance_to(face - up(1.8)) < 1.3
+  }
+}
+
+// Where the labels with a number are pinned, apart from the one on its hoop.
+fn labels(frame: Frame, number: Int) -> List<Point> {
+  stage.scene_of(frame).tags
+    .filter(tag => tag.number == number and not tag.is_hollow)
+    .map(tag => tag.top)
+}
+
+test "a prop is drawn on Monday, then on Tuesday too, then twice on the spot, and then no more" {
+  reel = shoot_evenly(6, each(300, 15_000))
+  for gag in reel.gags {
+    expect labels(reel.frame(gag.ordered), gag.number).is_empty()
+    expect labels(reel.frame(gag.landed()), gag.number).map(label => label.x < 0) == [true]
+    expect labels(reel.frame(gag.thrown()), gag.number).map(label => label.x < 0) == [true, false]
+
+    meeting = labels(reel.frame(gag.settled() - 1), gag.number)
+    landing = labels(reel.frame(gag.landed()), gag.number)[0]
+    is_heaped = heaps.wrecks_in(reel.frame(gag.settled()))[gag.number - 1].foot != gag
+    expect meeting.size == 2 and (landing - meeting[1]).length() < 0.1
+    expect is_heaped or (meeting[0] - meeting[1]).length() < 1
+    expect labels(reel.frame(gag.cleared()), gag.number).is_empty()
   }
 }

@@ -3,27 +3,6 @@ import ../story/takes { Click, Move, precaution_keys, press, shoot, shoot_evenly
 import ./audience { looks_like }
 import ./limelight
 
-// Where the labels with a number are pinned, apart from the one on its hoop.
-fn labels(frame: Frame, number: Int) -> List<Point> {
-  scene_of(frame).tags.filter(tag => tag.number == number and not tag.is_hollow).map(tag => tag.top)
-}
-
-test "a prop is drawn on Monday, then on Tuesday too, then twice on the spot, and then no more" {
-  reel = shoot_evenly(6, each(300, 15_000))
-  for gag in reel.gags {
-    expect labels(reel.frame(gag.ordered), gag.number).is_empty()
-    expect labels(reel.frame(gag.landed()), gag.number).map(label => label.x < 0) == [true]
-    expect labels(reel.frame(gag.thrown()), gag.number).map(label => label.x < 0) == [true, false]
-
-    meeting = labels(reel.frame(gag.settled() - 1), gag.number)
-    landing = labels(reel.frame(gag.landed()), gag.number)[0]
-    is_heaped = heaps.wrecks_in(reel.frame(gag.settled()))[gag.number - 1].foot != gag
-    expect meeting.size == 2 and (landing - meeting[1]).length() < 0.1
-    expect is_heaped or (meeting[0] - meeting[1]).length() < 1
-    expect labels(reel.frame(gag.cleared()), gag.number).is_empty()
-  }
-}
-
 test "no frame of a tangle has anything under the sea or off the stage" {
   set_time_limit(120s)
   reel = shoot_evenly(5, each(300, 9000))
