@@ -47,7 +47,7 @@ test "once the goat has bolted, the page says that it's too late, and the throw 
   expect tab.is_visible("“That goat does not speak for the government!”")
 }
 
-test "a second try that's too late replaces the notice of the first" {
+test "a second ask that's too late replaces the notice of the first" {
   set_time_limit(120s)
   tab = open_theater()
   press_all(tab, "1")
@@ -69,7 +69,7 @@ test "a second 7 within half a second does nothing, and gets no notice" {
   expect account_at_throw(tab, 11_600) == "Tuesday owes nothing. You’ve bought 1 second."
 }
 
-test "a 7 that does nothing doesn't make the half second after a late one any longer" {
+test "an ask that does nothing doesn't make the half second after a late one any longer" {
   set_time_limit(120s)
   tab = open_theater()
   press_all(tab, "1")

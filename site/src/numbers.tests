@@ -82,7 +82,7 @@ test "a number is pinned where its own prop or hoop shows, and no other number c
   }
 }
 
-test "with more props, every one has its number, and the oldest eight are kept apart" {
+test "with forty props, every one has its number, and the oldest eight are kept apart" {
   scene = stage_at(shoot_evenly(40, 50), 3400)
   discs = layout_of(scene, Viewpoint {}, 1280, 684).callouts
   expect Set.of(discs.map(disc => disc.number)).size == 40

@@ -89,7 +89,7 @@ test "8, 9, H and N each take their own precaution" {
   expect culprits(tab, 5) == "Thrown by a tantrum, a bucket, your stake, a bench and two aldermen"
 }
 
-test "just before the goat bolts, there's still time" {
+test "a stake and a sentry can still be taken just before the goat bolts" {
   set_time_limit(120s)
   tab = open_theater()
   press_all(tab, "1")

@@ -90,7 +90,7 @@ test "a double click during a replay drops both props on the one who was clicked
   expect tab.texts(css(".landing")) == ["2. A piano on the Baker", "1. A pie on the Baker"]
 }
 
-test "a quick click on someone else hits them" {
+test "a click on one person just after a click on another hits the second" {
   set_time_limit(120s)
   tab = open_theater()
   click_at(tab, shins_of(:baker, 200))
@@ -99,7 +99,7 @@ test "a quick click on someone else hits them" {
   expect tab.texts(css(".landing")) == ["2. A piano on the Duchess", "1. A pie on the Baker"]
 }
 
-test "a click that comes later hits whoever is there, even if the film has been paused since" {
+test "a click over half a second after another hits whoever is there, even in a pause" {
   set_time_limit(120s)
   tab = open_theater()
   for time in [12_000, 400] { stop_at(tab, time) }

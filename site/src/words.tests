@@ -68,7 +68,7 @@ fn hidden_numbers(tab: BrowserTab, discs: [Callout]) -> List<Int> {
   discs.filter(disc => not shows(tab, disc.center, disc.radius)).map(disc => disc.number)
 }
 
-test "on a phone, the invitation leaves the blow on the peg, the palm, the fish and the numbers" {
+test "on a phone, the invitation doesn't cover the peg, the palm, the fish or the numbers" {
   set_time_limit(300s)
   (width, height, raises, turns) = each((568, 300, 0, 45), (375, 553, 11, 46))
   tab = open_theater()
@@ -87,7 +87,7 @@ test "on a phone, the invitation leaves the blow on the peg, the palm, the fish 
   }
 }
 
-test "on a phone on its side, the invitation leaves all of Monday, seen from Tuesday" {
+test "on a phone on its side, the invitation covers none of Monday, seen from Tuesday" {
   set_time_limit(120s)
   tab = open_theater()
   tab.resize(568, 300)
@@ -97,7 +97,7 @@ test "on a phone on its side, the invitation leaves all of Monday, seen from Tue
   expect hidden_spots(tab, standpoint, ring(at(scenery.monday), 6.5, 16)) == []
 }
 
-test "on a phone on its side, the invitation leaves hoop 2's number in the opening view" {
+test "on a phone on its side, the invitation doesn't cover hoop 2's number in the opening view" {
   set_time_limit(120s)
   tab = open_theater()
   tab.resize(667, 331)
@@ -108,7 +108,7 @@ test "on a phone on its side, the invitation leaves hoop 2's number in the openi
   expect hidden_numbers(tab, discs) == []
 }
 
-test "from high up, “Too late!” leaves the blow that it's about, and doesn't move the stage" {
+test "from high up, “Too late!” neither covers the blow that it's about nor moves the stage" {
   set_time_limit(120s)
   tab = open_theater()
   standpoint = stand(tab, 11, 46)
@@ -121,7 +121,7 @@ test "from high up, “Too late!” leaves the blow that it's about, and doesn't
   expect hidden_spots(tab, standpoint, [rigs.site_of(:palm).trigger]) == []
 }
 
-test "in the close-up, the title and the debt leave every number that's in the picture" {
+test "in the close-up, the title and the debt cover no number that's in the picture" {
   set_time_limit(120s)
   tab = open_theater()
   var reel = Reel()

@@ -116,7 +116,7 @@ test "every part of a rig and its prop show until the throw, from any side and i
   expect hidden_at(reel, gag, gag.struck() + 100 * (Int(delay) % 17), camera) == []
 }
 
-test "so they do after a stake or a sentry has hit the trigger" (
+test "every part of a rig and its prop show until the throw, after a stake or a sentry hits it" (
   is_tangled: Bool,
   help: Help,
   watched: u8,

@@ -131,7 +131,7 @@ test "no prop, runner, stake or keeper goes through a sentry, whether or not it'
   expect found == []
 }
 
-test "nor does one as he drops, if he's called off just as it sets off" {
+test "nothing goes through a sentry who's dropping, having been called off at the last moment" {
   set_time_limit(120s)
   reel = each(lone_accidents(), tangle())
   for gag in reel.gags {
@@ -147,7 +147,7 @@ test "nor does one as he drops, if he's called off just as it sets off" {
   }
 }
 
-test "nor does one in any tangle" (moves: [Move; 60], watched: u8, delay: u16) {
+test "nothing goes through a sentry in any tangle" (moves: [Move; 60], watched: u8, delay: u16) {
   set_time_limit(120s)
   reel = shoot_moves(moves)
   gag = reel.gags[Int(watched) % reel.gags.size]

@@ -61,7 +61,7 @@ test "four props on the Duchess can be told apart" {
   expect clashes(wrecks) == []
 }
 
-test "each of those is thrown on time to where it landed, and leaves the rest on each other" {
+test "each of a heap of four is thrown on time to where it landed, and leaves the rest stacked" {
   reel = shoot_presses("3333")
   expect reel.gags.map(gag => gag.thrown()) == [10_600, 14_800, 17_800, 22_000]
   for gag in reel.gags {

@@ -85,7 +85,7 @@ test "a sentry who's called off is still in the frames that were shot, and leave
   expect guarded_at(film, 15_500) == []
 }
 
-test "the reels that these tests watch have a sentry for every cause at every rig" {
+test "the helped accidents have a sentry for every cause at every rig" {
   gags = helped_accidents(false, guarded(true)).gags + helped_accidents(true, guarded(true)).gags
   pairs = Set.of(gags.filter(gag => gag.help.has_sentry).map(gag => (gag.cause, gag.rig)))
   expect pairs.size == Cause.all.size * Rig.all.size
@@ -111,7 +111,7 @@ test "a runner, a stake or debris comes up against the sentry, and never gets to
   }
 }
 
-test "he leaps for joy, falls on the trigger in the limelight, picks himself up and leaves" {
+test "a sentry leaps for joy, falls on the trigger in the limelight, picks himself up and leaves" {
   set_time_limit(300s)
   reel = helped_accidents(each(false, true), guarded(false))
   for gag in reel.gags[..8] {

@@ -29,7 +29,7 @@ test "something solid is drawn arriving at each trigger as it's struck" {
   }
 }
 
-test "a strike's star is featured with what made it, and nothing is between accidents" {
+test "a strike's star is featured, and nothing is featured between accidents" {
   reel = shoot_evenly(6, 15_000)
   for gag in reel.gags {
     expect scene_of(reel.frame(gag.struck())).featured.any(piece => looks_like(piece, :star))

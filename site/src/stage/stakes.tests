@@ -59,7 +59,7 @@ test "a goat that's untied at the last moment runs free, and its stake doesn't f
   for time in [8099, 9000, 10_600] { expect stage_at(reel, time) == stage_at(never_tied, time) }
 }
 
-test "the reels that these tests watch have a stake for every cause with a runner, at every rig" {
+test "the helped accidents have a stake for every cause with a runner, at every rig" {
   gags = helped_accidents(false, staked).gags + helped_accidents(true, staked).gags
   pairs = Set.of(gags.filter(gag => gag.help.has_stake).map(gag => (gag.cause, gag.rig)))
   expect pairs.size == (Cause.all.size - 1) * Rig.all.size

@@ -11,7 +11,7 @@ import ./audience {
 }
 import ./rigs/rigs
 
-test "the two reels that these tests watch have every cause at every rig" {
+test "the lone accidents and the tangle between them have every cause at every rig" {
   pairs = Set.of((lone_accidents().gags + tangle().gags).map(gag => (gag.cause, gag.rig)))
   expect pairs.size == Cause.all.size * Rig.all.size
 }

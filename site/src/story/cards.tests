@@ -89,7 +89,9 @@ test "every throw gets an excuse that suits it, and none comes again before the 
   check_excuses(if is_hasty { shoot_hastily(clicks, 6) } else { shoot(clicks) })
 }
 
-test "so it does whatever precautions are taken" (moves: [Move; 100]) {
+test "whatever precautions are taken, each excuse suits its throw and waits for its turn" (
+  moves: [Move; 100],
+) {
   set_time_limit(120s)
   check_excuses(shoot_moves(moves))
 }

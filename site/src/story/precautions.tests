@@ -31,7 +31,7 @@ test "a barrel that's tied while nothing is owed stays tied through three accide
   expect reel.gags.map(gag => gag.help.has_stake) == [false, false, false, true]
 }
 
-test "it's too late from the bolt until the goat is home, or until the bench has been put right" {
+test "a precaution is too late from the bolt until the goat is home or the bench is put right" {
   (precaution, over) = each((Precaution.stake(:goat), 11_400), (Precaution.sentry(:bench), 13_800))
   (time, outcome, thrown) = each(
     (7599, Outcome.taken, 11_600),
@@ -114,7 +114,7 @@ test "other precautions can be asked for within half a second of one that was to
     == [:too_late, :taken, :too_late, :too_soon]
 }
 
-test "a tangle gets its second back, and a later sentry keeps his" {
+test "a tangle gets its second back when a stake is called off, and a later sentry keeps his" {
   var reel = shoot_presses("12347t")
   press(edit reel, 6000, '7')
   expect throws(reel) == [10_600, 14_800, 18_800, 23_000]
@@ -128,7 +128,7 @@ test "a barrel that's tied and untied while nothing is owed is loose when it's w
   expect reel.gags.all(gag => gag.help.count() == 0)
 }
 
-test "it's too late to call one off from the bolt on, and then it plays its part" {
+test "it's too late to call off a precaution from the bolt on, and then it plays its part" {
   (time, outcome, thrown) = each(
     (7000, Outcome.called_off, 10_600),
     (7599, Outcome.called_off, 10_600),
@@ -225,7 +225,7 @@ fn Model.attempt(edit self, precaution: Precaution) -> Outcome {
   :taken
 }
 
-test "every try and every throw comes out as in a model that books nothing ahead" (
+test "every ask and every throw comes out as in a model that books nothing ahead" (
   moves: [Move; 60],
   is_hasty: Bool,
 ) {

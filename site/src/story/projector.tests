@@ -35,7 +35,7 @@ test "a precaution during a paused replay cuts to the end, is judged there, and 
   expect projector.frame(end + 1).taken.size == Int(outcome == :taken)
 }
 
-test "calling one off during a paused replay cuts to the end, is judged there, and runs the film" {
+test "calling off a stake in a paused replay cuts to the end, is judged there, and runs the film" {
   var projector = Projector()
   projector.flatten(:mayor)
   _ = projector.ask_for(:stake(:goat))
