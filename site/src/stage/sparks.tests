@@ -13,7 +13,7 @@ fn nearest_to(runner: Runner, frame: Frame) -> F64 {
   nearest
 }
 
-test "a gust, a bee or a boot is touching the runner when it bolts, and wasn't before" {
+test "every spark is clear of a runner as its accident begins, and one is at its middle as it bolts" {
   reel = shoot_evenly(4, 15_000)
   expect reel.gags.map(gag => gag.cause) == [:sneeze_at_goat, :sting, :tantrum, :sneeze_at_barrel]
   for gag in reel.gags {

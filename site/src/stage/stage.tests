@@ -1,4 +1,3 @@
-import ../solid/geometry { Point }
 import ../story/takes { Click, Move, precaution_keys, press, shoot, shoot_evenly, shoot_moves }
 import ./audience { looks_like }
 import ./limelight
@@ -10,22 +9,6 @@ test "no frame of a tangle has anything under the sea or off the stage" {
     for piece in scene_of(reel.frame(time)).pieces {
       expect piece.center.y > -1 and piece.center.length() < 22
     }
-  }
-}
-
-// The centers of the solid pieces that are drawn within reach of a point.
-fn solids_near(frame: Frame, spot: Point) -> List<Point> {
-  scene_of(frame).pieces
-    .filter(piece => piece.marks[0] is :face(_, _) and (piece.center - spot).length() < 1.2)
-    .map(piece => piece.center)
-}
-
-test "something solid is drawn arriving at each trigger as it's struck" {
-  reel = shoot_evenly(6, each(300, 15_000))
-  for gag in reel.gags {
-    trigger = rigs.site_of(gag.rig).trigger
-    expect solids_near(reel.frame(gag.struck() - 1), trigger).size
-      > solids_near(reel.frame(0), trigger).size
   }
 }
 

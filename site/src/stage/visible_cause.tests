@@ -56,6 +56,12 @@ test "the Mayor's boot is drawn back, and then meets the bucket" {
   }
 }
 
+// Whether a thing is at the trigger's own place on the stage, just before the blow.
+fn is_arriving(reel: Reel, gag: Gag, thing: Thing) -> Bool {
+  trigger = rigs.site_of(gag.rig).trigger
+  (nearest(stage_at(reel, gag.struck() - 1), thing, trigger).center - trigger).length() < 1.2
+}
+
 test "debris flies all the way from the rig before to the runner or the trigger that it sets off" {
   reel = tangle()
   for i in 1..reel.gags.size {
@@ -69,6 +75,7 @@ test "debris flies all the way from the rig before to the runner or the trigger 
     thing = debris_of(before.rig)
     hit = nearest(stage_at(reel, arrival), thing, target.middle)
     expect hit.gap_to(target) < 0.1
+    expect gag.cause.runner != :debris or is_arriving(reel, gag, thing)
 
     // Run backward, it becomes a part of that rig again.
     source = follow(reel, thing, hit, arrival, before.thrown() - 1)
@@ -88,6 +95,7 @@ test "a runner waits until it's set off, runs into the trigger, and goes home wi
     trigger = trigger_at(reel, gag, gag.struck())
     striking = follow(reel, thing, home, gag.bolted(), gag.struck())
     expect home.gap_to(trigger) > 1 and striking.gap_to(trigger) < touching
+    expect is_arriving(reel, gag, thing)
     expect follow(reel, thing, striking, gag.struck(), gag.thrown() + 1000).shift_from(home) < 1e-6
   }
 }
