@@ -10,7 +10,7 @@ import ./theater {
 
 with test_tabs
 
-const goat = (runners.home_of(:goat) else panic("the goat has a home")) + up(0.8)
+const goat = runners.home_of(:goat) + up(0.8)
 const bench = on_tuesday(4, 1.1, 4.8)
 
 test "a click or a tap on the goat at 0:03.0 buys a second, and starts a paused film" {

@@ -1,7 +1,7 @@
 import ./solid/geometry { up }
 import ./solid/scene { Scene }
 import ./solid/slow_painter { blots_of, exposures_of, owner_at, share_at }
-import ./stage/audience { Thing, debris_of, stage_at, thing_called }
+import ./stage/audience { Thing, debris_of, runner_of, stage_at, thing_called }
 import ./stage/journey
 import ./stage/monday as lawn
 import ./stage/rigs/rigs
@@ -52,9 +52,9 @@ fn clues_to(reel: Reel, gag: Gag) -> List<Clue> {
     :debris => debris_of(reel.gags[gag.number - 2].rig)
   }
 
-  runner = if gag.cause.runner == :debris { spark } else { thing_called(gag.cause.runner.name) }
+  runner = if gag.cause.runner is none { spark } else { runner_of(gag) }
   trigger = rigs.site_of(gag.rig).trigger
-  home = runners.home_of(gag.cause.runner) else trigger
+  home = gag.cause.runner.map(runners.home_of) else trigger
   cradle = journey.arc_of(gag).from
 
   (sparking, source) = match gag.cause {
@@ -180,7 +180,7 @@ fn new_links(reel: Reel, gag: Gag) -> List<Clue> {
   var blow = Clue { ..clues_to(reel, gag)[1], time: gag.arrived() - 1, near: target }
   var links = List<Clue>()
   if gag.help.has_stake {
-    home = runners.home_of(gag.cause.runner) else panic("debris is tied")
+    home = runners.home_of(gag.cause.runner else panic("only a runner can be tied"))
     links.push(Clue { time: gag.bolted() + 700, thing: blow.thing, near: home, is_tied: true })
     links.push(Clue { time: gag.loosed(), thing: :stake, near: home })
     blow.thing = :stake

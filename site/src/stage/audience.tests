@@ -56,6 +56,10 @@ pub fn thing_called(name: Str) -> Thing {
   Thing.from_name(name) else panic("nobody knows what a {name} looks like")
 }
 
+pub fn runner_of(gag: Gag) -> Thing {
+  thing_called(gag.cause.runner?.name else panic("it has no runner"))
+}
+
 pub table trigger_of(rig: Rig) -> Thing {
   :bench  => :bench_leg
   :shed   => :ladder
@@ -134,9 +138,7 @@ pub fn only(reel: Reel, thing: Thing, time: Int) -> Sighting {
   seen
 }
 
-pub fn runner_at(reel: Reel, gag: Gag, time: Int) -> Sighting {
-  only(reel, thing_called(gag.cause.runner.name), time)
-}
+pub fn runner_at(reel: Reel, gag: Gag, time: Int) -> Sighting { only(reel, runner_of(gag), time) }
 
 pub fn trigger_at(reel: Reel, gag: Gag, time: Int) -> Sighting {
   nearest(stage_at(reel, time), trigger_of(gag.rig), rigs.site_of(gag.rig).trigger)

@@ -84,7 +84,7 @@ fn crowded(reel: Reel, time: Int) -> Frame {
 // Whatever is inside a sentry or his hat. A keeper is listed as a nose.
 fn inside_sentries(frame: Frame) -> List<(Int, Rig, Thing)> {
   var bodies = props_in(stage.scene_of(frame)), found = List<(Int, Rig, Thing)>()
-  for runner in [Runner.goat, Runner.barrel, Runner.bucket] {
+  for runner in Runner.all {
     var actor = Scene {}
     runners.add_runner(edit actor, frame, runner)
     solids = actor.pieces.filter(piece => piece.marks[0] is :face(_, _))

@@ -45,8 +45,8 @@ pub fn toss_of(frame: Frame, gag: Gag) -> Toss {
 
   // Gags are numbered from 1, so this is the one after.
   if frame.gags.get(gag.number) is some(next) and next.is_knock_on() {
-    if runners.home_of(next.cause.runner) is some(home) {
-      return Toss { from, to: home + up(1.1), leaves, arrives: next.bolted() }
+    if next.cause.runner is some(runner) {
+      return Toss { from, to: runners.home_of(runner) + up(1.1), leaves, arrives: next.bolted() }
     }
 
     if next.help.has_sentry {
@@ -73,7 +73,7 @@ pub proof fn arrives_on_cue(reel: Reel, index: Size, time: Size) {
   spec toss = toss_of(reel.frame(time), reel.gags[index])
   spec next = reel.gags[index + 1]
   claim toss.leaves == next.sparked
-  claim toss.arrives == if next.cause.runner == :debris { next.arrived() } else { next.bolted() }
+  claim toss.arrives == if next.cause.runner is none { next.arrived() } else { next.bolted() }
 }
 
 pub fn add_debris(edit scene: Scene, frame: Frame, gag: Gag) {

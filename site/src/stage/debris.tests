@@ -6,11 +6,10 @@ test "a knock-on is set off by debris that has flown from the rig before" (click
     if not gag.is_knock_on() { continue }
 
     toss = toss_of(reel.frame(gag.sparked), reel.gags[i - 1])
-    if gag.cause.runner == :debris {
-      expect (toss.at(gag.struck()) - rigs.site_of(gag.rig).trigger).length() < 0.7
+    if gag.cause.runner is some(runner) {
+      expect (toss.at(gag.bolted()) - runners.route(runner, gag, 0)).length() < 1.2
     } else {
-      runner = runners.route(gag.cause.runner, gag, 0)
-      expect (toss.at(gag.bolted()) - runner).length() < 1.2
+      expect (toss.at(gag.struck()) - rigs.site_of(gag.rig).trigger).length() < 0.7
     }
   }
 }

@@ -5,7 +5,6 @@ import ../solid/scene { Scene, black, panel, white }
 import ../story/cast { Runner }
 import ../story/frame { Frame }
 import ../story/gag { Gag, errand_time, run_time }
-import ../story/precautions { Tieable }
 import ../story/reel { Reel }
 import ./debris
 import ./effects
@@ -19,12 +18,10 @@ import ./stakes
 const strike = F64(run_time) / 1000
 pub const homecoming = F64(errand_time) / 1000
 
-// Debris has no home, since it comes from the rig before.
-pub table home_of(runner: Runner) -> Point? {
+pub table home_of(runner: Runner) -> Point {
   :goat   => on_tuesday(-0.9, 0, -1.5)
   :barrel => on_tuesday(-0.8, 0, 0.5)
   :bucket => on_tuesday(-5.9, 0, -1.6)
-  :debris => none
 }
 
 // The gag that a runner is away on, if any.
@@ -44,23 +41,21 @@ pub fn errand(frame: Frame, runner: Runner) -> Gag? {
 }
 
 // A runner is at home for what sets it off, and then runs that errand to its end.
-pub proof fn runs_its_errand(reel: Reel, gag: Gag, time: Size) {
-  require reel.gags.has(gag) and gag.cause.runner != :debris
-  claim if gag.bolted() - 250 <= time < gag.bolted() {
-    errand(reel.frame(time), gag.cause.runner) is none
-  }
+pub proof fn runs_its_errand(reel: Reel, gag: Gag, runner: Runner, time: Size) {
+  require reel.gags.has(gag) and gag.cause.runner == runner
+  claim if gag.bolted() - 250 <= time < gag.bolted() { errand(reel.frame(time), runner) is none }
 
   claim if gag.bolted() <= time < gag.bolted() + errand_time {
-    errand(reel.frame(time), gag.cause.runner) == gag
+    errand(reel.frame(time), runner) == gag
   }
 
   errands_are_apart(reel, gag)
 }
 
 proof fn errands_are_apart(reel: Reel, gag: Gag) {
-  require reel.gags.has(gag) and gag.cause.runner != :debris
+  require reel.gags.has(gag) and gag.cause.runner is not none
   claim every other in reel.gags {
-    if other != gag and other.cause.runner != :debris {
+    if other != gag and other.cause.runner is not none {
       other.bolted() + errand_time + 250 <= gag.bolted()
         or gag.bolted() + errand_time + 250 <= other.bolted()
     }
@@ -77,7 +72,7 @@ fn progress(gag: Gag, away: F64) -> F64 {
 
 // A runner stops when its front touches the trigger, or the sentry.
 pub fn route(runner: Runner, gag: Gag, part: F64) -> Point {
-  home = home_of(runner) else panic("debris has no route")
+  home = home_of(runner)
   site = rigs.site_of(gag.rig)
   if runner == :bucket {
     landing = if gag.help.has_sentry {
@@ -103,7 +98,7 @@ pub fn route(runner: Runner, gag: Gag, part: F64) -> Point {
 data Outing { place: Place, away: F64 = 0.0, part: F64 = 0.0, strained: F64 = 0.0 }
 
 fn outing_of(frame: Frame, runner: Runner) -> Outing {
-  home = home_of(runner) else panic("debris has no outing")
+  home = home_of(runner)
   gag = errand(frame, runner) else return Outing { place: at(home).turned(pi / 2) }
 
   away = frame.since(gag.bolted())
@@ -122,22 +117,18 @@ pub fn position_of(frame: Frame, runner: Runner) -> Point { outing_of(frame, run
 
 // Where whatever is making for a gag's trigger has got to, from the bolt until it arrives.
 pub fn charge_at(frame: Frame, gag: Gag, time: Int) -> Point {
-  runner = gag.cause.runner
-  home = home_of(runner) else return debris.toss_of(frame, frame.gags[gag.number - 2]).at(time)
+  runner = gag.cause.runner else return debris.toss_of(frame, frame.gags[gag.number - 2]).at(time)
   if not gag.help.has_stake {
     route(runner, gag, motion.progress(time, gag.bolted(), gag.arrived())) + up(0.7)
   } else if time < gag.loosed() {
-    home + up(0.7)
+    home_of(runner) + up(0.7)
   } else {
     stakes.toss_of(runner, gag).at(time)
   }
 }
 
 pub fn add_runners(edit scene: Scene, frame: Frame) {
-  for runner in Runner.all {
-    if runner != :debris { add_runner(edit scene, frame, runner) }
-  }
-
+  for runner in Runner.all { add_runner(edit scene, frame, runner) }
   add_wake(edit scene, frame, :goat)
   add_wake(edit scene, frame, :barrel)
   for gag in frame.gags {
@@ -150,7 +141,7 @@ pub fn add_runners(edit scene: Scene, frame: Frame) {
 }
 
 // A runner, with its stake and its rope if it has them.
-pub fn add_runner(edit scene: Scene, frame: Frame, runner: Tieable) {
+pub fn add_runner(edit scene: Scene, frame: Frame, runner: Runner) {
   var actor = Scene {}, outing = outing_of(frame, runner)
   match runner {
     :goat => {
@@ -159,7 +150,6 @@ pub fn add_runner(edit scene: Scene, frame: Frame, runner: Tieable) {
     }
     :barrel => add_barrel(edit actor, outing)
     :bucket => add_bucket(edit actor, outing)
-    :debris => panic("debris is drawn with its rig")
   }
 
   stakes.add_daze(edit actor, outing.place, outing.strained)
@@ -200,7 +190,7 @@ fn add_wake(edit scene: Scene, frame: Frame, runner: Runner) {
 
 // How high the goat jumps to let the barrel roll under it.
 fn dodge(frame: Frame) -> F64 {
-  home = home_of(:goat) else panic("the goat has a home")
+  home = home_of(:goat)
   1.5 * (1 - fall((outing_of(frame, :barrel).place.origin - home).length(), 0.4, 1.9))
 }
 

@@ -4,8 +4,8 @@ import ../story/projector { Projector }
 import ../story/reel { Reel }
 import ../story/takes { helped_accidents, press, shoot_presses }
 import ./audience {
-  Body, Thing, body_of, debris_of, follow, looks_like, nearest, only, sentries_in, sighting_of,
-  spot, stage_at, thing_called, touching, trigger_at,
+  Body, Thing, debris_of, follow, nearest, only, runner_of, sentries_in, sighting_of, spot,
+  stage_at, touching, trigger_at,
 }
 import ./limelight
 import ./stage
@@ -22,12 +22,12 @@ fn sentry_of(reel: Reel, gag: Gag, time: Int) -> Body {
 fn attacker_of(reel: Reel, gag: Gag) -> Thing {
   if gag.help.has_stake {
     :stake
-  } else if gag.cause.runner == :debris {
+  } else if gag.cause.runner is none {
     debris_of(reel.gags[gag.number - 2].rig)
   } else if gag.cause.runner == :goat {
     :goat_head
   } else {
-    thing_called(gag.cause.runner.name)
+    runner_of(gag)
   }
 }
 

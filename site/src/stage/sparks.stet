@@ -67,7 +67,6 @@ pub fn add_sparks(edit scene: Scene, frame: Frame) {
 fn add_sneezer(edit scene: Scene, frame: Frame) {
   time = clock(frame, :sneeze)
   target = runners.home_of(business(frame, :sneeze)?.cause.runner else :goat)
-    else panic("nobody sneezes at debris")
   place = at(sneezer).turned(mix(0.5, heading(sneezer, target), during(time, -2.7, 1.6)))
 
   // He rears back in three gasps, and is then bent double.

@@ -5,7 +5,7 @@ import ../story/takes { shoot_evenly }
 fn nearest_to(runner: Runner, frame: Frame) -> F64 {
   var scene = Scene {}
   add_sparks(edit scene, frame)
-  home = runners.home_of(runner) else panic("it has no home")
+  home = runners.home_of(runner)
   middle = home + up(if runner == :bucket { 0.3 } else { 0.8 })
 
   var nearest = F64.infinity()
@@ -17,7 +17,8 @@ test "every spark is clear of a runner as its accident begins, and one is at its
   reel = shoot_evenly(4, 15_000)
   expect reel.gags.map(gag => gag.cause) == [:sneeze_at_goat, :sting, :tantrum, :sneeze_at_barrel]
   for gag in reel.gags {
-    expect nearest_to(gag.cause.runner, reel.frame(gag.sparked)) > 0.7
-    expect nearest_to(gag.cause.runner, reel.frame(gag.bolted() - 1)) < 0.7
+    runner = gag.cause.runner else panic("it has no runner")
+    expect nearest_to(runner, reel.frame(gag.sparked)) > 0.7
+    expect nearest_to(runner, reel.frame(gag.bolted() - 1)) < 0.7
   }
 }

@@ -2,9 +2,9 @@
 import math { pi, tau }
 import ../solid/geometry { Place, Point, at, heading, point, up }
 import ../solid/scene { Scene, black, ring }
+import ../story/cast { Runner }
 import ../story/frame { Frame, leaving_time }
 import ../story/gag { Gag, delay_time }
-import ../story/precautions { Precaution, Tieable }
 import ./debris { Toss, bounce_seconds }
 import ./effects
 import ./motion { during, ease, fall, hop, lob, ramp, wobble }
@@ -29,16 +29,15 @@ const half = 0.6
 // `dash` is how far the rope lets the runner go, and `middle` is the height that it tumbles round.
 data Tether { stake: Point, dash: Point, middle: F64 }
 
-table tether_of(runner: Tieable) -> Tether {
+table tether_of(runner: Runner) -> Tether {
   :goat   => Tether { stake: on_tuesday(-2.0, 0, -1.85), dash: point(0.8, 0, 0.5), middle: 0.8 }
   :barrel => Tether { stake: on_tuesday(-1.4, 0, 1.9), dash: point(1.1, 0, 0), middle: 0.58 }
   :bucket => Tether { stake: on_tuesday(-5.3, 0, 0.0), dash: point(0.9, 1.3, -0.2), middle: 0.28 }
-  :debris => panic("nobody can tie debris")
 }
 
 // Where a tied runner is, `away` seconds after it bolts. The rope jerks it over backward, it lunges
 // again, and when the stake gives it goes head over heels and is squashed flat.
-pub fn pratfall(runner: Tieable, home: Point, away: F64) -> Place {
+pub fn pratfall(runner: Runner, home: Point, away: F64) -> Place {
   Tether { dash, middle, .. } = tether_of(runner)
   jerk = hop(away, taut, 0.6)
   outward = ramp(away, 0, taut) - 0.5 * jerk + 0.4 * ramp(away, yank, splat)
@@ -63,7 +62,7 @@ pub fn add_daze(edit scene: Scene, body: Place, away: F64) {
   if splat < away < splat + 0.9 { effects.add_daze(edit scene, body.origin + up(1.2), away) }
 }
 
-pub fn toss_of(runner: Tieable, gag: Gag) -> Toss {
+pub fn toss_of(runner: Runner, gag: Gag) -> Toss {
   from = tether_of(runner).stake + up(half)
   trigger = rigs.site_of(gag.rig).trigger + up(half)
   to = if gag.help.has_sentry {
@@ -76,7 +75,7 @@ pub fn toss_of(runner: Tieable, gag: Gag) -> Toss {
 }
 
 // Draws whatever stake and rope a runner has. `body` is where the runner stands.
-pub fn add_tether(edit scene: Scene, frame: Frame, runner: Tieable, body: Place) {
+pub fn add_tether(edit scene: Scene, frame: Frame, runner: Runner, body: Place) {
   gag = runners.errand(frame, runner)
   if gag is some(errand) and errand.help.has_stake {
     if frame.time < errand.loosed() {
@@ -89,7 +88,7 @@ pub fn add_tether(edit scene: Scene, frame: Frame, runner: Tieable, body: Place)
   }
 }
 
-fn add_tied(edit scene: Scene, frame: Frame, runner: Tieable, body: Place, away: F64) {
+fn add_tied(edit scene: Scene, frame: Frame, runner: Runner, body: Place, away: F64) {
   stake = tether_of(runner).stake
   age = frame.since_taken(:stake(runner))
   called_off = frame.since_called_off(:stake(runner))
@@ -120,16 +119,15 @@ fn add_tied(edit scene: Scene, frame: Frame, runner: Tieable, body: Place, away:
 }
 
 // The loop of rope goes round this place's y, one unit from it.
-fn girdle_of(runner: Tieable, body: Place) -> Place {
+fn girdle_of(runner: Runner, body: Place) -> Place {
   match runner {
     :goat => body.moved(0, 0.8, 0).tipped(pi / 2).scaled(0.42)
     :barrel => body.moved(0, 0.58, 0).rolled(pi / 2).scaled(0.66)
     :bucket => body.moved(0, 0.35, 0).scaled(0.42)
-    :debris => panic("nobody can tie debris")
   }
 }
 
-fn add_loosed(edit scene: Scene, frame: Frame, runner: Tieable, body: Place, gag: Gag) {
+fn add_loosed(edit scene: Scene, frame: Frame, runner: Runner, body: Place, gag: Gag) {
   toss = toss_of(runner, gag)
   (flown, age) = (frame.since(toss.leaves), frame.since(toss.arrives))
   course = heading(toss.from, toss.to)

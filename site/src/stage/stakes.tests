@@ -2,7 +2,7 @@ import ../story/cast { Cause, Rig }
 import ../story/gag { Help }
 import ../story/takes { helped_accidents, press, shoot_presses }
 import ./audience {
-  Sighting, follow, only, runner_at, spot, stage_at, thing_called, touching, trigger_at,
+  Sighting, follow, only, runner_at, runner_of, spot, stage_at, thing_called, touching, trigger_at,
 }
 import ./limelight
 
@@ -99,7 +99,7 @@ test "a tied runner gets nowhere near the trigger, and is loose at home when it 
     (home, trigger) = (runner_at(reel, gag, 0), trigger_at(reel, gag, 0))
     var runner = home
     for time in gag.bolted()..gag.bolted() + 3800 by 100 {
-      runner = follow(reel, thing_called(gag.cause.runner.name), runner, time, time + 100)
+      runner = follow(reel, runner_of(gag), runner, time, time + 100)
       expect runner.gap_to(trigger) > 1
     }
 

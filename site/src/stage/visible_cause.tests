@@ -6,7 +6,7 @@ import ../story/gag { Gag }
 import ../story/reel { Reel }
 import ../story/takes { lone_accidents, shoot_evenly, tangle }
 import ./audience {
-  Sighting, Thing, arm_of, debris_of, follow, nearest, spot, only, runner_at, stage_at,
+  Sighting, Thing, arm_of, debris_of, follow, nearest, only, runner_at, runner_of, spot, stage_at,
   thing_called, touching, trigger_at,
 }
 import ./rigs/rigs
@@ -66,7 +66,7 @@ test "debris flies all the way from the rig before to the runner or the trigger 
   reel = tangle()
   for i in 1..reel.gags.size {
     (before, gag) = (reel.gags[i - 1], reel.gags[i])
-    (arrival, target) = if gag.cause.runner == :debris {
+    (arrival, target) = if gag.cause.runner is none {
       (gag.struck(), trigger_at(reel, gag, gag.struck()))
     } else {
       (gag.bolted(), runner_at(reel, gag, gag.bolted()))
@@ -75,7 +75,7 @@ test "debris flies all the way from the rig before to the runner or the trigger 
     thing = debris_of(before.rig)
     hit = nearest(stage_at(reel, arrival), thing, target.middle)
     expect hit.gap_to(target) < 0.1
-    expect gag.cause.runner != :debris or is_arriving(reel, gag, thing)
+    expect gag.cause.runner is not none or is_arriving(reel, gag, thing)
 
     // Run backward, it becomes a part of that rig again.
     source = follow(reel, thing, hit, arrival, before.thrown() - 1)
@@ -87,8 +87,8 @@ test "debris flies all the way from the rig before to the runner or the trigger 
 test "a runner waits until it's set off, runs into the trigger, and goes home without a jump" {
   set_time_limit(120s)
   reel = each(lone_accidents(), tangle())
-  for gag in reel.gags.filter(gag => gag.cause.runner != :debris) {
-    thing = thing_called(gag.cause.runner.name)
+  for gag in reel.gags.filter(gag => gag.cause.runner is not none) {
+    thing = runner_of(gag)
     home = runner_at(reel, gag, 0)
     expect runner_at(reel, gag, gag.bolted()).shift_from(home) < 1e-6
 

@@ -25,15 +25,16 @@ pub table Rig | debris: Str          | workings: Str {
 pub type Spark = sneeze | bee | temper | debris
 
 // What crosses the island and strikes a rig's trigger.
-pub type Runner = goat | barrel | bucket | debris
+pub type Runner = goat | barrel | bucket
 
-// A spark sets a runner off, which takes `lead` milliseconds.
-pub table Cause     | spark: Spark | runner: Runner | lead: Int {
-  sneeze_at_goat    | :sneeze      | :goat          | 2800
-  sneeze_at_barrel  | :sneeze      | :barrel        | 2800
-  sting             | :bee         | :goat          | 2400
-  tantrum           | :temper      | :bucket        | 2000
-  debris_on_goat    | :debris      | :goat          | 1200
-  debris_on_barrel  | :debris      | :barrel        | 1200
-  debris_on_trigger | :debris      | :debris        | 0
+// A spark sets a runner off, which takes `lead` milliseconds. There's no runner when debris flies
+// straight at the trigger.
+pub table Cause     | spark: Spark | runner: Runner? | lead: Int {
+  sneeze_at_goat    | :sneeze      | :goat           | 2800
+  sneeze_at_barrel  | :sneeze      | :barrel         | 2800
+  sting             | :bee         | :goat           | 2400
+  tantrum           | :temper      | :bucket         | 2000
+  debris_on_goat    | :debris      | :goat           | 1200
+  debris_on_barrel  | :debris      | :barrel         | 1200
+  debris_on_trigger | :debris      | none            | 0
 }

@@ -64,7 +64,7 @@ pub fn Gag.is_knock_on(self) -> Bool { @cause.spark == :debris }
 
 // No part of an accident is over too soon to be seen.
 pub proof fn can_be_followed(gag: Gag) {
-  claim gag.cause.runner == :debris or gag.sparked + 1000 <= gag.bolted()
+  claim gag.cause.runner is none or gag.sparked + 1000 <= gag.bolted()
   claim not gag.help.has_stake or gag.bolted() + 1000 <= gag.loosed()
   claim gag.loosed() + 1000 <= gag.arrived()
   claim not gag.help.has_sentry or gag.arrived() + 1000 <= gag.struck()

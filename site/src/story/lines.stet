@@ -70,7 +70,7 @@ pub fn culprits(gag: Gag, before: Gag?) -> Text {
     :debris => before?.rig.debris else panic("debris comes from the gag before")
   }
 
-  runner = if gag.cause.runner == :debris { "" } else { "a {gag.cause.runner.name}, " }
+  runner = if gag.cause.runner is some(one) { "a {one.name}, " } else { "" }
   stake = if gag.help.has_stake { "your stake, " } else { "" }
   sentry = if gag.help.has_sentry { "your sentry, " } else { "" }
   "{spark}, {runner}{stake}{sentry}{gag.rig.workings}"

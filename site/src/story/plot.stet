@@ -82,9 +82,8 @@ pub fn next_gag(earlier: [Gag], victim: Citizen, strolled: Int, now: Int) -> Gag
 
 // Gives a part in a new gag to any precautions that the earlier ones will leave in its way.
 pub fn with_help(earlier: [Gag], gag: Gag, taken: [Taken]) -> Gag {
-  runner = gag.cause.runner
   help = Help {
-    has_stake: runner != :debris
+    has_stake: gag.cause.runner is some(runner)
       and Precaution.stake(runner).is_in_place(taken, earlier, gag.bolted()),
     has_sentry: Precaution.sentry(gag.rig).is_in_place(taken, earlier, gag.bolted()),
   }

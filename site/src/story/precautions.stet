@@ -3,10 +3,7 @@ import ./cast { Rig, Runner }
 import ./gag { Gag, Help, errand_time }
 import ./reel { Reel }
 
-// Debris has no home to be tied at.
-pub type Tieable = Runner where it != :debris
-
-pub type Precaution = stake(Tieable) | sentry(Rig)
+pub type Precaution = stake(Runner) | sentry(Rig)
 
 // In the order of their keys, 7, 8, 9, B, H, T and N.
 pub const all_precautions: List<Precaution> = [

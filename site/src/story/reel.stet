@@ -44,7 +44,7 @@ pub type Reel {
   }
   // Debris never comes from nowhere. It leaves the rig before at the moment of that one's throw.
   claim every i, gag in @gags {
-    if gag.is_knock_on() or gag.cause.runner == :debris {
+    if gag.is_knock_on() or gag.cause.runner is none {
       i > 0 and @gags[i - 1].thrown() == gag.sparked
     }
   }
@@ -67,7 +67,7 @@ pub type Reel {
       precaution.has_part_in(gag) == precaution.waits_for(@taken, @gags, i)
     }
   }
-  claim every gag in @gags { not (gag.help.has_stake and gag.cause.runner == :debris) }
+  claim every gag in @gags { not (gag.help.has_stake and gag.cause.runner is none) }
   // Every taking and calling off came of an ask that counted.
   claim every one in @taken {
     @last_asked.get(one.precaution) is some(asked) and (one.called_off else one.time) <= asked

@@ -89,8 +89,7 @@ pub fn shoot_helped(count: Int, gap: Int, help: Help) -> Reel {
     click = 1000 + reel.gags.size * gap
     if reel.gags.get(helped) is some(gag) and (reel.gags.size == count or gag.sparked <= click) {
       reel.extend_to(gag.bolted() - 250)
-      runner = gag.cause.runner
-      if help.has_stake and runner != :debris { _ = reel.ask_for(:stake(runner)) }
+      if help.has_stake and gag.cause.runner is some(runner) { _ = reel.ask_for(:stake(runner)) }
       if help.has_sentry { _ = reel.ask_for(:sentry(gag.rig)) }
       helped += 1
     } else {
