@@ -1,21 +1,22 @@
 // The goat, the barrel and the bucket, which carry an accident across Tuesday to a rig's trigger.
 import math { pi, tau }
 import ../solid/geometry { Place, Point, at, heading, point, up }
-import ../solid/scene { Scene, black, panel, white }
+import ../solid/scene { Scene }
 import ../story/cast { Runner }
 import ../story/frame { Frame }
 import ../story/gag { Gag, errand_time, run_time }
 import ../story/reel { Reel }
 import ./debris
 import ./effects
-import ./motion { during, ease, fall, hop, lob, ramp }
+import ./motion { during, ease, fall, lob, ramp }
 import ./rigs/rigs
+import ./runner_models
 import ./scenery { on_tuesday }
 import ./sentries
 import ./stakes
 
 // The seconds after it bolts at which a runner strikes, and is home again.
-const strike = F64(run_time) / 1000
+pub const strike = F64(run_time) / 1000
 pub const homecoming = F64(errand_time) / 1000
 
 pub table home_of(runner: Runner) -> Point {
@@ -95,7 +96,7 @@ pub fn route(runner: Runner, gag: Gag, part: F64) -> Point {
 
 // Where a runner is, how many seconds it has been running free and how far it has got, or else how
 // long it has been straining at its rope.
-data Outing { place: Place, away: F64 = 0.0, part: F64 = 0.0, strained: F64 = 0.0 }
+pub data Outing { place: Place, away: F64 = 0.0, part: F64 = 0.0, strained: F64 = 0.0 }
 
 fn outing_of(frame: Frame, runner: Runner) -> Outing {
   home = home_of(runner)
@@ -143,15 +144,8 @@ pub fn add_runners(edit scene: Scene, frame: Frame) {
 // A runner, with its stake and its rope if it has them.
 pub fn add_runner(edit scene: Scene, frame: Frame, runner: Runner) {
   var actor = Scene {}, outing = outing_of(frame, runner)
-  match runner {
-    :goat => {
-      outing.place = outing.place.moved(0, dodge(frame), 0)
-      add_goat(edit actor, outing, frame.since(0))
-    }
-    :barrel => add_barrel(edit actor, outing)
-    :bucket => add_bucket(edit actor, outing)
-  }
-
+  if runner == :goat { outing.place = outing.place.moved(0, dodge(frame), 0) }
+  runner_models.add(edit actor, runner, outing, frame.since(0))
   stakes.add_daze(edit actor, outing.place, outing.strained)
   var tether = Scene {}
   stakes.add_tether(edit tether, frame, runner, outing.place)
@@ -192,63 +186,4 @@ fn add_wake(edit scene: Scene, frame: Frame, runner: Runner) {
 fn dodge(frame: Frame) -> F64 {
   home = home_of(:goat)
   1.5 * (1 - fall((outing_of(frame, :barrel).place.origin - home).length(), 0.4, 1.9))
-}
-
-fn add_goat(edit scene: Scene, outing: Outing, seconds: F64) {
-  away = outing.away
-  leap = 1.3 * hop(away, 0, 0.5) + 0.25 * hop(away, 0.5, 0.95) + 0.25 * hop(away, 0.95, strike)
-  about_turn = pi * during(away, strike + 0.4, homecoming)
-  body = outing.place.turned(about_turn)
-    .moved(0, 0.55 + leap, 0)
-    .tipped(0.35 * hop(away, strike - 0.3, strike + 0.3))
-  scene.block(body, 0.55, 0.5, 1.15, 1.1)
-  scene.cord([body.point(0, 0.45, -0.58), body.point(0, 0.75, -0.72)], 0.1, black)
-
-  stride = 0.3 * (away * 20).sin() + 0.45 * (outing.strained * 30).sin()
-  for (x, z) in [(-0.2, -0.45), (0.2, -0.45), (-0.2, 0.45), (0.2, 0.45)] {
-    scene.cord([body.point(x, 0, z), body.point(x, -0.5, z + stride * (x * z).sign())], 0.12, 0.2)
-  }
-
-  chewing = 0.3 + 0.15 * (seconds * 5).sin()
-  add_goat_head(
-    edit scene,
-    body.moved(0, 0.5, 0.72).tipped(chewing + during(away, 0.4, strike + 0.3)),
-  )
-  scene.shadow(body.origin, 0.7)
-}
-
-fn add_goat_head(edit scene: Scene, head: Place) {
-  scene.block(head, 0.34, 0.36, 0.6, 1.1)
-  for side in [-1.0, 1.0] {
-    scene.decorate(:face(panel(head.turned(side * pi / 2).moved(0, 0.18, 0.17), 0.08, 0.08), black))
-  }
-
-  for x in [-0.12, 0.12] {
-    scene.cord(
-      [head.point(x, 0.36, -0.1), head.point(x, 0.7, -0.22), head.point(x * 2, 0.74, -0.55)],
-      0.09,
-      black,
-    )
-  }
-
-  scene.cord([head.point(0, 0, 0.2), head.point(0, -0.28, 0.24)], 0.1, 0.3)
-}
-
-fn add_barrel(edit scene: Scene, outing: Outing) {
-  axle = outing.place.moved(0, 0.58, 0).tipped(2 * tau * outing.part).rolled(pi / 2)
-  scene.lathe(axle, [(-0.6, 0.44), (-0.25, 0.58), (0.25, 0.58), (0.6, 0.44)], 0.5, sides: 9)
-  scene.shadow(axle.origin, 0.7)
-}
-
-fn add_bucket(edit scene: Scene, outing: Outing) {
-  pail = outing.place.moved(0, 0.28, 0).tipped(3 * tau * outing.part)
-  scene.lathe(pail, [(-0.28, 0.26), (0.28, 0.38)], 0.3, sides: 8)
-  scene.decorate(
-    :cord(
-      [pail.point(0, 0.28, -0.35), pail.point(0, 0.65, 0), pail.point(0, 0.28, 0.35)],
-      0.05,
-      black,
-    )
-  )
-  scene.shadow(pail.origin, 0.4)
 }
