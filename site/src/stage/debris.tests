@@ -1,4 +1,5 @@
 import ../story/takes { Click, shoot }
+import ./routes
 
 test "a knock-on is set off by debris that has flown from the rig before" (clicks: List<Click>) {
   reel = shoot(clicks)
@@ -7,7 +8,7 @@ test "a knock-on is set off by debris that has flown from the rig before" (click
 
     toss = toss_of(reel.frame(gag.sparked), reel.gags[i - 1])
     if gag.cause.runner is some(runner) {
-      expect (toss.at(gag.bolted()) - runners.route(runner, gag, 0)).length() < 1.2
+      expect (toss.at(gag.bolted()) - routes.route(runner, gag, 0)).length() < 1.2
     } else {
       expect (toss.at(gag.struck()) - rigs.site_of(gag.rig).trigger).length() < 0.7
     }

@@ -1,11 +1,11 @@
 // A light follows each accident from cause to effect, so that the eye knows where to look.
 import ../solid/geometry { Point, up }
 import ../story/frame { Frame }
+import ./charges
 import ./debris
 import ./journey
 import ./motion { ease, progress }
 import ./rigs/rigs
-import ./runners
 import ./sparks
 
 // `strength` goes from 0 to 1. A second, smaller light stays with a prop that's in the air.
@@ -59,7 +59,7 @@ fn action_at(frame: Frame, time: Int) -> Point? {
       + up(1)
   }
 
-  if time >= gag.bolted() { return runners.charge_at(frame, gag, time) }
+  if time >= gag.bolted() { return charges.charge_at(frame, gag, time) }
 
   sparks.center_of(gag.cause.spark) else debris.toss_of(frame, frame.gags[gag.number - 2]).at(time)
 }

@@ -1,4 +1,5 @@
 import ../story/takes { Click, shoot }
+import ./rigs/rigs
 
 test "a runner leaves home when it's set off, and is touching the trigger when that's struck" (
   clicks: List<Click>,

@@ -6,6 +6,7 @@ import ../story/cast { Rig }
 import ../story/frame { Frame, leaving_time }
 import ../story/gag { Gag, delay_time }
 import ../story/reel { Reel }
+import ./charges
 import ./effects
 import ./figure { Pose, add_figure, hip_height }
 import ./motion { during, ease, fall, hop, ramp, wobble }
@@ -65,7 +66,7 @@ pub fn add_sentry(edit scene: Scene, frame: Frame, rig: Rig) {
 
   // His clock reads 0 as he stops something, and stays far below that until it sets off.
   (clock, threat) = if gag is some(attack) {
-    (frame.since(attack.arrived()), runners.charge_at(frame, attack, attack.arrived()))
+    (frame.since(attack.arrived()), charges.charge_at(frame, attack, attack.arrived()))
   } else {
     (-100.0, site.sentry)
   }

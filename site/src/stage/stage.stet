@@ -2,6 +2,7 @@
 import ../solid/scene { Scene }
 import ../story/cast { Citizen, Rig }
 import ../story/frame { Frame }
+import ./charges
 import ./debris
 import ./heaps
 import ./journey
@@ -24,6 +25,7 @@ pub fn scene_of(frame: Frame) -> Scene {
   // Every link of an accident is drawn, and from this very frame.
   claim every booked in frame.gags { debris.add_debris(_, frame, booked) called }
   claim sparks.add_sparks(_, frame) called and runners.add_runners(_, frame) called
+  claim charges.add_blows(_, frame) called
   claim every catapult: Rig {
     rigs.add_rig(_, catapult, rigs.current_act(frame, catapult)) called
       and sentries.add_sentry(_, frame, catapult) called
@@ -41,6 +43,7 @@ pub fn scene_of(frame: Frame) -> Scene {
 
   sparks.add_sparks(edit scene, frame)
   runners.add_runners(edit scene, frame)
+  charges.add_blows(edit scene, frame)
   wrecks = heaps.wrecks_in(frame)
   for i, gag in frame.gags {
     debris.add_debris(edit scene, frame, gag)

@@ -9,7 +9,7 @@ import ./debris { Toss, bounce_seconds }
 import ./effects
 import ./motion { during, ease, fall, hop, lob, ramp, wobble }
 import ./rigs/rigs
-import ./runners
+import ./runners { Outing, home_of, homecoming, strike, wake_parts }
 import ./scenery { on_tuesday }
 import ./sentries
 
@@ -35,13 +35,30 @@ table tether_of(runner: Runner) -> Tether {
   :bucket => Tether { stake: on_tuesday(-5.3, 0, 0.0), dash: point(0.9, 1.3, -0.2), middle: 0.28 }
 }
 
+// `away` is the seconds since it bolted. It kicks up all its dust on the spot.
+pub fn outing_of(runner: Runner, away: F64) -> Outing {
+  wake = wake_parts.map(part => pratfall(runner, strike * part).origin * point(1, 0, 1))
+  Outing { place: pratfall(runner, away), strained: away, wake }
+}
+
+// The charge stays with the runner until the stake gives.
+pub fn charge_at(runner: Runner, gag: Gag, time: Int) -> Point {
+  if time < gag.loosed() { home_of(runner) + up(0.7) } else { toss_of(runner, gag).at(time) }
+}
+
+// A flying stake shows through its runner, which mustn't hide what the stake hits either.
+pub fn cast(edit scene: Scene, take body: Scene, take tether: Scene, gag: Gag, time: Int) {
+  scene.cast(body, is_featured: time < gag.loosed() + 900)
+  scene.cast(tether, is_starring: gag.loosed() <= time)
+}
+
 // Where a tied runner is, `away` seconds after it bolts. The rope jerks it over backward, it lunges
 // again, and when the stake gives it goes head over heels and is squashed flat.
-pub fn pratfall(runner: Runner, home: Point, away: F64) -> Place {
+fn pratfall(runner: Runner, away: F64) -> Place {
   Tether { dash, middle, .. } = tether_of(runner)
   jerk = hop(away, taut, 0.6)
   outward = ramp(away, 0, taut) - 0.5 * jerk + 0.4 * ramp(away, yank, splat)
-  reach = outward * (1 - ease(away, 2.6, runners.homecoming))
+  reach = outward * (1 - ease(away, 2.6, homecoming))
   height = dash.y * reach * (1 - fall(away, yank, splat)) + 0.4 * jerk + hop(away, yank, splat)
   squash = 0.55 * (ramp(away, splat, splat + 0.08) - ease(away, 2.2, 2.4))
     + 0.3 * wobble(away, 2.4, 3.0, 3)
@@ -49,8 +66,8 @@ pub fn pratfall(runner: Runner, home: Point, away: F64) -> Place {
   // A barrel has no feet to dig in, so it spins on the spot.
   wheelspin = if runner == :barrel { 2 * tau * ramp(away, 0, yank) } else { 0.0 }
   tremble = 0.12 * (away * 45).sin() * during(away, 0.55, yank + 0.1)
-  at(home + point(dash.x * reach, height, dash.z * reach))
-    .turned(pi / 2 + (heading(up(0), dash) - pi / 2) * during(away, 0, runners.homecoming))
+  at(home_of(runner) + point(dash.x * reach, height, dash.z * reach))
+    .turned(pi / 2 + (heading(up(0), dash) - pi / 2) * during(away, 0, homecoming))
     .stretched(1 + squash / 2, 1 - squash, 1)
     .moved(0, middle, 0)
     .tipped(wheelspin + tremble - 1.1 * jerk + tau * ramp(away, yank, splat))
@@ -58,11 +75,13 @@ pub fn pratfall(runner: Runner, home: Point, away: F64) -> Place {
 }
 
 // A runner sees stars while it's flat.
-pub fn add_daze(edit scene: Scene, body: Place, away: F64) {
-  if splat < away < splat + 0.9 { effects.add_daze(edit scene, body.origin + up(1.2), away) }
+pub fn add_daze(edit scene: Scene, outing: Outing) {
+  if splat < outing.strained < splat + 0.9 {
+    effects.add_daze(edit scene, outing.place.origin + up(1.2), outing.strained)
+  }
 }
 
-pub fn toss_of(runner: Runner, gag: Gag) -> Toss {
+fn toss_of(runner: Runner, gag: Gag) -> Toss {
   from = tether_of(runner).stake + up(half)
   trigger = rigs.site_of(gag.rig).trigger + up(half)
   to = if gag.help.has_sentry {
