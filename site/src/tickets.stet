@@ -114,7 +114,7 @@ view Ticket(gag: Gag) {
       <p>"Not thrown yet"</p>
     } else {
       <button class="plain" on.click={booth.replay(gag.sparked - run_up)}>
-        "Thrown by {lines.culprits(gag, @gags.get(gag.number - 2))}"
+        "Thrown by {lines.culprits(gag, gag.previous_in(@gags))}"
       </button>
     }
   </li>

@@ -1,7 +1,7 @@
 import ./solid/geometry { up }
 import ./solid/scene { Scene }
 import ./solid/slow_painter { blots_of, exposures_of, owner_at, share_at }
-import ./stage/audience { Thing, debris_of, runner_of, stage_at, thing_called }
+import ./stage/audience { Thing, debris_for, runner_of, stage_at, thing_called }
 import ./stage/journey
 import ./stage/monday as lawn
 import ./stage/rigs/rigs
@@ -49,7 +49,7 @@ fn clues_to(reel: Reel, gag: Gag) -> List<Clue> {
     :sneeze => :puff
     :bee => :bee
     :temper => :leg
-    :debris => debris_of(reel.gags[gag.number - 2].rig)
+    :debris => debris_for(reel, gag)
   }
 
   runner = if gag.cause.runner is none { spark } else { runner_of(gag) }

@@ -82,6 +82,11 @@ pub table debris_of(rig: Rig) -> Thing {
   :cannon => :wheel
 }
 
+// The debris that sets off a knock-on.
+pub fn debris_for(reel: Reel, gag: Gag) -> Thing {
+  debris_of(gag.previous_in(reel.gags)?.rig else panic("no gag comes before it"))
+}
+
 // `corners` has those of all the piece's marks, in the order that they're drawn, and `middle` is
 // their average. `center` is the piece's own, by which it's sorted.
 pub data Sighting { middle: Point, corners: List<Point>, center: Point }

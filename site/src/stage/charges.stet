@@ -14,7 +14,7 @@ pub fn charge_at(frame: Frame, gag: Gag, time: Int) -> Point {
   match gag.cause.runner {
     some(runner) if gag.help.has_stake => stakes.charge_at(runner, gag, time)
     some(runner) => routes.charge_at(runner, gag, time)
-    none => debris.toss_of(frame, frame.gags[gag.number - 2]).at(time)
+    none => debris.toss_into(frame, gag).at(time)
   }
 }
 

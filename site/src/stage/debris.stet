@@ -39,12 +39,12 @@ pub fn Toss.at(self, time: Int) -> Point {
   lob(@from, @to, height, F64(time - @leaves) / F64(@arrives - @leaves))
 }
 
+// The toss of what a gag's own rig sheds.
 pub fn toss_of(frame: Frame, gag: Gag) -> Toss {
   from = rigs.debris_of(gag.rig, act_of(gag, gag.thrown()))
   leaves = gag.thrown()
 
-  // Gags are numbered from 1, so this is the one after.
-  if frame.gags.get(gag.number) is some(next) and next.is_knock_on() {
+  if gag.next_in(frame.gags) is some(next) and next.is_knock_on() {
     if next.cause.runner is some(runner) {
       return Toss { from, to: runners.home_of(runner) + up(1.1), leaves, arrives: next.bolted() }
     }
@@ -63,6 +63,11 @@ pub fn toss_of(frame: Frame, gag: Gag) -> Toss {
 
   seaward = point(from.x - tuesday.x, 0, from.z * 2 + 3).normalize_or_zero()
   Toss { from, to: tuesday + seaward * 9.4 + up(sea_level), leaves, arrives: leaves + 1200 }
+}
+
+// The toss that sets off a knock-on.
+pub fn toss_into(frame: Frame, gag: Gag) -> Toss {
+  toss_of(frame, gag.previous_in(frame.gags) else panic("debris comes from the gag before"))
 }
 
 // Debris arrives just as the next accident needs it to.
@@ -85,7 +90,7 @@ pub fn add_debris(edit scene: Scene, frame: Frame, gag: Gag) {
   if age < 0 {
     var flying = Scene {}
     rigs.add_debris(edit flying, gag.rig, at(toss.at(frame.time)).rolled(spin))
-    is_stopped = frame.gags.get(gag.number) is some(next) and sentries.is_stopping(next, frame.time)
+    is_stopped = gag.next_in(frame.gags) is some(next) and sentries.is_stopping(next, frame.time)
     scene.cast(flying, is_starring: is_stopped)
     scene.shadow(toss.at(frame.time), 0.35)
   } else if toss.to.y < 0 {

@@ -82,7 +82,7 @@ fn pile_up(edit wrecks: List<Wreck>, heap: Heap, frame: Frame) {
     part = ease(seconds, 0, clear)
     load = if i == 0 { 0.0 } else { journey.presence(heap.gags[i - 1], frame.time) }
 
-    edit wreck = wrecks[gag.number - 1]
+    edit wreck = wrecks[gag.index()]
     wreck.foot = heap.foot
     wreck.position = wreck.position.mix(heap.spot + up(height), part)
     wreck.squeeze = mix(wreck.squeeze, squeeze, part)

@@ -65,7 +65,7 @@ test "each of a heap of four is thrown on time to where it landed, and leaves th
   reel = shoot_presses("3333")
   expect reel.gags.map(gag => gag.thrown()) == [10_600, 14_800, 17_800, 22_000]
   for gag in reel.gags {
-    landed = wrecks_at(reel, gag.landed())[gag.number - 1]
+    landed = wrecks_at(reel, gag.landed())[gag.index()]
     ghosts = props_in(stage_at(reel, gag.settled() - 1)).filter(body => body.pieces[0].opacity < 1)
     expect ghosts.map(ghost => (ghost.thing, (ghost.middle - landed.middle).length() < 0.03))
       == [(landed.thing, true)]
@@ -84,7 +84,7 @@ test "as a heap of six is made, nothing goes through anything or jumps" {
       expect (time, clashes(wrecks_at(reel, time))) == (time, [])
 
       // The newcomer falls much faster than the heap dodges.
-      expect steps_at(reel, time)[..gag.number - 1].all(step => step < 0.5)
+      expect steps_at(reel, time)[..gag.index()].all(step => step < 0.5)
     }
   }
 }

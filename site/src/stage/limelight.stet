@@ -61,5 +61,5 @@ fn action_at(frame: Frame, time: Int) -> Point? {
 
   if time >= gag.bolted() { return charges.charge_at(frame, gag, time) }
 
-  sparks.center_of(gag.cause.spark) else debris.toss_of(frame, frame.gags[gag.number - 2]).at(time)
+  sparks.center_of(gag.cause.spark) else debris.toss_into(frame, gag).at(time)
 }

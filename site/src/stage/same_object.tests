@@ -44,7 +44,7 @@ test "what's thrown ends up just as what landed was drawn, corner for corner" {
 
     // Only a heap moves the wreck from there.
     expect wrecks.any(wreck => wreck.distance_to(landed.middle) < 0.6)
-      or heaps.wrecks_in(reel.frame(gag.settled()))[gag.number - 1].foot != gag
+      or heaps.wrecks_in(reel.frame(gag.settled()))[gag.index()].foot != gag
   }
 }
 
@@ -114,7 +114,7 @@ test "a prop is drawn on Monday, then on Tuesday too, then twice on the spot, an
 
     meeting = labels(reel.frame(gag.settled() - 1), gag.number)
     landing = labels(reel.frame(gag.landed()), gag.number)[0]
-    is_heaped = heaps.wrecks_in(reel.frame(gag.settled()))[gag.number - 1].foot != gag
+    is_heaped = heaps.wrecks_in(reel.frame(gag.settled()))[gag.index()].foot != gag
     expect meeting.size == 2 and (landing - meeting[1]).length() < 0.1
     expect is_heaped or (meeting[0] - meeting[1]).length() < 1
     expect labels(reel.frame(gag.cleared()), gag.number).is_empty()

@@ -4,7 +4,7 @@ import ../story/projector { Projector }
 import ../story/reel { Reel }
 import ../story/takes { helped_accidents, press, shoot_presses }
 import ./audience {
-  Body, Thing, debris_of, follow, nearest, only, runner_of, sentries_in, sighting_of, spot,
+  Body, Thing, debris_for, follow, nearest, only, runner_of, sentries_in, sighting_of, spot,
   stage_at, touching, trigger_at,
 }
 import ./limelight
@@ -23,7 +23,7 @@ fn attacker_of(reel: Reel, gag: Gag) -> Thing {
   if gag.help.has_stake {
     :stake
   } else if gag.cause.runner is none {
-    debris_of(reel.gags[gag.number - 2].rig)
+    debris_for(reel, gag)
   } else if gag.cause.runner == :goat {
     :goat_head
   } else {

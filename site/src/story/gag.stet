@@ -59,6 +59,13 @@ pub fn Gag.settled(self) -> Int { @thrown() + flight_time }
 
 pub fn Gag.cleared(self) -> Int { @thrown() + reset_time }
 
+// Its place in a reel's or a frame's list of gags.
+pub fn Gag.index(self) -> Int { @number - 1 }
+
+pub fn Gag.previous_in(self, gags: [Gag]) -> read Gag? { gags.get(@index() - 1) }
+
+pub fn Gag.next_in(self, gags: [Gag]) -> read Gag? { gags.get(@index() + 1) }
+
 // Whether the accident before this one sets it off.
 pub fn Gag.is_knock_on(self) -> Bool { @cause.spark == :debris }
 

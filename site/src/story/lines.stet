@@ -49,7 +49,7 @@ pub fn denial(gag: Gag) -> Text {
     ]
   }
 
-  choices[(gag.number - 1) / Rig.all.size % choices.size]
+  choices[gag.index() / Rig.all.size % choices.size]
 }
 
 // The narrator's word when Tuesday has paid for `count` landings in all.
