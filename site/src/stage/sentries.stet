@@ -3,7 +3,7 @@ import math { pi, tau }
 import ../solid/geometry { Place, Point, at, heading, point, up }
 import ../solid/scene { Scene, black, ring }
 import ../story/cast { Rig }
-import ../story/frame { Frame, leaving_time }
+import ../story/frame { Frame, leaving_time, not_yet }
 import ../story/gag { Gag, delay_time }
 import ../story/reel { Reel }
 import ./charges
@@ -64,11 +64,11 @@ pub fn add_sentry(edit scene: Scene, frame: Frame, rig: Rig) {
   gag = ordeal(frame, rig)
   if gag is none and not frame.has(:sentry(rig)) { return }
 
-  // His clock reads 0 as he stops something, and stays far below that until it sets off.
+  // His clock reads 0 as he stops something, and `not_yet` until it sets off.
   (clock, threat) = if gag is some(attack) {
     (frame.since(attack.arrived()), charges.charge_at(frame, attack, attack.arrived()))
   } else {
-    (-100.0, site.sentry)
+    (not_yet, site.sentry)
   }
 
   if clock >= gone { return }

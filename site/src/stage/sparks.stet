@@ -3,7 +3,7 @@ import math { pi, tau }
 import ../solid/geometry { Place, Point, at, heading, point, up }
 import ../solid/scene { Scene, black, white }
 import ../story/cast { Cause, Spark }
-import ../story/frame { Frame }
+import ../story/frame { Frame, not_yet }
 import ../story/gag { Gag }
 import ../story/reel { Reel }
 import ./effects
@@ -40,9 +40,9 @@ pub proof fn attends_to_its_accident(reel: Reel, gag: Gag, time: Size) {
   claim business(reel.frame(time), gag.cause.spark) == gag
 }
 
-// A spark's clock reads 0 as its runner bolts, and stays far below that while it has no business.
+// A spark's clock reads 0 as its runner bolts, and `not_yet` while it has no business.
 fn clock(frame: Frame, spark: Spark) -> F64 {
-  if business(frame, spark) is some(gag) { frame.since(gag.bolted()) } else { -100.0 }
+  if business(frame, spark) is some(gag) { frame.since(gag.bolted()) } else { not_yet }
 }
 
 fn start_of(cause: Cause) -> F64 { -F64(cause.lead) / 1000 }

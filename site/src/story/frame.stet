@@ -12,6 +12,10 @@ const crawl_speed = 4
 // A precaution that's called off has left the stage after this long, before it can be taken again.
 pub const leaving_time = 450
 
+// What a clock in seconds reads while there's no moment for it to count from. It's so far before 0
+// that nothing which moves by that clock has begun to.
+pub const not_yet = -100.0
+
 // It has the gags that were ordered before `time`, and the precautions that were taken before it,
 // oldest first.
 pub data Frame { time: Int, gags: List<Gag>, taken: List<Taken> = [] }
@@ -73,9 +77,9 @@ pub fn Frame.since_taken(self, precaution: Precaution) -> F64 {
   @since(@latest(precaution)?.time else panic("it never was"))
 }
 
-// The seconds since it was then called off, which stay far below 0 if it hasn't been.
+// The seconds since it was then called off, or `not_yet`.
 pub fn Frame.since_called_off(self, precaution: Precaution) -> F64 {
-  if @latest(precaution)?.called_off is some(time) { @since(time) } else { -100.0 }
+  if @latest(precaution)?.called_off is some(time) { @since(time) } else { not_yet }
 }
 
 fn Frame.latest(self, precaution: Precaution) -> Taken? {

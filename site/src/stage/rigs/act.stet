@@ -1,5 +1,6 @@
 // What every rig has in common.
 import ../../solid/geometry { Point }
+import ../../story/frame { not_yet }
 import ../../story/gag { Gag, reset_time, work_time }
 import ../figure { Costume }
 import ../motion { ease }
@@ -24,7 +25,7 @@ pub data Site {
 // A rig's two clocks, in seconds: one since its prop was found, and one since it was struck.
 pub data Act { found: F64, struck: F64 }
 
-pub const idle = Act { found: -100, struck: -100 }
+pub const idle = Act { found: not_yet, struck: not_yet }
 
 // What the second clock reads when the prop leaves, and when the rig is ready again.
 pub const release = F64(work_time) / 1000
