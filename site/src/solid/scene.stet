@@ -50,7 +50,18 @@ pub fn Scene.lay(edit self, take mark: Mark, opacity: F64 = 1.0) {
   @ground.push(Piece { center: up(0), marks: [mark], opacity })
 }
 
-// Adds something that has a part in accidents, and is featured while it plays that part.
+// Adds all that's in another scene, with no double exposure.
+pub fn Scene.join(edit self, take other: Scene) {
+  for tag in other.tags {
+    @tags.push(Tag { ..tag, from: tag.from + @pieces.size, to: tag.to + @pieces.size })
+  }
+
+  @ground.append(other.ground)
+  @pieces.append(other.pieces)
+}
+
+// Adds something that has a part in accidents, and is featured or starring while it plays that
+// part.
 pub fn Scene.cast(
   edit self,
   take actor: Scene,
@@ -59,12 +70,7 @@ pub fn Scene.cast(
 ) {
   if is_featured { @featured.extend(actor.pieces) }
   if is_starring { @starring.extend(actor.pieces) }
-  for tag in actor.tags {
-    @tags.push(Tag { ..tag, from: tag.from + @pieces.size, to: tag.to + @pieces.size })
-  }
-
-  @ground.append(actor.ground)
-  @pieces.append(actor.pieces)
+  @join(actor)
 }
 
 // Paints a mark on the piece that was added last.

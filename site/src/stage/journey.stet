@@ -120,7 +120,7 @@ fn add_pole(edit scene: Scene, top: Point, opacity: F64) {
   }
 
   for edit piece in pole.pieces { piece.opacity = opacity }
-  scene.cast(pole, is_featured: false)
+  scene.join(pole)
 }
 
 // Dots along as much of the arc as has been flown, and a hoop where it crosses the date line.

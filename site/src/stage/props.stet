@@ -35,7 +35,7 @@ pub fn add_prop(edit scene: Scene, gag: Gag, place: Place, opacity: F64 = 1.0, l
     is_at_rest: load is not none,
   })
 
-  scene.cast(model, is_featured: false)
+  scene.join(model)
 }
 
 // The middle of a prop, with axes that reach nearly to its outside.

@@ -112,8 +112,8 @@ pub fn add_runner(edit scene: Scene, frame: Frame, runner: Runner) {
     some(gag) if gag.help.has_stake => stakes.cast(edit scene, body, tether, gag, frame.time)
     some(gag) => routes.cast(edit scene, body, tether, gag, frame.time)
     none => {
-      scene.cast(body, is_featured: false)
-      scene.cast(tether, is_featured: false)
+      scene.join(body)
+      scene.join(tether)
     }
   }
 }

@@ -67,7 +67,7 @@ pub fn add_building(edit scene: Scene, act: Act) {
     piece.opacity = 1 - 0.5 * during(act.struck, 0, release + 0.3)
   }
 
-  scene.cast(building, is_featured: false)
+  scene.join(building)
 }
 
 fn add_walls_and_roof(edit scene: Scene, act: Act) {
