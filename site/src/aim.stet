@@ -14,11 +14,15 @@ import ./stage/runners
 import ./stage/sentries
 import ./story/cast { Citizen, Rig }
 import ./story/frame { Frame }
-import ./story/precautions { Precaution, all_precautions, double_click_time }
+import ./story/precautions { Precaution, all_precautions }
 
 // A click may miss by this many pixels, or by this many of the stage's units if that's more.
 const finger_reach = 18.0
 const stage_reach = 0.5
+
+// Two clicks this close together can be a double click. It's time watched, which unlike the film's
+// goes on in a pause or a replay.
+const double_click_time = 500
 
 // What a click would do.
 pub type Target = victim(Citizen) | precaution(Precaution)
@@ -44,7 +48,7 @@ pub fn target_at(frame: Frame, camera: Camera, pixel: Pixel) -> Target? {
 }
 
 // A click that hit something, and the picture that was on show for it.
-data Hit { target: Target, frame: Frame, camera: Camera, time: Int }
+data Hit { target: Target, frame: Frame, camera: Camera, watched: Int }
 
 pub type Clicks { recent: List<Hit> = [] }
 
@@ -52,11 +56,11 @@ pub fn Clicks.new() -> Clicks { Clicks {} }
 
 // What a click hits. The first half of a double click can cut the film, or send a sentry away, so
 // the second is tried on the picture that the first one saw.
-pub fn Clicks.aim(edit self, frame: Frame, camera: Camera, pixel: Pixel, time: Int) -> Target? {
-  @recent.retain(hit => time < hit.time + double_click_time)
+pub fn Clicks.aim(edit self, frame: Frame, camera: Camera, pixel: Pixel, watched: Int) -> Target? {
+  @recent.retain(hit => watched < hit.watched + double_click_time)
   first = @recent.find_last_where(hit => target_at(hit.frame, hit.camera, pixel) == hit.target)
   target = if first is some(i) { @recent[i].target } else { try target_at(frame, camera, pixel) }
-  @recent.push(Hit { target, frame, camera, time })
+  @recent.push(Hit { target, frame, camera, watched })
   target
 }
 

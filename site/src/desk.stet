@@ -2,7 +2,7 @@
 import icons { Icon }
 import ./booth
 import ./crank { Crank }
-import ./keys { Help }
+import ./keys { Instructions }
 import ./screen
 import ./tickets { Tickets }
 
@@ -26,7 +26,7 @@ pub view Desk() {
         <button class="small" aria-pressed={screen.is_close_up} on.click={screen.toggle_close_up()}>
           "Close-up"
         </button>
-        <Help/>
+        <Instructions/>
       </div>
     </div>
     <Tickets/>

@@ -1,4 +1,4 @@
-// The keyboard, and the page of help that lists its keys.
+// The keyboard, and the instructions that list its keys.
 import widgets/dialog
 import widgets/shortcuts { Command }
 import ./booth
@@ -14,7 +14,7 @@ type Order =
   | approach(F64)
   | pause
   | close_up
-  | help
+  | instructions
 
 const commands: List<Command<Order>> = [
   Command { id: :crank(-200), label: "Crank back", keys: "left" },
@@ -29,7 +29,7 @@ const commands: List<Command<Order>> = [
   Command { id: :approach(0.1), label: "Move closer", keys: "i" },
   Command { id: :approach(-0.1), label: "Move away", keys: "o" },
   Command { id: :close_up, label: "Close-up of Tuesday", keys: "c" },
-  Command { id: :help, label: "Show this help", keys: "?" },
+  Command { id: :instructions, label: "Show this help", keys: "?" },
   Command { id: :flatten(:mayor), label: "Flatten the Mayor", keys: "1" },
   Command { id: :flatten(:vicar), label: "Flatten the Vicar", keys: "2" },
   Command { id: :flatten(:duchess), label: "Flatten the Duchess", keys: "3" },
@@ -46,7 +46,7 @@ const commands: List<Command<Order>> = [
 ]
 
 var listener = shortcuts.Listener()
-var shows_help = false
+var shows_instructions = false
 
 pub fn press(event: KeyEvent) {
   order = @listener.press(event, commands) else return
@@ -60,14 +60,15 @@ pub fn press(event: KeyEvent) {
     :precaution(precaution) => booth.ask_for(precaution)
     :pause => booth.toggle_pause()
     :close_up => screen.toggle_close_up()
-    :help => @shows_help = true
+    :instructions => @shows_instructions = true
   }
 }
 
-pub view Help() {
-  <button class="small" on.click={@shows_help = true}>"Help"</button>
-  if @shows_help {
-    <dialog.Dialog aria-label="How to run the film" on.close={@shows_help = false}>
+// The Help button, and the dialog that it opens.
+pub view Instructions() {
+  <button class="small" on.click={@shows_instructions = true}>"Help"</button>
+  if @shows_instructions {
+    <dialog.Dialog aria-label="How to run the film" on.close={@shows_instructions = false}>
       <h2 tabindex="-1" autofocus>"How to run the film"</h2>
       <p>
         "Click anyone on Monday, and something lands on them. Tuesday then owes the throw, which "
@@ -92,7 +93,7 @@ pub view Help() {
         "counterclockwise to run the film back. A click during a replay cuts to the end of the film."
       </p>
       <shortcuts.Sheet commands={commands}/>
-      <button on.click={@shows_help = false}>"Close"</button>
+      <button on.click={@shows_instructions = false}>"Close"</button>
     </dialog.Dialog>
   }
 }

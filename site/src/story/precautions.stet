@@ -11,8 +11,8 @@ pub const all_precautions: List<Precaution> = [
   :sentry(:cannon),
 ]
 
-// For this long after an ask that counts, asking for the same precaution does nothing.
-pub const double_click_time = 500
+// For this much film after an ask that counts, asking for the same precaution does nothing.
+const deaf_time = 500
 
 // A precaution, when in the film it was taken, and when it was called off if it has been.
 pub data Taken { precaution: Precaution, time: Int, called_off: Int? = none }
@@ -48,7 +48,7 @@ pub fn Precaution.next_user(self, gags: [Gag], time: Int) -> Size? {
 
 // Whether it has only just been asked for.
 pub fn Precaution.is_too_soon(self, last_asked: Map<Precaution, Int>, time: Int) -> Bool {
-  last_asked.get(self) is some(asked) and time < asked + double_click_time
+  last_asked.get(self) is some(asked) and time < asked + deaf_time
 }
 
 // A double click is one click, whatever comes of its first half. This is here only to be proved.
