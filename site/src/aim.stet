@@ -12,7 +12,7 @@ import ./stage/rigs/act { act_of }
 import ./stage/rigs/rigs
 import ./stage/runners
 import ./stage/sentries
-import ./story/cast { Citizen, Rig }
+import ./story/cast { Citizen }
 import ./story/frame { Frame }
 import ./story/precautions { Precaution, all_precautions }
 

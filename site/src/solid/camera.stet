@@ -1,6 +1,6 @@
 // The camera, which circles the stage and turns its points into pixels.
 import vectors
-import ./geometry { Point, point, up }
+import ./geometry { Point }
 
 pub type Pixel = vectors.Vec2<F64>
 

@@ -4,7 +4,7 @@ import math { tau }
 import ./callouts { Callout }
 import ./camera { Camera, Pixel }
 import ./geometry { Place, Point, point }
-import ./scene { Mark, Piece, Scene, black, white }
+import ./scene { Piece, Scene, black, white }
 
 const sunlight = point(-0.35, 0.8, 0.48)
 const grays = List.filled_by(256, level => "rgb({level} {level} {level})")

@@ -2,7 +2,7 @@
 import ./callouts { Callout }
 import ./camera { Camera, Pixel }
 import ./geometry { Point, point }
-import ./scene { Mark, Piece, Scene }
+import ./scene { Mark, Scene }
 
 // A mark as it lies on the screen. Paint spreads `spread` pixels from its path, and fills the path
 // if that's closed. Writing has no one tone.

@@ -7,8 +7,7 @@ import ../story/precautions { Taken, all_precautions }
 import ../story/reel { Reel }
 import ../story/takes { Move, helped_accidents, lone_accidents, shoot_evenly, shoot_moves, tangle }
 import ./audience {
-  Body, Sighting, Thing, body_of, depth_in, graze, looks_like, props_in, spot, stage_at,
-  thing_called,
+  Sighting, Thing, body_of, depth_in, graze, looks_like, props_in, spot, stage_at, thing_called,
 }
 import ./keeper
 import ./rigs/rigs

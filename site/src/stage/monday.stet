@@ -1,7 +1,7 @@
 // Monday's people, who stroll about until something lands on them.
 import math { tau }
 import ../solid/geometry { Place, Point, at, heading, point, up }
-import ../solid/scene { Scene, ring, white }
+import ../solid/scene { Scene }
 import ../story/cast { Citizen }
 import ../story/frame { Frame, crawl_time, dazed_time, pinned_time }
 import ../story/gag { Gag }

@@ -1,6 +1,6 @@
 // A sentry stops whatever comes for his trigger, has a moment of triumph, and falls on it himself.
 import math { pi, tau }
-import ../solid/geometry { Place, Point, at, heading, point, up }
+import ../solid/geometry { Place, Point, at, heading, up }
 import ../solid/scene { Scene, black, ring }
 import ../story/cast { Rig }
 import ../story/frame { Frame, leaving_time, not_yet }

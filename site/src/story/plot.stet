@@ -1,7 +1,7 @@
 // Plots the accident that will pay for a landing, around the accidents that are already owed.
 import ./cast { Cause, Citizen, Prop, Rig }
 import ./excuses
-import ./gag { Gag, Help, fall_time, launch_time, run_time, stow_time }
+import ./gag { Gag, Help, launch_time, run_time, stow_time }
 import ./precautions { Precaution, Taken }
 
 // Tuesday has a moment's peace before the prop turns up.

@@ -1,4 +1,4 @@
-import ./cast { Cause, Prop, Rig }
+import ./cast { Prop, Rig }
 import ./takes { Click, shoot, shoot_evenly }
 
 test "the first pie lands at once, and a sneeze and a goat throw it ten seconds later" {

@@ -1,5 +1,5 @@
 // Reels for the tests to look at.
-import ./cast { Citizen, Rig }
+import ./cast { Citizen }
 import ./gag { Help }
 import ./precautions { Precaution, all_precautions }
 import ./reel { Reel }

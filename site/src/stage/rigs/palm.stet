@@ -2,7 +2,7 @@
 import math { tau }
 import ../../solid/geometry { Place, Point, at, up }
 import ../../solid/scene { Scene, white }
-import ../motion { fall, lob, mix, ramp, wobble }
+import ../motion { fall, lob, ramp, wobble }
 import ../scenery { on_tuesday }
 import ./act { Act, Site, release }
 
