@@ -74,6 +74,11 @@ pub proof fn only_one_changes(reel: Reel, asked: Precaution, taken: [Taken], aft
     taken == asked.called_off_in(reel.taken, reel.gags, reel.length)
   }
 
+  require every i, was in reel.gags {
+    spec is_next = asked.is_next_for(reel.gags, i, reel.length)
+    after[i].help == if is_next { asked.set_in(was.help, is_taking) } else { was.help }
+  }
+
   claim every other: Precaution {
     other == asked
       or other.is_in_place(taken, after, reel.length)
@@ -87,15 +92,8 @@ pub proof fn only_one_changes(reel: Reel, asked: Precaution, taken: [Taken], aft
     }
   }
 
-  claim every i in 0..after.size {
-    every other: Precaution {
-      other.waits_for(taken, after, i)
-        == if other == asked and asked.is_next_for(reel.gags, i, reel.length) {
-          is_taking
-        } else {
-          other.has_part_in(reel.gags[i])
-        }
-    }
+  claim every i, gag in after {
+    every other: Precaution { other.has_part_in(gag) == other.waits_for(taken, after, i) }
   } by {
     if is_taking {
       precautions.still_waits(reel.taken, new, reel.gags, after, other, i)
