@@ -1,4 +1,5 @@
 import vectors { vec2 }
+import ./seats { Device }
 import ./solid/geometry { point, up }
 import ./solid/scene { Scene }
 import ./solid/slow_painter { blots_of, owner_at }
@@ -15,15 +16,15 @@ fn citizen_at(frame: Frame, camera: Camera, pixel: Pixel) -> Citizen? {
 
 test "pointing at a citizen finds them from any side, and pointing at Tuesday finds nobody" {
   frame = Frame { time: each(0, 7000), gags: [] }
-  (width, height) = each((1280.0, 560.0), (390.0, 520.0))
+  device = each(Device.laptop, Device.phone)
   turn = each(0.0, 1.5, 3.0, 4.5)
-  camera = Viewpoint { turn }.camera(width, height)
+  camera = device.camera(from: Viewpoint { turn })
   for citizen in Citizen.all {
     chest = camera.project(monday.position_of(frame, citizen) + up(1.2))
-    expect 0 < chest.x < width and 0 < chest.y < height
+    expect 0 < chest.x < device.width and 0 < chest.y < device.height
 
     // In this one view, two chests are behind someone else's hat.
-    foremost: Citizen = match (width == 390 and turn == 3, frame.time, citizen) {
+    foremost: Citizen = match (device == :phone and turn == 3, frame.time, citizen) {
       (true, 0, :duchess) => :mayor
       (true, 7000, :sailor) => :duchess
       else => citizen
@@ -38,7 +39,7 @@ test "pointing at a citizen finds them from any side, and pointing at Tuesday fi
 test "someone who's lying flat can be clicked again" {
   reel = shoot_evenly(6, 0)
   turn = each(0.0, 1.5, 3.0, 4.5)
-  camera = Viewpoint { turn }.camera(1280, 560)
+  camera = Device.laptop.camera(from: Viewpoint { turn })
   for gag in reel.gags {
     pixel = camera.project(monday.spot_of(gag))
 
@@ -50,14 +51,14 @@ test "someone who's lying flat can be clicked again" {
 
 test "a click on the Duchess's bonnet finds her, and not the Vicar who's behind it" {
   frame = Frame { time: 2500, gags: [] }
-  camera = Viewpoint {}.camera(1280, 684)
+  camera = Device.laptop.camera()
   brim = monday.position_of(frame, :duchess) + point(0, 2.15, -0.5)
   expect citizen_at(frame, camera, camera.project(brim)) == :duchess
 }
 
 test "a click on the Mayor's hand finds him when it sticks out from under a pie" {
   reel = shoot_evenly(1, 0)
-  camera = Viewpoint {}.camera(1280, 684)
+  camera = Device.laptop.camera()
   hand = monday.spot_of(reel.gags[0]) + point(1.7, 0, -0.6)
   expect citizen_at(reel.frame(2000), camera, camera.project(hand)) == :mayor
 }
@@ -66,21 +67,21 @@ test "a click on the piano that's on the Mayor finds him, and not the Vicar's ha
   var reel = Reel()
   reel.flatten(:vicar)
   reel.flatten(:mayor)
-  camera = Viewpoint {}.camera(1280, 684)
+  camera = Device.laptop.camera()
   corner = monday.spot_of(reel.gags[1]) + point(-0.8, 1.3, -0.3)
   expect citizen_at(reel.frame(1500), camera, camera.project(corner)) == :mayor
 }
 
 test "a click on the top of the heap that's on the Duchess finds her" {
   reel = shoot_presses("3333")
-  camera = Viewpoint {}.camera(1280, 684)
+  camera = Device.laptop.camera()
   top = monday.spot_of(reel.gags[0]) + up(3.4)
   expect citizen_at(reel.frame(3500), camera, camera.project(top)) == :duchess
 }
 
 test "a finger may miss someone by a little, but not by a lot" {
   frame = Frame { time: 0, gags: [] }
-  camera = Viewpoint {}.camera(390, 520)
+  camera = Device.phone.camera()
   feet = camera.project(monday.position_of(frame, :sailor))
   expect citizen_at(frame, camera, feet + vec2(0.0, 15.0)) == :sailor
   expect target_at(frame, camera, feet + vec2(0.0, 30.0)) is none
@@ -92,13 +93,13 @@ test "a click finds someone wherever they're the foremost thing painted, in any 
   shown: u8,
   turn: u8,
   pitch: u8,
-  is_phone: Bool,
+  device: Device,
 ) {
   set_time_limit(120s)
   reel = shoot(clicks.map(click => Click { ..click, pause: click.pause / 4 }))
   frame = reel.frame(reel.length + Int(shown) * 20)
   standpoint = Viewpoint { turn: F64(turn) * 0.4, pitch: 0.15 + 0.1 * F64(pitch % 9) }
-  camera = if is_phone { standpoint.camera(390, 520) } else { standpoint.camera(1280, 684) }
+  camera = device.camera(from: standpoint)
   blots = blots_of(stage.scene_of(frame), camera)
   for citizen in Citizen.all {
     var figure = Scene {}
@@ -114,8 +115,7 @@ test "a click finds someone wherever they're the foremost thing painted, in any 
 }
 
 test "in the opening view, a tap finds each runner, each catapult and the prop that's in it" {
-  (width, height) = each((1280.0, 646.0), (390.0, 504.0), (652.0, 372.0))
-  camera = Viewpoint {}.camera(width, height)
+  camera = Device.all[each(0..Device.all.size)].camera()
   reel = shoot_evenly(4, 0)
   frame = reel.frame(each(0, 6000))
   scene = stage.scene_of(frame)
@@ -136,7 +136,7 @@ test "in the opening view, a tap finds each runner, each catapult and the prop t
 
 test "a finger may miss the bucket by a little, and the open sea is nothing" {
   frame = Frame { time: 0, gags: [] }
-  camera = Viewpoint {}.camera(390, 513)
+  camera = Device.phone.camera()
   bucket = camera.project(runners.position_of(frame, :bucket))
   expect target_at(frame, camera, bucket + vec2(0.0, 15.0)) == :precaution(:stake(:bucket))
   expect target_at(frame, camera, camera.project(point(2, 0, 10))) is none
@@ -151,7 +151,11 @@ test "a click finds a runner or a catapult wherever it's the foremost thing pain
   set_time_limit(120s)
   reel = shoot_moves(moves)
   frame = reel.frame(reel.length + Int(shown) * 40)
-  camera = Viewpoint { turn: F64(turn) * 0.4, pitch: 0.15 + 0.1 * F64(pitch % 9) }.camera(390, 513)
+  camera = Device.phone.camera(from: Viewpoint {
+    turn: F64(turn) * 0.4,
+    pitch: 0.15 + 0.1 * F64(pitch % 9),
+  })
+
   blots = blots_of(stage.scene_of(frame), camera)
   for precaution in all_precautions {
     pieces = shape_for(frame, precaution).pieces.filter(piece => piece.opacity == 1)
@@ -166,7 +170,7 @@ test "a click finds a runner or a catapult wherever it's the foremost thing pain
 
 test "a second click is the first over again only on the same precaution, and for half a second" {
   reel = shoot_presses("1")
-  camera = Viewpoint {}.camera(390, 513)
+  camera = Device.phone.camera()
   (running, home) = (reel.frame(8800), reel.frame(14_200))
   goat = camera.project(runners.position_of(running, :goat) + up(0.8))
   barrel = camera.project(runners.position_of(home, :barrel) + up(0.6))
@@ -186,7 +190,7 @@ data Glance { moment: u16, turn: u8, whom: u8, height: u8 }
 
 fn Glance.taken_of(self, reel: Reel) -> (Frame, Camera, Pixel) {
   frame = reel.frame(Int(@moment) % 20_000)
-  camera = Viewpoint { turn: F64(@turn % 4) * 0.1 }.camera(1280, 646)
+  camera = Device.laptop.camera(from: Viewpoint { turn: F64(@turn % 4) * 0.1 })
   feet = Citizen.all.map(citizen => monday.position_of(frame, citizen))
     + [runners.position_of(frame, :goat), runners.position_of(frame, :barrel)]
   (frame, camera, camera.project(feet[Int(@whom) % 8] + up(F64(@height % 8) * 0.25)))
@@ -216,7 +220,7 @@ test "whatever the picture does meanwhile, a double click hits one thing, and an
 }
 
 test "a click in between doesn't split a double click, and a third doesn't keep the old frame alive" {
-  camera = Viewpoint {}.camera(1280, 646)
+  camera = Device.laptop.camera()
   (replayed, end) = (Frame { time: 400, gags: [] }, Frame { time: 12_000, gags: [] })
   baker = camera.project(monday.position_of(replayed, :baker) + up(0.3))
   mayor = camera.project(monday.position_of(end, :mayor) + up(1.2))

@@ -1,5 +1,6 @@
 // The page as a whole.
 import test_tabs { BrowserTab, wait }
+import ./seats { Device }
 import ./theater {
   account, canvas, crank, grays, invitation, lose_pointer, open_theater, press_all, stop_at, tenths,
 }
@@ -46,6 +47,16 @@ test "however a press ends, the pointer moves nothing after that, and the film r
   tab.press("p")
   wait(500ms)
   expect tenths(tab) == start + 5
+}
+
+test "on each device, the picture is the size that the tests of sight take it to be" {
+  set_time_limit(120s)
+  tab = open_theater()
+  for device in Device.all {
+    tab.resize(device.window.0, device.window.1)
+    box = tab.bounding_box(canvas)
+    expect (device, box.width.round(), box.height.round()) == (device, device.width, device.height)
+  }
 }
 
 fn is_on_screen(tab: BrowserTab, target: Str, width: Int, height: Int) -> Bool {

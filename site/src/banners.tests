@@ -1,4 +1,5 @@
 // A banner can be read from either side, and hides nobody.
+import ./seats { Device }
 import ./solid/camera { Camera }
 import ./solid/geometry { Point, up }
 import ./solid/scene { Piece, Scene }
@@ -27,7 +28,7 @@ fn clearness(banner: [Piece], camera: Camera, point: Point) -> F64 {
 test "from behind, the Baker shows through Monday's banner" {
   reel = shoot_presses("1234")
   chest = monday.position_of(reel.frame(7000), :baker) + up(1.2)
-  camera = Viewpoint { turn: 3.1 }.camera(1280, 684)
+  camera = Device.laptop.camera(from: Viewpoint { turn: 3.1 })
   expect 0.5 < clearness(banner_in(stage_at(reel, 7000), "MONDAY"), camera, chest) < 1
 }
 
@@ -39,7 +40,11 @@ test "from any side, whatever is behind a banner shows through it" (
 ) {
   reel = shoot(clicks)
   scene = stage_at(reel, reel.length + Int(delay) % 12_000)
-  camera = Viewpoint { turn: F64(turn) * 0.4, pitch: 0.15 + 0.1 * F64(pitch % 9) }.camera(1280, 684)
+  camera = Device.laptop.camera(from: Viewpoint {
+    turn: F64(turn) * 0.4,
+    pitch: 0.15 + 0.1 * F64(pitch % 9),
+  })
+
   for banner in [banner_in(scene, "MONDAY"), banner_in(scene, "TUESDAY")] {
     expect scene.pieces.all(piece => clearness(banner, camera, piece.center) > 0.5)
   }
@@ -47,7 +52,7 @@ test "from any side, whatever is behind a banner shows through it" (
 
 test "a banner's letters face both ways, and stand out from its cloth whatever is behind that" {
   banner = banner_in(stage_at(shoot_presses(""), 0), each("MONDAY", "TUESDAY"))
-  camera = Viewpoint { turn: each(0.0, 3.1) }.camera(1280, 684)
+  camera = Device.laptop.camera(from: Viewpoint { turn: each(0.0, 3.1) })
   middle = camera.project(banner[0].center)
   backdrop = Blot { path: [middle], spread: 100, tone: each(0.0, 1.0) }
   cloth = blots_of(Scene { pieces: banner }, camera).filter(blot => blot.is_closed)

@@ -1,5 +1,5 @@
 // The numbers on the props and the hoops, as they fall on the screen.
-import vectors { vec2 }
+import ./seats { Device }
 import ./solid/callouts { Callout, Layout }
 import ./solid/scene { Scene }
 import ./solid/slow_painter { blots_of, owner_at }
@@ -7,8 +7,8 @@ import ./stage/audience { stage_at }
 import ./story/takes { Click, shoot_evenly, shoot_hastily, shoot_presses }
 import ./viewpoint { Viewpoint }
 
-fn layout_of(scene: Scene, standpoint: Viewpoint, width: F64, height: F64) -> Layout {
-  callouts.lay_out(scene, standpoint.camera(width, height), vec2(width, height))
+fn layout_of(scene: Scene, standpoint: Viewpoint, device: Device) -> Layout {
+  callouts.lay_out(scene, device.camera(from: standpoint), device.size())
 }
 
 fn overlaps(discs: [Callout]) -> List<(Int, Int)> {
@@ -25,11 +25,9 @@ fn overlaps(discs: [Callout]) -> List<(Int, Int)> {
 }
 
 test "the numbers on a heap of four, on its hoops and on Tuesday can all be read" {
-  discs = layout_of(stage_at(shoot_presses("3333"), 7000), Viewpoint {}, 1280, 684).callouts
+  discs = layout_of(stage_at(shoot_presses("3333"), 7000), Viewpoint {}, :laptop).callouts
   expect discs.size == 12 and overlaps(discs) == []
 }
-
-const sizes = [(1280.0, 646.0), (390.0, 504.0), (652.0, 372.0)]
 
 test "with eight props or fewer, no number covers another or leaves the picture, from any side" (
   clicks: [Click; 8],
@@ -42,16 +40,16 @@ test "with eight props or fewer, no number covers another or leaves the picture,
   reel = shoot_hastily(clicks, Int(victims) % 6 + 1)
   scene = stage_at(reel, reel.length + 250 + Int(delay) % 12_000)
   standpoint = Viewpoint { turn: F64(turn) * 0.4, pitch: 0.15 + 0.1 * F64(pitch % 9) }
-  for (width, height) in sizes {
-    discs = layout_of(scene, standpoint, width, height).callouts
+  for device in Device.all {
+    discs = layout_of(scene, standpoint, device).callouts
     expect discs.size == scene.tags.size and overlaps(discs) == []
     for disc in discs {
       // The top of a tall heap can leave the picture as it dodges, and takes its number with it.
-      is_outside = disc.pin.y < 0 or not (0 <= disc.pin.x <= width)
+      is_outside = disc.pin.y < 0 or not (0 <= disc.pin.x <= device.width)
       if is_outside and Int(delay) % 12_000 < 500 { continue }
 
-      expect disc.radius <= disc.center.x <= width - disc.radius
-      expect disc.radius <= disc.center.y <= height - disc.radius
+      expect disc.radius <= disc.center.x <= device.width - disc.radius
+      expect disc.radius <= disc.center.y <= device.height - disc.radius
     }
   }
 }
@@ -67,8 +65,8 @@ test "a number is pinned where its own prop or hoop shows, and no other number c
   reel = shoot_hastily(clicks, Int(victims) % 6 + 1)
   scene = stage_at(reel, reel.length + 900 + Int(delay) % 12_000)
   standpoint = Viewpoint { turn: F64(turn) * 0.4, pitch: 0.15 + 0.1 * F64(pitch % 9) }
-  camera = standpoint.camera(1280, 684)
-  layout = layout_of(scene, standpoint, 1280, 684)
+  camera = Device.laptop.camera(from: standpoint)
+  layout = layout_of(scene, standpoint, :laptop)
   solid = scene.tags.filter(tag => tag.opacity == 1)
   numbered =
     blots_of(Scene { pieces: solid.flat_map(tag => scene.pieces[tag.from..tag.to]) }, camera)
@@ -84,7 +82,7 @@ test "a number is pinned where its own prop or hoop shows, and no other number c
 
 test "with forty props, every one has its number, and the oldest eight are kept apart" {
   scene = stage_at(shoot_evenly(40, 50), 3400)
-  discs = layout_of(scene, Viewpoint {}, 1280, 684).callouts
+  discs = layout_of(scene, Viewpoint {}, :laptop).callouts
   expect Set.of(discs.map(disc => disc.number)).size == 40
   expect overlaps(discs.filter(disc => disc.number <= 8)) == []
 }

@@ -106,9 +106,9 @@ pub fn press_times(tab: BrowserTab, key: Str, times: Int) {
   for _ in 0..times { tab.press(key) }
 }
 
-pub fn camera_of(tab: BrowserTab, standpoint: Viewpoint = Viewpoint {}) -> Camera {
+pub fn camera_of(tab: BrowserTab, from: Viewpoint = Viewpoint {}) -> Camera {
   box = tab.bounding_box(canvas)
-  standpoint.camera(box.width, box.height)
+  from.camera(box.width, box.height)
 }
 
 // Where a spot on the stage is in the opening view.

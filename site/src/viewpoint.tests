@@ -1,3 +1,4 @@
+import ./seats { Device }
 import ./solid/geometry { up }
 import ./solid/scene { Scene }
 import ./solid/slow_painter { blots_of, exposures_of, owner_at, share_at }
@@ -12,31 +13,35 @@ import ./story/takes {
   Click, helped_accidents, lone_accidents, shoot, shoot_evenly, shoot_presses, tangle,
 }
 
+fn is_above_cards(device: Device, pixel: Pixel) -> Bool {
+  0 < pixel.x < device.width and 0 < pixel.y < device.height - card_room(device.height)
+}
+
 test "every trigger and arc is in the picture and above the title cards, from any side" {
-  (width, height) = each((1280.0, 560.0), (390.0, 520.0))
+  device = Device.all[each(0..Device.all.size)]
   pitch = each(0.15, 0.52, 0.95)
   gags = shoot_evenly(24, 1700).gags
   for step in 0..12 {
-    camera = Viewpoint { turn: F64(step) * 0.52, pitch }.camera(width, height)
+    camera = device.camera(from: Viewpoint { turn: F64(step) * 0.52, pitch })
     for gag in gags {
       arc = List.filled_by(21, i => journey.arc_of(gag).at(F64(i) / 20))
       for spot in arc + [rigs.site_of(gag.rig).trigger] {
         pixel = camera.project(spot)
-        expect 0 < pixel.x < width and 0 < pixel.y < height - card_room(height)
+        expect is_above_cards(device, pixel)
       }
     }
   }
 }
 
 test "the top of the tallest heap is in the picture, wherever it is and from any side" {
-  (width, height) = sizes[each(0..sizes.size)]
+  device = Device.all[each(0..Device.all.size)]
   tops = shoot_evenly(60, 1700).gags.map(gag => lawn.spot_of(gag) + up(6.2))
   for step in 0..72 {
     standpoint = Viewpoint { turn: F64(step / 3) * 0.26, pitch: [0.15, 0.52, 0.95][step % 3] }
-    camera = standpoint.camera(width, height)
+    camera = device.camera(from: standpoint)
     expect tops
         .map(top => camera.project(top))
-        .filter(pixel => pixel.x < 0 or pixel.x > width or pixel.y < 0)
+        .filter(pixel => pixel.x < 0 or pixel.x > device.width or pixel.y < 0)
       == []
   }
 }
@@ -72,9 +77,6 @@ fn clues_to(reel: Reel, gag: Gag) -> List<Clue> {
   ]
 }
 
-// The canvas on a laptop, on a phone, and on a phone on its side.
-const sizes = [(1280.0, 646.0), (390.0, 504.0), (652.0, 372.0)]
-
 // Whether at least a quarter of a thing's corners have nothing in front of them.
 fn shows(scene: Scene, camera: Camera, clue: Clue) -> Bool {
   seen = audience.nearest(scene, clue.thing, clue.near)
@@ -89,8 +91,8 @@ fn shows(scene: Scene, camera: Camera, clue: Clue) -> Bool {
 test "from the opening view, each spark, runner, trigger and prop shows as it does its part" {
   set_time_limit(120s)
   reel = each(lone_accidents(), tangle())
-  (width, height) = sizes[each(0..sizes.size)]
-  camera = Viewpoint {}.camera(width, height)
+  device = Device.all[each(0..Device.all.size)]
+  camera = device.camera()
   hidden = reel.gags
     .flat_map(gag => clues_to(reel, gag))
     .filter(
@@ -115,14 +117,16 @@ test "whatever has a part in an accident stays in the picture and above the card
     }
   }
 
-  for (width, height) in sizes {
+  for device in Device.all {
     for step in 0..36 {
-      camera = Viewpoint { turn: F64(step / 3) * 0.52, pitch: [0.15, 0.52, 0.95][step % 3] }.camera(
-        width, height,
-      )
+      camera = device.camera(from: Viewpoint {
+        turn: F64(step / 3) * 0.52,
+        pitch: [0.15, 0.52, 0.95][step % 3],
+      })
+
       for place in places {
         pixel = camera.project(place)
-        expect 0 < pixel.x < width and 0 < pixel.y < height - card_room(height)
+        expect is_above_cards(device, pixel)
       }
     }
   }
@@ -145,14 +149,14 @@ test "on an upright phone, the bee shows as it stings" {
   reel = shoot_evenly(2, 15_000)
   sting = clues_to(reel, reel.gags[1])[0]
   expect sting.thing == :bee
-  expect shows(stage_at(reel, sting.time), Viewpoint {}.camera(390, 520), sting)
+  expect shows(stage_at(reel, sting.time), Device.phone.camera(), sting)
 }
 
 test "on a laptop, the paint pot shows as it strikes the peg, while a pie is carried to the bench" {
   reel = shoot_evenly(40, 1700)
   strike = clues_to(reel, reel.gags[34])[1]
   expect strike.thing == :paint_pot
-  expect share_of(stage_at(reel, strike.time), Viewpoint {}.camera(1280, 684), strike) > 0.4
+  expect share_of(stage_at(reel, strike.time), Device.laptop.camera(), strike) > 0.4
 }
 
 // The pairings of causes and rigs repeat after 20 gags.
@@ -164,8 +168,11 @@ test "whatever makes contact shows as it does, from any side and in any tangle" 
 ) {
   set_time_limit(120s)
   reel = shoot(clicks)
-  camera =
-    Viewpoint { turn: F64(turn) * 0.4, pitch: 0.15 + 0.1 * F64(pitch % 11) }.camera(1280, 684)
+  camera = Device.laptop.camera(from: Viewpoint {
+    turn: F64(turn) * 0.4,
+    pitch: 0.15 + 0.1 * F64(pitch % 11),
+  })
+
   for clue in clues_to(reel, reel.gags[Int(watched) % 21])[..2] {
     // A gust's clue is for when it has blown on.
     scene = stage_at(reel, if clue.thing == :puff { clue.time - 200 } else { clue.time })
@@ -229,7 +236,7 @@ fn hidden_links(reel: Reel, gag: Gag, camera: Camera) -> List<Clue> {
 
 test "a stake that hits a sentry, who falls on the bench's leg, can be followed from behind" {
   reel = shoot_presses("17b7b")
-  expect hidden_links(reel, reel.gags[0], Viewpoint { turn: 3.1 }.camera(1280, 684)) == []
+  expect hidden_links(reel, reel.gags[0], Device.laptop.camera(from: Viewpoint { turn: 3.1 })) == []
 }
 
 test "each link that a precaution adds shows, and is in the picture, from any side" (
@@ -243,13 +250,13 @@ test "each link that a precaution adds shows, and is in the picture, from any si
   reel = helped_accidents(is_tangled, help)
   gag = reel.gags[Int(watched) % 20]
   standpoint = Viewpoint { turn: F64(turn) * 0.4, pitch: 0.15 + 0.1 * F64(pitch % 9) }
-  expect hidden_links(reel, gag, standpoint.camera(1280, 684)) == []
+  expect hidden_links(reel, gag, Device.laptop.camera(from: standpoint)) == []
   for time in gag.bolted()..gag.struck() by 200 {
     scene = stage_at(reel, time)
     for seen in audience.spot(scene, :stake) + audience.spot(scene, :sentry) {
-      for (width, height) in sizes {
-        pixel = standpoint.camera(width, height).project(seen.middle)
-        expect 0 < pixel.x < width and 0 < pixel.y < height - card_room(height)
+      for device in Device.all {
+        pixel = device.camera(from: standpoint).project(seen.middle)
+        expect is_above_cards(device, pixel)
       }
     }
   }

@@ -46,7 +46,7 @@ fn shows(tab: BrowserTab, center: Pixel, radius: F64) -> Bool {
 }
 
 fn hidden_spots(tab: BrowserTab, standpoint: Viewpoint, spots: [Point]) -> List<Point> {
-  camera = camera_of(tab, standpoint: standpoint)
+  camera = camera_of(tab, from: standpoint)
   spots.filter(spot => not shows(tab, camera.project(spot), 0.3 * camera.scale(spot)))
 }
 
@@ -55,7 +55,7 @@ fn numbers_at(tab: BrowserTab, standpoint: Viewpoint, reel: Reel, time: Int) -> 
   box = tab.bounding_box(canvas)
   callouts.lay_out(
     stage_at(reel, time),
-    camera_of(tab, standpoint: standpoint),
+    camera_of(tab, from: standpoint),
     vec2(box.width, box.height),
   ).callouts
     .filter(

@@ -1,4 +1,5 @@
 // From the blow on a trigger until the throw, the parts that do the throwing and their prop show.
+import ./seats { Device }
 import ./solid/camera { Camera }
 import ./solid/scene { Piece, Scene }
 import ./solid/slow_painter { exposures_of, share_at }
@@ -84,20 +85,20 @@ fn hidden_at(reel: Reel, gag: Gag, time: Int, camera: Camera) -> List<Thing> {
 
 test "from behind the shed, the ladder, the plank and the piano show until the throw" {
   reel = shoot_presses("1234")
-  camera = Viewpoint { turn: 3.1 }.camera(1280, 684)
+  camera = Device.laptop.camera(from: Viewpoint { turn: 3.1 })
   expect (reel.gags[1].struck(), reel.gags[1].thrown()) == (13_200, 14_800)
   for time in 13_200..=14_800 by 200 { expect hidden_at(reel, reel.gags[1], time, camera) == [] }
 }
 
 test "the goat that the next accident needs doesn't hide the workman at the moment of the throw" {
   reel = shoot_presses("1".repeat(7))
-  camera = Viewpoint { turn: 6.8, pitch: 0.15 }.camera(1280, 684)
+  camera = Device.laptop.camera(from: Viewpoint { turn: 6.8, pitch: 0.15 })
   expect hidden_at(reel, reel.gags[5], reel.gags[5].thrown(), camera) == []
 }
 
 test "at the moment of the throw, the cannon is behind nothing but the wheel that it sheds" {
   reel = shoot_presses("1".repeat(5))
-  camera = Viewpoint { pitch: 0.15 }.camera(1280, 684)
+  camera = Device.laptop.camera(from: Viewpoint { pitch: 0.15 })
   expect hidden_at(reel, reel.gags[3], reel.gags[3].thrown(), camera) == []
 }
 
@@ -111,8 +112,11 @@ test "every part of a rig and its prop show until the throw, from any side and i
   set_time_limit(120s)
   reel = shoot(clicks)
   gag = reel.gags[Int(watched) % 16]
-  camera =
-    Viewpoint { turn: F64(turn) * 0.1, pitch: 0.15 + 0.1 * F64(pitch % 11) }.camera(1280, 684)
+  camera = Device.laptop.camera(from: Viewpoint {
+    turn: F64(turn) * 0.1,
+    pitch: 0.15 + 0.1 * F64(pitch % 11),
+  })
+
   expect hidden_at(reel, gag, gag.struck() + 100 * (Int(delay) % 17), camera) == []
 }
 
@@ -127,7 +131,10 @@ test "every part of a rig and its prop show until the throw, after a stake or a 
   set_time_limit(120s)
   reel = helped_accidents(is_tangled, help)
   gag = reel.gags[Int(watched) % 20]
-  camera =
-    Viewpoint { turn: F64(turn) * 0.1, pitch: 0.15 + 0.1 * F64(pitch % 11) }.camera(1280, 684)
+  camera = Device.laptop.camera(from: Viewpoint {
+    turn: F64(turn) * 0.1,
+    pitch: 0.15 + 0.1 * F64(pitch % 11),
+  })
+
   expect hidden_at(reel, gag, gag.struck() + 100 * (Int(delay) % 17), camera) == []
 }
