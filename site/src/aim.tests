@@ -1,5 +1,5 @@
 import vectors { vec2 }
-import ./seats { Device }
+import ./seats { Device, Seat }
 import ./solid/geometry { point, up }
 import ./solid/scene { Scene }
 import ./solid/slow_painter { blots_of, owner_at }
@@ -91,15 +91,13 @@ test "a finger may miss someone by a little, but not by a lot" {
 test "a click finds someone wherever they're the foremost thing painted, in any pose or view" (
   clicks: [Click; 3],
   shown: u8,
-  turn: u8,
-  pitch: u8,
+  seat: Seat,
   device: Device,
 ) {
   set_time_limit(120s)
   reel = shoot(clicks.map(click => Click { ..click, pause: click.pause / 4 }))
   frame = reel.frame(reel.length + Int(shown) * 20)
-  standpoint = Viewpoint { turn: F64(turn) * 0.4, pitch: 0.15 + 0.1 * F64(pitch % 9) }
-  camera = device.camera(from: standpoint)
+  camera = device.camera(from: seat.viewpoint())
   blots = blots_of(stage.scene_of(frame), camera)
   for citizen in Citizen.all {
     var figure = Scene {}
@@ -145,23 +143,19 @@ test "a finger may miss the bucket by a little, and the open sea is nothing" {
 test "a click finds a runner or a catapult wherever it's the foremost thing painted, from any side" (
   moves: [Move; 20],
   shown: u8,
-  turn: u8,
-  pitch: u8,
+  seat: Seat,
 ) {
   set_time_limit(120s)
   reel = shoot_moves(moves)
   frame = reel.frame(reel.length + Int(shown) * 40)
-  camera = Device.phone.camera(from: Viewpoint {
-    turn: F64(turn) * 0.4,
-    pitch: 0.15 + 0.1 * F64(pitch % 9),
-  })
+  camera = Device.phone.camera(from: seat.viewpoint())
 
   blots = blots_of(stage.scene_of(frame), camera)
   for precaution in all_precautions {
     pieces = shape_for(frame, precaution).pieces.filter(piece => piece.opacity == 1)
     piece = pieces[Int(shown) % pieces.size]
     seen = sighting_of(piece)
-    pixel = camera.project(seen.corners[Int(turn) % seen.corners.size].mix(seen.middle, 0.1))
+    pixel = camera.project(seen.corners[Int(seat.turn) % seen.corners.size].mix(seen.middle, 0.1))
     if owner_at(blots, pixel) == piece.center {
       expect target_at(frame, camera, pixel) == :precaution(precaution)
     }

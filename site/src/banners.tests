@@ -1,5 +1,5 @@
 // A banner can be read from either side, and hides nobody.
-import ./seats { Device }
+import ./seats { Device, Seat }
 import ./solid/camera { Camera }
 import ./solid/geometry { Point, up }
 import ./solid/scene { Piece, Scene }
@@ -35,15 +35,11 @@ test "from behind, the Baker shows through Monday's banner" {
 test "from any side, whatever is behind a banner shows through it" (
   clicks: [Click; 4],
   delay: u16,
-  turn: u8,
-  pitch: u8,
+  seat: Seat,
 ) {
   reel = shoot(clicks)
   scene = stage_at(reel, reel.length + Int(delay) % 12_000)
-  camera = Device.laptop.camera(from: Viewpoint {
-    turn: F64(turn) * 0.4,
-    pitch: 0.15 + 0.1 * F64(pitch % 9),
-  })
+  camera = Device.laptop.camera(from: seat.viewpoint())
 
   for banner in [banner_in(scene, "MONDAY"), banner_in(scene, "TUESDAY")] {
     expect scene.pieces.all(piece => clearness(banner, camera, piece.center) > 0.5)

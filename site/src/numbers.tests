@@ -1,5 +1,5 @@
 // The numbers on the props and the hoops, as they fall on the screen.
-import ./seats { Device }
+import ./seats { Device, Seat }
 import ./solid/callouts { Callout, Layout }
 import ./solid/scene { Scene }
 import ./solid/slow_painter { blots_of, owner_at }
@@ -33,13 +33,12 @@ test "with eight props or fewer, no number covers another or leaves the picture,
   clicks: [Click; 8],
   victims: u8,
   delay: u16,
-  turn: u8,
-  pitch: u8,
+  seat: Seat,
 ) {
   set_time_limit(120s)
   reel = shoot_hastily(clicks, Int(victims) % 6 + 1)
   scene = stage_at(reel, reel.length + 250 + Int(delay) % 12_000)
-  standpoint = Viewpoint { turn: F64(turn) * 0.4, pitch: 0.15 + 0.1 * F64(pitch % 9) }
+  standpoint = seat.viewpoint()
   for device in Device.all {
     discs = layout_of(scene, standpoint, device).callouts
     expect discs.size == scene.tags.size and overlaps(discs) == []
@@ -58,13 +57,12 @@ test "a number is pinned where its own prop or hoop shows, and no other number c
   clicks: [Click; 8],
   victims: u8,
   delay: u16,
-  turn: u8,
-  pitch: u8,
+  seat: Seat,
 ) {
   set_time_limit(120s)
   reel = shoot_hastily(clicks, Int(victims) % 6 + 1)
   scene = stage_at(reel, reel.length + 900 + Int(delay) % 12_000)
-  standpoint = Viewpoint { turn: F64(turn) * 0.4, pitch: 0.15 + 0.1 * F64(pitch % 9) }
+  standpoint = seat.viewpoint()
   camera = Device.laptop.camera(from: standpoint)
   layout = layout_of(scene, standpoint, :laptop)
   solid = scene.tags.filter(tag => tag.opacity == 1)

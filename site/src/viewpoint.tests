@@ -1,4 +1,4 @@
-import ./seats { Device }
+import ./seats { Device, Seat }
 import ./solid/geometry { up }
 import ./solid/scene { Scene }
 import ./solid/slow_painter { blots_of, exposures_of, owner_at, share_at }
@@ -163,15 +163,11 @@ test "on a laptop, the paint pot shows as it strikes the peg, while a pie is car
 test "whatever makes contact shows as it does, from any side and in any tangle" (
   clicks: [Click; 24],
   watched: u8,
-  turn: u8,
-  pitch: u8,
+  seat: Seat,
 ) {
   set_time_limit(120s)
   reel = shoot(clicks)
-  camera = Device.laptop.camera(from: Viewpoint {
-    turn: F64(turn) * 0.4,
-    pitch: 0.15 + 0.1 * F64(pitch % 11),
-  })
+  camera = Device.laptop.camera(from: seat.steep_viewpoint())
 
   for clue in clues_to(reel, reel.gags[Int(watched) % 21])[..2] {
     // A gust's clue is for when it has blown on.
@@ -243,13 +239,12 @@ test "each link that a precaution adds shows, and is in the picture, from any si
   is_tangled: Bool,
   help: Help,
   watched: u8,
-  turn: u8,
-  pitch: u8,
+  seat: Seat,
 ) {
   set_time_limit(120s)
   reel = helped_accidents(is_tangled, help)
   gag = reel.gags[Int(watched) % 20]
-  standpoint = Viewpoint { turn: F64(turn) * 0.4, pitch: 0.15 + 0.1 * F64(pitch % 9) }
+  standpoint = seat.viewpoint()
   expect hidden_links(reel, gag, Device.laptop.camera(from: standpoint)) == []
   for time in gag.bolted()..gag.struck() by 200 {
     scene = stage_at(reel, time)

@@ -1,5 +1,5 @@
 // From the blow on a trigger until the throw, the parts that do the throwing and their prop show.
-import ./seats { Device }
+import ./seats { Device, Seat }
 import ./solid/camera { Camera }
 import ./solid/scene { Piece, Scene }
 import ./solid/slow_painter { exposures_of, share_at }
@@ -106,16 +106,12 @@ test "every part of a rig and its prop show until the throw, from any side and i
   clicks: [Click; 16],
   watched: u8,
   delay: u8,
-  turn: u8,
-  pitch: u8,
+  seat: Seat,
 ) {
   set_time_limit(120s)
   reel = shoot(clicks)
   gag = reel.gags[Int(watched) % 16]
-  camera = Device.laptop.camera(from: Viewpoint {
-    turn: F64(turn) * 0.1,
-    pitch: 0.15 + 0.1 * F64(pitch % 11),
-  })
+  camera = Device.laptop.camera(from: seat.steep_viewpoint())
 
   expect hidden_at(reel, gag, gag.struck() + 100 * (Int(delay) % 17), camera) == []
 }
@@ -125,16 +121,12 @@ test "every part of a rig and its prop show until the throw, after a stake or a 
   help: Help,
   watched: u8,
   delay: u8,
-  turn: u8,
-  pitch: u8,
+  seat: Seat,
 ) {
   set_time_limit(120s)
   reel = helped_accidents(is_tangled, help)
   gag = reel.gags[Int(watched) % 20]
-  camera = Device.laptop.camera(from: Viewpoint {
-    turn: F64(turn) * 0.1,
-    pitch: 0.15 + 0.1 * F64(pitch % 11),
-  })
+  camera = Device.laptop.camera(from: seat.steep_viewpoint())
 
   expect hidden_at(reel, gag, gag.struck() + 100 * (Int(delay) % 17), camera) == []
 }
