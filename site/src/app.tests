@@ -23,6 +23,18 @@ test "the page invites a precaution while a throw is owed, until one has been tr
   expect tab.count(invitation) == 0
 }
 
+test "an ask that's too late ends the invitation, and the crank doesn't bring it back" {
+  set_time_limit(120s)
+  tab = open_theater()
+  press_all(tab, "1")
+  stop_at(tab, 8000)
+  expect tab.count(invitation) == 1
+  tab.press("7")
+  expect tab.is_visible("Too late!") and tab.count(invitation) == 0
+  stop_at(tab, 3000)
+  expect account(tab) == "Tuesday owes 1 throw." and tab.count(invitation) == 0
+}
+
 test "however a press ends, the pointer moves nothing after that, and the film runs on" {
   set_time_limit(120s)
   (control, x) = each((canvas, 300.0), (crank, -30.0))

@@ -1,4 +1,4 @@
-// Clicks, taps and drags on the picture.
+// Clicks, taps and drags on the picture, and the pace of its frames.
 import test_tabs { BrowserTab, css, wait }
 import ./solid/geometry { Point, point, up }
 import ./stage/monday
@@ -7,8 +7,8 @@ import ./story/cast { Citizen }
 import ./story/frame { Frame }
 import ./story/takes { shoot_presses }
 import ./theater {
-  account, camera_of, canvas, click_at, gray_at, mayor_chest, open_theater, point_at, press_all,
-  press_times, stop_at, take_crank, tap_at, tenths, turn_crank,
+  account, camera_of, canvas, click_at, film_time, gray_at, mayor_chest, open_theater, point_at,
+  press_all, press_times, stop_at, take_crank, tap_at, tenths, turn_crank,
 }
 
 with test_tabs
@@ -174,4 +174,32 @@ test "the close-up goes in, two quick presses leave it there, and the wheel back
 
   for _ in 0..8 { tab.scroll_by(canvas, 0, 120) }
   expect tab.attribute("Close-up", "aria-pressed") == "false"
+}
+
+test "two fingers spread into the close-up and pinch out of it, and flatten nobody" {
+  set_time_limit(120s)
+  tab = open_theater()
+  tab.resize(390, 800)
+  for (from, to, is_close) in [(30.0, 60.0, true), (60.0, 30.0, false)] {
+    tab.finger_down(canvas, 180 - from, 330, finger: 1)
+    tab.finger_down(canvas, 180 + from, 330, finger: 2)
+    tab.finger_move(canvas, 180 - to, 330, finger: 1)
+    tab.finger_move(canvas, 180 + to, 330, finger: 2)
+    for finger in [1, 2] { tab.finger_up(finger: finger) }
+    wait(200ms)
+    expect tab.attribute("Close-up", "aria-pressed") == "{is_close}"
+    expect account(tab) == "Tuesday owes nothing."
+  }
+}
+
+test "the film never skips more than a quarter of a second between frames" {
+  set_time_limit(120s)
+  tab = open_theater()
+  tab.set_frame_rate(1)
+
+  // A wait that ends between two frames gets an extra one, so this begins on a whole second.
+  wait(800ms)
+  start = film_time(tab)
+  wait(8s)
+  expect film_time(tab) == start + 2000
 }

@@ -3,8 +3,8 @@ import test_tabs { BrowserTab, css, wait }
 import ./story/cast { Citizen }
 import ./story/projector { Projector }
 import ./theater {
-  account, canvas, click_at, crank, film_time, mayor_chest, open_theater, play_to, press_all,
-  press_times, stop_at, take_crank, tenths, ticket, turn_crank,
+  account, canvas, click_at, counter, crank, culprits, film_time, mayor_chest, open_theater,
+  play_to, press_all, press_times, stop_at, take_crank, tenths, ticket, turn_crank,
 }
 
 with test_tabs
@@ -225,4 +225,23 @@ test "each number key has its own victim, and replaying a landing writes off no 
     "6. A fish on the Sailor", "5. A piano on the Constable", "4. A pie on the Baker",
     "3. A fish on the Duchess", "2. A piano on the Vicar", "1. A pie on the Mayor",
   ]
+}
+
+test "cranked back, the counter, debt and mark are the frame's, but a ticket keeps its culprits" {
+  set_time_limit(120s)
+  tab = open_theater()
+  press_all(tab, "1")
+  play_to(tab, 12_000)
+  press_times(tab, "left", 45)
+  expect counter(tab) == "0:03.0 of 0:12.0"
+  expect (tab.attribute(crank, "aria-valuenow"), tab.attribute(crank, "aria-valuemax"))
+    == (some("3"), some("12"))
+  expect account(tab) == "Tuesday owes 1 throw." and marked(tab) == [1]
+
+  accident = "Thrown by a sneeze, a goat, a bench and two aldermen"
+  expect culprits(tab, 1) == accident
+  tab.click(accident)
+  expect tenths(tab) == 41
+  wait(1s)
+  expect tenths(tab) == 51
 }

@@ -1,4 +1,4 @@
-import ../story/takes { Click, shoot, shoot_evenly }
+import ../story/takes { Click, shoot, shoot_evenly, shoot_presses }
 import ./audience { nearest, spot, stage_at }
 
 fn gap(one: Place, other: Place) -> F64 {
@@ -54,5 +54,18 @@ test "every hoop that's on the stage stands on a pole, from a float on the date 
       expect float.middle.x.abs() < 0.01 and float.corners[0].y == sea_level
       expect spot(scene, :pole).any(pole => pole.gap_to(hoop) < 0.1 and pole.gap_to(float) < 0.15)
     }
+  }
+}
+
+test "a hoop that's waiting its turn is put away after three seconds, until its prop is found" {
+  reel = shoot_presses("12345")
+  expect (reel.gags[4].prop, reel.gags[4].found) == (:piano, 13_800)
+  expect [6200, 6300].map(time => spot(stage_at(reel, time), :hoop).size) == [5, 4]
+
+  // The piano on Monday has a 5 throughout.
+  for (time, has_hoop) in [(6200, true), (6300, false), (13_700, false), (13_800, true)] {
+    fives = stage_at(reel, time).tags.filter(tag => tag.number == 5)
+    expect (time, fives.any(tag => tag.is_hollow)) == (time, has_hoop)
+    expect fives.count(tag => not tag.is_hollow and tag.middle.x < 0) == 1
   }
 }
