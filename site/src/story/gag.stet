@@ -13,9 +13,6 @@ pub const reset_time = 3200   // After a throw, the rig is put back as it was.
 // A runner is home this long after it bolts, however far it got.
 pub const errand_time = run_time + 2400
 
-// With nothing in its way, an accident throws its prop this long after its runner bolts.
-pub const launch_time = run_time + work_time
-
 // A rope holds for this long, and so does a sentry.
 pub const delay_time = 1000
 

@@ -1,7 +1,7 @@
 // Plots the accident that will pay for a landing, around the accidents that are already owed.
 import ./cast { Cause, Citizen, Prop, Rig }
 import ./excuses
-import ./gag { Gag, Help, launch_time, run_time, stow_time }
+import ./gag { Gag, Help, run_time, stow_time }
 import ./precautions { Precaution, Taken }
 
 // Tuesday has a moment's peace before the prop turns up.
@@ -150,7 +150,8 @@ pub spec fn begins_promptly(gags: [Gag], i: Int) -> Bool {
   gags[i].sparked == if i == 0 { ready } else { max(ready, gags[i - 1].thrown()) }
 }
 
-// A prop is found within 1.2 seconds of its click, or else as soon as its rig has been put right.
+// A prop is found within 1.2 seconds of its click, which is Tuesday's moment of peace, or else as
+// soon as its rig has been put right.
 pub spec fn is_found_promptly(gags: [Gag], i: Int) -> Bool {
   waits_for_its_rig(gags, i, min(gags[i].found, gags[i].ordered + 1200))
 }
@@ -176,21 +177,6 @@ pub spec fn waits_for_its_rig(gags: [Gag], i: Int, due: Int) -> Bool {
     and (gags[i].found == due or any j in 0..i {
       gags[j].rig == gags[i].rig and gags[j].cleared() == gags[i].found
     })
-}
-
-// If a prop's accident and any change at its rig are still to come, so is any change to its
-// finding.
-pub proof fn keeps_its_finding(before: [Gag], after: [Gag], i: Size, now: Int) {
-  require i < before.size == after.size and after[i].rig == before[i].rig
-  require is_found_promptly(before, i)
-  require is_found_in_time(after, i, before[i]) and now + launch_time < after[i].sparked
-  require every j in 0..i {
-    after[j].rig == before[j].rig
-      and (after[j].cleared() == before[j].cleared()
-        or now < min(after[j].cleared(), before[j].cleared()))
-  }
-
-  claim after[i].found == before[i].found or now < min(after[i].found, before[i].found)
 }
 
 // If nothing has come forward, a prop is found when it was to be, or else when its rig is free.

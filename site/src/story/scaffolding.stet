@@ -1,8 +1,11 @@
 // Steps that the prover needs for the claims in reel.stet. None is a rule, so they can be skipped.
-import ./gag { Gag, launch_time }
+import ./gag { Gag, run_time, work_time }
 import ./plot
 import ./precautions { Precaution, Taken }
 import ./reel { Reel, keeps_its_past }
+
+// With nothing in its way, an accident throws its prop this long after its runner bolts.
+const launch_time = run_time + work_time
 
 // A rig sits out two accidents or more, so a prop that has had to wait for it is still in on time.
 pub proof fn rigs_are_rested(gags: [Gag]) {
@@ -46,20 +49,6 @@ pub proof fn moves_nothing_past(before: [Gag], after: [Gag], from: Size, now: In
   }
 
   claim every i, was in before { keeps_its_past(after[i], was, now) }
-
-  prove every i in from..after.size {
-    now + launch_time < min(after[i].thrown(), before[i].thrown())
-  }
-
-  prove every i in from + 1..after.size {
-    now + launch_time < min(after[i].sparked, before[i].sparked)
-  }
-
-  prove every i in from + 1..after.size {
-    after[i].found == before[i].found or now < min(after[i].found, before[i].found)
-  } by {
-    plot.keeps_its_finding(before, after, i, now)
-  }
 }
 
 // After an ask, the only news for any accident is the precaution that was `asked` for.
