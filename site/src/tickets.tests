@@ -245,3 +245,21 @@ test "cranked back, the counter, debt and mark are the frame's, but a ticket kee
   wait(1s)
   expect tenths(tab) == 51
 }
+
+test "README.md's example gives the ticket that it shows, twelve seconds after the first key" {
+  set_time_limit(120s)
+  tab = open_theater()
+  for i, key in ["1", "7", "b"] {
+    play_to(tab, 1000 * (i + 1))
+    tab.press(key)
+  }
+
+  stop_at(tab, 12_900)
+  expect culprits(tab, 1) == "Not thrown yet"
+  stop_at(tab, 13_000)
+  expect ticket(tab, 1) == [
+    "1. A pie on the Mayor",
+    "“This pie has not even been BAKED yet!”",
+    "Thrown by a sneeze, a goat, your stake, your sentry, a bench and two aldermen",
+  ]
+}
